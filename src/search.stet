@@ -1,0 +1,65 @@
+// Searches of a buffer that test 64 bytes at a time. Each block becomes a mask with one bit for
+// each byte, and the answer is read off the mask.
+import masks
+
+const block_size = 64
+
+// Any letter counts, which covers the IUPAC codes and masked bases. Old instruments write a dot for
+// a base that they couldn't call.
+inline fn is_dna(byte: u8) -> Bool { ((byte | 0x20) -% 'a' < 26) | (byte == '.') }
+
+inline fn is_quality(byte: u8) -> Bool { byte -% '!' <= '~' - '!' }
+
+// Returns the position of the first byte that `stops` the search, or the size if there's none.
+inline fn first_stop(bytes: [u8], stops: fn(u8) -> Bool) -> Size {
+  var at: Size = 0
+  while at + block_size <= bytes.size {
+    found = masks.bitmask_x64(k => stops(bytes[at + k]))
+    if found != 0 { return at + masks.first_set_bit(found) }
+    at += block_size
+  }
+
+  while at < bytes.size and not stops(bytes[at]) { at += 1 }
+
+  at
+}
+
+// Returns how many bytes at the start are DNA letters.
+pub simd fn dna_run(bytes: [u8]) -> Size {
+  tested claim result
+    == (bytes.find_where(b => b is not 'A'..='Z' | 'a'..='z' | '.') else bytes.size)
+
+  first_stop(bytes, byte => not is_dna(byte))
+}
+
+// Returns how many bytes at the start are quality scores.
+pub simd fn quality_run(bytes: [u8]) -> Size {
+  tested claim result == (bytes.find_where(b => b is not '!'..='~') else bytes.size)
+
+  first_stop(bytes, byte => not is_quality(byte))
+}
+
+// Returns how many bytes come before the first line end, or the size if there's none.
+pub simd fn line_run(bytes: [u8]) -> Size {
+  tested claim result == (bytes.find('\n') else bytes.size)
+
+  first_stop(bytes, byte => byte == '\n')
+}
+
+pub simd fn last_line_end(bytes: [u8]) -> Int? {
+  tested claim result == bytes.find_last('\n')
+
+  var end = bytes.size
+  while end >= block_size {
+    at = end - block_size
+    found = masks.bitmask_x64(k => bytes[at + k] == '\n')
+    if found != 0 { return end - 1 - found.leading_zeros() }
+    end = at
+  }
+
+  for at in reverse 0..end {
+    if bytes[at] == '\n' { return at }
+  }
+
+  none
+}
