@@ -1,0 +1,21 @@
+// A file that's read in pieces, and whose size is fixed when it's opened.
+import io
+
+pub type Input { file: io.File, pub readonly size: Size }
+
+// A plan is made of offsets, so this refuses a pipe or anything else that isn't a regular file.
+pub fn Input.open(path: Path) -> Input {
+  file = io.open(path)
+  if file.stat().kind is not :file { fail file.error(:not_file) }
+
+  size = file.size()
+  Input { file, size }
+}
+
+pub fn Input.name(self) -> Str { @file.name }
+
+pub fn Input.read(self, start: Size, end: Size) -> List<u8> {
+  require start <= end <= @size
+
+  @file.read_exact(start, end - start) else fail @file.error(:changed)
+}

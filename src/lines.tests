@@ -1,0 +1,60 @@
+import io
+import system { FakeDisk }
+import ./samples { input_of }
+
+with Fs, Disk, FileInfo, FileControl = FakeDisk.new()
+
+table Piece | text: Str {
+  lf        | "\n"
+  cr        | "\r"
+  base      | "A"
+  marker    | "@"
+  space     | " "
+  long_dna  | "ACGTNacgtn.ACGTNacgtn.ACGTNacgtn.ACGTNacgtn.ACGTNacgtn.ACGTNacgtn.ACGT"
+}
+
+fn plain_lines(text: [u8]) -> List<Line> {
+  var lines = List<Line>(), start = 0
+  while start < text.size {
+    (whole, rest) = text[start..].cut('\n')
+    content = whole.strip_suffix("\r") else whole
+    next = start + whole.size + Int(rest is not none)
+    letters: Letters = if content.all(b => b.is_letter() or b == '.') {
+      :dna
+    } else if content.all(b => 33 <= b <= 126) {
+      :quality
+    } else {
+      :other
+    }
+
+    lines.push(Line { start, size: content.size, next, first: content.first(), letters })
+    start = next
+  }
+
+  lines
+}
+
+test "lines match a plain split, wherever the pages end" (pieces: List<Piece>, page: u8) {
+  text = pieces.map(piece => piece.text).join("")
+  input = input_of(text)
+  var scanner = Scanner(input, Int(page) + 1)
+  for line in plain_lines(text) {
+    expect scanner.line_at(line.start) == line
+    for offset in [line.start + 1, (line.start + line.next + 1) / 2, line.next] {
+      expect scanner.line_start_before(offset) == line.start
+    }
+  }
+}
+
+test "a CR LF that two pages share is one line end" {
+  input = input_of("ACG\r\nI")
+  var scanner = Scanner(input, 4)
+  expect scanner.line_at(0) == Line { start: 0, size: 3, next: 5, first: 'A', letters: :dna }
+}
+
+test "a file that shrinks is reported, and not taken to end early" {
+  input = input_of("ACGT\nACGT\n")
+  io.open_to_write("reads.fq").resize(7)
+  var scanner = Scanner(input, 4)
+  expect scanner.line_at(5) fails io.Error { reason: :changed, .. }
+}
