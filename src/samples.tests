@@ -7,3 +7,45 @@ pub fn input_of(contents: [u8], name: Str = "reads.fq") -> Input {
   io.save("./{name}", contents, durable: false)
   Input.open("./{name}")
 }
+
+// Quality lines that could pass for each of the other lines.
+pub table Quality | first: Str | rest: Str {
+  like_name       | "@"        | "I"
+  like_separator  | "+"        | "@"
+  like_dna        | "A"        | "C"
+}
+
+pub type ReadSize = Int where 0 <= it <= 140
+pub data Record { size: ReadSize, quality: Quality, repeats_name: Bool }
+
+// A valid file.
+pub data Sample { records: List<Record>, has_crlf: Bool = false, has_last_ending: Bool = true }
+
+// Each record's text. Its name is its position, and then `suffix`.
+pub fn Sample.record_texts(self, suffix: Str = "") -> List<Text> {
+  ending = if @has_crlf { "\r\n" } else { "\n" }
+  var texts = List<Text>()
+  for index, record in @records {
+    name = "r{index}{suffix}"
+    dna = "ACgtN.".repeat(record.size)
+    quality = record.quality.first + record.quality.rest.repeat(record.size)
+    separator = if record.repeats_name { "+{name}" } else { "+" }
+    var text = "@{name}{ending}{dna[..record.size]}{ending}{separator}{ending}"
+    text.add(quality[..record.size])
+
+    // An empty quality line is only there if it has an ending.
+    if @has_last_ending or index < @records.size - 1 or record.size == 0 { text.add(ending) }
+    texts.push(text)
+  }
+
+  texts
+}
+
+pub fn Sample.text(self, suffix: Str = "") -> Text { @record_texts(suffix).join("") }
+
+// Where each record starts, and then where the file ends.
+pub fn Sample.boundaries(self, suffix: Str = "") -> List<Int> {
+  var offsets: List<Int> = [0]
+  for text in @record_texts(suffix) { offsets.push(offsets[offsets.size - 1] + text.size) }
+  offsets
+}

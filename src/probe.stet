@@ -1,0 +1,73 @@
+// Establishes a record boundary by reading only the lines near it.
+import system
+import ./excerpt { Excerpt, lines_per_record }
+import ./input { Input }
+import ./lines { Line, Scanner }
+
+// A place between two records, with the name line of each. A file's ends are boundaries too.
+pub data Boundary { offset: Size, name_before: Line?, name_after: Line? }
+
+// The lines from byte `start` to byte `end` can't be read as records.
+pub data NoBoundary { file: Text, start: Size, end: Size, place: Place }
+
+pub table Place | problem: LogLine {
+  start         | "it doesn't start with a four-line FASTQ record"
+  compressed    | "it's compressed with gzip, and has to be unpacked before it can be divided"
+  middle        | "there's no certain boundary for a cut, since the records there are damaged"
+  end           | "it doesn't end with a whole record, and may have been cut short"
+}
+
+pub NoBoundary is Shown {
+  fn text(self) -> LogLine { "{@file}: bytes {@start} to {@end}: {@place.problem}" }
+}
+
+const gzip_first_byte = 0x1f
+
+fn no_boundary(input: Input, proposed: Size, lines: [Line]) -> NoBoundary {
+  (some(first), some(last)) = (lines.first(), lines.last()) else panic("no lines fit any reading")
+  place: Place = if proposed == 0 {
+    if first.first == gzip_first_byte { :compressed } else { :start }
+  } else if proposed == input.size {
+    :end
+  } else {
+    :middle
+  }
+
+  NoBoundary { file: input.name(), start: first.start, end: last.next, place }
+}
+
+// One record isn't enough. If it has lost its name, the quality line before it can pass for one.
+const lines_to_look_back = 2 * lines_per_record
+
+// Returns the last few lines that start before `offset`.
+fn lines_leading_to(edit scanner: Scanner, offset: Size) -> List<Line> {
+  var lines = List<Line>(), start = offset
+  while start > 0 and lines.size < lines_to_look_back {
+    start = scanner.line_start_before(start)
+    lines.insert(0, scanner.line_at(start))
+  }
+
+  lines
+}
+
+// Returns the first boundary at or after `proposed`. The records on both sides of it are whole.
+pub fn boundary_from(input: Input, proposed: Size) -> Boundary {
+  require proposed <= input.size
+
+  var scanner = Scanner(input)
+  var lines = lines_leading_to(edit scanner, proposed)
+  lines_before = lines.size
+  starts_file = lines.is_empty() or lines[0].start == 0
+  loop {
+    next = lines.last()?.next else 0
+    match Excerpt { lines, lines_before, starts_file, ends_file: next == input.size }.judge() {
+      :unsettled => lines.push(scanner.line_at(next))
+      :malformed => fail no_boundary(input, proposed, lines)
+      :boundary(cut) => return Boundary {
+        offset: lines.get(cut)?.start else input.size,
+        name_before: lines.get(cut - lines_per_record),
+        name_after: lines.get(cut),
+      }
+    }
+  }
+}
