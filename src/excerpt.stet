@@ -9,7 +9,7 @@ pub const lines_per_record = 4
 
 // Consecutive lines around a proposed cut.
 pub data Excerpt {
-  lines: List<Line>,
+  lines: [Line],
   lines_before: Size,  // how many of them start before the proposed cut
   starts_file: Bool,
   ends_file: Bool,

@@ -1,15 +1,15 @@
 // A file that's read in pieces, and whose size is fixed when it's opened.
 import io
 
-pub type Input { file: io.File, pub readonly size: Size }
+pub type Input { file: io.File, opened_as: io.Stat, pub readonly size: Size }
 
 // A plan is made of offsets, so this refuses a pipe or anything else that isn't a regular file.
 pub fn Input.open(path: Path) -> Input {
   file = io.open(path)
-  if file.stat().kind is not :file { fail file.error(:not_file) }
+  opened_as = file.stat()
+  if opened_as.kind is not :file { fail file.error(:not_file) }
 
-  size = file.size()
-  Input { file, size }
+  Input { file, opened_as, size: opened_as.size }
 }
 
 pub fn Input.name(self) -> Str { @file.name }
@@ -18,4 +18,9 @@ pub fn Input.read(self, start: Size, end: Size) -> List<u8> {
   require start <= end <= @size
 
   @file.read_exact(start, end - start) else fail @file.error(:changed)
+}
+
+// A plan for a file that's still being written would leave records out.
+pub fn Input.check_unchanged(self) {
+  if @file.stat() != @opened_as { fail @file.error(:changed) }
 }

@@ -1,0 +1,49 @@
+// Chooses where to cut a file, and writes the cuts as a table of byte ranges.
+import ./input { Input }
+import ./probe { Boundary }
+
+pub type ShardCount = Int where it >= 1, "has to be at least 1"
+
+// The bytes from `start` up to, but not including, `end`.
+pub data Range { start: Size, end: Size }
+
+pub data Plan { reads: List<Range> }
+
+// Of the cuts that would divide `size` bytes evenly, returns the first that's past `offset`.
+fn next_even_cut(size: Size, shards: ShardCount, offset: Size) -> Size {
+  require offset < size
+
+  index = shards.mul_div(offset + 1, size, :ceiling) else never
+  size.mul_div(index, shards, :floor) else never
+}
+
+// Returns the boundaries of at most `shards` shards, including both ends of the file. Each even cut
+// moves forward to a boundary, and those that would reach the same one count once.
+fn find_cuts(input: Input, shards: ShardCount) -> List<Boundary> {
+  var cuts: List<Boundary> = [probe.boundary_from(input, 0)]
+  var offset: Size = 0
+  while offset < input.size {
+    cut = probe.boundary_from(input, next_even_cut(input.size, shards, offset))
+    offset = cut.offset
+    cuts.push(cut)
+  }
+
+  cuts
+}
+
+fn ranges_between(cuts: [Boundary]) -> List<Range> {
+  require cuts.size > 0
+
+  List.filled_by(cuts.size - 1, i => Range { start: cuts[i].offset, end: cuts[i + 1].offset })
+}
+
+pub fn Plan.of(reads: Input, shards: ShardCount) -> Plan {
+  Plan { reads: ranges_between(find_cuts(reads, shards)) }
+}
+
+// A header, and then a line for each shard, with tabs between the columns.
+pub fn Plan.table_text(self) -> Text {
+  var text = "shard\tstart\tend\n"
+  for index, range in @reads { text.add("{index + 1}\t{range.start}\t{range.end}\n") }
+  text
+}
