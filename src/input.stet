@@ -17,10 +17,19 @@ pub fn Input.name(self) -> Str { @file.name }
 pub fn Input.read(self, start: Size, end: Size) -> List<u8> {
   require start <= end <= @size
 
-  @file.read_exact(start, end - start) else fail @file.error(:changed)
+  @file.read_exact(start, end - start) else fail @changed()
 }
+
+pub fn Input.read_into(self, start: Size, edit buffer: [u8]) {
+  require start + buffer.size <= @size
+
+  if @file.read_at(start, edit buffer) < buffer.size { fail @changed() }
+}
+
+// The failure for a read that doesn't find what an earlier one did.
+pub fn Input.changed(self) -> io.Error { @file.error(:changed) }
 
 // A plan for a file that's still being written would leave records out.
 pub fn Input.check_unchanged(self) {
-  if @file.stat() != @opened_as { fail @file.error(:changed) }
+  if @file.stat() != @opened_as { fail @changed() }
 }

@@ -63,3 +63,34 @@ pub simd fn last_line_end(bytes: [u8]) -> Int? {
 
   none
 }
+
+pub simd fn count_line_ends(bytes: [u8]) -> Size {
+  tested claim result == bytes.count(b => b == '\n')
+
+  var count: Size = 0, at: Size = 0
+  while at + block_size <= bytes.size {
+    count += masks.bitmask_x64(k => bytes[at + k] == '\n').count_ones()
+    at += block_size
+  }
+
+  count + bytes[at..].count(byte => byte == '\n')
+}
+
+// Returns the position just past the first `count` line ends, or none if there are fewer.
+pub simd fn skip_lines(bytes: [u8], count: Size) -> Size? {
+  var left = count, at: Size = 0
+  while at + block_size <= bytes.size {
+    in_block = masks.bitmask_x64(k => bytes[at + k] == '\n').count_ones()
+    if in_block >= left { break }
+    left -= in_block
+    at += block_size
+  }
+
+  while left > 0 {
+    byte = try bytes.get(at)
+    if byte == '\n' { left -= 1 }
+    at += 1
+  }
+
+  at
+}

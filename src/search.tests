@@ -39,3 +39,11 @@ test "a buffer with no line end is one run, whatever its size" {
     expect last_line_end(bytes) is none
   }
 }
+
+test "line ends are counted and skipped, however far apart they are" {
+  step = each(1, 2, 7, 63, 64, 65, size)
+  bytes = List.filled_by(size, at => if (at + 1) % step == 0 { u8('\n') } else { 'A' })
+  expect count_line_ends(bytes) == size / step
+  for count in 0..=size / step { expect skip_lines(bytes, count) == count * step }
+  expect skip_lines(bytes, size / step + 1) is none
+}
