@@ -14,6 +14,8 @@ pub fn Input.open(path: Path) -> Input {
 
 pub fn Input.name(self) -> Str { @file.name }
 
+pub fn Input.is_same_file(self, other: Input) -> Bool { @opened_as.is_same_file(other.opened_as) }
+
 pub fn Input.read(self, start: Size, end: Size) -> List<u8> {
   require start <= end <= @size
 

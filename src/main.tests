@@ -1,6 +1,6 @@
 // These tests run the real main on a simulated machine.
 import server/scenarios { CommandResult, run_command, start_command, write_file }
-import ./samples { Sample }
+import ./samples { Record, Sample }
 
 // Four records of 16 bytes, whose quality lines begin like names.
 const reads = "@r1\nACGT\n+\n@III\n@r2\nACGT\n+\n@III\n@r3\nACGT\n+\n@III\n@r4\nACGT\n+\n@III\n"
@@ -83,11 +83,83 @@ test "a damaged file gets no plan" with scenarios {
   })
 }
 
+test "a paired plan matches a simple model" (
+  pairs: List<(Record, Record)>,
+  shards: FewShards,
+  has_crlf: Bool,
+  has_last_ending: Bool,
+) with scenarios {
+  first = Sample { records: pairs.map(pair => pair.0) }
+  second = Sample { records: pairs.map(pair => pair.1), has_crlf, has_last_ending }
+  (offsets, mate_offsets) = (first.boundaries("/1"), second.boundaries("/2 comment"))
+  cuts = model_cuts(offsets, shards)
+  var expected = "shard\tstart\tend\tmate_start\tmate_end\n"
+  for k in 1..cuts.size {
+    (from, to) = (cuts[k - 1], cuts[k])
+    expected.add("{k}\t{offsets[from]}\t{offsets[to]}\t{mate_offsets[from]}\t{mate_offsets[to]}\n")
+  }
+
+  with_tool(() => {
+    write_file("1.fq", first.text("/1"))
+    write_file("2.fq", second.text("/2 comment"))
+    run = run_command("-n {shards} 1.fq 2.fq")
+    expect run.exit_code == 0 and run.stdout == expected
+  })
+}
+
+test "pairs stay together when every name is the same" with scenarios {
+  with_tool(() => {
+    write_file("1.fq", "@r\nA\n+\n@\n".repeat(4))
+    write_file("2.fq", "@r\nACGTACGTAC\n+\n@IIIIIIIII\n" + "@r\nA\n+\n@\n".repeat(3))
+    expect run_command("-n 2 1.fq 2.fq") == CommandResult {
+      stdout: "shard\tstart\tend\tmate_start\tmate_end\n1\t0\t18\t0\t36\n2\t18\t36\t36\t54\n",
+    }
+  })
+}
+
+test "a companion that's out of step gets no plan" with scenarios {
+  with_tool(() => {
+    write_file("2.fq", reads[..48])
+    expect run_command("-n 2 reads.fq 2.fq")
+      == refusal(1, "the files aren't in step: they have 4 and 3 records")
+
+    write_file("2.fq", "")
+    expect run_command("-n 2 reads.fq 2.fq")
+      == refusal(1, "the files aren't in step: they have 4 and 0 records")
+
+    // Each of the four records is beside a cut or an end.
+    for index in 0..4 {
+      write_file("2.fq", reads.replace("@r{index + 1}", "@r9"))
+      at = index * 16
+      expect run_command("-n 2 reads.fq 2.fq")
+        == refusal(1, "the files aren't in step: the names at bytes {at} and {at} aren't a pair")
+    }
+  })
+}
+
+// The damage is far from every cut. With four blank lines in all, the file's total looks right.
+test "stray lines in either file of a pair get no plan" with scenarios {
+  run_of_records = "@r\nA\n+\n@\n".repeat(10)
+  with_tool(() => {
+    write_file("good.fq", run_of_records.repeat(4))
+    write_file("bad.fq", "{run_of_records}\n{run_of_records.repeat(2)}\n\n\n{run_of_records[9..]}")
+    expect run_command("-n 2 bad.fq good.fq")
+      == refusal(1, "\"bad.fq\": a line is missing or extra somewhere before byte 181")
+    expect run_command("-n 2 good.fq bad.fq")
+      == refusal(1, "\"bad.fq\": a line is missing or extra somewhere before byte 179")
+
+    write_file("bad.fq", "{run_of_records}\n{run_of_records.repeat(3)}")
+    expect run_command("-n 2 good.fq bad.fq")
+      == refusal(1, "\"bad.fq\": a line is missing or extra somewhere before byte 361")
+  })
+}
+
 test "a wrong command line or an unreadable file exits with 2" with scenarios {
   with_tool(() => {
     expect run_command("-n 2 x") == refusal(2, "\"x\": no such file or folder")
     expect run_command("-n 2 .").exit_code == 2
     expect run_command("-n 0 reads.fq").exit_code == 2
+    expect run_command("-n 2 reads.fq ./reads.fq").exit_code == 2
     expect run_command("reads.fq").exit_code == 2
     expect run_command("--help").stdout.contains("usage")
   })

@@ -1,5 +1,6 @@
 // Chooses where to cut a file, and writes the cuts as a table of byte ranges.
 import ./input { Input }
+import ./pairing
 import ./probe { Boundary }
 
 pub type ShardCount = Int where it >= 1, "has to be at least 1"
@@ -7,7 +8,9 @@ pub type ShardCount = Int where it >= 1, "has to be at least 1"
 // The bytes from `start` up to, but not including, `end`.
 pub data Range { start: Size, end: Size }
 
-pub data Plan { reads: List<Range> }
+// Each shard's range in the first file, and in the companion if there is one.
+pub data Plan { reads: List<Range>, mates: List<Range>? = none }
+  where mates is none or mates?.size == reads.size
 
 // Of the cuts that would divide `size` bytes evenly, returns the first that's past `offset`.
 fn next_even_cut(size: Size, shards: ShardCount, offset: Size) -> Size {
@@ -41,9 +44,20 @@ pub fn Plan.of(reads: Input, shards: ShardCount) -> Plan {
   Plan { reads: ranges_between(find_cuts(reads, shards)) }
 }
 
+pub fn Plan.of_pair(reads: Input, mates: Input, shards: ShardCount) -> Plan {
+  cuts = find_cuts(reads, shards)
+  mate_cuts = pairing.matching_cuts(reads, cuts, mates)
+  Plan { reads: ranges_between(cuts), mates: ranges_between(mate_cuts) }
+}
+
 // A header, and then a line for each shard, with tabs between the columns.
 pub fn Plan.table_text(self) -> Text {
-  var text = "shard\tstart\tend\n"
-  for index, range in @reads { text.add("{index + 1}\t{range.start}\t{range.end}\n") }
-  text
+  var text = "shard\tstart\tend"
+  if @mates is not none { text.add("\tmate_start\tmate_end") }
+  for index, range in @reads {
+    text.add("\n{index + 1}\t{range.start}\t{range.end}")
+    if @mates is some(mates) { text.add("\t{mates[index].start}\t{mates[index].end}") }
+  }
+
+  text + "\n"
 }
