@@ -28,6 +28,9 @@ pub fn Input.read_into(self, start: Size, edit buffer: [u8]) {
   if @file.read_at(start, edit buffer) < buffer.size { fail @changed() }
 }
 
+// Reads in order from the start.
+pub fn Input.reader(self) -> io.Reader { @file.reader() }
+
 // The failure for a read that doesn't find what an earlier one did.
 pub fn Input.changed(self) -> io.Error { @file.error(:changed) }
 

@@ -1,4 +1,4 @@
-// shardplan -n N READS [MATES]
+// shardplan -n N [--verify] READS [MATES]
 //
 // Prints byte ranges that divide a FASTQ file among jobs.
 import cli
@@ -7,6 +7,7 @@ import ./input { Input }
 import ./pairing
 import ./plan { Plan, ShardCount }
 import ./probe
+import ./verify
 
 // Prints balanced byte ranges that divide a FASTQ file among jobs, without splitting a record.
 // MATES is a companion file of paired records, which is cut at the same records as READS.
@@ -14,6 +15,7 @@ data Options {
   reads: cli.File,
   mates: cli.File?,
   shards: ShardCount,  // how many jobs to divide the file among
+  verify: Bool,        // first confirm the plan by a plain read of every record
 }
 
 Options is cli.Cli {
@@ -24,19 +26,32 @@ const exit_bad_data: u8 = 1
 const exit_unreadable: u8 = 2
 const exit_output_lost: u8 = 3
 
-fn make_plan(options: Options) -> Plan {
-  reads = Input.open(options.reads.path())
-  mates = options.mates.map(file => Input.open(file.path()))
-  plan = match mates {
-    none => Plan.of(reads, options.shards)
-    some(same) if same.is_same_file(reads) =>
-      fail cli.invalid("shardplan", "READS and MATES are the same file")
-    some(companion) => Plan.of_pair(reads, companion, options.shards)
+fn plan_one_file(reads: Input, options: Options) -> Plan {
+  plan = Plan.of(reads, options.shards)
+  if options.verify { verify.confirm(reads, plan.reads) }
+  reads.check_unchanged()
+  plan
+}
+
+fn plan_pair(reads: Input, mates: Input, options: Options) -> Plan {
+  if reads.is_same_file(mates) {
+    fail cli.invalid("shardplan", "READS and MATES are the same file")
+  }
+
+  plan = Plan.of_pair(reads, mates, options.shards)
+  if options.verify {
+    verify.confirm_pair(reads, plan.reads, mates, plan.mates else panic("a pair's plan has mates"))
   }
 
   reads.check_unchanged()
-  if mates is some(companion) { companion.check_unchanged() }
+  mates.check_unchanged()
   plan
+}
+
+fn make_plan(options: Options) -> Plan {
+  reads = Input.open(options.reads.path())
+  mates = options.mates else return plan_one_file(reads, options)
+  plan_pair(reads, Input.open(mates.path()), options)
 }
 
 fn main() -> u8 {
@@ -46,6 +61,7 @@ fn main() -> u8 {
       cli.Error(error) => cli.report(error)
       io.Error(error) => io.report(exit_unreadable, "shardplan: {error}")
       probe.NoBoundary(problem) => io.report(exit_bad_data, "shardplan: {problem}")
+      verify.Unconfirmed(problem) => io.report(exit_bad_data, "shardplan: {problem}")
       pairing.OutOfStep(problem) => io.report(exit_bad_data, "shardplan: {problem}")
     }
   }

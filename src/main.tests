@@ -38,6 +38,7 @@ test "the plan matches a simple model" (sample: Sample, shards: FewShards) with 
     write_file("sample.fq", sample.text())
     run = run_command("-n {shards} sample.fq")
     expect run.exit_code == 0 and run.stdout == expected
+    expect run_command("-n {shards} --verify sample.fq") == run
   })
 }
 
@@ -104,6 +105,7 @@ test "a paired plan matches a simple model" (
     write_file("2.fq", second.text("/2 comment"))
     run = run_command("-n {shards} 1.fq 2.fq")
     expect run.exit_code == 0 and run.stdout == expected
+    expect run_command("-n {shards} --verify 1.fq 2.fq") == run
   })
 }
 
@@ -151,6 +153,20 @@ test "stray lines in either file of a pair get no plan" with scenarios {
     write_file("bad.fq", "{run_of_records}\n{run_of_records.repeat(3)}")
     expect run_command("-n 2 good.fq bad.fq")
       == refusal(1, "\"bad.fq\": a line is missing or extra somewhere before byte 361")
+  })
+}
+
+test "--verify finds what's wrong far from every cut" with scenarios {
+  good = reads.repeat(5)
+  with_tool(() => {
+    write_file("good.fq", good)
+    write_file("a.fq", "{reads}@r1\nACGT\n+\n@II\n{good[80..]}")
+    expect run_command("-n 1 --verify a.fq")
+      == refusal(1, "\"a.fq\": line 20: the DNA and its quality scores differ in length")
+
+    write_file("a.fq", "{reads}@r9{good[67..]}")
+    expect run_command("-n 1 --verify good.fq a.fq")
+      == refusal(1, "\"a.fq\": line 17: this name and its mate's aren't a pair")
   })
 }
 
