@@ -63,3 +63,17 @@ test "other formats are refused at their start" {
   expect boundary_from(input_of(">chr1\nACGT\n"), 0) fails NoBoundary { place: :start, .. }
   expect boundary_from(input_of([0x1f, 0x8b, 8, 0]), 0) fails NoBoundary { place: :compressed, .. }
 }
+
+test "one changed byte never moves a cut into a record" (sample: Sample, position: u16, which: u8) {
+  var bytes = sample.text().into_bytes()
+  if bytes.is_empty() { return }
+
+  damaged_at = Int(position) % bytes.size
+  bytes[damaged_at] = "\n@+A \r"[Int(which) % 6]
+  input = input_of(bytes)
+  boundaries = sample.boundaries()
+  for proposed in max(damaged_at - 30, 0)..=min(damaged_at + 30, input.size) {
+    found = boundary_from(input, proposed) catch NoBoundary(_) { continue }
+    expect boundaries.has(found.offset)
+  }
+}
