@@ -20,9 +20,29 @@ pub type Verdict =
   | unsettled       // It takes another line to tell.
   | malformed       // No reading fits.
 
+// Whether `lines[at]` is valid as the line at this position of its record.
+spec fn plays_part(lines: [Line], at: Int, position: Int) -> Bool {
+  require 0 <= at < lines.size
+
+  line = lines[at]
+  if position == 0 { return line.first == '@' }
+  if position == 1 { return line.letters is :dna }
+  if position == 2 { return line.first == '+' }
+
+  line.letters is :dna | :quality and (at < 2 or line.size == lines[at - 2].size)
+}
+
+// Whether the excerpt can be read as records, one of which starts at line `cut`.
+spec fn is_reading(excerpt: Excerpt, cut: Int) -> Bool {
+  (not excerpt.starts_file or cut.floor_mod(4) == 0)
+    and (not excerpt.ends_file or (excerpt.lines.size - cut).floor_mod(4) == 0)
+    and every at in 0..excerpt.lines.size { plays_part(excerpt.lines, at, (at - cut).floor_mod(4)) }
+}
+
 // Whether line `at` is what it would have to be if line `cut` were a name.
 fn Excerpt.line_fits(self, at: Size, cut: Size) -> Bool {
   require at < @lines.size
+  claim result == plays_part(@lines, at, (at - cut).floor_mod(4))
 
   line = @lines[at]
   match (at - cut).floor_mod(lines_per_record) {
@@ -33,8 +53,9 @@ fn Excerpt.line_fits(self, at: Size, cut: Size) -> Bool {
   }
 }
 
-// Whether the lines can be read as records, one of which starts at line `cut`.
 fn Excerpt.allows_cut(self, cut: Size) -> Bool {
+  claim result == is_reading(self, cut)
+
   if @starts_file and cut % lines_per_record != 0 { return false }
   if @ends_file and (@lines.size - cut) % lines_per_record != 0 { return false }
 
@@ -47,10 +68,35 @@ fn Excerpt.allows_cut(self, cut: Size) -> Bool {
 
 // Finds the first record boundary at or after the proposed cut.
 pub fn Excerpt.judge(self) -> Verdict {
+  spec candidates_end = @lines_before + 4
+
+  // A cut is made only where the lines can be read in just one way.
+  claim if result is :boundary(cut) {
+    @lines_before <= cut < candidates_end
+      and is_reading(self, cut)
+      and (cut + 4 <= @lines.size or @ends_file and cut == @lines.size)
+      and every other in @lines_before..candidates_end {
+        other == cut or not is_reading(self, other)
+      }
+  }
+
+  claim (result is :malformed)
+    == every cut in @lines_before..candidates_end { not is_reading(self, cut) }
+
+  // The search ends, at the latest with the seventh line from the proposed cut.
+  claim if @ends_file or @lines.size >= @lines_before + 7 { result is not :unsettled }
+
   var found: Size? = none
   for cut in @lines_before..@lines_before + lines_per_record {
     if not @allows_cut(cut) { continue }
-    if found is not none { return :unsettled }
+    if found is some(earlier) {
+      if @ends_file or @lines.size >= 4 {
+        proof readings_differ(self, earlier, cut)
+      }
+
+      return :unsettled
+    }
+
     found = cut
   }
 
@@ -58,4 +104,46 @@ pub fn Excerpt.judge(self) -> Verdict {
 
   // The last reading left may only be the least wrong, so it has to hold for a whole record more.
   if @ends_file or cut + lines_per_record <= @lines.size { :boundary(cut) } else { :unsettled }
+}
+
+// Whether a plain read from the start finds only whole records.
+spec fn is_valid_file(file: [Line]) -> Bool {
+  file.size % 4 == 0 and every at in 0..file.size { plays_part(file, at, at % 4) }
+}
+
+// Whether the excerpt is the part of the file that follows its first `skipped` lines.
+spec fn is_part_of(excerpt: Excerpt, file: [Line], skipped: Int) -> Bool {
+  0 <= skipped
+    and skipped + excerpt.lines.size <= file.size
+    and excerpt.starts_file == (skipped == 0)
+    and excerpt.ends_file == (skipped + excerpt.lines.size == file.size)
+    and every at in 0..excerpt.lines.size { excerpt.lines[at] == file[skipped + at] }
+}
+
+// Whatever its quality lines look like, a valid file is cut only where a plain read starts a
+// record, and is never refused.
+pub proof fn agrees_with_a_plain_read(file: [Line], skipped: Size, excerpt: Excerpt) {
+  require is_valid_file(file), is_part_of(excerpt, file, skipped)
+  claim if excerpt.judge() is :boundary(cut) { (skipped + cut) % 4 == 0 }
+  claim excerpt.judge() is not :malformed
+
+  true_cut = excerpt.lines_before + (0 - skipped - excerpt.lines_before).floor_mod(4)
+  prove every at in 0..excerpt.lines.size {
+    plays_part(file, skipped + at, (at - true_cut).floor_mod(4))
+  }
+
+  prove is_reading(excerpt, true_cut)
+}
+
+// Among the first four lines, one reading's name would be another's DNA or separator.
+proof fn readings_differ(excerpt: Excerpt, a: Int, b: Int) {
+  require excerpt.ends_file or excerpt.lines.size >= 4, a < b < a + 4
+  claim not (is_reading(excerpt, a) and is_reading(excerpt, b))
+
+  if not excerpt.ends_file and is_reading(excerpt, a) and is_reading(excerpt, b) {
+    prove plays_part(excerpt.lines, a.floor_mod(4), 0)
+    prove plays_part(excerpt.lines, b.floor_mod(4), 0)
+    prove plays_part(excerpt.lines, a.floor_mod(4), (a - b).floor_mod(4))
+    prove plays_part(excerpt.lines, b.floor_mod(4), (b - a).floor_mod(4))
+  }
 }

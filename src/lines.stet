@@ -12,7 +12,7 @@ pub data Line {
   next: Size,  // where the next line starts, or the file ends
   first: u8?,
   letters: Letters,
-}
+} where letters is not :dna or (first != '@' and first != '+')
 
 pub type PageSize = Size where it >= 1
 
