@@ -19,7 +19,12 @@ pub type PageSize = Size where it >= 1
 // This is enough for the lines around a cut in a file of short reads.
 const default_page_size = 16 * 1024
 
-pub type Scanner { input: read Input, page_size: PageSize, page_start: Size, page: List<u8> }
+pub type Scanner {
+  pub readonly input: read Input,
+  page_size: PageSize,
+  page_start: Size,
+  page: List<u8>,
+}
 
 pub fn Scanner.new(input: Input, page_size: PageSize = default_page_size) -> Scanner {
   Scanner { input, page_size, page_start: 0, page: [] }
@@ -59,6 +64,7 @@ fn Scanner.run_end(edit self, start: Size, run: fn([u8]) -> Size) -> Size {
 
 pub fn Scanner.line_at(edit self, start: Size) -> Line {
   require start < @input.size
+  claim if succeeds { result.start == start }
 
   first = @byte_at(start)
 

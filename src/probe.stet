@@ -41,6 +41,13 @@ const lines_to_look_back = 2 * lines_per_record
 
 // Returns the last few lines that start before `offset`.
 fn lines_leading_to(edit scanner: Scanner, offset: Size) -> List<Line> {
+  claim scanner.input.size == old scanner.input.size
+  claim if succeeds {
+    every line in result { line.start < scanner.input.size }
+  }
+
+  claim if succeeds and offset == 0 { result.is_empty() }
+
   var lines = List<Line>(), start = offset
   while start > 0 and lines.size < lines_to_look_back {
     start = scanner.line_start_before(start)
@@ -53,20 +60,29 @@ fn lines_leading_to(edit scanner: Scanner, offset: Size) -> List<Line> {
 // Returns the first boundary at or after `proposed`. The records on both sides of it are whole.
 pub fn boundary_from(input: Input, proposed: Size) -> Boundary {
   require proposed <= input.size
+  claim if succeeds { proposed <= result.offset <= input.size }
+  claim if succeeds and proposed == 0 { result.offset == 0 }
 
   var scanner = Scanner(input)
   var lines = lines_leading_to(edit scanner, proposed)
   lines_before = lines.size
   starts_file = lines.is_empty() or lines[0].start == 0
   loop {
+    invariant every line in lines { line.start < input.size }
+    invariant if proposed == 0 and lines.size > 0 { lines[0].start == 0 }
+
     next = lines.last()?.next else 0
     match Excerpt { lines, lines_before, starts_file, ends_file: next == input.size }.judge() {
       :unsettled => lines.push(scanner.line_at(next))
       :malformed => fail no_boundary(input, proposed, lines)
-      :boundary(cut) => return Boundary {
-        offset: lines.get(cut)?.start else input.size,
-        name_before: lines.get(cut - lines_per_record),
-        name_after: lines.get(cut),
+      :boundary(cut) => {
+        offset = lines.get(cut)?.start else input.size
+
+        // Reading forward can only disagree with reading backward if the file was rewritten.
+        if offset < proposed { fail input.changed() }
+
+        name_before = lines.get(cut - lines_per_record)
+        return Boundary { offset, name_before, name_after: lines.get(cut) }
       }
     }
   }
