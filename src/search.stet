@@ -6,48 +6,65 @@ const block_size = 64
 
 // Any letter counts, which covers the IUPAC codes and masked bases. Old instruments write a dot for
 // a base that they couldn't call.
-inline fn is_dna(byte: u8) -> Bool { ((byte | 0x20) -% 'a' < 26) | (byte == '.') }
+inline fn is_dna(byte: u8) -> Bool {
+  claim result == (byte is 'A'..='Z' | 'a'..='z' | '.')
 
-inline fn is_quality(byte: u8) -> Bool { byte -% '!' <= '~' - '!' }
+  ((byte | 0x20) -% 'a' < 26) | (byte == '.')
+}
+
+inline fn is_quality(byte: u8) -> Bool {
+  claim result == (byte is '!'..='~')
+
+  byte -% '!' <= '~' - '!'
+}
 
 // Returns the position of the first byte that `stops` the search, or the size if there's none.
 inline fn first_stop(bytes: [u8], stops: fn(u8) -> Bool) -> Size {
+  claim result <= bytes.size and (result == bytes.size or stops(bytes[result]))
+  claim every i in 0..result { not stops(bytes[i]) }
+
   var at: Size = 0
   while at + block_size <= bytes.size {
+    invariant every i in 0..at { not stops(bytes[i]) }
+
     found = masks.bitmask_x64(k => stops(bytes[at + k]))
+    prove every i in at..at + block_size { has_bit(found, i - at) == stops(bytes[i]) }
     if found != 0 { return at + masks.first_set_bit(found) }
     at += block_size
   }
 
-  while at < bytes.size and not stops(bytes[at]) { at += 1 }
+  while at < bytes.size and not stops(bytes[at]) {
+    invariant every i in 0..at { not stops(bytes[i]) }
+
+    at += 1
+  }
 
   at
 }
 
 // Returns how many bytes at the start are DNA letters.
 pub simd fn dna_run(bytes: [u8]) -> Size {
-  tested claim result
-    == (bytes.find_where(b => b is not 'A'..='Z' | 'a'..='z' | '.') else bytes.size)
+  claim result == (bytes.find_where(b => b is not 'A'..='Z' | 'a'..='z' | '.') else bytes.size)
 
   first_stop(bytes, byte => not is_dna(byte))
 }
 
 // Returns how many bytes at the start are quality scores.
 pub simd fn quality_run(bytes: [u8]) -> Size {
-  tested claim result == (bytes.find_where(b => b is not '!'..='~') else bytes.size)
+  claim result == (bytes.find_where(b => b is not '!'..='~') else bytes.size)
 
   first_stop(bytes, byte => not is_quality(byte))
 }
 
 // Returns how many bytes come before the first line end, or the size if there's none.
 pub simd fn line_run(bytes: [u8]) -> Size {
-  tested claim result == (bytes.find('\n') else bytes.size)
+  claim result == (bytes.find('\n') else bytes.size)
 
   first_stop(bytes, byte => byte == '\n')
 }
 
 pub simd fn last_line_end(bytes: [u8]) -> Int? {
-  tested claim result == bytes.find_last('\n')
+  claim result == bytes.find_last('\n')
 
   var end = bytes.size
   while end >= block_size {
@@ -78,6 +95,11 @@ pub simd fn count_line_ends(bytes: [u8]) -> Size {
 
 // Returns the position just past the first `count` line ends, or none if there are fewer.
 pub simd fn skip_lines(bytes: [u8], count: Size) -> Size? {
+  tested claim (result is none) == (bytes.count(b => b == '\n') < count)
+  tested claim if result is some(end) {
+    bytes[..end].count(b => b == '\n') == count and (end == 0 or bytes[end - 1] == '\n')
+  }
+
   var left = count, at: Size = 0
   while at + block_size <= bytes.size {
     in_block = masks.bitmask_x64(k => bytes[at + k] == '\n').count_ones()
