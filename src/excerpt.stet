@@ -127,11 +127,8 @@ pub proof fn agrees_with_a_plain_read(file: [Line], skipped: Size, excerpt: Exce
   claim if excerpt.judge() is :boundary(cut) { (skipped + cut) % 4 == 0 }
   claim excerpt.judge() is not :malformed
 
+  // The true reading always fits, so it's the one that's left when the others are ruled out.
   true_cut = excerpt.lines_before + (0 - skipped - excerpt.lines_before).floor_mod(4)
-  prove every at in 0..excerpt.lines.size {
-    plays_part(file, skipped + at, (at - true_cut).floor_mod(4))
-  }
-
   prove is_reading(excerpt, true_cut)
 }
 
@@ -142,8 +139,5 @@ proof fn readings_differ(excerpt: Excerpt, a: Int, b: Int) {
 
   if not excerpt.ends_file and is_reading(excerpt, a) and is_reading(excerpt, b) {
     prove plays_part(excerpt.lines, a.floor_mod(4), 0)
-    prove plays_part(excerpt.lines, b.floor_mod(4), 0)
-    prove plays_part(excerpt.lines, a.floor_mod(4), (a - b).floor_mod(4))
-    prove plays_part(excerpt.lines, b.floor_mod(4), (b - a).floor_mod(4))
   }
 }

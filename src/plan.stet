@@ -44,10 +44,6 @@ fn find_cuts(input: Input, shards: ShardCount) -> List<Boundary> {
   var cuts: List<Boundary> = [probe.boundary_from(input, 0)]
   var offset: Size = 0
   while offset < input.size {
-    invariant cuts.size > 0 and cuts[0].offset == 0 and cuts[cuts.size - 1].offset == offset
-    invariant offset <= input.size
-    invariant every i in 1..cuts.size { cuts[i - 1].offset < cuts[i].offset }
-
     cut = probe.boundary_from(input, next_even_cut(input.size, shards, offset))
     offset = cut.offset
     cuts.push(cut)

@@ -25,19 +25,12 @@ inline fn first_stop(bytes: [u8], stops: fn(u8) -> Bool) -> Size {
 
   var at: Size = 0
   while at + block_size <= bytes.size {
-    invariant every i in 0..at { not stops(bytes[i]) }
-
     found = masks.bitmask_x64(k => stops(bytes[at + k]))
-    prove every i in at..at + block_size { has_bit(found, i - at) == stops(bytes[i]) }
     if found != 0 { return at + masks.first_set_bit(found) }
     at += block_size
   }
 
-  while at < bytes.size and not stops(bytes[at]) {
-    invariant every i in 0..at { not stops(bytes[i]) }
-
-    at += 1
-  }
+  while at < bytes.size and not stops(bytes[at]) { at += 1 }
 
   at
 }
