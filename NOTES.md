@@ -16,3 +16,18 @@
 4. Paired records always go to the same job.
 5. No shard is larger than its even share of the file by as much as one record.
 6. A run that finds something wrong prints no plan, and no run changes a file.
+
+## Other rules
+- A record is exactly four lines. Wrapped records and blank lines between or after records are damage.
+- A name begins with `@`, and a separator with `+`. The rest of a separator is ignored.
+- DNA is ASCII letters of either case, and dots. It may be empty.
+- Quality scores are from `!` to `~`, and there's one for each DNA letter.
+- Lines end with LF or CR LF. The last line needs no ending, unless it's empty.
+- Cut k of N is the first record boundary at or after byte k × size / N, rounded down.
+- Cuts that reach the same boundary count once, so there can be fewer than N shards, and an empty file
+  has none. A line on standard error says so, and the exit code is still 0.
+- Only READS is balanced. The sizes of the shards of MATES follow from it.
+- A record's mate is the record at the same position in the other file.
+- Two names are a pair if they're the same up to the first space or tab, except that one may end in 1
+  and the other in 2 after a `/`, `.` or `_`.
+- READS and MATES have to be regular files, and not the same one.
