@@ -1,5 +1,4 @@
 // Establishes a record boundary by reading only the lines near it.
-import system
 import ./excerpt { Excerpt, lines_per_record }
 import ./input { Input }
 import ./lines { Line, Scanner }
