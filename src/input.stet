@@ -7,6 +7,7 @@ pub type Input { file: io.File, opened_as: io.Stat, pub readonly size: Size }
 pub fn Input.open(path: Path) -> Input {
   file = io.open(path)
   opened_as = file.stat()
+  if opened_as.kind is :folder { fail file.error(:is_folder) }
   if opened_as.kind is not :file { fail file.error(:not_file) }
 
   Input { file, opened_as, size: opened_as.size }

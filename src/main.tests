@@ -173,7 +173,7 @@ test "--verify finds what's wrong far from every cut" with scenarios {
 test "a wrong command line or an unreadable file exits with 2" with scenarios {
   with_tool(() => {
     expect run_command("-n 2 x") == refusal(2, "\"x\": no such file or folder")
-    expect run_command("-n 2 .").exit_code == 2
+    expect run_command("-n 2 .") == refusal(2, "\".\": it's a folder")
     expect run_command("-n 0 reads.fq").exit_code == 2
     expect run_command("-n 2 reads.fq ./reads.fq").exit_code == 2
     expect run_command("reads.fq").exit_code == 2
