@@ -1,7 +1,6 @@
-// Reads lines from anywhere in a file, forward or backward. It holds one page at a time, so a line
-// of any length takes the same memory.
-import ./input { Input }
+// Reads lines from anywhere in a file, forward or backward.
 import ./search
+import ./window { Window }
 
 // The narrowest class that has all of a line's bytes. DNA letters are also valid quality scores.
 pub type Letters = dna | quality | other
@@ -14,85 +13,56 @@ pub data Line {
   letters: Letters,
 } where letters is not :dna or (first != '@' and first != '+')
 
-pub type PageSize = Size where it >= 1
+pub fn line_at(edit window: Window, start: Size) -> Line {
+  require start < window.input.size
+  tested claim if succeeds { result.start == start }
 
-// This is enough for the lines around a cut in a file of short reads.
-const default_page_size = 16 * 1024
-
-pub type Scanner {
-  pub readonly input: read Input,
-  page_size: PageSize,
-  page_start: Size,
-  page: List<u8>,
-}
-
-pub fn Scanner.new(input: Input, page_size: PageSize = default_page_size) -> Scanner {
-  Scanner { input, page_size, page_start: 0, page: [] }
-}
-
-// Loads the page that has the byte at `offset`, and returns that byte's position in it.
-fn Scanner.load(edit self, offset: Size) -> Size {
-  require offset < @input.size
-
-  if not (@page_start <= offset < @page_start + @page.size) {
-    start = offset - offset % @page_size
-    @page = @input.read(start, min(start + @page_size, @input.size))
-    @page_start = start
-  }
-
-  offset - @page_start
-}
-
-fn Scanner.byte_at(edit self, offset: Size) -> u8 {
-  at = @load(offset)
-  @page[at]
-}
-
-// Returns where a run that starts at `start` ends. `run` measures the part of it that's in one
-// page.
-fn Scanner.run_end(edit self, start: Size, run: fn([u8]) -> Size) -> Size {
-  var end = start
-  while end < @input.size {
-    at = @load(end)
-    length = run(@page[at..])
-    end += length
-    if at + length < @page.size { break }
-  }
-
-  end
-}
-
-pub fn Scanner.line_at(edit self, start: Size) -> Line {
-  require start < @input.size
-  claim if succeeds { result.start == start }
-
-  first = @byte_at(start)
+  first = window.bytes_from(start)[0]
 
   // Each class contains the one before, so the three searches together pass over the line once.
-  dna_end = @run_end(start, search.dna_run)
-  quality_end = @run_end(dna_end, search.quality_run)
-  line_end = @run_end(quality_end, search.line_run)
-  end = if line_end > start and @byte_at(line_end - 1) == '\r' { line_end - 1 } else { line_end }
+  dna_end = window.run_end(start, search.dna_run)
+  quality_end = window.run_end(dna_end, search.quality_run)
+  line_end = window.run_end(quality_end, search.line_run)
+  end = line_end - Int(line_end > start and window.bytes_before(line_end).last() == '\r')
 
   Line {
     start,
     size: end - start,
-    next: min(line_end + 1, @input.size),
+    next: min(line_end + 1, window.input.size),
     first: if end > start { first } else { none },
     letters: if dna_end == end { :dna } else if quality_end == end { :quality } else { :other },
   }
 }
 
-// Returns the start of the last line that starts before `offset`.
-pub fn Scanner.line_start_before(edit self, offset: Size) -> Size {
-  require 0 < offset <= @input.size
+// Returns the line before the one that starts at `next`. This too passes over it once, backward.
+pub fn line_before(edit window: Window, next: Size) -> Line {
+  require 0 < next <= window.input.size
+  tested claim if succeeds { result.start < next }
 
-  var end: Size = offset - 1
-  while end > 0 {
-    last = @load(end - 1)
-    if search.last_line_end(@page[..last + 1]) is some(at) { return @page_start + at + 1 }
-    end = @page_start
+  line_end = next - 1
+  end = line_end - Int(line_end > 0 and window.bytes_before(line_end).last() == '\r')
+  dna_start = window.run_start(end, search.final_dna_run)
+  quality_start = window.run_start(dna_start, search.final_quality_run)
+  start = window.run_start(quality_start, search.final_line_run)
+
+  Line {
+    start,
+    size: end - start,
+    next,
+    first: if end > start { window.bytes_from(start)[0] } else { none },
+    letters: if dna_start == start {
+      :dna
+    } else if quality_start == start {
+      :quality
+    } else {
+      :other
+    },
   }
+}
 
-  0
+// Returns the start of the last line that starts before `offset`.
+pub fn line_start_before(edit window: Window, offset: Size) -> Size {
+  require 0 < offset <= window.input.size
+
+  window.run_start(offset - 1, search.final_line_run)
 }

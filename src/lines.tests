@@ -37,24 +37,26 @@ fn plain_lines(text: [u8]) -> List<Line> {
 test "lines match a plain split, wherever the pages end" (pieces: List<Piece>, page: u8) {
   text = pieces.map(piece => piece.text).join("")
   input = input_of(text)
-  var scanner = Scanner(input, Int(page) + 1)
+  var window = Window(input, Int(page) + 1)
   for line in plain_lines(text) {
-    expect scanner.line_at(line.start) == line
+    expect line_at(edit window, line.start) == line
+    if line.next < text.size { expect line_before(edit window, line.next) == line }
     for offset in [line.start + 1, (line.start + line.next + 1) / 2, line.next] {
-      expect scanner.line_start_before(offset) == line.start
+      expect line_start_before(edit window, offset) == line.start
     }
   }
 }
 
 test "a CR LF that two pages share is one line end" {
   input = input_of("ACG\r\nI")
-  var scanner = Scanner(input, 4)
-  expect scanner.line_at(0) == Line { start: 0, size: 3, next: 5, first: 'A', letters: :dna }
+  var window = Window(input, 4)
+  expect line_at(edit window, 0) == Line { start: 0, size: 3, next: 5, first: 'A', letters: :dna }
+  expect line_before(edit window, 5) == line_at(edit window, 0)
 }
 
 test "a file that shrinks is reported, and not taken to end early" {
   input = input_of("ACGT\nACGT\n")
   io.open_to_write("reads.fq").resize(7)
-  var scanner = Scanner(input, 4)
-  expect scanner.line_at(5) fails io.Error { reason: :changed, .. }
+  var window = Window(input, 4)
+  expect line_at(edit window, 5) fails io.Error { reason: :changed, .. }
 }

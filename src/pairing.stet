@@ -9,6 +9,7 @@ import ./line_index { LineIndex }
 import ./lines { Line }
 import ./names
 import ./probe { Boundary }
+import ./window { Window }
 
 pub type OutOfStep =
   | stray_lines(file: Text, offset: Size)
@@ -48,9 +49,11 @@ fn records_before(input: Input, index: LineIndex, offset: Size) -> Size {
 
 // For each of the cuts in `reads`, returns the boundary in `mates` with as many records before it.
 pub fn matching_cuts(reads: Input, cuts: [Boundary], mates: Input) -> List<Boundary> {
+  var window = Window(mates)
+
   // The wrong file usually shows at one end, so look there before reading it all.
-  _ = probe.boundary_from(mates, 0)
-  _ = probe.boundary_from(mates, mates.size)
+  _ = probe.boundary_from(edit window, 0)
+  _ = probe.boundary_from(edit window, mates.size)
 
   read_index = LineIndex.of(reads)
   mate_index = LineIndex.of(mates)
@@ -60,7 +63,7 @@ pub fn matching_cuts(reads: Input, cuts: [Boundary], mates: Input) -> List<Bound
 
   cuts.map(cut => {
     offset = mate_index.offset_of(records_before(reads, read_index, cut.offset) * lines_per_record)
-    mate_cut = probe.boundary_from(mates, offset)
+    mate_cut = probe.boundary_from(edit window, offset)
     if mate_cut.offset != offset { fail OutOfStep.stray_lines(mates.name(), offset) }
 
     check_names(reads, cut.name_before, mates, mate_cut.name_before)

@@ -2,6 +2,7 @@
 import ./input { Input }
 import ./pairing
 import ./probe { Boundary }
+import ./window { Window }
 
 pub type ShardCount = Int where it >= 1, "has to be at least 1"
 
@@ -41,10 +42,11 @@ fn find_cuts(input: Input, shards: ShardCount) -> List<Boundary> {
       and every i in 1..result.size { result[i - 1].offset < result[i].offset }
   }
 
-  var cuts: List<Boundary> = [probe.boundary_from(input, 0)]
+  var window = Window(input)
+  var cuts: List<Boundary> = [probe.boundary_from(edit window, 0)]
   var offset: Size = 0
   while offset < input.size {
-    cut = probe.boundary_from(input, next_even_cut(input.size, shards, offset))
+    cut = probe.boundary_from(edit window, next_even_cut(input.size, shards, offset))
     offset = cut.offset
     cuts.push(cut)
   }

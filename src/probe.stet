@@ -1,7 +1,8 @@
 // Establishes a record boundary by reading only the lines near it.
 import ./excerpt { Excerpt, lines_per_record }
 import ./input { Input }
-import ./lines { Line, Scanner }
+import ./lines { Line, line_at, line_before, line_start_before }
+import ./window { Window }
 
 // A place between two records, with the name line of each. A file's ends are boundaries too.
 pub data Boundary { offset: Size, name_before: Line?, name_after: Line? }
@@ -38,47 +39,59 @@ fn no_boundary(input: Input, proposed: Size, lines: [Line]) -> NoBoundary {
 // One record isn't enough. If it has lost its name, the quality line before it can pass for one.
 const lines_to_look_back = 2 * lines_per_record
 
+// The search reads at most seven lines past the proposed cut.
+const most_lines = lines_to_look_back + 7
+
 // Returns the last few lines that start before `offset`.
-fn lines_leading_to(edit scanner: Scanner, offset: Size) -> List<Line> {
-  claim scanner.input.size == old scanner.input.size
-  claim if succeeds {
-    every line in result { line.start < scanner.input.size }
+fn lines_leading_to(edit window: Window, offset: Size) -> List<Line> {
+  tested claim window.input.size == old window.input.size
+  tested claim if succeeds {
+    every line in result { line.start < window.input.size }
   }
 
-  claim if succeeds and offset == 0 { result.is_empty() }
+  tested claim if succeeds and offset == 0 { result.is_empty() }
 
-  var lines = List<Line>(), start = offset
-  while start > 0 and lines.size < lines_to_look_back {
-    start = scanner.line_start_before(start)
-    lines.insert(0, scanner.line_at(start))
+  var lines = List<Line>()
+  lines.reserve(most_lines)
+  if offset == 0 { return lines }
+
+  last_start = line_start_before(edit window, offset)
+  var start = last_start
+  while start > 0 and lines.size < lines_to_look_back - 1 {
+    line = line_before(edit window, start)
+    start = line.start
+    lines.push(line)
   }
 
+  lines.reverse()
+  lines.push(line_at(edit window, last_start))
   lines
 }
 
 // Returns the first boundary at or after `proposed`. The records on both sides of it are whole.
-pub fn boundary_from(input: Input, proposed: Size) -> Boundary {
-  require proposed <= input.size
-  claim if succeeds { proposed <= result.offset <= input.size }
-  claim if succeeds and proposed == 0 { result.offset == 0 }
+pub fn boundary_from(edit window: Window, proposed: Size) -> Boundary {
+  require proposed <= window.input.size
+  tested claim if succeeds { proposed <= result.offset <= window.input.size }
+  tested claim if succeeds and proposed == 0 { result.offset == 0 }
 
-  var scanner = Scanner(input)
-  var lines = lines_leading_to(edit scanner, proposed)
+  size = window.input.size
+  window.center_on(proposed)
+  var lines = lines_leading_to(edit window, proposed)
   lines_before = lines.size
   starts_file = lines.is_empty() or lines[0].start == 0
   loop {
-    invariant every line in lines { line.start < input.size }
+    invariant every line in lines { line.start < size }
     invariant if proposed == 0 and lines.size > 0 { lines[0].start == 0 }
 
     next = lines.last()?.next else 0
-    match Excerpt { lines, lines_before, starts_file, ends_file: next == input.size }.judge() {
-      :unsettled => lines.push(scanner.line_at(next))
-      :malformed => fail no_boundary(input, proposed, lines)
+    match Excerpt { lines, lines_before, starts_file, ends_file: next == size }.judge() {
+      :unsettled => lines.push(line_at(edit window, next))
+      :malformed => fail no_boundary(window.input, proposed, lines)
       :boundary(cut) => {
-        offset = lines.get(cut)?.start else input.size
+        offset = lines.get(cut)?.start else size
 
         // Reading forward can only disagree with reading backward if the file was rewritten.
-        if offset < proposed { fail input.changed() }
+        if offset < proposed { fail window.input.changed() }
 
         name_before = lines.get(cut - lines_per_record)
         return Boundary { offset, name_before, name_after: lines.get(cut) }

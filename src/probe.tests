@@ -3,6 +3,11 @@ import ./samples { Sample, input_of }
 
 with Fs, Disk, FileInfo, FileControl = FakeDisk.new()
 
+fn boundary_in(input: Input, proposed: Size) -> Boundary {
+  var window = Window(input)
+  boundary_from(edit window, proposed)
+}
+
 test "it finds the first boundary at or after any offset" (sample: Sample, position: u16) {
   input = input_of(sample.text())
   offsets = sample.boundaries()
@@ -12,7 +17,7 @@ test "it finds the first boundary at or after any offset" (sample: Sample, posit
 
   for proposed in proposals {
     index = offsets.count(offset => offset < proposed)
-    found = boundary_from(input, proposed)
+    found = boundary_in(input, proposed)
     expect found.offset == offsets[index]
     expect found.name_before?.start == offsets.get(index - 1)
     expect found.name_after?.start == if found.offset < input.size { found.offset } else { none }
@@ -22,14 +27,14 @@ test "it finds the first boundary at or after any offset" (sample: Sample, posit
 test "from every byte of a file whose quality lines all look like names" {
   input = input_of("@a\nAC\n+\n@a\n".repeat(5))
   for proposed in 0..=input.size {
-    expect boundary_from(input, proposed).offset == proposed.round_up(11)
+    expect boundary_in(input, proposed).offset == proposed.round_up(11)
   }
 }
 
 test "a record may be longer than many pages" {
   record = "@long\n{"A".repeat(50_000)}\n+\n{"@".repeat(50_000)}\n"
   input = input_of(record.repeat(2))
-  expect boundary_from(input, each(3, 30_000, 70_000)).offset == record.size
+  expect boundary_in(input, each(3, 30_000, 70_000)).offset == record.size
 }
 
 // Its record is wrapped at four letters, and four of the quality lines read as a record themselves.
@@ -38,7 +43,7 @@ test "a record that's imitated inside a wrapped one is never used" {
   wrapped = "@w\n{"ACGT\n".repeat(6)}+\nIIII\n@III\nACGC\n+III\nIIII\nIIII\n"
   input = input_of(whole + wrapped + whole)
   for proposed in 1..=whole.size + wrapped.size {
-    expect boundary_from(input, proposed) fails NoBoundary { place: :middle, .. }
+    expect boundary_in(input, proposed) fails NoBoundary { place: :middle, .. }
   }
 }
 
@@ -47,7 +52,7 @@ test "no cut is made beside a record that has lost a line" {
   damaged = each("ACGT\n+\n@III\n", "@r\n+\n@III\n", "@r\nACGT\n@III\n", "@r\nACGT\n+\n")
   input = input_of(whole.repeat(3) + damaged + whole.repeat(3))
   for proposed in 2 * whole.size + 1..=3 * whole.size + damaged.size {
-    expect boundary_from(input, proposed) fails NoBoundary { place: :middle, .. }
+    expect boundary_in(input, proposed) fails NoBoundary { place: :middle, .. }
   }
 }
 
@@ -55,13 +60,13 @@ test "a file that's cut short anywhere in a record has no boundary at its end" {
   record = "@r\nACGT\n+\n@III\n"
   for kept in 1..record.size - 1 {
     input = input_of(record.repeat(2) + record[..kept])
-    expect boundary_from(input, input.size) fails NoBoundary { place: :end, .. }
+    expect boundary_in(input, input.size) fails NoBoundary { place: :end, .. }
   }
 }
 
 test "other formats are refused at their start" {
-  expect boundary_from(input_of(">chr1\nACGT\n"), 0) fails NoBoundary { place: :start, .. }
-  expect boundary_from(input_of([0x1f, 0x8b, 8, 0]), 0) fails NoBoundary { place: :compressed, .. }
+  expect boundary_in(input_of(">chr1\nACGT\n"), 0) fails NoBoundary { place: :start, .. }
+  expect boundary_in(input_of([0x1f, 0x8b, 8, 0]), 0) fails NoBoundary { place: :compressed, .. }
 }
 
 test "one changed byte never moves a cut into a record" (sample: Sample, position: u16, which: u8) {
@@ -73,7 +78,7 @@ test "one changed byte never moves a cut into a record" (sample: Sample, positio
   input = input_of(bytes)
   boundaries = sample.boundaries()
   for proposed in max(damaged_at - 30, 0)..=min(damaged_at + 30, input.size) {
-    found = boundary_from(input, proposed) catch NoBoundary(_) { continue }
+    found = boundary_in(input, proposed) catch NoBoundary(_) { continue }
     expect boundaries.has(found.offset)
   }
 }

@@ -1,6 +1,7 @@
 // Searches of a buffer that test 64 bytes at a time. Each block becomes a mask with one bit for
 // each byte, and the answer is read off the mask.
 import masks
+import cpu/simd512
 
 const block_size = 64
 
@@ -39,6 +40,7 @@ inline fn first_stop(bytes: [u8], stops: fn(u8) -> Bool) -> Size {
 pub simd fn dna_run(bytes: [u8]) -> Size {
   claim result == (bytes.find_where(b => b is not 'A'..='Z' | 'a'..='z' | '.') else bytes.size)
 
+  simd512.enable()
   first_stop(bytes, byte => not is_dna(byte))
 }
 
@@ -46,6 +48,7 @@ pub simd fn dna_run(bytes: [u8]) -> Size {
 pub simd fn quality_run(bytes: [u8]) -> Size {
   claim result == (bytes.find_where(b => b is not '!'..='~') else bytes.size)
 
+  simd512.enable()
   first_stop(bytes, byte => not is_quality(byte))
 }
 
@@ -53,25 +56,48 @@ pub simd fn quality_run(bytes: [u8]) -> Size {
 pub simd fn line_run(bytes: [u8]) -> Size {
   claim result == (bytes.find('\n') else bytes.size)
 
+  simd512.enable()
   first_stop(bytes, byte => byte == '\n')
 }
 
-pub simd fn last_line_end(bytes: [u8]) -> Int? {
-  claim result == bytes.find_last('\n')
-
+// Returns how many bytes come after the last one that `stops` the search, or the size if none does.
+inline fn after_last_stop(bytes: [u8], stops: fn(u8) -> Bool) -> Size {
   var end = bytes.size
   while end >= block_size {
     at = end - block_size
-    found = masks.bitmask_x64(k => bytes[at + k] == '\n')
-    if found != 0 { return end - 1 - found.leading_zeros() }
+    found = masks.bitmask_x64(k => stops(bytes[at + k]))
+    if found != 0 { return bytes.size - end + found.leading_zeros() }
     end = at
   }
 
-  for at in reverse 0..end {
-    if bytes[at] == '\n' { return at }
-  }
+  while end > 0 and not stops(bytes[end - 1]) { end -= 1 }
 
-  none
+  bytes.size - end
+}
+
+// Returns how many bytes at the end are DNA letters.
+pub simd fn final_dna_run(bytes: [u8]) -> Size {
+  tested claim bytes.size - 1 - result
+    == (bytes.find_last_where(b => b is not 'A'..='Z' | 'a'..='z' | '.') else -1)
+
+  simd512.enable()
+  after_last_stop(bytes, byte => not is_dna(byte))
+}
+
+// Returns how many bytes at the end are quality scores.
+pub simd fn final_quality_run(bytes: [u8]) -> Size {
+  tested claim bytes.size - 1 - result == (bytes.find_last_where(b => b is not '!'..='~') else -1)
+
+  simd512.enable()
+  after_last_stop(bytes, byte => not is_quality(byte))
+}
+
+// Returns how many bytes come after the last line end, or the size if there's none.
+pub simd fn final_line_run(bytes: [u8]) -> Size {
+  tested claim bytes.size - 1 - result == (bytes.find_last('\n') else -1)
+
+  simd512.enable()
+  after_last_stop(bytes, byte => byte == '\n')
 }
 
 pub simd fn count_line_ends(bytes: [u8]) -> Size {

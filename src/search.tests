@@ -17,6 +17,11 @@ test "every byte value is in the right classes, in a block and in the tail" {
       expect dna_run(bytes) == if byte.is_letter() or byte == '.' { size } else { at }
       expect quality_run(bytes) == if 33 <= value <= 126 { size } else { at }
       expect line_run(bytes) == if value == 10 { at } else { size }
+
+      backward = bytes.reversed()
+      expect final_dna_run(backward) == dna_run(bytes)
+      expect final_quality_run(backward) == quality_run(bytes)
+      expect final_line_run(backward) == line_run(bytes)
     }
   }
 }
@@ -27,7 +32,9 @@ test "the first and the last of two line ends are found in every lane" {
       var bytes = letters_with('\n', first)
       bytes[last] = '\n'
       expect dna_run(bytes) == first and quality_run(bytes) == first and line_run(bytes) == first
-      expect last_line_end(bytes) == last
+      after = size - 1 - last
+      expect final_dna_run(bytes) == after and final_quality_run(bytes) == after
+      expect final_line_run(bytes) == after
     }
   }
 }
@@ -36,7 +43,8 @@ test "a buffer with no line end is one run, whatever its size" {
   for length in 0..size {
     bytes = List<u8>.filled(length, 'c')
     expect dna_run(bytes) == length and quality_run(bytes) == length and line_run(bytes) == length
-    expect last_line_end(bytes) is none
+    expect final_dna_run(bytes) == length and final_quality_run(bytes) == length
+    expect final_line_run(bytes) == length
   }
 }
 

@@ -1,0 +1,95 @@
+// A buffer that slides over a file, forward or backward, so that a line of any length takes the
+// same memory. It reads little after a jump, and more each time that it has to go on.
+import io
+import ./input { Input }
+
+pub type Capacity = Size where it >= 1
+
+// This stays in a core's first-level cache between being filled and being searched.
+pub const default_capacity = 32 * 1024
+
+// This is enough for the lines around a cut in a file of short reads.
+const first_read_size = 2048
+const growth = 4
+
+// `buffer[..size]` has the file's bytes from `start` on.
+pub type Window {
+  pub readonly input: read Input,
+  capacity: Capacity,
+  start: Size,
+  size: Size,
+  buffer: List<u8>,
+}
+
+pub fn Window.new(input: Input, capacity: Capacity = default_capacity) -> Window {
+  Window { input, capacity, start: 0, size: 0, buffer: [] }
+}
+
+fn Window.has(self, offset: Size) -> Bool { @start <= offset < @start + @size }
+
+fn Window.next_read_size(self) -> Size { min(max(@size * growth, first_read_size), @capacity) }
+
+// Reads `size` bytes, or as many as the file has left.
+fn Window.load(edit self, start: Size, size: Size) {
+  require start <= @input.size
+
+  length = min(size, @input.size - start)
+  @size = 0
+  @buffer.grow_to(length, 0)
+  @input.read_into(start, edit @buffer[..length])
+  (@start, @size) = (start, length)
+}
+
+// Gets ready to read on both sides of `offset`.
+pub fn Window.center_on(edit self, offset: Size) {
+  require offset <= @input.size
+
+  size = min(first_read_size, @capacity)
+  if not @has(offset) { @load(max(offset - size / 2, 0), size) }
+}
+
+// Returns one or more bytes, of which the first is at `offset`.
+pub inline fn Window.bytes_from(edit self, offset: Size) -> edit [u8] fails io.Error {
+  require offset < @input.size
+
+  if not @has(offset) { @load(offset, @next_read_size()) }
+  @buffer[offset - @start..@size]
+}
+
+// Returns one or more bytes, of which the last is just before `offset`.
+pub inline fn Window.bytes_before(edit self, offset: Size) -> edit [u8] fails io.Error {
+  require 0 < offset <= @input.size
+
+  if not @has(offset - 1) {
+    size = min(@next_read_size(), offset)
+    @load(offset - size, size)
+  }
+
+  @buffer[..offset - @start]
+}
+
+// Returns where a run that starts at `start` ends. `run` measures it at the start of a buffer.
+pub inline fn Window.run_end(edit self, start: Size, run: fn([u8]) -> Size) -> Size {
+  var end = start
+  while end < @input.size {
+    bytes = @bytes_from(end)
+    length = run(bytes)
+    end += length
+    if length < bytes.size { break }
+  }
+
+  end
+}
+
+// Returns where a run that ends at `end` starts. `run` measures it at the end of a buffer.
+pub inline fn Window.run_start(edit self, end: Size, run: fn([u8]) -> Size) -> Size {
+  var start = end
+  while start > 0 {
+    bytes = @bytes_before(start)
+    length = run(bytes)
+    start -= length
+    if length < bytes.size { break }
+  }
+
+  start
+}
