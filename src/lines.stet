@@ -66,3 +66,15 @@ pub fn line_start_before(edit window: Window, offset: Size) -> Size {
 
   window.run_start(offset - 1, search.final_line_run)
 }
+
+// Replaces `text` with the line that starts at `start`, without its LF or CR LF.
+pub fn copy_line(edit window: Window, start: Size, edit text: List<u8>) {
+  text.clear()
+  _ = window.run_end(start, bytes => {
+    length = search.line_run(bytes)
+    text.extend(bytes[..length])
+    length
+  })
+
+  if text.ends_with("\r") { text.truncate(text.size - 1) }
+}

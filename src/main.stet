@@ -3,9 +3,10 @@
 // Prints byte ranges that divide a FASTQ file among jobs.
 import cli
 import io
+import ./cuts { ShardCount }
 import ./input { Input }
 import ./pairing
-import ./plan { Plan, ShardCount }
+import ./plan { Plan }
 import ./probe
 import ./verify
 

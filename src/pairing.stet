@@ -6,7 +6,7 @@
 import ./excerpt { lines_per_record }
 import ./input { Input }
 import ./line_index { LineIndex }
-import ./lines { Line }
+import ./lines { copy_line }
 import ./names
 import ./probe { Boundary }
 import ./window { Window }
@@ -29,13 +29,32 @@ pub OutOfStep is Shown {
   }
 }
 
-fn check_names(reads: Input, read_name: Line?, mates: Input, mate_name: Line?) {
+// A file, with the name that was last read from it.
+type Side { window: Window, name: List<u8> = [] }
+
+fn check_names(edit reads: Side, read_record: Size, edit mates: Side, mate_record: Size) {
+  copy_line(edit reads.window, read_record, edit reads.name)
+  copy_line(edit mates.window, mate_record, edit mates.name)
+  if not names.are_mates(reads.name, mates.name) {
+    fail OutOfStep.different_names(read_record, mate_record)
+  }
+}
+
+// Checks that `mate_offset` is a boundary, and that the names on each side of the cut are pairs.
+fn check_cut(edit reads: Side, cut: Boundary, edit mates: Side, mate_offset: Size) {
+  mate_cut = probe.boundary_from(edit mates.window, mate_offset)
+  if mate_cut.offset != mate_offset {
+    fail OutOfStep.stray_lines(mates.window.input.name(), mate_offset)
+  }
+
   // There's no name before a file's start, or after its end.
-  (some(first), some(second)) = (read_name, mate_name) else return
-  first_text = reads.read(first.start, first.start + first.size)
-  second_text = mates.read(second.start, second.start + second.size)
-  if not names.are_mates(first_text, second_text) {
-    fail OutOfStep.different_names(first.start, second.start)
+  reads.window.center_on(cut.offset)
+  if (cut.record_before, mate_cut.record_before) is (some(read_record), some(mate_record)) {
+    check_names(edit reads, read_record, edit mates, mate_record)
+  }
+
+  if cut.offset < reads.window.input.size {
+    check_names(edit reads, cut.offset, edit mates, mate_offset)
   }
 }
 
@@ -48,7 +67,7 @@ fn records_before(input: Input, index: LineIndex, offset: Size) -> Size {
 }
 
 // For each of the cuts in `reads`, returns the boundary in `mates` with as many records before it.
-pub fn matching_cuts(reads: Input, cuts: [Boundary], mates: Input) -> List<Boundary> {
+pub fn matching_cuts(reads: Input, cuts: [Boundary], mates: Input) -> List<Size> {
   var window = Window(mates)
 
   // The wrong file usually shows at one end, so look there before reading it all.
@@ -61,13 +80,10 @@ pub fn matching_cuts(reads: Input, cuts: [Boundary], mates: Input) -> List<Bound
   mate_count = records_before(mates, mate_index, mates.size)
   if read_count != mate_count { fail OutOfStep.record_counts(read_count, mate_count) }
 
+  var read_side = Side { window: Window(reads) }, mate_side = Side { window }
   cuts.map(cut => {
     offset = mate_index.offset_of(records_before(reads, read_index, cut.offset) * lines_per_record)
-    mate_cut = probe.boundary_from(edit window, offset)
-    if mate_cut.offset != offset { fail OutOfStep.stray_lines(mates.name(), offset) }
-
-    check_names(reads, cut.name_before, mates, mate_cut.name_before)
-    check_names(reads, cut.name_after, mates, mate_cut.name_after)
-    mate_cut
+    check_cut(edit read_side, cut, edit mate_side, offset)
+    offset
   })
 }

@@ -3,15 +3,6 @@ import ./samples { Sample, input_of }
 
 with Fs, Disk, FileInfo, FileControl = FakeDisk.new()
 
-test next_even_cut {
-  100, 4, 0                                       => 25
-  100, 4, 24                                      => 25
-  100, 4, 25                                      => 50
-  100, 3, 99                                      => 100
-  3_000_000_000_000, 3, 0                         => 1_000_000_000_000
-  3_000_000_000_000, 9_000_000_000_000_000_000, 7 => 8
-}
-
 test "shards hold whole records, and none is a record over its share" (sample: Sample, extra: u8) {
   shards = Int(extra) + 1
   input = input_of(sample.text())

@@ -4,8 +4,9 @@ import ./input { Input }
 import ./lines { Line, line_at, line_before, line_start_before }
 import ./window { Window }
 
-// A place between two records, with the name line of each. A file's ends are boundaries too.
-pub data Boundary { offset: Size, name_before: Line?, name_after: Line? }
+// A place between two records, and where the first of them starts. A file's ends are boundaries
+// too.
+pub data Boundary { offset: Size, record_before: Size? }
 
 // The lines from byte `start` to byte `end` can't be read as records.
 pub data NoBoundary { file: Text, start: Size, end: Size, place: Place }
@@ -93,9 +94,18 @@ pub fn boundary_from(edit window: Window, proposed: Size) -> Boundary {
         // Reading forward can only disagree with reading backward if the file was rewritten.
         if offset < proposed { fail window.input.changed() }
 
-        name_before = lines.get(cut - lines_per_record)
-        return Boundary { offset, name_before, name_after: lines.get(cut) }
+        return Boundary { offset, record_before: lines.get(cut - lines_per_record)?.start }
       }
     }
   }
+}
+
+// Returns the size of a file's first four lines.
+pub fn first_record_size(edit window: Window) -> Size {
+  var end: Size = 0
+  for _ in 0..lines_per_record {
+    if end < window.input.size { end = line_at(edit window, end).next }
+  }
+
+  end
 }

@@ -19,8 +19,7 @@ test "it finds the first boundary at or after any offset" (sample: Sample, posit
     index = offsets.count(offset => offset < proposed)
     found = boundary_in(input, proposed)
     expect found.offset == offsets[index]
-    expect found.name_before?.start == offsets.get(index - 1)
-    expect found.name_after?.start == if found.offset < input.size { found.offset } else { none }
+    expect found.record_before == offsets.get(index - 1)
   }
 }
 

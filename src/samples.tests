@@ -49,3 +49,29 @@ pub fn Sample.boundaries(self, suffix: Str = "") -> List<Int> {
   for text in @record_texts(suffix) { offsets.push(offsets[offsets.size - 1] + text.size) }
   offsets
 }
+
+pub table Stray | text: Str {
+  nothing       | ""
+  lf            | "\n"
+  cr            | "\r"
+  marker        | "@"
+  plus          | "+"
+  base          | "A"
+  digit         | "1"
+  space         | " "
+  record        | "@x\nA\n+\nI\n"
+}
+
+// Something that's put into a file, perhaps in place of a byte.
+pub data Damage { position: u16, stray: Stray, replaces: Bool }
+
+pub fn damaged(text: [u8], damage: [Damage?]) -> List<u8> {
+  var bytes = copy text
+  for change in damage.filter_map(change => change) {
+    at = Int(change.position) % (bytes.size + 1)
+    rest = min(at + Int(change.replaces), bytes.size)
+    bytes = concat([bytes[..at], change.stray.text, bytes[rest..]])
+  }
+
+  bytes
+}
