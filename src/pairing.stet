@@ -3,9 +3,10 @@
 // A record's mate is the one at the same position in the other file. Searching for its name would
 // read far less, but names can repeat, and so could put a cut at the wrong record. So positions
 // come from counting every line of both files, and names only confirm them.
+import cores
 import ./excerpt { lines_per_record }
 import ./input { Input }
-import ./line_index { LineIndex }
+import ./line_numbers
 import ./lines { copy_line }
 import ./names
 import ./probe { Boundary }
@@ -58,32 +59,52 @@ fn check_cut(edit reads: Side, cut: Boundary, edit mates: Side, mate_offset: Siz
   }
 }
 
-// Returns the number of records before a boundary.
-fn records_before(input: Input, index: LineIndex, offset: Size) -> Size {
-  line = index.line_at(offset)
+// Returns the number of records before a boundary, which is at this line and this offset.
+fn records_before(input: Input, line: Size, offset: Size) -> Size {
   if line % lines_per_record != 0 { fail OutOfStep.stray_lines(input.name(), offset) }
 
   line / lines_per_record
 }
 
+type BatchSize = Size where it >= 1
+
+// A core checks this many cuts at a time.
+const default_batch_size = 256
+
 // For each of the cuts in `reads`, returns the boundary in `mates` with as many records before it.
-pub fn matching_cuts(reads: Input, cuts: [Boundary], mates: Input) -> List<Size> {
-  var window = Window(mates)
+pub fn matching_cuts(
+  reads: Input,
+  cuts: [Boundary],
+  mates: Input,
+  batch_size: BatchSize = default_batch_size,
+) -> List<Size> {
+  require cuts.last()?.offset == reads.size
 
   // The wrong file usually shows at one end, so look there before reading it all.
+  var window = Window(mates)
   _ = probe.boundary_from(edit window, 0)
   _ = probe.boundary_from(edit window, mates.size)
 
-  read_index = LineIndex.of(reads)
-  mate_index = LineIndex.of(mates)
-  read_count = records_before(reads, read_index, reads.size)
-  mate_count = records_before(mates, mate_index, mates.size)
+  lines = line_numbers.lines_at(reads, cuts.map(cut => cut.offset))
+  located = line_numbers.locate(mates, lines)
+  read_count = records_before(reads, lines[lines.size - 1], reads.size)
+  mate_count = records_before(mates, located.line_count, mates.size)
   if read_count != mate_count { fail OutOfStep.record_counts(read_count, mate_count) }
 
-  var read_side = Side { window: Window(reads) }, mate_side = Side { window }
-  cuts.map(cut => {
-    offset = mate_index.offset_of(records_before(reads, read_index, cut.offset) * lines_per_record)
-    check_cut(edit read_side, cut, edit mate_side, offset)
-    offset
-  })
+  cores.fold(
+    List.filled_by(cuts.size.ceil_div(batch_size), batch => batch * batch_size),
+    :in_order,
+    List<Size>(),
+    first => {
+      var read_side = Side { window: Window(reads) }, mate_side = Side { window: Window(mates) }
+      List.filled_by(min(batch_size, cuts.size - first), k => {
+        index = first + k
+        _ = records_before(reads, lines[index], cuts[index].offset)
+        offset = located.locations[index].offset(edit mate_side.window)
+        check_cut(edit read_side, cuts[index], edit mate_side, offset)
+        offset
+      })
+    },
+    (edit offsets, take batch) => offsets.extend(batch),
+  )
 }

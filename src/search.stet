@@ -103,6 +103,7 @@ pub simd fn final_line_run(bytes: [u8]) -> Size {
 pub simd fn count_line_ends(bytes: [u8]) -> Size {
   tested claim result == bytes.count(b => b == '\n')
 
+  simd512.enable()
   var count: Size = 0, at: Size = 0
   while at + block_size <= bytes.size {
     count += masks.bitmask_x64(k => bytes[at + k] == '\n').count_ones()
@@ -119,6 +120,7 @@ pub simd fn skip_lines(bytes: [u8], count: Size) -> Size? {
     bytes[..end].count(b => b == '\n') == count and (end == 0 or bytes[end - 1] == '\n')
   }
 
+  simd512.enable()
   var left = count, at: Size = 0
   while at + block_size <= bytes.size {
     in_block = masks.bitmask_x64(k => bytes[at + k] == '\n').count_ones()

@@ -40,12 +40,14 @@ fn Window.load(edit self, start: Size, size: Size) {
   (@start, @size) = (start, length)
 }
 
-// Gets ready to read on both sides of `offset`.
-pub fn Window.center_on(edit self, offset: Size) {
-  require offset <= @input.size
+// Gets ready to read on both sides of an offset from `start` to `start + spread`.
+pub fn Window.center_on(edit self, start: Size, spread: Size = 0) {
+  require start <= @input.size
 
-  size = min(first_read_size, @capacity)
-  if not @has(offset) { @load(max(offset - size / 2, 0), size) }
+  margin = min(first_read_size, @capacity) / 2
+  if not @has(start) {
+    @load(max(start - margin, 0), min(spread + 2 * margin, @capacity))
+  }
 }
 
 // Returns one or more bytes, of which the first is at `offset`.

@@ -1,0 +1,24 @@
+import system { FakeDisk }
+import ./cuts { find_cuts }
+import ./samples { Record, Sample, input_of }
+
+with Fs, Disk, FileInfo, FileControl = FakeDisk.new()
+
+test "batches of cuts are joined in order" (pairs: List<(Record, Record)>, batch: u8) {
+  first = Sample { records: pairs.map(pair => pair.0) }
+  second = Sample { records: pairs.map(pair => pair.1) }
+  (reads, mates) = (input_of(first.text()), input_of(second.text(), "mates.fq"))
+  every_boundary = find_cuts(reads, reads.size + 1)
+  expect matching_cuts(reads, every_boundary, mates, Int(batch) % 4 + 1) == second.boundaries()
+}
+
+test "the first pair that's out of step is reported, whichever batch ends first" {
+  reads = input_of("@a\nA\n+\nI\n".repeat(9))
+  mates = input_of("@a\nA\n+\nI\n".repeat(3) + "@b\nA\n+\nI\n".repeat(6), "mates.fq")
+  expect matching_cuts(
+    reads,
+    find_cuts(reads, 9),
+    mates,
+    each(1, 2),
+  ) fails OutOfStep.different_names(27, 27)
+}
