@@ -1,7 +1,8 @@
 // A file that's read in pieces, and whose size is fixed when it's opened.
 import io
+import shared_memory { Mapping }
 
-pub type Input { file: io.File, opened_as: io.Stat, pub readonly size: Size }
+pub type Input { path: Path, file: io.File, opened_as: io.Stat, pub readonly size: Size }
 
 // A plan is made of offsets, so this refuses a pipe or anything else that isn't a regular file.
 pub fn Input.open(path: Path) -> Input {
@@ -10,7 +11,7 @@ pub fn Input.open(path: Path) -> Input {
   if opened_as.kind is :folder { fail file.error(:is_folder) }
   if opened_as.kind is not :file { fail file.error(:not_file) }
 
-  Input { file, opened_as, size: opened_as.size }
+  Input { path, file, opened_as, size: opened_as.size }
 }
 
 pub fn Input.name(self) -> Str { @file.name }
@@ -27,6 +28,15 @@ pub fn Input.read_into(self, start: Size, edit buffer: [u8]) {
   require start + buffer.size <= @size
 
   if @file.read_at(start, edit buffer) < buffer.size { fail @changed() }
+}
+
+// A map owns its file, so this opens the path again. Returns none if that's now another file, or
+// if the system won't map it.
+pub fn Input.map(self) -> Mapping? {
+  again = Input.open(@path) catch _ { return none }
+  if not again.is_same_file(self) { return none }
+
+  shared_memory.map((take again.file).into_handle(), @size, :in_order) catch _ { return none }
 }
 
 // Reads in order from the start.

@@ -11,7 +11,7 @@ pub type Stride = Size where it >= 1
 const default_block_size = 4096
 
 // A core takes this many bytes at a time.
-const default_job_size = 8 * 1024 * 1024
+const default_job_size = 16 * 1024 * 1024
 
 // A line that starts after the first `line_ends` line ends from `block_start` on.
 pub data Location { block_start: Size, line_ends: Size }

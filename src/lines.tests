@@ -1,8 +1,9 @@
 import io
+import shared_memory { FakeMemory }
 import system { FakeDisk }
 import ./samples { input_of }
 
-with Fs, Disk, FileInfo, FileControl = FakeDisk.new()
+with Fs, Disk, FileInfo, FileControl = FakeDisk.new(), SharedMemory = FakeMemory.new()
 
 table Piece | text: Str {
   lf        | "\n"

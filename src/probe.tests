@@ -1,7 +1,8 @@
+import shared_memory { FakeMemory }
 import system { FakeDisk }
 import ./samples { Sample, input_of }
 
-with Fs, Disk, FileInfo, FileControl = FakeDisk.new()
+with Fs, Disk, FileInfo, FileControl = FakeDisk.new(), SharedMemory = FakeMemory.new()
 
 fn boundary_in(input: Input, proposed: Size) -> Boundary {
   var window = Window(input)

@@ -2,11 +2,12 @@
 // same memory. It reads little after a jump, and more each time that it has to go on.
 import io
 import ./input { Input }
+import ./source { Source }
 
 pub type Capacity = Size where it >= 1
 
 // This stays in a core's first-level cache between being filled and being searched.
-pub const default_capacity = 32 * 1024
+const default_capacity = 32 * 1024
 
 // This is enough for the lines around a cut in a file of short reads.
 const first_read_size = 2048
@@ -15,6 +16,7 @@ const growth = 4
 // `buffer[..size]` has the file's bytes from `start` on.
 pub type Window {
   pub readonly input: read Input,
+  source: Source,
   capacity: Capacity,
   start: Size,
   size: Size,
@@ -22,7 +24,7 @@ pub type Window {
 }
 
 pub fn Window.new(input: Input, capacity: Capacity = default_capacity) -> Window {
-  Window { input, capacity, start: 0, size: 0, buffer: [] }
+  Window { input, source: Source(input), capacity, start: 0, size: 0, buffer: [] }
 }
 
 fn Window.has(self, offset: Size) -> Bool { @start <= offset < @start + @size }
@@ -36,7 +38,7 @@ fn Window.load(edit self, start: Size, size: Size) {
   length = min(size, @input.size - start)
   @size = 0
   @buffer.grow_to(length, 0)
-  @input.read_into(start, edit @buffer[..length])
+  @source.read_into(start, edit @buffer[..length])
   (@start, @size) = (start, length)
 }
 
@@ -45,9 +47,10 @@ pub fn Window.center_on(edit self, start: Size, spread: Size = 0) {
   require start <= @input.size
 
   margin = min(first_read_size, @capacity) / 2
-  if not @has(start) {
-    @load(max(start - margin, 0), min(spread + 2 * margin, @capacity))
-  }
+  first = max(start - margin, 0)
+  if @start <= first and min(start + margin, @input.size) <= @start + @size { return }
+
+  @load(first, if @has(first) { @next_read_size() } else { min(spread + 2 * margin, @capacity) })
 }
 
 // Returns one or more bytes, of which the first is at `offset`.
