@@ -1,0 +1,126 @@
+// Checks the commonest kind of record with a fixed number of masks, so that no branch depends on
+// its length. A *short record* is a valid one with LF endings, a bare + as its separator, a name of
+// up to 128 bytes, and up to 192 letters of DNA, none of them a dot. Everything here stops at any
+// other record, valid or not, and leaves it to the caller.
+import masks
+import cpu/simd512
+import ./search
+
+const block_size = 64
+
+// A record is only checked here if the buffer has this many bytes from its start.
+pub const reach = 8 * block_size + 5
+
+// The three bytes between the DNA and its scores, as a little-endian number.
+const separator: u32 = 0x0a_2b_0a
+
+type InBlock = Int where 0 <= it <= block_size
+type InTwoBlocks = Int where 0 <= it <= 2 * block_size
+type InThreeBlocks = Int where 0 <= it <= 3 * block_size
+
+// Returns how many of the 64 bytes from `at` come before one that `stops` the run.
+inline fn run_in_block(bytes: [u8], at: Size, stops: fn(u8) -> Bool) -> InBlock {
+  require at + block_size <= bytes.size
+
+  masks.first_set_bit(masks.bitmask_x64(k => stops(bytes[at + k])))
+}
+
+inline fn run_in_two_blocks(bytes: [u8], at: Size, stops: fn(u8) -> Bool) -> InTwoBlocks {
+  require at + 2 * block_size <= bytes.size
+
+  first = run_in_block(bytes, at, stops)
+  rest = run_in_block(bytes, at + block_size, stops)
+  if first == block_size { block_size + rest } else { first }
+}
+
+inline fn run_in_three_blocks(bytes: [u8], at: Size, stops: fn(u8) -> Bool) -> InThreeBlocks {
+  require at + 3 * block_size <= bytes.size
+
+  first = run_in_block(bytes, at, stops)
+  rest = run_in_two_blocks(bytes, at + block_size, stops)
+  if first == block_size { block_size + rest } else { first }
+}
+
+// Returns where the record that starts at `at` ends, if it's a short one.
+inline fn record_end(bytes: [u8], at: Size) -> Size? {
+  require at + reach <= bytes.size
+
+  dna = at + run_in_two_blocks(bytes, at, byte => byte == '\n') + 1
+  letters = run_in_three_blocks(bytes, dna, byte => (byte | 0x20) -% 'a' >= 26)
+  quality = dna + letters + 3
+  scores = run_in_three_blocks(bytes, quality, byte => byte -% '!' > '~' - '!')
+  is_short = bytes[at] == '@'
+    and bytes[dna - 1] == '\n'
+    and bytes.load_le32(dna + letters) & 0xff_ff_ff == separator
+    and scores == letters
+    and bytes[quality + letters] == '\n'
+
+  if is_short { quality + letters + 1 } else { none }
+}
+
+inline fn skip_from(bytes: [u8], start: Size, end: Size) -> Size {
+  require end + reach <= bytes.size + 1
+
+  var at = start
+  while at < end { at = record_end(bytes, at) else break }
+
+  at
+}
+
+// Returns the first of the next four lines that looks like the start of a short record.
+inline fn likely_start(bytes: [u8], from: Size, end: Size) -> Size? {
+  require from < end, end + reach <= bytes.size + 1
+
+  var at = from
+  for _ in 0..4 {
+    at += search.line_run(bytes[at..]) + 1
+    if at >= end { break }
+    if bytes[at] == '@' and record_end(bytes, at) is not none { return at }
+  }
+
+  none
+}
+
+// Goes through the short records at the start of `bytes`, until it's at or past `limit`. Returns
+// where it stopped.
+pub simd fn skip(bytes: [u8], limit: Size) -> Size {
+  simd512.enable()
+  end = Size.of(min(limit, bytes.size + 1 - reach)) else return 0
+  if end == 0 { return 0 }
+
+  // Each record has to wait for the end of the one before, so the processor gets two to work on:
+  // one from each half. The second half only counts if the first ends exactly where it began.
+  middle = likely_start(bytes, end / 2, end) else return skip_from(bytes, 0, end)
+  var front: Size = 0, back = middle
+  while front < middle and back < end {
+    front = record_end(bytes, front) else break
+    back = record_end(bytes, back) else break
+  }
+
+  front = skip_from(bytes, front, middle)
+  skip_from(bytes, if front == middle { back } else { front }, end)
+}
+
+// Whether two names are the same up to and including a space or their end, within one block. That's
+// the usual way for them to be a pair.
+inline fn have_same_identifier(first: [u8], at: Size, second: [u8], mate_at: Size) -> Bool {
+  require at + block_size <= first.size, mate_at + block_size <= second.size
+
+  differences = masks.bitmask_x64(k => first[at + k] != second[mate_at + k])
+  run_in_block(first, at, byte => (byte == ' ') | (byte == '\n')) < masks.first_set_bit(differences)
+}
+
+// Like `skip`, for as long as each record has a short mate in `second` with the same identifier.
+pub simd fn skip_pairs(first: [u8], second: [u8], limit: Size) -> (Size, Size) {
+  simd512.enable()
+  var at: Size = 0, mate_at: Size = 0
+  while at < limit and at + reach <= first.size and mate_at + reach <= second.size {
+    end = record_end(first, at) else break
+    mate_end = record_end(second, mate_at) else break
+    if not have_same_identifier(first, at, second, mate_at) { break }
+
+    (at, mate_at) = (end, mate_end)
+  }
+
+  (at, mate_at)
+}
