@@ -17,6 +17,9 @@ pub fn are_mates(first_name: [u8], second_name: [u8]) -> Bool {
     and (first[last], second[last]) is ('1', '2') | ('2', '1')
 }
 
+// What every mate of this name begins with.
+pub fn shared_prefix(name: [u8]) -> [u8] { name[..max(identifier(name).size - 1, 0)] }
+
 test are_mates {
   "@A7:1:1101:9 1:N:0:ACGT", "@A7:1:1101:9 2:N:0:ACGT" => true
   "@r7\tlength=9", "@r7"       => true
