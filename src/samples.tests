@@ -16,7 +16,7 @@ pub table Quality | first: Str | rest: Str {
 }
 
 pub type ReadSize = Int where 0 <= it <= 140
-pub data Record { size: ReadSize, quality: Quality, repeats_name: Bool }
+pub data Record { size: ReadSize, quality: Quality, repeats_name: Bool, has_dots: Bool }
 
 // A valid file.
 pub data Sample { records: List<Record>, has_crlf: Bool = false, has_last_ending: Bool = true }
@@ -27,7 +27,7 @@ pub fn Sample.record_texts(self, suffix: Str = "") -> List<Text> {
   var texts = List<Text>()
   for index, record in @records {
     name = "r{index}{suffix}"
-    dna = "ACgtN.".repeat(record.size)
+    dna = (if record.has_dots { "ACgtN." } else { "ACgtN" }).repeat(record.size)
     quality = record.quality.first + record.quality.rest.repeat(record.size)
     separator = if record.repeats_name { "+{name}" } else { "+" }
     var text = "@{name}{ending}{dna[..record.size]}{ending}{separator}{ending}"

@@ -29,6 +29,11 @@ pub fn Window.new(input: Input, capacity: Capacity = default_capacity) -> Window
 
 fn Window.has(self, offset: Size) -> Bool { @start <= offset < @start + @size }
 
+// Whether it has all of the file's bytes from `start` up to `end`.
+fn Window.covers(self, start: Size, end: Size) -> Bool {
+  @start <= start and min(end, @input.size) <= @start + @size
+}
+
 fn Window.next_read_size(self) -> Size { min(max(@size * growth, first_read_size), @capacity) }
 
 // Reads `size` bytes, or as many as the file has left.
@@ -48,7 +53,7 @@ pub fn Window.center_on(edit self, start: Size, spread: Size = 0) {
 
   margin = min(first_read_size, @capacity) / 2
   first = max(start - margin, 0)
-  if @start <= first and min(start + margin, @input.size) <= @start + @size { return }
+  if @covers(first, start + margin) { return }
 
   @load(first, if @has(first) { @next_read_size() } else { min(spread + 2 * margin, @capacity) })
 }
@@ -58,6 +63,14 @@ pub inline fn Window.bytes_from(edit self, offset: Size) -> edit [u8] fails io.E
   require offset < @input.size
 
   if not @has(offset) { @load(offset, @next_read_size()) }
+  @buffer[offset - @start..@size]
+}
+
+// Returns `count` or more bytes from `offset` on, if the file and the capacity allow.
+pub fn Window.at_least(edit self, count: Size, offset: Size) -> edit [u8] fails io.Error {
+  require offset <= @input.size
+
+  if not @covers(offset, offset + count) { @load(offset, @next_read_size()) }
   @buffer[offset - @start..@size]
 }
 
