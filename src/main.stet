@@ -27,32 +27,40 @@ const exit_bad_data: u8 = 1
 const exit_unreadable: u8 = 2
 const exit_output_lost: u8 = 3
 
-fn plan_one_file(reads: Input, options: Options) -> Plan {
-  plan = Plan.of(reads, options.shards)
-  if options.verify { verify.confirm(reads, plan.reads) }
-  reads.check_unchanged()
+// With --verify, this is only for files that the fast read couldn't confirm. The plain reader
+// decides about those, and says what's wrong.
+fn plan_step_by_step(reads: Input, mates: read Input?, options: Options) -> Plan {
+  second = mates else {
+    plan = Plan.of(reads, options.shards)
+    if options.verify { verify.confirm(reads, plan.reads) }
+    return plan
+  }
+
+  plan = Plan.of_pair(reads, second, options.shards)
+  if options.verify {
+    verify.confirm_pair(reads, plan.reads, second, plan.mates else panic("a pair's plan has mates"))
+  }
+
   plan
 }
 
-fn plan_pair(reads: Input, mates: Input, options: Options) -> Plan {
-  if reads.is_same_file(mates) {
-    fail cli.invalid("shardplan", "READS and MATES are the same file")
-  }
-
-  plan = Plan.of_pair(reads, mates, options.shards)
-  if options.verify {
-    verify.confirm_pair(reads, plan.reads, mates, plan.mates else panic("a pair's plan has mates"))
-  }
-
+fn plan_files(reads: Input, mates: read Input?, options: Options) -> Plan {
+  confirmed = if options.verify { Plan.confirmed(reads, mates, options.shards) } else { none }
+  plan = confirmed else plan_step_by_step(reads, mates, options)
   reads.check_unchanged()
-  mates.check_unchanged()
+  if mates is some(second) { second.check_unchanged() }
   plan
 }
 
 fn make_plan(options: Options) -> Plan {
   reads = Input.open(options.reads.path())
-  mates = options.mates else return plan_one_file(reads, options)
-  plan_pair(reads, Input.open(mates.path()), options)
+  mates_file = options.mates else return plan_files(reads, none, options)
+  mates = Input.open(mates_file.path())
+  if reads.is_same_file(mates) {
+    fail cli.invalid("shardplan", "READS and MATES are the same file")
+  }
+
+  plan_files(reads, mates, options)
 }
 
 fn main() -> u8 {

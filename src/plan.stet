@@ -1,8 +1,11 @@
 // Chooses where to cut a file, and writes the cuts as a table of byte ranges.
+import io
 import ./cuts { ShardCount, find_cuts }
 import ./input { Input }
 import ./pairing
-import ./probe { Boundary }
+import ./probe
+import ./record_reader
+import ./sweep
 
 // The bytes from `start` up to, but not including, `end`.
 pub data Range { start: Size, end: Size }
@@ -41,6 +44,23 @@ pub fn Plan.of_pair(reads: Input, mates: Input, shards: ShardCount) -> Plan {
   Plan {
     reads: ranges_between(cuts, cut => cut.offset),
     mates: ranges_between(mate_cuts, offset => offset),
+  }
+}
+
+// The same plan, confirmed by a read of every record. Returns none if that read has any doubt.
+pub fn Plan.confirmed(reads: Input, mates: read Input?, shards: ShardCount) -> Plan? {
+  tested claim if succeeds and result is some(plan) { divides(plan.reads, reads.size) }
+
+  cuts = sweep.confirmed_cuts(reads, mates, shards) catch e {
+    match e {
+      io.Error(error) => fail error
+      probe.NoBoundary(_) | record_reader.Doubt(_) => return none
+    }
+  }
+
+  Plan {
+    reads: ranges_between(cuts, cut => cut.offset),
+    mates: if mates is none { none } else { ranges_between(cuts, cut => cut.mate) },
   }
 }
 

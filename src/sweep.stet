@@ -1,0 +1,109 @@
+// Makes a plan and confirms it in a single read of every record, on all cores.
+//
+// The files are divided into jobs. The first starts at the start, and each has to end exactly where
+// the next begins, in both files. So together they see the same records as one read from the start
+// would, however their ends were chosen. Each cut in READS has to be where both this read and the
+// search near the cut put it.
+import cores
+import ./cuts { ShardCount, next_even_cut }
+import ./input { Input }
+import ./lines { copy_line }
+import ./mate_search
+import ./probe
+import ./record_reader { Doubt, RecordReader }
+import ./window { Window }
+
+// Offsets with as many records before them in each file. Without MATES, `mate` is 0.
+pub data Cut { offset: Size, mate: Size }
+
+const file_start = Cut { offset: 0, mate: 0 }
+
+type Job { start: Cut, end: Cut }
+
+pub type JobSize = Size where it >= 1
+
+const default_job_size = 32 * 1024 * 1024
+
+// Jobs shrink toward the end of the file, by up to this factor, so that the cores finish together.
+const taper = 16
+
+// Returns the cuts after the job's start, up to and including its end.
+fn run_job(reads: Input, mates: read Input?, shards: ShardCount, job: Job) -> List<Cut> {
+  var reader = RecordReader(Window(reads), job.start.offset)
+  var mate_reader: RecordReader? = none
+  if mates is some(input) { mate_reader = RecordReader(Window(input), job.start.mate) }
+
+  var found = List<Cut>(), reached = job.start
+  while reached.offset < job.end.offset {
+    proposed = next_even_cut(reads.size, shards, reached.offset)
+    limit = min(proposed, job.end.offset)
+    if edit mate_reader is some(second) {
+      reader.read_pairs_to(limit, edit second)
+    } else {
+      reader.read_to(limit)
+    }
+
+    reached = Cut { offset: reader.position, mate: mate_reader?.position else 0 }
+    if proposed <= job.end.offset {
+      searched = probe.boundary_from(edit reader.window, proposed)
+      if searched.offset != reached.offset { fail Doubt.out_of_step }
+
+      found.push(reached)
+    }
+  }
+
+  if reached != job.end { fail Doubt.out_of_step }
+
+  found
+}
+
+// Guesses the offset in `mates` that matches `offset`, on the basis that what's left of the two
+// files after `last` is used up at the same rate.
+fn guess_mate(edit reads: Window, mates: Input, last: Cut, offset: Size) -> Size {
+  size = reads.input.size
+  if offset == size { return mates.size }
+
+  var name = List<u8>()
+  copy_line(edit reads, offset, edit name)
+  distance =
+    (mates.size - last.mate).mul_div(offset - last.offset, size - last.offset, :floor) else never
+  mate_search.guess(mates, name, last.mate + distance, distance) else fail Doubt.out_of_step
+}
+
+fn guess_job_end(reads: Input, mates: read Input?, start: Cut, job_size: JobSize) -> Cut {
+  left = reads.size - start.offset
+  length = (left / taper).clamp(job_size.ceil_div(taper), job_size)
+  var window = Window(reads)
+  offset = probe.boundary_from(edit window, start.offset + min(length, left)).offset
+  Cut {
+    offset,
+    mate: if mates is some(input) { guess_mate(edit window, input, start, offset) } else { 0 },
+  }
+}
+
+// Returns every cut, with both ends of the files. A failure only means that they aren't confirmed.
+pub fn confirmed_cuts(
+  reads: Input,
+  mates: read Input?,
+  shards: ShardCount,
+  job_size: JobSize = default_job_size,
+) -> List<Cut> {
+  (found, end) = cores.fold_stream(
+    file_start,
+    (edit reached) => {
+      if reached.offset == reads.size { return none }
+
+      start = reached
+      reached = guess_job_end(reads, mates, start, job_size)
+      Job { start, end: reached }
+    },
+    :in_order,
+    List.filled(1, file_start),
+    (take job) => run_job(reads, mates, shards, job),
+    (edit all, take more) => all.extend(more),
+  )
+
+  if end.mate != (mates?.size else 0) { fail Doubt.out_of_step }
+
+  found
+}

@@ -1,0 +1,71 @@
+import shared_memory { FakeMemory }
+import system { FakeDisk }
+import ./plan { Plan }
+import ./samples { Damage, Record, Sample, damaged, input_of }
+import ./verify
+
+with Fs, Disk, FileInfo, FileControl = FakeDisk.new(), SharedMemory = FakeMemory.new()
+
+// The plain version: make a plan, and then have the plain reader confirm it.
+fn plain_cuts(reads: Input, mates: read Input?, shards: ShardCount) -> List<Cut>? {
+  var found: List<Cut> = [file_start]
+  if mates is some(second) {
+    plan = Plan.of_pair(reads, second, shards) catch _ { return none }
+    mate_ranges = try plan.mates
+    verify.confirm_pair(reads, plan.reads, second, mate_ranges) catch _ { return none }
+    for k, range in plan.reads {
+      found.push(Cut { offset: range.end, mate: mate_ranges[k].end })
+    }
+  } else {
+    plan = Plan.of(reads, shards) catch _ { return none }
+    verify.confirm(reads, plan.reads) catch _ { return none }
+    for range in plan.reads { found.push(Cut { offset: range.end, mate: 0 }) }
+  }
+
+  found
+}
+
+fn swept(reads: Input, mates: read Input?, shards: ShardCount, job_size: JobSize) -> List<Cut>? {
+  confirmed_cuts(reads, mates, shards, job_size) catch _ { return none }
+}
+
+test "one file gets the plain version's answer" (
+  sample: Sample,
+  damage: Damage?,
+  extra: u8,
+  job: u8,
+) {
+  reads = input_of(damaged(sample.text(), [damage]))
+  shards = Int(extra) % 20 + 1
+  expect swept(reads, none, shards, 128 * Int(job) + 1) == plain_cuts(reads, none, shards)
+}
+
+test "a pair gets the plain version's answer" (
+  pairs: List<(Record, Record)>,
+  damage: (Damage?, Damage?),
+  extra: u8,
+  job: u8,
+) {
+  reads = input_of(damaged(Sample { records: pairs.map(pair => pair.0) }.text(" 1"), [damage.0]))
+  mate_text = Sample { records: pairs.map(pair => pair.1) }.text(" 2")
+  mates = input_of(damaged(mate_text, [damage.1]), "mates.fq")
+  shards = Int(extra) % 20 + 1
+
+  // A mate that's far from where it's expected isn't found, which leaves the pair in doubt.
+  if swept(reads, mates, shards, 128 * Int(job) + 1) is some(found) {
+    expect plain_cuts(reads, mates, shards) == found
+  }
+}
+
+fn records_named(names: Str) -> Text {
+  names.char_list().map(name => "@{name}\nA\n+\nI\n").join("")
+}
+
+test "a record without a mate is never confirmed, even between two jobs" {
+  reads = input_of(records_named("abcd"))
+  expect swept(reads, input_of(records_named("abcd"), "same.fq"), 2, 1) is not none
+
+  mates = input_of(records_named(each("xabcd", "abxcd", "abcdx", "abbcd", "acd", "")), "mates.fq")
+  expect swept(reads, mates, 2, 1) is none
+  expect swept(mates, reads, 2, 1) is none
+}
