@@ -54,7 +54,7 @@ pub fn Plan.confirmed(reads: Input, mates: read Input?, shards: ShardCount) -> P
   cuts = sweep.confirmed_cuts(reads, mates, shards) catch e {
     match e {
       io.Error(error) => fail error
-      probe.NoBoundary(_) | record_reader.Doubt(_) => return none
+      probe.NoBoundary(_) | pairing.OutOfStep(_) | record_reader.Doubt(_) => return none
     }
   }
 

@@ -5,10 +5,12 @@
 // would, however their ends were chosen. Each cut in READS has to be where both this read and the
 // search near the cut put it.
 import cores
-import ./cuts { ShardCount, next_even_cut }
+import io
+import ./cuts { ShardCount, find_cuts, next_even_cut }
 import ./input { Input }
 import ./lines { copy_line }
 import ./mate_search
+import ./pairing
 import ./probe
 import ./record_reader { Doubt, RecordReader }
 import ./window { Window }
@@ -81,12 +83,12 @@ fn guess_job_end(reads: Input, mates: read Input?, start: Cut, job_size: JobSize
   }
 }
 
-// Returns every cut, with both ends of the files. A failure only means that they aren't confirmed.
-pub fn confirmed_cuts(
+// `job_end` chooses where a job ends, given its start.
+fn run_jobs(
   reads: Input,
   mates: read Input?,
   shards: ShardCount,
-  job_size: JobSize = default_job_size,
+  job_end: concurrent fn(Cut) -> Cut fails io.Error | probe.NoBoundary | Doubt,
 ) -> List<Cut> {
   (found, end) = cores.fold_stream(
     file_start,
@@ -94,7 +96,7 @@ pub fn confirmed_cuts(
       if reached.offset == reads.size { return none }
 
       start = reached
-      reached = guess_job_end(reads, mates, start, job_size)
+      reached = job_end(start)
       Job { start, end: reached }
     },
     :in_order,
@@ -106,4 +108,35 @@ pub fn confirmed_cuts(
   if end.mate != (mates?.size else 0) { fail Doubt.out_of_step }
 
   found
+}
+
+// Finds the ends of the jobs without guessing, at the cost of another read of both files.
+fn counted_job_ends(reads: Input, mates: Input, job_size: JobSize) -> List<Cut> {
+  ends = find_cuts(reads, reads.size / job_size + 1)
+  mate_ends = pairing.matching_cuts(reads, ends, mates)
+  List.filled_by(ends.size, k => Cut { offset: ends[k].offset, mate: mate_ends[k] })
+}
+
+// Returns every cut, with both ends of the files. A failure only means that they aren't confirmed.
+pub fn confirmed_cuts(
+  reads: Input,
+  mates: read Input?,
+  shards: ShardCount,
+  job_size: JobSize = default_job_size,
+) -> List<Cut> {
+  run_jobs(
+    reads,
+    mates,
+    shards,
+    start => guess_job_end(reads, mates, start, job_size),
+  ) catch Doubt.out_of_step {
+    // It may only have been a wrong guess.
+    ends = counted_job_ends(reads, mates else fail Doubt.out_of_step, job_size)
+    run_jobs(
+      reads,
+      mates,
+      shards,
+      start => ends[ends.partition_point(end => end.offset <= start.offset)],
+    )
+  }
 }

@@ -50,11 +50,15 @@ test "a pair gets the plain version's answer" (
   mate_text = Sample { records: pairs.map(pair => pair.1) }.text(" 2")
   mates = input_of(damaged(mate_text, [damage.1]), "mates.fq")
   shards = Int(extra) % 20 + 1
+  expect swept(reads, mates, shards, 128 * Int(job) + 1) == plain_cuts(reads, mates, shards)
+}
 
-  // A mate that's far from where it's expected isn't found, which leaves the pair in doubt.
-  if swept(reads, mates, shards, 128 * Int(job) + 1) is some(found) {
-    expect plain_cuts(reads, mates, shards) == found
-  }
+test "a pair is confirmed when repeated names mislead the guesses" {
+  (short, long) = ("@r\nA\n+\n@\n", "@r\nACGTACGTAC\n+\n@IIIIIIIII\n")
+  reads = input_of(short.repeat(8))
+  mates = input_of(long.repeat(4) + short.repeat(4), "mates.fq")
+  expect confirmed_cuts(reads, mates, 2, each(1, 300))
+    == [file_start, Cut { offset: 36, mate: 108 }, Cut { offset: 72, mate: 144 }]
 }
 
 fn records_named(names: Str) -> Text {
