@@ -1,42 +1,79 @@
-// Copies a file's bytes for one core. Where much of a part of the file is being read, it goes
-// through a memory map, which saves a system call for each piece. If a map can't be made or read,
-// an ordinary read takes over, and is the one to report what's wrong.
+// Copies a file's bytes for one core. If much of the file is being read, and the system has it
+// cached in huge pages, a memory map is the faster way. Otherwise ordinary reads are. They also
+// take over if a map can't be made or read, and are the ones to report what's wrong.
 import shared_memory { Mapping }
 import ./input { Input }
 
+const huge_page_size = 2 * 1024 * 1024
+
 // The pages that a map has touched count as the program's memory, so it's dropped after each part.
 // Smaller parts are slower.
-const part_size = 8 * 1024 * 1024
+const part_size = 4 * huge_page_size
 
-// A map isn't worth making for less than this.
+// A map isn't worth trying for less than this.
 const unmapped_bytes = 512 * 1024
+
+type Method = undecided | reading | mapping
 
 pub type Source {
   input: read Input,
+  method: Method,
   part: Size,
   read_in_part: Size,
-  map_after: Size,  // how much of this part to read before it's mapped
   mapping: Mapping?,
 }
 
 pub fn Source.new(input: Input) -> Source {
-  Source { input, part: 0, read_in_part: 0, map_after: unmapped_bytes, mapping: none }
+  Source { input, method: :undecided, part: 0, read_in_part: 0, mapping: none }
 }
 
-// If most of the last part was read, the same is expected of this one.
+// The most that it's best to read at once. A small piece stays in a core's first-level cache, and
+// wastes little near a cut, but a long run of system calls is faster with large ones.
+pub fn Source.piece_size(self) -> Size {
+  if @mapping is none and @read_in_part > unmapped_bytes { 128 * 1024 } else { 20 * 1024 }
+}
+
+// The system doesn't say how large its pages are, but only the first touch of each one is slow. A
+// wrong answer costs nothing but time.
+fn is_huge_page(mapping: Mapping, start: Size) -> Bool {
+  page = mapping.all().part(start, huge_page_size) else return false
+  _ = page.load_u8(0) catch _ { return false }
+
+  began = Clock.monotonic()
+  for k in 1..8 {
+    _ = page.load_u8(k * huge_page_size / 8) catch _ { return false }
+    if Clock.monotonic() - began > 4us { return false }
+  }
+
+  true
+}
+
+fn Source.choose_method(edit self, offset: Size) {
+  @mapping = @input.map()
+  if @mapping is some(mapping) and is_huge_page(mapping, offset - offset % huge_page_size) {
+    @method = :mapping
+  } else {
+    @method = :reading
+    @mapping = none
+  }
+}
+
+// A map is kept up for as long as enough of each part is read.
 fn Source.enter(edit self, part: Size) {
-  @map_after = if @read_in_part > part_size / 2 { 0 } else { unmapped_bytes }
-  @part = part
-  @read_in_part = 0
   @mapping = none
+  if @method is :mapping {
+    if @read_in_part > unmapped_bytes { @mapping = @input.map() } else { @method = :undecided }
+  }
+
+  (@part, @read_in_part) = (part, 0)
 }
 
 pub fn Source.read_into(edit self, start: Size, edit buffer: [u8]) {
   require start + buffer.size <= @input.size
 
   if start / part_size != @part { @enter(start / part_size) }
-  if @read_in_part <= @map_after < @read_in_part + buffer.size { @mapping = @input.map() }
   @read_in_part += buffer.size
+  if @method is :undecided and @read_in_part > unmapped_bytes { @choose_method(start) }
 
   if @mapping is some(mapping) {
     mapping.all().copy_to(start, edit buffer) catch _ { @input.read_into(start, edit buffer) }
