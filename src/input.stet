@@ -30,12 +30,18 @@ pub fn Input.read_into(self, start: Size, edit buffer: [u8]) {
   if @file.read_at(start, edit buffer) < buffer.size { fail @changed() }
 }
 
-// A map owns its file, so this opens the path again. Returns none if that's now another file, or
-// if the system won't map it.
-pub fn Input.map(self) -> Mapping? {
-  again = Input.open(@path) catch _ { return none }
-  if not again.is_same_file(self) { return none }
+// Opens the path again. Returns none if that fails, or if it's now another file.
+pub fn Input.reopened(self) -> Input? {
+  file = io.open(@path) catch _ { return none }
+  opened_as = file.stat() catch _ { return none }
+  if not opened_as.is_same_file(@opened_as) { return none }
 
+  Input { path: @path, file, opened_as: @opened_as, size: @size }
+}
+
+// Returns none if the system won't map the file.
+pub fn Input.map(self) -> Mapping? {
+  again = try @reopened()
   shared_memory.map((take again.file).into_handle(), @size, :in_order) catch _ { return none }
 }
 

@@ -75,7 +75,7 @@ fn main() -> u8 {
     }
   }
 
-  io.with_stdout(add => add(plan.table_text())) catch e {
+  io.with_stdout(add => plan.write_table(add)) catch e {
     return io.report(exit_output_lost, "shardplan: the plan wasn't written in full: {e}")
   }
 

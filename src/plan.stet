@@ -64,14 +64,21 @@ pub fn Plan.confirmed(reads: Input, mates: read Input?, shards: ShardCount) -> P
   }
 }
 
-// A header, and then a line for each shard, with tabs between the columns.
-pub fn Plan.table_text(self) -> Text {
+const table_piece_size = 16 * 1024
+
+// Passes on a header, and then a line for each shard, with tabs between the columns.
+pub fn Plan.write_table(self, add: fn([u8]) fails io.Error) {
   var text = "shard\tstart\tend"
   if @mates is not none { text.add("\tmate_start\tmate_end") }
   for index, range in @reads {
     text.add("\n{index + 1}\t{range.start}\t{range.end}")
     if @mates is some(mates) { text.add("\t{mates[index].start}\t{mates[index].end}") }
+    if text.size >= table_piece_size {
+      add(text)
+      text.clear()
+    }
   }
 
-  text + "\n"
+  text.add("\n")
+  add(text)
 }

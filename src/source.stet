@@ -13,6 +13,9 @@ const part_size = 4 * huge_page_size
 // A map isn't worth trying for less than this.
 const unmapped_bytes = 512 * 1024
 
+// Cores that share an open file slow each other down, so each opens its own after this many reads.
+const shared_reads = 16
+
 type Method = undecided | reading | mapping
 
 pub type Source {
@@ -21,10 +24,20 @@ pub type Source {
   part: Size,
   read_in_part: Size,
   mapping: Mapping?,
+  read_count: Size,
+  own_input: Input?,
 }
 
 pub fn Source.new(input: Input) -> Source {
-  Source { input, method: :undecided, part: 0, read_in_part: 0, mapping: none }
+  Source {
+    input,
+    method: :undecided,
+    part: 0,
+    read_in_part: 0,
+    mapping: none,
+    read_count: 0,
+    own_input: none,
+  }
 }
 
 // The most that it's best to read at once. A small piece stays in a core's first-level cache, and
@@ -68,6 +81,16 @@ fn Source.enter(edit self, part: Size) {
   (@part, @read_in_part) = (part, 0)
 }
 
+fn Source.read_unmapped(edit self, start: Size, edit buffer: [u8]) {
+  @read_count += 1
+  if @read_count == shared_reads { @own_input = @input.reopened() }
+  if @own_input is some(own) {
+    own.read_into(start, edit buffer)
+  } else {
+    @input.read_into(start, edit buffer)
+  }
+}
+
 pub fn Source.read_into(edit self, start: Size, edit buffer: [u8]) {
   require start + buffer.size <= @input.size
 
@@ -76,8 +99,8 @@ pub fn Source.read_into(edit self, start: Size, edit buffer: [u8]) {
   if @method is :undecided and @read_in_part > unmapped_bytes { @choose_method(start) }
 
   if @mapping is some(mapping) {
-    mapping.all().copy_to(start, edit buffer) catch _ { @input.read_into(start, edit buffer) }
+    mapping.all().copy_to(start, edit buffer) catch _ { @read_unmapped(start, edit buffer) }
   } else {
-    @input.read_into(start, edit buffer)
+    @read_unmapped(start, edit buffer)
   }
 }

@@ -19,6 +19,9 @@ test "a long read gives the file's bytes, even if another file has taken its nam
   var source = Source(input)
   expect bytes_of(edit source, 0, unmapped_bytes) == text.bytes[..unmapped_bytes]
   expect bytes_of(edit source, 5, text.size - 5) == text.bytes[5..]
+  for start in 0..=shared_reads {
+    expect bytes_of(edit source, start, 3) == text.bytes[start..start + 3]
+  }
 }
 
 test "a file that shrinks during a long read is reported" {
