@@ -18,7 +18,8 @@ def record(name, size):
 def write(path, records):
     """Returns where each record starts, and then where the file ends."""
     boundaries = [0]
-    with open(path, "wb") as file:
+    # Large writes let the system cache the file in huge pages, which the program then maps.
+    with open(path, "wb", buffering=16 << 20) as file:
         for text in records:
             boundaries.append(boundaries[-1] + file.write(text))
     return boundaries
@@ -28,6 +29,12 @@ def plan(*arguments):
     command = [os.environ["PROGRAM"], *map(str, arguments)]
     output = subprocess.run(command, stdout=subprocess.PIPE, check=True, timeout=50).stdout
     return [[int(cell) for cell in line.split(b"\t")] for line in output.splitlines()[1:]]
+
+
+def refusal(*arguments):
+    run = subprocess.run([os.environ["PROGRAM"], *map(str, arguments)], capture_output=True, timeout=50)
+    assert (run.returncode, run.stdout) == (1, b"")
+    return run.stderr.decode()
 
 
 def expected_plan(shards, *files):
@@ -47,11 +54,29 @@ def trimmed_pairs():
     for shards in 1, 7, 5000:
         assert plan("-n", shards, "1.fq") == expected_plan(shards, reads)
         assert plan("-n", shards, "--verify", "1.fq", "2.fq") == expected_plan(shards, reads, mates)
+        assert plan("-n", shards, "1.fq", "2.fq") == expected_plan(shards, reads, mates)
+
+    # Several cores find a wrong name, and the first in the file is reported.
+    with open("2.fq", "r+b") as file:
+        for index in range(123_456, count, 1000):
+            file.seek(mates[index] + 1)
+            file.write(b"x")
+    assert refusal("-n", 1, "--verify", "1.fq", "2.fq") == (
+        f"shardplan: \"2.fq\": line {4 * 123_456 + 1}: this name and its mate's aren't a pair\n"
+    )
+
+
+def repeated_names():
+    count = 100_000
+    reads = write("1.fq", (record(b"r%d" % (i % 3), rng.randrange(152)) for i in range(count)))
+    mates = write("2.fq", (record(b"r%d" % (i % 3), i // 1000) for i in range(count)))
+    assert plan("-n", 200, "--verify", "1.fq", "2.fq") == expected_plan(200, reads, mates)
 
 
 def long_reads():
     reads = write("long.fq", (record(b"r%d" % i, rng.randrange(1_000_000)) for i in range(40)))
     for shards in 3, 1000:
+        assert plan("-n", shards, "long.fq") == expected_plan(shards, reads)
         assert plan("-n", shards, "--verify", "long.fq") == expected_plan(shards, reads)
 
 
@@ -71,5 +96,6 @@ def terabyte():
 
 
 trimmed_pairs()
+repeated_names()
 long_reads()
 terabyte()
