@@ -33,10 +33,14 @@ fn cuts_between(input: Input, shards: ShardCount, start: Size, end: Size) -> Lis
 }
 
 // Boundaries in order, from the start of a file.
-type Rising { cuts: List<Boundary> }
+type Rising { cuts: List<Boundary>, file_size: Size }
+  claim @cuts.size > 0 and @cuts[0].offset == 0 and @cuts[@cuts.size - 1].offset <= @file_size
+  claim every i in 1..@cuts.size { @cuts[i - 1].offset < @cuts[i].offset }
 
 // Cuts in neighboring stretches can lead to the same boundary, which counts once.
 fn Rising.add(edit self, cut: Boundary) {
+  require cut.offset <= @file_size
+
   if cut.offset > @cuts[@cuts.size - 1].offset { @cuts.push(cut) }
 }
 
@@ -66,7 +70,7 @@ pub fn find_cuts(
   shards: ShardCount,
   stretches: StretchCount? = none,
 ) -> List<Boundary> {
-  tested claim if succeeds {
+  claim if succeeds {
     result.size > 0
       and result[0].offset == 0
       and result[result.size - 1].offset == input.size
@@ -84,7 +88,7 @@ pub fn find_cuts(
   var found = cores.fold(
     List.filled_by(count, k => k),
     :in_order,
-    Rising { cuts: [first] },
+    Rising { cuts: [first], file_size: input.size },
     k => cuts_between(input, shards, edges[k], edges[k + 1]),
     (edit rising, take cuts) => {
       for cut in cuts { rising.add(cut) }

@@ -15,7 +15,7 @@ pub data Line {
 
 pub fn line_at(edit window: Window, start: Size) -> Line {
   require start < window.input.size
-  tested claim if succeeds { result.start == start }
+  claim if succeeds { result.start == start }
 
   first = window.bytes_from(start)[0]
 
@@ -37,7 +37,7 @@ pub fn line_at(edit window: Window, start: Size) -> Line {
 // Returns the line before the one that starts at `next`. This too passes over it once, backward.
 pub fn line_before(edit window: Window, next: Size) -> Line {
   require 0 < next <= window.input.size
-  tested claim if succeeds { result.start < next }
+  claim if succeeds { result.start < next }
 
   line_end = next - 1
   end = line_end - Int(line_end > 0 and window.bytes_before(line_end).last() == '\r')

@@ -27,7 +27,7 @@ const exit_bad_data: u8 = 1
 const exit_unreadable: u8 = 2
 const exit_output_lost: u8 = 3
 
-// With --verify, this is only for files that the fast read couldn't confirm. The plain reader
+// With --verify, this is only for files that the sweep couldn't confirm. The plain reader
 // decides about those, and says what's wrong.
 fn plan_step_by_step(reads: Input, mates: read Input?, options: Options) -> Plan {
   second = mates else {

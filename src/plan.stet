@@ -47,9 +47,18 @@ pub fn Plan.of_pair(reads: Input, mates: Input, shards: ShardCount) -> Plan {
   }
 }
 
+// Whether the cuts rise from the start of a file to its end.
+fn spans_file(cuts: [sweep.Cut], size: Size) -> Bool {
+  for i in 1..cuts.size {
+    if cuts[i - 1].offset >= cuts[i].offset { return false }
+  }
+
+  cuts.first()?.offset == 0 and cuts.last()?.offset == size
+}
+
 // The same plan, confirmed by a read of every record. Returns none if that read has any doubt.
 pub fn Plan.confirmed(reads: Input, mates: read Input?, shards: ShardCount) -> Plan? {
-  tested claim if succeeds and result is some(plan) { divides(plan.reads, reads.size) }
+  claim if succeeds and result is some(plan) { divides(plan.reads, reads.size) }
 
   cuts = sweep.confirmed_cuts(reads, mates, shards) catch e {
     match e {
@@ -57,6 +66,8 @@ pub fn Plan.confirmed(reads: Input, mates: read Input?, shards: ShardCount) -> P
       probe.NoBoundary(_) | pairing.OutOfStep(_) | record_reader.Doubt(_) => return none
     }
   }
+
+  if not spans_file(cuts, reads.size) { return none }
 
   Plan {
     reads: ranges_between(cuts, cut => cut.offset),

@@ -45,12 +45,12 @@ const most_lines = lines_to_look_back + 7
 
 // Returns the last few lines that start before `offset`.
 fn lines_leading_to(edit window: Window, offset: Size) -> List<Line> {
-  tested claim window.input.size == old window.input.size
-  tested claim if succeeds {
+  claim window.input.size == old window.input.size
+  claim if succeeds {
     every line in result { line.start < window.input.size }
   }
 
-  tested claim if succeeds and offset == 0 { result.is_empty() }
+  claim if succeeds and offset == 0 { result.is_empty() }
 
   var lines = List<Line>()
   lines.reserve(most_lines)
@@ -72,8 +72,8 @@ fn lines_leading_to(edit window: Window, offset: Size) -> List<Line> {
 // Returns the first boundary at or after `proposed`. The records on both sides of it are whole.
 pub fn boundary_from(edit window: Window, proposed: Size) -> Boundary {
   require proposed <= window.input.size
-  tested claim if succeeds { proposed <= result.offset <= window.input.size }
-  tested claim if succeeds and proposed == 0 { result.offset == 0 }
+  claim if succeeds { proposed <= result.offset <= window.input.size }
+  claim if succeeds and proposed == 0 { result.offset == 0 }
 
   size = window.input.size
   window.center_on(proposed)

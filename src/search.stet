@@ -62,6 +62,9 @@ pub simd fn line_run(bytes: [u8]) -> Size {
 
 // Returns how many bytes come after the last one that `stops` the search, or the size if none does.
 inline fn after_last_stop(bytes: [u8], stops: fn(u8) -> Bool) -> Size {
+  claim result <= bytes.size and (result == bytes.size or stops(bytes[bytes.size - 1 - result]))
+  claim every i in bytes.size - result..bytes.size { not stops(bytes[i]) }
+
   var end = bytes.size
   while end >= block_size {
     at = end - block_size
@@ -77,7 +80,7 @@ inline fn after_last_stop(bytes: [u8], stops: fn(u8) -> Bool) -> Size {
 
 // Returns how many bytes at the end are DNA letters.
 pub simd fn final_dna_run(bytes: [u8]) -> Size {
-  tested claim bytes.size - 1 - result
+  claim bytes.size - 1 - result
     == (bytes.find_last_where(b => b is not 'A'..='Z' | 'a'..='z' | '.') else -1)
 
   simd512.enable()
@@ -86,7 +89,7 @@ pub simd fn final_dna_run(bytes: [u8]) -> Size {
 
 // Returns how many bytes at the end are quality scores.
 pub simd fn final_quality_run(bytes: [u8]) -> Size {
-  tested claim bytes.size - 1 - result == (bytes.find_last_where(b => b is not '!'..='~') else -1)
+  claim bytes.size - 1 - result == (bytes.find_last_where(b => b is not '!'..='~') else -1)
 
   simd512.enable()
   after_last_stop(bytes, byte => not is_quality(byte))
@@ -94,7 +97,7 @@ pub simd fn final_quality_run(bytes: [u8]) -> Size {
 
 // Returns how many bytes come after the last line end, or the size if there's none.
 pub simd fn final_line_run(bytes: [u8]) -> Size {
-  tested claim bytes.size - 1 - result == (bytes.find_last('\n') else -1)
+  claim bytes.size - 1 - result == (bytes.find_last('\n') else -1)
 
   simd512.enable()
   after_last_stop(bytes, byte => byte == '\n')

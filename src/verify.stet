@@ -1,5 +1,6 @@
-// Confirms a plan by a plain read from the start. It's the check on the fast search, so it must not
-// share that code: it has its own reading of lines, and its own statement of the format.
+// Confirms a plan by a plain read from the start, a line at a time. It has the last word on
+// whatever the sweep can't confirm, and the tests compare the two. So it must not share the fast
+// code: it has its own reading of lines, and its own statement of the format.
 import io
 import ./input { Input }
 import ./names
