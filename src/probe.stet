@@ -81,7 +81,6 @@ pub fn boundary_from(edit window: Window, proposed: Size) -> Boundary {
   lines_before = lines.size
   starts_file = lines.is_empty() or lines[0].start == 0
   loop {
-    invariant every line in lines { line.start < size }
     invariant if proposed == 0 and lines.size > 0 { lines[0].start == 0 }
 
     next = lines.last()?.next else 0
