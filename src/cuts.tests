@@ -1,8 +1,7 @@
-import shared_memory { FakeMemory }
 import system { FakeDisk }
 import ./samples { Damage, Sample, input_of }
 
-with Fs, Disk, FileInfo, FileControl = FakeDisk.new(), SharedMemory = FakeMemory.new()
+with Fs, Disk, FileInfo, FileControl = FakeDisk.new()
 
 test next_even_cut {
   100, 4, 0                                       => 25

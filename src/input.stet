@@ -1,6 +1,5 @@
 // A file that's read in pieces, and whose size is fixed when it's opened.
 import io
-import shared_memory { Mapping }
 
 pub type Input { path: Path, file: io.File, opened_as: io.Stat, pub readonly size: Size }
 
@@ -37,12 +36,6 @@ pub fn Input.reopened(self) -> Input? {
   if not opened_as.is_same_file(@opened_as) { return none }
 
   Input { path: @path, file, opened_as: @opened_as, size: @size }
-}
-
-// Returns none if the system won't map the file.
-pub fn Input.map(self) -> Mapping? {
-  again = try @reopened()
-  shared_memory.map((take again.file).into_handle(), @size, :in_order) catch _ { return none }
 }
 
 // Reads in order from the start.

@@ -3,12 +3,12 @@
 import cores
 import ./input { Input }
 import ./search
-import ./window { Window }
+import ./window { Window, bulk_capacity }
 
 pub type Stride = Size where it >= 1
 
 // A line is located to within a block, which is then read again to find it.
-const default_block_size = 4096
+const default_block_size = 8192
 
 // A core takes this many bytes at a time.
 const default_job_size = 16 * 1024 * 1024
@@ -36,7 +36,7 @@ fn count_between(edit window: Window, start: Size, end: Size) -> Size {
 }
 
 fn tally(input: Input, start: Size, offsets: [Size], end: Size) -> Tally {
-  var window = Window(input), at = start, total: Size = 0
+  var window = Window(input, bulk_capacity), at = start, total: Size = 0
   counts = offsets.map(offset => {
     total += count_between(edit window, at, offset)
     at = offset

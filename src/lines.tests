@@ -1,9 +1,8 @@
 import io
-import shared_memory { FakeMemory }
 import system { FakeDisk }
 import ./samples { input_of }
 
-with Fs, Disk, FileInfo, FileControl = FakeDisk.new(), SharedMemory = FakeMemory.new()
+with Fs, Disk, FileInfo, FileControl = FakeDisk.new()
 
 table Piece | text: Str {
   lf        | "\n"

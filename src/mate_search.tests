@@ -1,8 +1,7 @@
-import shared_memory { FakeMemory }
 import system { FakeDisk }
 import ./samples { input_of }
 
-with Fs, Disk, FileInfo, FileControl = FakeDisk.new(), SharedMemory = FakeMemory.new()
+with Fs, Disk, FileInfo, FileControl = FakeDisk.new()
 
 test "a mate is found on either side, even across two steps, but only within the distance" {
   filler = "@r70/2\n@r7/3\n".repeat(3000)

@@ -1,9 +1,8 @@
-import shared_memory { FakeMemory }
 import system { FakeDisk }
 import ./cuts { find_cuts }
 import ./samples { Record, Sample, input_of }
 
-with Fs, Disk, FileInfo, FileControl = FakeDisk.new(), SharedMemory = FakeMemory.new()
+with Fs, Disk, FileInfo, FileControl = FakeDisk.new()
 
 test "batches of cuts are joined in order" (pairs: List<(Record, Record)>, batch: u8) {
   first = Sample { records: pairs.map(pair => pair.0) }

@@ -1,8 +1,7 @@
-import shared_memory { FakeMemory }
 import system { FakeDisk }
 import ./samples { Sample, input_of }
 
-with Fs, Disk, FileInfo, FileControl = FakeDisk.new(), SharedMemory = FakeMemory.new()
+with Fs, Disk, FileInfo, FileControl = FakeDisk.new()
 
 test "shards hold whole records, and none is a record over its share" (sample: Sample, extra: u8) {
   shards = Int(extra) + 1

@@ -1,8 +1,7 @@
-import shared_memory { FakeMemory }
 import system { FakeDisk }
 import ./samples { Sample, input_of }
 
-with Fs, Disk, FileInfo, FileControl = FakeDisk.new(), SharedMemory = FakeMemory.new()
+with Fs, Disk, FileInfo, FileControl = FakeDisk.new()
 
 fn boundary_in(input: Input, proposed: Size) -> Boundary {
   var window = Window(input)

@@ -1,10 +1,9 @@
-import shared_memory { FakeMemory }
 import system { FakeDisk }
 import ./plan { Range }
 import ./samples { Damage, Record, Sample, damaged, input_of }
 import ./verify
 
-with Fs, Disk, FileInfo, FileControl = FakeDisk.new(), SharedMemory = FakeMemory.new()
+with Fs, Disk, FileInfo, FileControl = FakeDisk.new()
 
 fn whole(input: Input) -> List<Range> { [Range { start: 0, end: input.size }] }
 

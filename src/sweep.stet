@@ -13,7 +13,7 @@ import ./mate_search
 import ./pairing
 import ./probe
 import ./record_reader { Doubt, RecordReader }
-import ./window { Window }
+import ./window { Window, bulk_capacity }
 
 // Offsets with as many records before them in each file. Without MATES, `mate` is 0.
 pub data Cut { offset: Size, mate: Size }
@@ -31,9 +31,11 @@ const taper = 16
 
 // Returns the cuts after the job's start, up to and including its end.
 fn run_job(reads: Input, mates: read Input?, shards: ShardCount, job: Job) -> List<Cut> {
-  var reader = RecordReader(Window(reads), job.start.offset)
+  var reader = RecordReader(Window(reads, bulk_capacity), job.start.offset)
   var mate_reader: RecordReader? = none
-  if mates is some(input) { mate_reader = RecordReader(Window(input), job.start.mate) }
+  if mates is some(input) {
+    mate_reader = RecordReader(Window(input, bulk_capacity), job.start.mate)
+  }
 
   var found = List<Cut>(), reached = job.start
   while reached.offset < job.end.offset {

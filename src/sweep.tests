@@ -1,10 +1,9 @@
-import shared_memory { FakeMemory }
 import system { FakeDisk }
 import ./plan { Plan }
 import ./samples { Damage, Record, Sample, damaged, input_of }
 import ./verify
 
-with Fs, Disk, FileInfo, FileControl = FakeDisk.new(), SharedMemory = FakeMemory.new()
+with Fs, Disk, FileInfo, FileControl = FakeDisk.new()
 
 // The plain version: make a plan, and then have the plain reader confirm it.
 fn plain_cuts(reads: Input, mates: read Input?, shards: ShardCount) -> List<Cut>? {

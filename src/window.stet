@@ -1,11 +1,16 @@
 // A buffer that slides over a file, forward or backward, so that a line of any length takes the
 // same memory. It reads little after a jump, and more each time that it has to go on.
 import io
-import system
 import ./input { Input }
 import ./source { Source }
 
 pub type Capacity = Size where it >= 1
+
+// A search for one cut shouldn't read far past the lines that it needs.
+const search_capacity = 24 * 1024
+
+// This suits a read of every byte. It stays in a core's cache between being read and being checked.
+pub const bulk_capacity = 128 * 1024
 
 // This is enough for the lines around a cut in a file of short reads.
 const first_read_size = 2048
@@ -21,7 +26,7 @@ pub type Window {
   buffer: List<u8>,
 }
 
-pub fn Window.new(input: Input, capacity: Capacity = system.no_limit) -> Window {
+pub fn Window.new(input: Input, capacity: Capacity = search_capacity) -> Window {
   Window { input, source: Source(input), capacity, start: 0, size: 0, buffer: [] }
 }
 
@@ -32,9 +37,7 @@ fn Window.covers(self, start: Size, end: Size) -> Bool {
   @start <= start and min(end, @input.size) <= @start + @size
 }
 
-fn Window.next_read_size(self) -> Size {
-  min(max(@size * growth, first_read_size), min(@source.piece_size(), @capacity))
-}
+fn Window.next_read_size(self) -> Size { min(max(@size * growth, first_read_size), @capacity) }
 
 // Reads `size` bytes, or as many as the file has left.
 fn Window.load(edit self, start: Size, size: Size) {

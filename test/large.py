@@ -18,8 +18,7 @@ def record(name, size):
 def write(path, records):
     """Returns where each record starts, and then where the file ends."""
     boundaries = [0]
-    # Large writes let the system cache the file in huge pages, which the program then maps.
-    with open(path, "wb", buffering=16 << 20) as file:
+    with open(path, "wb") as file:
         for text in records:
             boundaries.append(boundaries[-1] + file.write(text))
     return boundaries
