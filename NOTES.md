@@ -6,6 +6,9 @@
   and the cut isn't moved past the damage, since a plain read couldn't confirm that plan.
 - **Should the plain read always run?** It costs a read of every byte, which the search near each cut
   exists to avoid, so it runs only with `--verify`. Without it, damage far from every cut isn't seen.
+- **Does the plain read have to be on one core?** `--verify` reads in parts on all cores, and accepts
+  them only if they join exactly from the first byte to the last, which gives the same records. The
+  line-by-line reader runs only when that read has a doubt.
 - **Do pairs ever come interleaved in one file?** The spec only has a companion file. The records of
   a single file are taken to be independent, and a cut may fall between any two.
 

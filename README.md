@@ -35,16 +35,26 @@ during the run, and 3 if the plan couldn't be written. With 1 or 2, no plan is p
 - **With MATES,** a companion file of paired records: it also counts the lines of both files on all
   cores, and cuts MATES after the same number of records. The names on both sides of each cut have to
   be pairs.
-- **With `--verify`:** before it prints, a separate plain reader goes through every record from the
-  start. It checks the format, every pair's names, and that each record is whole in exactly one shard
-  with its mate. Only this sees damage that's far from every cut.
+- **With `--verify`:** before it prints, it reads every record. It checks the format, every pair's names,
+  and that each cut falls where the search put it. Only this sees damage that's far from every cut.
+  The cores each read a part, which has to end exactly where the next begins in both files, so they see
+  the same records as one read from the start. MATES is cut where that read finds each mate. If anything
+  is in doubt, a separate plain reader starts over on one core, decides, and says what's wrong.
 
-For 1,000 shards of 8 GB files that were already in memory, on four cores, one file took 5 ms and a
-pair 0.23 s. With `--verify` they took 3 s and 7 s. From a disk, a pair or `--verify` takes as long as
-reading the files does.
+These times are for files that were already in memory, on four cores. Each run took under 5 MB.
+
+| Input | 200 shards | 10,000 | 200 with `--verify` | 10,000 with `--verify` |
+|-|-|-|-|-|
+| 4 GB of short reads | 1.4 ms | 13 ms | 0.24 s | 0.26 s |
+| A pair of those | 0.38 s | 0.41 s | 0.43 s | 0.44 s |
+| 2 GB of long reads | 6 ms | 0.12 s | 0.09 s | 0.15 s |
+
+From a disk, a pair or `--verify` takes as long as reading the files does. With `--verify`, a pair is read
+up to three times if its names repeat, and naming a flaw takes up to a second for each GB before it.
 
 ## What's proved
 - The ranges of READS cover it from its first byte to its last, with no gap, overlap or empty shard.
+  With `--verify`, that's checked on every run.
 - Given the lines around a cut, it's made only if they can be read as records in exactly one way.
 - Given lines of a valid file, the cut is where a plain read from the start begins a record, whatever
   the quality lines look like. Such lines are never refused, and seven past the even cut always
@@ -59,5 +69,6 @@ reading the files does.
   files have as many records, and that the names beside each cut are pairs.
 - The printed table, and `--verify` itself.
 
-The tests compare plans with a plain model on generated files, and run the built program on trimmed
-pairs, megabyte reads and a sparse terabyte file.
+The tests compare plans with a plain model, and `--verify`'s fast read with the plain reader, on generated
+files with and without damage. They run the built program on trimmed pairs, repeated names, megabyte
+reads and a sparse terabyte file.
