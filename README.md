@@ -67,7 +67,7 @@ up to three times if its names repeat, and naming a flaw takes up to a second fo
 - Balance, which is that no shard of READS exceeds its share by as much as a record.
 - Everything about MATES, including the SIMD line count. On every run, the program checks that both
   files have as many records, and that the names beside each cut are pairs.
-- The printed table, and `--verify` itself.
+- The printed table, and `--verify` itself, including its own SIMD check of short records.
 
 The tests compare plans with a plain model, and `--verify`'s fast read with the plain reader, on generated
 files with and without damage. They run the built program on trimmed pairs, repeated names, megabyte
