@@ -44,7 +44,8 @@ pub fn Input.reader(self) -> io.Reader { @file.reader() }
 // The failure for a read that doesn't find what an earlier one did.
 pub fn Input.changed(self) -> io.Error { @file.error(:changed) }
 
-// A plan for a file that's still being written would leave records out.
+// A plan for a file that's still being written would leave records out. The jobs will open the file
+// by its path, so a plan is no good either if that now leads elsewhere.
 pub fn Input.check_unchanged(self) {
-  if @file.stat() != @opened_as { fail @changed() }
+  if @file.stat() != @opened_as or io.stat(@path) != @opened_as { fail @changed() }
 }

@@ -44,11 +44,19 @@ fn plan_step_by_step(reads: Input, mates: read Input?, options: Options) -> Plan
   plan
 }
 
-fn plan_files(reads: Input, mates: read Input?, options: Options) -> Plan {
-  confirmed = if options.verify { Plan.confirmed(reads, mates, options.shards) } else { none }
-  plan = confirmed else plan_step_by_step(reads, mates, options)
+fn check_unchanged(reads: Input, mates: read Input?) {
   reads.check_unchanged()
   if mates is some(second) { second.check_unchanged() }
+}
+
+fn plan_files(reads: Input, mates: read Input?, options: Options) -> Plan {
+  confirmed = if options.verify { Plan.confirmed(reads, mates, options.shards) } else { none }
+  plan = (confirmed else plan_step_by_step(reads, mates, options)) catch e {
+    check_unchanged(reads, mates)  // A file that's being rewritten can look damaged.
+    fail e
+  }
+
+  check_unchanged(reads, mates)
   plan
 }
 

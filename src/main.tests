@@ -1,4 +1,5 @@
 // These tests run the real main on a simulated machine.
+import sim
 import server/scenarios { CommandResult, run_command, start_command, write_file }
 import ./samples { Record, Sample }
 
@@ -167,6 +168,41 @@ test "--verify finds what's wrong far from every cut" with scenarios {
     write_file("a.fq", "{reads}@r9{good[67..]}")
     expect run_command("-n 1 --verify good.fq a.fq")
       == refusal(1, "\"a.fq\": line 17: this name and its mate's aren't a pair")
+  })
+}
+
+// The file is rewritten before each of the run's reads in turn. What it then holds is more records,
+// no whole record, or records at other offsets.
+test "a file that changes during the run gets no plan, and isn't called damaged" with scenarios {
+  changed = each("reads.fq", "2.fq")
+  command = each("-n 2 reads.fq 2.fq", "-n 2 --verify reads.fq 2.fq")
+  rewritten = each(reads.repeat(2), "@r", "@{reads}")
+  with_tool(() => {
+    var runs = List<CommandResult>()
+    first_read = 5  // Before it, each file is opened and has its size taken.
+    loop {
+      write_file("reads.fq", reads)
+      write_file("2.fq", reads)
+      (run, change) = sim.pause_at_file_operation(
+        first_read + runs.size,
+        1m,
+        () => run_command(command),
+        _ => write_file(changed, rewritten),
+      )
+
+      if change is none { break }
+      runs.push(run)
+    }
+
+    // The last two operations check MATES, when READS has already had its last check.
+    if changed == "reads.fq" {
+      expect runs.split_off(runs.size - 2).all(run => run.exit_code == 0)
+    }
+
+    expect runs.size > 4
+    for run in runs {
+      expect run == refusal(2, "\"{changed}\": it has changed since it was read")
+    }
   })
 }
 
