@@ -29,8 +29,23 @@ const default_job_size = 32 * 1024 * 1024
 // Jobs shrink toward the end of the file, by up to this factor, so that the cores finish together.
 const taper = 16
 
+// Checks that the search near `proposed` also puts the cut at `offset`.
+fn compare_with_search(edit window: Window, proposed: Size, offset: Size) {
+  claim if succeeds {
+    any probe.boundary_from(_, from) returned searched {
+      from == proposed and searched.offset == offset
+    }
+  }
+
+  if probe.boundary_from(edit window, proposed).offset != offset { fail Doubt.out_of_step }
+}
+
 // Returns the cuts after the job's start, up to and including its end.
 fn run_job(reads: Input, mates: read Input?, shards: ShardCount, job: Job) -> List<Cut> {
+  claim if succeeds {
+    every cut in result { compare_with_search(offset: cut.offset) returned _ }
+  }
+
   var reader = RecordReader(Window(reads, bulk_capacity), job.start.offset)
   var mate_reader: RecordReader? = none
   if mates is some(input) {
@@ -49,9 +64,7 @@ fn run_job(reads: Input, mates: read Input?, shards: ShardCount, job: Job) -> Li
 
     reached = Cut { offset: reader.position, mate: mate_reader?.position else 0 }
     if proposed <= job.end.offset {
-      searched = probe.boundary_from(edit reader.window, proposed)
-      if searched.offset != reached.offset { fail Doubt.out_of_step }
-
+      compare_with_search(edit reader.window, proposed, reached.offset)
       found.push(reached)
     }
   }

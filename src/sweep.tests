@@ -72,3 +72,43 @@ test "a record without a mate is never confirmed, even between two jobs" {
   expect swept(reads, mates, 2, 1) is none
   expect swept(mates, reads, 2, 1) is none
 }
+
+// From the second @ of a name on, the rest of a file reads as whole records.
+const two_markers = "@a@a\nA\n+\nI\n"
+
+fn in_two_jobs(reads: Input, mates: read Input?, middle: Cut) -> List<Cut>? {
+  end = Cut { offset: reads.size, mate: mates?.size else 0 }
+  run_jobs(reads, mates, 1, start => if start == file_start { middle } else { end }) catch _ {
+    return none
+  }
+}
+
+test "jobs are confirmed only if they meet between two records" {
+  reads = input_of(two_markers.repeat(3))
+  for offset in 1..reads.size {
+    is_confirmed = in_two_jobs(reads, none, Cut { offset, mate: 0 }) is not none
+    expect is_confirmed == (offset % two_markers.size == 0)
+  }
+}
+
+test "a pair's jobs are confirmed only if they meet at the same record of both files" {
+  (reads, mates) = (input_of(two_markers.repeat(3)), input_of(two_markers.repeat(3), "mates.fq"))
+  offset = each(1..reads.size)
+  for mate in 0..=mates.size {
+    is_confirmed = in_two_jobs(reads, mates, Cut { offset, mate }) is not none
+    expect is_confirmed == (offset % two_markers.size == 0 and mate == offset)
+  }
+}
+
+test "a cut isn't confirmed if the search puts it before or after where the read did" {
+  reads = input_of(two_markers.repeat(3))
+  var window = Window(reads)
+  proposed = each(1..=reads.size)
+  for offset in 0..=reads.size {
+    if offset == proposed.round_up(two_markers.size) {
+      expect compare_with_search(edit window, proposed, offset) succeeds
+    } else {
+      expect compare_with_search(edit window, proposed, offset) fails Doubt.out_of_step
+    }
+  }
+}
