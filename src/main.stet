@@ -23,6 +23,10 @@ Options is cli.Cli {
   reads as "READS", mates as "MATES", shards as "-n --shards N"
 }
 
+// No run changes a file, and one that finds something wrong prints no plan.
+claim never uses files except [files.read]
+claim before Plan.write_table(printed, _) { last plan_files returned made and printed == made }
+
 const exit_bad_data: u8 = 1
 const exit_unreadable: u8 = 2
 const exit_output_lost: u8 = 3
@@ -30,6 +34,13 @@ const exit_output_lost: u8 = 3
 // With --verify, this is only for files that the sweep couldn't confirm. The plain reader
 // decides about those, and says what's wrong.
 fn plan_step_by_step(reads: Input, mates: read Input?, options: Options) -> Plan {
+  claim if succeeds and options.verify {
+    (any verify.confirm(_, ranges) returned _ { mates is none and result.reads == ranges })
+      or any verify.confirm_pair(_, ranges, _, mate_ranges) returned _ {
+        result.reads == ranges and result.mates == mate_ranges
+      }
+  }
+
   second = mates else {
     plan = Plan.of(reads, options.shards)
     if options.verify { verify.confirm(reads, plan.reads) }
@@ -49,7 +60,26 @@ fn check_unchanged(reads: Input, mates: read Input?) {
   if mates is some(second) { second.check_unchanged() }
 }
 
+spec fn was_unchanged(input: Input) -> Bool {
+  any Input.check_unchanged(checked) returned _ { checked.name() == input.name() }
+}
+
 fn plan_files(reads: Input, mates: read Input?, options: Options) -> Plan {
+  // With --verify, one of the two readers has confirmed the plan.
+  claim if succeeds and options.verify {
+    (any Plan.confirmed(_, _, _) returned swept { swept == result })
+      or verify.confirm returned _
+      or verify.confirm_pair returned _
+  }
+
+  // Each file was found unchanged after the last read of either.
+  claim if succeeds {
+    was_unchanged(reads) and if mates is some(second) { was_unchanged(second) }
+  }
+
+  claim before Plan.confirmed(_, _, _) { Input.check_unchanged never called }
+  claim before plan_step_by_step(_, _, _) { Input.check_unchanged never called }
+
   confirmed = if options.verify { Plan.confirmed(reads, mates, options.shards) } else { none }
   plan = (confirmed else plan_step_by_step(reads, mates, options)) catch e {
     check_unchanged(reads, mates)  // A file that's being rewritten can look damaged.
