@@ -103,13 +103,22 @@ pub simd fn final_line_run(bytes: [u8]) -> Size {
   after_last_stop(bytes, byte => byte == '\n')
 }
 
+inline fn line_ends_in_block(bytes: [u8], at: Size) -> Size {
+  require at + block_size <= bytes.size
+  claim result == bytes[at..at + block_size].count(b => b == '\n')
+
+  masks.bitmask_x64(k => bytes[at + k] == '\n').count_ones()
+}
+
 pub simd fn count_line_ends(bytes: [u8]) -> Size {
-  tested claim result == bytes.count(b => b == '\n')
+  claim result == bytes.count(b => b == '\n')
 
   simd512.enable()
   var count: Size = 0, at: Size = 0
   while at + block_size <= bytes.size {
-    count += masks.bitmask_x64(k => bytes[at + k] == '\n').count_ones()
+    invariant count == bytes[..at].count(b => b == '\n')
+
+    count += line_ends_in_block(bytes, at)
     at += block_size
   }
 
@@ -118,21 +127,27 @@ pub simd fn count_line_ends(bytes: [u8]) -> Size {
 
 // Returns the position just past the first `count` line ends, or none if there are fewer.
 pub simd fn skip_lines(bytes: [u8], count: Size) -> Size? {
-  tested claim (result is none) == (bytes.count(b => b == '\n') < count)
-  tested claim if result is some(end) {
+  claim (result is none) == (bytes.count(b => b == '\n') < count)
+  claim if result is some(end) {
     bytes[..end].count(b => b == '\n') == count and (end == 0 or bytes[end - 1] == '\n')
   }
 
   simd512.enable()
   var left = count, at: Size = 0
   while at + block_size <= bytes.size {
-    in_block = masks.bitmask_x64(k => bytes[at + k] == '\n').count_ones()
+    invariant bytes[..at].count(b => b == '\n') + left == count
+    invariant left > 0 or at == 0
+
+    in_block = line_ends_in_block(bytes, at)
     if in_block >= left { break }
     left -= in_block
     at += block_size
   }
 
   while left > 0 {
+    invariant bytes[..at].count(b => b == '\n') + left == count
+    invariant left > 0 or at == 0 or bytes[at - 1] == '\n'
+
     byte = try bytes.get(at)
     if byte == '\n' { left -= 1 }
     at += 1
