@@ -4,6 +4,7 @@
 // other record, valid or not, and leaves it to the caller.
 import masks
 import cpu/simd512
+import ./fastq { are_records, starts_line }
 import ./search
 
 const block_size = 64
@@ -21,12 +22,15 @@ type InThreeBlocks = Int where 0 <= it <= 3 * block_size
 // Returns how many of the 64 bytes from `at` come before one that `stops` the run.
 inline fn run_in_block(bytes: [u8], at: Size, stops: fn(u8) -> Bool) -> InBlock {
   require at + block_size <= bytes.size
+  claim every i in at..at + result { not stops(bytes[i]) }
+  claim result == block_size or stops(bytes[at + result])
 
   masks.first_set_bit(masks.bitmask_x64(k => stops(bytes[at + k])))
 }
 
 inline fn run_in_two_blocks(bytes: [u8], at: Size, stops: fn(u8) -> Bool) -> InTwoBlocks {
   require at + 2 * block_size <= bytes.size
+  claim every i in at..at + result { not stops(bytes[i]) }
 
   first = run_in_block(bytes, at, stops)
   rest = run_in_block(bytes, at + block_size, stops)
@@ -35,15 +39,26 @@ inline fn run_in_two_blocks(bytes: [u8], at: Size, stops: fn(u8) -> Bool) -> InT
 
 inline fn run_in_three_blocks(bytes: [u8], at: Size, stops: fn(u8) -> Bool) -> InThreeBlocks {
   require at + 3 * block_size <= bytes.size
+  claim every i in at..at + result { not stops(bytes[i]) }
 
   first = run_in_block(bytes, at, stops)
   rest = run_in_two_blocks(bytes, at + block_size, stops)
   if first == block_size { block_size + rest } else { first }
 }
 
+// The last one has its LF, so they're records whatever follows the buffer.
+pub spec fn are_ended_records(bytes: [u8], start: Int, end: Int) -> Bool {
+  are_records(bytes, start, end) and (end == start or starts_line(bytes, end))
+}
+
 // Returns where the record that starts at `at` ends, if it's a short one.
 inline fn record_end(bytes: [u8], at: Size) -> Size? {
   require at + reach <= bytes.size
+  claim if result is some(end) {
+    fastq.is_record(bytes, at)
+      and end == fastq.record_end(bytes, at)
+      and are_ended_records(bytes, at, end)
+  }
 
   dna = at + run_in_two_blocks(bytes, at, byte => byte == '\n') + 1
   letters = run_in_three_blocks(bytes, dna, byte => (byte | 0x20) -% 'a' >= 26)
@@ -55,14 +70,29 @@ inline fn record_end(bytes: [u8], at: Size) -> Size? {
     and scores == letters
     and bytes[quality + letters] == '\n'
 
+  proof if is_short {
+    prove bytes[dna + letters] == '\n' and bytes[quality - 2] == '+' and bytes[quality - 1] == '\n'
+    prove fastq.line_end(bytes, at) == dna - 1
+    prove every i in dna..dna + letters { fastq.is_dna(bytes[i]) }
+    prove fastq.line_end(bytes, dna) == dna + letters
+    prove fastq.line_end(bytes, quality - 2) == quality - 1
+    prove every i in quality..quality + letters { fastq.is_score(bytes[i]) }
+    prove fastq.line_end(bytes, quality) == quality + letters
+  }
+
   if is_short { quality + letters + 1 } else { none }
 }
 
 inline fn skip_from(bytes: [u8], start: Size, end: Size) -> Size {
   require end + reach <= bytes.size + 1
+  claim if start <= bytes.size { are_ended_records(bytes, start, result) }
 
   var at = start
-  while at < end { at = record_end(bytes, at) else break }
+  while at < end {
+    invariant if start <= bytes.size { are_ended_records(bytes, start, at) }
+
+    at = record_end(bytes, at) else break
+  }
 
   at
 }
@@ -84,6 +114,8 @@ inline fn likely_start(bytes: [u8], from: Size, end: Size) -> Size? {
 // Goes through the short records at the start of `bytes`, until it's at or past `limit`. Returns
 // where it stopped.
 pub simd fn skip(bytes: [u8], limit: Size) -> Size {
+  claim are_ended_records(bytes, 0, result)
+
   simd512.enable()
   end = Size.of(min(limit, bytes.size + 1 - reach)) else return 0
   if end == 0 { return 0 }
@@ -93,6 +125,8 @@ pub simd fn skip(bytes: [u8], limit: Size) -> Size {
   middle = likely_start(bytes, end / 2, end) else return skip_from(bytes, 0, end)
   var front: Size = 0, back = middle
   while front < middle and back < end {
+    invariant are_ended_records(bytes, 0, front) and are_ended_records(bytes, middle, back)
+
     front = record_end(bytes, front) else break
     back = record_end(bytes, back) else break
   }

@@ -1,0 +1,69 @@
+// The format, in terms of a file's bytes. The claims in the other modules are written in these
+// words. None of this runs, and it uses none of the code that it judges.
+part proofs/fastq
+
+pub spec fn is_dna(byte: u8) -> Bool { byte is 'A'..='Z' | 'a'..='z' | '.' }
+
+pub spec fn is_score(byte: u8) -> Bool { byte is '!'..='~' }
+
+pub spec fn starts_line(file: [u8], at: Int) -> Bool {
+  at == 0 or 0 < at <= file.size and file[at - 1] == '\n'
+}
+
+// The first LF from `at` on, or else the end of the file.
+pub spec fn line_end(file: [u8], at: Int) -> Int {
+  opaque
+
+  claim 0 <= result <= file.size and (result == file.size or file[result] == '\n')
+  claim if 0 <= at <= file.size {
+    at <= result and every i in at..result { file[i] != '\n' }
+  }
+
+  decreases file.size - at
+
+  if not (0 <= at < file.size) { return file.size }
+  if file[at] == '\n' { at } else { line_end(file, at + 1) }
+}
+
+pub spec fn next_line(file: [u8], at: Int) -> Int { min(line_end(file, at) + 1, file.size) }
+
+// Where the line from `start` ends, without its LF or CR LF.
+pub spec fn text_end(file: [u8], start: Int) -> Int {
+  end = line_end(file, start)
+  if 0 <= start < end and file[end - 1] == '\r' { end - 1 } else { end }
+}
+
+pub spec fn record_end(file: [u8], start: Int) -> Int {
+  opaque
+
+  claim if 0 <= start < file.size { start < result <= file.size }
+  claim result == file.size or starts_line(file, result)
+
+  next_line(file, next_line(file, next_line(file, next_line(file, start))))
+}
+
+// Whether the four lines from `name` on are a valid record.
+pub spec fn is_record(file: [u8], name: Int) -> Bool {
+  opaque
+
+  claim if result { 0 <= name < file.size }
+
+  dna = next_line(file, name)
+  separator = next_line(file, dna)
+  quality = next_line(file, separator)
+  0 <= name < dna < separator < quality < file.size
+    and file[name] == '@'
+    and (every i in dna..text_end(file, dna) { is_dna(file[i]) })
+    and file[separator] == '+'
+    and (every i in quality..text_end(file, quality) { is_score(file[i]) })
+    and text_end(file, quality) - quality == text_end(file, dna) - dna
+}
+
+// Whether a plain read from `start` finds only whole records, and stops exactly at `end`.
+pub spec fn are_records(file: [u8], start: Int, end: Int) -> Bool {
+  claim if result { 0 <= start <= end <= file.size }
+  decreases file.size - start
+
+  if start == end { return 0 <= end <= file.size }
+  is_record(file, start) and are_records(file, record_end(file, start), end)
+}
