@@ -33,6 +33,10 @@ pub spec fn text_end(file: [u8], start: Int) -> Int {
   if 0 <= start < end and file[end - 1] == '\r' { end - 1 } else { end }
 }
 
+pub spec fn line_text(file: [u8], start: Int) -> [u8] {
+  if 0 <= start <= file.size { file[start..text_end(file, start)] } else { [] }
+}
+
 pub spec fn record_end(file: [u8], start: Int) -> Int {
   opaque
 
@@ -66,4 +70,63 @@ pub spec fn are_records(file: [u8], start: Int, end: Int) -> Bool {
 
   if start == end { return 0 <= end <= file.size }
   is_record(file, start) and are_records(file, record_end(file, start), end)
+}
+
+// The size of a name up to its first space or tab.
+pub spec fn identifier_size(name: [u8]) -> Int {
+  opaque
+
+  claim 0 <= result <= name.size and (result == name.size or name[result] is ' ' | '\t')
+  claim every i in 0..result { name[i] is not ' ' | '\t' }
+
+  name.find_where(byte => byte is ' ' | '\t') else name.size
+}
+
+pub spec fn are_paired_names(first: [u8], second: [u8]) -> Bool {
+  opaque
+
+  size = identifier_size(first)
+  size == identifier_size(second) and every i in 0..size {
+    first[i] == second[i]
+      or (0 < i == size - 1
+        and first[i - 1] is '/' | '.' | '_'
+        and (first[i], second[i]) is ('1', '2') | ('2', '1'))
+  }
+}
+
+pub spec fn is_pair(reads: [u8], start: Int, mates: [u8], mate_start: Int) -> Bool {
+  is_record(reads, start)
+    and is_record(mates, mate_start)
+    and are_paired_names(line_text(reads, start), line_text(mates, mate_start))
+}
+
+// Whether both ranges are whole records, and each record's mate is at its position in the other.
+pub spec fn are_pairs(
+  reads: [u8],
+  start: Int,
+  end: Int,
+  mates: [u8],
+  mate_start: Int,
+  mate_end: Int,
+) -> Bool {
+  claim if result {
+    are_records(reads, start, end) and are_records(mates, mate_start, mate_end)
+  }
+
+  claim if result { (start == end) == (mate_start == mate_end) }
+  decreases reads.size - start
+
+  if start == end {
+    return mate_start == mate_end and 0 <= end <= reads.size and 0 <= mate_end <= mates.size
+  }
+
+  is_pair(reads, start, mates, mate_start)
+    and are_pairs(
+      reads,
+      record_end(reads, start),
+      end,
+      mates,
+      record_end(mates, mate_start),
+      mate_end,
+    )
 }

@@ -1,11 +1,18 @@
 // The rule for whether two name lines belong to one pair.
+import ./fastq
 
 // The name up to its first space or tab. What follows is a comment, and differs between mates.
-fn identifier(name: [u8]) -> [u8] { name[..name.find_in_or_end(ascii_set(" \t"))] }
+fn identifier(name: [u8]) -> [u8] {
+  claim result == name[..fastq.identifier_size(name)]
+
+  name[..name.find_in_or_end(ascii_set(" \t"))]
+}
 
 // Mates have the same identifier, except that it may end in 1 for one and 2 for the other, after a
 // slash, a dot or an underscore.
 pub fn are_mates(first_name: [u8], second_name: [u8]) -> Bool {
+  claim result == fastq.are_paired_names(first_name, second_name)
+
   first = identifier(first_name)
   second = identifier(second_name)
   if first == second { return true }

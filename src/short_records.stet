@@ -4,7 +4,7 @@
 // other record, valid or not, and leaves it to the caller.
 import masks
 import cpu/simd512
-import ./fastq { are_records, starts_line }
+import ./fastq { are_pairs, are_records, line_text, starts_line }
 import ./search
 
 const block_size = 64
@@ -139,20 +139,36 @@ pub simd fn skip(bytes: [u8], limit: Size) -> Size {
 // the usual way for them to be a pair.
 inline fn have_same_identifier(first: [u8], at: Size, second: [u8], mate_at: Size) -> Bool {
   require at + block_size <= first.size, mate_at + block_size <= second.size
+  claim if result {
+    fastq.are_paired_names(line_text(first, at), line_text(second, mate_at))
+  }
 
   differences = masks.bitmask_x64(k => first[at + k] != second[mate_at + k])
-  run_in_block(first, at, byte => (byte == ' ') | (byte == '\n')) < masks.first_set_bit(differences)
+  size = run_in_block(first, at, byte => (byte == ' ') | (byte == '\n'))
+  are_same = size < masks.first_set_bit(differences)
+  proof if are_same {
+    fastq.same_identifiers_pair(first, at, second, mate_at, size)
+  }
+
+  are_same
 }
 
 // Like `skip`, for as long as each record has a short mate in `second` with the same identifier.
 pub simd fn skip_pairs(first: [u8], second: [u8], limit: Size) -> (Size, Size) {
+  claim are_pairs(first, 0, result.0, second, 0, result.1)
+  claim starts_line(first, result.0) and starts_line(second, result.1)
+
   simd512.enable()
   var at: Size = 0, mate_at: Size = 0
   while at < limit and at + reach <= first.size and mate_at + reach <= second.size {
+    invariant are_pairs(first, 0, at, second, 0, mate_at)
+    invariant starts_line(first, at) and starts_line(second, mate_at)
+
     end = record_end(first, at) else break
     mate_end = record_end(second, mate_at) else break
     if not have_same_identifier(first, at, second, mate_at) { break }
 
+    prove are_pairs(first, at, end, second, mate_at, mate_end)
     (at, mate_at) = (end, mate_end)
   }
 
