@@ -2,6 +2,17 @@
 import io
 
 pub type Input { path: Path, file: io.File, opened_as: io.Stat, pub readonly size: Size }
+  claim @file.name == @path.display()
+
+// Whether the file has these contents, as far as its size and every read of it have shown. Another
+// program could write it at any time, so this is the condition of each claim about what was read.
+pub spec fn Input.holds(self, file: [u8]) -> Bool {
+  file.size == @size and io.holds(@file.name, file)
+}
+
+pub spec fn Input.is_like(self, other: Input) -> Bool {
+  @file.name == other.file.name and @size == other.size
+}
 
 // A plan is made of offsets, so this refuses a pipe or anything else that isn't a regular file.
 pub fn Input.open(path: Path) -> Input {
@@ -19,18 +30,26 @@ pub fn Input.is_same_file(self, other: Input) -> Bool { @opened_as.is_same_file(
 
 pub fn Input.read(self, start: Size, end: Size) -> List<u8> {
   require start <= end <= @size
+  claim every file: List<u8> {
+    if succeeds and @holds(file) { result == file[start..end] }
+  }
 
   @file.read_exact(start, end - start) else fail @changed()
 }
 
 pub fn Input.read_into(self, start: Size, edit buffer: [u8]) {
   require start + buffer.size <= @size
+  claim every file: List<u8> {
+    if succeeds and @holds(file) { buffer == file[start..start + buffer.size] }
+  }
 
   if @file.read_at(start, edit buffer) < buffer.size { fail @changed() }
 }
 
 // Opens the path again. Returns none if that fails, or if it's now another file.
 pub fn Input.reopened(self) -> Input? {
+  claim if result is some(own) { own.is_like(self) }
+
   file = io.open(@path) catch _ { return none }
   opened_as = file.stat() catch _ { return none }
   if not opened_as.is_same_file(@opened_as) { return none }

@@ -1,4 +1,5 @@
 // Reads lines from anywhere in a file, forward or backward.
+import ./fastq
 import ./search
 import ./window { Window }
 
@@ -20,9 +21,9 @@ pub fn line_at(edit window: Window, start: Size) -> Line {
   first = window.bytes_from(start)[0]
 
   // Each class contains the one before, so the three searches together pass over the line once.
-  dna_end = window.run_end(start, search.dna_run)
-  quality_end = window.run_end(dna_end, search.quality_run)
-  line_end = window.run_end(quality_end, search.line_run)
+  dna_end = window.run_end(start, :dna)
+  quality_end = window.run_end(dna_end, :quality)
+  line_end = window.run_end(quality_end, :line)
   end = line_end - Int(line_end > start and window.bytes_before(line_end).last() == '\r')
 
   Line {
@@ -41,9 +42,9 @@ pub fn line_before(edit window: Window, next: Size) -> Line {
 
   line_end = next - 1
   end = line_end - Int(line_end > 0 and window.bytes_before(line_end).last() == '\r')
-  dna_start = window.run_start(end, search.final_dna_run)
-  quality_start = window.run_start(dna_start, search.final_quality_run)
-  start = window.run_start(quality_start, search.final_line_run)
+  dna_start = window.run_start(end, :dna)
+  quality_start = window.run_start(dna_start, :quality)
+  start = window.run_start(quality_start, :line)
 
   Line {
     start,
@@ -64,17 +65,40 @@ pub fn line_before(edit window: Window, next: Size) -> Line {
 pub fn line_start_before(edit window: Window, offset: Size) -> Size {
   require 0 < offset <= window.input.size
 
-  window.run_start(offset - 1, search.final_line_run)
+  window.run_start(offset - 1, :line)
 }
 
 // Replaces `text` with the line that starts at `start`, without its LF or CR LF.
 pub fn copy_line(edit window: Window, start: Size, edit text: List<u8>) {
+  require start <= window.input.size
+  claim every file: List<u8> {
+    if succeeds and (old window).shows(file) {
+      window.shows(file) and text == fastq.line_text(file, start)
+    }
+  }
+
   text.clear()
-  _ = window.run_end(start, bytes => {
+  var end = start
+  while end < window.input.size {
+    invariant start <= end <= window.input.size
+    invariant every file: List<u8> {
+      if (old window).shows(file) {
+        window.shows(file) and text == file[start..end] and end <= fastq.line_end(file, start)
+      }
+    }
+
+    bytes = window.bytes_from(end)
     length = search.line_run(bytes)
     text.extend(bytes[..length])
-    length
-  })
+    end += length
+    if length < bytes.size { break }
+  }
+
+  prove every file: List<u8> {
+    if (old window).shows(file) {
+      end == fastq.line_end(file, start) and text == file[start..end]
+    }
+  }
 
   if text.ends_with("\r") { text.truncate(text.size - 1) }
 }

@@ -5,7 +5,7 @@ import io
 import ./input { Input }
 import ./lines { copy_line }
 import ./names
-import ./search
+import ./search { Class }
 import ./short_records
 import ./window { Window }
 
@@ -26,12 +26,12 @@ fn RecordReader.accept(edit self, byte: u8) -> Bool {
   is_next
 }
 
-// Passes over a line whose bytes all have to be in one `run`, and returns how many there are.
-inline fn RecordReader.read_line_of(edit self, run: fn([u8]) -> Size) -> Size {
+// Passes over a line whose bytes all have to be in one class, and returns how many there are.
+inline fn RecordReader.read_line_of(edit self, class: Class) -> Size {
   if @is_at_end() { fail Doubt.bad_record }
 
   start = @position
-  @position = @window.run_end(start, run)
+  @position = @window.run_end(start, class)
   size = @position - start
   _ = @accept('\r')
   if not @accept('\n') and not @is_at_end() { fail Doubt.bad_record }
@@ -44,12 +44,12 @@ fn RecordReader.read_record(edit self) {
   copy_line(edit @window, @position, edit @name)
   if not @accept('@') { fail Doubt.bad_record }
 
-  _ = @read_line_of(search.line_run)
-  letters = @read_line_of(search.dna_run)
+  _ = @read_line_of(:line)
+  letters = @read_line_of(:dna)
   if not @accept('+') { fail Doubt.bad_record }
 
-  _ = @read_line_of(search.line_run)
-  if @read_line_of(search.quality_run) != letters { fail Doubt.bad_record }
+  _ = @read_line_of(:line)
+  if @read_line_of(:quality) != letters { fail Doubt.bad_record }
 }
 
 // Returns what's ahead, which is enough for a short record unless the file ends first.

@@ -2,6 +2,7 @@
 // each byte, and the answer is read off the mask.
 import masks
 import cpu/simd512
+import ./fastq
 
 const block_size = 64
 
@@ -101,6 +102,39 @@ pub simd fn final_line_run(bytes: [u8]) -> Size {
 
   simd512.enable()
   after_last_stop(bytes, byte => byte == '\n')
+}
+
+// What a run of bytes is made of. Each class contains the one before.
+pub type Class = dna | quality | line
+
+pub spec fn Class.has(self, byte: u8) -> Bool {
+  match self {
+    :dna => fastq.is_dna(byte)
+    :quality => fastq.is_score(byte)
+    :line => byte != '\n'
+  }
+}
+
+pub inline fn Class.run(self, bytes: [u8]) -> Size {
+  claim result <= bytes.size and (result == bytes.size or not @has(bytes[result]))
+  claim every i in 0..result { @has(bytes[i]) }
+
+  match self {
+    :dna => dna_run(bytes)
+    :quality => quality_run(bytes)
+    :line => line_run(bytes)
+  }
+}
+
+pub inline fn Class.final_run(self, bytes: [u8]) -> Size {
+  claim result <= bytes.size and (result == bytes.size or not @has(bytes[bytes.size - 1 - result]))
+  claim every i in bytes.size - result..bytes.size { @has(bytes[i]) }
+
+  match self {
+    :dna => final_dna_run(bytes)
+    :quality => final_quality_run(bytes)
+    :line => final_line_run(bytes)
+  }
 }
 
 inline fn line_ends_in_block(bytes: [u8], at: Size) -> Size {

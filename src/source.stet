@@ -4,12 +4,16 @@ import ./input { Input }
 
 const shared_reads = 16
 
-pub type Source { input: read Input, read_count: Size, own_input: Input? }
+pub type Source { pub readonly input: read Input, read_count: Size, own_input: Input? }
+  claim if @own_input is some(own) { own.is_like(@input) }
 
 pub fn Source.new(input: Input) -> Source { Source { input, read_count: 0, own_input: none } }
 
 pub fn Source.read_into(edit self, start: Size, edit buffer: [u8]) {
   require start + buffer.size <= @input.size
+  claim every file: List<u8> {
+    if succeeds and @input.holds(file) { buffer == file[start..start + buffer.size] }
+  }
 
   @read_count += 1
   if @read_count == shared_reads { @own_input = @input.reopened() }

@@ -2,6 +2,7 @@
 // same memory. It reads little after a jump, and more each time that it has to go on.
 import io
 import ./input { Input }
+import ./search { Class }
 import ./source { Source }
 
 pub type Capacity = Size where it >= 1
@@ -25,8 +26,20 @@ pub type Window {
   size: Size,
   buffer: List<u8>,
 }
+  claim @source.input.is_like(@input)
+  claim @size <= @buffer.size and @start + @size <= @input.size
+
+// Whether the input has these contents, and had them when the buffer was filled.
+pub spec fn Window.shows(self, file: [u8]) -> Bool {
+  @input.holds(file) and @buffer[..@size] == file[@start..@start + @size]
+}
 
 pub fn Window.new(input: Input, capacity: Capacity = search_capacity) -> Window {
+  claim result.input.is_like(input)
+  claim every file: List<u8> {
+    if input.holds(file) { result.shows(file) }
+  }
+
   Window { input, source: Source(input), capacity, start: 0, size: 0, buffer: [] }
 }
 
@@ -42,6 +55,10 @@ fn Window.next_read_size(self) -> Size { min(max(@size * growth, first_read_size
 // Reads `size` bytes, or as many as the file has left.
 fn Window.load(edit self, start: Size, size: Size) {
   require start <= @input.size
+  claim if succeeds { @start == start and @size == min(size, @input.size - start) }
+  claim every file: List<u8> {
+    if succeeds and (old self).shows(file) { @shows(file) }
+  }
 
   length = min(size, @input.size - start)
   @size = 0
@@ -53,6 +70,9 @@ fn Window.load(edit self, start: Size, size: Size) {
 // Gets ready to read on both sides of an offset from `start` to `start + spread`.
 pub fn Window.center_on(edit self, start: Size, spread: Size = 0) {
   require start <= @input.size
+  claim every file: List<u8> {
+    if succeeds and (old self).shows(file) { @shows(file) }
+  }
 
   margin = min(first_read_size, @capacity) / 2
   first = max(start - margin, 0)
@@ -89,12 +109,29 @@ pub inline fn Window.bytes_before(edit self, offset: Size) -> edit [u8] fails io
   @buffer[..offset - @start]
 }
 
-// Returns where a run that starts at `start` ends. `run` measures it at the start of a buffer.
-pub inline fn Window.run_end(edit self, start: Size, run: fn([u8]) -> Size) -> Size {
+// Returns where the run of this class that starts at `start` ends.
+pub inline fn Window.run_end(edit self, start: Size, class: Class) -> Size {
+  require start <= @input.size
+  claim if succeeds { start <= result <= @input.size }
+  claim every file: List<u8> {
+    if succeeds and (old self).shows(file) {
+      @shows(file)
+        and (every i in start..result { class.has(file[i]) })
+        and (result == file.size or not class.has(file[result]))
+    }
+  }
+
   var end = start
   while end < @input.size {
+    invariant start <= end <= @input.size
+    invariant every file: List<u8> {
+      if (old self).shows(file) {
+        @shows(file) and every i in start..end { class.has(file[i]) }
+      }
+    }
+
     bytes = @bytes_from(end)
-    length = run(bytes)
+    length = class.run(bytes)
     end += length
     if length < bytes.size { break }
   }
@@ -102,12 +139,29 @@ pub inline fn Window.run_end(edit self, start: Size, run: fn([u8]) -> Size) -> S
   end
 }
 
-// Returns where a run that ends at `end` starts. `run` measures it at the end of a buffer.
-pub inline fn Window.run_start(edit self, end: Size, run: fn([u8]) -> Size) -> Size {
+// Returns where the run of this class that ends at `end` starts.
+pub inline fn Window.run_start(edit self, end: Size, class: Class) -> Size {
+  require end <= @input.size
+  claim if succeeds { result <= end }
+  claim every file: List<u8> {
+    if succeeds and (old self).shows(file) {
+      @shows(file)
+        and (every i in result..end { class.has(file[i]) })
+        and (result == 0 or not class.has(file[result - 1]))
+    }
+  }
+
   var start = end
   while start > 0 {
+    invariant start <= end
+    invariant every file: List<u8> {
+      if (old self).shows(file) {
+        @shows(file) and every i in start..end { class.has(file[i]) }
+      }
+    }
+
     bytes = @bytes_before(start)
-    length = run(bytes)
+    length = class.final_run(bytes)
     start -= length
     if length < bytes.size { break }
   }
