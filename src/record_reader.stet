@@ -2,6 +2,7 @@
 // search for cuts, so it has its own statement of the format. It only says that something is wrong,
 // and leaves the plain reader to say what.
 import io
+import ./fastq { are_pairs, are_records, next_line }
 import ./input { Input }
 import ./lines { copy_line }
 import ./names
@@ -21,6 +22,13 @@ fn RecordReader.is_at_end(self) -> Bool { @position == @window.input.size }
 
 // Passes over the next byte if it's this one.
 fn RecordReader.accept(edit self, byte: u8) -> Bool {
+  claim if succeeds { @position == old @position + Int(result) }
+  claim every file: List<u8> {
+    if succeeds and (old @window).shows(file) {
+      @window.shows(file) and result == (file.get(old @position) == byte)
+    }
+  }
+
   is_next = not @is_at_end() and @window.bytes_from(@position)[0] == byte
   @position += Int(is_next)
   is_next
@@ -28,6 +36,16 @@ fn RecordReader.accept(edit self, byte: u8) -> Bool {
 
 // Passes over a line whose bytes all have to be in one class, and returns how many there are.
 inline fn RecordReader.read_line_of(edit self, class: Class) -> Size {
+  claim every file: List<u8> {
+    if succeeds and (old @window).shows(file) {
+      @window.shows(file)
+        and old @position < @position == next_line(file, old @position)
+        and (class is :line or old @position + result == fastq.text_end(file, old @position))
+        and old @position + result <= file.size
+        and every i in old @position..old @position + result { class.has(file[i]) }
+    }
+  }
+
   if @is_at_end() { fail Doubt.bad_record }
 
   start = @position
@@ -39,16 +57,36 @@ inline fn RecordReader.read_line_of(edit self, class: Class) -> Size {
   size
 }
 
+// Passes over a line that has to begin with `marker`.
+inline fn RecordReader.read_marked_line(edit self, marker: u8) {
+  require marker != '\n'
+  claim every file: List<u8> {
+    if succeeds and (old @window).shows(file) {
+      @window.shows(file)
+        and file.get(old @position) == marker
+        and @position == next_line(file, old @position)
+    }
+  }
+
+  if not @accept(marker) { fail Doubt.bad_record }
+  _ = @read_line_of(:line)
+}
+
 // Reads a record of any shape or length, and keeps its name.
 fn RecordReader.read_record(edit self) {
+  claim every file: List<u8> {
+    if succeeds and (old @window).shows(file) {
+      @window.shows(file)
+        and fastq.is_record(file, old @position)
+        and @position == fastq.record_end(file, old @position)
+        and @name == fastq.line_text(file, old @position)
+    }
+  }
+
   copy_line(edit @window, @position, edit @name)
-  if not @accept('@') { fail Doubt.bad_record }
-
-  _ = @read_line_of(:line)
+  @read_marked_line('@')
   letters = @read_line_of(:dna)
-  if not @accept('+') { fail Doubt.bad_record }
-
-  _ = @read_line_of(:line)
+  @read_marked_line('+')
   if @read_line_of(:quality) != letters { fail Doubt.bad_record }
 }
 
@@ -57,27 +95,115 @@ fn RecordReader.ahead(edit self) -> edit [u8] fails io.Error {
   @window.at_least(short_records.reach, @position)
 }
 
+// Reads the short records that are ahead, until it's at or past `limit`, or else one other record.
+inline fn RecordReader.read_some(edit self, limit: Size) {
+  claim every file: List<u8> {
+    if succeeds and (old @window).shows(file) {
+      @window.shows(file) and are_records(file, old @position, @position)
+    }
+  }
+
+  start = @position
+  bytes = @ahead()
+  length = short_records.skip(bytes, limit - start)
+  prove every file: List<u8> {
+    if (old @window).shows(file) { are_records(file, start, start + length) }
+  } by {
+    fastq.records_in_part(bytes, file, start, 0, length)
+  }
+
+  @position += length
+  if length == 0 { @read_record() }
+}
+
 // Reads records until it's at or past `limit`.
 pub fn RecordReader.read_to(edit self, limit: Size) {
+  require @position <= @window.input.size
+  claim if succeeds { @position >= limit }
+  claim every file: List<u8> {
+    if succeeds and (old @window).shows(file) {
+      @window.shows(file) and are_records(file, old @position, @position)
+    }
+  }
+
   while @position < limit {
-    left = limit - @position
-    length = short_records.skip(@ahead(), left)
-    @position += length
-    if length == 0 { @read_record() }
+    invariant every file: List<u8> {
+      if (old @window).shows(file) {
+        @window.shows(file) and are_records(file, old @position, @position)
+      }
+    }
+
+    @read_some(limit)
   }
 }
 
-// Does the same, and reads each record's mate too.
-pub fn RecordReader.read_pairs_to(edit self, limit: Size, edit mates: RecordReader) {
-  while @position < limit {
-    left = limit - @position
-    (length, mate_length) = short_records.skip_pairs(@ahead(), mates.ahead(), left)
-    @position += length
-    mates.position += mate_length
-    if length == 0 {
-      @read_record()
-      mates.read_record()
-      if not names.are_mates(@name, mates.name) { fail Doubt.out_of_step }
+// Whether two readers have passed over nothing but pairs, since they were `was` and `mates_were`.
+spec fn have_read_pairs(
+  was: RecordReader,
+  reads: RecordReader,
+  mates_were: RecordReader,
+  mates: RecordReader,
+) -> Bool {
+  every file: List<u8> {
+    every mate_file: List<u8> {
+      if was.window.shows(file) and mates_were.window.shows(mate_file) {
+        reads.window.shows(file)
+          and mates.window.shows(mate_file)
+          and are_pairs(
+            file, was.position, reads.position, mate_file, mates_were.position, mates.position,
+          )
+      }
     }
+  }
+}
+
+inline fn RecordReader.read_some_pairs(edit self, limit: Size, edit mates: RecordReader) {
+  claim if succeeds { have_read_pairs(old self, self, old mates, mates) }
+
+  (start, mate_start) = (@position, mates.position)
+  first = @ahead()
+  second = mates.ahead()
+  (length, mate_length) = short_records.skip_pairs(first, second, limit - start)
+  prove every file: List<u8> {
+    every mate_file: List<u8> {
+      if (old @window).shows(file) and (old mates.window).shows(mate_file) {
+        are_pairs(file, start, start + length, mate_file, mate_start, mate_start + mate_length)
+      }
+    }
+  } by {
+    fastq.pairs_in_parts(
+      first,
+      file,
+      start,
+      0,
+      length,
+      second,
+      mate_file,
+      mate_start,
+      0,
+      mate_length,
+    )
+  }
+
+  @position += length
+  mates.position += mate_length
+  if length == 0 {
+    @read_record()
+    mates.read_record()
+    if not names.are_mates(@name, mates.name) { fail Doubt.out_of_step }
+  }
+}
+
+// Like `read_to`, and reads each record's mate too.
+pub fn RecordReader.read_pairs_to(edit self, limit: Size, edit mates: RecordReader) {
+  require @position <= @window.input.size, mates.position <= mates.window.input.size
+  claim if succeeds {
+    @position >= limit and have_read_pairs(old self, self, old mates, mates)
+  }
+
+  while @position < limit {
+    invariant have_read_pairs(old self, self, old mates, mates)
+
+    @read_some_pairs(limit, edit mates)
   }
 }

@@ -43,6 +43,86 @@ pub proof fn same_identifiers_pair(first: [u8], at: Int, second: [u8], mate_at: 
   }
 }
 
+// What's found in a buffer is also true of the file that has that buffer at `offset`.
+pub spec fn is_part_of(bytes: [u8], file: [u8], offset: Int) -> Bool {
+  0 <= offset and offset + bytes.size <= file.size and bytes == file[offset..offset + bytes.size]
+}
+
+proof fn line_in_part(bytes: [u8], file: [u8], offset: Int, at: Int) {
+  require is_part_of(bytes, file, offset), 0 <= at <= line_end(bytes, at) < bytes.size
+  claim next_line(file, offset + at) == offset + next_line(bytes, at)
+  claim text_end(file, offset + at) == offset + text_end(bytes, at)
+
+  prove every i in offset..offset + bytes.size { file[i] == bytes[i - offset] }
+  prove file[offset + line_end(bytes, at)] == '\n'
+  prove line_end(file, offset + at) == offset + line_end(bytes, at)
+}
+
+proof fn record_in_part(bytes: [u8], file: [u8], offset: Int, at: Int) {
+  require is_part_of(bytes, file, offset),
+    is_record(bytes, at),
+    starts_line(bytes, record_end(bytes, at))
+  claim is_record(file, offset + at)
+    and record_end(file, offset + at) == offset + record_end(bytes, at)
+  claim line_text(file, offset + at) == line_text(bytes, at)
+
+  dna = next_line(bytes, at)
+  separator = next_line(bytes, dna)
+  unfold is_record(bytes, at)
+  unfold record_end(bytes, at)
+  line_in_part(bytes, file, offset, at)
+  line_in_part(bytes, file, offset, dna)
+  line_in_part(bytes, file, offset, separator)
+  line_in_part(bytes, file, offset, next_line(bytes, separator))
+  prove every i in offset..offset + bytes.size { file[i] == bytes[i - offset] }
+}
+
+pub proof fn records_in_part(bytes: [u8], file: [u8], offset: Int, start: Int, end: Int) {
+  require is_part_of(bytes, file, offset), are_records(bytes, start, end), starts_line(bytes, end)
+  claim are_records(file, offset + start, offset + end)
+  decreases bytes.size - start
+
+  if start != end {
+    prove are_records(bytes, record_end(bytes, start), end)
+    record_in_part(bytes, file, offset, start)
+    records_in_part(bytes, file, offset, record_end(bytes, start), end)
+  }
+}
+
+pub proof fn pairs_in_parts(
+  first: [u8],
+  reads: [u8],
+  offset: Int,
+  start: Int,
+  end: Int,
+  second: [u8],
+  mates: [u8],
+  mate_offset: Int,
+  mate_start: Int,
+  mate_end: Int,
+) {
+  require is_part_of(first, reads, offset), is_part_of(second, mates, mate_offset)
+  require are_pairs(first, start, end, second, mate_start, mate_end)
+  require starts_line(first, end), starts_line(second, mate_end)
+  claim are_pairs(
+    reads,
+    offset + start,
+    offset + end,
+    mates,
+    mate_offset + mate_start,
+    mate_offset + mate_end,
+  )
+  decreases first.size - start
+
+  if start != end {
+    (next, mate_next) = (record_end(first, start), record_end(second, mate_start))
+    prove are_pairs(first, next, end, second, mate_next, mate_end)
+    record_in_part(first, reads, offset, start)
+    record_in_part(second, mates, mate_offset, mate_start)
+    pairs_in_parts(first, reads, offset, next, end, second, mates, mate_offset, mate_next, mate_end)
+  }
+}
+
 // A spec function can't be tested, so these examples are proved.
 pub proof fn examples_of_records() {
   claim is_record("@r\nAc\n+\n@I\n", 0) and record_end("@r\nAc\n+\n@I\n", 0) == 11
