@@ -1,5 +1,5 @@
 // Reads lines from anywhere in a file, forward or backward.
-import ./fastq
+import ./fastq { is_dna, is_score, next_line, starts_line, text_end }
 import ./search
 import ./window { Window }
 
@@ -14,9 +14,32 @@ pub data Line {
   letters: Letters,
 } where letters is not :dna or (first != '@' and first != '+')
 
+// Whether this describes one of the file's lines.
+pub spec fn Line.is_in(self, file: [u8]) -> Bool {
+  opaque
+
+  claim if result {
+    starts_line(file, @start) and @start < @next == next_line(file, @start)
+  }
+
+  end = text_end(file, @start)
+  @start < file.size
+    and starts_line(file, @start)
+    and @start + @size == end
+    and @next == next_line(file, @start)
+    and @first == (if @size > 0 { file[@start] } else { none })
+    and (@letters is :dna) == (every i in @start..end { is_dna(file[i]) })
+    and (@letters is :dna | :quality) == every i in @start..end { is_score(file[i]) }
+}
+
 pub fn line_at(edit window: Window, start: Size) -> Line {
   require start < window.input.size
   claim if succeeds { result.start == start }
+  claim every file: List<u8> {
+    if succeeds and (old window).shows(file) {
+      window.shows(file) and if starts_line(file, start) { result.is_in(file) }
+    }
+  }
 
   first = window.bytes_from(start)[0]
 
@@ -38,7 +61,12 @@ pub fn line_at(edit window: Window, start: Size) -> Line {
 // Returns the line before the one that starts at `next`. This too passes over it once, backward.
 pub fn line_before(edit window: Window, next: Size) -> Line {
   require 0 < next <= window.input.size
-  claim if succeeds { result.start < next }
+  claim if succeeds { result.start < result.next == next }
+  claim every file: List<u8> {
+    if succeeds and (old window).shows(file) {
+      window.shows(file) and if starts_line(file, next) { result.is_in(file) }
+    }
+  }
 
   line_end = next - 1
   end = line_end - Int(line_end > 0 and window.bytes_before(line_end).last() == '\r')
@@ -64,6 +92,12 @@ pub fn line_before(edit window: Window, next: Size) -> Line {
 // Returns the start of the last line that starts before `offset`.
 pub fn line_start_before(edit window: Window, offset: Size) -> Size {
   require 0 < offset <= window.input.size
+  claim if succeeds { result < offset }
+  claim every file: List<u8> {
+    if succeeds and (old window).shows(file) {
+      window.shows(file) and starts_line(file, result) and offset <= next_line(file, result)
+    }
+  }
 
   window.run_start(offset - 1, :line)
 }
