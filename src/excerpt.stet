@@ -3,6 +3,9 @@
 // A line's first byte doesn't settle that, because a quality line can begin with `@` or `+`. But
 // one of any four lines in a row is a name, so there are just four ways to read them. A cut is made
 // only once three of those readings have been ruled out.
+part proofs/excerpt
+
+import ./fastq { are_records, is_record, line_number, record_end }
 import ./lines { Line }
 
 pub const lines_per_record = 4

@@ -37,6 +37,14 @@ pub spec fn line_text(file: [u8], start: Int) -> [u8] {
   if 0 <= start <= file.size { file[start..text_end(file, start)] } else { [] }
 }
 
+// How many lines start before `at`.
+pub spec fn line_number(file: [u8], at: Int) -> Int {
+  opaque
+
+  if not (0 <= at <= file.size) { return 0 }
+  file[..at].count(b => b == '\n') + Int(not starts_line(file, at))
+}
+
 pub spec fn record_end(file: [u8], start: Int) -> Int {
   opaque
 
@@ -71,6 +79,8 @@ pub spec fn are_records(file: [u8], start: Int, end: Int) -> Bool {
   if start == end { return 0 <= end <= file.size }
   is_record(file, start) and are_records(file, record_end(file, start), end)
 }
+
+pub spec fn is_valid(file: [u8]) -> Bool { are_records(file, 0, file.size) }
 
 // The size of a name up to its first space or tab.
 pub spec fn identifier_size(name: [u8]) -> Int {

@@ -1,5 +1,6 @@
 // Establishes a record boundary by reading only the lines near it.
-import ./excerpt { Excerpt, lines_per_record }
+import ./excerpt { Excerpt, are_lines_of, lines_per_record }
+import ./fastq { are_records, is_record, starts_line }
 import ./input { Input }
 import ./lines { Line, line_at, line_before, line_start_before }
 import ./window { Window }
@@ -7,6 +8,17 @@ import ./window { Window }
 // A place between two records, and where the first of them starts. A file's ends are boundaries
 // too.
 pub data Boundary { offset: Size, record_before: Size? }
+
+// In any file, damaged or not, the records on both sides are whole. In a valid one, a plain read
+// from the start comes here too.
+pub spec fn Boundary.is_in(self, file: [u8]) -> Bool {
+  (@offset == file.size or starts_line(file, @offset) and is_record(file, @offset))
+    and (@offset == 0
+      or @record_before is some(start)
+        and is_record(file, start)
+        and fastq.record_end(file, start) == @offset)
+    and if fastq.is_valid(file) { are_records(file, 0, @offset) }
+}
 
 // The lines from byte `start` to byte `end` can't be read as records.
 pub data NoBoundary { file: Text, start: Size, end: Size, place: Place }
@@ -51,6 +63,15 @@ fn lines_leading_to(edit window: Window, offset: Size) -> List<Line> {
   }
 
   claim if succeeds and offset == 0 { result.is_empty() }
+  claim if succeeds and offset > 0 {
+    result.size > 0
+      and (result.size == lines_to_look_back or result[0].start == 0)
+      and every line in result { line.start < offset }
+  }
+
+  claim every file: List<u8> {
+    if succeeds and (old window).shows(file) { window.shows(file) and are_lines_of(result, file) }
+  }
 
   var lines = List<Line>()
   lines.reserve(most_lines)
@@ -59,6 +80,19 @@ fn lines_leading_to(edit window: Window, offset: Size) -> List<Line> {
   last_start = line_start_before(edit window, offset)
   var start = last_start
   while start > 0 and lines.size < lines_to_look_back - 1 {
+    invariant start == (lines.last()?.start else last_start)
+      and start < offset
+      and lines.size < lines_to_look_back
+    invariant every i, line in lines {
+      line.start < offset and line.next == if i == 0 { last_start } else { lines[i - 1].start }
+    }
+
+    invariant every file: List<u8> {
+      if (old window).shows(file) {
+        window.shows(file) and starts_line(file, start) and every line in lines { line.is_in(file) }
+      }
+    }
+
     line = line_before(edit window, start)
     start = line.start
     lines.push(line)
@@ -74,6 +108,14 @@ pub fn boundary_from(edit window: Window, proposed: Size) -> Boundary {
   require proposed <= window.input.size
   claim if succeeds { proposed <= result.offset <= window.input.size }
   claim if succeeds and proposed == 0 { result.offset == 0 }
+  claim if succeeds and result.record_before is some(start) { start < proposed }
+  claim every file: List<u8> {
+    if succeeds and (old window).shows(file) { window.shows(file) and result.is_in(file) }
+  }
+
+  claim every file: List<u8> {
+    if fails NoBoundary and (old window).shows(file) { not fastq.is_valid(file) }
+  }
 
   size = window.input.size
   window.center_on(proposed)
@@ -82,9 +124,26 @@ pub fn boundary_from(edit window: Window, proposed: Size) -> Boundary {
   starts_file = lines.is_empty() or lines[0].start == 0
   loop {
     invariant if proposed == 0 and lines.size > 0 { lines[0].start == 0 }
+    invariant lines_before <= lines.size
+      and every i in 0..lines_before { lines[i].start < proposed }
+    invariant starts_file == (lines.is_empty() or lines[0].start == 0)
+    invariant every file: List<u8> {
+      if (old window).shows(file) { window.shows(file) and are_lines_of(lines, file) }
+    }
 
     next = lines.last()?.next else 0
-    match Excerpt { lines, lines_before, starts_file, ends_file: next == size }.judge() {
+    around = Excerpt { lines, lines_before, starts_file, ends_file: next == size }
+    verdict = around.judge()
+    prove every file: List<u8> {
+      if (old window).shows(file) and fastq.is_valid(file) {
+        verdict is not :malformed
+          and if verdict is :boundary(cut) { are_records(file, 0, around.offset_of(cut)) }
+      }
+    } by {
+      excerpt.valid_file_is_cut_truly(around, file)
+    }
+
+    match verdict {
       :unsettled => lines.push(line_at(edit window, next))
       :malformed => fail no_boundary(window.input, proposed, lines)
       :boundary(cut) => {
@@ -93,7 +152,14 @@ pub fn boundary_from(edit window: Window, proposed: Size) -> Boundary {
         // Reading forward can only disagree with reading backward if the file was rewritten.
         if offset < proposed { fail window.input.changed() }
 
-        return Boundary { offset, record_before: lines.get(cut - lines_per_record)?.start }
+        found = Boundary { offset, record_before: lines.get(cut - lines_per_record)?.start }
+        prove every file: List<u8> {
+          if (old window).shows(file) { found.is_in(file) }
+        } by {
+          excerpt.cut_is_between_records(around, file, cut)
+        }
+
+        return found
       }
     }
   }

@@ -34,11 +34,14 @@ pub spec fn Window.shows(self, file: [u8]) -> Bool {
   @input.holds(file) and @buffer[..@size] == file[@start..@start + @size]
 }
 
-pub fn Window.new(input: Input, capacity: Capacity = search_capacity) -> Window {
-  claim result.input.is_like(input)
-  claim every file: List<u8> {
-    if input.holds(file) { result.shows(file) }
+pub spec fn Window.is_on(self, input: Input) -> Bool {
+  @input.is_like(input) and every file: List<u8> {
+    if input.holds(file) { @shows(file) }
   }
+}
+
+pub fn Window.new(input: Input, capacity: Capacity = search_capacity) -> Window {
+  claim result.is_on(input)
 
   Window { input, source: Source(input), capacity, start: 0, size: 0, buffer: [] }
 }

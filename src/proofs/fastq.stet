@@ -123,6 +123,71 @@ pub proof fn pairs_in_parts(
   }
 }
 
+pub proof fn next_line_number(file: [u8], at: Int) {
+  require starts_line(file, at), at < file.size
+  claim line_number(file, next_line(file, at)) == line_number(file, at) + 1
+
+  end = line_end(file, at)
+  prove file[at..end].count(b => b == '\n') == 0
+  prove file[..end].count(b => b == '\n') == file[..at].count(b => b == '\n')
+}
+
+// What's true of the line from `at` on, if it's at this position of a valid record.
+pub spec fn fits_position(file: [u8], at: Int, position: Int) -> Bool {
+  opaque
+
+  if not (0 <= at < file.size) { return false }
+  if position == 0 { return file[at] == '@' }
+  if position == 2 { return file[at] == '+' }
+  if position == 3 {
+    return every i in at..text_end(file, at) { is_score(file[i]) }
+  }
+
+  quality = next_line(file, next_line(file, at))
+  text_end(file, quality) - quality == text_end(file, at) - at
+    and every i in at..text_end(file, at) { is_dna(file[i]) }
+}
+
+proof fn lines_of_record(file: [u8], start: Int, at: Int) {
+  require is_record(file, start), starts_line(file, start)
+
+  spec position = line_number(file, at) - line_number(file, start)
+  claim line_number(file, record_end(file, start)) == line_number(file, start) + 4
+  claim if start <= at < record_end(file, start) and starts_line(file, at) {
+    0 <= position < 4 and (position == 0) == (at == start) and fits_position(file, at, position)
+  }
+
+  dna = next_line(file, start)
+  separator = next_line(file, dna)
+  quality = next_line(file, separator)
+  unfold is_record(file, start)
+  unfold record_end(file, start)
+  next_line_number(file, start)
+  next_line_number(file, dna)
+  next_line_number(file, separator)
+  next_line_number(file, quality)
+  if start <= at < record_end(file, start) and starts_line(file, at) {
+    prove at == start or at == dna or at == separator or at == quality
+  }
+}
+
+// Among whole records, a line's number says what kind of line it is.
+pub proof fn lines_of_records(file: [u8], start: Int, at: Int) {
+  require are_records(file, start, file.size), start <= at <= file.size
+  require starts_line(file, start) or start == file.size, starts_line(file, at) or at == file.size
+
+  spec position = (line_number(file, at) - line_number(file, start)).floor_mod(4)
+  claim at == file.size or fits_position(file, at, position)
+  claim are_records(file, start, at) == (position == 0)
+
+  decreases file.size - start
+
+  if start < file.size {
+    lines_of_record(file, start, at)
+    if at >= record_end(file, start) { lines_of_records(file, record_end(file, start), at) }
+  }
+}
+
 // A spec function can't be tested, so these examples are proved.
 pub proof fn examples_of_records() {
   claim is_record("@r\nAc\n+\n@I\n", 0) and record_end("@r\nAc\n+\n@I\n", 0) == 11
