@@ -1,5 +1,6 @@
 // Chooses where to cut a file, and writes the cuts as a table of byte ranges.
 import io
+import ./contents { Contents, Cut, file_start }
 import ./cuts { ShardCount, find_cuts }
 import ./input { Input }
 import ./pairing
@@ -22,6 +23,27 @@ spec fn divides(ranges: [Range], size: Int) -> Bool {
     and ranges[ranges.size - 1].end == size
     and (every range in ranges { range.start < range.end })
     and every i in 1..ranges.size { ranges[i].start == ranges[i - 1].end }
+}
+
+// Whether each byte of either file is in exactly one shard.
+pub spec fn Plan.covers(self, files: Contents) -> Bool {
+  divides(@reads, files.reads.size)
+    and if files.mates is some(file) {
+      @mates is some(ranges) and divides(ranges, file.size)
+    } else {
+      @mates is none
+    }
+}
+
+// Whether each shard has only whole records, and with MATES, just their mates.
+pub spec fn Plan.keeps_whole(self, files: Contents) -> Bool {
+  every i, range in @reads {
+    mate = @mates?.get(i) else Range { start: 0, end: 0 }
+    files.are_whole(
+      Cut { offset: range.start, mate: mate.start },
+      Cut { offset: range.end, mate: mate.end },
+    )
+  }
 }
 
 fn ranges_between<T>(cuts: [T], offset: fn(T) -> Size) -> List<Range> {
@@ -48,7 +70,12 @@ pub fn Plan.of_pair(reads: Input, mates: Input, shards: ShardCount) -> Plan {
 }
 
 // Whether the cuts rise from the start of a file to its end.
-fn spans_file(cuts: [sweep.Cut], size: Size) -> Bool {
+fn spans_file(cuts: [Cut], size: Size) -> Bool {
+  claim result
+    == (cuts.first()?.offset == 0
+      and cuts.last()?.offset == size
+      and every i in 1..cuts.size { cuts[i - 1].offset < cuts[i].offset })
+
   for i in 1..cuts.size {
     if cuts[i - 1].offset >= cuts[i].offset { return false }
   }
@@ -56,9 +83,31 @@ fn spans_file(cuts: [sweep.Cut], size: Size) -> Bool {
   cuts.first()?.offset == 0 and cuts.last()?.offset == size
 }
 
+fn Plan.between(cuts: [Cut], has_mates: Bool) -> Plan {
+  claim every files: Contents {
+    if files.confirm(cuts)
+        and spans_file(cuts, files.reads.size)
+        and has_mates == (files.mates is not none) {
+      result.covers(files) and result.keeps_whole(files)
+    }
+  } by {
+    contents.cuts_make_shards(files, cuts)
+  }
+
+  Plan {
+    reads: ranges_between(cuts, cut => cut.offset),
+    mates: if has_mates { ranges_between(cuts, cut => cut.mate) } else { none },
+  }
+}
+
 // The same plan, confirmed by a read of every record. Returns none if that read has any doubt.
 pub fn Plan.confirmed(reads: Input, mates: read Input?, shards: ShardCount) -> Plan? {
   claim if succeeds and result is some(plan) { divides(plan.reads, reads.size) }
+  claim every files: Contents {
+    if succeeds and result is some(plan) and files.are_in(reads, mates) {
+      plan.covers(files) and plan.keeps_whole(files)
+    }
+  }
 
   cuts = sweep.confirmed_cuts(reads, mates, shards) catch e {
     match e {
@@ -69,10 +118,7 @@ pub fn Plan.confirmed(reads: Input, mates: read Input?, shards: ShardCount) -> P
 
   if not spans_file(cuts, reads.size) { return none }
 
-  Plan {
-    reads: ranges_between(cuts, cut => cut.offset),
-    mates: if mates is none { none } else { ranges_between(cuts, cut => cut.mate) },
-  }
+  Plan.between(cuts, has_mates: mates is not none)
 }
 
 const table_piece_size = 16 * 1024

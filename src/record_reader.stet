@@ -144,17 +144,19 @@ spec fn have_read_pairs(
   mates_were: RecordReader,
   mates: RecordReader,
 ) -> Bool {
-  every file: List<u8> {
-    every mate_file: List<u8> {
-      if was.window.shows(file) and mates_were.window.shows(mate_file) {
-        reads.window.shows(file)
-          and mates.window.shows(mate_file)
-          and are_pairs(
-            file, was.position, reads.position, mate_file, mates_were.position, mates.position,
-          )
+  reads.window.follows(was.window)
+    and mates.window.follows(mates_were.window)
+    and every file: List<u8> {
+      every mate_file: List<u8> {
+        if was.window.shows(file) and mates_were.window.shows(mate_file) {
+          reads.window.shows(file)
+            and mates.window.shows(mate_file)
+            and are_pairs(
+              file, was.position, reads.position, mate_file, mates_were.position, mates.position,
+            )
+        }
       }
     }
-  }
 }
 
 inline fn RecordReader.read_some_pairs(edit self, limit: Size, edit mates: RecordReader) {

@@ -6,6 +6,7 @@
 // search near the cut put it.
 import cores
 import io
+import ./contents { Contents, Cut, file_start }
 import ./cuts { ShardCount, find_cuts, next_even_cut }
 import ./input { Input }
 import ./lines { copy_line }
@@ -15,12 +16,18 @@ import ./probe
 import ./record_reader { Doubt, RecordReader }
 import ./window { Window, bulk_capacity }
 
-// Offsets with as many records before them in each file. Without MATES, `mate` is 0.
-pub data Cut { offset: Size, mate: Size }
-
-const file_start = Cut { offset: 0, mate: 0 }
-
 type Job { start: Cut, end: Cut }
+
+// Whether a plain read from the job's start would come to each of the cuts, and to the job's end.
+spec fn is_sound(files: Contents, job: Job, cuts: [Cut]) -> Bool {
+  files.are_whole(job.start, job.end) and every cut in cuts { files.are_whole(job.start, cut) }
+}
+
+spec fn are_confirmed(reads: Input, mates: read Input?, cuts: [Cut]) -> Bool {
+  every files: Contents {
+    if files.are_in(reads, mates) { files.confirm(cuts) }
+  }
+}
 
 pub type JobSize = Size where it >= 1
 
@@ -37,11 +44,18 @@ fn compare_with_search(edit window: Window, proposed: Size, offset: Size) {
     }
   }
 
+  claim if succeeds { window.follows(old window) }
+
   if probe.boundary_from(edit window, proposed).offset != offset { fail Doubt.out_of_step }
 }
 
 // Returns the cuts after the job's start, up to and including its end.
 fn run_job(reads: Input, mates: read Input?, shards: ShardCount, job: Job) -> List<Cut> {
+  require job.start.offset <= reads.size, job.start.mate <= (mates?.size else 0)
+  claim every files: Contents {
+    if succeeds and files.are_in(reads, mates) { is_sound(files, job, result) }
+  }
+
   claim if succeeds {
     every cut in result { compare_with_search(offset: cut.offset) returned _ }
   }
@@ -54,6 +68,16 @@ fn run_job(reads: Input, mates: read Input?, shards: ShardCount, job: Job) -> Li
 
   var found = List<Cut>(), reached = job.start
   while reached.offset < job.end.offset {
+    invariant every files: Contents {
+      if files.are_in(reads, mates) { is_sound(files, Job { ..job, end: reached }, found) }
+    }
+
+    invariant (mates is none) == (mate_reader is none)
+    invariant reader.position == reached.offset and reader.window.is_on(reads)
+    invariant if mates is some(input) {
+      mate_reader is some(second) and second.position == reached.mate and second.window.is_on(input)
+    }
+
     proposed = next_even_cut(reads.size, shards, reached.offset)
     limit = min(proposed, job.end.offset)
     if edit mate_reader is some(second) {
@@ -62,7 +86,12 @@ fn run_job(reads: Input, mates: read Input?, shards: ShardCount, job: Job) -> Li
       reader.read_to(limit)
     }
 
+    spec last = reached
     reached = Cut { offset: reader.position, mate: mate_reader?.position else 0 }
+    prove every files: Contents {
+      if files.are_in(reads, mates) { files.are_whole(last, reached) }
+    }
+
     if proposed <= job.end.offset {
       compare_with_search(edit reader.window, proposed, reached.offset)
       found.push(reached)
@@ -98,6 +127,35 @@ fn guess_job_end(reads: Input, mates: read Input?, start: Cut, job_size: JobSize
   }
 }
 
+type Part { job: Job, cuts: List<Cut> }
+
+// Returns the files' start and then each part's cuts, if the parts run from there to `end`.
+fn join(parts: [Part], end: Cut) -> List<Cut> {
+  claim every files: Contents {
+    if succeeds and (every part in parts { is_sound(files, part.job, part.cuts) }) {
+      is_sound(files, Job { start: file_start, end }, result)
+    }
+  }
+
+  var found: List<Cut> = [file_start], reached = file_start
+  for part in parts {
+    invariant every files: Contents {
+      if (every each in parts { is_sound(files, each.job, each.cuts) }) {
+        is_sound(files, Job { start: file_start, end: reached }, found)
+      }
+    }
+
+    if part.job.start != reached { fail Doubt.out_of_step }
+
+    found.extend(part.cuts)
+    reached = part.job.end
+  }
+
+  if reached != end { fail Doubt.out_of_step }
+
+  found
+}
+
 // `job_end` chooses where a job ends, given its start.
 fn run_jobs(
   reads: Input,
@@ -105,7 +163,9 @@ fn run_jobs(
   shards: ShardCount,
   job_end: concurrent fn(Cut) -> Cut fails io.Error | probe.NoBoundary | Doubt,
 ) -> List<Cut> {
-  (found, end) = cores.fold_stream(
+  claim if succeeds { are_confirmed(reads, mates, result) } except [job_end]
+
+  (parts, _) = cores.fold_stream(
     file_start,
     (edit reached) => {
       if reached.offset == reads.size { return none }
@@ -115,14 +175,18 @@ fn run_jobs(
       Job { start, end: reached }
     },
     :in_order,
-    List.filled(1, file_start),
-    (take job) => run_job(reads, mates, shards, job),
-    (edit all, take more) => all.extend(more),
+    List<Part>(),
+    (take job) => Part { job, cuts: run_job(reads, mates, shards, job) },
+    (edit all, take part) => all.push(part),
   )
 
-  if end.mate != (mates?.size else 0) { fail Doubt.out_of_step }
+  prove every files: Contents {
+    if files.are_in(reads, mates) {
+      every part in parts { is_sound(files, part.job, part.cuts) }
+    }
+  }
 
-  found
+  join(parts, Cut { offset: reads.size, mate: mates?.size else 0 })
 }
 
 // Finds the ends of the jobs without guessing, at the cost of another read of both files.
@@ -139,6 +203,8 @@ pub fn confirmed_cuts(
   shards: ShardCount,
   job_size: JobSize = default_job_size,
 ) -> List<Cut> {
+  claim if succeeds { are_confirmed(reads, mates, result) }
+
   run_jobs(
     reads,
     mates,

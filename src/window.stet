@@ -40,6 +40,13 @@ pub spec fn Window.is_on(self, input: Input) -> Bool {
   }
 }
 
+// Whether it still shows what it did, when it was as in `earlier`.
+pub spec fn Window.follows(self, earlier: Window) -> Bool {
+  @input.is_like(earlier.input) and every file: List<u8> {
+    if earlier.shows(file) { @shows(file) }
+  }
+}
+
 pub fn Window.new(input: Input, capacity: Capacity = search_capacity) -> Window {
   claim result.is_on(input)
 

@@ -24,6 +24,24 @@ pub proof fn pairs_join(reads: [u8], a: Int, b: Int, c: Int, mates: [u8], x: Int
   }
 }
 
+pub proof fn records_split(file: [u8], start: Int, middle: Int, end: Int) {
+  require are_records(file, start, middle), are_records(file, start, end), middle <= end
+  claim are_records(file, middle, end)
+  decreases file.size - start
+
+  if start != middle { records_split(file, record_end(file, start), middle, end) }
+}
+
+pub proof fn pairs_split(reads: [u8], a: Int, b: Int, c: Int, mates: [u8], x: Int, y: Int, z: Int) {
+  require are_pairs(reads, a, b, mates, x, y), are_pairs(reads, a, c, mates, x, z), b <= c
+  claim are_pairs(reads, b, c, mates, y, z)
+  decreases reads.size - a
+
+  if a != b {
+    pairs_split(reads, record_end(reads, a), b, c, mates, record_end(mates, x), y, z)
+  }
+}
+
 pub proof fn same_identifiers_pair(first: [u8], at: Int, second: [u8], mate_at: Int, size: Int) {
   require 0 <= at <= at + size < first.size, 0 <= mate_at <= mate_at + size < second.size
   require every k in 0..=size { first[at + k] == second[mate_at + k] }
