@@ -1,5 +1,7 @@
 // Moves each even cut of a file forward to a record boundary, on all cores if there are many.
 import cores
+import ./balance { even_cut_after, is_next_cut }
+import ./fastq { is_valid }
 import ./input { Input }
 import ./probe { Boundary }
 import ./window { Window }
@@ -10,21 +12,53 @@ pub type ShardCount = Int where it >= 1, "has to be at least 1"
 pub fn next_even_cut(size: Size, shards: ShardCount, offset: Size) -> Size {
   require offset < size
   claim offset < result <= min(size, offset + size.ceil_div(shards))
+  claim result == even_cut_after(size, shards, offset)
 
   index = shards.mul_div(offset + 1, size, :ceiling) else never
   size.mul_div(index, shards, :floor) else never
 }
 
+pub spec fn are_in(cuts: [Boundary], file: [u8]) -> Bool {
+  every cut in cuts { cut.is_in(file) }
+}
+
+// Whether these are all the cuts that follow `start`, as far as the even cuts up to `end` lead.
+spec fn are_all_cuts(file: [u8], shards: Int, start: Int, cuts: [Boundary], end: Int) -> Bool {
+  end < even_cut_after(file.size, shards, cuts.last()?.offset else start) and every i, cut in cuts {
+    is_next_cut(file, shards, cuts.get(i - 1)?.offset else start, cut.offset)
+  }
+}
+
 // Returns the boundaries that the even cuts from `start + 1` to `end` lead to.
 fn cuts_between(input: Input, shards: ShardCount, start: Size, end: Size) -> List<Boundary> {
   require end <= input.size
+  claim every file: List<u8> {
+    if succeeds and input.holds(file) { are_in(result, file) }
+  }
+
+  claim every file: List<u8> {
+    if input.holds(file) and is_valid(file) {
+      not fails probe.NoBoundary and if succeeds { are_all_cuts(file, shards, start, result, end) }
+    }
+  }
 
   var window = Window(input), cuts = List<Boundary>(), offset = start
   while offset < end {
+    invariant window.is_on(input) and offset == (cuts.last()?.offset else start)
+    invariant every file: List<u8> {
+      if input.holds(file) and is_valid(file) { are_all_cuts(file, shards, start, cuts, offset) }
+    }
+
     proposed = next_even_cut(input.size, shards, offset)
     if proposed > end { break }
 
     cut = probe.boundary_from(edit window, proposed)
+    prove every file: List<u8> {
+      if input.holds(file) and is_valid(file) { is_next_cut(file, shards, offset, cut.offset) }
+    } by {
+      probe.no_boundary_is_skipped(cut, file, proposed)
+    }
+
     offset = cut.offset
     cuts.push(cut)
   }
@@ -37,11 +71,46 @@ type Rising { cuts: List<Boundary>, file_size: Size }
   claim @cuts.size > 0 and @cuts[0].offset == 0 and @cuts[@cuts.size - 1].offset <= @file_size
   claim every i in 1..@cuts.size { @cuts[i - 1].offset < @cuts[i].offset }
 
+// Whether they're the right cuts, as far as the even cuts up to `end` lead.
+spec fn Rising.is_right_to(self, file: [u8], shards: Int, end: Int) -> Bool {
+  end < even_cut_after(file.size, shards, @cuts.last()?.offset else 0)
+    and every i in 1..@cuts.size {
+      is_next_cut(file, shards, @cuts[i - 1].offset, @cuts[i].offset)
+    }
+}
+
 // Cuts in neighboring stretches can lead to the same boundary, which counts once.
 fn Rising.add(edit self, cut: Boundary) {
   require cut.offset <= @file_size
 
   if cut.offset > @cuts[@cuts.size - 1].offset { @cuts.push(cut) }
+}
+
+fn Rising.add_stretch(
+  edit self,
+  cuts: [Boundary],
+  shards: ProofOnly<Int>,
+  start: ProofOnly<Int>,
+  end: ProofOnly<Int>,
+) {
+  claim every kept in @cuts { (old @cuts).has(kept) or cuts.has(kept) }
+  claim every file: List<u8> {
+    if (old self).is_right_to(file, shards, start)
+        and are_all_cuts(file, shards, start, cuts, end) {
+      @is_right_to(file, shards, end)
+    }
+  }
+
+  for i, cut in cuts {
+    invariant every file: List<u8> {
+      if (old self).is_right_to(file, shards, start)
+          and are_all_cuts(file, shards, start, cuts, end) {
+        @is_right_to(file, shards, cuts.get(i - 1)?.offset else start)
+      }
+    }
+
+    @add(cut)
+  }
 }
 
 // A record is read again for each stretch that it covers, so there are only enough of them to keep
@@ -77,6 +146,18 @@ pub fn find_cuts(
       and every i in 1..result.size { result[i - 1].offset < result[i].offset }
   }
 
+  claim every file: List<u8> {
+    if succeeds and input.holds(file) { are_in(result, file) }
+  }
+
+  claim every file: List<u8> {
+    if succeeds and input.holds(file) and is_valid(file) {
+      every i in 1..result.size {
+        is_next_cut(file, shards, result[i - 1].offset, result[i].offset)
+      }
+    }
+  }
+
   var window = Window(input)
   first = probe.boundary_from(edit window, 0)
   if input.size == 0 { return [first] }
@@ -85,16 +166,51 @@ pub fn find_cuts(
   edges = List.filled_by(count + 1, k => k * (input.size - 1) / count)
 
   // An ordered fold reports the first damage in the file, whichever core finds some first.
-  var found = cores.fold(
+  searched = cores.fold(
     List.filled_by(count, k => k),
     :in_order,
-    Rising { cuts: [first], file_size: input.size },
+    List<List<Boundary>>(),
     k => cuts_between(input, shards, edges[k], edges[k + 1]),
-    (edit rising, take cuts) => {
-      for cut in cuts { rising.add(cut) }
-    },
+    (edit all, take cuts) => all.push(cuts),
   )
 
-  found.add(probe.boundary_from(edit window, input.size))
+  prove searched.size == count
+  prove every file: List<u8> {
+    if input.holds(file) and is_valid(file) {
+      every k in 0..count {
+        are_all_cuts(file, shards, edges[k], searched[k], edges[k + 1])
+      }
+    }
+  }
+
+  prove every file: List<u8> {
+    if input.holds(file) {
+      every k in 0..count { are_in(searched[k], file) }
+    }
+  }
+
+  var found = Rising { cuts: [first], file_size: input.size }
+  for k, cuts in searched {
+    invariant found.file_size == input.size
+    invariant every file: List<u8> {
+      if input.holds(file) { are_in(found.cuts, file) }
+    }
+
+    invariant every file: List<u8> {
+      if input.holds(file) and is_valid(file) { found.is_right_to(file, shards, edges[k]) }
+    }
+
+    found.add_stretch(cuts, proof_only(shards), proof_only(edges[k]), proof_only(edges[k + 1]))
+  }
+
+  last = probe.boundary_from(edit window, input.size)
+  prove edges[count] == input.size - 1
+  prove every file: List<u8> {
+    if input.holds(file) and is_valid(file) {
+      is_next_cut(file, shards, input.size - 1, last.offset)
+    }
+  }
+
+  found.add(last)
   found.cuts
 }

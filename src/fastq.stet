@@ -74,6 +74,7 @@ pub spec fn is_record(file: [u8], name: Int) -> Bool {
 // Whether a plain read from `start` finds only whole records, and stops exactly at `end`.
 pub spec fn are_records(file: [u8], start: Int, end: Int) -> Bool {
   claim if result { 0 <= start <= end <= file.size }
+  claim if result { end == start or end == file.size or starts_line(file, end) }
   decreases file.size - start
 
   if start == end { return 0 <= end <= file.size }

@@ -12,12 +12,25 @@ pub data Boundary { offset: Size, record_before: Size? }
 // In any file, damaged or not, the records on both sides are whole. In a valid one, a plain read
 // from the start comes here too.
 pub spec fn Boundary.is_in(self, file: [u8]) -> Bool {
+  opaque
+
   (@offset == file.size or starts_line(file, @offset) and is_record(file, @offset))
     and (@offset == 0
       or @record_before is some(start)
+        and starts_line(file, start)
         and is_record(file, start)
         and fastq.record_end(file, start) == @offset)
     and if fastq.is_valid(file) { are_records(file, 0, @offset) }
+}
+
+pub proof fn no_boundary_is_skipped(found: Boundary, file: [u8], proposed: Int) {
+  require fastq.is_valid(file), found.is_in(file)
+  require if found.record_before is some(start) { start < proposed }
+  claim every at in proposed..found.offset { not are_records(file, 0, at) } by {
+    if found.offset > 0 and found.record_before is some(start) {
+      fastq.no_boundary_inside(file, start, at)
+    }
+  }
 }
 
 // The lines from byte `start` to byte `end` can't be read as records.
@@ -167,6 +180,8 @@ pub fn boundary_from(edit window: Window, proposed: Size) -> Boundary {
 
 // Returns the size of a file's first four lines.
 pub fn first_record_size(edit window: Window) -> Size {
+  claim if succeeds { window.follows(old window) }
+
   var end: Size = 0
   for _ in 0..lines_per_record {
     if end < window.input.size { end = line_at(edit window, end).next }

@@ -206,6 +206,18 @@ pub proof fn lines_of_records(file: [u8], start: Int, at: Int) {
   }
 }
 
+pub proof fn no_boundary_inside(file: [u8], start: Int, at: Int) {
+  require is_valid(file), starts_line(file, start), is_record(file, start)
+  require are_records(file, 0, record_end(file, start)), start < at < record_end(file, start)
+  claim not are_records(file, 0, at)
+
+  if are_records(file, 0, at) {
+    lines_of_record(file, start, at)
+    lines_of_records(file, 0, at)
+    lines_of_records(file, 0, record_end(file, start))
+  }
+}
+
 // A spec function can't be tested, so these examples are proved.
 pub proof fn examples_of_records() {
   claim is_record("@r\nAc\n+\n@I\n", 0) and record_end("@r\nAc\n+\n@I\n", 0) == 11
