@@ -3,7 +3,7 @@ import ./fastq { are_records }
 
 // Even cut k is at byte k * size / shards. This is the number of the first one that's past
 // `offset`.
-spec fn index_after(size: Int, shards: Int, offset: Int) -> Int {
+pub spec fn index_after(size: Int, shards: Int, offset: Int) -> Int {
   if size < 1 { 1 } else { (shards * (offset + 1)).ceil_div(size) }
 }
 
@@ -27,6 +27,46 @@ pub spec fn is_next_cut(file: [u8], shards: Int, start: Int, end: Int) -> Bool {
   even_cut <= end
     and are_records(file, 0, end)
     and every at in even_cut..end { not are_records(file, 0, at) }
+}
+
+// Whether these are all the cuts that follow `start`, as far as the even cuts up to `end` lead.
+pub spec fn are_all_cuts(file: [u8], shards: Int, start: Int, cuts: [Int], end: Int) -> Bool {
+  end < even_cut_after(file.size, shards, cuts.last() else start)
+    and every i, cut in cuts { is_next_cut(file, shards, cuts.get(i - 1) else start, cut) }
+}
+
+// Whether a shard would be smaller than its even share of the file without its last record.
+pub spec fn is_balanced(file: [u8], shards: Int, start: Int, end: Int) -> Bool {
+  every at in start..end {
+    if are_records(file, 0, at) { (at - start) * shards < file.size }
+  }
+}
+
+pub proof fn next_cut_is_balanced(file: [u8], shards: Int, start: Int, end: Int) {
+  require shards >= 1, start >= 0, is_next_cut(file, shards, start, end)
+  claim is_balanced(file, shards, start, end)
+
+  index = index_after(file.size, shards, start)
+  even_cut = even_cut_after(file.size, shards, start)
+  prove even_cut * shards <= file.size * index < shards * (start + 1) + file.size
+  prove every at in start..even_cut { (at - start) * shards < file.size }
+}
+
+// Each shard uses up at least one of the even cuts.
+pub proof fn few_enough_cuts(file: [u8], shards: Int, starts: [Int], count: Int) {
+  require shards >= 1, 0 < count <= starts.size, starts[0] == 0
+  require every i in 1..starts.size { is_next_cut(file, shards, starts[i - 1], starts[i]) }
+  require starts[count - 1] < file.size
+  claim count <= index_after(file.size, shards, starts[count - 1]) <= shards
+  decreases count
+
+  if count > 1 {
+    (last, start) = (starts[count - 2], starts[count - 1])
+    prove is_next_cut(file, shards, last, start)
+    few_enough_cuts(file, shards, starts, count - 1)
+    prove even_cut_after(file.size, shards, last) <= start
+    prove file.size * index_after(file.size, shards, last) < shards * (start + 1)
+  }
 }
 
 pub proof fn no_even_cut_between(size: Int, shards: Int, start: Int, offset: Int) {

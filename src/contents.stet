@@ -33,6 +33,8 @@ pub spec fn Contents.end(self) -> Cut { Cut { offset: @reads.size, mate: @mates?
 pub spec fn Contents.confirm(self, cuts: [Cut]) -> Bool {
   opaque
 
+  claim if result { fastq.is_valid(@reads) }
+
   @are_whole(file_start, @end()) and every cut in cuts { @are_whole(file_start, cut) }
 }
 

@@ -22,11 +22,8 @@ pub spec fn are_in(cuts: [Boundary], file: [u8]) -> Bool {
   every cut in cuts { cut.is_in(file) }
 }
 
-// Whether these are all the cuts that follow `start`, as far as the even cuts up to `end` lead.
 spec fn are_all_cuts(file: [u8], shards: Int, start: Int, cuts: [Boundary], end: Int) -> Bool {
-  end < even_cut_after(file.size, shards, cuts.last()?.offset else start) and every i, cut in cuts {
-    is_next_cut(file, shards, cuts.get(i - 1)?.offset else start, cut.offset)
-  }
+  balance.are_all_cuts(file, shards, start, cuts.map(cut => Int(cut.offset)), end)
 }
 
 // Returns the boundaries that the even cuts from `start + 1` to `end` lead to.

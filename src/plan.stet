@@ -1,7 +1,9 @@
 // Chooses where to cut a file, and writes the cuts as a table of byte ranges.
 import io
+import ./balance { is_balanced, is_next_cut }
 import ./contents { Contents, Cut, file_start }
 import ./cuts { ShardCount, find_cuts }
+import ./fastq { are_records, is_valid }
 import ./input { Input }
 import ./pairing
 import ./probe
@@ -46,6 +48,38 @@ pub spec fn Plan.keeps_whole(self, files: Contents) -> Bool {
   }
 }
 
+// Whether a valid file is cut where the rule says, into few enough shards, none of which is too
+// large.
+pub spec fn is_fair(ranges: [Range], file: [u8], shards: Int) -> Bool {
+  opaque
+
+  ranges.size <= shards and every range in ranges {
+    is_next_cut(file, shards, range.start, range.end)
+      and is_balanced(file, shards, range.start, range.end)
+      and are_records(file, range.start, range.end)
+  }
+}
+
+proof fn next_cuts_are_fair(ranges: [Range], file: [u8], shards: Int) {
+  require shards >= 1, divides(ranges, file.size)
+  require every range in ranges { is_next_cut(file, shards, range.start, range.end) }
+
+  about is_fair(ranges, file, shards)
+  claim is_fair(ranges, file, shards)
+
+  prove every i, range in ranges {
+    is_balanced(file, shards, range.start, range.end) and are_records(file, range.start, range.end)
+  } by {
+    prove i == 0 or is_next_cut(file, shards, ranges[i - 1].start, range.start)
+    balance.next_cut_is_balanced(file, shards, range.start, range.end)
+    fastq.records_split(file, 0, range.start, range.end)
+  }
+
+  if ranges.size > 0 {
+    balance.few_enough_cuts(file, shards, ranges.map(range => Int(range.start)), ranges.size)
+  }
+}
+
 fn ranges_between<T>(cuts: [T], offset: fn(T) -> Size) -> List<Range> {
   require cuts.size > 0
 
@@ -54,19 +88,27 @@ fn ranges_between<T>(cuts: [T], offset: fn(T) -> Size) -> List<Range> {
 
 pub fn Plan.of(reads: Input, shards: ShardCount) -> Plan {
   claim if succeeds { divides(result.reads, reads.size) }
+  claim every file: List<u8> {
+    if succeeds and reads.holds(file) and is_valid(file) { is_fair(result.reads, file, shards) }
+  }
 
   Plan { reads: ranges_between(find_cuts(reads, shards), cut => cut.offset) }
 }
 
 pub fn Plan.of_pair(reads: Input, mates: Input, shards: ShardCount) -> Plan {
   claim if succeeds { divides(result.reads, reads.size) }
+  claim every file: List<u8> {
+    if succeeds and reads.holds(file) and is_valid(file) { is_fair(result.reads, file, shards) }
+  }
 
   cuts = find_cuts(reads, shards)
-  mate_cuts = pairing.matching_cuts(reads, cuts, mates)
-  Plan {
-    reads: ranges_between(cuts, cut => cut.offset),
-    mates: ranges_between(mate_cuts, offset => offset),
+  ranges = ranges_between(cuts, cut => cut.offset)
+  prove every file: List<u8> {
+    if reads.holds(file) and is_valid(file) { is_fair(ranges, file, shards) }
   }
+
+  mate_cuts = pairing.matching_cuts(reads, cuts, mates)
+  Plan { reads: ranges, mates: ranges_between(mate_cuts, offset => offset) }
 }
 
 // Whether the cuts rise from the start of a file to its end.
@@ -84,6 +126,11 @@ fn spans_file(cuts: [Cut], size: Size) -> Bool {
 }
 
 fn Plan.between(cuts: [Cut], has_mates: Bool) -> Plan {
+  claim result.reads.size == cuts.size - 1
+  claim every i, range in result.reads {
+    range == Range { start: cuts[i].offset, end: cuts[i + 1].offset }
+  }
+
   claim every files: Contents {
     if files.confirm(cuts)
         and spans_file(cuts, files.reads.size)
@@ -105,7 +152,7 @@ pub fn Plan.confirmed(reads: Input, mates: read Input?, shards: ShardCount) -> P
   claim if succeeds and result is some(plan) { divides(plan.reads, reads.size) }
   claim every files: Contents {
     if succeeds and result is some(plan) and files.are_in(reads, mates) {
-      plan.covers(files) and plan.keeps_whole(files)
+      plan.covers(files) and plan.keeps_whole(files) and is_fair(plan.reads, files.reads, shards)
     }
   }
 

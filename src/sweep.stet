@@ -6,8 +6,10 @@
 // search near the cut put it.
 import cores
 import io
+import ./balance { even_cut_after, is_next_cut }
 import ./contents { Contents, Cut, file_start }
 import ./cuts { ShardCount, find_cuts, next_even_cut }
+import ./fastq { are_records, is_valid }
 import ./input { Input }
 import ./lines { copy_line }
 import ./mate_search
@@ -23,9 +25,25 @@ spec fn is_sound(files: Contents, job: Job, cuts: [Cut]) -> Bool {
   files.are_whole(job.start, job.end) and every cut in cuts { files.are_whole(job.start, cut) }
 }
 
-spec fn are_confirmed(reads: Input, mates: read Input?, cuts: [Cut]) -> Bool {
+// Whether they're just the cuts that the even cuts inside the job lead to.
+spec fn are_all_cuts(file: [u8], shards: Int, job: Job, cuts: [Cut]) -> Bool {
+  (cuts.last() else job.start).offset <= job.end.offset
+    and balance.are_all_cuts(
+      file,
+      shards,
+      job.start.offset,
+      cuts.map(cut => Int(cut.offset)),
+      job.end.offset,
+    )
+}
+
+spec fn are_confirmed(reads: Input, mates: read Input?, shards: Int, cuts: [Cut]) -> Bool {
   every files: Contents {
-    if files.are_in(reads, mates) { files.confirm(cuts) }
+    if files.are_in(reads, mates) {
+      files.confirm(cuts) and every i in 1..cuts.size {
+        is_next_cut(files.reads, shards, cuts[i - 1].offset, cuts[i].offset)
+      }
+    }
   }
 }
 
@@ -45,8 +63,24 @@ fn compare_with_search(edit window: Window, proposed: Size, offset: Size) {
   }
 
   claim if succeeds { window.follows(old window) }
+  claim every file: List<u8> {
+    if succeeds and (old window).shows(file) and is_valid(file) {
+      proposed <= offset
+        and are_records(file, 0, offset)
+        and every at in proposed..offset { not are_records(file, 0, at) }
+    }
+  }
 
-  if probe.boundary_from(edit window, proposed).offset != offset { fail Doubt.out_of_step }
+  searched = probe.boundary_from(edit window, proposed)
+  if searched.offset != offset { fail Doubt.out_of_step }
+
+  prove every file: List<u8> {
+    if (old window).shows(file) and is_valid(file) {
+      every at in proposed..offset { not are_records(file, 0, at) }
+    }
+  } by {
+    probe.no_boundary_is_skipped(searched, file, proposed)
+  }
 }
 
 // Returns the cuts after the job's start, up to and including its end.
@@ -54,6 +88,10 @@ fn run_job(reads: Input, mates: read Input?, shards: ShardCount, job: Job) -> Li
   require job.start.offset <= reads.size, job.start.mate <= (mates?.size else 0)
   claim every files: Contents {
     if succeeds and files.are_in(reads, mates) { is_sound(files, job, result) }
+  }
+
+  claim every file: List<u8> {
+    if succeeds and reads.holds(file) and is_valid(file) { are_all_cuts(file, shards, job, result) }
   }
 
   claim if succeeds {
@@ -71,6 +109,17 @@ fn run_job(reads: Input, mates: read Input?, shards: ShardCount, job: Job) -> Li
     invariant every files: Contents {
       if files.are_in(reads, mates) { is_sound(files, Job { ..job, end: reached }, found) }
     }
+
+    invariant every file: List<u8> {
+      if reads.holds(file) and is_valid(file) {
+        are_all_cuts(file, shards, Job { ..job, end: found.last() else job.start }, found)
+      }
+    }
+
+    invariant reached == (found.last() else job.start)
+      or (found.last() else job.start).offset <= job.end.offset <= reached.offset
+        and job.end.offset
+          < even_cut_after(reads.size, shards, (found.last() else job.start).offset)
 
     invariant (mates is none) == (mate_reader is none)
     invariant reader.position == reached.offset and reader.window.is_on(reads)
@@ -130,7 +179,15 @@ fn guess_job_end(reads: Input, mates: read Input?, start: Cut, job_size: JobSize
 type Part { job: Job, cuts: List<Cut> }
 
 // Returns the files' start and then each part's cuts, if the parts run from there to `end`.
-fn join(parts: [Part], end: Cut) -> List<Cut> {
+fn join(parts: [Part], end: Cut, shards: ProofOnly<Int>) -> List<Cut> {
+  claim every file: List<u8> {
+    if succeeds and (every part in parts { are_all_cuts(file, shards, part.job, part.cuts) }) {
+      every i in 1..result.size {
+        is_next_cut(file, shards, result[i - 1].offset, result[i].offset)
+      }
+    }
+  }
+
   claim every files: Contents {
     if succeeds and (every part in parts { is_sound(files, part.job, part.cuts) }) {
       is_sound(files, Job { start: file_start, end }, result)
@@ -142,6 +199,18 @@ fn join(parts: [Part], end: Cut) -> List<Cut> {
     invariant every files: Contents {
       if (every each in parts { is_sound(files, each.job, each.cuts) }) {
         is_sound(files, Job { start: file_start, end: reached }, found)
+      }
+    }
+
+    invariant found.size > 0
+    invariant every file: List<u8> {
+      if (every each in parts { are_all_cuts(file, shards, each.job, each.cuts) }) {
+        last = found[found.size - 1].offset
+        are_records(file, 0, last)
+          and last <= reached.offset < even_cut_after(file.size, shards, last)
+          and every i in 1..found.size {
+            is_next_cut(file, shards, found[i - 1].offset, found[i].offset)
+          }
       }
     }
 
@@ -163,7 +232,7 @@ fn run_jobs(
   shards: ShardCount,
   job_end: concurrent fn(Cut) -> Cut fails io.Error | probe.NoBoundary | Doubt,
 ) -> List<Cut> {
-  claim if succeeds { are_confirmed(reads, mates, result) } except [job_end]
+  claim if succeeds { are_confirmed(reads, mates, shards, result) } except [job_end]
 
   (parts, _) = cores.fold_stream(
     file_start,
@@ -186,7 +255,13 @@ fn run_jobs(
     }
   }
 
-  join(parts, Cut { offset: reads.size, mate: mates?.size else 0 })
+  prove every file: List<u8> {
+    if reads.holds(file) and is_valid(file) {
+      every part in parts { are_all_cuts(file, shards, part.job, part.cuts) }
+    }
+  }
+
+  join(parts, Cut { offset: reads.size, mate: mates?.size else 0 }, proof_only(shards))
 }
 
 // Finds the ends of the jobs without guessing, at the cost of another read of both files.
@@ -203,7 +278,7 @@ pub fn confirmed_cuts(
   shards: ShardCount,
   job_size: JobSize = default_job_size,
 ) -> List<Cut> {
-  claim if succeeds { are_confirmed(reads, mates, result) }
+  claim if succeeds { are_confirmed(reads, mates, shards, result) }
 
   run_jobs(
     reads,
