@@ -37,12 +37,22 @@ pub spec fn line_text(file: [u8], start: Int) -> [u8] {
   if 0 <= start <= file.size { file[start..text_end(file, start)] } else { [] }
 }
 
-// How many lines start before `at`.
-pub spec fn line_number(file: [u8], at: Int) -> Int {
+pub spec fn line_ends_before(file: [u8], at: Int) -> Int {
   opaque
 
-  if not (0 <= at <= file.size) { return 0 }
-  file[..at].count(b => b == '\n') + Int(not starts_line(file, at))
+  claim result >= 0 and if at == 0 { result == 0 }
+
+  if 0 <= at <= file.size { file[..at].count(b => b == '\n') } else { 0 }
+}
+
+// How many lines start before `at`.
+pub spec fn line_number(file: [u8], at: Int) -> Int {
+  line_ends_before(file, at) + Int(not starts_line(file, at))
+}
+
+// Whether `at` is just past the file's first `count` lines.
+pub spec fn follows_lines(file: [u8], at: Int, count: Int) -> Bool {
+  (starts_line(file, at) or at == file.size) and line_number(file, at) == count
 }
 
 pub spec fn record_end(file: [u8], start: Int) -> Int {

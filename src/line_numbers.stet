@@ -1,6 +1,7 @@
 // Converts between byte offsets and line numbers, which count from 0. Either way takes one read of
 // the whole file, on all cores, and keeps nothing but the answers.
 import cores
+import ./fastq { follows_lines, line_ends_before, line_number, starts_line }
 import ./input { Input }
 import ./search
 import ./window { Window, bulk_capacity }
@@ -18,32 +19,79 @@ pub data Location { block_start: Size, line_ends: Size }
 
 pub data Located { locations: List<Location>, line_count: Size }
 
-// The line ends from `start` up to each of some later offsets, and up to the end of the job.
-type Tally { start: Size, counts: List<Size>, total: Size }
+// The line ends from `start` up to each of some offsets, and in `total` up to `end`.
+type Tally { start: Size, offsets: List<Size>, counts: List<Size>, end: Size, total: Size }
+  claim @counts.size == @offsets.size
+
+spec fn Tally.is_of(self, file: [u8]) -> Bool {
+  opaque
+
+  before = line_ends_before(file, @start)
+  before + @total == line_ends_before(file, @end)
+    and every i, offset in @offsets { before + @counts[i] == line_ends_before(file, offset) }
+}
 
 // What the jobs so far have found.
 type Progress<T> { found: List<T>, line_ends: Size }
 
 fn count_between(edit window: Window, start: Size, end: Size) -> Size {
+  require start <= end <= window.input.size
+  claim if succeeds { window.follows(old window) }
+  claim every file: List<u8> {
+    if succeeds and (old window).shows(file) {
+      line_ends_before(file, start) + result == line_ends_before(file, end)
+    }
+  }
+
   var at = start, count: Size = 0
   while at < end {
+    invariant at <= end and window.follows(old window)
+    invariant every file: List<u8> {
+      if (old window).shows(file) {
+        line_ends_before(file, start) + count == line_ends_before(file, at)
+      }
+    }
+
     bytes = window.bytes_from(at).first_items(end - at)
     count += search.count_line_ends(bytes)
+    prove every file: List<u8> {
+      if (old window).shows(file) {
+        line_ends_before(file, start) + count == line_ends_before(file, at + bytes.size)
+      }
+    } by {
+      fastq.line_ends_in_part(bytes, file, at)
+    }
+
     at += bytes.size
   }
 
   count
 }
 
-fn tally(input: Input, start: Size, offsets: [Size], end: Size) -> Tally {
-  var window = Window(input, bulk_capacity), at = start, total: Size = 0
-  counts = offsets.map(offset => {
+fn tally(input: Input, start: Size, take offsets: List<Size>, end: Size) -> Tally {
+  claim if succeeds {
+    result.start == start and result.offsets == offsets and result.end == end
+  }
+
+  claim every file: List<u8> {
+    if succeeds and input.holds(file) { result.is_of(file) }
+  }
+
+  var window = Window(input, bulk_capacity), counts = List<Size>(), at = start, total: Size = 0
+  for done, offset in offsets {
+    invariant window.is_on(input) and counts.size == done
+    invariant every file: List<u8> {
+      if input.holds(file) {
+        Tally { start, offsets: offsets[..done], counts, end: at, total }.is_of(file)
+      }
+    }
+
     total += count_between(edit window, at, offset)
     at = offset
-    total
-  })
+    counts.push(total)
+  }
 
-  Tally { start, counts, total: total + count_between(edit window, at, end) }
+  Tally { start, offsets, counts, end, total: total + count_between(edit window, at, end) }
 }
 
 fn steps(start: Size, end: Size, step: Size) -> List<Size> {
@@ -51,31 +99,81 @@ fn steps(start: Size, end: Size, step: Size) -> List<Size> {
 }
 
 fn has_open_line(input: Input) -> Bool {
+  claim every file: List<u8> {
+    if succeeds and input.holds(file) { result == not starts_line(file, file.size) }
+  }
+
   input.size > 0 and input.read(input.size - 1, input.size)[0] != '\n'
+}
+
+fn count_below(offsets: [Size], limit: Size) -> Size {
+  claim result <= offsets.size
+  claim if offsets.is_sorted() {
+    every i, offset in offsets { (i < result) == (offset < limit) }
+  }
+
+  offsets.partition_point(offset => offset < limit)
 }
 
 // Returns the number of the line that starts at each offset, or the line count at the file's end.
 pub fn lines_at(input: Input, offsets: [Size], job_size: Stride = default_job_size) -> List<Size> {
   require offsets.is_sorted()
+  claim if succeeds { result.size == offsets.size }
+  claim every file: List<u8> {
+    if succeeds and input.holds(file) {
+      every i, offset in offsets {
+        if starts_line(file, offset) or offset == file.size {
+          result.get(i) == line_number(file, offset)
+        }
+      }
+    }
+  }
 
-  var progress = cores.fold(
+  jobs = cores.fold(
     steps(0, input.size, job_size),
     :in_order,
-    Progress<Size> { found: [], line_ends: 0 },
+    List<Tally>(),
     start => {
       end = min(start + job_size, input.size)
-      first = offsets.partition_point(offset => offset < start)
-      last = offsets.partition_point(offset => offset < end)
-      tally(input, start, offsets[first..last], end)
+      tally(input, start, offsets[count_below(offsets, start)..count_below(offsets, end)], end)
     },
-    (edit so_far, take job) => {
-      for count in job.counts { so_far.found.push(so_far.line_ends + count) }
-      so_far.line_ends += job.total
-    },
+    (edit all, take job) => all.push(job),
   )
 
-  progress.found.grow_to(offsets.size, progress.line_ends + Int(has_open_line(input)))
-  progress.found
+  prove jobs.size == input.size.ceil_div(job_size)
+  prove every k, job in jobs {
+    job.start == k * job_size
+      and job.end == min(job.start + job_size, input.size)
+      and job.offsets == offsets[count_below(offsets, job.start)..count_below(offsets, job.end)]
+  }
+
+  prove every file: List<u8> {
+    if input.holds(file) {
+      every job in jobs { job.is_of(file) }
+    }
+  }
+
+  var lines = List<Size>(), line_ends: Size = 0
+  spec var reached: Size = 0
+  for k, job in jobs {
+    invariant reached == min(k * job_size, input.size)
+      and lines.size == count_below(offsets, reached)
+    invariant every file: List<u8> {
+      if input.holds(file) {
+        line_ends == line_ends_before(file, reached)
+          and every i, line in lines { line == line_ends_before(file, offsets[i]) }
+      }
+    }
+
+    prove job.start == reached
+    lines.append(job.counts.map(count => Size(line_ends + count)))
+    line_ends += job.total
+    spec reached = job.end
+  }
+
+  prove reached == input.size
+  lines.grow_to(offsets.size, line_ends + Int(has_open_line(input)))
+  lines
 }
 
 // Locates each of these lines. One that the file doesn't have is put at its end.

@@ -66,6 +66,14 @@ pub spec fn is_part_of(bytes: [u8], file: [u8], offset: Int) -> Bool {
   0 <= offset and offset + bytes.size <= file.size and bytes == file[offset..offset + bytes.size]
 }
 
+pub proof fn line_ends_in_part(bytes: [u8], file: [u8], offset: Int) {
+  require is_part_of(bytes, file, offset)
+  claim line_ends_before(file, offset + bytes.size)
+    == line_ends_before(file, offset) + bytes.count(b => b == '\n')
+
+  prove file[..offset + bytes.size] == file[..offset] + bytes
+}
+
 proof fn line_in_part(bytes: [u8], file: [u8], offset: Int, at: Int) {
   require is_part_of(bytes, file, offset), 0 <= at <= line_end(bytes, at) < bytes.size
   claim next_line(file, offset + at) == offset + next_line(bytes, at)
