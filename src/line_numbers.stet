@@ -17,6 +17,11 @@ const default_job_size = 16 * 1024 * 1024
 // A line that starts after the first `line_ends` line ends from `block_start` on.
 pub data Location { block_start: Size, line_ends: Size }
 
+pub spec fn Location.is_of(self, file: [u8], line: Int) -> Bool {
+  if @line_ends == 0 { return follows_lines(file, @block_start, line) }
+  line_ends_before(file, @block_start) + @line_ends == line
+}
+
 pub data Located { locations: List<Location>, line_count: Size }
 
 // The line ends from `start` up to each of some offsets, and in `total` up to `end`.
@@ -30,9 +35,6 @@ spec fn Tally.is_of(self, file: [u8]) -> Bool {
   before + @total == line_ends_before(file, @end)
     and every i, offset in @offsets { before + @counts[i] == line_ends_before(file, offset) }
 }
-
-// What the jobs so far have found.
-type Progress<T> { found: List<T>, line_ends: Size }
 
 fn count_between(edit window: Window, start: Size, end: Size) -> Size {
   require start <= end <= window.input.size
@@ -176,6 +178,61 @@ pub fn lines_at(input: Input, offsets: [Size], job_size: Stride = default_job_si
   lines
 }
 
+// What the jobs up to `end` have found. Only proofs keep their tallies, which would fill the
+// memory.
+type Locator {
+  lines: List<Size>,
+  found: List<Location> = [],
+  end: Size = 0,
+  line_ends: Size = 0,
+  jobs: ProofOnly<List<Tally>> = proof_only([]),
+}
+  claim @lines.is_sorted() and @found.size <= @lines.size
+  claim if @end == 0 {
+    @line_ends == 0
+  } else {
+    every i in @found.size..@lines.size { @lines[i] > @line_ends }
+  }
+  claim every file: List<u8> {
+    if (every job in @jobs { job.is_of(file) }) {
+      @line_ends == line_ends_before(file, @end)
+        and every i, location in @found { location.is_of(file, @lines[i]) }
+    }
+  }
+
+// Locates the line that follows the job's first `line_ends` line ends.
+fn Tally.locate(self, line_ends: Size) -> Location {
+  require @offsets.first() == @start, line_ends > 0 or @start == 0
+  claim every file: List<u8> {
+    if @is_of(file) {
+      result.is_of(file, line_ends_before(file, @start) + line_ends)
+    }
+  }
+
+  // This block has the end of the line before.
+  block = @counts[1..].partition_point(count => count < line_ends)
+  Location { block_start: @offsets[block], line_ends: line_ends - @counts[block] }
+}
+
+fn Locator.add(edit self, job: Tally) {
+  require job.start == @end, job.start < job.end
+  claim @jobs == old @jobs + [job] and @lines == old @lines and @end == job.end
+
+  while @lines.get(@found.size) is some(line) and line <= @line_ends + job.total {
+    invariant old @found.size <= @found.size <= @lines.size
+    invariant every file: List<u8> {
+      if job.is_of(file) and (every each in @jobs { each.is_of(file) }) {
+        every i, location in @found { location.is_of(file, @lines[i]) }
+      }
+    }
+
+    @found.push(job.locate(line - @line_ends))
+  }
+
+  (@end, @line_ends) = (job.end, @line_ends + job.total)
+  @jobs = proof_only(@jobs + [job])
+}
+
 // Locates each of these lines. One that the file doesn't have is put at its end.
 pub fn locate(
   input: Input,
@@ -184,45 +241,87 @@ pub fn locate(
   block_size: Stride = default_block_size,
 ) -> Located {
   require lines.is_sorted()
+  claim if succeeds { result.locations.size == lines.size }
+  claim every file: List<u8> {
+    if succeeds and input.holds(file) {
+      result.line_count == line_number(file, file.size) and every i, line in lines {
+        line > result.line_count or result.locations[i].is_of(file, line)
+      }
+    }
+  }
 
-  var progress = cores.fold(
+  locator = cores.fold(
     steps(0, input.size, job_size),
     :in_order,
-    Progress<Location> { found: [], line_ends: 0 },
+    Locator { lines },
     start => {
       end = min(start + job_size, input.size)
       tally(input, start, steps(start, end, block_size), end)
     },
-    (edit so_far, take job) => {
-      while lines.get(so_far.found.size) is some(line) and line <= so_far.line_ends + job.total {
-        // This block has the end of the line before.
-        line_ends = line - so_far.line_ends
-        block = job.counts[1..].partition_point(count => count < line_ends)
-        so_far.found.push(Location {
-          block_start: job.start + block * block_size,
-          line_ends: line_ends - job.counts[block],
-        })
-      }
-
-      so_far.line_ends += job.total
-    },
+    (edit so_far, take job) => so_far.add(job),
   )
 
-  progress.found.grow_to(lines.size, Location { block_start: input.size, line_ends: 0 })
-  Located { locations: progress.found, line_count: progress.line_ends + Int(has_open_line(input)) }
+  prove locator.lines == lines
+  prove every file: List<u8> {
+    if input.holds(file) {
+      every job in locator.jobs { job.is_of(file) }
+    }
+  }
+
+  prove locator.end == input.size
+
+  line_count = locator.line_ends + Int(has_open_line(input))
+  var locations = locator.found
+  locations.grow_to(lines.size, Location { block_start: input.size, line_ends: 0 })
+  Located { locations, line_count }
 }
 
 // Returns the offset at which the line starts, and leaves the window around it.
 pub fn Location.offset(self, edit window: Window) -> Size {
+  claim if succeeds { window.follows(old window) }
+  claim every file: List<u8> {
+    every line: Int {
+      if succeeds and (old window).shows(file) and @is_of(file, line) {
+        follows_lines(file, result, line)
+      }
+    }
+  }
+
   window.center_on(@block_start, default_block_size)
   var at = @block_start, left = @line_ends
   while left > 0 {
+    invariant window.follows(old window) and (left > 0 or @line_ends == 0 and at == @block_start)
+    invariant every file: List<u8> {
+      if (old window).shows(file) {
+        line_ends_before(file, at) + left == line_ends_before(file, @block_start) + @line_ends
+      }
+    }
+
     if at == window.input.size { fail window.input.changed() }
 
     bytes = window.bytes_from(at)
-    if search.skip_lines(bytes, left) is some(length) { return at + length }
-    left -= search.count_line_ends(bytes)
-    at += bytes.size
+    if search.skip_lines(bytes, left) is some(length) {
+      prove every file: List<u8> {
+        if (old window).shows(file) {
+          follows_lines(file, at + length, line_ends_before(file, at) + left)
+        }
+      } by {
+        fastq.line_ends_in_part(bytes[..length], file, at)
+      }
+
+      return at + length
+    }
+
+    passed = search.count_line_ends(bytes)
+    prove every file: List<u8> {
+      if (old window).shows(file) {
+        line_ends_before(file, at + bytes.size) == line_ends_before(file, at) + passed
+      }
+    } by {
+      fastq.line_ends_in_part(bytes, file, at)
+    }
+
+    (at, left) = (at + bytes.size, left - passed)
   }
 
   at
