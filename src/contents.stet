@@ -1,5 +1,5 @@
 // READS and MATES taken together: places in both, and the words for claims about both.
-import ./fastq { are_pairs, are_records }
+import ./fastq { are_pairs, are_records, follows_lines, line_number }
 import ./input { Input }
 
 // Offsets with as many records before them in each file. Without MATES, `mate` is 0.
@@ -29,13 +29,27 @@ pub spec fn Contents.are_whole(self, from: Cut, to: Cut) -> Bool {
 
 pub spec fn Contents.end(self) -> Cut { Cut { offset: @reads.size, mate: @mates?.size else 0 } }
 
+// Whether READS is valid, and so is any MATES, with the mate of each record in turn.
+pub spec fn Contents.are_valid(self) -> Bool { @are_whole(file_start, @end()) }
+
+// Whether the cut is between lines in both files, after as many groups of four in each.
+pub spec fn Contents.are_in_step_at(self, cut: Cut) -> Bool {
+  opaque
+
+  count = line_number(@reads, cut.offset)
+  count % 4 == 0
+    and follows_lines(@reads, cut.offset, count)
+    and @mates is some(file)
+    and follows_lines(file, cut.mate, count)
+}
+
 // Whether a plain read from the start would come to each of the cuts, and to the end of both files.
 pub spec fn Contents.confirm(self, cuts: [Cut]) -> Bool {
   opaque
 
   claim if result { fastq.is_valid(@reads) }
 
-  @are_whole(file_start, @end()) and every cut in cuts { @are_whole(file_start, cut) }
+  @are_valid() and every cut in cuts { @are_whole(file_start, cut) }
 }
 
 pub proof fn parts_join(files: Contents, start: Cut, middle: Cut, end: Cut) {
@@ -81,4 +95,45 @@ pub proof fn cuts_make_shards(files: Contents, cuts: [Cut]) {
   } by {
     part_between(files, cuts[i - 1], cuts[i])
   }
+}
+
+// Whatever the files hold, cuts that are in step divide MATES as they do READS.
+pub proof fn cuts_in_step(files: Contents, cuts: [Cut]) {
+  require files.are_in_step_at(files.end()), every cut in cuts { files.are_in_step_at(cut) }
+  require cuts.first()?.offset == 0, cuts.last()?.offset == files.reads.size
+  require every i in 1..cuts.size { cuts[i - 1].offset < cuts[i].offset }
+  claim cuts.first() == file_start and cuts.last() == files.end()
+  claim every i in 1..cuts.size { cuts[i - 1].mate < cuts[i].mate }
+  claim if files.are_valid() { files.confirm(cuts) }
+
+  prove files.are_in_step_at(file_start)
+
+  same_order(files, file_start, cuts[0])
+  same_order(files, cuts[cuts.size - 1], files.end())
+  prove every i in 1..cuts.size { cuts[i - 1].mate < cuts[i].mate } by {
+    same_order(files, cuts[i - 1], cuts[i])
+  }
+
+  if files.are_valid() {
+    prove every cut in cuts { files.are_whole(file_start, cut) } by { in_step_is_whole(files, cut) }
+  }
+}
+
+proof fn same_order(files: Contents, a: Cut, b: Cut) {
+  require files.are_in_step_at(a), files.are_in_step_at(b)
+  claim (a.offset < b.offset) == (a.mate < b.mate) and (a.offset == b.offset) == (a.mate == b.mate)
+
+  mates = files.mates else never
+  fastq.line_numbers_rise(files.reads, a.offset, b.offset)
+  fastq.line_numbers_rise(files.reads, b.offset, a.offset)
+  fastq.line_numbers_rise(mates, a.mate, b.mate)
+  fastq.line_numbers_rise(mates, b.mate, a.mate)
+}
+
+proof fn in_step_is_whole(files: Contents, cut: Cut) {
+  require files.are_valid(), files.are_in_step_at(cut)
+  claim files.are_whole(file_start, cut)
+
+  fastq.lines_of_records(files.reads, 0, cut.offset)
+  fastq.same_line_is_same_pair(files.reads, 0, cut.offset, files.mates else never, 0, cut.mate)
 }

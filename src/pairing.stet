@@ -4,9 +4,11 @@
 // read far less, but names can repeat, and so could put a cut at the wrong record. So positions
 // come from counting every line of both files, and names only confirm them.
 import cores
+import ./contents { Contents, Cut }
 import ./excerpt { lines_per_record }
+import ./fastq { follows_lines }
 import ./input { Input }
-import ./line_numbers
+import ./line_numbers { Location }
 import ./lines { copy_line }
 import ./names
 import ./probe { Boundary }
@@ -34,6 +36,8 @@ pub OutOfStep is Shown {
 type Side { window: Window, name: List<u8> = [] }
 
 fn check_names(edit reads: Side, read_record: Size, edit mates: Side, mate_record: Size) {
+  claim if succeeds { mates.window.follows(old mates.window) }
+
   copy_line(edit reads.window, read_record, edit reads.name)
   copy_line(edit mates.window, mate_record, edit mates.name)
   if not names.are_mates(reads.name, mates.name) {
@@ -43,6 +47,8 @@ fn check_names(edit reads: Side, read_record: Size, edit mates: Side, mate_recor
 
 // Checks that `mate_offset` is a boundary, and that the names on each side of the cut are pairs.
 fn check_cut(edit reads: Side, cut: Boundary, edit mates: Side, mate_offset: Size) {
+  claim if succeeds { mates.window.follows(old mates.window) }
+
   mate_cut = probe.boundary_from(edit mates.window, mate_offset)
   if mate_cut.offset != mate_offset {
     fail OutOfStep.stray_lines(mates.window.input.name(), mate_offset)
@@ -66,19 +72,113 @@ fn records_before(input: Input, line: Size, offset: Size) -> Size {
   line / lines_per_record
 }
 
+// The cuts in READS, the number of each one's line, and roughly where MATES has that line.
+type Targets { cuts: [Boundary], lines: [Size], locations: [Location] }
+  where lines.size == cuts.size and locations.size == cuts.size
+
+// Whether each of `found` is where MATES has the line of its target, counting from `first`.
+spec fn Targets.are_met(self, first: Int, found: [Size], mate_file: [u8]) -> Bool {
+  0 <= first and first + found.size <= @cuts.size and every k, mate in found {
+    is_match(@lines[first + k], @locations[first + k], mate, mate_file)
+  }
+}
+
+spec fn is_match(line: Int, location: Location, mate: Int, mate_file: [u8]) -> Bool {
+  opaque
+
+  line % 4 == 0 and if location.is_of(mate_file, line) { follows_lines(mate_file, mate, line) }
+}
+
+fn match_batch(
+  reads: Input,
+  mates: Input,
+  targets: Targets,
+  first: Size,
+  count: Size,
+) -> List<Size> {
+  require first + count <= targets.cuts.size
+  claim if succeeds { result.size == count }
+  claim every file: List<u8> {
+    if succeeds and mates.holds(file) { targets.are_met(first, result, file) }
+  }
+
+  var read_side = Side { window: Window(reads) }, mate_side = Side { window: Window(mates) }
+  var found = List<Size>()
+  for index in first..first + count {
+    invariant mate_side.window.is_on(mates) and first + found.size == index
+    invariant every file: List<u8> {
+      if mates.holds(file) { targets.are_met(first, found, file) }
+    }
+
+    cut = targets.cuts[index]
+    _ = records_before(reads, targets.lines[index], cut.offset)
+    mate = targets.locations[index].offset(edit mate_side.window)
+    check_cut(edit read_side, cut, edit mate_side, mate)
+    found.push(mate)
+  }
+
+  found
+}
+
 type BatchSize = Size where it >= 1
 
 // A core checks this many cuts at a time.
 const default_batch_size = 256
 
-// For each of the cuts in `reads`, returns the boundary in `mates` with as many records before it.
+fn match_all(reads: Input, mates: Input, targets: Targets, batch_size: BatchSize) -> List<Size> {
+  claim if succeeds { result.size == targets.cuts.size }
+  claim every file: List<u8> {
+    if succeeds and mates.holds(file) { targets.are_met(0, result, file) }
+  }
+
+  count = targets.cuts.size
+  batches = cores.fold(
+    List.filled_by(count.ceil_div(batch_size), batch => batch * batch_size),
+    :in_order,
+    List<List<Size>>(),
+    first => match_batch(reads, mates, targets, first, min(batch_size, count - first)),
+    (edit all, take batch) => all.push(batch),
+  )
+
+  prove batches.size == count.ceil_div(batch_size)
+  prove every k, batch in batches { batch.size == min(batch_size, count - k * batch_size) }
+  prove every file: List<u8> {
+    if mates.holds(file) {
+      every k, batch in batches { targets.are_met(k * batch_size, batch, file) }
+    }
+  }
+
+  var found = List<Size>()
+  for k, batch in batches {
+    invariant found.size == min(k * batch_size, count)
+    invariant every file: List<u8> {
+      if mates.holds(file) { targets.are_met(0, found, file) }
+    }
+
+    found.extend(batch)
+  }
+
+  found
+}
+
+// Pairs each of the cuts in `reads` with the boundary in `mates` that has as many records before
+// it.
 pub fn matching_cuts(
   reads: Input,
   cuts: [Boundary],
   mates: Input,
   batch_size: BatchSize = default_batch_size,
-) -> List<Size> {
+) -> List<Cut> {
   require cuts.last()?.offset == reads.size
+  claim if succeeds {
+    result.size == cuts.size and every i, cut in cuts { result[i].offset == cut.offset }
+  }
+
+  claim every files: Contents {
+    if succeeds and files.are_in(reads, mates) and (every cut in cuts { cut.is_in(files.reads) }) {
+      files.are_in_step_at(files.end()) and every cut in result { files.are_in_step_at(cut) }
+    }
+  }
 
   // The wrong file usually shows at one end, so look there before reading it all.
   var window = Window(mates)
@@ -91,20 +191,7 @@ pub fn matching_cuts(
   mate_count = records_before(mates, located.line_count, mates.size)
   if read_count != mate_count { fail OutOfStep.record_counts(read_count, mate_count) }
 
-  cores.fold(
-    List.filled_by(cuts.size.ceil_div(batch_size), batch => batch * batch_size),
-    :in_order,
-    List<Size>(),
-    first => {
-      var read_side = Side { window: Window(reads) }, mate_side = Side { window: Window(mates) }
-      List.filled_by(min(batch_size, cuts.size - first), k => {
-        index = first + k
-        _ = records_before(reads, lines[index], cuts[index].offset)
-        offset = located.locations[index].offset(edit mate_side.window)
-        check_cut(edit read_side, cuts[index], edit mate_side, offset)
-        offset
-      })
-    },
-    (edit offsets, take batch) => offsets.extend(batch),
-  )
+  offsets =
+    match_all(reads, mates, Targets { cuts, lines, locations: located.locations }, batch_size)
+  List.filled_by(cuts.size, i => Cut { offset: cuts[i].offset, mate: offsets[i] })
 }

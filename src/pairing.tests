@@ -9,7 +9,9 @@ test "batches of cuts are joined in order" (pairs: List<(Record, Record)>, batch
   second = Sample { records: pairs.map(pair => pair.1) }
   (reads, mates) = (input_of(first.text()), input_of(second.text(), "mates.fq"))
   every_boundary = find_cuts(reads, reads.size + 1)
-  expect matching_cuts(reads, every_boundary, mates, Int(batch) % 4 + 1) == second.boundaries()
+  found = matching_cuts(reads, every_boundary, mates, Int(batch) % 4 + 1)
+  expect found.map(cut => cut.offset) == first.boundaries()
+  expect found.map(cut => cut.mate) == second.boundaries()
 }
 
 test "the first pair that's out of step is reported, whichever batch ends first" {

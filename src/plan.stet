@@ -48,6 +48,13 @@ pub spec fn Plan.keeps_whole(self, files: Contents) -> Bool {
   }
 }
 
+// Whether each shard ends after the same number of records in both files, whatever their names.
+pub spec fn Plan.is_in_step(self, files: Contents) -> Bool {
+  @mates is some(mates) and every i, range in @reads {
+    files.are_in_step_at(Cut { offset: range.end, mate: mates[i].end })
+  }
+}
+
 // Whether a valid file is cut where the rule says, into few enough shards, none of which is too
 // large.
 pub spec fn is_fair(ranges: [Range], file: [u8], shards: Int) -> Bool {
@@ -101,14 +108,16 @@ pub fn Plan.of_pair(reads: Input, mates: Input, shards: ShardCount) -> Plan {
     if succeeds and reads.holds(file) and is_valid(file) { is_fair(result.reads, file, shards) }
   }
 
-  cuts = find_cuts(reads, shards)
-  ranges = ranges_between(cuts, cut => cut.offset)
-  prove every file: List<u8> {
-    if reads.holds(file) and is_valid(file) { is_fair(ranges, file, shards) }
+  claim every files: Contents {
+    if succeeds and files.are_in(reads, mates) {
+      result.covers(files)
+        and result.is_in_step(files)
+        and if files.are_valid() { result.keeps_whole(files) }
+    }
   }
 
-  mate_cuts = pairing.matching_cuts(reads, cuts, mates)
-  Plan { reads: ranges, mates: ranges_between(mate_cuts, offset => offset) }
+  cuts = pairing.matching_cuts(reads, find_cuts(reads, shards), mates)
+  Plan.between(cuts, has_mates: true)
 }
 
 // Whether the cuts rise from the start of a file to its end.
@@ -126,6 +135,19 @@ fn spans_file(cuts: [Cut], size: Size) -> Bool {
 }
 
 fn Plan.between(cuts: [Cut], has_mates: Bool) -> Plan {
+  claim every files: Contents {
+    if has_mates
+        and spans_file(cuts, files.reads.size)
+        and files.are_in_step_at(files.end())
+        and (every cut in cuts { files.are_in_step_at(cut) }) {
+      result.covers(files)
+        and result.is_in_step(files)
+        and if files.are_valid() { files.confirm(cuts) }
+    }
+  } by {
+    contents.cuts_in_step(files, cuts)
+  }
+
   claim result.reads.size == cuts.size - 1
   claim every i, range in result.reads {
     range == Range { start: cuts[i].offset, end: cuts[i + 1].offset }

@@ -266,9 +266,7 @@ fn run_jobs(
 
 // Finds the ends of the jobs without guessing, at the cost of another read of both files.
 fn counted_job_ends(reads: Input, mates: Input, job_size: JobSize) -> List<Cut> {
-  ends = find_cuts(reads, reads.size / job_size + 1)
-  mate_ends = pairing.matching_cuts(reads, ends, mates)
-  List.filled_by(ends.size, k => Cut { offset: ends[k].offset, mate: mate_ends[k] })
+  pairing.matching_cuts(reads, find_cuts(reads, reads.size / job_size + 1), mates)
 }
 
 // Returns every cut, with both ends of the files. A failure only means that they aren't confirmed.

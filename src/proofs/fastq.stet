@@ -226,6 +226,51 @@ pub proof fn no_boundary_inside(file: [u8], start: Int, at: Int) {
   }
 }
 
+pub proof fn line_numbers_rise(file: [u8], at: Int, later: Int) {
+  require starts_line(file, at) or at == file.size, 0 <= later <= file.size
+  claim if at < later { line_number(file, at) < line_number(file, later) }
+
+  if at < later {
+    line_ends_in_part(file[at..later], file, at)
+    prove file[at..later][later - at - 1] == file[later - 1]
+  }
+}
+
+// In files that are in step, places with as many lines before them are at the same pair.
+pub proof fn same_line_is_same_pair(
+  reads: [u8],
+  start: Int,
+  at: Int,
+  mates: [u8],
+  mate_start: Int,
+  mate_at: Int,
+) {
+  require are_pairs(reads, start, reads.size, mates, mate_start, mates.size),
+    are_records(reads, start, at)
+  require follows_lines(reads, start, line_number(mates, mate_start))
+  require follows_lines(mates, mate_start, line_number(reads, start))
+  require follows_lines(mates, mate_at, line_number(reads, at))
+  claim are_pairs(reads, start, at, mates, mate_start, mate_at)
+  decreases reads.size - start
+
+  if start == at {
+    line_numbers_rise(mates, mate_start, mate_at)
+    line_numbers_rise(mates, mate_at, mate_start)
+  } else {
+    prove is_pair(reads, start, mates, mate_start)
+    lines_of_record(reads, start, start)
+    lines_of_record(mates, mate_start, mate_start)
+    same_line_is_same_pair(
+      reads,
+      record_end(reads, start),
+      at,
+      mates,
+      record_end(mates, mate_start),
+      mate_at,
+    )
+  }
+}
+
 // A spec function can't be tested, so these examples are proved.
 pub proof fn examples_of_records() {
   claim is_record("@r\nAc\n+\n@I\n", 0) and record_end("@r\nAc\n+\n@I\n", 0) == 11
