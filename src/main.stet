@@ -3,6 +3,7 @@
 // Prints byte ranges that divide a FASTQ file among jobs.
 import cli
 import io
+import ./contents { Contents }
 import ./cuts { ShardCount }
 import ./input { Input }
 import ./pairing
@@ -34,6 +35,10 @@ const exit_output_lost: u8 = 3
 // With --verify, this is only for files that the sweep couldn't confirm. The plain reader
 // decides about those, and says what's wrong.
 fn plan_step_by_step(reads: Input, mates: read Input?, options: Options) -> Plan {
+  claim every files: Contents {
+    if succeeds and files.are_in(reads, mates) { result.is_right(files, options.shards) }
+  }
+
   claim if succeeds and options.verify {
     (any verify.confirm(_, ranges) returned _ { mates is none and result.reads == ranges })
       or any verify.confirm_pair(_, ranges, _, mate_ranges) returned _ {
@@ -65,6 +70,10 @@ spec fn was_unchanged(input: Input) -> Bool {
 }
 
 fn plan_files(reads: Input, mates: read Input?, options: Options) -> Plan {
+  claim every files: Contents {
+    if succeeds and files.are_in(reads, mates) { result.is_right(files, options.shards) }
+  }
+
   // With --verify, one of the two readers has confirmed the plan.
   claim if succeeds and options.verify {
     (any Plan.confirmed(_, _, _) returned swept { swept == result })

@@ -1,7 +1,7 @@
 // Chooses where to cut a file, and writes the cuts as a table of byte ranges.
 import io
 import ./balance { is_balanced, is_next_cut }
-import ./contents { Contents, Cut, file_start }
+import ./contents { Contents, Cut }
 import ./cuts { ShardCount, find_cuts }
 import ./fastq { are_records, is_valid }
 import ./input { Input }
@@ -67,6 +67,15 @@ pub spec fn is_fair(ranges: [Range], file: [u8], shards: Int) -> Bool {
   }
 }
 
+// What's true of every plan, however it was made.
+pub spec fn Plan.is_right(self, files: Contents, shards: Int) -> Bool {
+  opaque
+
+  @covers(files)
+    and (if is_valid(files.reads) { is_fair(@reads, files.reads, shards) })
+    and if files.are_valid() { @keeps_whole(files) }
+}
+
 proof fn next_cuts_are_fair(ranges: [Range], file: [u8], shards: Int) {
   require shards >= 1, divides(ranges, file.size)
   require every range in ranges { is_next_cut(file, shards, range.start, range.end) }
@@ -95,8 +104,8 @@ fn ranges_between<T>(cuts: [T], offset: fn(T) -> Size) -> List<Range> {
 
 pub fn Plan.of(reads: Input, shards: ShardCount) -> Plan {
   claim if succeeds { divides(result.reads, reads.size) }
-  claim every file: List<u8> {
-    if succeeds and reads.holds(file) and is_valid(file) { is_fair(result.reads, file, shards) }
+  claim every files: Contents {
+    if succeeds and files.are_in(reads, none) { result.is_right(files, shards) }
   }
 
   Plan { reads: ranges_between(find_cuts(reads, shards), cut => cut.offset) }
@@ -104,15 +113,9 @@ pub fn Plan.of(reads: Input, shards: ShardCount) -> Plan {
 
 pub fn Plan.of_pair(reads: Input, mates: Input, shards: ShardCount) -> Plan {
   claim if succeeds { divides(result.reads, reads.size) }
-  claim every file: List<u8> {
-    if succeeds and reads.holds(file) and is_valid(file) { is_fair(result.reads, file, shards) }
-  }
-
   claim every files: Contents {
     if succeeds and files.are_in(reads, mates) {
-      result.covers(files)
-        and result.is_in_step(files)
-        and if files.are_valid() { result.keeps_whole(files) }
+      result.is_right(files, shards) and result.is_in_step(files)
     }
   }
 
@@ -174,7 +177,7 @@ pub fn Plan.confirmed(reads: Input, mates: read Input?, shards: ShardCount) -> P
   claim if succeeds and result is some(plan) { divides(plan.reads, reads.size) }
   claim every files: Contents {
     if succeeds and result is some(plan) and files.are_in(reads, mates) {
-      plan.covers(files) and plan.keeps_whole(files) and is_fair(plan.reads, files.reads, shards)
+      files.are_valid() and plan.is_right(files, shards)
     }
   }
 
