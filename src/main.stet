@@ -26,7 +26,8 @@ Options is cli.Cli {
 
 // No run changes a file, and one that finds something wrong prints no plan.
 claim never uses files except [files.read]
-claim before Plan.write_table(printed, _) { last plan_files returned made and printed == made }
+claim never uses Stdout except [Plan.print_table, cli.read, cli.report]
+claim before Plan.print_table(printed) { last plan_files returned made and printed == made }
 
 const exit_bad_data: u8 = 1
 const exit_unreadable: u8 = 2
@@ -122,7 +123,7 @@ fn main() -> u8 {
     }
   }
 
-  io.with_stdout(add => plan.write_table(add)) catch e {
+  plan.print_table() catch e {
     return io.report(exit_output_lost, "shardplan: the plan wasn't written in full: {e}")
   }
 

@@ -193,21 +193,26 @@ pub fn Plan.confirmed(reads: Input, mates: read Input?, shards: ShardCount) -> P
   Plan.between(cuts, has_mates: mates is not none)
 }
 
-const table_piece_size = 16 * 1024
+fn Plan.header(self) -> Str {
+  if @mates is none { "shard\tstart\tend\n" } else { "shard\tstart\tend\tmate_start\tmate_end\n" }
+}
 
-// Passes on a header, and then a line for each shard, with tabs between the columns.
-pub fn Plan.write_table(self, add: fn([u8]) fails io.Error) {
-  var text = "shard\tstart\tend"
-  if @mates is not none { text.add("\tmate_start\tmate_end") }
-  for index, range in @reads {
-    text.add("\n{index + 1}\t{range.start}\t{range.end}")
-    if @mates is some(mates) { text.add("\t{mates[index].start}\t{mates[index].end}") }
-    if text.size >= table_piece_size {
-      add(text)
-      text.clear()
-    }
+fn Plan.row(self, index: Size) -> Text {
+  require index < @reads.size
+
+  range = @reads[index]
+  mates = @mates else return "{index + 1}\t{range.start}\t{range.end}\n"
+  "{index + 1}\t{range.start}\t{range.end}\t{mates[index].start}\t{mates[index].end}\n"
+}
+
+pub fn Plan.print_table(self) fails io.Error {
+  claim if succeeds {
+    io.printed()
+      == @header().bytes + range_list(0, @reads.size).flat_map(index => @row(index).bytes)
   }
 
-  text.add("\n")
-  add(text)
+  io.with_stdout(add => {
+    add(@header())
+    for index in 0..@reads.size { add(@row(index)) }
+  })
 }
