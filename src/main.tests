@@ -1,7 +1,7 @@
 // These tests run the real main on a simulated machine.
 import sim
 import server/scenarios { CommandResult, run_command, start_command, write_file }
-import ./samples { Record, Sample }
+import ./samples { Damage, Record, Sample, model_names }
 
 // Four records of 16 bytes, whose quality lines begin like names.
 const reads = "@r1\nACGT\n+\n@III\n@r2\nACGT\n+\n@III\n@r3\nACGT\n+\n@III\n@r4\nACGT\n+\n@III\n"
@@ -165,9 +165,40 @@ test "--verify finds what's wrong far from every cut" with scenarios {
     expect run_command("-n 1 --verify a.fq")
       == refusal(1, "\"a.fq\": line 20: the DNA and its quality scores differ in length")
 
+    for operands in ["a.fq good.fq", "good.fq a.fq"] {
+      expect run_command("-n 1 --verify {operands}") == run_command("-n 1 --verify a.fq")
+    }
+
     write_file("a.fq", "{reads}@r9{good[67..]}")
     expect run_command("-n 1 --verify good.fq a.fq")
       == refusal(1, "\"a.fq\": line 17: this name and its mate's aren't a pair")
+  })
+}
+
+// The samples' names are r0, r1 and so on, so only equal identifiers are pairs.
+fn model_identifiers(file: [u8]) -> List<List<u8>>? {
+  (try model_names(file)).map(name => copy name.cut(' ').0)
+}
+
+test "--verify gives a plan for just the files that the model accepts" (
+  sample: Sample,
+  damage: (Damage?, Damage?),
+) with scenarios {
+  first = samples.damaged(sample.text(" 1"), [damage.0])
+  second = samples.damaged(sample.text(" 2"), [damage.1])
+  is_valid = model_names(first) is not none
+  are_pairs = is_valid and model_identifiers(first) == model_identifiers(second)
+  with_tool(() => {
+    write_file("1.fq", first)
+    write_file("2.fq", second)
+    for (operands, is_accepted) in [("1.fq", is_valid), ("1.fq 2.fq", are_pairs)] {
+      run = run_command("-n 3 --verify {operands}")
+      if is_accepted {
+        expect run.exit_code == 0 and run == run_command("-n 3 {operands}")
+      } else {
+        expect run.exit_code == 1 and run.stdout == ""
+      }
+    }
   })
 }
 

@@ -26,3 +26,12 @@ test "a record that's larger than a share swallows the cuts inside it" {
   input = input_of("{small}@r\n{"A".repeat(100)}\n+\n{"@".repeat(100)}\n{small}")
   expect Plan.of(input, 10).reads == [Range { start: 0, end: 216 }, Range { start: 216, end: 225 }]
 }
+
+// A fast read that doubted everything would keep its claims, and leave the work to the plain
+// reader.
+test "the fast read confirms valid files itself" (sample: Sample, extra: u8) {
+  shards = Int(extra) + 1
+  (reads, mates) = (input_of(sample.text("/1")), input_of(sample.text("/2 x"), "mates.fq"))
+  expect Plan.confirmed(reads, none, shards) == Plan.of(reads, shards)
+  expect Plan.confirmed(reads, mates, shards) == Plan.of_pair(reads, mates, shards)
+}

@@ -75,3 +75,26 @@ pub fn damaged(text: [u8], damage: [Damage?]) -> List<u8> {
 
   bytes
 }
+
+// The format as NOTES.md gives it, with none of the program's code. Returns each record's name, or
+// none if the file is damaged.
+pub fn model_names(file: [u8]) -> List<List<u8>>? {
+  var pieces = file.split('\n').list()
+  if pieces[pieces.size - 1].is_empty() { _ = pieces.pop() }
+
+  lines = pieces.map(piece => copy (piece.strip_suffix("\r") else piece))
+  var names = List<List<u8>>()
+  for record in lines.chunks(4) {
+    [name, dna, separator, quality] = record else return none
+    is_valid = name.starts_with("@")
+      and dna.all(byte => byte is 'A'..='Z' | 'a'..='z' | '.')
+      and separator.starts_with("+")
+      and quality.all(byte => 33 <= byte <= 126)
+      and quality.size == dna.size
+
+    if not is_valid { return none }
+    names.push(name)
+  }
+
+  names
+}

@@ -64,3 +64,24 @@ test "each flaw is reported with its line" {
   expect flaw_in("@b\nAC\n+\nIII\n") == (8, :wrong_length)
   expect flaw_in("@b\nAC\n+\n") == (7, :cut_short)
 }
+
+fn expect_model_verdict(file: [u8]) {
+  input = input_of(file)
+  whole = shards_of([(0, input.size)])
+  if samples.model_names(file) is none {
+    expect confirm(input, whole) fails Unconfirmed { .. }
+    expect confirm_pair(input, whole, input, whole) fails Unconfirmed { .. }
+  } else {
+    expect confirm(input, whole) succeeds
+    expect confirm_pair(input, whole, input, whole) succeeds
+  }
+}
+
+test "every byte value in every place of a record gets the model's verdict" {
+  var file = copy each(record, "@\r\nA\r\n+\r\nI").bytes
+  at = each(0..file.size)
+  for value in 0..256 {
+    file[at] = u8(value)
+    expect_model_verdict(file)
+  }
+}
