@@ -1,6 +1,6 @@
 // These tests run the real main on a simulated machine.
 import sim
-import server/scenarios { CommandResult, run_command, start_command, write_file }
+import server/scenarios { CommandResult, main_host, run_command, start_command, write_file }
 import ./samples { Damage, Record, Sample, model_names }
 
 // Four records of 16 bytes, whose quality lines begin like names.
@@ -234,6 +234,25 @@ test "a file that changes during the run gets no plan, and isn't called damaged"
     for run in runs {
       expect run == refusal(2, "\"{changed}\": it has changed since it was read")
     }
+  })
+}
+
+test "a disk that fails at any point gets no plan" with scenarios {
+  command = each("-n 2 reads.fq", "-n 2 reads.fq 2.fq", "-n 2 --verify reads.fq 2.fq")
+  with_tool(() => {
+    write_file("2.fq", reads)
+    var calls_before = 0
+    loop {
+      main_host().edit_disk(disk => { disk.failing_calls = [calls_before] })
+      run = run_command(command)
+      has_failed = main_host().edit_disk(disk => disk.failing_calls.is_empty())
+      if not has_failed { break }
+
+      expect run.exit_code == 2 and run.stdout == ""
+      calls_before += 1
+    }
+
+    expect calls_before > 2
   })
 }
 
