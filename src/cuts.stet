@@ -18,7 +18,7 @@ pub fn next_even_cut(size: Size, shards: ShardCount, offset: Size) -> Size {
   size.mul_div(index, shards, :floor) else never
 }
 
-pub spec fn are_in(cuts: [Boundary], file: [u8]) -> Bool {
+spec fn are_in(cuts: [Boundary], file: [u8]) -> Bool {
   every cut in cuts { cut.is_in(file) }
 }
 
@@ -83,6 +83,7 @@ fn Rising.add(edit self, cut: Boundary) {
   if cut.offset > @cuts[@cuts.size - 1].offset { @cuts.push(cut) }
 }
 
+// Adds what `cuts_between` found from `start` to `end`.
 fn Rising.add_stretch(
   edit self,
   cuts: [Boundary],

@@ -82,7 +82,7 @@ fn plan_files(reads: Input, mates: read Input?, options: Options) -> Plan {
       or verify.confirm_pair returned _
   }
 
-  // Each file was found unchanged after the last read of either.
+  // Each file is found unchanged, once the plan has been made.
   claim if succeeds {
     was_unchanged(reads) and if mates is some(second) { was_unchanged(second) }
   }

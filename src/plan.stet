@@ -1,4 +1,6 @@
 // Chooses where to cut a file, and writes the cuts as a table of byte ranges.
+part proofs/plan
+
 import io
 import ./balance { is_balanced, is_next_cut }
 import ./contents { Contents, Cut }
@@ -48,7 +50,7 @@ pub spec fn Plan.keeps_whole(self, files: Contents) -> Bool {
   }
 }
 
-// Whether each shard ends after the same number of records in both files, whatever their names.
+// Whether each shard ends after the same number of lines in both files, whatever they hold.
 pub spec fn Plan.is_in_step(self, files: Contents) -> Bool {
   @mates is some(mates) and every i, range in @reads {
     files.are_in_step_at(Cut { offset: range.end, mate: mates[i].end })
@@ -74,26 +76,6 @@ pub spec fn Plan.is_right(self, files: Contents, shards: Int) -> Bool {
   @covers(files)
     and (if is_valid(files.reads) { is_fair(@reads, files.reads, shards) })
     and if files.are_valid() { @keeps_whole(files) }
-}
-
-proof fn next_cuts_are_fair(ranges: [Range], file: [u8], shards: Int) {
-  require shards >= 1, divides(ranges, file.size)
-  require every range in ranges { is_next_cut(file, shards, range.start, range.end) }
-
-  about is_fair(ranges, file, shards)
-  claim is_fair(ranges, file, shards)
-
-  prove every i, range in ranges {
-    is_balanced(file, shards, range.start, range.end) and are_records(file, range.start, range.end)
-  } by {
-    prove i == 0 or is_next_cut(file, shards, ranges[i - 1].start, range.start)
-    balance.next_cut_is_balanced(file, shards, range.start, range.end)
-    fastq.records_split(file, 0, range.start, range.end)
-  }
-
-  if ranges.size > 0 {
-    balance.few_enough_cuts(file, shards, ranges.map(range => Int(range.start)), ranges.size)
-  }
 }
 
 fn ranges_between<T>(cuts: [T], offset: fn(T) -> Size) -> List<Range> {
@@ -137,7 +119,25 @@ fn spans_file(cuts: [Cut], size: Size) -> Bool {
   cuts.first()?.offset == 0 and cuts.last()?.offset == size
 }
 
+// A shard runs from each cut to the next.
 fn Plan.between(cuts: [Cut], has_mates: Bool) -> Plan {
+  claim result.reads.size == cuts.size - 1
+  claim every i, range in result.reads {
+    range == Range { start: cuts[i].offset, end: cuts[i + 1].offset }
+  }
+
+  // This is for cuts that come from a read of every record.
+  claim every files: Contents {
+    if files.confirm(cuts)
+        and spans_file(cuts, files.reads.size)
+        and has_mates == (files.mates is not none) {
+      result.covers(files) and result.keeps_whole(files)
+    }
+  } by {
+    contents.cuts_make_shards(files, cuts)
+  }
+
+  // This is for cuts that come from counting lines.
   claim every files: Contents {
     if has_mates
         and spans_file(cuts, files.reads.size)
@@ -149,21 +149,6 @@ fn Plan.between(cuts: [Cut], has_mates: Bool) -> Plan {
     }
   } by {
     contents.cuts_in_step(files, cuts)
-  }
-
-  claim result.reads.size == cuts.size - 1
-  claim every i, range in result.reads {
-    range == Range { start: cuts[i].offset, end: cuts[i + 1].offset }
-  }
-
-  claim every files: Contents {
-    if files.confirm(cuts)
-        and spans_file(cuts, files.reads.size)
-        and has_mates == (files.mates is not none) {
-      result.covers(files) and result.keeps_whole(files)
-    }
-  } by {
-    contents.cuts_make_shards(files, cuts)
   }
 
   Plan {

@@ -106,20 +106,21 @@ fn run_job(reads: Input, mates: read Input?, shards: ShardCount, job: Job) -> Li
 
   var found = List<Cut>(), reached = job.start
   while reached.offset < job.end.offset {
+    spec last_cut = found.last() else job.start
+
     invariant every files: Contents {
       if files.are_in(reads, mates) { is_sound(files, Job { ..job, end: reached }, found) }
     }
 
     invariant every file: List<u8> {
       if reads.holds(file) and is_valid(file) {
-        are_all_cuts(file, shards, Job { ..job, end: found.last() else job.start }, found)
+        are_all_cuts(file, shards, Job { ..job, end: last_cut }, found)
       }
     }
 
-    invariant reached == (found.last() else job.start)
-      or (found.last() else job.start).offset <= job.end.offset <= reached.offset
-        and job.end.offset
-          < even_cut_after(reads.size, shards, (found.last() else job.start).offset)
+    invariant reached == last_cut
+      or (last_cut.offset <= job.end.offset <= reached.offset
+        and job.end.offset < even_cut_after(reads.size, shards, last_cut.offset))
 
     invariant (mates is none) == (mate_reader is none)
     invariant reader.position == reached.offset and reader.window.is_on(reads)
