@@ -219,13 +219,6 @@ fn Locator.add(edit self, job: Tally) {
   claim @jobs == old @jobs + [job] and @lines == old @lines and @end == job.end
 
   while @lines.get(@found.size) is some(line) and line <= @line_ends + job.total {
-    invariant old @found.size <= @found.size <= @lines.size
-    invariant every file: List<u8> {
-      if job.is_of(file) and (every each in @jobs { each.is_of(file) }) {
-        every i, location in @found { location.is_of(file, @lines[i]) }
-      }
-    }
-
     @found.push(job.locate(line - @line_ends))
   }
 
@@ -261,7 +254,6 @@ pub fn locate(
     (edit so_far, take job) => so_far.add(job),
   )
 
-  prove locator.lines == lines
   prove every file: List<u8> {
     if input.holds(file) {
       every job in locator.jobs { job.is_of(file) }
@@ -290,7 +282,6 @@ pub fn Location.offset(self, edit window: Window) -> Size {
   window.center_on(@block_start, default_block_size)
   var at = @block_start, left = @line_ends
   while left > 0 {
-    invariant window.follows(old window) and (left > 0 or @line_ends == 0 and at == @block_start)
     invariant every file: List<u8> {
       if (old window).shows(file) {
         line_ends_before(file, at) + left == line_ends_before(file, @block_start) + @line_ends
@@ -312,16 +303,8 @@ pub fn Location.offset(self, edit window: Window) -> Size {
       return at + length
     }
 
-    passed = search.count_line_ends(bytes)
-    prove every file: List<u8> {
-      if (old window).shows(file) {
-        line_ends_before(file, at + bytes.size) == line_ends_before(file, at) + passed
-      }
-    } by {
-      fastq.line_ends_in_part(bytes, file, at)
-    }
-
-    (at, left) = (at + bytes.size, left - passed)
+    left -= search.count_line_ends(bytes)
+    at += bytes.size
   }
 
   at

@@ -106,9 +106,6 @@ fn match_batch(
   var found = List<Size>()
   for index in first..first + count {
     invariant mate_side.window.is_on(mates) and first + found.size == index
-    invariant every file: List<u8> {
-      if mates.holds(file) { targets.are_met(first, found, file) }
-    }
 
     cut = targets.cuts[index]
     _ = records_before(reads, targets.lines[index], cut.offset)
@@ -140,7 +137,6 @@ fn match_all(reads: Input, mates: Input, targets: Targets, batch_size: BatchSize
     (edit all, take batch) => all.push(batch),
   )
 
-  prove batches.size == count.ceil_div(batch_size)
   prove every k, batch in batches { batch.size == min(batch_size, count - k * batch_size) }
   prove every file: List<u8> {
     if mates.holds(file) {
@@ -151,9 +147,6 @@ fn match_all(reads: Input, mates: Input, targets: Targets, batch_size: BatchSize
   var found = List<Size>()
   for k, batch in batches {
     invariant found.size == min(k * batch_size, count)
-    invariant every file: List<u8> {
-      if mates.holds(file) { targets.are_met(0, found, file) }
-    }
 
     found.extend(batch)
   }

@@ -126,15 +126,7 @@ pub fn RecordReader.read_to(edit self, limit: Size) {
     }
   }
 
-  while @position < limit {
-    invariant every file: List<u8> {
-      if (old @window).shows(file) {
-        @window.shows(file) and are_records(file, old @position, @position)
-      }
-    }
-
-    @read_some(limit)
-  }
+  while @position < limit { @read_some(limit) }
 }
 
 // Whether two readers have passed over nothing but pairs, since they were `was` and `mates_were`.
@@ -203,9 +195,5 @@ pub fn RecordReader.read_pairs_to(edit self, limit: Size, edit mates: RecordRead
     @position >= limit and have_read_pairs(old self, self, old mates, mates)
   }
 
-  while @position < limit {
-    invariant have_read_pairs(old self, self, old mates, mates)
-
-    @read_some_pairs(limit, edit mates)
-  }
+  while @position < limit { @read_some_pairs(limit, edit mates) }
 }

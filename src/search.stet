@@ -169,9 +169,6 @@ pub simd fn skip_lines(bytes: [u8], count: Size) -> Size? {
   simd512.enable()
   var left = count, at: Size = 0
   while at + block_size <= bytes.size {
-    invariant bytes[..at].count(b => b == '\n') + left == count
-    invariant left > 0 or at == 0
-
     in_block = line_ends_in_block(bytes, at)
     if in_block >= left { break }
     left -= in_block

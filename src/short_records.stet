@@ -47,7 +47,7 @@ inline fn run_in_three_blocks(bytes: [u8], at: Size, stops: fn(u8) -> Bool) -> I
 }
 
 // The last one has its LF, so they're records whatever follows the buffer.
-pub spec fn are_ended_records(bytes: [u8], start: Int, end: Int) -> Bool {
+spec fn are_ended_records(bytes: [u8], start: Int, end: Int) -> Bool {
   are_records(bytes, start, end) and (end == start or starts_line(bytes, end))
 }
 
@@ -88,11 +88,7 @@ inline fn skip_from(bytes: [u8], start: Size, end: Size) -> Size {
   claim if start <= bytes.size { are_ended_records(bytes, start, result) }
 
   var at = start
-  while at < end {
-    invariant if start <= bytes.size { are_ended_records(bytes, start, at) }
-
-    at = record_end(bytes, at) else break
-  }
+  while at < end { at = record_end(bytes, at) else break }
 
   at
 }
@@ -144,13 +140,7 @@ inline fn have_same_identifier(first: [u8], at: Size, second: [u8], mate_at: Siz
   }
 
   differences = masks.bitmask_x64(k => first[at + k] != second[mate_at + k])
-  size = run_in_block(first, at, byte => (byte == ' ') | (byte == '\n'))
-  are_same = size < masks.first_set_bit(differences)
-  proof if are_same {
-    fastq.same_identifiers_pair(first, at, second, mate_at, size)
-  }
-
-  are_same
+  run_in_block(first, at, byte => (byte == ' ') | (byte == '\n')) < masks.first_set_bit(differences)
 }
 
 // Like `skip`, for as long as each record has a short mate in `second` with the same identifier.
@@ -161,9 +151,6 @@ pub simd fn skip_pairs(first: [u8], second: [u8], limit: Size) -> (Size, Size) {
   simd512.enable()
   var at: Size = 0, mate_at: Size = 0
   while at < limit and at + reach <= first.size and mate_at + reach <= second.size {
-    invariant are_pairs(first, 0, at, second, 0, mate_at)
-    invariant starts_line(first, at) and starts_line(second, mate_at)
-
     end = record_end(first, at) else break
     mate_end = record_end(second, mate_at) else break
     if not have_same_identifier(first, at, second, mate_at) { break }

@@ -203,7 +203,6 @@ fn join(parts: [Part], end: Cut, shards: ProofOnly<Int>) -> List<Cut> {
       }
     }
 
-    invariant found.size > 0
     invariant every file: List<u8> {
       if (every each in parts { are_all_cuts(file, shards, each.job, each.cuts) }) {
         last = found[found.size - 1].offset

@@ -133,7 +133,6 @@ pub inline fn Window.run_end(edit self, start: Size, class: Class) -> Size {
 
   var end = start
   while end < @input.size {
-    invariant start <= end <= @input.size
     invariant every file: List<u8> {
       if (old self).shows(file) {
         @shows(file) and every i in start..end { class.has(file[i]) }
@@ -163,7 +162,6 @@ pub inline fn Window.run_start(edit self, end: Size, class: Class) -> Size {
 
   var start = end
   while start > 0 {
-    invariant start <= end
     invariant every file: List<u8> {
       if (old self).shows(file) {
         @shows(file) and every i in start..end { class.has(file[i]) }

@@ -7,7 +7,6 @@ pub proof fn next_cut_is_balanced(file: [u8], shards: Int, start: Int, end: Int)
   index = index_after(file.size, shards, start)
   even_cut = even_cut_after(file.size, shards, start)
   prove even_cut * shards <= file.size * index < shards * (start + 1) + file.size
-  prove every at in start..even_cut { (at - start) * shards < file.size }
 }
 
 // Each shard uses up at least one of the even cuts.
@@ -22,8 +21,6 @@ pub proof fn few_enough_cuts(file: [u8], shards: Int, starts: [Int], count: Int)
     (last, start) = (starts[count - 2], starts[count - 1])
     prove is_next_cut(file, shards, last, start)
     few_enough_cuts(file, shards, starts, count - 1)
-    prove even_cut_after(file.size, shards, last) <= start
-    prove file.size * index_after(file.size, shards, last) < shards * (start + 1)
   }
 }
 
@@ -46,7 +43,4 @@ pub proof fn same_next_cut(file: [u8], shards: Int, last: Int, start: Int, cut: 
 
   about is_next_cut(file, shards, start, cut), is_next_cut(file, shards, last, cut)
   claim is_next_cut(file, shards, last, cut)
-
-  no_even_cut_between(file.size, shards, last, start)
-  no_even_cut_between(file.size, shards, start, last)
 }

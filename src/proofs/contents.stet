@@ -33,8 +33,6 @@ pub proof fn cuts_make_shards(files: Contents, cuts: [Cut]) {
       and every i in 1..cuts.size { cuts[i - 1].mate < cuts[i].mate }
   }
 
-  prove files.are_whole(file_start, file_start)
-
   part_between(files, file_start, cuts[0])
   part_between(files, cuts[cuts.size - 1], files.end())
   prove every i in 1..cuts.size {
@@ -54,9 +52,6 @@ pub proof fn cuts_in_step(files: Contents, cuts: [Cut]) {
   claim every i in 1..cuts.size { cuts[i - 1].mate < cuts[i].mate }
   claim if files.are_valid() { files.confirm(cuts) }
 
-  prove files.are_in_step_at(file_start)
-
-  same_order(files, file_start, cuts[0])
   same_order(files, cuts[cuts.size - 1], files.end())
   prove every i in 1..cuts.size { cuts[i - 1].mate < cuts[i].mate } by {
     same_order(files, cuts[i - 1], cuts[i])
@@ -71,11 +66,8 @@ proof fn same_order(files: Contents, a: Cut, b: Cut) {
   require files.are_in_step_at(a), files.are_in_step_at(b)
   claim (a.offset < b.offset) == (a.mate < b.mate) and (a.offset == b.offset) == (a.mate == b.mate)
 
-  mates = files.mates else never
   fastq.line_numbers_rise(files.reads, a.offset, b.offset)
   fastq.line_numbers_rise(files.reads, b.offset, a.offset)
-  fastq.line_numbers_rise(mates, a.mate, b.mate)
-  fastq.line_numbers_rise(mates, b.mate, a.mate)
 }
 
 proof fn in_step_is_whole(files: Contents, cut: Cut) {

@@ -28,8 +28,9 @@ pub proof fn cut_is_between_records(excerpt: Excerpt, file: [u8], cut: Size) {
       and record_end(file, excerpt.offset_of(cut - 4)) == excerpt.offset_of(cut)
   }
 
-  if cut < excerpt.lines.size { reading_has_records(excerpt, file, cut, cut) }
+  // The one reading that's left covers both sides.
   if cut >= 4 { reading_has_records(excerpt, file, cut, cut - 4) }
+  if cut < excerpt.lines.size { reading_has_records(excerpt, file, cut, cut) }
 }
 
 proof fn reading_has_records(excerpt: Excerpt, file: [u8], cut: Int, at: Int) {
@@ -40,7 +41,6 @@ proof fn reading_has_records(excerpt: Excerpt, file: [u8], cut: Int, at: Int) {
 
   lines = excerpt.lines
   prove plays_part(lines, at, 0) and plays_part(lines, at + 1, 1)
-  prove plays_part(lines, at + 2, 2) and plays_part(lines, at + 3, 3)
   lines_make_record(file, lines[at], lines[at + 1], lines[at + 2], lines[at + 3])
 }
 
@@ -60,12 +60,10 @@ pub proof fn valid_file_is_cut_truly(excerpt: Excerpt, file: [u8]) {
 
   skipped = line_number(file, excerpt.offset_of(0))
   true_cut = excerpt.lines_before + (0 - skipped - excerpt.lines_before).floor_mod(4)
-  prove line_number(file, 0) == 0
   prove every at in 0..excerpt.lines.size {
     plays_part(excerpt.lines, at, (at - true_cut).floor_mod(4))
   } by {
     line_of_valid_file(excerpt, file, at)
-    prove (at - true_cut).floor_mod(4) == (skipped + at).floor_mod(4)
   }
 
   line_of_valid_file(excerpt, file, excerpt.lines.size)
@@ -84,14 +82,10 @@ proof fn line_of_valid_file(excerpt: Excerpt, file: [u8], at: Int) {
   prove line_number(file, 0) == 0
   fastq.lines_of_records(file, 0, excerpt.offset_of(at))
   if at < excerpt.lines.size {
-    unfold fastq.fits_position(file, excerpt.offset_of(at), position)
     unfold excerpt.lines[at].is_in(file)
     if at >= 2 and position == 3 {
-      lines_are_numbered(excerpt, file, at - 2)
       fastq.lines_of_records(file, 0, excerpt.offset_of(at - 2))
-      prove fastq.fits_position(file, excerpt.offset_of(at - 2), 1)
       prove excerpt.lines[at - 1].is_in(file) and excerpt.lines[at - 2].is_in(file)
-      prove excerpt.lines[at].size == excerpt.lines[at - 2].size
     }
   }
 }

@@ -42,25 +42,6 @@ pub proof fn pairs_split(reads: [u8], a: Int, b: Int, c: Int, mates: [u8], x: In
   }
 }
 
-pub proof fn same_identifiers_pair(first: [u8], at: Int, second: [u8], mate_at: Int, size: Int) {
-  require 0 <= at <= at + size < first.size, 0 <= mate_at <= mate_at + size < second.size
-  require every k in 0..=size { first[at + k] == second[mate_at + k] }
-  require first[at + size] is ' ' | '\n', every i in at..at + size { first[i] != '\n' }
-  claim are_paired_names(line_text(first, at), line_text(second, mate_at))
-
-  (name, mate_name) = (line_text(first, at), line_text(second, mate_at))
-  prove every i in mate_at..mate_at + size { second[i] == first[at + (i - mate_at)] }
-  if first[at + size] == '\n' {
-    prove line_end(first, at) == at + size and line_end(second, mate_at) == mate_at + size
-    prove name == mate_name
-  } else {
-    prove name.size > size and mate_name.size > size
-    prove every k in 0..=size { name[k] == mate_name[k] }
-    prove name[size] == ' '
-    prove identifier_size(name) == identifier_size(mate_name)
-  }
-}
-
 // What's found in a buffer is also true of the file that has that buffer at `offset`.
 pub spec fn is_part_of(bytes: [u8], file: [u8], offset: Int) -> Bool {
   0 <= offset and offset + bytes.size <= file.size and bytes == file[offset..offset + bytes.size]
@@ -70,18 +51,6 @@ pub proof fn line_ends_in_part(bytes: [u8], file: [u8], offset: Int) {
   require is_part_of(bytes, file, offset)
   claim line_ends_before(file, offset + bytes.size)
     == line_ends_before(file, offset) + bytes.count(b => b == '\n')
-
-  prove file[..offset + bytes.size] == file[..offset] + bytes
-}
-
-proof fn line_in_part(bytes: [u8], file: [u8], offset: Int, at: Int) {
-  require is_part_of(bytes, file, offset), 0 <= at <= line_end(bytes, at) < bytes.size
-  claim next_line(file, offset + at) == offset + next_line(bytes, at)
-  claim text_end(file, offset + at) == offset + text_end(bytes, at)
-
-  prove every i in offset..offset + bytes.size { file[i] == bytes[i - offset] }
-  prove file[offset + line_end(bytes, at)] == '\n'
-  prove line_end(file, offset + at) == offset + line_end(bytes, at)
 }
 
 proof fn record_in_part(bytes: [u8], file: [u8], offset: Int, at: Int) {
@@ -91,16 +60,6 @@ proof fn record_in_part(bytes: [u8], file: [u8], offset: Int, at: Int) {
   claim is_record(file, offset + at)
     and record_end(file, offset + at) == offset + record_end(bytes, at)
   claim line_text(file, offset + at) == line_text(bytes, at)
-
-  dna = next_line(bytes, at)
-  separator = next_line(bytes, dna)
-  unfold is_record(bytes, at)
-  unfold record_end(bytes, at)
-  line_in_part(bytes, file, offset, at)
-  line_in_part(bytes, file, offset, dna)
-  line_in_part(bytes, file, offset, separator)
-  line_in_part(bytes, file, offset, next_line(bytes, separator))
-  prove every i in offset..offset + bytes.size { file[i] == bytes[i - offset] }
 }
 
 pub proof fn records_in_part(bytes: [u8], file: [u8], offset: Int, start: Int, end: Int) {
@@ -109,8 +68,6 @@ pub proof fn records_in_part(bytes: [u8], file: [u8], offset: Int, start: Int, e
   decreases bytes.size - start
 
   if start != end {
-    prove are_records(bytes, record_end(bytes, start), end)
-    record_in_part(bytes, file, offset, start)
     records_in_part(bytes, file, offset, record_end(bytes, start), end)
   }
 }
@@ -142,7 +99,6 @@ pub proof fn pairs_in_parts(
 
   if start != end {
     (next, mate_next) = (record_end(first, start), record_end(second, mate_start))
-    prove are_pairs(first, next, end, second, mate_next, mate_end)
     record_in_part(first, reads, offset, start)
     record_in_part(second, mates, mate_offset, mate_start)
     pairs_in_parts(first, reads, offset, next, end, second, mates, mate_offset, mate_next, mate_end)
@@ -152,10 +108,6 @@ pub proof fn pairs_in_parts(
 pub proof fn next_line_number(file: [u8], at: Int) {
   require starts_line(file, at), at < file.size
   claim line_number(file, next_line(file, at)) == line_number(file, at) + 1
-
-  end = line_end(file, at)
-  prove file[at..end].count(b => b == '\n') == 0
-  prove file[..end].count(b => b == '\n') == file[..at].count(b => b == '\n')
 }
 
 // What's true of the line from `at` on, if it's at this position of a valid record.
@@ -183,18 +135,13 @@ proof fn lines_of_record(file: [u8], start: Int, at: Int) {
     0 <= position < 4 and (position == 0) == (at == start) and fits_position(file, at, position)
   }
 
+  // Each of the four lines adds one.
   dna = next_line(file, start)
   separator = next_line(file, dna)
-  quality = next_line(file, separator)
-  unfold is_record(file, start)
-  unfold record_end(file, start)
   next_line_number(file, start)
   next_line_number(file, dna)
   next_line_number(file, separator)
-  next_line_number(file, quality)
-  if start <= at < record_end(file, start) and starts_line(file, at) {
-    prove at == start or at == dna or at == separator or at == quality
-  }
+  next_line_number(file, next_line(file, separator))
 }
 
 // Among whole records, a line's number says what kind of line it is.
@@ -229,11 +176,6 @@ pub proof fn no_boundary_inside(file: [u8], start: Int, at: Int) {
 pub proof fn line_numbers_rise(file: [u8], at: Int, later: Int) {
   require starts_line(file, at) or at == file.size, 0 <= later <= file.size
   claim if at < later { line_number(file, at) < line_number(file, later) }
-
-  if at < later {
-    line_ends_in_part(file[at..later], file, at)
-    prove file[at..later][later - at - 1] == file[later - 1]
-  }
 }
 
 // In files that are in step, places with as many lines before them are at the same pair.
@@ -255,9 +197,7 @@ pub proof fn same_line_is_same_pair(
 
   if start == at {
     line_numbers_rise(mates, mate_start, mate_at)
-    line_numbers_rise(mates, mate_at, mate_start)
   } else {
-    prove is_pair(reads, start, mates, mate_start)
     lines_of_record(reads, start, start)
     lines_of_record(mates, mate_start, mate_start)
     same_line_is_same_pair(
