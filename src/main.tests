@@ -125,6 +125,8 @@ test "a companion that's out of step gets no plan" with scenarios {
     write_file("2.fq", reads[..48])
     expect run_command("-n 2 reads.fq 2.fq")
       == refusal(1, "the files aren't in step: they have 4 and 3 records")
+    expect run_command("-n 2 2.fq reads.fq")
+      == refusal(1, "the files aren't in step: they have 3 and 4 records")
 
     write_file("2.fq", "")
     expect run_command("-n 2 reads.fq 2.fq")

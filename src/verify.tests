@@ -46,6 +46,13 @@ test "a plan that sends mates to different jobs isn't confirmed" {
   expect confirm_pair(input, late, input, early) fails Unconfirmed { flaw: :not_as_planned, .. }
 }
 
+test "a plan that leaves out the end of just one file isn't confirmed" {
+  (short, long) = (input_of(record), input_of(record.repeat(2), "long.fq"))
+  first = shards_of([(0, 11)])
+  expect confirm_pair(short, first, long, first) fails Unconfirmed { flaw: :not_as_planned, .. }
+  expect confirm_pair(long, first, short, first) fails Unconfirmed { flaw: :not_as_planned, .. }
+}
+
 fn flaw_in(second_record: Str) -> (Size, Flaw)? {
   input = input_of(record + second_record)
   confirm(input, shards_of([(0, input.size)])) catch Unconfirmed(found) {
