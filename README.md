@@ -41,7 +41,7 @@ during the run, and 3 if the plan couldn't be written. With 1 or 2, no plan is p
   the same records as one read from the start. MATES is cut where that read finds each mate. If anything
   is in doubt, a separate plain reader starts over on one core, decides, and says what's wrong.
 
-These times are for files that were already in memory, on four cores. Each run took under 5 MB.
+These times are for files that were already in memory, on four cores. Each run took about 6 MB or less.
 
 | Input | 200 shards | 10,000 | 200 with `--verify` | 10,000 with `--verify` |
 |-|-|-|-|-|
@@ -53,22 +53,44 @@ From a disk, a pair or `--verify` takes as long as reading the files does. With 
 up to three times if its names repeat, and naming a flaw takes up to a second for each GB before it.
 
 ## What's proved
-- The ranges of READS cover it from its first byte to its last, with no gap, overlap or empty shard.
-  With `--verify`, that's checked on every run.
-- Given the lines around a cut, it's made only if they can be read as records in exactly one way.
-- Given lines of a valid file, the cut is where a plain read from the start begins a record, whatever
-  the quality lines look like. Such lines are never refused, and seven past the even cut always
-  settle it.
-- The SIMD searches for a line's ends and for runs of DNA letters or quality scores give the same
-  answers as searching a byte at a time.
+The proofs run from the files' bytes to the plan that's printed. They suppose that a file holds the same
+bytes at every read. [src/fastq.stet](src/fastq.stet) says what a valid record and a pair are, and
+`Plan.is_right` in [src/plan.stet](src/plan.stet) gathers the first four rules.
+
+For every plan, with or without `--verify`:
+- The ranges of READS cover it from its first byte to its last, with no gap, overlap or empty shard. So
+  do those of MATES.
+- If READS is valid, each of its shards has only whole records, whatever the quality lines look like.
+- If READS is valid, there are at most N shards, each cut is the first record boundary from an even
+  cut, and no shard of READS exceeds its share by as much as its last record.
+- If both files are valid and their records pair up in order, each shard of MATES has just the mates of
+  the records in that shard of READS.
+
+Even for damaged files:
+- The search returns a cut only if the lines around it can be read as records in exactly one way, with
+  a valid record on each side where the file goes on.
+- Without `--verify`, each cut has as many lines before it in both files.
+- If `--verify`'s fast read accepts the files, every record is valid and every pair's names match.
+- No run changes a file. A plan is printed only once both files have passed the check that they haven't
+  changed, and with `--verify`, only if the fast read or the plain reader has confirmed it.
+- The table is a header, and then each shard's row once and in order.
+
+The SIMD searches, line count and line skip give the same answers as going a byte at a time.
+
+## What's checked on every run
+- That each file's path, size and time are at the end as they were at the start. A change that keeps all
+  three isn't seen.
+- With MATES, that both files have as many lines, and that the names beside each cut are pairs.
+- With `--verify`, that the fast read's parts join, and that its cuts match the search's and rise from
+  the start of READS to its end. The proofs above rest on these checks.
 
 ## What's only tested
-- Reading those lines from the file, and turning the chosen line into an offset.
-- Balance, which is that no shard of READS exceeds its share by as much as a record.
-- Everything about MATES, including the SIMD line count. On every run, the program checks that both
-  files have as many records, and that the names beside each cut are pairs.
-- The printed table, and `--verify` itself, including its own SIMD check of short records.
+- That valid files do get a plan, and that the fast read accepts them itself. The search near a cut is
+  proved never to call a valid file damaged, but no proof rules out another refusal, a panic or a hang.
+- The plain reader, apart from its rule for names. It has the last word when the fast read has a doubt,
+  so that `--verify` then refuses a damaged file is only tested.
+- The command line, the text of the header and of a row, the messages and the exit codes.
 
-The tests compare plans with a plain model, and `--verify`'s fast read with the plain reader, on generated
-files with and without damage. They run the built program on trimmed pairs, repeated names, megabyte
-reads and a sparse terabyte file.
+The tests compare plans and `--verify`'s verdicts with plain models, on generated files with and without
+damage. They change a file, or fail the disk, at each step of a run. They run the built program on
+trimmed pairs, repeated names, megabyte reads and a sparse terabyte file.
