@@ -32,6 +32,11 @@ mkfifo pipe
 expect_exit 2 "$PROGRAM" -n 2 pipe
 expect_text err "it's a pipe"
 
+# Nor must a file that has more in it than its size says.
+if [ -r /proc/version ]; then
+  expect_exit 2 "$PROGRAM" -n 2 --verify /proc/version
+fi
+
 if [ -w /dev/full ]; then
   expect_exit 3 sh -c '"$0" -n 2 reads.fq > /dev/full' "$PROGRAM"
 fi
