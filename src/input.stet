@@ -66,5 +66,10 @@ pub fn Input.changed(self) -> io.Error { @file.error(:changed) }
 // A plan for a file that's still being written would leave records out. The jobs will open the file
 // by its path, so a plan is no good either if that now leads elsewhere.
 pub fn Input.check_unchanged(self) {
+  // The reads show that the file ends where the plan does, which the other claims suppose.
+  claim every file: List<u8> {
+    if succeeds and io.holds(@file.name, file) { @holds(file) }
+  }
+
   if @file.stat() != @opened_as or io.stat(@path) != @opened_as { fail @changed() }
 }
