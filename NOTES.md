@@ -34,5 +34,5 @@
 - Two names are a pair if they're the same up to the first space or tab, except that one may end in 1
   and the other in 2 after a `/`, `.` or `_`.
 - READS and MATES have to be regular files, and not the same one.
-- A file has changed during the run if its size or time differs at the end, or its path no longer leads
-  to it. That's reported in place of any damage that was seen.
+- A file has changed during the run if its size or time differs at the end, its path no longer leads
+  to it, or its bytes don't end where its size says. That's reported in place of any damage that was seen.

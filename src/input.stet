@@ -71,5 +71,10 @@ pub fn Input.check_unchanged(self) {
     if succeeds and io.holds(@file.name, file) { @holds(file) }
   }
 
+  // A file system can give the wrong size, so ask for the last byte and one more.
+  last = max(@size - 1, 0)
+  var tail = [u8(0); 2]
+  if last + @file.read_at(last, edit tail) != @size { fail @changed() }
+
   if @file.stat() != @opened_as or io.stat(@path) != @opened_as { fail @changed() }
 }

@@ -227,9 +227,9 @@ test "a file that changes during the run gets no plan, and isn't called damaged"
       runs.push(run)
     }
 
-    // The last two operations check MATES, when READS has already had its last check.
+    // The last four operations check MATES, when READS has already had its last check.
     if changed == "reads.fq" {
-      expect runs.split_off(runs.size - 2).all(run => run.exit_code == 0)
+      expect runs.split_off(runs.size - 4).all(run => run.exit_code == 0)
     }
 
     expect runs.size > 4
