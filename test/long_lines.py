@@ -33,9 +33,33 @@ def run(*arguments):
     return result
 
 
-def zeros_in_dna():
-    write("zeros.fq", record, 7)
-    assert "the DNA has something other" in run("--verify", "zeros.fq").stderr
+def expect(is_right, *paths):
+    result = run("--verify", *paths)
+    if is_right:
+        row = "1" + "".join(f"\t0\t{os.path.getsize(path)}" for path in paths)
+        assert (result.returncode, result.stdout.splitlines()[1:]) == (0, [row]), result
+    else:
+        assert (result.returncode, result.stdout) == (1, ""), result
+
+
+def zeros_anywhere_in_a_record():
+    write("whole.fq", record)
+    for at in range(len(record)):
+        write("zeros.fq", record, at)
+        is_in_identifier, is_ignored = at in (1, 2, 3), at in (4, 5, 11)
+        expect(is_in_identifier or is_ignored, "zeros.fq")
+        expect(is_ignored, "zeros.fq", "whole.fq")
+        expect(is_ignored, "whole.fq", "zeros.fq")
+
+
+def huge_names_beside_a_cut():
+    for path, ending in ("zeros.fq", b"/1"), ("mate.fq", b"/2"), ("other.fq", b"/3"):
+        with open(path, "wb") as file:
+            file.write(b"@")
+            file.seek(zeros)
+            file.write(ending + record[3:])
+    expect(True, "zeros.fq", "mate.fq")
+    expect(False, "zeros.fq", "other.fq")
 
 
 def huge_name_without_a_mate():
@@ -44,5 +68,6 @@ def huge_name_without_a_mate():
     assert "aren't a pair" in run("--verify", "zeros.fq", "other.fq").stderr
 
 
-zeros_in_dna()
+zeros_anywhere_in_a_record()
+huge_names_beside_a_cut()
 huge_name_without_a_mate()
