@@ -1,6 +1,5 @@
 // Reads lines from anywhere in a file, forward or backward.
 import ./fastq { is_dna, is_score, next_line, starts_line, text_end }
-import ./search
 import ./window { Window }
 
 // The narrowest class that has all of a line's bytes. DNA letters are also valid quality scores.
@@ -100,39 +99,4 @@ pub fn line_start_before(edit window: Window, offset: Size) -> Size {
   }
 
   window.run_start(offset - 1, :line)
-}
-
-// Replaces `text` with the line that starts at `start`, without its LF or CR LF.
-pub fn copy_line(edit window: Window, start: Size, edit text: List<u8>) {
-  require start <= window.input.size
-  claim every file: List<u8> {
-    if succeeds and (old window).shows(file) {
-      window.shows(file) and text == fastq.line_text(file, start)
-    }
-  }
-
-  text.clear()
-  var end = start
-  while end < window.input.size {
-    invariant start <= end <= window.input.size
-    invariant every file: List<u8> {
-      if (old window).shows(file) {
-        window.shows(file) and text == file[start..end] and end <= fastq.line_end(file, start)
-      }
-    }
-
-    bytes = window.bytes_from(end)
-    length = search.line_run(bytes)
-    text.extend(bytes[..length])
-    end += length
-    if length < bytes.size { break }
-  }
-
-  prove every file: List<u8> {
-    if (old window).shows(file) {
-      end == fastq.line_end(file, start) and text == file[start..end]
-    }
-  }
-
-  if text.ends_with("\r") { text.truncate(text.size - 1) }
 }

@@ -37,11 +37,9 @@ fn plain_lines(text: [u8]) -> List<Line> {
 test "lines match a plain split, wherever the pages end" (pieces: List<Piece>, page: u8) {
   text = pieces.map(piece => piece.text).join("")
   input = input_of(text)
-  var window = Window(input, Int(page) + 1), copied = List<u8>()
+  var window = Window(input, Int(page) + 1)
   for line in plain_lines(text) {
     expect line_at(edit window, line.start) == line
-    copy_line(edit window, line.start, edit copied)
-    expect copied == text.bytes[line.start..line.start + line.size]
     if line.next < text.size { expect line_before(edit window, line.next) == line }
     for offset in [line.start + 1, (line.start + line.next + 1) / 2, line.next] {
       expect line_start_before(edit window, offset) == line.start

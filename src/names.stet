@@ -1,44 +1,94 @@
-// The rule for whether two name lines belong to one pair.
-import ./fastq
+// The rule for whether two name lines belong to one pair. They're compared where they lie, since a
+// damaged file can have a line that's too long to copy.
+import ./fastq { line_text }
+import ./window { Window }
 
 // The name up to its first space or tab. What follows is a comment, and differs between mates.
-fn identifier(name: [u8]) -> [u8] {
-  claim result == name[..fastq.identifier_size(name)]
+spec fn identifier_size(file: [u8], start: Int) -> Int {
+  fastq.identifier_size(line_text(file, start))
+}
 
-  name[..name.find_in_or_end(ascii_set(" \t"))]
+// Returns a byte of the identifier that begins at `start`, or none if it has just ended.
+inline fn identifier_byte(edit window: Window, start: Size, index: Size) -> u8? {
+  claim if succeeds { window.follows(old window) }
+  claim every file: List<u8> {
+    if succeeds and (old window).shows(file) and index <= identifier_size(file, start) {
+      result == if index < identifier_size(file, start) { file[start + index] } else { none }
+    }
+  }
+
+  byte = try window.byte_at(start + index)
+  if byte is ' ' | '\t' | '\n' { return none }
+  if byte == '\r' and window.byte_at(start + index + 1) is none | some('\n') { return none }
+
+  byte
+}
+
+// Returns how many bytes at the start are the same in both, and too high to end an identifier.
+fn same_run(first: [u8], second: [u8]) -> Size {
+  claim result <= min(first.size, second.size)
+  claim every i in 0..result { first[i] == second[i] and first[i] > ' ' }
+
+  var at: Size = 0
+  while at < min(first.size, second.size) and first[at] == second[at] and first[at] > ' ' {
+    at += 1
+  }
+
+  at
 }
 
 // Mates have the same identifier, except that it may end in 1 for one and 2 for the other, after a
 // slash, a dot or an underscore.
-pub fn are_mates(first_name: [u8], second_name: [u8]) -> Bool {
-  claim result == fastq.are_paired_names(first_name, second_name)
+pub fn are_mates(edit reads: Window, start: Size, edit mates: Window, mate_start: Size) -> Bool {
+  from constants
+  claim if succeeds { reads.follows(old reads) and mates.follows(old mates) }
+  claim every file: List<u8> {
+    every mate_file: List<u8> {
+      if succeeds and (old reads).shows(file) and (old mates).shows(mate_file) {
+        result == fastq.are_paired_names(line_text(file, start), line_text(mate_file, mate_start))
+      }
+    }
+  }
 
-  first = identifier(first_name)
-  second = identifier(second_name)
-  if first == second { return true }
-  if first.size != second.size or first.size < 2 { return false }
+  var same: Size = 0
+  if start < reads.input.size and mate_start < mates.input.size {
+    same = same_run(reads.bytes_from(start), mates.bytes_from(mate_start))
+  }
 
-  last = first.size - 1
-  first[..last] == second[..last]
-    and first[last - 1] is '/' | '.' | '_'
-    and (first[last], second[last]) is ('1', '2') | ('2', '1')
+  loop {
+    invariant reads.follows(old reads) and mates.follows(old mates)
+    invariant every file: List<u8> {
+      every mate_file: List<u8> {
+        if (old reads).shows(file) and (old mates).shows(mate_file) {
+          same <= identifier_size(file, start)
+            and same <= identifier_size(mate_file, mate_start)
+            and every i in 0..same { file[start + i] == mate_file[mate_start + i] }
+        }
+      }
+    }
+
+    byte = identifier_byte(edit reads, start, same)
+    mate_byte = identifier_byte(edit mates, mate_start, same)
+    (some(first), some(second)) = (byte, mate_byte) else return byte == mate_byte
+    if first != second {
+      return (first, second) is ('1', '2') | ('2', '1')
+        and same > 0
+        and reads.byte_at(start + same - 1) is some('/' | '.' | '_')
+        and identifier_byte(edit reads, start, same + 1) is none
+        and identifier_byte(edit mates, mate_start, same + 1) is none
+    }
+
+    same += 1
+  }
 }
 
-// What every mate of this name begins with.
-pub fn shared_prefix(name: [u8]) -> [u8] { name[..max(identifier(name).size - 1, 0)] }
+// Returns up to `most` bytes that every mate of the name at `start` begins with.
+pub fn shared_prefix(edit window: Window, start: Size, most: Size) -> List<u8> {
+  var prefix = List<u8>()
+  while prefix.size <= most and identifier_byte(edit window, start, prefix.size) is some(byte) {
+    prefix.push(byte)
+  }
 
-test are_mates {
-  "@A7:1:1101:9 1:N:0:ACGT", "@A7:1:1101:9 2:N:0:ACGT" => true
-  "@r7\tlength=9", "@r7"       => true
-  "@r7/1", "@r7/2"             => true
-  "@r7/2", "@r7/1"             => true
-  "@SRR9.7.1 x", "@SRR9.7.2 y" => true
-  "@r7_1", "@r7_2"             => true
-  "@r7/1", "@r8/2"             => false
-  "@r7/1", "@r7.2"             => false
-  "@r71", "@r72"               => false
-  "@SRR9.7", "@SRR9.8"         => false
-  "@SRR9.11", "@SRR9.12"       => false
-  "@r7", "@r77"                => false
-  "1", "2"                     => false
+  _ = prefix.pop()
+  prefix
 }

@@ -9,7 +9,6 @@ import ./excerpt { lines_per_record }
 import ./fastq { follows_lines }
 import ./input { Input }
 import ./line_numbers { Location }
-import ./lines { copy_line }
 import ./names
 import ./probe { Boundary }
 import ./window { Window }
@@ -32,37 +31,28 @@ pub OutOfStep is Shown {
   }
 }
 
-// A file, with the name that was last read from it.
-type Side { window: Window, name: List<u8> = [] }
+fn check_names(edit reads: Window, read_record: Size, edit mates: Window, mate_record: Size) {
+  claim if succeeds { mates.follows(old mates) }
 
-fn check_names(edit reads: Side, read_record: Size, edit mates: Side, mate_record: Size) {
-  claim if succeeds { mates.window.follows(old mates.window) }
-
-  copy_line(edit reads.window, read_record, edit reads.name)
-  copy_line(edit mates.window, mate_record, edit mates.name)
-  if not names.are_mates(reads.name, mates.name) {
+  if not names.are_mates(edit reads, read_record, edit mates, mate_record) {
     fail OutOfStep.different_names(read_record, mate_record)
   }
 }
 
 // Checks that `mate_offset` is a boundary, and that the names on each side of the cut are pairs.
-fn check_cut(edit reads: Side, cut: Boundary, edit mates: Side, mate_offset: Size) {
-  claim if succeeds { mates.window.follows(old mates.window) }
+fn check_cut(edit reads: Window, cut: Boundary, edit mates: Window, mate_offset: Size) {
+  claim if succeeds { mates.follows(old mates) }
 
-  mate_cut = probe.boundary_from(edit mates.window, mate_offset)
-  if mate_cut.offset != mate_offset {
-    fail OutOfStep.stray_lines(mates.window.input.name(), mate_offset)
-  }
+  mate_cut = probe.boundary_from(edit mates, mate_offset)
+  if mate_cut.offset != mate_offset { fail OutOfStep.stray_lines(mates.input.name(), mate_offset) }
 
   // There's no name before a file's start, or after its end.
-  reads.window.center_on(cut.offset)
+  reads.center_on(cut.offset)
   if (cut.record_before, mate_cut.record_before) is (some(read_record), some(mate_record)) {
     check_names(edit reads, read_record, edit mates, mate_record)
   }
 
-  if cut.offset < reads.window.input.size {
-    check_names(edit reads, cut.offset, edit mates, mate_offset)
-  }
+  if cut.offset < reads.input.size { check_names(edit reads, cut.offset, edit mates, mate_offset) }
 }
 
 // Returns the number of records before a boundary, which is at this line and this offset.
@@ -102,15 +92,15 @@ fn match_batch(
     if succeeds and mates.holds(file) { targets.are_met(first, result, file) }
   }
 
-  var read_side = Side { window: Window(reads) }, mate_side = Side { window: Window(mates) }
+  var read_window = Window(reads), mate_window = Window(mates)
   var found = List<Size>()
   for index in first..first + count {
-    invariant mate_side.window.is_on(mates) and first + found.size == index
+    invariant mate_window.is_on(mates) and first + found.size == index
 
     cut = targets.cuts[index]
     _ = records_before(reads, targets.lines[index], cut.offset)
-    mate = targets.locations[index].offset(edit mate_side.window)
-    check_cut(edit read_side, cut, edit mate_side, mate)
+    mate = targets.locations[index].offset(edit mate_window)
+    check_cut(edit read_window, cut, edit mate_window, mate)
     found.push(mate)
   }
 

@@ -4,7 +4,6 @@
 import io
 import ./fastq { are_pairs, are_records, next_line }
 import ./input { Input }
-import ./lines { copy_line }
 import ./names
 import ./search { Class }
 import ./short_records
@@ -12,10 +11,10 @@ import ./window { Window }
 
 pub type Doubt = bad_record | out_of_step
 
-pub type RecordReader { pub window: Window, pub readonly position: Size, name: List<u8> }
+pub type RecordReader { pub window: Window, pub readonly position: Size }
 
 pub fn RecordReader.new(take window: Window, position: Size) -> RecordReader {
-  RecordReader { window, position, name: [] }
+  RecordReader { window, position }
 }
 
 fn RecordReader.is_at_end(self) -> Bool { @position == @window.input.size }
@@ -29,7 +28,7 @@ fn RecordReader.accept(edit self, byte: u8) -> Bool {
     }
   }
 
-  is_next = not @is_at_end() and @window.bytes_from(@position)[0] == byte
+  is_next = @window.byte_at(@position) == byte
   @position += Int(is_next)
   is_next
 }
@@ -72,18 +71,16 @@ inline fn RecordReader.read_marked_line(edit self, marker: u8) {
   _ = @read_line_of(:line)
 }
 
-// Reads a record of any shape or length, and keeps its name.
+// Reads a record of any shape or length.
 fn RecordReader.read_record(edit self) {
   claim every file: List<u8> {
     if succeeds and (old @window).shows(file) {
       @window.shows(file)
         and fastq.is_record(file, old @position)
         and @position == fastq.record_end(file, old @position)
-        and @name == fastq.line_text(file, old @position)
     }
   }
 
-  copy_line(edit @window, @position, edit @name)
   @read_marked_line('@')
   letters = @read_line_of(:dna)
   @read_marked_line('+')
@@ -182,9 +179,10 @@ inline fn RecordReader.read_some_pairs(edit self, limit: Size, edit mates: Recor
   @position += length
   mates.position += mate_length
   if length == 0 {
+    are_mates = names.are_mates(edit @window, start, edit mates.window, mate_start)
     @read_record()
     mates.read_record()
-    if not names.are_mates(@name, mates.name) { fail Doubt.out_of_step }
+    if not are_mates { fail Doubt.out_of_step }
   }
 }
 

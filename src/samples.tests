@@ -98,3 +98,16 @@ pub fn model_names(file: [u8]) -> List<List<u8>>? {
 
   names
 }
+
+// The rule for paired names as NOTES.md gives it.
+pub fn model_are_mates(first_name: [u8], second_name: [u8]) -> Bool {
+  first = first_name[..first_name.find_in_or_end(ascii_set(" \t"))]
+  second = second_name[..second_name.find_in_or_end(ascii_set(" \t"))]
+  if first == second { return true }
+  if first.size != second.size or first.size < 2 { return false }
+
+  last = first.size - 1
+  first[..last] == second[..last]
+    and first[last - 1] is '/' | '.' | '_'
+    and (first[last], second[last]) is ('1', '2') | ('2', '1')
+}

@@ -1,4 +1,3 @@
-import ./names
 import ./samples { Damage }
 
 // The plain version, which returns the size of the short record that starts `bytes`.
@@ -88,6 +87,6 @@ test "only mates are taken for a pair" (length: u8, damage: (Damage?, Damage?)) 
   (end, mate_end) = skip_pairs(first, second, 1)
   if (end, mate_end) != (0, 0) {
     expect plain_record_size(first) == end and plain_record_size(second) == mate_end
-    expect names.are_mates(first.cut('\n').0, second.cut('\n').0)
+    expect samples.model_are_mates(first.cut('\n').0, second.cut('\n').0)
   }
 }

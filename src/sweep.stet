@@ -11,7 +11,6 @@ import ./contents { Contents, Cut, file_start }
 import ./cuts { ShardCount, find_cuts, next_even_cut }
 import ./fastq { are_records, is_valid }
 import ./input { Input }
-import ./lines { copy_line }
 import ./mate_search
 import ./pairing
 import ./probe
@@ -159,11 +158,10 @@ fn guess_mate(edit reads: Window, mates: Input, last: Cut, offset: Size) -> Size
   size = reads.input.size
   if offset == size { return mates.size }
 
-  var name = List<u8>()
-  copy_line(edit reads, offset, edit name)
   distance =
     (mates.size - last.mate).mul_div(offset - last.offset, size - last.offset, :floor) else never
-  mate_search.guess(mates, name, last.mate + distance, distance) else fail Doubt.out_of_step
+  mate_search.guess(edit reads, offset, mates, last.mate + distance, distance)
+    else fail Doubt.out_of_step
 }
 
 fn guess_job_end(reads: Input, mates: read Input?, start: Cut, job_size: JobSize) -> Cut {

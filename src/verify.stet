@@ -5,6 +5,7 @@ import io
 import ./input { Input }
 import ./names
 import ./plan { Range }
+import ./window { Window }
 
 pub table Flaw   | message: LogLine {
   no_name        | "a record has to start with @"
@@ -33,28 +34,59 @@ fn PlainReader.problem(self, flaw: Flaw) -> Unconfirmed {
   Unconfirmed { file: @bytes.name, line: @lines_read, flaw }
 }
 
-fn PlainReader.read_line(edit self) -> List<u8> {
-  var line = @bytes.read_until('\n') else fail @problem(:cut_short)
+fn PlainReader.is_at_end(edit self) -> Bool { @bytes.fill(1) == 0 }
+
+// Passes over the next byte if it's this one.
+fn PlainReader.accept(edit self, byte: u8) -> Bool {
+  if @is_at_end() or @bytes.buffered()[0] != byte { return false }
+
+  @bytes.skip(1)
+  true
+}
+
+// Returns how many bytes it passed over. None is kept, so a line of any length can be read.
+inline fn PlainReader.skip_while(edit self, is_allowed: fn(u8) -> Bool) -> Size {
+  start = @bytes.position()
+  while not @is_at_end() {
+    stop = @bytes.buffered().find_where(byte => not is_allowed(byte))
+    @bytes.skip(stop else @bytes.buffered().size)
+    if stop is not none { break }
+  }
+
+  @bytes.position() - start
+}
+
+fn PlainReader.start_line(edit self) {
+  if @is_at_end() { fail @problem(:cut_short) }
+
   @lines_read += 1
-  if line.ends_with("\r") { line.truncate(line.size - 1) }
-  line
 }
 
-fn PlainReader.read_name(edit self) -> List<u8> {
-  name = @read_line()
-  if not name.starts_with("@") { fail @problem(:no_name) }
+fn PlainReader.read_marked_line(edit self, marker: u8, flaw: Flaw) {
+  @start_line()
+  if not @accept(marker) { fail @problem(flaw) }
 
-  name
+  _ = @skip_while(byte => byte != '\n')
+  _ = @accept('\n')
 }
+
+// Returns the line's size, without its LF or CR LF.
+inline fn PlainReader.read_line_of(edit self, is_allowed: fn(u8) -> Bool, flaw: Flaw) -> Size {
+  @start_line()
+  size = @skip_while(is_allowed)
+  _ = @accept('\r')
+  if not @accept('\n') and not @is_at_end() { fail @problem(flaw) }
+
+  size
+}
+
+fn PlainReader.read_name(edit self) { @read_marked_line('@', :no_name) }
 
 fn PlainReader.read_rest_of_record(edit self) {
-  dna = @read_line()
-  if not dna.all(byte => byte.is_letter() or byte == '.') { fail @problem(:bad_dna) }
-  if not @read_line().starts_with("+") { fail @problem(:no_separator) }
-
-  quality = @read_line()
-  if not quality.all(byte => byte is '!'..='~') { fail @problem(:bad_quality) }
-  if quality.size != dna.size { fail @problem(:wrong_length) }
+  letters = @read_line_of(byte => byte.is_letter() or byte == '.', :bad_dna)
+  @read_marked_line('+', :no_separator)
+  scores = @read_line_of(byte => byte is '!'..='~', :bad_quality)
+  if scores != letters { fail @problem(:wrong_length) }
 }
 
 fn PlainReader.check_at(self, offset: Size) {
@@ -82,11 +114,15 @@ pub fn confirm_pair(reads: Input, read_shards: [Range], mates: Input, mate_shard
   require read_shards.size == mate_shards.size
 
   var first = PlainReader(reads), second = PlainReader(mates)
+  var read_names = Window(reads), mate_names = Window(mates)
   for index, shard in read_shards {
     first.check_at(shard.start)
     second.check_at(mate_shards[index].start)
     while first.bytes.position() < shard.end {
-      if not names.are_mates(first.read_name(), second.read_name()) {
+      (name, mate_name) = (first.bytes.position(), second.bytes.position())
+      first.read_name()
+      second.read_name()
+      if not names.are_mates(edit read_names, name, edit mate_names, mate_name) {
         fail second.problem(:not_mates)
       }
 

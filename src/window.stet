@@ -99,6 +99,16 @@ pub inline fn Window.bytes_from(edit self, offset: Size) -> edit [u8] fails io.E
   @buffer[offset - @start..@size]
 }
 
+// Returns none past the end of the file.
+pub inline fn Window.byte_at(edit self, offset: Size) -> u8? {
+  claim if succeeds { @follows(old self) }
+  claim every file: List<u8> {
+    if succeeds and (old self).shows(file) { result == file.get(offset) }
+  }
+
+  if offset < @input.size { @bytes_from(offset)[0] } else { none }
+}
+
 // Returns `count` or more bytes from `offset` on, if the file and the capacity allow.
 pub fn Window.at_least(edit self, count: Size, offset: Size) -> edit [u8] fails io.Error {
   require offset <= @input.size
