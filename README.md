@@ -70,7 +70,7 @@ Even for damaged files:
 - The search returns a cut only if the lines around it can be read as records in exactly one way, with
   a valid record on each side where the file goes on.
 - Without `--verify`, each cut has as many lines before it in both files.
-- If `--verify`'s fast read accepts the files, every record is valid and every pair's names match.
+- If `--verify` gives a plan, every record is valid and every pair's names match.
 - No run changes a file. A plan is printed only once both files have passed the check that they haven't
   changed, and with `--verify`, only if the fast read or the plain reader has confirmed it.
 - The table is a header, and then each shard's row once and in order.
@@ -87,8 +87,7 @@ The SIMD searches, line count and line skip give the same answers as going a byt
 ## What's only tested
 - That valid files do get a plan, and that the fast read accepts them itself. The search near a cut is
   proved never to call a valid file damaged, but no proof rules out another refusal, a panic or a hang.
-- The plain reader, apart from its rule for names. It has the last word when the fast read has a doubt,
-  so that `--verify` then refuses a damaged file is only tested.
+- That the plain reader names the right flaw and line.
 - The command line, the text of the header and of a row, the messages and the exit codes.
 
 The tests compare plans and `--verify`'s verdicts with plain models, on generated files with and without

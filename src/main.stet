@@ -37,7 +37,9 @@ const exit_output_lost: u8 = 3
 // decides about those, and says what's wrong.
 fn plan_step_by_step(reads: Input, mates: read Input?, options: Options) -> Plan {
   claim every files: Contents {
-    if succeeds and files.are_in(reads, mates) { result.is_right(files, options.shards) }
+    if succeeds and files.are_in(reads, mates) {
+      result.is_right(files, options.shards) and if options.verify { files.are_valid() }
+    }
   }
 
   claim if succeeds and options.verify {
@@ -72,7 +74,9 @@ spec fn was_unchanged(input: Input) -> Bool {
 
 fn plan_files(reads: Input, mates: read Input?, options: Options) -> Plan {
   claim every files: Contents {
-    if succeeds and files.are_in(reads, mates) { result.is_right(files, options.shards) }
+    if succeeds and files.are_in(reads, mates) {
+      result.is_right(files, options.shards) and if options.verify { files.are_valid() }
+    }
   }
 
   // With --verify, one of the two readers has confirmed the plan.

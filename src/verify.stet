@@ -1,7 +1,11 @@
 // Confirms a plan by a plain read from the start, a line at a time. It has the last word on
-// whatever the sweep can't confirm, and the tests compare the two. So it must not share the fast
-// code: it has its own reading of lines, and its own statement of the format.
+// whatever the sweep can't confirm, and the tests compare the two. So it shares only the comparison
+// of names with the fast code: it has its own reading of lines, and its own statement of the
+// format.
 import io
+import system
+import ./contents { Contents }
+import ./fastq { are_records, is_record, is_valid, next_line, record_end, text_end }
 import ./input { Input }
 import ./names
 import ./plan { Range }
@@ -29,6 +33,13 @@ type PlainReader { bytes: io.Reader, lines_read: Size = 0 }
 
 fn PlainReader.new(input: Input) -> PlainReader { PlainReader { bytes: input.reader() } }
 
+fn PlainReader.position(self) -> Int { @bytes.position() }
+
+// Whether it's somewhere in a file that has these contents.
+spec fn PlainReader.is_in(self, file: [u8]) -> Bool {
+  io.holds(@bytes.name, file) and @bytes.end == system.no_limit and 0 <= @position() <= file.size
+}
+
 // A flaw in the last line that was read.
 fn PlainReader.problem(self, flaw: Flaw) -> Unconfirmed {
   Unconfirmed { file: @bytes.name, line: @lines_read, flaw }
@@ -38,6 +49,14 @@ fn PlainReader.is_at_end(edit self) -> Bool { @bytes.fill(1) == 0 }
 
 // Passes over the next byte if it's this one.
 fn PlainReader.accept(edit self, byte: u8) -> Bool {
+  claim every file: List<u8> {
+    if succeeds and (old self).is_in(file) {
+      @is_in(file)
+        and result == (file.get((old self).position()) == byte)
+        and @position() == (old self).position() + Int(result)
+    }
+  }
+
   if @is_at_end() or @bytes.buffered()[0] != byte { return false }
 
   @bytes.skip(1)
@@ -46,14 +65,29 @@ fn PlainReader.accept(edit self, byte: u8) -> Bool {
 
 // Returns how many bytes it passed over. None is kept, so a line of any length can be read.
 inline fn PlainReader.skip_while(edit self, is_allowed: fn(u8) -> Bool) -> Size {
-  start = @bytes.position()
+  claim every file: List<u8> {
+    if succeeds and (old self).is_in(file) {
+      @is_in(file)
+        and @position() == (old self).position() + result
+        and (@position() == file.size or not is_allowed(file[@position()]))
+        and every i in (old self).position()..@position() { is_allowed(file[i]) }
+    }
+  }
+
+  start = @position()
   while not @is_at_end() {
+    invariant every file: List<u8> {
+      if (old self).is_in(file) {
+        @is_in(file) and every i in start..@position() { is_allowed(file[i]) }
+      }
+    }
+
     stop = @bytes.buffered().find_where(byte => not is_allowed(byte))
     @bytes.skip(stop else @bytes.buffered().size)
     if stop is not none { break }
   }
 
-  @bytes.position() - start
+  @position() - start
 }
 
 fn PlainReader.start_line(edit self) {
@@ -63,6 +97,15 @@ fn PlainReader.start_line(edit self) {
 }
 
 fn PlainReader.read_marked_line(edit self, marker: u8, flaw: Flaw) {
+  require marker != '\n'
+  claim every file: List<u8> {
+    if succeeds and (old self).is_in(file) {
+      @is_in(file)
+        and file.get((old self).position()) == marker
+        and @position() == next_line(file, (old self).position())
+    }
+  }
+
   @start_line()
   if not @accept(marker) { fail @problem(flaw) }
 
@@ -72,6 +115,16 @@ fn PlainReader.read_marked_line(edit self, marker: u8, flaw: Flaw) {
 
 // Returns the line's size, without its LF or CR LF.
 inline fn PlainReader.read_line_of(edit self, is_allowed: fn(u8) -> Bool, flaw: Flaw) -> Size {
+  spec start = (old self).position()
+  claim every file: List<u8> {
+    if succeeds and (old self).is_in(file) and not is_allowed('\r') and not is_allowed('\n') {
+      @is_in(file)
+        and start < @position() == next_line(file, start)
+        and start + result == text_end(file, start)
+        and every i in start..start + result { is_allowed(file[i]) }
+    }
+  }
+
   @start_line()
   size = @skip_while(is_allowed)
   _ = @accept('\r')
@@ -83,24 +136,58 @@ inline fn PlainReader.read_line_of(edit self, is_allowed: fn(u8) -> Bool, flaw: 
 fn PlainReader.read_name(edit self) { @read_marked_line('@', :no_name) }
 
 fn PlainReader.read_rest_of_record(edit self) {
+  claim every file: List<u8> {
+    if succeeds and (old self).is_in(file) {
+      @is_in(file) and every name: Int {
+        if file.get(name) == '@' and next_line(file, name) == (old self).position() {
+          is_record(file, name) and @position() == record_end(file, name)
+        }
+      }
+    }
+  }
+
   letters = @read_line_of(byte => byte.is_letter() or byte == '.', :bad_dna)
   @read_marked_line('+', :no_separator)
   scores = @read_line_of(byte => byte is '!'..='~', :bad_quality)
   if scores != letters { fail @problem(:wrong_length) }
 }
 
+fn PlainReader.read_record(edit self) {
+  claim every file: List<u8> {
+    if succeeds and (old self).is_in(file) {
+      @is_in(file) and are_records(file, (old self).position(), @position())
+    }
+  }
+
+  @read_name()
+  @read_rest_of_record()
+}
+
 fn PlainReader.check_at(self, offset: Size) {
-  if @bytes.position() != offset { fail @problem(:not_as_planned) }
+  if @position() != offset { fail @problem(:not_as_planned) }
+}
+
+spec fn PlainReader.has_read_records(self, input: Input) -> Bool {
+  every file: List<u8> {
+    if input.holds(file) { @is_in(file) and are_records(file, 0, @position()) }
+  }
 }
 
 // Checks that the shards hold every record, whole and once.
 pub fn confirm(reads: Input, shards: [Range]) {
+  claim every file: List<u8> {
+    if succeeds and reads.holds(file) { is_valid(file) }
+  }
+
   var reader = PlainReader(reads)
   for shard in shards {
+    invariant reader.has_read_records(reads)
+
     reader.check_at(shard.start)
-    while reader.bytes.position() < shard.end {
-      _ = reader.read_name()
-      reader.read_rest_of_record()
+    while reader.position() < shard.end {
+      invariant reader.has_read_records(reads)
+
+      reader.read_record()
     }
 
     reader.check_at(shard.end)
@@ -109,17 +196,41 @@ pub fn confirm(reads: Input, shards: [Range]) {
   reader.check_at(reads.size)
 }
 
+spec fn have_read_pairs(
+  first: PlainReader,
+  reads: Input,
+  second: PlainReader,
+  mates: Input,
+) -> Bool {
+  every files: Contents {
+    if files.are_in(reads, mates) and files.mates is some(mate_file) {
+      first.is_in(files.reads)
+        and second.is_in(mate_file)
+        and fastq.are_pairs(files.reads, 0, first.position(), mate_file, 0, second.position())
+    }
+  }
+}
+
 // Checks that for both files, and that each record's mate is in the same shard.
 pub fn confirm_pair(reads: Input, read_shards: [Range], mates: Input, mate_shards: [Range]) {
   require read_shards.size == mate_shards.size
+  claim every files: Contents {
+    if succeeds and files.are_in(reads, mates) { files.are_valid() }
+  }
 
   var first = PlainReader(reads), second = PlainReader(mates)
   var read_names = Window(reads), mate_names = Window(mates)
   for index, shard in read_shards {
+    invariant have_read_pairs(first, reads, second, mates)
+    invariant read_names.is_on(reads) and mate_names.is_on(mates)
+
     first.check_at(shard.start)
     second.check_at(mate_shards[index].start)
-    while first.bytes.position() < shard.end {
-      (name, mate_name) = (first.bytes.position(), second.bytes.position())
+    while first.position() < shard.end {
+      invariant have_read_pairs(first, reads, second, mates)
+      invariant read_names.is_on(reads) and mate_names.is_on(mates)
+
+      (name, mate_name) = (first.position(), second.position())
       first.read_name()
       second.read_name()
       if not names.are_mates(edit read_names, name, edit mate_names, mate_name) {
@@ -128,6 +239,18 @@ pub fn confirm_pair(reads: Input, read_shards: [Range], mates: Input, mate_shard
 
       first.read_rest_of_record()
       second.read_rest_of_record()
+      prove every files: Contents {
+        if files.are_in(reads, mates) and files.mates is some(mate_file) {
+          fastq.are_pairs(
+            files.reads,
+            name,
+            first.position(),
+            mate_file,
+            mate_name,
+            second.position(),
+          )
+        }
+      }
     }
 
     first.check_at(shard.end)
