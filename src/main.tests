@@ -142,6 +142,19 @@ test "a companion that's out of step gets no plan" with scenarios {
   })
 }
 
+fn records_numbered(numbers: [Int]) -> Text {
+  numbers.map(number => "@r{number}\nA\n+\nI\n").join("")
+}
+
+test "a pair gets no plan if two mates have changed shards, far from the cut" with scenarios {
+  with_tool(() => {
+    write_file("1.fq", records_numbered([1, 2, 3, 4, 5, 6]))
+    write_file("2.fq", records_numbered([1, 5, 3, 4, 2, 6]))
+    expect run_command("-n 2 1.fq 2.fq")
+      == refusal(1, "\"2.fq\": line 5: this name and its mate's aren't a pair")
+  })
+}
+
 // The damage is far from every cut. With four blank lines in all, the file's total looks right.
 test "stray lines in either file of a pair get no plan" with scenarios {
   run_of_records = "@r\nA\n+\n@\n".repeat(10)
