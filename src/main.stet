@@ -79,6 +79,11 @@ fn plan_files(reads: Input, mates: read Input?, options: Options) -> Plan {
     }
   }
 
+  // Paired records go to the same job, whatever the files hold.
+  claim every files: Contents {
+    if succeeds and files.are_in(reads, mates) and mates is not none { result.keeps_whole(files) }
+  }
+
   // With --verify, one of the two readers has confirmed the plan.
   claim if succeeds and options.verify {
     (any Plan.confirmed(_, _, _) returned swept { swept == result })
