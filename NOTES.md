@@ -4,8 +4,9 @@
 - **What should happen where no boundary can be established?** In a file of four-line records a few
   lines always settle it, so a place that stays in doubt is damaged. The whole plan is refused there,
   and the cut isn't moved past the damage, since a plain read couldn't confirm that plan.
-- **Should the plain read always run?** It costs a read of every byte, which the search near each cut
-  exists to avoid, so it runs only with `--verify`. Without it, damage far from every cut isn't seen.
+- **Should the plain read always run?** For one file it runs only with `--verify`, since it costs the
+  read of every byte that the search exists to avoid. Without it, damage far from every cut isn't seen.
+  For a pair it always runs, since only every name can show that mates go to the same job.
 - **Does the plain read have to be on one core?** `--verify` reads in parts on all cores, and accepts
   them only if they join exactly from the first byte to the last, which gives the same records. The
   line-by-line reader runs only when that read has a doubt.

@@ -32,11 +32,9 @@ during the run, and 3 if the plan couldn't be written. With 1 or 2, no plan is p
 - **One file:** it reads only a few records around each even cut, and at both ends. SIMD masks find
   the line ends and check each line's letters, until just one way of reading those lines is left. The
   cut moves forward to the next record. If no reading fits, the file is refused.
-- **With MATES,** a companion file of paired records: it also counts the lines of both files on all
-  cores, and cuts MATES after the same number of records. The names on both sides of each cut have to
-  be pairs.
-- **With `--verify`:** before it prints, it reads every record. It checks the format, every pair's names,
-  and that each cut falls where the search put it. Only this sees damage that's far from every cut.
+- **With `--verify`, or with MATES,** a companion file of paired records: before it prints, it reads
+  every record. It checks the format, every pair's names, and that each cut falls where the search put
+  it. Only this sees damage that's far from every cut. A pair always gets it, so `--verify` adds nothing there.
   The cores each read a part, which has to end exactly where the next begins in both files, so they see
   the same records as one read from the start. MATES is cut where that read finds each mate. If anything
   is in doubt, a separate plain reader starts over on one core, decides, and says what's wrong.
@@ -46,10 +44,10 @@ These times are for files that were already in memory, on four cores. Each run t
 | Input | 200 shards | 10,000 | 200 with `--verify` | 10,000 with `--verify` |
 |-|-|-|-|-|
 | 4 GB of short reads | 1.4 ms | 13 ms | 0.24 s | 0.26 s |
-| A pair of those | 0.38 s | 0.41 s | 0.43 s | 0.44 s |
+| A pair of those | 0.43 s | 0.44 s | 0.43 s | 0.44 s |
 | 2 GB of long reads | 6 ms | 0.12 s | 0.09 s | 0.15 s |
 
-From a disk, a pair or `--verify` takes as long as reading the files does. With `--verify`, a pair is read
+From a disk, a pair or `--verify` takes as long as reading the files does. A pair is read
 up to three times if its names repeat, and naming a flaw takes up to a second for each GB before it.
 
 ## What's proved
@@ -63,16 +61,14 @@ For every plan, with or without `--verify`:
 - If READS is valid, each of its shards has only whole records, whatever the quality lines look like.
 - If READS is valid, there are at most N shards, each cut is the first record boundary from an even
   cut, and no shard of READS exceeds its share by as much as its last record.
-- If both files are valid and their records pair up in order, each shard of MATES has just the mates of
-  the records in that shard of READS.
+- Each shard of MATES has just the mates of the records in that shard of READS.
 
 Even for damaged files:
 - The search returns a cut only if the lines around it can be read as records in exactly one way, with
   a valid record on each side where the file goes on.
-- Without `--verify`, each cut has as many lines before it in both files.
-- If `--verify` gives a plan, every record is valid and every pair's names match.
+- If there's a plan with `--verify` or MATES, every record is valid and every pair's names match.
 - No run changes a file. A plan is printed only once both files have passed the check that they haven't
-  changed, and with `--verify`, only if the fast read or the plain reader has confirmed it.
+  changed, and with `--verify` or MATES, only if the fast read or the plain reader has confirmed it.
 - The table is a header, and then each shard's row once and in order.
 
 The SIMD searches, line count and line skip give the same answers as going a byte at a time.
@@ -80,8 +76,7 @@ The SIMD searches, line count and line skip give the same answers as going a byt
 ## What's checked on every run
 - That each file's path, size and time are at the end as they were at the start. A change that keeps all
   three isn't seen.
-- With MATES, that both files have as many lines, and that the names beside each cut are pairs.
-- With `--verify`, that the fast read's parts join, and that its cuts match the search's and rise from
+- With `--verify` or MATES, that the fast read's parts join, and that its cuts match the search's and rise from
   the start of READS to its end. The proofs above rest on these checks.
 
 ## What's only tested

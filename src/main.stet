@@ -17,7 +17,7 @@ data Options {
   reads: cli.File,
   mates: cli.File?,
   shards: ShardCount,  // how many jobs to divide the file among
-  verify: Bool,        // first confirm the plan by a plain read of every record
+  verify: Bool,        // first read every record to confirm the plan, as it does with MATES
 }
 
 Options is cli.Cli {
@@ -33,16 +33,17 @@ const exit_bad_data: u8 = 1
 const exit_unreadable: u8 = 2
 const exit_output_lost: u8 = 3
 
-// With --verify, this is only for files that the sweep couldn't confirm. The plain reader
+// With --verify or MATES, this is only for files that the sweep couldn't confirm. The plain reader
 // decides about those, and says what's wrong.
 fn plan_step_by_step(reads: Input, mates: read Input?, options: Options) -> Plan {
   claim every files: Contents {
     if succeeds and files.are_in(reads, mates) {
-      result.is_right(files, options.shards) and if options.verify { files.are_valid() }
+      result.is_right(files, options.shards)
+        and if options.verify or mates is not none { files.are_valid() }
     }
   }
 
-  claim if succeeds and options.verify {
+  claim if succeeds and (options.verify or mates is not none) {
     (any verify.confirm(_, ranges) returned _ { mates is none and result.reads == ranges })
       or any verify.confirm_pair(_, ranges, _, mate_ranges) returned _ {
         result.reads == ranges and result.mates == mate_ranges
@@ -56,10 +57,7 @@ fn plan_step_by_step(reads: Input, mates: read Input?, options: Options) -> Plan
   }
 
   plan = Plan.of_pair(reads, second, options.shards)
-  if options.verify {
-    verify.confirm_pair(reads, plan.reads, second, plan.mates else panic("a pair's plan has mates"))
-  }
-
+  verify.confirm_pair(reads, plan.reads, second, plan.mates else panic("a pair's plan has mates"))
   plan
 }
 
@@ -75,7 +73,8 @@ spec fn was_unchanged(input: Input) -> Bool {
 fn plan_files(reads: Input, mates: read Input?, options: Options) -> Plan {
   claim every files: Contents {
     if succeeds and files.are_in(reads, mates) {
-      result.is_right(files, options.shards) and if options.verify { files.are_valid() }
+      result.is_right(files, options.shards)
+        and if options.verify or mates is not none { files.are_valid() }
     }
   }
 
@@ -84,8 +83,8 @@ fn plan_files(reads: Input, mates: read Input?, options: Options) -> Plan {
     if succeeds and files.are_in(reads, mates) and mates is not none { result.keeps_whole(files) }
   }
 
-  // With --verify, one of the two readers has confirmed the plan.
-  claim if succeeds and options.verify {
+  // With --verify or MATES, one of the two readers has confirmed the plan.
+  claim if succeeds and (options.verify or mates is not none) {
     (any Plan.confirmed(_, _, _) returned swept { swept == result })
       or verify.confirm returned _
       or verify.confirm_pair returned _
@@ -99,7 +98,9 @@ fn plan_files(reads: Input, mates: read Input?, options: Options) -> Plan {
   claim before Plan.confirmed(_, _, _) { Input.check_unchanged never called }
   claim before plan_step_by_step(_, _, _) { Input.check_unchanged never called }
 
-  confirmed = if options.verify { Plan.confirmed(reads, mates, options.shards) } else { none }
+  // Only a read of every name can show that no mate is in another shard.
+  must_confirm = options.verify or mates is not none
+  confirmed = if must_confirm { Plan.confirmed(reads, mates, options.shards) } else { none }
   plan = (confirmed else plan_step_by_step(reads, mates, options)) catch e {
     check_unchanged(reads, mates)  // A file that's being rewritten can look damaged.
     fail e
