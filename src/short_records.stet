@@ -131,19 +131,27 @@ pub simd fn skip(bytes: [u8], limit: Size) -> Size {
   skip_from(bytes, if front == middle { back } else { front }, end)
 }
 
-// Whether two names are the same up to and including a space or their end, within one block. That's
-// the usual way for them to be a pair.
-inline fn have_same_identifier(first: [u8], at: Size, second: [u8], mate_at: Size) -> Bool {
+// Whether two names are a pair in one of the usual ways: within one block, they're the same up to
+// and including a space or their end, or differ only in a /1 and a /2 just before it.
+inline fn are_usual_mates(first: [u8], at: Size, second: [u8], mate_at: Size) -> Bool {
   require at + block_size <= first.size, mate_at + block_size <= second.size
   claim if result {
     fastq.are_paired_names(line_text(first, at), line_text(second, mate_at))
   }
 
   differences = masks.bitmask_x64(k => first[at + k] != second[mate_at + k])
-  run_in_block(first, at, byte => (byte == ' ') | (byte == '\n')) < masks.first_set_bit(differences)
+  same = masks.first_set_bit(differences)
+  size = run_in_block(first, at, byte => (byte == ' ') | (byte == '\n'))
+  if size < same { return true }
+
+  0 < same == size - 1
+    and size < block_size
+    and first[at + same - 1] == '/'
+    and (first[at + same], second[mate_at + same]) is ('1', '2') | ('2', '1')
+    and first[at + size] == second[mate_at + size]
 }
 
-// Like `skip`, for as long as each record has a short mate in `second` with the same identifier.
+// Like `skip`, for as long as each record has a short mate in `second` with a usual name.
 pub simd fn skip_pairs(first: [u8], second: [u8], limit: Size) -> (Size, Size) {
   claim are_pairs(first, 0, result.0, second, 0, result.1)
   claim starts_line(first, result.0) and starts_line(second, result.1)
@@ -153,7 +161,7 @@ pub simd fn skip_pairs(first: [u8], second: [u8], limit: Size) -> (Size, Size) {
   while at < limit and at + reach <= first.size and mate_at + reach <= second.size {
     end = record_end(first, at) else break
     mate_end = record_end(second, mate_at) else break
-    if not have_same_identifier(first, at, second, mate_at) { break }
+    if not are_usual_mates(first, at, second, mate_at) { break }
 
     prove are_pairs(first, at, end, second, mate_at, mate_end)
     (at, mate_at) = (end, mate_end)

@@ -80,10 +80,20 @@ test "pairs are taken in step, up to the limit or to names that differ" {
   expect skip_pairs(first, second, 99) == (30, 28)
 }
 
-test "only mates are taken for a pair" (length: u8, damage: (Damage?, Damage?)) {
-  record = record_of("{"n".repeat(length % 70)} x", 1)
-  first = padded(samples.damaged(record, [damage.0]))
-  second = padded(samples.damaged(record, [damage.1]))
+test "names that end in /1 and /2 are taken, as far as one block" {
+  for length in 0..70 {
+    name = "n".repeat(length)
+    (first, second) = (record_of("{name}/1", 3), record_of("{name}/2", 5))
+    expect skip_pairs(padded(first), padded(second), 1)
+      == if length <= 60 { (first.size, second.size) } else { (0, 0) }
+  }
+}
+
+test "only mates are taken for a pair" (length: u8, is_numbered: Bool, damage: (Damage?, Damage?)) {
+  name = "n".repeat(length % 70)
+  (suffix, mate_suffix) = if is_numbered { ("/1", "/2") } else { (" x", " x") }
+  first = padded(samples.damaged(record_of(name + suffix, 1), [damage.0]))
+  second = padded(samples.damaged(record_of(name + mate_suffix, 1), [damage.1]))
   (end, mate_end) = skip_pairs(first, second, 1)
   if (end, mate_end) != (0, 0) {
     expect plain_record_size(first) == end and plain_record_size(second) == mate_end
