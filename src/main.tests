@@ -217,28 +217,39 @@ test "--verify gives a plan for just the files that the model accepts" (
   })
 }
 
-// The file is rewritten before each of the run's reads in turn. What it then holds is more records,
-// no whole record, or records at other offsets.
+// Runs the command once for each of its file operations from `first` on, and rewrites the file just
+// before that one.
+fn runs_with_rewrite(
+  command: Str,
+  first: Int,
+  file: Str,
+  original: Str,
+  rewritten: Str,
+) -> List<CommandResult> {
+  var runs = List<CommandResult>()
+  loop {
+    write_file(file, original)
+    (run, change) = sim.pause_at_file_operation(
+      first + runs.size,
+      1m,
+      () => run_command(command),
+      _ => write_file(file, rewritten),
+    )
+
+    if change is none { return runs }
+    runs.push(run)
+  }
+}
+
+// What the file then holds is more records, no whole record, or records at other offsets.
 test "a file that changes during the run gets no plan, and isn't called damaged" with scenarios {
   changed = each("reads.fq", "2.fq")
   command = each("-n 2 reads.fq 2.fq", "-n 2 --verify reads.fq 2.fq")
   rewritten = each(reads.repeat(2), "@r", "@{reads}")
   with_tool(() => {
-    var runs = List<CommandResult>()
+    write_file("2.fq", reads)
     first_read = 5  // Before it, each file is opened and has its size taken.
-    loop {
-      write_file("reads.fq", reads)
-      write_file("2.fq", reads)
-      (run, change) = sim.pause_at_file_operation(
-        first_read + runs.size,
-        1m,
-        () => run_command(command),
-        _ => write_file(changed, rewritten),
-      )
-
-      if change is none { break }
-      runs.push(run)
-    }
+    var runs = runs_with_rewrite(command, first_read, changed, reads, rewritten)
 
     // The last four operations check MATES, when READS has already had its last check.
     if changed == "reads.fq" {
@@ -248,6 +259,20 @@ test "a file that changes during the run gets no plan, and isn't called damaged"
     expect runs.size > 4
     for run in runs {
       expect run == refusal(2, "\"{changed}\": it has changed since it was read")
+    }
+  })
+}
+
+// The search at the file's end first reads its last 1,024 bytes, which begin with the DNA. It reads
+// further back to find where that line starts, and then reads the line's first byte again.
+test "a line that changes between two reads of it is reported as a change" with scenarios {
+  record = "@r\n{"A".repeat(510)}\n+\n{"I".repeat(510)}\n"
+  start = record.repeat(20)
+  with_tool(() => {
+    runs = runs_with_rewrite("-n 1 reads.fq", 3, "reads.fq", start + record, "{start}@r\n@{record}")
+    expect runs.size > 4
+    for run in runs {
+      expect run == refusal(2, "\"reads.fq\": it has changed since it was read")
     }
   })
 }
