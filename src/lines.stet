@@ -1,4 +1,6 @@
 // Reads lines from anywhere in a file, forward or backward.
+must only panic explicitly
+
 import ./fastq { is_dna, is_score, next_line, starts_line, text_end }
 import ./window { Window }
 
@@ -33,7 +35,7 @@ pub spec fn Line.is_in(self, file: [u8]) -> Bool {
 
 pub fn line_at(edit window: Window, start: Size) -> Line {
   require start < window.input.size
-  claim if succeeds { result.start == start }
+  claim if succeeds { result.start == start and result.next <= window.input.size }
   claim every file: List<u8> {
     if succeeds and (old window).shows(file) {
       window.shows(file) and if starts_line(file, start) { result.is_in(file) }

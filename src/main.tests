@@ -224,7 +224,7 @@ fn runs_with_rewrite(
   first: Int,
   file: Str,
   original: Str,
-  rewritten: Str,
+  rewritten: [u8],
 ) -> List<CommandResult> {
   var runs = List<CommandResult>()
   loop {
@@ -272,6 +272,28 @@ test "a line that changes between two reads of it is reported as a change" with 
     runs = runs_with_rewrite("-n 1 reads.fq", 3, "reads.fq", start + record, "{start}@r\n@{record}")
     expect runs.size > 4
     for run in runs {
+      expect run == refusal(2, "\"reads.fq\": it has changed since it was read")
+    }
+  })
+}
+
+test "whatever a file is rewritten with, the run reports a change" (
+  sample: Sample,
+  damage: List<Damage?>,
+  is_pair: Bool,
+) with scenarios {
+  original = sample.text().repeat(3)
+  command = if is_pair { "-n 3 1.fq reads.fq" } else { "-n 3 --verify reads.fq" }
+  first_read = if is_pair { 5 } else { 3 }
+  with_tool(() => {
+    write_file("1.fq", original)
+    for run in runs_with_rewrite(
+      command,
+      first_read,
+      "reads.fq",
+      original,
+      samples.damaged(original, damage),
+    ) {
       expect run == refusal(2, "\"reads.fq\": it has changed since it was read")
     }
   })

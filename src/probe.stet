@@ -1,4 +1,6 @@
 // Establishes a record boundary by reading only the lines near it.
+must only panic explicitly
+
 import ./excerpt { Excerpt, are_lines_of, lines_per_record }
 import ./fastq { are_records, is_record, starts_line }
 import ./input { Input }
@@ -70,9 +72,12 @@ const most_lines = lines_to_look_back + 7
 
 // Returns the last few lines that start before `offset`.
 fn lines_leading_to(edit window: Window, offset: Size) -> List<Line> {
+  require offset <= window.input.size
   claim window.input.size == old window.input.size
   claim if succeeds {
-    every line in result { line.start < window.input.size }
+    every line in result {
+      line.start < window.input.size and line.next <= window.input.size
+    }
   }
 
   claim if succeeds and offset == 0 { result.is_empty() }
@@ -139,6 +144,7 @@ pub fn boundary_from(edit window: Window, proposed: Size) -> Boundary {
     invariant if proposed == 0 and lines.size > 0 { lines[0].start == 0 }
     invariant lines_before <= lines.size
       and every i in 0..lines_before { lines[i].start < proposed }
+    invariant every line in lines { line.next <= size }
     invariant starts_file == (lines.is_empty() or lines[0].start == 0)
     invariant every file: List<u8> {
       if (old window).shows(file) { window.shows(file) and are_lines_of(lines, file) }

@@ -25,9 +25,9 @@ pub type Window {
   start: Size,
   size: Size,
   buffer: List<u8>,
-}
+} where size <= buffer.size
   claim @source.input.is_like(@input)
-  claim @size <= @buffer.size and @start + @size <= @input.size
+  claim @start + @size <= @input.size
 
 // Whether the input has these contents, and had them when the buffer was filled.
 pub spec fn Window.shows(self, file: [u8]) -> Bool {
