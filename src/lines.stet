@@ -2,6 +2,7 @@
 must only panic explicitly
 
 import ./fastq { is_dna, is_score, next_line, starts_line, text_end }
+import ./input { Input }
 import ./window { Window }
 
 // The narrowest class that has all of a line's bytes. DNA letters are also valid quality scores.
@@ -33,6 +34,14 @@ pub spec fn Line.is_in(self, file: [u8]) -> Bool {
     and (@letters is :dna | :quality) == every i in @start..end { is_score(file[i]) }
 }
 
+// Classifies a line by whether a run of each class covers it. `first` may come from another read of
+// the same byte, and can only disagree if the file was rewritten.
+inline fn letters_of(input: Input, first: u8?, is_all_dna: Bool, is_all_scores: Bool) -> Letters {
+  if is_all_dna and first is some('@' | '+') { fail input.changed() }
+
+  if is_all_dna { :dna } else if is_all_scores { :quality } else { :other }
+}
+
 pub fn line_at(edit window: Window, start: Size) -> Line {
   require start < window.input.size
   claim if succeeds { result.start == start and result.next <= window.input.size }
@@ -42,20 +51,21 @@ pub fn line_at(edit window: Window, start: Size) -> Line {
     }
   }
 
-  first = window.bytes_from(start)[0]
+  first_byte = window.bytes_from(start)[0]
 
   // Each class contains the one before, so the three searches together pass over the line once.
   dna_end = window.run_end(start, :dna)
   quality_end = window.run_end(dna_end, :quality)
   line_end = window.run_end(quality_end, :line)
   end = line_end - Int(line_end > start and window.bytes_before(line_end).last() == '\r')
+  first = if end > start { first_byte } else { none }
 
   Line {
     start,
     size: end - start,
     next: min(line_end + 1, window.input.size),
-    first: if end > start { first } else { none },
-    letters: if dna_end == end { :dna } else if quality_end == end { :quality } else { :other },
+    first,
+    letters: letters_of(window.input, first, dna_end == end, quality_end == end),
   }
 }
 
@@ -74,19 +84,14 @@ pub fn line_before(edit window: Window, next: Size) -> Line {
   dna_start = window.run_start(end, :dna)
   quality_start = window.run_start(dna_start, :quality)
   start = window.run_start(quality_start, :line)
+  first = if end > start { window.bytes_from(start)[0] } else { none }
 
   Line {
     start,
     size: end - start,
     next,
-    first: if end > start { window.bytes_from(start)[0] } else { none },
-    letters: if dna_start == start {
-      :dna
-    } else if quality_start == start {
-      :quality
-    } else {
-      :other
-    },
+    first,
+    letters: letters_of(window.input, first, dna_start == start, quality_start == start),
   }
 }
 
