@@ -64,6 +64,7 @@ For every plan, with or without `--verify`:
 - Each shard of MATES has just the mates of the records in that shard of READS.
 
 Even for damaged files:
+- Each shard of a plan begins with a whole, valid record.
 - The search returns a cut only if the lines around it can be read as records in exactly one way, with
   a valid record on each side where the file goes on.
 - If there's a plan with `--verify` or MATES, every record is valid and every pair's names match.

@@ -69,11 +69,19 @@ pub spec fn is_fair(ranges: [Range], file: [u8], shards: Int) -> Bool {
   }
 }
 
+// Whether each shard begins with a whole record, even if the file is damaged elsewhere.
+spec fn start_with_records(ranges: [Range], file: [u8]) -> Bool {
+  every range in ranges {
+    fastq.starts_line(file, range.start) and fastq.is_record(file, range.start)
+  }
+}
+
 // What's true of every plan, however it was made.
 pub spec fn Plan.is_right(self, files: Contents, shards: Int) -> Bool {
   opaque
 
   @covers(files)
+    and start_with_records(@reads, files.reads)
     and (if is_valid(files.reads) { is_fair(@reads, files.reads, shards) })
     and if files.are_valid() { @keeps_whole(files) }
 }
