@@ -111,6 +111,14 @@ fn plan_files(reads: Input, mates: read Input?, options: Options) -> Plan {
 }
 
 fn make_plan(options: Options) -> Plan {
+  // The plan is for the files and the options that were asked for.
+  claim before plan_files(first, second, given) {
+    first.name() == options.reads.path().display()
+      and second?.name() == options.mates?.path().display()
+      and given.shards == options.shards
+      and given.verify == options.verify
+  }
+
   reads = Input.open(options.reads.path())
   mates_file = options.mates else return plan_files(reads, none, options)
   mates = Input.open(mates_file.path())
