@@ -110,6 +110,21 @@ test "a paired plan matches a simple model" (
   })
 }
 
+test "records as an SRA download and an Illumina run write them are cut apart" with scenarios {
+  sra_name = "SRR001666.1 071112_SLXA-EAS1_s_7:5:1:817:345 length=36"
+  dna = "GGGTGATGGCCGCTGCCGATGGCGTCAAATCCCACC"
+  sra = "@{sra_name}\n{dna}\n+{sra_name}\nIIIIIIIIIIIIIIIIIIIIIIIIIIIIII9IG9IC\n"
+  illumina_name = "EAS139:136:FC706VJ:2:2104:15343:197393 1:Y:18:ATCACG"
+  illumina = "@{illumina_name}\n{dna}\n+\n@CCFFFFFHHHHHJJJJJJJJJJJJJJJJJIJ####\n"
+  with_tool(() => {
+    write_file("1.fq", sra + illumina)
+    write_file("2.fq", sra + illumina.replace(" 1:", " 2:"))
+    expect run_command("-n 2 1.fq 2.fq") == CommandResult {
+      stdout: "shard\tstart\tend\tmate_start\tmate_end\n1\t0\t186\t0\t186\n2\t186\t316\t186\t316\n",
+    }
+  })
+}
+
 test "pairs stay together when every name is the same" with scenarios {
   with_tool(() => {
     write_file("1.fq", "@r\nA\n+\n@\n".repeat(4))
