@@ -5,13 +5,24 @@
   lines always settle it, so a place that stays in doubt is damaged. The whole plan is refused there,
   and the cut isn't moved past the damage, since a plain read couldn't confirm that plan.
 - **Should the plain read always run?** For one file it runs only with `--verify`, since it costs the
-  read of every byte that the search exists to avoid. Without it, damage far from every cut isn't seen.
+  read of every byte that the search exists to avoid. Without it, damage far from every cut isn't seen,
+  and a cut can fall in a wrapped record if some twelve of its quality lines read as records themselves.
   For a pair it always runs, since only every name can show that mates go to the same job.
 - **Does the plain read have to be on one core?** `--verify` reads in parts on all cores, and accepts
   them only if they join exactly from the first byte to the last, which gives the same records. The
   line-by-line reader runs only when that read has a doubt.
 - **Do pairs ever come interleaved in one file?** The spec only has a companion file. The records of
-  a single file are taken to be independent, and a cut may fall between any two.
+  a single file are taken to be independent, and a cut may fall between any two, even `r/1` and `r/2`.
+  An option could keep them together.
+- **Is the rule for paired names too loose?** It takes `SRR9.1` and `SRR9.2` for mates, though in an SRA
+  download they're its first two reads. It also takes two names that both end in `/1`, so a copy of READS
+  passes as MATES. A stricter rule would refuse real pairs that are named in those ways.
+- **Should a name or a separator be allowed any byte?** It is, so a run of zeros that starts in one name
+  and ends in another passes `--verify` as one long name. Control bytes there could count as damage.
+- **Should a blank line at the end of a file be allowed?** It's refused as damage. It could go to the last
+  shard, if the jobs accept it.
+- **Should a change that keeps a file's size and time be caught?** It isn't. The inode's change time would
+  show it, but then a `chmod` or a new hard link during the run would refuse the plan too.
 
 ## Rules that must always hold
 1. Every record lands whole in exactly one shard.

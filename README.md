@@ -26,7 +26,8 @@ tail -c +$(($2 + 1)) R1.fq | head -c $(($3 - $2))
 
 The files have to be uncompressed, with four lines to a record. The exit code is 1 if a file is
 damaged or a pair is out of step, 2 for a wrong command line or a file that can't be read or changes
-during the run, and 3 if the plan couldn't be written. With 1 or 2, no plan is printed.
+during the run, and 3 if the plan couldn't be written. With 1 or 2, no plan is printed. A closed pipe,
+as after `| head`, ends it quietly with 141.
 
 ## How it works
 - **One file:** it reads only a few records around each even cut, and at both ends. SIMD masks find
@@ -72,20 +73,23 @@ Even for damaged files:
   changed, and with `--verify` or MATES, only if the fast read or the plain reader has confirmed it.
 - The table is a header, and then each shard's row once and in order.
 
-The SIMD searches, line count and line skip give the same answers as going a byte at a time.
+The SIMD searches, line count and line skip give the same answers as going a byte at a time. No guard can
+fail in the code that classifies lines or searches near a cut (src/lines.stet and src/probe.stet), even if
+the file changes meanwhile.
 
 ## What's checked on every run
-- That each file's path, size and time are at the end as they were at the start. A change that keeps all
-  three isn't seen.
+- That each file's path, size and time are at the end as they were at the start, and that its bytes end at
+  that size. A change that keeps all three isn't seen.
 - With `--verify` or MATES, that the fast read's parts join, and that its cuts match the search's and rise from
   the start of READS to its end. The proofs above rest on these checks.
 
 ## What's only tested
 - That valid files do get a plan, and that the fast read accepts them itself. The search near a cut is
-  proved never to call a valid file damaged, but no proof rules out another refusal, a panic or a hang.
+  proved never to call a valid file damaged, but no proof rules out another refusal, a panic elsewhere
+  or a hang.
 - That the plain reader names the right flaw and line.
-- The command line, the text of the header and of a row, the messages and the exit codes.
+- Parsing the command line, the text of the header and of a row, the messages and the exit codes.
 
 The tests compare plans and `--verify`'s verdicts with plain models, on generated files with and without
 damage. They change a file, or fail the disk, at each step of a run. They run the built program on
-trimmed pairs, repeated names, megabyte reads and a sparse terabyte file.
+trimmed pairs, repeated names, megabyte reads, huge runs of zeros and a sparse terabyte file.
