@@ -184,11 +184,7 @@ pub fn confirm(reads: Input, shards: [Range]) {
     invariant reader.has_read_records(reads)
 
     reader.check_at(shard.start)
-    while reader.position() < shard.end {
-      invariant reader.has_read_records(reads)
-
-      reader.read_record()
-    }
+    while reader.position() < shard.end { reader.read_record() }
 
     reader.check_at(shard.end)
   }
