@@ -35,10 +35,10 @@ as after `| head`, ends it quietly with 141.
   cut moves forward to the next record. If no reading fits, the file is refused.
 - **With `--verify`, or with MATES,** a companion file of paired records: before it prints, it reads
   every record. It checks the format, every pair's names, and that each cut falls where the search put
-  it. Only this sees damage that's far from every cut. A pair always gets it, so `--verify` adds nothing there.
-  The cores each read a part, which has to end exactly where the next begins in both files, so they see
-  the same records as one read from the start. MATES is cut where that read finds each mate. If anything
-  is in doubt, a separate plain reader starts over on one core, decides, and says what's wrong.
+  it. Only this sees damage that's far from every cut. A pair always gets it, so `--verify` adds nothing
+  there. The cores each read a part, which has to end exactly where the next begins in both files, so they
+  see the same records as one read from the start. MATES is cut where that read finds each mate. If
+  anything is in doubt, a separate plain reader starts over on one core, decides, and says what's wrong.
 
 These times are for files that were already in memory, on four cores. Each run took about 6 MB or less.
 
@@ -73,9 +73,8 @@ Even for damaged files:
   changed, and with `--verify` or MATES, only if the fast read or the plain reader has confirmed it.
 - The table is a header, and then each shard's row once and in order.
 
-The SIMD searches, line count and line skip give the same answers as going a byte at a time. No guard can
-fail in the code that classifies lines or searches near a cut (src/lines.stet and src/probe.stet), even if
-the file changes meanwhile.
+The SIMD searches, line count and line skip give the same answers as going a byte at a time. No guard in
+src/lines.stet or src/probe.stet can fail, even if the file changes while they read it.
 
 ## What's checked on every run
 - That each file's path, size and time are at the end as they were at the start, and that its bytes end at

@@ -1,4 +1,5 @@
-// Cuts a companion file at the same records as the first file.
+// Cuts a companion file at the same records as the first file. This is for when the sweep has a
+// doubt, or has guessed wrong where a mate is.
 //
 // A record's mate is the one at the same position in the other file. Searching for its name would
 // read far less, but names can repeat, and so could put a cut at the wrong record. So positions
