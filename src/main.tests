@@ -205,6 +205,43 @@ test "--verify finds what's wrong far from every cut" with scenarios {
   })
 }
 
+test "zeros from inside one name to inside the next get no plan" with scenarios {
+  with_tool(() => {
+    write_file("a.fq", concat([reads[..18], List.filled(16, u8(0)), reads[34..]]))
+    expect run_command("-n 2 --verify a.fq") == refusal(
+      1,
+      "\"a.fq\": bytes 0 to 52: there's no certain boundary for a cut, since the records there are damaged",
+    )
+  })
+}
+
+test "a control byte in a separator or a comment gets no plan" with scenarios {
+  with_tool(() => {
+    write_file("R1.fq", "@r1/1\nACGT\n+\n@III\n@r2/1\nACGT\n+\n@III\n@r3/1\nACGT\n+\n@III\n")
+    write_file(
+      "R2.fq",
+      "@r1/2\nACGT\n+\n@III\n@r2/2\nACGT\n+r2\u{1f}/2\n@III\n@r3/2\nACGT\n+\n@III\n",
+    )
+    expect run_command("-n 2 R1.fq R2.fq") == refusal(
+      1,
+      "\"R2.fq\": bytes 18 to 59: it doesn't end with a whole record, and may have been cut short",
+    )
+
+    write_file("a.fq", "@r1 lane\r1\nACGT\n+\n@III\n@r2\nACGT\n+\n@III\n")
+    expect run_command("-n 1 a.fq")
+      == refusal(1, "\"a.fq\": bytes 0 to 11: it doesn't start with a four-line FASTQ record")
+  })
+}
+
+test "a name or a separator may have tabs, and bytes from 127 up" with scenarios {
+  with_tool(() => {
+    first = "@r1\tBC:Z:é\u{7f}\r\nACGT\r\n+r1\té\r\n@III\r\n"
+    write_file("a.fq", first + "@r2\r\nACGT\r\n+\r\n@III\r\n@r3\r\nACGT\r\n+\r\n@III\r\n")
+    expect run_command("-n 2 --verify a.fq")
+      == CommandResult { stdout: "shard\tstart\tend\n1\t0\t54\n2\t54\t74\n" }
+  })
+}
+
 // The samples' names are r0, r1 and so on, so only equal identifiers are pairs.
 fn model_identifiers(file: [u8]) -> List<List<u8>>? {
   (try model_names(file)).map(name => copy name.cut(' ').0)
