@@ -34,6 +34,10 @@ pub spec fn Contents.end(self) -> Cut { Cut { offset: @reads.size, mate: @mates?
 // Whether READS is valid, and so is any MATES, with the mate of each record in turn.
 pub spec fn Contents.are_valid(self) -> Bool { @are_whole(file_start, @end()) }
 
+pub spec fn Contents.have_zero(self) -> Bool {
+  @reads.has(0) or @mates is some(file) and file.has(0)
+}
+
 // Whether the cut is between lines in both files, after as many groups of four in each.
 pub spec fn Contents.are_in_step_at(self, cut: Cut) -> Bool {
   opaque

@@ -6,6 +6,9 @@ pub spec fn is_dna(byte: u8) -> Bool { byte is 'A'..='Z' | 'a'..='z' | '.' }
 
 pub spec fn is_score(byte: u8) -> Bool { byte is '!'..='~' }
 
+// What a name or a separator may hold.
+pub spec fn is_text(byte: u8) -> Bool { byte >= 32 or byte == '\t' }
+
 pub spec fn starts_line(file: [u8], at: Int) -> Bool {
   at == 0 or 0 < at <= file.size and file[at - 1] == '\n'
 }
@@ -75,8 +78,10 @@ pub spec fn is_record(file: [u8], name: Int) -> Bool {
   quality = next_line(file, separator)
   0 <= name < dna < separator < quality < file.size
     and file[name] == '@'
+    and (every i in name..text_end(file, name) { is_text(file[i]) })
     and (every i in dna..text_end(file, dna) { is_dna(file[i]) })
     and file[separator] == '+'
+    and (every i in separator..text_end(file, separator) { is_text(file[i]) })
     and (every i in quality..text_end(file, quality) { is_score(file[i]) })
     and text_end(file, quality) - quality == text_end(file, dna) - dna
 }

@@ -83,6 +83,15 @@ fn plan_files(reads: Input, mates: read Input?, options: Options) -> Plan {
     if succeeds and files.are_in(reads, mates) and mates is not none { result.keeps_whole(files) }
   }
 
+  // A failed copy leaves zeros. With --verify or MATES, they're seen wherever they are.
+  claim every files: Contents {
+    if succeeds and files.are_in(reads, mates) and (options.verify or mates is not none) {
+      not files.have_zero()
+    }
+  } by {
+    contents.valid_files_have_no_zero(files)
+  }
+
   // With --verify or MATES, one of the two readers has confirmed the plan.
   claim if succeeds and (options.verify or mates is not none) {
     (any Plan.confirmed(_, _, _) returned swept { swept == result })

@@ -244,7 +244,7 @@ test "a name or a separator may have tabs, and bytes from 127 up" with scenarios
 
 // The samples' names are r0, r1 and so on, so only equal identifiers are pairs.
 fn model_identifiers(file: [u8]) -> List<List<u8>>? {
-  (try model_names(file)).map(name => copy name.cut(' ').0)
+  (try model_names(file)).map(name => copy name.cut(' ').0.cut('\t').0)
 }
 
 test "--verify gives a plan for just the files that the model accepts" (

@@ -55,6 +55,16 @@ test "no cut is made beside a record that has lost a line" {
   }
 }
 
+test "no cut is made beside a name or a separator that holds a control byte" {
+  whole = "@r c\nACGT\n+r c\n@III\n"
+  var bytes = whole.repeat(5).into_bytes()
+  bytes[2 * whole.size + each(1, 2, 11, 12)] = each(0, '\r', 31)
+  input = input_of(bytes)
+  for proposed in whole.size + 1..=3 * whole.size {
+    expect boundary_in(input, proposed) fails NoBoundary { place: :middle, .. }
+  }
+}
+
 test "a file that's cut short anywhere in a record has no boundary at its end" {
   record = "@r\nACGT\n+\n@III\n"
   for kept in 1..record.size - 1 {

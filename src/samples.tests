@@ -59,6 +59,10 @@ pub table Stray | text: Str {
   base          | "A"
   digit         | "1"
   space         | " "
+  tab           | "\t"
+  zero          | "\0"
+  control       | "\u{1f}"
+  high          | "\u{7f}é"
   record        | "@x\nA\n+\nI\n"
 }
 
@@ -89,6 +93,7 @@ pub fn model_names(file: [u8]) -> List<List<u8>>? {
     is_valid = name.starts_with("@")
       and dna.all(byte => byte is 'A'..='Z' | 'a'..='z' | '.')
       and separator.starts_with("+")
+      and concat([name, separator]).all(byte => byte >= 32 or byte == 9)
       and quality.all(byte => 33 <= byte <= 126)
       and quality.size == dna.size
 

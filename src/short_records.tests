@@ -7,6 +7,7 @@ fn plain_record_size(bytes: [u8]) -> Size? {
   (quality, some(_)) = (try after_dna.strip_prefix("+\n")).cut('\n') else return none
   is_short = name.starts_with("@")
     and name.size <= 128
+    and name.all(byte => byte >= 32 or byte == 9)
     and dna.size <= 192
     and dna.all(byte => byte.is_letter())
     and quality.size == dna.size
@@ -54,6 +55,17 @@ test "a bad letter or score is seen in every lane" {
     var bytes = padded(record)
     bytes[at] = ' '
     expect skip(bytes, 1) == 0
+  }
+}
+
+test "a control byte in a name is seen in every lane, and a tab isn't one" {
+  record = record_of("n".repeat(127), 3)
+  for at in 1..128 {
+    var bytes = padded(record)
+    bytes[at] = 0
+    expect skip(bytes, 1) == 0
+    bytes[at] = '\t'
+    expect skip(bytes, 1) == record.size
   }
 }
 

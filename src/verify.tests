@@ -85,7 +85,7 @@ fn expect_model_verdict(file: [u8]) {
 }
 
 test "every byte value in every place of a record gets the model's verdict" {
-  var file = copy each(record, "@\r\nA\r\n+\r\nI").bytes
+  var file = copy each(record, "@\r\nA\r\n+\r\nI", "@a b\nA\n+a b\nI\n").bytes
   at = each(0..file.size)
   for value in 0..256 {
     file[at] = u8(value)

@@ -7,6 +7,15 @@ pub proof fn parts_join(files: Contents, start: Cut, middle: Cut, end: Cut) {
   claim files.are_whole(start, end)
 }
 
+pub proof fn valid_files_have_no_zero(files: Contents) {
+  claim if files.are_valid() { not files.have_zero() }
+
+  if files.are_valid() {
+    fastq.records_have_no_zero(files.reads, 0, files.reads.size)
+    if files.mates is some(file) { fastq.records_have_no_zero(file, 0, file.size) }
+  }
+}
+
 pub proof fn part_between(files: Contents, from: Cut, to: Cut) {
   require files.are_whole(file_start, from),
     files.are_whole(file_start, to),

@@ -11,6 +11,14 @@ pub proof fn records_join(file: [u8], start: Int, middle: Int, end: Int) {
   if start != middle { records_join(file, record_end(file, start), middle, end) }
 }
 
+pub proof fn records_have_no_zero(file: [u8], start: Int, end: Int) {
+  require are_records(file, start, end)
+  claim every i in start..end { file[i] != 0 }
+  decreases file.size - start
+
+  if start != end { records_have_no_zero(file, record_end(file, start), end) }
+}
+
 pub proof fn pairs_join(reads: [u8], a: Int, b: Int, c: Int, mates: [u8], x: Int, y: Int, z: Int) {
   require are_pairs(reads, a, b, mates, x, y), are_pairs(reads, b, c, mates, y, z)
 
@@ -219,4 +227,6 @@ pub proof fn examples_of_records() {
   claim not is_record("@\nA\n+\nII\n", 0)
   claim not is_record("@\n7\n+\nI\n", 0) and not is_record("@\nA\n+\n \n", 0)
   claim not is_record(">\nA\n+\nI\n", 0) and not is_record("@\nA\n-\nI\n", 0)
+  claim is_record("@\t\u{7f}\n\n+ \n\n", 0)
+  claim not is_record("@\r \n\n+\n\n", 0) and not is_record("@\n\n+\u{1f}\n\n", 0)
 }
