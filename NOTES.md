@@ -17,8 +17,6 @@
 - **Is the rule for paired names too loose?** It takes `SRR9.1` and `SRR9.2` for mates, though in an SRA
   download they're its first two reads. It also takes two names that both end in `/1`, so a copy of READS
   passes as MATES. A stricter rule would refuse real pairs that are named in those ways.
-- **Should a name or a separator be allowed any byte?** It is, so a run of zeros that starts in one name
-  and ends in another passes `--verify` as one long name. Control bytes there could count as damage.
 - **Should a blank line at the end of a file be allowed?** It's refused as damage. It could go to the last
   shard, if the jobs accept it.
 - **Should a change that keeps a file's size and time be caught?** It isn't. The inode's change time would
@@ -31,10 +29,13 @@
 4. Paired records always go to the same job.
 5. No shard is larger than its even share of the file by as much as one record.
 6. A run that finds something wrong prints no plan, and no run changes a file.
+7. With `--verify` or MATES, a file that has a zero byte anywhere gets no plan.
 
 ## Other rules
 - A record is exactly four lines. Wrapped records and blank lines between or after records are damage.
-- A name begins with `@`, and a separator with `+`. The rest of a separator is ignored.
+- A name begins with `@`, and a separator with `+`. The rest of either line, comment included, may be any
+  bytes from 32 up, and tabs. A CR that isn't part of the line's ending is damage. A separator needn't
+  repeat the name.
 - DNA is ASCII letters of either case, and dots. It may be empty.
 - Quality scores are from `!` to `~`, and there's one for each DNA letter.
 - Lines end with LF or CR LF. The last line needs no ending, unless it's empty.

@@ -28,9 +28,9 @@ spec fn plays_part(lines: [Line], at: Int, position: Int) -> Bool {
   require 0 <= at < lines.size
 
   line = lines[at]
-  if position == 0 { return line.first == '@' }
+  if position == 0 { return line.first == '@' and line.letters is not :other }
   if position == 1 { return line.letters is :dna }
-  if position == 2 { return line.first == '+' }
+  if position == 2 { return line.first == '+' and line.letters is not :other }
 
   line.letters is :dna | :quality and (at < 2 or line.size == lines[at - 2].size)
 }
@@ -49,10 +49,10 @@ fn Excerpt.line_fits(self, at: Size, cut: Size) -> Bool {
 
   line = @lines[at]
   match (at - cut).floor_mod(lines_per_record) {
-    0 => line.first == '@'
+    0 => line.first == '@' and line.letters is not :other
     1 => line.letters is :dna
-    2 => line.first == '+'
-    else => line.letters is not :other and (at < 2 or line.size == @lines[at - 2].size)
+    2 => line.first == '+' and line.letters is not :other
+    else => line.letters is :dna | :quality and (at < 2 or line.size == @lines[at - 2].size)
   }
 }
 

@@ -35,7 +35,10 @@ test "the one reading that's left needs a whole record after the cut" {
 test "lines that no reading fits are malformed" {
   expect middle([name, dna, dna, plus]).judge() == :malformed
   expect middle([name, dna, plus, line_of("II", :dna)]).judge() == :malformed
-  expect middle([name, dna, plus, line_of("I I", :other)]).judge() == :malformed
+  expect middle([name, dna, plus, line_of("I I", :text)]).judge() == :malformed
+  expect middle([name, dna, plus, line_of("I\0I", :other)]).judge() == :malformed
+  expect middle([line_of("@\0", :other), dna, plus, like_dna]).judge() == :malformed
+  expect middle([name, dna, line_of("+\0", :other), like_dna]).judge() == :malformed
   expect middle([name, line_of("A7G", :quality), plus, like_dna]).judge() == :malformed
 }
 

@@ -67,6 +67,13 @@ pub spec fn record_end(file: [u8], start: Int) -> Int {
   next_line(file, next_line(file, next_line(file, next_line(file, start))))
 }
 
+// Whether the line from `start` is a valid name or separator, given what it has to begin with.
+pub spec fn is_marked_line(file: [u8], start: Int, marker: u8) -> Bool {
+  0 <= start < file.size
+    and file[start] == marker
+    and every i in start..text_end(file, start) { is_text(file[i]) }
+}
+
 // Whether the four lines from `name` on are a valid record.
 pub spec fn is_record(file: [u8], name: Int) -> Bool {
   opaque
@@ -77,11 +84,9 @@ pub spec fn is_record(file: [u8], name: Int) -> Bool {
   separator = next_line(file, dna)
   quality = next_line(file, separator)
   0 <= name < dna < separator < quality < file.size
-    and file[name] == '@'
-    and (every i in name..text_end(file, name) { is_text(file[i]) })
+    and is_marked_line(file, name, '@')
     and (every i in dna..text_end(file, dna) { is_dna(file[i]) })
-    and file[separator] == '+'
-    and (every i in separator..text_end(file, separator) { is_text(file[i]) })
+    and is_marked_line(file, separator, '+')
     and (every i in quality..text_end(file, quality) { is_score(file[i]) })
     and text_end(file, quality) - quality == text_end(file, dna) - dna
 }

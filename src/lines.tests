@@ -10,6 +10,8 @@ table Piece | text: Str {
   base      | "A"
   marker    | "@"
   space     | " "
+  tab       | "\t"
+  zero      | "\0"
   long_dna  | "ACGTNacgtn.ACGTNacgtn.ACGTNacgtn.ACGTNacgtn.ACGTNacgtn.ACGTNacgtn.ACGT"
 }
 
@@ -23,6 +25,8 @@ fn plain_lines(text: [u8]) -> List<Line> {
       :dna
     } else if content.all(b => 33 <= b <= 126) {
       :quality
+    } else if content.all(b => b >= 32 or b == 9) {
+      :text
     } else {
       :other
     }

@@ -210,7 +210,7 @@ test "zeros from inside one name to inside the next get no plan" with scenarios 
     write_file("a.fq", concat([reads[..18], List.filled(16, u8(0)), reads[34..]]))
     expect run_command("-n 2 --verify a.fq") == refusal(
       1,
-      "\"a.fq\": bytes 0 to 52: there's no certain boundary for a cut, since the records there are damaged",
+      "\"a.fq\": bytes 0 to 36: there's no certain boundary for a cut, since the records there are damaged",
     )
   })
 }

@@ -35,11 +35,12 @@ fn RecordReader.accept(edit self, byte: u8) -> Bool {
 
 // Passes over a line whose bytes all have to be in one class, and returns how many there are.
 inline fn RecordReader.read_line_of(edit self, class: Class) -> Size {
+  require class is not :line
   claim every file: List<u8> {
     if succeeds and (old @window).shows(file) {
       @window.shows(file)
         and old @position < @position == next_line(file, old @position)
-        and (class is :line or old @position + result == fastq.text_end(file, old @position))
+        and old @position + result == fastq.text_end(file, old @position)
         and old @position + result <= file.size
         and every i in old @position..old @position + result { class.has(file[i]) }
     }
@@ -56,19 +57,19 @@ inline fn RecordReader.read_line_of(edit self, class: Class) -> Size {
   size
 }
 
-// Passes over a line that has to begin with `marker`.
+// Passes over a line of text that has to begin with `marker`.
 inline fn RecordReader.read_marked_line(edit self, marker: u8) {
-  require marker != '\n'
+  require marker is '@' | '+'
   claim every file: List<u8> {
     if succeeds and (old @window).shows(file) {
       @window.shows(file)
-        and file.get(old @position) == marker
+        and fastq.is_marked_line(file, old @position, marker)
         and @position == next_line(file, old @position)
     }
   }
 
   if not @accept(marker) { fail Doubt.bad_record }
-  _ = @read_line_of(:line)
+  _ = @read_line_of(:text)
 }
 
 // Reads a record of any shape or length.

@@ -20,6 +20,12 @@ inline fn is_quality(byte: u8) -> Bool {
   byte -% '!' <= '~' - '!'
 }
 
+pub inline fn is_control(byte: u8) -> Bool {
+  claim result == not fastq.is_text(byte)
+
+  (byte < ' ') & (byte != '\t')
+}
+
 // Returns the position of the first byte that `stops` the search, or the size if there's none.
 inline fn first_stop(bytes: [u8], stops: fn(u8) -> Bool) -> Size {
   claim result <= bytes.size and (result == bytes.size or stops(bytes[result]))
@@ -51,6 +57,14 @@ pub simd fn quality_run(bytes: [u8]) -> Size {
 
   simd512.enable()
   first_stop(bytes, byte => not is_quality(byte))
+}
+
+// Returns how many bytes at the start could be in a name.
+pub simd fn text_run(bytes: [u8]) -> Size {
+  claim result == (bytes.find_where(b => b < 32 and b != '\t') else bytes.size)
+
+  simd512.enable()
+  first_stop(bytes, byte => is_control(byte))
 }
 
 // Returns how many bytes come before the first line end, or the size if there's none.
@@ -96,6 +110,14 @@ pub simd fn final_quality_run(bytes: [u8]) -> Size {
   after_last_stop(bytes, byte => not is_quality(byte))
 }
 
+// Returns how many bytes at the end could be in a name.
+pub simd fn final_text_run(bytes: [u8]) -> Size {
+  claim bytes.size - 1 - result == (bytes.find_last_where(b => b < 32 and b != '\t') else -1)
+
+  simd512.enable()
+  after_last_stop(bytes, byte => is_control(byte))
+}
+
 // Returns how many bytes come after the last line end, or the size if there's none.
 pub simd fn final_line_run(bytes: [u8]) -> Size {
   claim bytes.size - 1 - result == (bytes.find_last('\n') else -1)
@@ -105,12 +127,13 @@ pub simd fn final_line_run(bytes: [u8]) -> Size {
 }
 
 // What a run of bytes is made of. Each class contains the one before.
-pub type Class = dna | quality | line
+pub type Class = dna | quality | text | line
 
 pub spec fn Class.has(self, byte: u8) -> Bool {
   match self {
     :dna => fastq.is_dna(byte)
     :quality => fastq.is_score(byte)
+    :text => fastq.is_text(byte)
     :line => byte != '\n'
   }
 }
@@ -122,6 +145,7 @@ pub inline fn Class.run(self, bytes: [u8]) -> Size {
   match self {
     :dna => dna_run(bytes)
     :quality => quality_run(bytes)
+    :text => text_run(bytes)
     :line => line_run(bytes)
   }
 }
@@ -133,6 +157,7 @@ pub inline fn Class.final_run(self, bytes: [u8]) -> Size {
   match self {
     :dna => final_dna_run(bytes)
     :quality => final_quality_run(bytes)
+    :text => final_text_run(bytes)
     :line => final_line_run(bytes)
   }
 }

@@ -16,11 +16,13 @@ test "every byte value is in the right classes, in a block and in the tail" {
       bytes = letters_with(byte, at)
       expect dna_run(bytes) == if byte.is_letter() or byte == '.' { size } else { at }
       expect quality_run(bytes) == if 33 <= value <= 126 { size } else { at }
+      expect text_run(bytes) == if value >= 32 or value == 9 { size } else { at }
       expect line_run(bytes) == if value == 10 { at } else { size }
 
       backward = bytes.reversed()
       expect final_dna_run(backward) == dna_run(bytes)
       expect final_quality_run(backward) == quality_run(bytes)
+      expect final_text_run(backward) == text_run(bytes)
       expect final_line_run(backward) == line_run(bytes)
     }
   }
@@ -35,6 +37,7 @@ test "the first and the last of two line ends are found in every lane" {
       after = size - 1 - last
       expect final_dna_run(bytes) == after and final_quality_run(bytes) == after
       expect final_line_run(bytes) == after
+      expect text_run(bytes) == first and final_text_run(bytes) == after
     }
   }
 }
@@ -45,6 +48,7 @@ test "a buffer with no line end is one run, whatever its size" {
     expect dna_run(bytes) == length and quality_run(bytes) == length and line_run(bytes) == length
     expect final_dna_run(bytes) == length and final_quality_run(bytes) == length
     expect final_line_run(bytes) == length
+    expect text_run(bytes) == length and final_text_run(bytes) == length
   }
 }
 

@@ -60,7 +60,7 @@ inline fn record_end(bytes: [u8], at: Size) -> Size? {
       and are_ended_records(bytes, at, end)
   }
 
-  dna = at + run_in_two_blocks(bytes, at, byte => byte == '\n') + 1
+  dna = at + run_in_two_blocks(bytes, at, byte => search.is_control(byte)) + 1
   letters = run_in_three_blocks(bytes, dna, byte => (byte | 0x20) -% 'a' >= 26)
   quality = dna + letters + 3
   scores = run_in_three_blocks(bytes, quality, byte => byte -% '!' > '~' - '!')

@@ -5,7 +5,7 @@
 import io
 import system
 import ./contents { Contents }
-import ./fastq { are_records, is_record, is_valid, next_line, record_end, text_end }
+import ./fastq { are_records, is_marked_line, is_record, is_valid, next_line, record_end, text_end }
 import ./input { Input }
 import ./names
 import ./plan { Range }
@@ -15,6 +15,7 @@ pub table Flaw   | message: LogLine {
   no_name        | "a record has to start with @"
   bad_dna        | "the DNA has something other than letters and dots"
   no_separator   | "the separator has to start with +"
+  control_byte   | "a name or a separator can't hold a zero, or any other byte below 32 but a tab"
   bad_quality    | "the quality scores have to be from ! to ~"
   wrong_length   | "the DNA and its quality scores differ in length"
   cut_short      | "the file ends in the middle of a record"
@@ -96,12 +97,31 @@ fn PlainReader.start_line(edit self) {
   @lines_read += 1
 }
 
+// Returns the size of what's left of the line, without its LF or CR LF.
+inline fn PlainReader.finish_line(edit self, is_allowed: fn(u8) -> Bool, flaw: Flaw) -> Size {
+  spec start = (old self).position()
+  claim every file: List<u8> {
+    if succeeds and (old self).is_in(file) and not is_allowed('\r') and not is_allowed('\n') {
+      @is_in(file)
+        and @position() == next_line(file, start)
+        and start + result == text_end(file, start)
+        and every i in start..start + result { is_allowed(file[i]) }
+    }
+  }
+
+  size = @skip_while(is_allowed)
+  _ = @accept('\r')
+  if not @accept('\n') and not @is_at_end() { fail @problem(flaw) }
+
+  size
+}
+
 fn PlainReader.read_marked_line(edit self, marker: u8, flaw: Flaw) {
-  require marker != '\n'
+  require marker is '@' | '+'
   claim every file: List<u8> {
     if succeeds and (old self).is_in(file) {
       @is_in(file)
-        and file.get((old self).position()) == marker
+        and is_marked_line(file, (old self).position(), marker)
         and @position() == next_line(file, (old self).position())
     }
   }
@@ -109,8 +129,7 @@ fn PlainReader.read_marked_line(edit self, marker: u8, flaw: Flaw) {
   @start_line()
   if not @accept(marker) { fail @problem(flaw) }
 
-  _ = @skip_while(byte => byte != '\n')
-  _ = @accept('\n')
+  _ = @finish_line(byte => byte >= ' ' or byte == '\t', :control_byte)
 }
 
 // Returns the line's size, without its LF or CR LF.
@@ -126,11 +145,7 @@ inline fn PlainReader.read_line_of(edit self, is_allowed: fn(u8) -> Bool, flaw: 
   }
 
   @start_line()
-  size = @skip_while(is_allowed)
-  _ = @accept('\r')
-  if not @accept('\n') and not @is_at_end() { fail @problem(flaw) }
-
-  size
+  @finish_line(is_allowed, flaw)
 }
 
 fn PlainReader.read_name(edit self) { @read_marked_line('@', :no_name) }
@@ -139,7 +154,7 @@ fn PlainReader.read_rest_of_record(edit self) {
   claim every file: List<u8> {
     if succeeds and (old self).is_in(file) {
       @is_in(file) and every name: Int {
-        if file.get(name) == '@' and next_line(file, name) == (old self).position() {
+        if is_marked_line(file, name, '@') and next_line(file, name) == (old self).position() {
           is_record(file, name) and @position() == record_end(file, name)
         }
       }

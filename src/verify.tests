@@ -65,6 +65,8 @@ fn flaw_in(second_record: Str) -> (Size, Flaw)? {
 test "each flaw is reported with its line" {
   expect flaw_in("@b\r\n\r\n+b\r\n\r\n") is none
   expect flaw_in("\n") == (5, :no_name)
+  expect flaw_in("@b c\0\nAC\n+\nII\n") == (5, :control_byte)
+  expect flaw_in("@b\nAC\n+\r\r\nII\n") == (7, :control_byte)
   expect flaw_in("@b\nA7\n+\nII\n") == (6, :bad_dna)
   expect flaw_in("@b\nAC\nAC\n+\n") == (7, :no_separator)
   expect flaw_in("@b\nAC\n+\nI \n") == (8, :bad_quality)

@@ -48,6 +48,7 @@ proof fn lines_make_record(file: [u8], name: Line, dna: Line, separator: Line, q
   require name.is_in(file), dna.is_in(file), separator.is_in(file), quality.is_in(file)
   require name.next == dna.start, dna.next == separator.start, separator.next == quality.start
   require name.first == '@', dna.letters is :dna, separator.first == '+'
+  require name.letters is not :other, separator.letters is not :other
   require quality.letters is :dna | :quality, quality.size == dna.size
   claim is_record(file, name.start) and record_end(file, name.start) == quality.next
 }

@@ -123,8 +123,8 @@ pub spec fn fits_position(file: [u8], at: Int, position: Int) -> Bool {
   opaque
 
   if not (0 <= at < file.size) { return false }
-  if position == 0 { return file[at] == '@' }
-  if position == 2 { return file[at] == '+' }
+  if position == 0 { return is_marked_line(file, at, '@') }
+  if position == 2 { return is_marked_line(file, at, '+') }
   if position == 3 {
     return every i in at..text_end(file, at) { is_score(file[i]) }
   }
