@@ -46,6 +46,8 @@
 - A record's mate is the record at the same position in the other file.
 - Two names are a pair if they're the same up to the first space or tab, except that one may end in 1
   and the other in 2 after a `/`, `.` or `_`.
+- If a pair is out of step, and a file's first flaw is a zero, or a control byte in a name or a separator,
+  that flaw's file and line are reported instead.
 - READS and MATES have to be regular files, and not the same one.
 - A file has changed during the run if its size or time differs at the end, its path no longer leads
   to it, or its bytes don't end where its size says. That's reported in place of any damage that was seen.

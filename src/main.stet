@@ -33,6 +33,12 @@ const exit_bad_data: u8 = 1
 const exit_unreadable: u8 = 2
 const exit_output_lost: u8 = 3
 
+// Zeros in place of line ends put a pair out of step, but the counts don't say which file has them,
+// or where. The sweep goes first, since it can clear a valid file much sooner.
+fn report_overwritten(input: Input) {
+  if Plan.confirmed(input, none, 1) is none { verify.report_overwritten(input) }
+}
+
 // With --verify or MATES, this is only for files that the sweep couldn't confirm. The plain reader
 // decides about those, and says what's wrong.
 fn plan_step_by_step(reads: Input, mates: read Input?, options: Options) -> Plan {
@@ -56,7 +62,12 @@ fn plan_step_by_step(reads: Input, mates: read Input?, options: Options) -> Plan
     return plan
   }
 
-  plan = Plan.of_pair(reads, second, options.shards)
+  plan = Plan.of_pair(reads, second, options.shards) catch pairing.OutOfStep(problem) {
+    report_overwritten(reads)
+    report_overwritten(second)
+    fail problem
+  }
+
   verify.confirm_pair(reads, plan.reads, second, plan.mates else panic("a pair's plan has mates"))
   plan
 }

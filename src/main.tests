@@ -215,6 +215,35 @@ test "zeros from inside one name to inside the next get no plan" with scenarios 
   })
 }
 
+// A block of zeros takes the place of some line ends, so the file also seems to be out of step.
+test "zeros in either file of a pair are reported with their file and line" with scenarios {
+  good = reads.repeat(5)
+  start = each(144..160)
+  with_tool(() => {
+    write_file("good.fq", good)
+    for size in [1, 16, 21] {
+      write_file("a.fq", concat([good[..start], List.filled(size, u8(0)), good[start + size..]]))
+      alone = run_command("-n 1 --verify a.fq")
+      line = good[..start].count("\n") + 1
+      expect alone.exit_code == 1 and alone.stderr.contains("\"a.fq\": line {line}: ")
+      for operands in ["a.fq good.fq", "good.fq a.fq"] {
+        expect run_command("-n 1 {operands}") == alone
+      }
+    }
+  })
+}
+
+test "a control byte in a name is reported even if the counts of records differ too"
+    with scenarios {
+  with_tool(() => {
+    write_file("a.fq", "{reads}@r1\u{1}{reads[3..]}{reads}")
+    expect run_command("-n 1 reads.fq a.fq") == refusal(
+      1,
+      "\"a.fq\": line 17: a name or a separator can't hold a zero, or any other byte below 32 but a tab",
+    )
+  })
+}
+
 test "a control byte in a separator or a comment gets no plan" with scenarios {
   with_tool(() => {
     write_file("R1.fq", "@r1/1\nACGT\n+\n@III\n@r2/1\nACGT\n+\n@III\n@r3/1\nACGT\n+\n@III\n")

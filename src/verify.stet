@@ -207,6 +207,17 @@ pub fn confirm(reads: Input, shards: [Range]) {
   reader.check_at(reads.size)
 }
 
+// Fails if the file's first flaw is a zero, or a control byte in a name or a separator.
+pub fn report_overwritten(input: Input) {
+  var reader = PlainReader(input)
+  while reader.position() < input.size {
+    reader.read_record() catch Unconfirmed(problem) {
+      if problem.flaw is :control_byte or reader.accept(0) { fail problem }
+      return
+    }
+  }
+}
+
 spec fn have_read_pairs(
   first: PlainReader,
   reads: Input,
