@@ -298,6 +298,48 @@ test "--verify gives a plan for just the files that the model accepts" (
   })
 }
 
+fn blank_lines_in(file: Str, offset: Int) -> Text {
+  "\"{file}\": it has only blank lines from byte {offset} on, so cut it to that size"
+}
+
+test "blank lines after the last record are reported with the size to cut to" with scenarios {
+  with_tool(() => {
+    write_file("a.fq", "{reads}\n")
+    expect run_command("-n 2 a.fq") == refusal(1, blank_lines_in("a.fq", 64))
+
+    write_file("R1.fq", "@r1/1\nACGT\n+\n@III\n@r2/1\nACGT\n+\n@III\n")
+    write_file(
+      "R2.fq",
+      "@r1/2\r\nACGT\r\n+\r\n@III\r\n@r2/2\r\nACGT\r\n+\r\n@III\r\n" + "\r\n".repeat(4),
+    )
+    expect run_command("-n 2 R1.fq R2.fq") == refusal(1, blank_lines_in("R2.fq", 44))
+
+    write_file("a.fq", "\n\r\n")
+    expect run_command("-n 2 a.fq") == refusal(1, blank_lines_in("a.fq", 0))
+  })
+}
+
+test "an empty quality line is part of its record" with scenarios {
+  with_tool(() => {
+    write_file("a.fq", "@r1\nACGT\n+\n@III\n@r2\n\n+\n\n")
+    expect run_command("-n 2 --verify a.fq")
+      == CommandResult { stdout: "shard\tstart\tend\n1\t0\t16\n2\t16\t24\n" }
+
+    write_file("a.fq", "@r1\nACGT\n+\n@III\n@r2\n\n+\n\n\n")
+    expect run_command("-n 2 --verify a.fq") == refusal(1, blank_lines_in("a.fq", 24))
+  })
+}
+
+test "an incomplete record is still called that, even before a blank line" with scenarios {
+  with_tool(() => {
+    write_file("a.fq", "@r1\nACGT\n+\n@III\n@r2\nACGT\n\n")
+    expect run_command("-n 1 a.fq") == refusal(
+      1,
+      "\"a.fq\": bytes 0 to 26: it doesn't end with a whole record, and may have been cut short",
+    )
+  })
+}
+
 // Runs the command once for each of its file operations from `first` on, and rewrites the file just
 // before that one.
 fn runs_with_rewrite(
