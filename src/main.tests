@@ -340,6 +340,86 @@ test "an incomplete record is still called that, even before a blank line" with 
   })
 }
 
+table Ending | text: Str {
+  lf         | "\n"
+  crlf       | "\r\n"
+  many       | "\n\n\n\n\n\n\n\n\n\n\n\n\n\n\n\n"
+}
+
+// What's done to a valid file.
+data Changes { damage: Damage?, blank_lines: List<Ending> }
+
+fn Changes.apply(self, text: Str) -> List<u8> {
+  concat([samples.damaged(text, [@damage]), @blank_lines.map(ending => ending.text).join("")])
+}
+
+// Returns the message for the files, if blank lines are all that's wrong with them.
+fn model_blank_lines(files: [(Str, List<u8>)]) -> Text? {
+  var messages = List<Text>(), identifiers = List<List<List<u8>>?>()
+  for (name, file) in files {
+    size = try samples.model_valid_size(file)
+    identifiers.push_unique(model_identifiers(file[..size]))
+    if size < file.size { messages.push(blank_lines_in(name, size)) }
+  }
+
+  if identifiers.size == 1 and messages.size > 0 { messages.join("; ") } else { none }
+}
+
+test "blank lines are blamed just when cutting them off repairs the files" (
+  sample: Sample,
+  changes: (Changes, Changes),
+  shards: FewShards,
+) with scenarios {
+  first = ("1.fq", changes.0.apply(sample.text(" 1")))
+  second = ("2.fq", changes.1.apply(sample.text(" 2")))
+  with_tool(() => {
+    write_file("1.fq", first.1)
+    write_file("2.fq", second.1)
+    if model_blank_lines([first]) is some(message) {
+      expect run_command("-n {shards} 1.fq") == refusal(1, message)
+      expect run_command("-n {shards} --verify 1.fq") == refusal(1, message)
+    } else {
+      expect not run_command("-n {shards} --verify 1.fq").stderr.contains("blank")
+    }
+
+    run = run_command("-n {shards} 1.fq 2.fq")
+    if model_blank_lines([first, second]) is some(message) {
+      expect run == refusal(1, message)
+    } else {
+      expect not run.stderr.contains("blank")
+    }
+  })
+}
+
+test "blank lines don't hide other damage, or take the blame for it" with scenarios {
+  good = reads.repeat(5)
+  other = each("{reads}@r1\nACGT\n+\n@II\n{good[80..]}", good[16..], good[..good.size - 16])
+  command = each("-n 1 --verify a.fq good.fq", "-n 1 good.fq a.fq")
+  with_tool(() => {
+    write_file("good.fq", good)
+    write_file("a.fq", other)
+    without_blank_lines = run_command(command)
+    expect without_blank_lines.exit_code == 1
+
+    write_file("a.fq", "{other}\n")
+    expect run_command(command) == without_blank_lines
+    write_file("good.fq", "{good}\n")
+    expect run_command(command) == without_blank_lines
+  })
+}
+
+test "a file that's cut anywhere in a record isn't said to end in blank lines" with scenarios {
+  last = each("@r\nAC\n+\n+I\n", "@r\r\nA\r\n+\r\n@\r\n")
+  blank_lines = each("\n", "\r\n\r\n", "\n\n\n\n")
+  with_tool(() => {
+    for kept in 1..last.trim_end().size {
+      write_file("a.fq", reads + last[..kept] + blank_lines)
+      run = run_command("-n 1 a.fq")
+      expect run.exit_code == 1 and run.stderr.contains("may have been cut short")
+    }
+  })
+}
+
 // Runs the command once for each of its file operations from `first` on, and rewrites the file just
 // before that one.
 fn runs_with_rewrite(

@@ -104,6 +104,19 @@ pub fn model_names(file: [u8]) -> List<List<u8>>? {
   names
 }
 
+// The size of the longest valid file that's left when none or some blank lines are cut off the end.
+pub fn model_valid_size(file: [u8]) -> Size? {
+  var size = file.size
+  while model_names(file[..size]) is none {
+    line = try file[..size].strip_suffix("\n")
+    rest = line.strip_suffix("\r") else line
+    if not (rest.is_empty() or rest.ends_with("\n")) { return none }
+    size = rest.size
+  }
+
+  size
+}
+
 // The rule for paired names as NOTES.md gives it.
 pub fn model_are_mates(first_name: [u8], second_name: [u8]) -> Bool {
   first = first_name[..first_name.find_in_or_end(ascii_set(" \t"))]
