@@ -17,8 +17,6 @@
 - **Is the rule for paired names too loose?** It takes `SRR9.1` and `SRR9.2` for mates, though in an SRA
   download they're its first two reads. It also takes two names that both end in `/1`, so a copy of READS
   passes as MATES. A stricter rule would refuse real pairs that are named in those ways.
-- **Should a blank line at the end of a file be allowed?** It's refused as damage. It could go to the last
-  shard, if the jobs accept it.
 - **Should a change that keeps a file's size and time be caught?** It isn't. The inode's change time would
   show it, but then a `chmod` or a new hard link during the run would refuse the plan too.
 
@@ -30,9 +28,13 @@
 5. No shard is larger than its even share of the file by as much as one record.
 6. A run that finds something wrong prints no plan, and no run changes a file.
 7. With `--verify` or MATES, a file that has a zero byte anywhere gets no plan.
+8. When a refusal blames blank lines, cutting the file at the offset given loses no part of a record.
 
 ## Other rules
 - A record is exactly four lines. Wrapped records and blank lines between or after records are damage.
+- A blank line is just an LF or a CR LF. The empty quality line of a record with no DNA is part of that record.
+- Blank lines at the end are blamed only if the same command would print a plan without them. If both files
+  have some, the message gives both offsets. If something else is wrong too, that's reported instead.
 - A name begins with `@`, and a separator with `+`. The rest of either line, comment included, may be any
   bytes from 32 up, and tabs. A CR that isn't part of the line's ending is damage. A separator needn't
   repeat the name.

@@ -56,7 +56,7 @@ fn Excerpt.line_fits(self, at: Size, cut: Size) -> Bool {
   }
 }
 
-fn Excerpt.allows_cut(self, cut: Size) -> Bool {
+pub fn Excerpt.allows_cut(self, cut: Size) -> Bool {
   claim result == is_reading(self, cut)
 
   if @starts_file and cut % lines_per_record != 0 { return false }

@@ -103,6 +103,29 @@ pub spec fn are_records(file: [u8], start: Int, end: Int) -> Bool {
 
 pub spec fn is_valid(file: [u8]) -> Bool { are_records(file, 0, file.size) }
 
+// Whether each line from `start` to the file's end is just an LF or a CR LF.
+pub spec fn are_blank_lines_from(file: [u8], start: Int) -> Bool {
+  starts_line(file, start) and every i in start..file.size {
+    file[i] == '\n' or file[i] == '\r' and file.get(i + 1) == '\n'
+  }
+}
+
+// Whether `at` is the file's start, or the end of a valid record.
+pub spec fn follows_record(file: [u8], at: Int) -> Bool {
+  at == 0 or any name in 0..at {
+    starts_line(file, name) and is_record(file, name) and record_end(file, name) == at
+  }
+}
+
+// Whether cutting the file to `size` would take only blank lines, none of which is in a record.
+pub spec fn has_no_record_past(file: [u8], size: Int) -> Bool {
+  opaque
+
+  are_blank_lines_from(file, size) and follows_record(file, size) and every name in 0..file.size {
+    if is_record(file, name) { record_end(file, name) <= size }
+  }
+}
+
 // The size of a name up to its first space or tab.
 pub spec fn identifier_size(name: [u8]) -> Int {
   opaque

@@ -46,15 +46,22 @@ pub fn Input.read_into(self, start: Size, edit buffer: [u8]) {
   if @file.read_at(start, edit buffer) < buffer.size { fail @changed() }
 }
 
+// Opens the path again, to be read as if the file had been cut to `size`.
+pub fn Input.first_bytes(self, size: Size) -> Input {
+  require size <= @size
+  claim if succeeds { result.file.name == @file.name and result.size == size }
+
+  file = io.open(@path)
+  if not file.stat().is_same_file(@opened_as) { fail @changed() }
+
+  Input { path: @path, file, opened_as: @opened_as, size }
+}
+
 // Opens the path again. Returns none if that fails, or if it's now another file.
 pub fn Input.reopened(self) -> Input? {
   claim if result is some(own) { own.is_like(self) }
 
-  file = io.open(@path) catch _ { return none }
-  opened_as = file.stat() catch _ { return none }
-  if not opened_as.is_same_file(@opened_as) { return none }
-
-  Input { path: @path, file, opened_as: @opened_as, size: @size }
+  @first_bytes(@size) catch _ { return none }
 }
 
 // Reads in order from the start.

@@ -3,6 +3,7 @@
 // Prints byte ranges that divide a FASTQ file among jobs.
 import cli
 import io
+import ./blank_lines { BlankLines, Tail }
 import ./contents { Contents }
 import ./cuts { ShardCount }
 import ./input { Input }
@@ -72,6 +73,32 @@ fn plan_step_by_step(reads: Input, mates: read Input?, options: Options) -> Plan
   plan
 }
 
+fn plan_records(reads: Input, mates: read Input?, options: Options) -> Plan {
+  // Only a read of every name can show that no mate is in another shard.
+  must_confirm = options.verify or mates is not none
+  confirmed = if must_confirm { Plan.confirmed(reads, mates, options.shards) } else { none }
+  confirmed else plan_step_by_step(reads, mates, options)
+}
+
+fn without_tail(input: Input, tail: Tail?) -> Input {
+  input.first_bytes(tail?.offset else input.size)
+}
+
+// Blank lines get the blame only if there would be a plan without them. If there wouldn't, this
+// fails with whatever else is wrong.
+fn refuse_blank_lines(reads: Input, mates: read Input?, options: Options) {
+  found = BlankLines {
+    reads: Tail.of(reads),
+    mates: if mates is some(second) { Tail.of(second) } else { none },
+  }
+
+  if found.reads is none and found.mates is none { return }
+
+  cut_mates = mates.map(second => without_tail(second, found.mates))
+  _ = plan_records(without_tail(reads, found.reads), cut_mates, options)
+  fail found
+}
+
 fn check_unchanged(reads: Input, mates: read Input?) {
   reads.check_unchanged()
   if mates is some(second) { second.check_unchanged() }
@@ -103,6 +130,12 @@ fn plan_files(reads: Input, mates: read Input?, options: Options) -> Plan {
     contents.valid_files_have_no_zero(files)
   }
 
+  // Cutting a file where a refusal says to loses no part of a record.
+  claim if fails BlankLines(found) {
+    (if found.reads is some(tail) { tail.is_safe_to_cut(reads) })
+      and if found.mates is some(tail) { mates is some(second) and tail.is_safe_to_cut(second) }
+  }
+
   // With --verify or MATES, one of the two readers has confirmed the plan.
   claim if succeeds and (options.verify or mates is not none) {
     (any Plan.confirmed(_, _, _) returned swept { swept == result })
@@ -118,10 +151,10 @@ fn plan_files(reads: Input, mates: read Input?, options: Options) -> Plan {
   claim before Plan.confirmed(_, _, _) { Input.check_unchanged never called }
   claim before plan_step_by_step(_, _, _) { Input.check_unchanged never called }
 
-  // Only a read of every name can show that no mate is in another shard.
-  must_confirm = options.verify or mates is not none
-  confirmed = if must_confirm { Plan.confirmed(reads, mates, options.shards) } else { none }
-  plan = (confirmed else plan_step_by_step(reads, mates, options)) catch e {
+  plan = {
+    refuse_blank_lines(reads, mates, options)
+    plan_records(reads, mates, options)
+  } catch e {
     check_unchanged(reads, mates)  // A file that's being rewritten can look damaged.
     fail e
   }
@@ -156,6 +189,7 @@ fn main() -> u8 {
       cli.Error(error) => cli.report(error)
       io.Error(error) => io.report(exit_unreadable, "shardplan: {error}")
       probe.NoBoundary(problem) => io.report(exit_bad_data, "shardplan: {problem}")
+      BlankLines(problem) => io.report(exit_bad_data, "shardplan: {problem}")
       verify.Unconfirmed(problem) => io.report(exit_bad_data, "shardplan: {problem}")
       pairing.OutOfStep(problem) => io.report(exit_bad_data, "shardplan: {problem}")
     }

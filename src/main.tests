@@ -466,6 +466,18 @@ test "a file that changes during the run gets no plan, and isn't called damaged"
   })
 }
 
+// The offset would be that of the old contents, and a cut there could lose records.
+test "a file that changes during the run isn't said to end in blank lines" with scenarios {
+  rewritten = each(reads.repeat(2), "{reads}\n\n", "@r")
+  with_tool(() => {
+    runs = runs_with_rewrite("-n 2 --verify reads.fq", 3, "reads.fq", "{reads}\n", rewritten)
+    expect runs.size > 4
+    for run in runs {
+      expect run == refusal(2, "\"reads.fq\": it has changed since it was read")
+    }
+  })
+}
+
 // The search at the file's end first reads its last 1,024 bytes, which begin with the DNA. It reads
 // further back to find where that line starts, and then reads the line's first byte again.
 test "a line that changes between two reads of it is reported as a change" with scenarios {
@@ -503,9 +515,11 @@ test "whatever a file is rewritten with, the run reports a change" (
 }
 
 test "a disk that fails at any point gets no plan" with scenarios {
-  command = each("-n 2 reads.fq", "-n 2 reads.fq 2.fq", "-n 2 --verify reads.fq 2.fq")
+  command =
+    each("-n 2 reads.fq", "-n 2 reads.fq 2.fq", "-n 2 --verify reads.fq 2.fq", "-n 2 blank.fq 2.fq")
   with_tool(() => {
     write_file("2.fq", reads)
+    write_file("blank.fq", "{reads}\n")
     var calls_before = 0
     loop {
       main_host().edit_disk(disk => { disk.failing_calls = [calls_before] })

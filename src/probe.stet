@@ -88,7 +88,9 @@ fn lines_leading_to(edit window: Window, offset: Size) -> List<Line> {
   }
 
   claim every file: List<u8> {
-    if succeeds and (old window).shows(file) { window.shows(file) and are_lines_of(result, file) }
+    if succeeds and (old window).shows(file) {
+      window.shows(file) and are_lines_of(result, file) and offset <= (result.last()?.next else 0)
+    }
   }
 
   var lines = List<Line>()
@@ -182,6 +184,38 @@ pub fn boundary_from(edit window: Window, proposed: Size) -> Boundary {
       }
     }
   }
+}
+
+// Whether the file would have a boundary at its end, if it ended at `offset`.
+pub fn follows_records(edit window: Window, offset: Size) -> Bool {
+  require offset <= window.input.size
+  claim window.input.size == old window.input.size
+  claim every file: List<u8> {
+    if succeeds and (old window).shows(file) {
+      window.shows(file)
+        and if result and starts_line(file, offset) { fastq.follows_record(file, offset) }
+    }
+  }
+
+  lines = lines_leading_to(edit window, offset)
+  before = Excerpt {
+    lines,
+    lines_before: lines.size,
+    starts_file: lines.is_empty() or lines[0].start == 0,
+    ends_file: offset == window.input.size,
+  }
+
+  is_reading = before.allows_cut(lines.size)
+  prove every file: List<u8> {
+    if (old window).shows(file) and starts_line(file, offset) and is_reading and offset > 0 {
+      fastq.follows_record(file, offset)
+    }
+  } by {
+    prove before.offset_of(lines.size) == offset
+    excerpt.reading_has_records(before, file, lines.size, lines.size - 4)
+  }
+
+  is_reading
 }
 
 // Returns the size of a file's first four lines.

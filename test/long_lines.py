@@ -1,5 +1,5 @@
 #!/usr/bin/env python3
-"""Runs the built program, $PROGRAM, on files that have a huge line.
+"""Runs the built program, $PROGRAM, on files that have a huge line, or a huge run of blank ones.
 
 A download that has lost a part leaves a run of zeros, with no line end in it.
 """
@@ -87,8 +87,18 @@ def huge_name_without_a_mate():
     assert "aren't a pair" in run("--verify", "huge.fq", "other.fq").stderr
 
 
+def huge_run_of_blank_lines():
+    with open("blank.fq", "wb") as file:
+        file.write(filler)
+        write_run(file, b"\n")
+    result = run("blank.fq")
+    assert (result.returncode, result.stdout) == (1, ""), result
+    assert f"blank lines from byte {len(filler)} on" in result.stderr, result
+
+
 zeros_anywhere_in_a_record()
 huge_name_or_separator()
 huge_names_beside_a_cut(b"\0")
 huge_names_beside_a_cut(b"n")
 huge_name_without_a_mate()
+huge_run_of_blank_lines()

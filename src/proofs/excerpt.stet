@@ -33,7 +33,7 @@ pub proof fn cut_is_between_records(excerpt: Excerpt, file: [u8], cut: Size) {
   if cut < excerpt.lines.size { reading_has_records(excerpt, file, cut, cut) }
 }
 
-proof fn reading_has_records(excerpt: Excerpt, file: [u8], cut: Int, at: Int) {
+pub proof fn reading_has_records(excerpt: Excerpt, file: [u8], cut: Int, at: Int) {
   require excerpt.is_from(file), is_reading(excerpt, cut)
   require 0 <= at, at + 4 <= excerpt.lines.size, (at - cut).floor_mod(4) == 0
   claim is_record(file, excerpt.offset_of(at))

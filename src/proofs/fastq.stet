@@ -181,6 +181,15 @@ pub proof fn no_boundary_inside(file: [u8], start: Int, at: Int) {
   }
 }
 
+// Only a quality line could be among the blank ones. Its separator would then be the last line of
+// the record before them, and its DNA that record's separator.
+pub proof fn blank_lines_follow_every_record(file: [u8], size: Int) {
+  require are_blank_lines_from(file, size), follows_record(file, size)
+
+  about has_no_record_past(file, size)
+  claim has_no_record_past(file, size)
+}
+
 pub proof fn line_numbers_rise(file: [u8], at: Int, later: Int) {
   require starts_line(file, at) or at == file.size, 0 <= later <= file.size
   claim if at < later { line_number(file, at) < line_number(file, later) }
