@@ -1,24 +1,7 @@
 # Notes
 
 ## Open questions
-- **What should happen where no boundary can be established?** In a file of four-line records a few
-  lines always settle it, so a place that stays in doubt is damaged. The whole plan is refused there,
-  and the cut isn't moved past the damage, since a plain read couldn't confirm that plan.
-- **Should the plain read always run?** For one file it runs only with `--verify`, since it costs the
-  read of every byte that the search exists to avoid. Without it, damage far from every cut isn't seen,
-  and a cut can fall in a wrapped record if some twelve of its quality lines read as records themselves.
-  For a pair it always runs, since only every name can show that mates go to the same job.
-- **Does the plain read have to be on one core?** `--verify` reads in parts on all cores, and accepts
-  them only if they join exactly from the first byte to the last, which gives the same records. The
-  line-by-line reader runs only when that read has a doubt.
-- **Do pairs ever come interleaved in one file?** The spec only has a companion file. The records of
-  a single file are taken to be independent, and a cut may fall between any two, even `r/1` and `r/2`.
-  An option could keep them together.
-- **Is the rule for paired names too loose?** It takes `SRR9.1` and `SRR9.2` for mates, though in an SRA
-  download they're its first two reads. It also takes two names that both end in `/1`, so a copy of READS
-  passes as MATES. A stricter rule would refuse real pairs that are named in those ways.
-- **Should a change that keeps a file's size and time be caught?** It isn't. The inode's change time would
-  show it, but then a `chmod` or a new hard link during the run would refuse the plan too.
+None.
 
 ## Rules that must always hold
 1. Every record lands whole in exactly one shard.
@@ -32,7 +15,8 @@
 
 ## Other rules
 - A record is exactly four lines. Wrapped records and blank lines between or after records are damage.
-- A blank line is just an LF or a CR LF. The empty quality line of a record with no DNA is part of that record.
+- A blank line is just an LF or a CR LF. The empty quality line of a record with no DNA is part of that
+  record.
 - Blank lines at the end are blamed only if the same command would print a plan without them. If both files
   have some, the message gives both offsets. If something else is wrong too, that's reported instead.
 - A name begins with `@`, and a separator with `+`. The rest of either line, comment included, may be any
@@ -42,12 +26,15 @@
 - Quality scores are from `!` to `~`, and there's one for each DNA letter.
 - Lines end with LF or CR LF. The last line needs no ending, unless it's empty.
 - Cut k of N is the first record boundary at or after byte k × size / N, rounded down.
+- Damage at a cut refuses the whole plan. The cut isn't moved past it.
+- Without `--verify`, one file can be cut inside a wrapped record if some twelve of its quality lines read as
+  records themselves.
 - Cuts that reach the same boundary count once, so there can be fewer than N shards, and an empty file
   has none. A line on standard error says so, and the exit code is still 0.
 - Only READS is balanced. The sizes of the shards of MATES follow from it.
 - A record's mate is the record at the same position in the other file.
 - Two names are a pair if they're the same up to the first space or tab, except that one may end in 1
-  and the other in 2 after a `/`, `.` or `_`.
+  and the other in 2 after a `/`, `.` or `_`. So a copy of READS passes as MATES.
 - If a pair is out of step, and a file's first flaw is a zero, or a control byte in a name or a separator,
   that flaw's file and line are reported instead.
 - READS and MATES have to be regular files, and not the same one.

@@ -29,6 +29,13 @@ damaged or a pair is out of step, 2 for a wrong command line or a file that can'
 during the run, and 3 if the plan couldn't be written. With 1 or 2, no plan is printed. A closed pipe,
 as after `| head`, ends it quietly with 141.
 
+A name or a separator is damaged if it holds a byte below 32 other than a tab, such as the zeros that a
+failed copy leaves. Blank lines at the end of a file are refused too, and the message gives the size to
+cut it to.
+
+**A file of interleaved pairs can be cut between two mates,** since the records of a single file are
+taken to be independent. To keep pairs together, give them as two files.
+
 ## How it works
 - **One file:** it reads only a few records around each even cut, and at both ends. SIMD masks find
   the line ends and check each line's letters, until just one way of reading those lines is left. The
@@ -49,7 +56,8 @@ These times are for files that were already in memory, on four cores. Each run t
 | 2 GB of long reads | 6 ms | 0.12 s | 0.09 s | 0.15 s |
 
 From a disk, a pair or `--verify` takes as long as reading the files does. A pair is read
-up to three times if its names repeat, and naming a flaw takes up to a second for each GB before it.
+up to three times if its names repeat, and once more if it's out of step. Naming a flaw takes up to a
+second for each GB before it.
 
 ## What's proved
 The proofs run from the files' bytes to the plan that's printed. They suppose that a file holds the same
@@ -69,12 +77,16 @@ Even for damaged files:
 - The search returns a cut only if the lines around it can be read as records in exactly one way, with
   a valid record on each side where the file goes on.
 - If there's a plan with `--verify` or MATES, every record is valid and every pair's names match.
+  Neither file has a zero byte anywhere.
+- If a refusal blames blank lines, there are only blank lines from its offset on, and no valid record
+  reaches into them. A whole record ends at the offset, unless that's 0.
 - No run changes a file. A plan is printed only once both files have passed the check that they haven't
   changed, and with `--verify` or MATES, only if the fast read or the plain reader has confirmed it.
 - The table is a header, and then each shard's row once and in order.
 
 The SIMD searches, line count and line skip give the same answers as going a byte at a time. No guard in
-src/lines.stet or src/probe.stet can fail, even if the file changes while they read it.
+src/lines.stet, src/probe.stet or src/blank_lines.stet can fail, even if the file changes while they
+read it.
 
 ## What's checked on every run
 - That each file's path, size and time are at the end as they were at the start, and that its bytes end at
@@ -87,8 +99,10 @@ src/lines.stet or src/probe.stet can fail, even if the file changes while they r
   proved never to call a valid file damaged, but no proof rules out another refusal, a panic elsewhere
   or a hang.
 - That the plain reader names the right flaw and line.
+- That blank lines are blamed whenever they're all that's wrong, and only if the cut files would get a plan.
 - Parsing the command line, the text of the header and of a row, the messages and the exit codes.
 
 The tests compare plans and `--verify`'s verdicts with plain models, on generated files with and without
 damage. They change a file, or fail the disk, at each step of a run. They run the built program on
-trimmed pairs, repeated names, megabyte reads, huge runs of zeros and a sparse terabyte file.
+trimmed pairs, repeated names, megabyte reads, huge names, huge runs of zeros and of blank lines, and a
+sparse terabyte file.
