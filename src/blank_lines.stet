@@ -55,7 +55,6 @@ fn first_blank_line(edit window: Window) -> Size {
 
   var start = window.input.size
   while is_after(edit window, start, '\n') {
-    invariant start <= window.input.size
     invariant every file: List<u8> {
       if (old window).shows(file) {
         window.shows(file) and (start == file.size or are_blank_lines_from(file, start))

@@ -211,7 +211,6 @@ pub fn follows_records(edit window: Window, offset: Size) -> Bool {
       fastq.follows_record(file, offset)
     }
   } by {
-    prove before.offset_of(lines.size) == offset
     excerpt.reading_has_records(before, file, lines.size, lines.size - 4)
   }
 
