@@ -10,15 +10,21 @@ None.
 4. Paired records always go to the same job.
 5. No shard is larger than its even share of the file by as much as one record.
 6. A run that finds something wrong prints no plan, and no run changes a file.
-7. With `--verify` or MATES, a file that has a zero byte anywhere gets no plan.
-8. When a refusal blames blank lines, cutting the file at the offset given loses no part of a record.
+7. With `--verify` or MATES, a file that has a zero byte anywhere in its text gets no plan.
+8. When a refusal blames blank lines and gives an offset, cutting the file there loses no part of a record.
+9. A compressed file gets the same ranges as its unpacked text.
+10. A valid file's shards, extracted in order and joined, are exactly its text.
+11. With `--verify` or MATES, a file with a bad block gets no plan.
+12. Bytes inside a block that look like a header are never taken for one.
+13. Nothing of a shard is written until all of it has been checked.
 
 ## Other rules
 - A record is exactly four lines. Wrapped records and blank lines between or after records are damage.
 - A blank line is just an LF or a CR LF. The empty quality line of a record with no DNA is part of that
   record.
 - Blank lines at the end are blamed only if the same command would print a plan without them. If both files
-  have some, the message gives both offsets. If something else is wrong too, that's reported instead.
+  have some, the message names both, with an offset for each plain one. If something else is wrong too,
+  that's reported instead.
 - A name begins with `@`, and a separator with `+`. The rest of either line, comment included, may be any
   bytes from 32 up, and tabs. A CR that isn't part of the line's ending is damage. A separator needn't
   repeat the name.
@@ -40,3 +46,22 @@ None.
 - READS and MATES have to be regular files, and not the same one.
 - A file has changed during the run if its size or time differs at the end, its path no longer leads
   to it, or its bytes don't end where its size says. That's reported in place of any damage that was seen.
+
+### Compressed files
+- A file is compressed if its first byte is gzip's, 0x1f, which no record begins with.
+- A block may have other extra fields before or after `BC`. One with any other gzip flag, such as a file
+  name, counts as another kind of gzip.
+- A block is bad unless its data end exactly at its checksum, and match that and its size.
+- A block that says it's empty is always checked, even far from a cut.
+- If no block begins where the one before ends, and that one is bad, the message gives that one's offset.
+- A block's offset in a message is in the file. All other offsets, and line numbers, are in the text.
+
+### Extracting
+- PLAN has to be a regular file that doesn't change while it's read. All of it is checked, whichever shard
+  is asked for.
+- Each line of PLAN ends with an LF alone. Numbers have no sign or leading zero, and the first range starts
+  at 0.
+- A `block` or a `skip` that doesn't fit FILE is exit 1.
+- A range has to begin a line, and end one unless it's the last. If `skip` is 0, the byte before the range
+  isn't read, so only the job before would notice a cut inside a name, just before an `@`.
+- If FILE changes or can't be read once writing has begun, the exit code is 2, and the output is no good.
