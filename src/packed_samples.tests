@@ -1,0 +1,29 @@
+// Compressed files for the tests of several modules.
+import codec
+import crc
+import gzip
+
+// The ticket's b.gz, whose blocks start at 0, 51, 94, 122 and 185.
+pub const ticket_blocks: List<List<u8>> = [
+  "1f8b08040000000000ff0600424302003200011400ebff4072310a414347540a2b0a404949490a4072320a4ce743ec14000000",
+  "1f8b08040000000000ff0600424302002a00010c00f3ff414347540a2b0a404949490a96f84a310c000000",
+  "1f8b08040000000000ff0600424302001b0003000000000000000000",
+  "1f8b08040000000000ff0600424302003e00012000dfff4072330a414347540a2b0a404949490a4072340a414347540a2b0a404949490a39f7a12320000000",
+  "1f8b08040000000000ff0600424302001b0003000000000000000000",
+].map(line => codec.from_hex(line) else panic("it's hex"))
+
+pub const ticket_file: List<u8> = ticket_blocks.flat_map(block => block)
+
+// `before` and `after` are the extra fields on each side of BC.
+pub fn block_of(text: [u8], before: [u8] = [], after: [u8] = []) -> List<u8> {
+  packed = gzip.compress(text, :raw)
+  extra_size = before.size + 6 + after.size
+  var block: List<u8> = [0x1f, 0x8b, 8, 4, 0, 0, 0, 0, 0, 0xff]
+  block.put_le16(u16(extra_size))
+  block.extend(concat([before, "BC\u{2}\0"]))
+  block.put_le16(u16(12 + extra_size + packed.size + 8 - 1))
+  block.extend(concat([after, packed]))
+  block.put_le32(crc.crc32(0, text))
+  block.put_le32(u32(text.size))
+  block
+}
