@@ -28,15 +28,6 @@ pub fn Input.name(self) -> Str { @file.name }
 
 pub fn Input.is_same_file(self, other: Input) -> Bool { @opened_as.is_same_file(other.opened_as) }
 
-pub fn Input.read(self, start: Size, end: Size) -> List<u8> {
-  require start <= end <= @size
-  claim every file: List<u8> {
-    if succeeds and @holds(file) { result == file[start..end] }
-  }
-
-  @file.read_exact(start, end - start) else fail @changed()
-}
-
 pub fn Input.read_into(self, start: Size, edit buffer: [u8]) {
   require start + buffer.size <= @size
   claim every file: List<u8> {
@@ -63,9 +54,6 @@ pub fn Input.reopened(self) -> Input? {
 
   @first_bytes(@size) catch _ { return none }
 }
-
-// Reads in order from the start.
-pub fn Input.reader(self) -> io.Reader { @file.reader() }
 
 // The failure for a read that doesn't find what an earlier one did.
 pub fn Input.changed(self) -> io.Error { @file.error(:changed) }

@@ -105,7 +105,8 @@ fn has_open_line(input: Input) -> Bool {
     if succeeds and input.holds(file) { result == not starts_line(file, file.size) }
   }
 
-  input.size > 0 and input.read(input.size - 1, input.size)[0] != '\n'
+  var window = Window(input)
+  input.size > 0 and window.byte_at(input.size - 1) != '\n'
 }
 
 fn count_below(offsets: [Size], limit: Size) -> Size {

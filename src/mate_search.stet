@@ -2,6 +2,7 @@
 // can look like one, so a guess counts for nothing until a read of every record before it agrees.
 import ./input { Input }
 import ./names
+import ./source { Source }
 import ./window { Window }
 
 const step = 16 * 1024
@@ -11,10 +12,19 @@ const most_prefix = 256
 
 // Returns the first line that follows a line end from `start` up to `end`, and is a mate of the
 // name that `reads` has at the offset `name`.
-fn find_between(edit reads: Window, name: Size, mates: Input, start: Size, end: Size) -> Size? {
+fn find_between(
+  edit reads: Window,
+  name: Size,
+  edit mates: Source,
+  start: Size,
+  end: Size,
+) -> Size? {
+  from constants
+
   wanted = concat(["\n", names.shared_prefix(edit reads, name, most_prefix)])
-  bytes = mates.read(start, min(end + wanted.size - 1, mates.size))
-  var window = Window(mates), at: Size = 0
+  var bytes = List.filled(min(end + wanted.size - 1, mates.input.size) - start, u8(0))
+  mates.read_into(start, edit bytes)
+  var window = Window(mates.input), at: Size = 0
   while bytes[at..].find_bytes(wanted) is some(found) {
     at += found + 1
     if names.are_mates(edit reads, name, edit window, start + at) { return start + at }
@@ -35,10 +45,11 @@ pub fn guess(
 
   (first, last) = (expected - distance, min(expected + distance, mates.size))
   var low = expected, high = expected
+  var below = Source(mates), above = Source(mates)
   while low > first or high < last {
     (lower, higher) = (max(low - step, first), min(high + step, last))
-    if find_between(edit reads, name, mates, high, higher) is some(found) { return found }
-    if find_between(edit reads, name, mates, lower, low) is some(found) { return found }
+    if find_between(edit reads, name, edit above, high, higher) is some(found) { return found }
+    if find_between(edit reads, name, edit below, lower, low) is some(found) { return found }
 
     (low, high) = (lower, higher)
   }

@@ -1,15 +1,13 @@
 // Confirms a plan by a plain read from the start, a line at a time. It has the last word on
-// whatever the sweep can't confirm, and the tests compare the two. So it shares only the comparison
-// of names with the fast code: it has its own reading of lines, and its own statement of the
-// format.
-import io
-import system
+// whatever the sweep can't confirm, and the tests compare the two. So it shares only the buffer and
+// the comparison of names with the fast code: it has its own reading of lines, and its own
+// statement of the format.
 import ./contents { Contents }
 import ./fastq { are_records, is_marked_line, is_record, is_valid, next_line, record_end, text_end }
 import ./input { Input }
 import ./names
 import ./plan { Range }
-import ./window { Window }
+import ./window { Window, bulk_capacity }
 
 pub table Flaw   | message: LogLine {
   no_name        | "a record has to start with @"
@@ -30,37 +28,37 @@ pub Unconfirmed is Shown {
   fn text(self) -> LogLine { "{@file}: line {@line}: {@flaw.message}" }
 }
 
-type PlainReader { bytes: io.Reader, lines_read: Size = 0 }
+type PlainReader { window: Window, position: Size = 0, lines_read: Size = 0 }
 
-fn PlainReader.new(input: Input) -> PlainReader { PlainReader { bytes: input.reader() } }
-
-fn PlainReader.position(self) -> Int { @bytes.position() }
+fn PlainReader.new(input: Input) -> PlainReader {
+  PlainReader { window: Window(input, bulk_capacity) }
+}
 
 // Whether it's somewhere in a file that has these contents.
 spec fn PlainReader.is_in(self, file: [u8]) -> Bool {
-  io.holds(@bytes.name, file) and @bytes.end == system.no_limit and 0 <= @position() <= file.size
+  @window.shows(file) and @position <= file.size
 }
 
 // A flaw in the last line that was read.
 fn PlainReader.problem(self, flaw: Flaw) -> Unconfirmed {
-  Unconfirmed { file: @bytes.name, line: @lines_read, flaw }
+  Unconfirmed { file: @window.input.name(), line: @lines_read, flaw }
 }
 
-fn PlainReader.is_at_end(edit self) -> Bool { @bytes.fill(1) == 0 }
+fn PlainReader.is_at_end(self) -> Bool { @position == @window.input.size }
 
 // Passes over the next byte if it's this one.
 fn PlainReader.accept(edit self, byte: u8) -> Bool {
   claim every file: List<u8> {
     if succeeds and (old self).is_in(file) {
       @is_in(file)
-        and result == (file.get((old self).position()) == byte)
-        and @position() == (old self).position() + Int(result)
+        and result == (file.get((old self).position) == byte)
+        and @position == (old self).position + Int(result)
     }
   }
 
-  if @is_at_end() or @bytes.buffered()[0] != byte { return false }
+  if @window.byte_at(@position) != byte { return false }
 
-  @bytes.skip(1)
+  @position += 1
   true
 }
 
@@ -69,26 +67,27 @@ inline fn PlainReader.skip_while(edit self, is_allowed: fn(u8) -> Bool) -> Size 
   claim every file: List<u8> {
     if succeeds and (old self).is_in(file) {
       @is_in(file)
-        and @position() == (old self).position() + result
-        and (@position() == file.size or not is_allowed(file[@position()]))
-        and every i in (old self).position()..@position() { is_allowed(file[i]) }
+        and @position == (old self).position + result
+        and (@position == file.size or not is_allowed(file[@position]))
+        and every i in (old self).position..@position { is_allowed(file[i]) }
     }
   }
 
-  start = @position()
+  start = @position
   while not @is_at_end() {
     invariant every file: List<u8> {
       if (old self).is_in(file) {
-        @is_in(file) and every i in start..@position() { is_allowed(file[i]) }
+        @is_in(file) and every i in start..@position { is_allowed(file[i]) }
       }
     }
 
-    stop = @bytes.buffered().find_where(byte => not is_allowed(byte))
-    @bytes.skip(stop else @bytes.buffered().size)
+    bytes = @window.bytes_from(@position)
+    stop = bytes.find_where(byte => not is_allowed(byte))
+    @position += stop else bytes.size
     if stop is not none { break }
   }
 
-  @position() - start
+  @position - start
 }
 
 fn PlainReader.start_line(edit self) {
@@ -99,11 +98,11 @@ fn PlainReader.start_line(edit self) {
 
 // Returns the size of what's left of the line, without its LF or CR LF.
 inline fn PlainReader.finish_line(edit self, is_allowed: fn(u8) -> Bool, flaw: Flaw) -> Size {
-  spec start = (old self).position()
+  spec start = (old self).position
   claim every file: List<u8> {
     if succeeds and (old self).is_in(file) and not is_allowed('\r') and not is_allowed('\n') {
       @is_in(file)
-        and @position() == next_line(file, start)
+        and @position == next_line(file, start)
         and start + result == text_end(file, start)
         and every i in start..start + result { is_allowed(file[i]) }
     }
@@ -121,8 +120,8 @@ fn PlainReader.read_marked_line(edit self, marker: u8, flaw: Flaw) {
   claim every file: List<u8> {
     if succeeds and (old self).is_in(file) {
       @is_in(file)
-        and is_marked_line(file, (old self).position(), marker)
-        and @position() == next_line(file, (old self).position())
+        and is_marked_line(file, (old self).position, marker)
+        and @position == next_line(file, (old self).position)
     }
   }
 
@@ -134,11 +133,11 @@ fn PlainReader.read_marked_line(edit self, marker: u8, flaw: Flaw) {
 
 // Returns the line's size, without its LF or CR LF.
 inline fn PlainReader.read_line_of(edit self, is_allowed: fn(u8) -> Bool, flaw: Flaw) -> Size {
-  spec start = (old self).position()
+  spec start = (old self).position
   claim every file: List<u8> {
     if succeeds and (old self).is_in(file) and not is_allowed('\r') and not is_allowed('\n') {
       @is_in(file)
-        and start < @position() == next_line(file, start)
+        and start < @position == next_line(file, start)
         and start + result == text_end(file, start)
         and every i in start..start + result { is_allowed(file[i]) }
     }
@@ -154,8 +153,8 @@ fn PlainReader.read_rest_of_record(edit self) {
   claim every file: List<u8> {
     if succeeds and (old self).is_in(file) {
       @is_in(file) and every name: Int {
-        if is_marked_line(file, name, '@') and next_line(file, name) == (old self).position() {
-          is_record(file, name) and @position() == record_end(file, name)
+        if is_marked_line(file, name, '@') and next_line(file, name) == (old self).position {
+          is_record(file, name) and @position == record_end(file, name)
         }
       }
     }
@@ -170,7 +169,7 @@ fn PlainReader.read_rest_of_record(edit self) {
 fn PlainReader.read_record(edit self) {
   claim every file: List<u8> {
     if succeeds and (old self).is_in(file) {
-      @is_in(file) and are_records(file, (old self).position(), @position())
+      @is_in(file) and are_records(file, (old self).position, @position)
     }
   }
 
@@ -179,12 +178,12 @@ fn PlainReader.read_record(edit self) {
 }
 
 fn PlainReader.check_at(self, offset: Size) {
-  if @position() != offset { fail @problem(:not_as_planned) }
+  if @position != offset { fail @problem(:not_as_planned) }
 }
 
 spec fn PlainReader.has_read_records(self, input: Input) -> Bool {
   every file: List<u8> {
-    if input.holds(file) { @is_in(file) and are_records(file, 0, @position()) }
+    if input.holds(file) { @is_in(file) and are_records(file, 0, @position) }
   }
 }
 
@@ -199,7 +198,7 @@ pub fn confirm(reads: Input, shards: [Range]) {
     invariant reader.has_read_records(reads)
 
     reader.check_at(shard.start)
-    while reader.position() < shard.end { reader.read_record() }
+    while reader.position < shard.end { reader.read_record() }
 
     reader.check_at(shard.end)
   }
@@ -210,7 +209,7 @@ pub fn confirm(reads: Input, shards: [Range]) {
 // Fails if the file's first flaw is a zero, or a control byte in a name or a separator.
 pub fn report_overwritten(input: Input) {
   var reader = PlainReader(input)
-  while reader.position() < input.size {
+  while reader.position < input.size {
     reader.read_record() catch Unconfirmed(problem) {
       if problem.flaw is :control_byte or reader.accept(0) { fail problem }
       return
@@ -228,7 +227,7 @@ spec fn have_read_pairs(
     if files.are_in(reads, mates) and files.mates is some(mate_file) {
       first.is_in(files.reads)
         and second.is_in(mate_file)
-        and fastq.are_pairs(files.reads, 0, first.position(), mate_file, 0, second.position())
+        and fastq.are_pairs(files.reads, 0, first.position, mate_file, 0, second.position)
     }
   }
 }
@@ -248,11 +247,11 @@ pub fn confirm_pair(reads: Input, read_shards: [Range], mates: Input, mate_shard
 
     first.check_at(shard.start)
     second.check_at(mate_shards[index].start)
-    while first.position() < shard.end {
+    while first.position < shard.end {
       invariant have_read_pairs(first, reads, second, mates)
       invariant read_names.is_on(reads) and mate_names.is_on(mates)
 
-      (name, mate_name) = (first.position(), second.position())
+      (name, mate_name) = (first.position, second.position)
       first.read_name()
       second.read_name()
       if not names.are_mates(edit read_names, name, edit mate_names, mate_name) {
@@ -263,14 +262,7 @@ pub fn confirm_pair(reads: Input, read_shards: [Range], mates: Input, mate_shard
       second.read_rest_of_record()
       prove every files: Contents {
         if files.are_in(reads, mates) and files.mates is some(mate_file) {
-          fastq.are_pairs(
-            files.reads,
-            name,
-            first.position(),
-            mate_file,
-            mate_name,
-            second.position(),
-          )
+          fastq.are_pairs(files.reads, name, first.position, mate_file, mate_name, second.position)
         }
       }
     }
