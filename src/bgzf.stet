@@ -13,6 +13,46 @@ pub const trailer_size = 8
 
 pub const max_text_size = 65_536
 
+pub table Flaw | message: LogLine {
+  no_header    | "it has no gzip header, so the file is damaged or isn't all from bgzip"
+  other_gzip   | "it's compressed with gzip but isn't BGZF, so unpack the file and compress it with bgzip"
+  damaged      | "it's damaged, and doesn't match its sizes or its checksum"
+  unfinished   | "it runs past the end of the file, which may have been cut short"
+  not_empty    | "it's the last but isn't empty, so the file may have been cut short"
+}
+
+pub data BadBlock { file: Text, offset: Size, flaw: Flaw }
+
+pub BadBlock is Shown {
+  fn text(self) -> LogLine { "{@file}: the block at byte {@offset}: {@flaw.message}" }
+}
+
+// A place between two blocks, as an offset in the file and one in the text.
+pub data Edge { offset: Size, text_offset: Size }
+
+// A run of blocks. Block k is from edge k to the next.
+pub type Blocks { pub readonly edges: List<Edge> }
+  claim @edges.size > 0 and @edges[0].text_offset == 0
+
+pub fn Blocks.starting_at(offset: Size) -> Blocks {
+  Blocks { edges: [Edge { offset, text_offset: 0 }] }
+}
+
+pub fn Blocks.count(self) -> Size { @edges.size - 1 }
+
+pub fn Blocks.end(self) -> Edge { @edges[@count()] }
+
+// What a block says about itself.
+pub data Sizes { packed: Size, text: Size }
+
+pub fn Blocks.add(edit self, sizes: Sizes) {
+  last = @end()
+  @edges.push(Edge {
+    offset: last.offset + sizes.packed,
+    text_offset: last.text_offset + sizes.text,
+  })
+}
+
 // Returns a block's text, or none if the block is bad.
 pub fn unpack(block: [u8]) -> List<u8>? {
   data_start = fixed_header_size + Int(try block.le16(fixed_header_size - 2))

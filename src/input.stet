@@ -1,5 +1,6 @@
 // A file that's read in pieces, and whose size is fixed when it's opened.
 import io
+import ./bgzf { BadBlock, Blocks }
 
 pub type Input { path: Path, file: io.File, opened_as: io.Stat, pub readonly size: Size }
   claim @file.name == @path.display()
@@ -35,6 +36,22 @@ pub fn Input.read_into(self, start: Size, edit buffer: [u8]) {
   }
 
   if @file.read_at(start, edit buffer) < buffer.size { fail @changed() }
+}
+
+pub fn Input.bad_block(self, offset: Size, flaw: bgzf.Flaw) -> BadBlock {
+  BadBlock { file: @name(), offset, flaw }
+}
+
+// Returns the text of one of the file's blocks.
+pub fn Input.unpack(self, blocks: Blocks, index: Size) -> List<u8> {
+  require index < blocks.count()
+
+  (start, end) = (blocks.edges[index], blocks.edges[index + 1])
+  block = @file.read_exact(start.offset, end.offset - start.offset) else fail @changed()
+  text = bgzf.unpack(block) else fail @bad_block(start.offset, :damaged)
+  if text.size != end.text_offset - start.text_offset { fail @changed() }
+
+  text
 }
 
 // Opens the path again, to be read as if the file had been cut to `size`.
