@@ -42,6 +42,13 @@ pub fn Blocks.count(self) -> Size { @edges.size - 1 }
 
 pub fn Blocks.end(self) -> Edge { @edges[@count()] }
 
+// Returns the block that holds this byte of the text. That's never an empty one.
+pub fn Blocks.index_of(self, text_offset: Size) -> Size {
+  require text_offset < @end().text_offset
+
+  @edges.partition_point(edge => edge.text_offset <= text_offset) - 1
+}
+
 // What a block says about itself.
 pub data Sizes { packed: Size, text: Size }
 

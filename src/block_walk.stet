@@ -79,3 +79,8 @@ pub fn find_blocks(file: Input, first: Size = 0, enough: Int? = none) -> Blocks 
     }
   }
 }
+
+// Opens the file again, to be read as its text, whether or not it's compressed.
+pub fn open_text(file: Input) -> Input {
+  if file.is_compressed() { file.text_in(find_blocks(file)) } else { file.first_bytes(file.size) }
+}

@@ -1,8 +1,15 @@
-// A file that's read in pieces, and whose size is fixed when it's opened.
+// A file that's read in pieces, and whose size is fixed when it's opened. If it has `blocks`, it
+// stands for their text, and `size` is that text's.
 import io
 import ./bgzf { BadBlock, Blocks }
 
-pub type Input { path: Path, file: io.File, opened_as: io.Stat, pub readonly size: Size }
+pub type Input {
+  path: Path,
+  file: io.File,
+  opened_as: io.Stat,
+  pub readonly size: Size,
+  pub readonly blocks: Frozen<Blocks>? = none,
+}
   claim @file.name == @path.display()
 
 // Whether the file has these contents, as far as its size and every read of it have shown. Another
@@ -12,7 +19,7 @@ pub spec fn Input.holds(self, file: [u8]) -> Bool {
 }
 
 pub spec fn Input.is_like(self, other: Input) -> Bool {
-  @file.name == other.file.name and @size == other.size
+  @file.name == other.file.name and @size == other.size and @blocks == other.blocks
 }
 
 // A plan is made of offsets, so this refuses a pipe or anything else that isn't a regular file.
@@ -30,13 +37,16 @@ pub fn Input.name(self) -> Str { @file.name }
 pub fn Input.is_same_file(self, other: Input) -> Bool { @opened_as.is_same_file(other.opened_as) }
 
 pub fn Input.read_into(self, start: Size, edit buffer: [u8]) {
-  require start + buffer.size <= @size
+  require start + buffer.size <= @size, @blocks is none
   claim every file: List<u8> {
     if succeeds and @holds(file) { buffer == file[start..start + buffer.size] }
   }
 
   if @file.read_at(start, edit buffer) < buffer.size { fail @changed() }
 }
+
+// No record begins with gzip's first byte.
+pub fn Input.is_compressed(self) -> Bool { @file.read_exact(0, 1)?.first() == bgzf.magic[0] }
 
 pub fn Input.bad_block(self, offset: Size, flaw: bgzf.Flaw) -> BadBlock {
   BadBlock { file: @name(), offset, flaw }
@@ -57,12 +67,22 @@ pub fn Input.unpack(self, blocks: Blocks, index: Size) -> List<u8> {
 // Opens the path again, to be read as if the file had been cut to `size`.
 pub fn Input.first_bytes(self, size: Size) -> Input {
   require size <= @size
-  claim if succeeds { result.file.name == @file.name and result.size == size }
+  claim if succeeds {
+    result.file.name == @file.name and result.size == size and result.blocks == @blocks
+  }
 
   file = io.open(@path)
   if not file.stat().is_same_file(@opened_as) { fail @changed() }
 
-  Input { path: @path, file, opened_as: @opened_as, size }
+  Input { path: @path, file, opened_as: @opened_as, size, blocks: @blocks }
+}
+
+// Opens the path again, to be read as the text of these blocks.
+pub fn Input.text_in(self, take blocks: Blocks) -> Input {
+  var text = @first_bytes(@size)
+  text.size = blocks.end().text_offset
+  text.blocks = Frozen.of(blocks)
+  text
 }
 
 // Opens the path again. Returns none if that fails, or if it's now another file.

@@ -3,6 +3,7 @@
 // Prints byte ranges that divide a FASTQ file among jobs.
 import cli
 import io
+import ./bgzf { BadBlock }
 import ./blank_lines { BlankLines, Tail }
 import ./contents { Contents }
 import ./cuts { ShardCount }
@@ -188,6 +189,7 @@ fn main() -> u8 {
     return match e {
       cli.Error(error) => cli.report(error)
       io.Error(error) => io.report(exit_unreadable, "shardplan: {error}")
+      BadBlock(problem) => io.report(exit_bad_data, "shardplan: {problem}")
       probe.NoBoundary(problem) => io.report(exit_bad_data, "shardplan: {problem}")
       BlankLines(problem) => io.report(exit_bad_data, "shardplan: {problem}")
       verify.Unconfirmed(problem) => io.report(exit_bad_data, "shardplan: {problem}")

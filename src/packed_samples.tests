@@ -27,3 +27,21 @@ pub fn block_of(text: [u8], before: [u8] = [], after: [u8] = []) -> List<u8> {
   block.put_le32(u32(text.size))
   block
 }
+
+// The blocks' texts: one of each size for as long as the text lasts, the rest, and an empty one.
+pub fn pieces_of(text: [u8], sizes: [u8]) -> List<List<u8>> {
+  var pieces = List<List<u8>>(), done: Size = 0
+  for size in sizes {
+    piece = text[done..].first_items(size)
+    pieces.push(piece)
+    done += piece.size
+  }
+
+  pieces.push(text[done..])
+  pieces.push([])
+  pieces
+}
+
+pub fn packed(text: [u8], sizes: [u8] = []) -> List<u8> {
+  pieces_of(text, sizes).flat_map(piece => block_of(piece))
+}

@@ -3,6 +3,7 @@ part proofs/plan
 
 import io
 import ./balance { is_balanced, is_next_cut }
+import ./bgzf { BadBlock }
 import ./contents { Contents, Cut }
 import ./cuts { ShardCount, find_cuts }
 import ./fastq { are_records, is_valid }
@@ -177,6 +178,7 @@ pub fn Plan.confirmed(reads: Input, mates: read Input?, shards: ShardCount) -> P
   cuts = sweep.confirmed_cuts(reads, mates, shards) catch e {
     match e {
       io.Error(error) => fail error
+      BadBlock(problem) => fail problem
       probe.NoBoundary(_) | pairing.OutOfStep(_) | record_reader.Doubt(_) => return none
     }
   }

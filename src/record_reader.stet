@@ -2,6 +2,7 @@
 // search for cuts, so it has its own statement of the format. It only says that something is wrong,
 // and leaves the plain reader to say what.
 import io
+import ./bgzf { BadBlock }
 import ./fastq { are_pairs, are_records, next_line }
 import ./input { Input }
 import ./names
@@ -89,7 +90,7 @@ fn RecordReader.read_record(edit self) {
 }
 
 // Returns what's ahead, which is enough for a short record unless the file ends first.
-fn RecordReader.ahead(edit self) -> edit [u8] fails io.Error {
+fn RecordReader.ahead(edit self) -> edit [u8] fails io.Error | BadBlock {
   @window.at_least(short_records.reach, @position)
 }
 

@@ -1,19 +1,48 @@
 // Reads a file for one core. Cores that share an open file slow each other down, so one that makes
-// many reads opens its own.
+// many reads opens its own. A compressed file is unpacked a block at a time.
+import ./bgzf { Blocks }
 import ./input { Input }
 
 const shared_reads = 16
 
-pub type Source { pub readonly input: read Input, read_count: Size, own_input: Input? }
+// A block's text, and its offset in the whole text.
+type Unpacked { start: Size = 0, text: List<u8> = [] }
+
+pub type Source {
+  pub readonly input: read Input,
+  read_count: Size,
+  own_input: Input?,
+  last_block: Unpacked = Unpacked {},
+}
   claim if @own_input is some(own) { own.is_like(@input) }
 
 pub fn Source.new(input: Input) -> Source { Source { input, read_count: 0, own_input: none } }
+
+fn Source.unpack_into(edit self, blocks: Blocks, start: Size, edit buffer: [u8]) {
+  var done: Size = 0
+  while done < buffer.size {
+    offset = start + done
+    if not (@last_block.start <= offset < @last_block.start + @last_block.text.size) {
+      index = blocks.index_of(offset)
+      @last_block = Unpacked {
+        start: blocks.edges[index].text_offset,
+        text: @input.unpack(blocks, index),
+      }
+    }
+
+    piece = @last_block.text[offset - @last_block.start..].first_items(buffer.size - done)
+    buffer[done..done + piece.size].copy_from(piece)
+    done += piece.size
+  }
+}
 
 pub fn Source.read_into(edit self, start: Size, edit buffer: [u8]) {
   require start + buffer.size <= @input.size
   claim every file: List<u8> {
     if succeeds and @input.holds(file) { buffer == file[start..start + buffer.size] }
   }
+
+  if @input.blocks is some(blocks) { return @unpack_into(blocks.value, start, edit buffer) }
 
   @read_count += 1
   if @read_count == shared_reads { @own_input = @input.reopened() }

@@ -1,5 +1,8 @@
 import io
 import system { FakeDisk }
+import ./bgzf { BadBlock }
+import ./block_walk { open_text }
+import ./packed_samples { packed, ticket_file }
 import ./samples { input_of }
 
 with Fs, Disk, FileInfo, FileControl = FakeDisk.new()
@@ -26,4 +29,31 @@ test "a file that shrinks during a long read is reported" {
   for offset in 0..each(1, shared_reads - 1, shared_reads) { _ = byte_at(edit source, offset) }
   io.open_to_write("reads.fq").resize(50)
   expect byte_at(edit source, 50) fails io.Error { reason: :changed, .. }
+}
+
+test "reads of a compressed file give its text, in any order" (
+  contents: List<u8>,
+  sizes: List<u8>,
+  reads: List<(u8, u8)>,
+) {
+  input = open_text(input_of(packed(contents, sizes.map(size => size % 8))))
+  expect input.size == contents.size
+
+  var source = Source(input)
+  for (position, size) in reads {
+    start = Int(position) % (contents.size + 1)
+    expected = contents[start..].first_items(size)
+    var buffer = List.filled(expected.size, u8(0))
+    source.read_into(start, edit buffer)
+    expect buffer == expected
+  }
+}
+
+test "a bad block fails just the reads that need it" {
+  var file = copy ticket_file
+  file[149] = 'C'
+  input = open_text(input_of(file))
+  var source = Source(input)
+  expect byte_at(edit source, 32) fails BadBlock { offset: 122, flaw: :damaged, .. }
+  expect byte_at(edit source, 31) == '\n'
 }

@@ -7,6 +7,7 @@
 import cores
 import io
 import ./balance { even_cut_after, is_next_cut }
+import ./bgzf { BadBlock }
 import ./contents { Contents, Cut, file_start }
 import ./cuts { ShardCount, find_cuts, next_even_cut }
 import ./fastq { are_records, is_valid }
@@ -228,7 +229,7 @@ fn run_jobs(
   reads: Input,
   mates: read Input?,
   shards: ShardCount,
-  job_end: concurrent fn(Cut) -> Cut fails io.Error | probe.NoBoundary | Doubt,
+  job_end: concurrent fn(Cut) -> Cut fails io.Error | BadBlock | probe.NoBoundary | Doubt,
 ) -> List<Cut> {
   claim if succeeds { are_confirmed(reads, mates, shards, result) } except [job_end]
 

@@ -1,6 +1,7 @@
 // A buffer that slides over a file, forward or backward, so that a line of any length takes the
 // same memory. It reads little after a jump, and more each time that it has to go on.
 import io
+import ./bgzf { BadBlock }
 import ./input { Input }
 import ./search { Class }
 import ./source { Source }
@@ -92,7 +93,7 @@ pub fn Window.center_on(edit self, start: Size, spread: Size = 0) {
 }
 
 // Returns one or more bytes, of which the first is at `offset`.
-pub inline fn Window.bytes_from(edit self, offset: Size) -> edit [u8] fails io.Error {
+pub inline fn Window.bytes_from(edit self, offset: Size) -> edit [u8] fails io.Error | BadBlock {
   require offset < @input.size
 
   if not @has(offset) { @load(offset, @next_read_size()) }
@@ -110,7 +111,8 @@ pub inline fn Window.byte_at(edit self, offset: Size) -> u8? {
 }
 
 // Returns `count` or more bytes from `offset` on, if the file and the capacity allow.
-pub fn Window.at_least(edit self, count: Size, offset: Size) -> edit [u8] fails io.Error {
+pub fn Window.at_least(edit self, count: Size, offset: Size) -> edit [u8]
+    fails io.Error | BadBlock {
   require offset <= @input.size
 
   if not @covers(offset, offset + count) { @load(offset, @next_read_size()) }
@@ -118,7 +120,7 @@ pub fn Window.at_least(edit self, count: Size, offset: Size) -> edit [u8] fails 
 }
 
 // Returns one or more bytes, of which the last is just before `offset`.
-pub inline fn Window.bytes_before(edit self, offset: Size) -> edit [u8] fails io.Error {
+pub inline fn Window.bytes_before(edit self, offset: Size) -> edit [u8] fails io.Error | BadBlock {
   require 0 < offset <= @input.size
 
   if not @has(offset - 1) {
