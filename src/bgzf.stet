@@ -49,6 +49,17 @@ pub fn Blocks.index_of(self, text_offset: Size) -> Size {
   @edges.partition_point(edge => edge.text_offset <= text_offset) - 1
 }
 
+// Where a byte of text is: the file offset of its block, and how much of that block's text is
+// before it.
+pub data Position { block: Size, skip: Size }
+
+pub fn Blocks.position_of(self, text_offset: Size) -> Position {
+  require text_offset < @end().text_offset
+
+  edge = @edges[@index_of(text_offset)]
+  Position { block: edge.offset, skip: text_offset - edge.text_offset }
+}
+
 // What a block says about itself.
 pub data Sizes { packed: Size, text: Size }
 

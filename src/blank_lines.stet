@@ -8,11 +8,16 @@ import ./lines { line_at }
 import ./probe
 import ./window { Window }
 
-// A file's blank lines, from `offset` to its end.
-pub data Tail { file: Text, offset: Size }
+// A file's blank lines, from `offset` to the end of its text.
+pub data Tail { file: Text, offset: Size, is_compressed: Bool }
 
 pub Tail is Shown {
   fn text(self) -> LogLine {
+    // Cutting a compressed file at an offset in its text would ruin it.
+    if @is_compressed {
+      return "{@file}: its text ends in blank lines, so unpack it, remove them and compress it again"
+    }
+
     "{@file}: it has only blank lines from byte {@offset} on, so cut it to that size"
   }
 }
@@ -85,5 +90,5 @@ pub fn Tail.of(input: Input) -> Tail? {
     if offset == input.size or not probe.follows_records(edit window, offset) { return none }
   }
 
-  Tail { file: input.name(), offset }
+  Tail { file: input.name(), offset, is_compressed: input.blocks is not none }
 }

@@ -5,6 +5,7 @@ import cli
 import io
 import ./bgzf { BadBlock }
 import ./blank_lines { BlankLines, Tail }
+import ./block_walk { open_text }
 import ./contents { Contents }
 import ./cuts { ShardCount }
 import ./input { Input }
@@ -15,6 +16,7 @@ import ./verify
 
 // Prints balanced byte ranges that divide a FASTQ file among jobs, without splitting a record.
 // MATES is a companion file of paired records, which is cut at the same records as READS.
+// Either may be compressed with bgzip.
 data Options {
   reads: cli.File,
   mates: cli.File?,
@@ -100,6 +102,12 @@ fn refuse_blank_lines(reads: Input, mates: read Input?, options: Options) {
   fail found
 }
 
+// All the rules are about the files' text, whether or not it's compressed.
+fn plan_text(reads: Input, mates: read Input?, options: Options) -> Plan {
+  refuse_blank_lines(reads, mates, options)
+  plan_records(reads, mates, options).with_positions(reads, mates)
+}
+
 fn check_unchanged(reads: Input, mates: read Input?) {
   reads.check_unchanged()
   if mates is some(second) { second.check_unchanged() }
@@ -152,10 +160,7 @@ fn plan_files(reads: Input, mates: read Input?, options: Options) -> Plan {
   claim before Plan.confirmed(_, _, _) { Input.check_unchanged never called }
   claim before plan_step_by_step(_, _, _) { Input.check_unchanged never called }
 
-  plan = {
-    refuse_blank_lines(reads, mates, options)
-    plan_records(reads, mates, options)
-  } catch e {
+  plan = plan_text(open_text(reads), mates.map(file => open_text(file)), options) catch e {
     check_unchanged(reads, mates)  // A file that's being rewritten can look damaged.
     fail e
   }

@@ -1,6 +1,8 @@
 // These tests run the real main on a simulated machine.
+import gzip
 import sim
 import server/scenarios { CommandResult, main_host, run_command, start_command, write_file }
+import ./packed_samples { block_of, packed, pieces_of, ticket_file }
 import ./samples { Damage, Record, Sample, model_names }
 
 // Four records of 16 bytes, whose quality lines begin like names.
@@ -420,13 +422,161 @@ test "a file that's cut anywhere in a record isn't said to end in blank lines" w
   })
 }
 
+// Spaces in the rows stand for tabs.
+fn table_of(rows: [Str]) -> Text { rows.map(row => row.replace(" ", "\t") + "\n").join("") }
+
+test "a compressed file's plan has each shard's block and skip" with scenarios {
+  with_tool(() => {
+    write_file("b.gz", ticket_file)
+    expect run_command("-n 4 b.gz") == CommandResult {
+      stdout: table_of([
+        "shard start end block skip",
+        "1 0 16 0 0",
+        "2 16 32 0 16",
+        "3 32 48 122 0",
+        "4 48 64 122 16",
+      ]),
+    }
+
+    expect run_command("-n 2 reads.fq b.gz") == CommandResult {
+      stdout: table_of([
+        "shard start end mate_start mate_end mate_block mate_skip",
+        "1 0 32 0 32 0 0",
+        "2 32 64 32 64 122 0",
+      ]),
+    }
+  })
+}
+
+// Adds a block and a skip to each row of a table, for the offset that's in this column.
+fn model_with_positions(plan: Str, column: Size, prefix: Str, pieces: [List<u8>]) -> Text {
+  rows = plan.lines()
+  var extended = "{rows[0]}\t{prefix}block\t{prefix}skip\n"
+  for row in rows[1..] {
+    var block = 0, skip = row.split('\t').get(column)?.to_int() else panic("it's a number")
+    for piece in pieces {
+      if skip < piece.size { break }
+      (block, skip) = (block + block_of(piece).size, skip - piece.size)
+    }
+
+    extended.add("{row}\t{block}\t{skip}\n")
+  }
+
+  extended
+}
+
+// A file is plain if it has no sizes for its blocks.
+fn stored(text: [u8], sizes: List<u8>?) -> List<u8> {
+  if sizes is some(block_sizes) { packed(text, block_sizes) } else { copy text }
+}
+
+test "compressed files get the plan or the refusal that their text does" (
+  sample: Sample,
+  damage: (Damage?, Damage?),
+  sizes: (List<u8>?, List<u8>?),
+  shards: FewShards,
+) with scenarios {
+  first = samples.damaged(sample.text(" 1"), [damage.0])
+  second = samples.damaged(sample.text(" 2 comment"), [damage.1])
+  with_tool(() => {
+    for operands in ["1.fq", "--verify 1.fq", "1.fq 2.fq"] {
+      write_file("1.fq", first)
+      write_file("2.fq", second)
+      plain = run_command("-n {shards} {operands}")
+      var expected = copy plain.stdout
+      if plain.exit_code == 0 and sizes.0 is some(block_sizes) {
+        expected = model_with_positions(expected, 1, "", pieces_of(first, block_sizes))
+      }
+
+      if plain.exit_code == 0 and operands.contains("2.fq") and sizes.1 is some(block_sizes) {
+        expected = model_with_positions(expected, 3, "mate_", pieces_of(second, block_sizes))
+      }
+
+      var message = copy plain.stderr
+      for (name, text, block_sizes) in [("1.fq", first, sizes.0), ("2.fq", second, sizes.1)] {
+        write_file(name, stored(text, block_sizes))
+        if block_sizes is not none and samples.model_valid_size(text) is some(size) {
+          message = message.replace(blank_lines_in(name, size), blank_lines_in_text(name))
+        }
+      }
+
+      expect run_command("-n {shards} {operands}")
+        == CommandResult { exit_code: plain.exit_code, stdout: expected, stderr: message }
+    }
+  })
+}
+
+fn blank_lines_in_text(file: Str) -> Text {
+  "\"{file}\": its text ends in blank lines, so unpack it, remove them and compress it again"
+}
+
+test "blank lines in compressed text get no size to cut to" with scenarios {
+  with_tool(() => {
+    write_file("a.fq", "{reads}\n")
+    write_file("b.gz", packed("{reads}\r\n\n", [65]))
+    expect run_command("-n 2 b.gz") == refusal(1, blank_lines_in_text("b.gz"))
+    expect run_command("-n 2 a.fq b.gz")
+      == refusal(1, "{blank_lines_in("a.fq", 64)}; {blank_lines_in_text("b.gz")}")
+  })
+}
+
+fn bad_block_at(offset: Int, flaw: Str) -> CommandResult {
+  refusal(1, "\"b.gz\": the block at byte {offset}: {flaw}")
+}
+
+const damaged_block = "it's damaged, and doesn't match its sizes or its checksum"
+const last_block_has_text = "it's the last but isn't empty, so the file may have been cut short"
+
+test "a compressed file gets no plan if it's cut short, damaged or not all BGZF" with scenarios {
+  with_tool(() => {
+    write_file("b.gz", ticket_file[..94])
+    expect run_command("-n 1 b.gz") == bad_block_at(51, last_block_has_text)
+
+    write_file("b.gz", concat([ticket_file[..149], "C", ticket_file[150..]]))
+    expect run_command("-n 1 --verify b.gz") == bad_block_at(122, damaged_block)
+
+    write_file("b.gz", concat([ticket_file, gzip.compress(reads), ticket_file]))
+    expect run_command("-n 1 b.gz") == bad_block_at(
+      213,
+      "it's compressed with gzip but isn't BGZF, so unpack the file and compress it with bgzip",
+    )
+  })
+}
+
+test "a block far from every cut is unpacked just with --verify or MATES" with scenarios {
+  side = packed(reads.repeat(40))
+  with_tool(() => {
+    write_file("a.fq", reads.repeat(81))
+    write_file("b.gz", concat([side, ticket_file[..149], "C", ticket_file[150..], side]))
+    expect run_command("-n 1 b.gz").exit_code == 0
+    for operands in ["--verify b.gz", "a.fq b.gz", "b.gz a.fq"] {
+      expect run_command("-n 1 {operands}") == bad_block_at(side.size + 122, damaged_block)
+    }
+  })
+}
+
+test "--verify names the block in which a bit has changed" with scenarios {
+  (start, end) = each((51, 94), (94, 122), (122, 185), (185, 213))
+  with_tool(() => {
+    for at in start..end {
+      // Nothing depends on a header's time, level or system.
+      if at - start is 4..=9 { continue }
+
+      write_file("b.gz", concat([ticket_file[..at], [ticket_file[at] ^ 1], ticket_file[at + 1..]]))
+      run = run_command("-n 1 --verify b.gz")
+      expect run.exit_code == 1 and run.stdout == ""
+      expect run.stderr.contains("\"b.gz\": the block at byte {start}: ")
+    }
+  })
+}
+
 // Runs the command once for each of its file operations from `first` on, and rewrites the file just
 // before that one.
 fn runs_with_rewrite(
   command: Str,
   first: Int,
   file: Str,
-  original: Str,
+  original: [u8],
   rewritten: [u8],
 ) -> List<CommandResult> {
   var runs = List<CommandResult>()
@@ -514,11 +664,29 @@ test "whatever a file is rewritten with, the run reports a change" (
   })
 }
 
+test "a compressed file that changes during the run isn't called damaged" with scenarios {
+  rewritten = each(packed(reads), copy ticket_file[..100], copy reads.bytes)
+  with_tool(() => {
+    runs = runs_with_rewrite("-n 2 --verify b.gz", 3, "b.gz", ticket_file, rewritten)
+    expect runs.size > 4
+    for run in runs {
+      expect run == refusal(2, "\"b.gz\": it has changed since it was read")
+    }
+  })
+}
+
 test "a disk that fails at any point gets no plan" with scenarios {
-  command =
-    each("-n 2 reads.fq", "-n 2 reads.fq 2.fq", "-n 2 --verify reads.fq 2.fq", "-n 2 blank.fq 2.fq")
+  command = each(
+    "-n 2 reads.fq",
+    "-n 2 reads.fq 2.fq",
+    "-n 2 --verify reads.fq 2.fq",
+    "-n 2 blank.fq 2.fq",
+    "-n 2 b.gz",
+    "-n 2 reads.fq b.gz",
+  )
   with_tool(() => {
     write_file("2.fq", reads)
+    write_file("b.gz", ticket_file)
     write_file("blank.fq", "{reads}\n")
     var calls_before = 0
     loop {

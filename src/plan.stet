@@ -3,7 +3,7 @@ part proofs/plan
 
 import io
 import ./balance { is_balanced, is_next_cut }
-import ./bgzf { BadBlock }
+import ./bgzf { BadBlock, Position }
 import ./contents { Contents, Cut }
 import ./cuts { ShardCount, find_cuts }
 import ./fastq { are_records, is_valid }
@@ -16,9 +16,14 @@ import ./sweep
 // The bytes from `start` up to, but not including, `end`.
 pub data Range { start: Size, end: Size }
 
-// Each shard's range in the first file, and in the companion if there is one.
-pub data Plan { reads: List<Range>, mates: List<Range>? = none }
-  where mates is none or mates?.size == reads.size
+// Each shard's range in the first file, and in the companion if there is one. For a compressed
+// file, it also has where each range starts among the blocks.
+pub data Plan {
+  reads: List<Range>,
+  mates: List<Range>? = none,
+  positions: List<Position>? = none,
+  mate_positions: List<Position>? = none,
+} where mates is none or mates?.size == reads.size
 
 // Whether the ranges run from 0 to `size` in order, with no gap or overlap, and none is empty.
 spec fn divides(ranges: [Range], size: Int) -> Bool {
@@ -188,16 +193,47 @@ pub fn Plan.confirmed(reads: Input, mates: read Input?, shards: ShardCount) -> P
   Plan.between(cuts, has_mates: mates is not none)
 }
 
-fn Plan.header(self) -> Str {
-  if @mates is none { "shard\tstart\tend\n" } else { "shard\tstart\tend\tmate_start\tmate_end\n" }
+fn positions_in(input: Input, ranges: [Range]) -> List<Position>? {
+  blocks = try input.blocks
+  ranges.map(range => blocks.position_of(range.start))
+}
+
+pub fn Plan.with_positions(take self, reads: Input, mates: read Input?) -> Plan {
+  @positions = positions_in(reads, @reads)
+  if mates is some(input) and @mates is some(ranges) {
+    @mate_positions = positions_in(input, ranges)
+  }
+
+  self
+}
+
+// Which of the optional columns a table has.
+pub data Layout { has_mates: Bool, has_blocks: Bool, has_mate_blocks: Bool }
+
+pub fn Layout.header(self) -> Text {
+  var header = "shard\tstart\tend"
+  if @has_mates { header.add("\tmate_start\tmate_end") }
+  if @has_blocks { header.add("\tblock\tskip") }
+  if @has_mate_blocks { header.add("\tmate_block\tmate_skip") }
+  header + "\n"
+}
+
+fn Plan.header(self) -> Text {
+  Layout {
+    has_mates: @mates is not none,
+    has_blocks: @positions is not none,
+    has_mate_blocks: @mate_positions is not none,
+  }.header()
 }
 
 fn Plan.row(self, index: Size) -> Text {
   require index < @reads.size
 
-  range = @reads[index]
-  mates = @mates else return "{index + 1}\t{range.start}\t{range.end}\n"
-  "{index + 1}\t{range.start}\t{range.end}\t{mates[index].start}\t{mates[index].end}\n"
+  var row = "{index + 1}\t{@reads[index].start}\t{@reads[index].end}"
+  if @mates is some(mates) { row.add("\t{mates[index].start}\t{mates[index].end}") }
+  if @positions is some(starts) { row.add("\t{starts[index].block}\t{starts[index].skip}") }
+  if @mate_positions is some(starts) { row.add("\t{starts[index].block}\t{starts[index].skip}") }
+  row + "\n"
 }
 
 pub fn Plan.print_table(self) fails io.Error {

@@ -40,7 +40,6 @@ pub data NoBoundary { file: Text, start: Size, end: Size, place: Place }
 
 pub table Place | problem: LogLine {
   start         | "it doesn't start with a four-line FASTQ record"
-  compressed    | "it's compressed with gzip, and has to be unpacked before it can be divided"
   middle        | "there's no certain boundary for a cut, since the records there are damaged"
   end           | "it doesn't end with a whole record, and may have been cut short"
 }
@@ -49,12 +48,10 @@ pub NoBoundary is Shown {
   fn text(self) -> LogLine { "{@file}: bytes {@start} to {@end}: {@place.problem}" }
 }
 
-const gzip_first_byte = 0x1f
-
 fn no_boundary(input: Input, proposed: Size, lines: [Line]) -> NoBoundary {
   (some(first), some(last)) = (lines.first(), lines.last()) else panic("no lines fit any reading")
   place: Place = if proposed == 0 {
-    if first.first == gzip_first_byte { :compressed } else { :start }
+    :start
   } else if proposed == input.size {
     :end
   } else {

@@ -75,7 +75,7 @@ test "a file that's cut short anywhere in a record has no boundary at its end" {
 
 test "other formats are refused at their start" {
   expect boundary_in(input_of(">chr1\nACGT\n"), 0) fails NoBoundary { place: :start, .. }
-  expect boundary_in(input_of([0x1f, 0x8b, 8, 0]), 0) fails NoBoundary { place: :compressed, .. }
+  expect boundary_in(input_of([0x1f, 0x8b, 8, 0]), 0) fails NoBoundary { place: :start, .. }
 }
 
 test "one changed byte never moves a cut into a record" (sample: Sample, position: u16, which: u8) {

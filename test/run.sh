@@ -26,6 +26,7 @@ diff expected out
 gzip -c reads.fq > reads.fq.gz
 expect_exit 1 "$PROGRAM" -n 2 reads.fq.gz
 expect_text err 'compressed with gzip'
+expect_text err 'bgzip'
 
 # A pipe has no size, and mustn't be taken for an empty file.
 mkfifo pipe
