@@ -5,6 +5,9 @@ import ./input { Input }
 
 const shared_reads = 16
 
+// A search goes back and forth over a few records, and a long read can span several blocks.
+const kept_blocks = 8
+
 // A block's text, and its offset in the whole text.
 type Unpacked { start: Size = 0, text: List<u8> = [] }
 
@@ -12,25 +15,27 @@ pub type Source {
   pub readonly input: read Input,
   read_count: Size,
   own_input: Input?,
-  last_block: Unpacked = Unpacked {},
+  recent: List<Unpacked> = [],
 }
   claim if @own_input is some(own) { own.is_like(@input) }
 
 pub fn Source.new(input: Input) -> Source { Source { input, read_count: 0, own_input: none } }
 
 fn Source.unpack_into(edit self, blocks: Blocks, start: Size, edit buffer: [u8]) {
+  @recent.grow_to(kept_blocks, Unpacked {})
   var done: Size = 0
   while done < buffer.size {
     offset = start + done
-    if not (@last_block.start <= offset < @last_block.start + @last_block.text.size) {
-      index = blocks.index_of(offset)
-      @last_block = Unpacked {
+    index = blocks.index_of(offset)
+    edit block = @recent[index % kept_blocks]
+    if not (block.start <= offset < block.start + block.text.size) {
+      block = Unpacked {
         start: blocks.edges[index].text_offset,
         text: @input.unpack(blocks, index),
       }
     }
 
-    piece = @last_block.text[offset - @last_block.start..].first_items(buffer.size - done)
+    piece = block.text[offset - block.start..].first_items(buffer.size - done)
     buffer[done..done + piece.size].copy_from(piece)
     done += piece.size
   }
