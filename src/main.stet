@@ -1,6 +1,7 @@
 // shardplan -n N [--verify] READS [MATES]
+// shardplan --plan PLAN --extract K [--mate] FILE
 //
-// Prints byte ranges that divide a FASTQ file among jobs.
+// Prints byte ranges that divide a FASTQ file among jobs, or the text of one of them.
 import cli
 import io
 import ./bgzf { BadBlock }
@@ -8,34 +9,49 @@ import ./blank_lines { BlankLines, Tail }
 import ./block_walk { open_text }
 import ./contents { Contents }
 import ./cuts { ShardCount }
+import ./extract
 import ./input { Input }
 import ./pairing
 import ./plan { Plan }
 import ./probe
+import ./saved_plan { BadPlan, Shard }
 import ./verify
 
 // Prints balanced byte ranges that divide a FASTQ file among jobs, without splitting a record.
 // MATES is a companion file of paired records, which is cut at the same records as READS.
 // Either may be compressed with bgzip.
-data Options {
+// With --plan and --extract, it takes one of those files, and prints the text of one shard.
+data Arguments {
   reads: cli.File,
   mates: cli.File?,
-  shards: ShardCount,  // how many jobs to divide the file among
-  verify: Bool,        // first read every record to confirm the plan, as it does with MATES
+  shards: ShardCount?,  // how many jobs to divide the file among (required to plan)
+  verify: Bool,         // first read every record to confirm the plan, as it does with MATES
+  plan: cli.File?,      // a saved plan to extract from
+  extract: Int?,        // the number of the shard to print
+  mate: Bool,           // the file to extract from is the plan's MATES
 }
 
-Options is cli.Cli {
-  reads as "READS", mates as "MATES", shards as "-n --shards N"
+Arguments is cli.Cli {
+  reads as "READS",
+  mates as "MATES",
+  shards as "-n --shards N",
+  plan as "--plan PLAN",
+  extract as "--extract K"
 }
+
+// How to plan.
+data Options { shards: ShardCount, verify: Bool }
 
 // No run changes a file, and one that finds something wrong prints no plan.
 claim never uses files except [files.read]
-claim never uses Stdout except [Plan.print_table, cli.read, cli.report]
+claim never uses Stdout except [Plan.print_table, extract.write_shard, cli.read, cli.report]
 claim before Plan.print_table(printed) { last plan_files returned made and printed == made }
 
 const exit_bad_data: u8 = 1
 const exit_unreadable: u8 = 2
 const exit_output_lost: u8 = 3
+
+fn wrong_usage(message: LogLine) -> u8 { cli.report(cli.invalid("shardplan", message)) }
 
 // Zeros in place of line ends put a pair out of step, but the counts don't say which file has them,
 // or where. The sweep goes first, since it can clear a valid file much sooner.
@@ -169,17 +185,18 @@ fn plan_files(reads: Input, mates: read Input?, options: Options) -> Plan {
   plan
 }
 
-fn make_plan(options: Options) -> Plan {
+fn make_plan(arguments: Arguments, shards: ShardCount) -> Plan {
   // The plan is for the files and the options that were asked for.
   claim before plan_files(first, second, given) {
-    first.name() == options.reads.path().display()
-      and second?.name() == options.mates?.path().display()
-      and given.shards == options.shards
-      and given.verify == options.verify
+    first.name() == arguments.reads.path().display()
+      and second?.name() == arguments.mates?.path().display()
+      and given.shards == shards
+      and given.verify == arguments.verify
   }
 
-  reads = Input.open(options.reads.path())
-  mates_file = options.mates else return plan_files(reads, none, options)
+  options = Options { shards, verify: arguments.verify }
+  reads = Input.open(arguments.reads.path())
+  mates_file = arguments.mates else return plan_files(reads, none, options)
   mates = Input.open(mates_file.path())
   if reads.is_same_file(mates) {
     fail cli.invalid("shardplan", "READS and MATES are the same file")
@@ -188,9 +205,13 @@ fn make_plan(options: Options) -> Plan {
   plan_files(reads, mates, options)
 }
 
-fn main() -> u8 {
-  options = cli.read<Options>("shardplan") catch e { return cli.report(e) }
-  plan = make_plan(options) catch e {
+fn run_planning(arguments: Arguments) -> u8 {
+  claim before make_plan(_, given) { given == arguments.shards }
+
+  if arguments.mate { return wrong_usage("--mate needs --plan and --extract") }
+
+  shards = arguments.shards else return wrong_usage("--shards is needed")
+  plan = make_plan(arguments, shards) catch e {
     return match e {
       cli.Error(error) => cli.report(error)
       io.Error(error) => io.report(exit_unreadable, "shardplan: {error}")
@@ -206,9 +227,50 @@ fn main() -> u8 {
     return io.report(exit_output_lost, "shardplan: the plan wasn't written in full: {e}")
   }
 
-  if plan.reads.size < options.shards {
-    Log.line("shardplan: the records fill only {plan.reads.size} of the {options.shards} shards")
+  if plan.reads.size < shards {
+    Log.line("shardplan: the records fill only {plan.reads.size} of the {shards} shards")
   }
 
   0
+}
+
+fn read_shard(plan: Input, number: Int, is_mate: Bool) -> Shard {
+  shard = saved_plan.find_shard(plan, number, is_mate) catch e {
+    plan.check_unchanged()  // A table that's being written can look unfinished.
+    fail e
+  }
+
+  plan.check_unchanged()
+  shard
+}
+
+fn run_extraction(arguments: Arguments) -> u8 {
+  plan_file = arguments.plan else return wrong_usage("--extract needs --plan")
+  number = arguments.extract else return wrong_usage("--plan needs --extract")
+  if arguments.shards is not none or arguments.verify or arguments.mates is not none {
+    return wrong_usage("--extract takes one file, and neither --shards nor --verify")
+  }
+
+  {
+    shard = read_shard(Input.open(plan_file.path()), number, arguments.mate)
+    extract.write_shard(Input.open(arguments.reads.path()), shard)
+  } catch e {
+    return match e {
+      io.Error(error) => io.report(exit_unreadable, "shardplan: {error}")
+      BadPlan(problem) => io.report(exit_unreadable, "shardplan: {problem}")
+      BadBlock(problem) => io.report(exit_bad_data, "shardplan: {problem}")
+      extract.Mismatch(problem) => io.report(exit_bad_data, "shardplan: {problem}")
+      extract.OutputLost(lost) =>
+        io.report(exit_output_lost, "shardplan: the shard wasn't written in full: {lost.cause}")
+    }
+  }
+
+  0
+}
+
+fn main() -> u8 {
+  arguments = cli.read<Arguments>("shardplan") catch e { return cli.report(e) }
+  if arguments.plan is none and arguments.extract is none { return run_planning(arguments) }
+
+  run_extraction(arguments)
 }

@@ -714,9 +714,96 @@ test "a wrong command line or an unreadable file exits with 2" with scenarios {
   })
 }
 
-test "a reader that goes away ends the tool with 141" with scenarios {
+fn save_plan(command: Str) {
+  run = run_command(command)
+  expect run.exit_code == 0
+  write_file("plan.tsv", run.stdout)
+}
+
+fn extracted(arguments: Str) -> CommandResult {
+  run_command("--plan plan.tsv --extract {arguments}")
+}
+
+test "a shard is extracted from a plain or a compressed file, whatever its name" with scenarios {
   with_tool(() => {
-    process = start_command("-n 2 reads.fq")
+    write_file("reads.fq.gz", reads)
+    write_file("plan.tsv", table_of(["shard start end", "1 0 32", "2 32 48", "3 48 64"]))
+    expect extracted("2 reads.fq.gz") == CommandResult { stdout: "@r3\nACGT\n+\n@III\n" }
+
+    write_file("b.gz", ticket_file)
+    save_plan("-n 4 b.gz")
+    expect extracted("2 b.gz") == CommandResult { stdout: "@r2\nACGT\n+\n@III\n" }
+
+    save_plan("-n 2 reads.fq b.gz")
+    expect extracted("2 --mate b.gz") == CommandResult { stdout: reads[32..] }
+  })
+}
+
+test "a shard keeps its CR LFs, and gets no line ending that it didn't have" with scenarios {
+  mates = [1, 2, 3, 4].map(number => "@r{number}/2\r\nACGTAC\r\n+\r\n@IIIII").join("\r\n")
+  with_tool(() => {
+    write_file("R2.fq", mates)
+    write_file("plan.tsv", table_of([
+      "shard start end mate_start mate_end",
+      "1 0 36 0 52",
+      "2 36 72 52 102",
+    ]))
+    expect extracted("2 --mate R2.fq") == CommandResult { stdout: mates[52..] }
+  })
+}
+
+test "each shard is extracted as just the records that the model gives it" (
+  sample: Sample,
+  sizes: (List<u8>?, List<u8>?),
+  shards: FewShards,
+) with scenarios {
+  (first, second) = (sample.record_texts("/1"), sample.record_texts("/2 comment"))
+  cuts = model_cuts(sample.boundaries("/1"), shards)
+  with_tool(() => {
+    write_file("1.fq", stored(first.join(""), sizes.0))
+    write_file("2.fq", stored(second.join(""), sizes.1))
+    save_plan("-n {shards} 1.fq 2.fq")
+    for k in 1..cuts.size {
+      (from, to) = (cuts[k - 1], cuts[k])
+      expect extracted("{k} 1.fq") == CommandResult { stdout: first[from..to].join("") }
+      expect extracted("{k} --mate 2.fq") == CommandResult { stdout: second[from..to].join("") }
+    }
+  })
+}
+
+test "a wrong plan or command line for extracting exits with 2" with scenarios {
+  with_tool(() => {
+    write_file("gap.tsv", table_of(["shard start end", "1 0 16", "2 32 64"]))
+    expect run_command("--plan gap.tsv --extract 1 reads.fq")
+      == refusal(2, "\"gap.tsv\": line 3: a range is empty, overlaps or leaves a gap")
+
+    write_file("2.fq", reads)
+    save_plan("-n 2 reads.fq")
+    for run in [
+      extracted("0 reads.fq"),
+      extracted("3 reads.fq"),
+      extracted("1 --mate reads.fq"),
+      extracted("1 -n 2 reads.fq"),
+      extracted("1 --verify reads.fq"),
+      extracted("1 reads.fq 2.fq"),
+      extracted("1 missing.fq"),
+      run_command("--plan missing.tsv --extract 1 reads.fq"),
+      run_command("--plan reads.fq --extract 1 plan.tsv"),
+      run_command("--plan plan.tsv reads.fq"),
+      run_command("--plan plan.tsv -n 2 reads.fq"),
+      run_command("--extract 1 reads.fq"),
+      run_command("--mate -n 2 reads.fq"),
+    ] {
+      expect run.exit_code == 2 and run.stdout == ""
+    }
+  })
+}
+
+test "a reader that goes away ends the tool with 141" with scenarios {
+  command = each("-n 2 reads.fq", "--plan plan.tsv --extract 1 reads.fq")
+  with_tool(() => {
+    save_plan("-n 2 reads.fq")
+    process = start_command(command)
     process.close_output()
     expect process.wait_for_exit(1m) == 141
   })

@@ -40,4 +40,5 @@ fi
 
 if [ -w /dev/full ]; then
   expect_exit 3 sh -c '"$0" -n 2 reads.fq > /dev/full' "$PROGRAM"
+  expect_exit 3 sh -c '"$0" --plan expected --extract 2 reads.fq > /dev/full' "$PROGRAM"
 fi
