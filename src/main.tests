@@ -771,6 +771,189 @@ test "each shard is extracted as just the records that the model gives it" (
   })
 }
 
+const not_records = "the shard's range isn't whole, valid records"
+const wrong_end = "its text doesn't end where the plan does"
+
+test "a plain file that doesn't fit the plan gets no output" with scenarios {
+  with_tool(() => {
+    write_file("plan.tsv", table_of(["shard start end", "1 0 27", "2 27 64"]))
+    expect extracted("1 reads.fq") == refusal(1, "\"reads.fq\": {not_records}")
+
+    save_plan("-n 2 reads.fq")
+    for other in ["{reads}@r5\nACGT\n+\n@III\n", reads[..48]] {
+      write_file("reads.fq", other)
+      expect extracted("1 reads.fq") == refusal(1, "\"reads.fq\": {wrong_end}")
+    }
+  })
+}
+
+test "a file has to be compressed just if it was when it was planned" with scenarios {
+  with_tool(() => {
+    write_file("b.gz", ticket_file)
+    save_plan("-n 2 reads.fq b.gz")
+    expect extracted("1 b.gz")
+      == refusal(1, "\"b.gz\": it's compressed, but the plan is for a plain file")
+    expect extracted("1 --mate reads.fq")
+      == refusal(1, "\"reads.fq\": it isn't compressed, but the plan is for a compressed file")
+  })
+}
+
+test "of all the ways to cut a file in two, only those between records are extracted"
+    with scenarios {
+  text = "@a@a\nA\n+\n@\n".repeat(2)
+  cut = each(1..text.size)
+  with_tool(() => {
+    for (file, rows) in [
+      (copy text.bytes, ["shard start end", "1 0 {cut}", "2 {cut} 22"]),
+      (packed(text), ["shard start end block skip", "1 0 {cut} 0 0", "2 {cut} 22 0 {cut}"]),
+    ] {
+      write_file("a.fq", file)
+      write_file("plan.tsv", table_of(rows.map(row => row[..])))
+      for number in [1, 2] {
+        expect extracted("{number} a.fq")
+          == if cut == 11 {
+            CommandResult { stdout: text[..11] }
+          } else {
+            refusal(1, "\"a.fq\": {not_records}")
+          }
+      }
+    }
+  })
+}
+
+test "the end of a block isn't taken for the end of a line" with scenarios {
+  with_tool(() => {
+    write_file("b.gz", packed(reads, [15]))
+    write_file("plan.tsv", table_of([
+      "shard start end block skip",
+      "1 0 15 0 0",
+      "2 15 64 {block_of(reads[..15]).size} 0",
+    ]))
+    expect extracted("1 b.gz") == refusal(1, "\"b.gz\": {not_records}")
+  })
+}
+
+test "a damaged shard gets no output, and the others are still extracted" (
+  records: List<Record>,
+  has_crlf: Bool,
+  is_compressed: Bool,
+  position: u16,
+) with scenarios {
+  // More records follow these, so their last line has its ending.
+  var text = Sample { records, has_crlf }.text().into_bytes()
+  if text.is_empty() { return }
+
+  // The last line end is also the next shard's business.
+  text[Int(position) % (text.size - 1)] = 0
+  sizes: List<u8>? = if is_compressed { [50, 0, 200] } else { none }
+  (first, second) = (stored(text, sizes), stored(reads, sizes))
+  rows = if sizes is none {
+    table_of(["shard start end", "1 0 {text.size}", "2 {text.size} {text.size + 64}"])
+  } else {
+    table_of([
+      "shard start end block skip",
+      "1 0 {text.size} 0 0",
+      "2 {text.size} {text.size + 64} {first.size} 0",
+    ])
+  }
+
+  with_tool(() => {
+    write_file("a.fq", first + second)
+    write_file("plan.tsv", rows)
+    expect extracted("1 a.fq") == refusal(1, "\"a.fq\": {not_records}")
+    expect extracted("2 a.fq") == CommandResult { stdout: reads }
+  })
+}
+
+test "a bad block stops just the shards that it's in" with scenarios {
+  with_tool(() => {
+    write_file("b.gz", ticket_file)
+    save_plan("-n 2 b.gz")
+    write_file("b.gz", concat([ticket_file[..149], "C", ticket_file[150..]]))
+    expect extracted("1 b.gz") == CommandResult { stdout: reads[..32] }
+    expect extracted("2 b.gz") == bad_block_at(122, damaged_block)
+
+    // This is the size of the second block, which a walk from the start would need.
+    write_file("b.gz", concat([ticket_file[..67], "\0", ticket_file[68..]]))
+    expect extracted("1 b.gz") == bad_block_at(51, damaged_block)
+    expect extracted("2 b.gz") == CommandResult { stdout: reads[32..] }
+  })
+}
+
+test "only the last shard checks how a compressed file ends" with scenarios {
+  (file, expected) = each(
+    (copy ticket_file[..185], bad_block_at(122, last_block_has_text)),
+    (concat([ticket_file[..205], "x", ticket_file[206..]]), bad_block_at(185, damaged_block)),
+    (ticket_file + ticket_file, refusal(1, "\"b.gz\": {wrong_end}")),
+    (ticket_file[..122] + packed(reads[..16]), refusal(1, "\"b.gz\": {wrong_end}")),
+    (ticket_file[..122] + packed(reads), refusal(1, "\"b.gz\": {wrong_end}")),
+  )
+
+  with_tool(() => {
+    write_file("b.gz", ticket_file)
+    save_plan("-n 2 b.gz")
+    write_file("b.gz", file)
+    expect extracted("1 b.gz") == CommandResult { stdout: reads[..32] }
+    expect extracted("2 b.gz") == expected
+  })
+}
+
+test "a block or a skip that doesn't fit the file gets no output" with scenarios {
+  position = each("0 15", "0 32", "1 16", "51 12", "94 0", "213 0", "{1 << 56} 0", "0 {1 << 56}")
+  with_tool(() => {
+    write_file("b.gz", ticket_file)
+    write_file("plan.tsv", table_of([
+      "shard start end block skip",
+      "1 0 16 0 0",
+      "2 16 32 {position}",
+      "3 32 64 122 0",
+    ]))
+    run = extracted("2 b.gz")
+    expect run.exit_code == 1 and run.stdout == "" and run.stderr.contains("b.gz")
+  })
+}
+
+test "a file that changes while it's extracted is reported, before or after the output"
+    with scenarios {
+  original = each(copy reads.bytes, copy ticket_file)
+  rewritten = each(packed(reads), concat(["@", reads]))
+  with_tool(() => {
+    write_file("a.fq", original)
+    save_plan("-n 2 a.fq")
+    first_read = 10  // Before it, the plan is read and checked, and the file has its size taken.
+    runs =
+      runs_with_rewrite("--plan plan.tsv --extract 2 a.fq", first_read, "a.fq", original, rewritten)
+    expect runs.size > 8
+    for index, run in runs {
+      expect run.exit_code == 2
+        and run.stderr == "shardplan: \"a.fq\": it has changed since it was read\n"
+
+      // The last five operations are the read for the output, and the four of the last check.
+      if index < runs.size - 5 { expect run.stdout == "" }
+    }
+  })
+}
+
+test "a disk that fails at any point of an extraction exits with 2" with scenarios {
+  file = each("reads.fq", "--mate b.gz")
+  with_tool(() => {
+    write_file("b.gz", ticket_file)
+    save_plan("-n 2 reads.fq b.gz")
+    var calls_before = 0
+    loop {
+      main_host().edit_disk(disk => { disk.failing_calls = [calls_before] })
+      run = extracted("2 {file}")
+      has_failed = main_host().edit_disk(disk => disk.failing_calls.is_empty())
+      if not has_failed { break }
+
+      expect run.exit_code == 2
+      calls_before += 1
+    }
+
+    expect calls_before > 8
+  })
+}
+
 test "a wrong plan or command line for extracting exits with 2" with scenarios {
   with_tool(() => {
     write_file("gap.tsv", table_of(["shard start end", "1 0 16", "2 32 64"]))

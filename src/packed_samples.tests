@@ -28,7 +28,8 @@ pub fn block_of(text: [u8], before: [u8] = [], after: [u8] = []) -> List<u8> {
   block
 }
 
-// The blocks' texts: one of each size for as long as the text lasts, the rest, and an empty one.
+// The blocks' texts: one of each size for as long as the text lasts, full ones for the rest, and an
+// empty one.
 pub fn pieces_of(text: [u8], sizes: [u8]) -> List<List<u8>> {
   var pieces = List<List<u8>>(), done: Size = 0
   for size in sizes {
@@ -37,7 +38,7 @@ pub fn pieces_of(text: [u8], sizes: [u8]) -> List<List<u8>> {
     done += piece.size
   }
 
-  pieces.push(text[done..])
+  for piece in text[done..].chunks(65_536) { pieces.push(piece) }
   pieces.push([])
   pieces
 }
