@@ -1,0 +1,131 @@
+#!/usr/bin/env python3
+"""Runs the built program, $PROGRAM, on large files whose blocks zlib has compressed."""
+import bisect
+import os
+import random
+import resource
+import signal
+import struct
+import subprocess
+import sys
+import zlib
+
+program = os.environ["PROGRAM"]
+rng = random.Random(1)
+
+
+def block_of(text, level=1):
+    packer = zlib.compressobj(level, zlib.DEFLATED, -15)
+    data = packer.compress(text) + packer.flush()
+    header = b"\x1f\x8b\x08\x04\0\0\0\0\0\xff\x06\0BC\x02\0" + struct.pack("<H", len(data) + 25)
+    return header + data + struct.pack("<II", zlib.crc32(text), len(text))
+
+
+def write_compressed(path, text):
+    """Returns each block's offset in the text, and in the file."""
+    starts, offsets, done = [], [], 0
+    with open(path, "wb") as file:
+        while done < len(text):
+            size = rng.choice([0, 1, 65_280, 65_536, rng.randrange(65_536)])
+            starts.append(done)
+            offsets.append(file.tell())
+            file.write(block_of(text[done:done + size], rng.randrange(size > 65_280, 3)))
+            done += size
+        file.write(block_of(b""))
+    return starts, offsets
+
+
+def run(*arguments):
+    return subprocess.run([program, *map(str, arguments)], capture_output=True, timeout=50)
+
+
+def save_plan(*arguments):
+    result = run(*arguments)
+    assert result.returncode == 0, result
+    with open("plan.tsv", "wb") as file:
+        file.write(result.stdout)
+    return [[int(cell) for cell in line.split(b"\t")] for line in result.stdout.splitlines()[1:]]
+
+
+def start_extracting(number, *arguments):
+    command = [program, "--plan", "plan.tsv", "--extract", str(number), *arguments]
+    return subprocess.Popen(command, stdout=subprocess.PIPE)
+
+
+def extracted(number, *arguments):
+    result = run("--plan", "plan.tsv", "--extract", number, *arguments)
+    assert result.returncode == 0, result.stderr
+    return result.stdout
+
+
+def huge_shard():
+    """This goes first, since a child's peak memory counts what this script had when it began."""
+    text = b"@r\n%s\n+\n%s\n" % (b"A" * 150, b"@" * 150) * 200
+    count = (256 << 20) // len(text)
+    with open("huge.gz", "wb") as file:
+        file.write(block_of(text) * count + block_of(b""))
+    assert save_plan("-n", 1, "huge.gz") == [[1, 0, count * len(text), 0, 0]]
+
+    with start_extracting(1, "huge.gz") as job:
+        assert all(job.stdout.read(len(text)) == text for _ in range(count))
+        assert job.stdout.read() == b"" and job.wait() == 0
+
+    peak = resource.getrusage(resource.RUSAGE_CHILDREN).ru_maxrss
+    peak *= 1 if sys.platform == "darwin" else 1024
+    assert peak < 32 << 20, f"it took {peak >> 20} MB"
+
+    with start_extracting(1, "huge.gz") as job:
+        job.stdout.close()
+        assert job.wait() == -signal.SIGPIPE  # A shell shows this as 141.
+
+
+def records(count, longest):
+    dna = bytes(rng.choices(b"ACGTN", k=100_000 + longest))
+    scores = bytes(rng.choices(b"@@++ACGFI#", k=len(dna)))
+    for number in range(count):
+        at, size = rng.randrange(100_000), rng.randrange(longest)
+        yield b"@r%d\n%s\n+\n%s\n" % (number, dna[at:at + size], scores[at:at + size])
+
+
+def position(blocks, start):
+    starts, offsets = blocks
+    index = bisect.bisect_right(starts, start) - 1
+    return [offsets[index], start - starts[index]]
+
+
+def pair(count, longest):
+    reads, mates = b"".join(records(count, longest)), b"".join(records(count, longest))
+    blocks, mate_blocks = write_compressed("1.gz", reads), write_compressed("2.gz", mates)
+    for path, text in ("1.fq", reads), ("2.fq", mates):
+        with open(path, "wb") as file:
+            file.write(text)
+
+    for shards in 1, 7, 5000:
+        plain = save_plan("-n", shards, "1.fq", "2.fq")
+        alone = [row[:3] + position(blocks, row[1]) for row in plain]
+        assert save_plan("-n", shards, "1.gz") == alone
+        assert save_plan("-n", shards, "--verify", "1.gz") == alone
+        assert save_plan("-n", shards, "1.gz", "2.gz") == [
+            row + position(blocks, row[1]) + position(mate_blocks, row[3]) for row in plain
+        ]
+
+    for first, second in ("1.gz", "2.fq"), ("1.fq", "2.gz"):
+        numbers = [row[0] for row in save_plan("-n", 7, first, second)]
+        assert b"".join(extracted(number, first) for number in numbers) == reads
+        assert b"".join(extracted(number, "--mate", second) for number in numbers) == mates
+
+    # A bad block that's megabytes into a shard still stops all of its output.
+    save_plan("-n", 1, "2.gz")
+    offset, _ = position(mate_blocks, len(mates) // 2)
+    with open("2.gz", "r+b") as file:
+        file.seek(offset + 18)
+        file.write(b"\xff")
+    for arguments in ["-n", 1, "--verify"], ["-n", 1, "1.gz"], ["--plan", "plan.tsv", "--extract", 1]:
+        result = run(*arguments, "2.gz")
+        assert (result.returncode, result.stdout) == (1, b""), arguments
+        assert b'"2.gz": the block at byte %d:' % offset in result.stderr, result
+
+
+huge_shard()
+pair(100_000, 152)
+pair(20, 1_000_000)
