@@ -2,11 +2,13 @@
 
 Finds safe places to divide a FASTQ file of DNA reads among cluster jobs, and prints a balanced byte
 range for each job. Splitting at a line that begins with `@` isn't safe, because a quality line can
-begin with it too.
+begin with it too. The files may be plain or compressed with `bgzip`, and each job can have it extract
+that job's reads.
 
 Build it with `stet build -o tmp/shardplan`, and put that file on your PATH.
 
     shardplan -n N [--verify] READS [MATES]
+    shardplan --plan PLAN --extract K [--mate] FILE
 
 ```console
 $ printf '@r%s/1\nACGT\n+\n@III\n' 1 2 3 4 > R1.fq
@@ -15,26 +17,63 @@ $ shardplan -n 2 --verify R1.fq R2.fq | tee plan.tsv
 shard	start	end	mate_start	mate_end
 1	0	36	0	44
 2	36	72	44	88
+$ shardplan --plan plan.tsv --extract 2 --mate R2.fq | grep /
+@r3/2
+@r4/2
 ```
 
-Offsets count from 0, and a range leaves out its `end`. Job 2 could read its part of R1.fq like this:
+Offsets count from 0, and a range leaves out its `end`.
 
-```sh
-set -- $(awk '$1 == 2' plan.tsv)
-tail -c +$(($2 + 1)) R1.fq | head -c $(($3 - $2))
-```
-
-The files have to be uncompressed, with four lines to a record. The exit code is 1 if a file is
-damaged or a pair is out of step, 2 for a wrong command line or a file that can't be read or changes
-during the run, and 3 if the plan couldn't be written. With 1 or 2, no plan is printed. A closed pipe,
-as after `| head`, ends it quietly with 141.
+A record has to be four lines. The exit code is 1 if a file is damaged or doesn't fit the plan, or a pair
+is out of step. It's 2 for a wrong command line or PLAN, or a file that can't be read or changes during
+the run, and 3 if the output couldn't be written. With 1 or 2, no plan is printed. A closed pipe, as
+after `| head`, ends it quietly with 141.
 
 A name or a separator is damaged if it holds a byte below 32 other than a tab, such as the zeros that a
-failed copy leaves. Blank lines at the end of a file are refused too, and the message gives the size to
-cut it to.
+failed copy leaves. Blank lines at the end of a file are refused too, and for a plain file the message
+gives the size to cut it to.
 
 **A file of interleaved pairs can be cut between two mates,** since the records of a single file are
 taken to be independent. To keep pairs together, give them as two files.
+
+## Compressed files
+READS, MATES or both may be BGZF, as `bgzip` writes it, and lanes may be joined with `cat`. Their contents
+decide this, and not their names. Any other gzip file is refused, and so is one whose last block isn't
+empty, since it may have been cut short.
+
+The ranges are offsets in the unpacked text. A compressed READS adds two columns: `block` is the file
+offset of the block that holds the shard's first byte, and `skip` is how much of that block's text comes
+before it. A compressed MATES adds `mate_block` and `mate_skip`.
+
+## Handing each job its reads
+`--extract K` writes shard K's text, unpacked, from READS, or with `--mate` from MATES. This runs a Slurm
+job array from a compressed pair. It counts the rows, since a small file can fill fewer than N shards.
+
+```sh
+shardplan -n 200 R1.fq.gz R2.fq.gz > plan.tsv &&
+  sbatch --array=1-$(($(wc -l < plan.tsv) - 1)) job.sh
+```
+
+```sh
+#!/bin/sh
+# job.sh
+set -e
+k=$SLURM_ARRAY_TASK_ID
+scratch=$(mktemp -d)
+trap 'rm -r "$scratch"' EXIT
+shardplan --plan plan.tsv --extract "$k" R1.fq.gz > "$scratch/1.fq"
+shardplan --plan plan.tsv --extract "$k" --mate R2.fq.gz > "$scratch/2.fq"
+bwa mem ref.fa "$scratch/1.fq" "$scratch/2.fq" > "shard$k.sam"
+```
+
+A job can also read from a pipe, but it has to check shardplan's exit code, which `<(…)` hides. The whole
+shard is checked before any of it is written, so a refusal writes nothing. But if the file changes or
+the disk fails after that, the exit code is 2 and the output is no good.
+
+Extracting checks that the range is whole, valid records in good blocks, that FILE is compressed just if
+it was planned so, and that its text ends where the plan does. For a compressed file, only the last shard
+checks the end. **A different file that passes these checks isn't noticed,** such as MATES in place of
+READS when their records are the same size.
 
 ## How it works
 - **One file:** it reads only a few records around each even cut, and at both ends. SIMD masks find
@@ -46,14 +85,24 @@ taken to be independent. To keep pairs together, give them as two files.
   there. The cores each read a part, which has to end exactly where the next begins in both files, so they
   see the same records as one read from the start. MATES is cut where that read finds each mate. If
   anything is in doubt, a separate plain reader starts over on one core, decides, and says what's wrong.
+- **A compressed file:** it first follows each block's size to the next, and keeps 16 bytes for each. Then
+  it reads as above, and unpacks and checks just the blocks that those reads need. Without `--verify` or
+  MATES, it trusts the sizes that the other blocks give.
+- **Extracting** reads the shard twice on one core, to check it and then to write it. It reads all of PLAN,
+  but of FILE only the first and last bytes and what's around the shard.
 
-These times are for files that were already in memory, on four cores. Each run took about 6 MB or less.
+These times are for files that were already in memory, on four cores. Each run took about 6 MB or less,
+or 20 MB with compressed files.
 
 | Input | 200 shards | 10,000 | 200 with `--verify` | 10,000 with `--verify` |
 |-|-|-|-|-|
 | 4 GB of short reads | 1.4 ms | 13 ms | 0.24 s | 0.26 s |
 | A pair of those | 0.43 s | 0.44 s | 0.43 s | 0.44 s |
 | 2 GB of long reads | 6 ms | 0.12 s | 0.09 s | 0.15 s |
+| 4 GB of short reads, compressed to 1.3 GB | 0.22 s | 0.44 s | 1.6 s | 1.6 s |
+| A pair of those | 3.2 s | 3.2 s | 3.2 s | 3.2 s |
+
+Extracting one of 200 shards of that compressed file takes 0.07 s, whether it's the first or the last.
 
 From a disk, a pair or `--verify` takes as long as reading the files does. A pair is read
 up to three times if its names repeat, and once more if it's out of step. Naming a flaw takes up to a
