@@ -45,6 +45,8 @@ pub fn Blocks.end(self) -> Edge { @edges[@count()] }
 // Returns the block that holds this byte of the text. That's never an empty one.
 pub fn Blocks.index_of(self, text_offset: Size) -> Size {
   require text_offset < @end().text_offset
+  claim result < @count()
+    and @edges[result].text_offset <= text_offset < @edges[result + 1].text_offset
 
   @edges.partition_point(edge => edge.text_offset <= text_offset) - 1
 }

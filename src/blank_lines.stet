@@ -35,10 +35,11 @@ pub BlankLines is Shown {
   }
 }
 
-// Whether it names this file, and cutting that at the offset loses no part of a record.
+// Whether it names this file, and cutting that at the offset, if the message gives it, loses no
+// part of a record.
 pub spec fn Tail.is_safe_to_cut(self, input: Input) -> Bool {
-  @file == input.name() and every file: List<u8> {
-    if input.holds(file) { fastq.has_no_record_past(file, @offset) }
+  @file == input.name() and (@is_compressed or input.blocks is none) and every file: List<u8> {
+    if input.holds(file) and not @is_compressed { fastq.has_no_record_past(file, @offset) }
   }
 }
 

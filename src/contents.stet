@@ -3,6 +3,7 @@ part proofs/contents
 
 import ./fastq { are_pairs, are_records, follows_lines, line_number }
 import ./input { Input }
+import ./packing
 
 // Offsets with as many records before them in each file. Without MATES, `mate` is 0.
 pub data Cut { offset: Size, mate: Size }
@@ -19,6 +20,20 @@ pub spec fn Contents.are_in(self, reads: Input, mates: read Input?) -> Bool {
     } else {
       @mates is none
     }
+}
+
+// Whether these are the texts of two files, each of which may be compressed.
+pub spec fn Contents.are_text_of(self, stored: Contents) -> Bool {
+  @reads == packing.text_of(stored.reads)
+    and if stored.mates is some(file) {
+      @mates is some(text) and text == packing.text_of(file)
+    } else {
+      @mates is none
+    }
+}
+
+pub spec fn Contents.have_bad_block(self) -> Bool {
+  packing.has_bad_block(@reads) or @mates is some(file) and packing.has_bad_block(file)
 }
 
 // Whether there are only whole records between two cuts, and with MATES, only pairs.

@@ -2,6 +2,8 @@
 // stands for their text, and `size` is that text's.
 import io
 import ./bgzf { BadBlock, Blocks }
+import ./fastq
+import ./packing
 
 pub type Input {
   path: Path,
@@ -15,7 +17,28 @@ pub type Input {
 // Whether the file has these contents, as far as its size and every read of it have shown. Another
 // program could write it at any time, so this is the condition of each claim about what was read.
 pub spec fn Input.holds(self, file: [u8]) -> Bool {
-  file.size == @size and io.holds(@file.name, file)
+  file.size == @size
+    and if @blocks is some(blocks) {
+      @unpacks_to(blocks.value, file)
+    } else {
+      io.holds(@file.name, file)
+    }
+}
+
+spec fn Input.unpacks_to(self, blocks: Blocks, text: [u8]) -> Bool {
+  every io.File.read_exact(file, at, _) returned got {
+    file.name != @file.name or if got is some(bytes) { packing.agrees(blocks, at, bytes, text) }
+  }
+}
+
+// Whether it reads as `text` for as long as the file holds `stored`.
+pub spec fn Input.stands_for(self, stored: [u8], text: [u8]) -> Bool {
+  text.size == @size
+    and if @blocks is some(blocks) {
+      packing.all_agree(blocks.value, stored, text)
+    } else {
+      text == stored
+    }
 }
 
 pub spec fn Input.is_like(self, other: Input) -> Bool {
@@ -55,6 +78,25 @@ pub fn Input.bad_block(self, offset: Size, flaw: bgzf.Flaw) -> BadBlock {
 // Returns the text of one of the file's blocks.
 pub fn Input.unpack(self, blocks: Blocks, index: Size) -> List<u8> {
   require index < blocks.count()
+  claim if succeeds {
+    blocks.edges[index].text_offset + result.size == blocks.edges[index + 1].text_offset
+  }
+
+  claim every whole: List<u8> {
+    if succeeds and @unpacks_to(blocks, whole) {
+      fastq.is_part_of(result, whole, blocks.edges[index].text_offset)
+    }
+  }
+
+  claim every stored: List<u8> {
+    if succeeds
+        and io.holds(@file.name, stored)
+        and packing.block_end(stored, blocks.edges[index].offset)
+          == blocks.edges[index + 1].offset {
+      packing.good_text(stored, blocks.edges[index].offset) is not none
+        or packing.text_size(stored, blocks.edges[index].offset) != result.size
+    }
+  }
 
   (start, end) = (blocks.edges[index], blocks.edges[index + 1])
   block = @file.read_exact(start.offset, end.offset - start.offset) else fail @changed()
@@ -79,6 +121,18 @@ pub fn Input.first_bytes(self, size: Size) -> Input {
 
 // Opens the path again, to be read as the text of these blocks.
 pub fn Input.text_in(self, take blocks: Blocks) -> Input {
+  claim if succeeds {
+    result.name() == @name() and result.blocks is some(kept) and kept.value == blocks
+  }
+
+  claim every stored: List<u8> {
+    if succeeds and packing.are_blocks_of(blocks, stored) {
+      result.stands_for(stored, packing.text_in(blocks, stored))
+    }
+  } by {
+    packing.blocks_agree(blocks, stored)
+  }
+
   var text = @first_bytes(@size)
   text.size = blocks.end().text_offset
   text.blocks = Frozen.of(blocks)
@@ -98,6 +152,8 @@ pub fn Input.changed(self) -> io.Error { @file.error(:changed) }
 // A plan for a file that's still being written would leave records out. The jobs will open the file
 // by its path, so a plan is no good either if that now leads elsewhere.
 pub fn Input.check_unchanged(self) {
+  require @blocks is none
+
   // The reads show that the file ends where the plan does, which the other claims suppose.
   claim every file: List<u8> {
     if succeeds and io.holds(@file.name, file) { @holds(file) }

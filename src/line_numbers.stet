@@ -283,9 +283,11 @@ pub fn Location.offset(self, edit window: Window) -> Size {
   window.center_on(@block_start, default_block_size)
   var at = @block_start, left = @line_ends
   while left > 0 {
+    invariant left <= @line_ends and (left > 0 or @line_ends == 0 and at == @block_start)
     invariant every file: List<u8> {
       if (old window).shows(file) {
-        line_ends_before(file, at) + left == line_ends_before(file, @block_start) + @line_ends
+        window.shows(file)
+          and line_ends_before(file, at) + left == line_ends_before(file, @block_start) + @line_ends
       }
     }
 
@@ -301,7 +303,24 @@ pub fn Location.offset(self, edit window: Window) -> Size {
         fastq.line_ends_in_part(bytes[..length], file, at)
       }
 
+      prove every file: List<u8> {
+        every line: Int {
+          if (old window).shows(file) and @is_of(file, line) {
+            line == line_ends_before(file, at) + left
+          }
+        }
+      }
+
       return at + length
+    }
+
+    prove every file: List<u8> {
+      if (old window).shows(file) {
+        line_ends_before(file, at + bytes.size)
+          == line_ends_before(file, at) + bytes.count(b => b == '\n')
+      }
+    } by {
+      fastq.line_ends_in_part(bytes, file, at)
     }
 
     left -= search.count_line_ends(bytes)

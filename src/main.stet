@@ -120,20 +120,6 @@ fn refuse_blank_lines(reads: Input, mates: read Input?, options: Options) {
 
 // All the rules are about the files' text, whether or not it's compressed.
 fn plan_text(reads: Input, mates: read Input?, options: Options) -> Plan {
-  refuse_blank_lines(reads, mates, options)
-  plan_records(reads, mates, options).with_positions(reads, mates)
-}
-
-fn check_unchanged(reads: Input, mates: read Input?) {
-  reads.check_unchanged()
-  if mates is some(second) { second.check_unchanged() }
-}
-
-spec fn was_unchanged(input: Input) -> Bool {
-  any Input.check_unchanged(checked) returned _ { checked.name() == input.name() }
-}
-
-fn plan_files(reads: Input, mates: read Input?, options: Options) -> Plan {
   claim every files: Contents {
     if succeeds and files.are_in(reads, mates) {
       result.is_right(files, options.shards)
@@ -161,9 +147,56 @@ fn plan_files(reads: Input, mates: read Input?, options: Options) -> Plan {
       and if found.mates is some(tail) { mates is some(second) and tail.is_safe_to_cut(second) }
   }
 
+  refuse_blank_lines(reads, mates, options)
+  plan_records(reads, mates, options).with_positions(reads, mates)
+}
+
+fn check_unchanged(reads: Input, mates: read Input?) {
+  reads.check_unchanged()
+  if mates is some(second) { second.check_unchanged() }
+}
+
+spec fn was_unchanged(input: Input) -> Bool {
+  any Input.check_unchanged(checked) returned _ { checked.name() == input.name() }
+}
+
+fn plan_files(reads: Input, mates: read Input?, options: Options) -> Plan {
+  require reads.blocks is none, mates?.blocks is none
+
+  // The plan is right for the files' text, whether or not they're compressed. Paired records go to
+  // the same job, whatever the files hold.
+  claim every stored: Contents {
+    every files: Contents {
+      if succeeds and stored.are_in(reads, mates) and files.are_text_of(stored) {
+        result.is_right(files, options.shards)
+          and if mates is not none { result.keeps_whole(files) }
+      }
+    }
+  }
+
+  // With --verify or MATES, damage is seen wherever it is.
+  claim every stored: Contents {
+    every files: Contents {
+      if succeeds
+          and stored.are_in(reads, mates)
+          and files.are_text_of(stored)
+          and (options.verify or mates is not none) {
+        files.are_valid() and not files.have_zero() and not stored.have_bad_block()
+      }
+    }
+  }
+
+  // Cutting a file where a refusal says to loses no part of a record.
+  claim if fails BlankLines(found) {
+    (if found.reads is some(tail) { tail.is_safe_to_cut(reads) })
+      and if found.mates is some(tail) { mates is some(second) and tail.is_safe_to_cut(second) }
+  }
+
   // With --verify or MATES, one of the two readers has confirmed the plan.
   claim if succeeds and (options.verify or mates is not none) {
-    (any Plan.confirmed(_, _, _) returned swept { swept == result })
+    (any Plan.confirmed(_, _, _) returned swept {
+      swept?.reads == result.reads and swept?.mates == result.mates
+    })
       or verify.confirm returned _
       or verify.confirm_pair returned _
   }
@@ -176,7 +209,20 @@ fn plan_files(reads: Input, mates: read Input?, options: Options) -> Plan {
   claim before Plan.confirmed(_, _, _) { Input.check_unchanged never called }
   claim before plan_step_by_step(_, _, _) { Input.check_unchanged never called }
 
-  plan = plan_text(open_text(reads), mates.map(file => open_text(file)), options) catch e {
+  plan = {
+    text = open_text(reads)
+    mate_text = mates.map(file => open_text(file))
+    made = plan_text(text, mate_text, options)
+    prove every stored: Contents {
+      every files: Contents {
+        if stored.are_in(reads, mates) and files.are_text_of(stored) {
+          files.are_in(text, mate_text)
+        }
+      }
+    }
+
+    made
+  } catch e {
     check_unchanged(reads, mates)  // A file that's being rewritten can look damaged.
     fail e
   }

@@ -32,7 +32,9 @@ pub type Window {
 
 // Whether the input has these contents, and had them when the buffer was filled.
 pub spec fn Window.shows(self, file: [u8]) -> Bool {
-  @input.holds(file) and @buffer[..@size] == file[@start..@start + @size]
+  @input.holds(file)
+    and @source.agrees_with(file)
+    and @buffer[..@size] == file[@start..@start + @size]
 }
 
 pub spec fn Window.is_on(self, input: Input) -> Bool {
