@@ -110,8 +110,11 @@ second for each GB before it.
 
 ## What's proved
 The proofs run from the files' bytes to the plan that's printed. They suppose that a file holds the same
-bytes at every read. [src/fastq.stet](src/fastq.stet) says what a valid record and a pair are, and
-`Plan.is_right` in [src/plan.stet](src/plan.stet) gathers the first four rules.
+bytes at every read, and at most 256 TB of text.
+[src/fastq.stet](src/fastq.stet) says what a valid record and a pair are, and
+`Plan.is_right` in [src/plan.stet](src/plan.stet) gathers the first four rules. The rules are about each
+file's text, which [src/packing.stet](src/packing.stet) defines by following the blocks' sizes from the
+file's start. They take the unpacking and checking of a single block as given.
 
 For every plan, with or without `--verify`:
 - The ranges of READS cover it from its first byte to its last, with no gap, overlap or empty shard. So
@@ -120,18 +123,25 @@ For every plan, with or without `--verify`:
 - If READS is valid, there are at most N shards, each cut is the first record boundary from an even
   cut, and no shard of READS exceeds its share by as much as its last record.
 - Each shard of MATES has just the mates of the records in that shard of READS.
+- A valid READS gets the same ranges whether or not it's compressed, since only one set keeps these rules.
+- Each `block` and `skip` leads to its shard's first byte.
 
 Even for damaged files:
 - Each shard of a plan begins with a whole, valid record.
 - The search returns a cut only if the lines around it can be read as records in exactly one way, with
   a valid record on each side where the file goes on.
 - If there's a plan with `--verify` or MATES, every record is valid and every pair's names match.
-  Neither file has a zero byte anywhere.
-- If a refusal blames blank lines, there are only blank lines from its offset on, and no valid record
+  Neither file has a bad block, or a zero byte anywhere in its text.
+- If a refusal gives an offset for blank lines, there are only blank lines from there on, and no valid record
   reaches into them. A whole record ends at the offset, unless that's 0.
 - No run changes a file. A plan is printed only once both files have passed the check that they haven't
   changed, and with `--verify` or MATES, only if the fast read or the plain reader has confirmed it.
 - The table is a header, and then each shard's row once and in order.
+
+An extraction that succeeds writes exactly the shard's range of the file's text, given the range, `block` and
+`skip` that were planned for that file. So the shards, joined in order, are the text. Reading those numbers
+back from the saved table is only tested. An extraction that's refused for its records, its blocks or its
+file's end has written nothing.
 
 The SIMD searches, line count and line skip give the same answers as going a byte at a time. No guard in
 src/lines.stet, src/probe.stet or src/blank_lines.stet can fail, even if the file changes while they
@@ -147,11 +157,15 @@ read it.
 - That valid files do get a plan, and that the fast read accepts them itself. The search near a cut is
   proved never to call a valid file damaged, but no proof rules out another refusal, a panic elsewhere
   or a hang.
+- That a valid file's shards do get extracted, and that one that doesn't fit its plan is refused.
+- That a block unpacks to the right text, by Stet's gzip library, and is called bad just when it should be.
+  That other gzip data, and a file with no empty block at its end, are refused.
 - That the plain reader names the right flaw and line.
 - That blank lines are blamed whenever they're all that's wrong, and only if the cut files would get a plan.
-- Parsing the command line, the text of the header and of a row, the messages and the exit codes.
+- Parsing the command line and PLAN, the text of the header and of a row, the messages and the exit codes.
 
 The tests compare plans and `--verify`'s verdicts with plain models, on generated files with and without
 damage. They change a file, or fail the disk, at each step of a run. They run the built program on
 trimmed pairs, repeated names, megabyte reads, huge names, huge runs of zeros and of blank lines, and a
-sparse terabyte file.
+sparse terabyte file. They compare the plans, refusals and shards of compressed files with those of their
+text, including files that zlib has compressed.

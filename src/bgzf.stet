@@ -55,13 +55,6 @@ pub fn Blocks.index_of(self, text_offset: Size) -> Size {
 // before it.
 pub data Position { block: Size, skip: Size }
 
-pub fn Blocks.position_of(self, text_offset: Size) -> Position {
-  require text_offset < @end().text_offset
-
-  edge = @edges[@index_of(text_offset)]
-  Position { block: edge.offset, skip: text_offset - edge.text_offset }
-}
-
 // What a block says about itself.
 pub data Sizes { packed: Size, text: Size }
 

@@ -147,8 +147,7 @@ pub fn open_text(file: Input) -> Input {
     if succeeds and file.holds(stored) {
       result.stands_for(stored, packing.text_of(stored))
         and (if packing.has_bad_block(stored) { packing.text_of(stored).has(0) })
-        and (result.blocks is not none) == packing.is_compressed(stored)
-        and if result.blocks is some(blocks) { packing.are_all_blocks_of(blocks.value, stored) }
+        and result.has_blocks_of(stored)
     }
   }
 

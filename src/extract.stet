@@ -3,7 +3,9 @@
 import io
 import ./bgzf { BadBlock }
 import ./block_walk { find_blocks }
+import ./fastq
 import ./input { Input }
+import ./packing
 import ./plan { Range }
 import ./record_reader { Doubt, RecordReader }
 import ./saved_plan { Shard }
@@ -31,7 +33,47 @@ pub data OutputLost { cause: io.Error }
 // A shard's range in some text. That's all of a plain file, or just what the shard's blocks hold.
 type Located { text: Input, range: Range } where range.start < range.end <= text.size
 
+// The claims about reading are for any text that a List could hold, which is up to 256 TB.
+const most_proved_size = 1 << 48
+
+// Whether the shard's position, if it has one, is right for this file.
+spec fn is_planned_for(shard: Shard, stored: [u8]) -> Bool {
+  packing.text_of(stored).size <= most_proved_size
+    and if shard.position is some(position) {
+      packing.is_position(stored, position, shard.range.start)
+    }
+}
+
+spec fn Located.whole_text(self, stored: [u8]) -> [u8] {
+  opaque
+
+  if @text.blocks is some(blocks) { packing.text_in(blocks.value, stored) } else { stored }
+}
+
+spec fn is_shard_of(bytes: [u8], stored: [u8], range: Range) -> Bool {
+  opaque
+
+  range.start + bytes.size == range.end
+    and fastq.is_part_of(bytes, packing.text_of(stored), range.start)
+}
+
+// Whether it reads as this range of the stored file's text.
+spec fn Located.is_at(self, stored: [u8], range: Range) -> Bool {
+  text = @whole_text(stored)
+  @text.stands_for(stored, text)
+    and text.size <= most_proved_size
+    and is_shard_of(text[@range.start..@range.end], stored, range)
+}
+
 fn locate(file: Input, shard: Shard) -> Located {
+  require file.blocks is none
+  claim if succeeds { result.text.name() == file.name() }
+  claim every stored: List<u8> {
+    if succeeds and file.holds(stored) and is_planned_for(shard, stored) {
+      result.is_at(stored, shard.range)
+    }
+  }
+
   position = shard.position else {
     if file.is_compressed() { fail mismatch(file, :planned_plain) }
     if file.size != shard.text_size { fail mismatch(file, :wrong_end) }
@@ -54,6 +96,14 @@ fn locate(file: Input, shard: Shard) -> Located {
 }
 
 fn Located.is_whole(self, is_last: Bool) -> Bool {
+  claim every text: List<u8> {
+    if succeeds and result and @text.holds(text) {
+      fastq.starts_line(text, @range.start)
+        and fastq.are_records(text, @range.start, @range.end)
+        and (is_last or fastq.starts_line(text, @range.end))
+    }
+  }
+
   var window = Window(@text, bulk_capacity)
 
   // From an @ inside a name on, the rest of a record reads as a whole one.
@@ -74,25 +124,72 @@ fn check(file: Input, shard: Shard) -> Located {
 }
 
 fn print(piece: [u8]) {
+  claim if succeeds { io.printed() == piece }
+
   io.with_stdout(add => add(piece)) catch cause { fail OutputLost { cause } }
 }
 
 fn Located.write(self) {
+  claim every text: List<u8> {
+    if succeeds and @text.holds(text) { io.printed() == text[@range.start..@range.end] }
+  }
+
   var window = Window(@text, bulk_capacity), offset = @range.start
   while offset < @range.end {
+    invariant window.is_on(@text) and @range.start <= offset <= @range.end
+    invariant every text: List<u8> {
+      if @text.holds(text) { io.printed() == text[@range.start..offset] }
+    }
+
     piece = window.bytes_from(offset).first_items(@range.end - offset)
+    prove every text: List<u8> {
+      if @text.holds(text) { piece == text[offset..offset + piece.size] }
+    }
+
     print(piece)
     offset += piece.size
   }
 }
 
+fn write_checked(file: Input, located: Located, range: ProofOnly<Range>) {
+  require file.blocks is none, located.text.name() == file.name()
+  claim every stored: List<u8> {
+    if succeeds and file.holds(stored) and located.is_at(stored, range) {
+      io.printed() is some(output) and is_shard_of(output, stored, range)
+    }
+  }
+
+  located.write() catch BadBlock(_) { fail file.changed() }  // It was good when it was checked.
+  file.check_unchanged()
+  prove every stored: List<u8> {
+    if file.holds(stored) and located.is_at(stored, range) {
+      located.text.holds(located.whole_text(stored))
+    }
+  }
+}
+
 pub fn write_shard(file: Input, shard: Shard) {
+  require file.blocks is none
+
+  // It writes exactly the shard's range of the file's text.
+  claim every stored: List<u8> {
+    if succeeds and file.holds(stored) and is_planned_for(shard, stored) {
+      io.printed() is some(output) and is_shard_of(output, stored, shard.range)
+    }
+  }
+
+  // Nothing is written until all of it has been checked.
+  claim before print(_) {
+    Located.is_whole returned true and Input.check_unchanged returned _
+  }
+
+  claim if fails Mismatch(_) or fails BadBlock(_) { print never called }
+
   located = check(file, shard) catch e {
     file.check_unchanged()  // A file that's being rewritten can look damaged.
     fail e
   }
 
   file.check_unchanged()
-  located.write() catch BadBlock(_) { fail file.changed() }  // It was good when it was checked.
-  file.check_unchanged()
+  write_checked(file, located, proof_only(shard.range))
 }

@@ -41,6 +41,12 @@ pub spec fn Input.stands_for(self, stored: [u8], text: [u8]) -> Bool {
     }
 }
 
+// Whether it has every block of a compressed file, or none for a plain one.
+pub spec fn Input.has_blocks_of(self, stored: [u8]) -> Bool {
+  (@blocks is not none) == packing.is_compressed(stored)
+    and if @blocks is some(blocks) { packing.are_all_blocks_of(blocks.value, stored) }
+}
+
 pub spec fn Input.is_like(self, other: Input) -> Bool {
   @file.name == other.file.name and @size == other.size and @blocks == other.blocks
 }

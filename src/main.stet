@@ -174,6 +174,10 @@ fn plan_files(reads: Input, mates: read Input?, options: Options) -> Plan {
     }
   }
 
+  claim every stored: Contents {
+    if succeeds and stored.are_in(reads, mates) { result.locates_shards(stored) }
+  }
+
   // With --verify or MATES, damage is seen wherever it is.
   claim every stored: Contents {
     every files: Contents {

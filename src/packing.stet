@@ -2,7 +2,7 @@
 // judges, it uses only the unpacking of one block.
 part proofs/packing
 
-import ./bgzf { Blocks }
+import ./bgzf { Blocks, Position }
 import ./fastq { is_part_of }
 
 // The little-endian number in `width` bytes from `at` on.
@@ -62,6 +62,16 @@ pub spec fn is_compressed(file: [u8]) -> Bool { file.get(0) == 0x1f }
 
 pub spec fn text_of(file: [u8]) -> [u8] {
   if is_compressed(file) { text_from(file, 0) } else { file }
+}
+
+// Whether the position's block holds the byte of the file's text that's at `offset`.
+pub spec fn is_position(file: [u8], position: Position, offset: Int) -> Bool {
+  opaque
+
+  (text, rest) = (text_of(file), text_from(file, position.block))
+  position.skip < text_size(file, position.block)
+    and position.skip <= offset <= text.size
+    and text[offset - position.skip..] == rest
 }
 
 spec fn are_good_from(file: [u8], block: Int) -> Bool {

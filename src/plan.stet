@@ -3,11 +3,12 @@ part proofs/plan
 
 import io
 import ./balance { is_balanced, is_next_cut }
-import ./bgzf { BadBlock, Position }
+import ./bgzf { BadBlock, Blocks, Position }
 import ./contents { Contents, Cut }
 import ./cuts { ShardCount, find_cuts }
 import ./fastq { are_records, is_valid }
 import ./input { Input }
+import ./packing
 import ./pairing
 import ./probe
 import ./record_reader
@@ -90,6 +91,23 @@ pub spec fn Plan.is_right(self, files: Contents, shards: Int) -> Bool {
     and start_with_records(@reads, files.reads)
     and (if is_valid(files.reads) { is_fair(@reads, files.reads, shards) })
     and if files.are_valid() { @keeps_whole(files) }
+}
+
+spec fn are_positions(positions: List<Position>?, ranges: [Range], file: [u8]) -> Bool {
+  opaque
+
+  starts = positions else return not packing.is_compressed(file)
+  packing.is_compressed(file)
+    and starts.size == ranges.size
+    and every i, range in ranges { packing.is_position(file, starts[i], range.start) }
+}
+
+// Whether just the compressed files have positions, and each leads to its shard's first byte.
+pub spec fn Plan.locates_shards(self, stored: Contents) -> Bool {
+  are_positions(@positions, @reads, stored.reads)
+    and if stored.mates is some(file) and @mates is some(ranges) {
+      are_positions(@mate_positions, ranges, file)
+    }
 }
 
 fn ranges_between<T>(cuts: [T], offset: fn(T) -> Size) -> List<Range> {
@@ -193,9 +211,28 @@ pub fn Plan.confirmed(reads: Input, mates: read Input?, shards: ShardCount) -> P
   Plan.between(cuts, has_mates: mates is not none)
 }
 
+fn position_of(blocks: Blocks, offset: Size) -> Position {
+  require offset < blocks.end().text_offset
+  claim every file: List<u8> {
+    if packing.is_compressed(file) and packing.are_all_blocks_of(blocks, file) {
+      packing.is_position(file, result, offset)
+    }
+  } by {
+    packing.text_from_edge(blocks, file, blocks.index_of(offset))
+    packing.text_from_edge(blocks, file, blocks.count())
+  }
+
+  edge = blocks.edges[blocks.index_of(offset)]
+  Position { block: edge.offset, skip: offset - edge.text_offset }
+}
+
 fn positions_in(input: Input, ranges: [Range]) -> List<Position>? {
+  claim every file: List<u8> {
+    if input.has_blocks_of(file) { are_positions(result, ranges, file) }
+  }
+
   blocks = try input.blocks
-  ranges.map(range => blocks.position_of(range.start))
+  ranges.map(range => position_of(blocks.value, range.start))
 }
 
 pub fn Plan.with_positions(take self, reads: Input, mates: read Input?) -> Plan {
