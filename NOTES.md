@@ -48,7 +48,7 @@ None.
   to it, or its bytes don't end where its size says. That's reported in place of any damage that was seen.
 
 ### Compressed files
-- A file is compressed if its first byte is gzip's, 0x1f, which no record begins with.
+- A file is compressed if it begins with gzip's two bytes, 1f 8b.
 - A block may have other extra fields before or after `BC`. One with any other gzip flag, such as a file
   name, counts as another kind of gzip.
 - A block is bad unless its data end exactly at its checksum, and match that and its size.

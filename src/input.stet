@@ -74,8 +74,10 @@ pub fn Input.read_into(self, start: Size, edit buffer: [u8]) {
   if @file.read_at(start, edit buffer) < buffer.size { fail @changed() }
 }
 
-// No record begins with gzip's first byte.
-pub fn Input.is_compressed(self) -> Bool { @file.read_exact(0, 1)?.first() == bgzf.magic[0] }
+// No record begins with gzip's mark.
+pub fn Input.is_compressed(self) -> Bool {
+  @file.read_exact(0, 2) is some(mark) and mark == bgzf.magic[..2]
+}
 
 pub fn Input.bad_block(self, offset: Size, flaw: bgzf.Flaw) -> BadBlock {
   BadBlock { file: @name(), offset, flaw }

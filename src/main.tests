@@ -506,6 +506,16 @@ test "compressed files get the plan or the refusal that their text does" (
   })
 }
 
+test "a plain file that begins with just gzip's first byte isn't taken for a compressed one"
+    with scenarios {
+  with_tool(() => {
+    write_file("a.fq", "\u{1f}" + each("", reads))
+    run = run_command("-n 1 a.fq")
+    expect run.exit_code == 1
+      and run.stderr.contains("it doesn't start with a four-line FASTQ record")
+  })
+}
+
 fn blank_lines_in_text(file: Str) -> Text {
   "\"{file}\": its text ends in blank lines, so unpack it, remove them and compress it again"
 }

@@ -58,7 +58,7 @@ pub spec fn text_from(file: [u8], block: Int) -> [u8] {
   text + text_from(file, block_end(file, block))
 }
 
-pub spec fn is_compressed(file: [u8]) -> Bool { file.get(0) == 0x1f }
+pub spec fn is_compressed(file: [u8]) -> Bool { file.get(0) == 0x1f and file.get(1) == 0x8b }
 
 pub spec fn text_of(file: [u8]) -> [u8] {
   if is_compressed(file) { text_from(file, 0) } else { file }
