@@ -219,7 +219,6 @@ fn position_of(blocks: Blocks, offset: Size) -> Position {
     }
   } by {
     packing.text_from_edge(blocks, file, blocks.index_of(offset))
-    packing.text_from_edge(blocks, file, blocks.count())
   }
 
   edge = blocks.edges[blocks.index_of(offset)]

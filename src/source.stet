@@ -45,7 +45,6 @@ fn Source.unpack_into(edit self, blocks: Blocks, start: Size, edit buffer: [u8])
   @recent.grow_to(kept_blocks, Unpacked {})
   var done: Size = 0
   while done < buffer.size {
-    invariant done <= buffer.size
     invariant every file: List<u8> {
       if @input.holds(file) and (old self).agrees_with(file) {
         @agrees_with(file) and buffer[..done] == file[start..start + done]

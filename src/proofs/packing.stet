@@ -57,6 +57,8 @@ proof fn zero_or_good_from(blocks: Blocks, file: [u8], k: Int) {
 
   if k < blocks.count() {
     zero_or_good_from(blocks, file, k + 1)
+
+    // Empty blocks are good, so a bad one leaves at least one zero.
     prove good_text(file, blocks.edges[k].offset) is not none
       or text_from(file, blocks.edges[k].offset).get(0) == 0
   }
