@@ -1,7 +1,9 @@
 # Notes
 
 ## Open questions
-None.
+- Should a pair's stream add a line ending where READS has none at its very end? Records are to be copied
+  as they stand, but the mate's name would then run on from the read's quality line, against rule 14. So
+  one LF is added there, even in a CR LF file. Nothing is added after the last record of MATES.
 
 ## Rules that must always hold
 1. Every record lands whole in exactly one shard.
@@ -13,10 +15,12 @@ None.
 7. With `--verify` or MATES, a file that has a zero byte anywhere in its text gets no plan.
 8. When a refusal blames blank lines and gives an offset, cutting the file there loses no part of a record.
 9. A compressed file gets the same ranges as its unpacked text.
-10. A valid file's shards, extracted in order and joined, are exactly its text.
+10. A valid file's shards, extracted from it alone in order and joined, are exactly its text.
 11. With `--verify` or MATES, a file with a bad block gets no plan.
 12. Bytes inside a block that look like a header are never taken for one.
 13. Nothing of a shard is written until all of it has been checked.
+14. In a pair's stream, each read is followed directly by its own mate.
+15. If either file of a pair doesn't fit the plan, nothing is written.
 
 ## Other rules
 - A record is exactly four lines. Wrapped records and blank lines between or after records are damage.
@@ -64,4 +68,6 @@ None.
 - A `block` or a `skip` that doesn't fit FILE is exit 1.
 - A range has to begin a line, and end one unless it's the last. If `skip` is 0, the byte before the range
   isn't read, so only the job before would notice a cut inside a name, just before an `@`.
-- If FILE changes or can't be read once writing has begun, the exit code is 2, and the output is no good.
+- If a file changes or can't be read once writing has begun, the exit code is 2, and the output is no good.
+- A pair is called out of step only if each file would be extracted alone. If both files are at fault, the
+  message names one of them.
