@@ -17,6 +17,7 @@ pub type Flaw =
   | wrong_range(line: Size)
   | no_such_shard(wanted: Int, count: Size)
   | no_mates
+  | no_pair
 
 pub data BadPlan { file: Text, flaw: Flaw }
 
@@ -29,6 +30,7 @@ pub BadPlan is Shown {
       :wrong_range(line) => "{@file}: line {line}: a range is empty, overlaps or leaves a gap"
       :no_such_shard(wanted, count) => "{@file}: there's no shard {wanted} among its {count}"
       :no_mates => "{@file}: it's a plan for one file, so --mate can't be used"
+      :no_pair => "{@file}: it's a plan for one file, so MATES can't be given"
     }
   }
 }
@@ -99,8 +101,8 @@ fn is_next(range: Range, previous: Range?) -> Bool {
   range.start == (previous?.end else 0) and range.start < range.end
 }
 
-// Returns the shard of READS that has this number, or that of MATES.
-pub fn find_shard(plan: Input, number: Int, is_mate: Bool) -> Shard {
+// Returns the shard of READS that has this number, and that of MATES if the plan is for a pair.
+fn find_shards(plan: Input, number: Int) -> (Shard, Shard?) {
   var window = Window(plan)
   header = line_from(edit window, 0) else fail bad_plan(plan, :wrong_header)
   layout = parse_header(header) else fail bad_plan(plan, :wrong_header)
@@ -123,10 +125,20 @@ pub fn find_shard(plan: Input, number: Int, is_mate: Bool) -> Shard {
 
   (some(row), some(last_row)) =
     (wanted, last) else fail bad_plan(plan, :no_such_shard(number, count))
-  if not is_mate {
-    return Shard { range: row.reads, position: row.position, text_size: last_row.reads.end }
-  }
+  reads = Shard { range: row.reads, position: row.position, text_size: last_row.reads.end }
+  (some(range), some(last_range)) = (row.mates, last_row.mates) else return (reads, none)
+  (reads, Shard { range, position: row.mate_position, text_size: last_range.end })
+}
 
-  (some(range), some(last_range)) = (row.mates, last_row.mates) else fail bad_plan(plan, :no_mates)
-  Shard { range, position: row.mate_position, text_size: last_range.end }
+// Returns the shard of READS that has this number, or that of MATES.
+pub fn find_shard(plan: Input, number: Int, is_mate: Bool) -> Shard {
+  (reads, mates) = find_shards(plan, number)
+  if not is_mate { return reads }
+
+  mates else fail bad_plan(plan, :no_mates)
+}
+
+pub fn find_pair(plan: Input, number: Int) -> (Shard, Shard) {
+  (reads, some(mates)) = find_shards(plan, number) else fail bad_plan(plan, :no_pair)
+  (reads, mates)
 }

@@ -41,6 +41,13 @@ test "each file's shard comes from its own columns" {
   expect shard_in(second, 1, true) == shard_of(0, 6, 6, (28, 0))
 }
 
+test "a pair's shards come from one row, which has to have both" {
+  both = "{paired} mate_block mate_skip\n1 0 5 0 6 0 0\n2 5 8 6 9 3 4\n"
+  expect find_pair(input_of(both.replace(" ", "\t")), 2)
+    == (shard_of(5, 8, 8), shard_of(6, 9, 9, (3, 4)))
+  expect find_pair(input_of("shard\tstart\tend\n1\t0\t5\n"), 1) fails BadPlan { flaw: :no_pair, .. }
+}
+
 test "a table may be longer than the buffer" {
   var text = "{single}\n"
   for number in 1..=3000 { text.add("{number} {number - 1} {number}\n") }
