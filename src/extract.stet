@@ -1,5 +1,7 @@
 // Writes one shard's text to standard output. It reads the shard twice, first to check it and then
 // to write it, so that a bad one gets no output and a large one is never held in memory.
+part extract_pair
+
 import io
 import ./bgzf { BadBlock }
 import ./block_walk { find_blocks }
@@ -9,6 +11,7 @@ import ./packing
 import ./plan { Range }
 import ./record_reader { Doubt, RecordReader }
 import ./saved_plan { Shard }
+import ./search
 import ./window { Window, bulk_capacity }
 
 pub table Flaw       | message: LogLine {
@@ -95,6 +98,21 @@ fn locate(file: Input, shard: Shard) -> Located {
   Located { text: file.text_in(blocks), range }
 }
 
+// Returns a reader at the range's start, or none if that's inside a line.
+fn Located.reader(self) -> RecordReader? {
+  var window = Window(@text, bulk_capacity)
+
+  // From an @ inside a name on, the rest of a record reads as a whole one.
+  if @range.start > 0 and window.byte_at(@range.start - 1) != '\n' { return none }
+
+  RecordReader(window, @range.start)
+}
+
+// Only the file's last line may have no ending, and other shards' blocks may end anywhere.
+fn Located.is_finished(self, edit reader: RecordReader, is_last: Bool) -> Bool {
+  reader.position == @range.end and (is_last or reader.window.byte_at(@range.end - 1) == '\n')
+}
+
 fn Located.is_whole(self, is_last: Bool) -> Bool {
   claim every text: List<u8> {
     if succeeds and result and @text.holds(text) {
@@ -104,16 +122,9 @@ fn Located.is_whole(self, is_last: Bool) -> Bool {
     }
   }
 
-  var window = Window(@text, bulk_capacity)
-
-  // From an @ inside a name on, the rest of a record reads as a whole one.
-  if @range.start > 0 and window.byte_at(@range.start - 1) != '\n' { return false }
-
-  var reader = RecordReader(window, @range.start)
+  var reader = @reader() else return false
   reader.read_to(@range.end) catch Doubt(_) { return false }
-
-  // Only the file's last line may have no ending, and other shards' blocks may end anywhere.
-  reader.position == @range.end and (is_last or reader.window.byte_at(@range.end - 1) == '\n')
+  @is_finished(edit reader, is_last)
 }
 
 fn check(file: Input, shard: Shard) -> Located {

@@ -1,5 +1,6 @@
 // shardplan -n N [--verify] READS [MATES]
 // shardplan --plan PLAN --extract K [--mate] FILE
+// shardplan --plan PLAN --extract K READS MATES
 //
 // Prints byte ranges that divide a FASTQ file among jobs, or the text of one of them.
 import cli
@@ -14,13 +15,14 @@ import ./input { Input }
 import ./pairing
 import ./plan { Plan }
 import ./probe
-import ./saved_plan { BadPlan, Shard }
+import ./saved_plan { BadPlan }
 import ./verify
 
 // Prints balanced byte ranges that divide a FASTQ file among jobs, without splitting a record.
 // MATES is a companion file of paired records, which is cut at the same records as READS.
 // Either may be compressed with bgzip.
-// With --plan and --extract, it takes one of those files, and prints the text of one shard.
+// With --plan and --extract, it prints the text of one shard, from either of those files.
+// Given both, it prints each read and then its mate.
 data Arguments {
   reads: cli.File,
   mates: cli.File?,
@@ -44,7 +46,15 @@ data Options { shards: ShardCount, verify: Bool }
 
 // No run changes a file, and one that finds something wrong prints no plan.
 claim never uses files except [files.read]
-claim never uses Stdout except [Plan.print_table, extract.write_shard, cli.read, cli.report]
+
+claim never uses Stdout except [
+  Plan.print_table,
+  extract.write_shard,
+  extract.write_pair,
+  cli.read,
+  cli.report,
+]
+
 claim before Plan.print_table(printed) { last plan_files returned made and printed == made }
 
 const exit_bad_data: u8 = 1
@@ -235,6 +245,12 @@ fn plan_files(reads: Input, mates: read Input?, options: Options) -> Plan {
   plan
 }
 
+fn refuse_same_file(reads: Input, mates: Input) {
+  if reads.is_same_file(mates) {
+    fail cli.invalid("shardplan", "READS and MATES are the same file")
+  }
+}
+
 fn make_plan(arguments: Arguments, shards: ShardCount) -> Plan {
   // The plan is for the files and the options that were asked for.
   claim before plan_files(first, second, given) {
@@ -248,10 +264,7 @@ fn make_plan(arguments: Arguments, shards: ShardCount) -> Plan {
   reads = Input.open(arguments.reads.path())
   mates_file = arguments.mates else return plan_files(reads, none, options)
   mates = Input.open(mates_file.path())
-  if reads.is_same_file(mates) {
-    fail cli.invalid("shardplan", "READS and MATES are the same file")
-  }
-
+  refuse_same_file(reads, mates)
   plan_files(reads, mates, options)
 }
 
@@ -284,32 +297,49 @@ fn run_planning(arguments: Arguments) -> u8 {
   0
 }
 
-fn read_shard(plan: Input, number: Int, is_mate: Bool) -> Shard {
-  shard = saved_plan.find_shard(plan, number, is_mate) catch e {
+fn read_plan<T: Owned>(
+  file: cli.File,
+  find: fn(Input) -> T fails io.Error | BadBlock | BadPlan,
+) -> T {
+  plan = Input.open(file.path())
+  found = find(plan) catch e {
     plan.check_unchanged()  // A table that's being written can look unfinished.
     fail e
   }
 
   plan.check_unchanged()
-  shard
+  found
+}
+
+fn extract_shard(arguments: Arguments, plan_file: cli.File, number: Int) {
+  mates_file = arguments.mates else {
+    shard = read_plan(plan_file, plan => saved_plan.find_shard(plan, number, arguments.mate))
+    return extract.write_shard(Input.open(arguments.reads.path()), shard)
+  }
+
+  (shard, mate_shard) = read_plan(plan_file, plan => saved_plan.find_pair(plan, number))
+  (reads, mates) = (Input.open(arguments.reads.path()), Input.open(mates_file.path()))
+  refuse_same_file(reads, mates)
+  extract.write_pair(reads, shard, mates, mate_shard)
 }
 
 fn run_extraction(arguments: Arguments) -> u8 {
   plan_file = arguments.plan else return wrong_usage("--extract needs --plan")
   number = arguments.extract else return wrong_usage("--plan needs --extract")
-  if arguments.shards is not none or arguments.verify or arguments.mates is not none {
-    return wrong_usage("--extract takes one file, and neither --shards nor --verify")
+  if arguments.shards is not none or arguments.verify {
+    return wrong_usage("--extract takes neither --shards nor --verify")
   }
 
-  {
-    shard = read_shard(Input.open(plan_file.path()), number, arguments.mate)
-    extract.write_shard(Input.open(arguments.reads.path()), shard)
-  } catch e {
+  if arguments.mate and arguments.mates is not none { return wrong_usage("--mate takes one file") }
+
+  extract_shard(arguments, plan_file, number) catch e {
     return match e {
+      cli.Error(error) => cli.report(error)
       io.Error(error) => io.report(exit_unreadable, "shardplan: {error}")
       BadPlan(problem) => io.report(exit_unreadable, "shardplan: {problem}")
       BadBlock(problem) => io.report(exit_bad_data, "shardplan: {problem}")
       extract.Mismatch(problem) => io.report(exit_bad_data, "shardplan: {problem}")
+      extract.OutOfStep(problem) => io.report(exit_bad_data, "shardplan: {problem}")
       extract.OutputLost(lost) =>
         io.report(exit_output_lost, "shardplan: the shard wasn't written in full: {lost.cause}")
     }

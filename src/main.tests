@@ -1001,3 +1001,113 @@ test "a reader that goes away ends the tool with 141" with scenarios {
     expect process.wait_for_exit(1m) == 141
   })
 }
+
+const first_mates = [1, 2, 3, 4].map(number => "@r{number}/1\nACGT\n+\n@III\n").join("")
+const second_mates = [1, 2, 3, 4].map(number => "@r{number}/2\nACGTAC\n+\n@IIIII\n").join("")
+const pair_columns = "shard start end mate_start mate_end"
+
+fn with_pair(scene: fn()) {
+  with_tool(() => {
+    write_file("R1.fq", first_mates)
+    write_file("R2.fq", second_mates)
+    write_file("plan.tsv", table_of([pair_columns, "1 0 36 0 44", "2 36 72 44 88"]))
+    scene()
+  })
+}
+
+test "a pair's shard is one stream, whichever of its files are compressed" with scenarios {
+  expected = CommandResult {
+    stdout: "@r3/1\nACGT\n+\n@III\n@r3/2\nACGTAC\n+\n@IIIII\n"
+      + "@r4/1\nACGT\n+\n@III\n@r4/2\nACGTAC\n+\n@IIIII\n",
+  }
+
+  with_pair(() => {
+    expect extracted("2 R1.fq R2.fq") == expected
+
+    write_file("R1.gz", packed(first_mates))
+    write_file("R2.gz", packed(second_mates))
+    for files in ["R1.gz R2.fq", "R1.fq R2.gz", "R1.gz R2.gz"] {
+      save_plan("-n 2 {files}")
+      expect extracted("2 {files}") == expected
+    }
+  })
+}
+
+test "each record in a pair's stream keeps its own line endings" with scenarios {
+  first = ["@a 1:N:0\nACGTACGT\n+\n@@@@IIII\n", "@b 1:N:0\n\n+\n\n", "@c 1:N:0\nAC\n+c 1:N:0\n+@\n"]
+  second = [
+    "@a 2:N:0\r\nT\r\n+\r\n@\r\n",
+    "@b 2:N:0\r\nGGCC\r\n+\r\n++@@\r\n",
+    "@c 2:N:0\r\nNN\r\n+\r\n##\r\n",
+  ]
+
+  with_tool(() => {
+    write_file("R1.fq", first.join(""))
+    write_file("R2.fq", second.join(""))
+    write_file("plan.tsv", table_of([pair_columns, "1 0 42 0 44", "2 42 66 44 65"]))
+    expect extracted("1 R1.fq R2.fq")
+      == CommandResult { stdout: "{first[0]}{second[0]}{first[1]}{second[1]}" }
+  })
+}
+
+test "a mate starts on its own line, even if READS has no last line ending" with scenarios {
+  record = each("@r\nA\n+\nI", "@r\r\nA\r\n+\r\nI", "@r\r\nA\r\n+\r\nI\r", "@r\n\n+\n\r")
+  with_tool(() => {
+    write_file("R1.fq", record)
+    write_file("R2.fq", record)
+    save_plan("-n 1 R1.fq R2.fq")
+    expect extracted("1 R1.fq R2.fq") == CommandResult { stdout: "{record}\n{record}" }
+  })
+}
+
+const out_of_step =
+  "the shards of R1.fq and R2.fq aren't in step: their records differ in number or in their names"
+
+test "a pair that's out of step gets no output, and both files are named" with scenarios {
+  (shard, mates) = each(
+    (1, "@r1/2\n{"A".repeat(17)}\n+\n{"I".repeat(17)}\n{second_mates[44..]}"),
+    (1, "@r1/2\nAC\n+\nII\n@r2/2\nAC\n+\nII\n@r3/2 c\nAC\n+\nII\n{second_mates[44..]}"),
+    (2, second_mates.replace("@r4", "@r5")),
+  )
+
+  with_pair(() => {
+    write_file("R2.fq", mates)
+    expect extracted("{shard} R1.fq R2.fq") == refusal(1, out_of_step)
+  })
+}
+
+test "a damaged file of a pair gets no output, and is the one that's named" with scenarios {
+  (file, text) = each(("R1.fq", first_mates), ("R2.fq", second_mates))
+  with_pair(() => {
+    write_file(file, text[..text.size - 4] + text[text.size - 4..].replace("I", " "))
+    expect extracted("2 R1.fq R2.fq") == refusal(1, "\"{file}\": {not_records}")
+  })
+}
+
+test "a digit in the last mate's DNA stops the whole shard" with scenarios {
+  with_pair(() => {
+    write_file("R2.fq", second_mates.replace("@r4/2\nACG", "@r4/2\nAC7"))
+    expect extracted("2 R1.fq R2.fq") == refusal(1, "\"R2.fq\": {not_records}")
+  })
+}
+
+test "a wrong plan or command line for a pair exits with 2" with scenarios {
+  with_pair(() => {
+    for (arguments, message) in [
+      ("1 --mate R1.fq R2.fq", "--mate takes one file"),
+      ("1 R1.fq ./R1.fq", "the same file"),
+      ("1 -n 2 R1.fq R2.fq", "neither --shards nor --verify"),
+      ("1 --verify R1.fq R2.fq", "neither --shards nor --verify"),
+      ("3 R1.fq R2.fq", "there's no shard 3"),
+      ("1 missing.fq R2.fq", "missing.fq"),
+      ("1 R1.fq missing.fq", "missing.fq"),
+    ] {
+      run = extracted(arguments)
+      expect run.exit_code == 2 and run.stdout == "" and run.stderr.contains(message)
+    }
+
+    write_file("plan.tsv", table_of(["shard start end", "1 0 36", "2 36 72"]))
+    expect extracted("1 R1.fq R2.fq")
+      == refusal(2, "\"plan.tsv\": it's a plan for one file, so MATES can't be given")
+  })
+}

@@ -150,7 +150,8 @@ spec fn have_read_pairs(
     }
 }
 
-inline fn RecordReader.read_some_pairs(edit self, limit: Size, edit mates: RecordReader) {
+// Like `read_some`, and reads each record's mate too.
+pub inline fn RecordReader.read_some_pairs(edit self, limit: Size, edit mates: RecordReader) {
   claim if succeeds { have_read_pairs(old self, self, old mates, mates) }
 
   (start, mate_start) = (@position, mates.position)
