@@ -3,7 +3,7 @@ import gzip
 import sim
 import server/scenarios { CommandResult, main_host, run_command, start_command, write_file }
 import ./packed_samples { block_of, packed, pieces_of, ticket_file }
-import ./samples { Damage, Record, Sample, model_names }
+import ./samples { Damage, Record, Sample, model_are_mates, model_names }
 
 // Four records of 16 bytes, whose quality lines begin like names.
 const reads = "@r1\nACGT\n+\n@III\n@r2\nACGT\n+\n@III\n@r3\nACGT\n+\n@III\n@r4\nACGT\n+\n@III\n"
@@ -945,7 +945,7 @@ test "a file that changes while it's extracted is reported, before or after the 
 }
 
 test "a disk that fails at any point of an extraction exits with 2" with scenarios {
-  file = each("reads.fq", "--mate b.gz")
+  file = each("reads.fq", "--mate b.gz", "reads.fq b.gz")
   with_tool(() => {
     write_file("b.gz", ticket_file)
     save_plan("-n 2 reads.fq b.gz")
@@ -993,9 +993,15 @@ test "a wrong plan or command line for extracting exits with 2" with scenarios {
 }
 
 test "a reader that goes away ends the tool with 141" with scenarios {
-  command = each("-n 2 reads.fq", "--plan plan.tsv --extract 1 reads.fq")
+  command = each(
+    "-n 2 reads.fq",
+    "--plan plan.tsv --extract 1 reads.fq",
+    "--plan plan.tsv --extract 1 reads.fq 2.fq",
+  )
+
   with_tool(() => {
-    save_plan("-n 2 reads.fq")
+    write_file("2.fq", reads)
+    save_plan("-n 2 reads.fq 2.fq")
     process = start_command(command)
     process.close_output()
     expect process.wait_for_exit(1m) == 141
@@ -1109,5 +1115,163 @@ test "a wrong plan or command line for a pair exits with 2" with scenarios {
     write_file("plan.tsv", table_of(["shard start end", "1 0 36", "2 36 72"]))
     expect extracted("1 R1.fq R2.fq")
       == refusal(2, "\"plan.tsv\": it's a plan for one file, so MATES can't be given")
+  })
+}
+
+// What two texts of whole records give when they're extracted together, or none if they aren't
+// pairs.
+fn model_stream(text: Str, mate_text: Str) -> Text? {
+  (names, mate_names) = (try model_names(text), try model_names(mate_text))
+  if names.size != mate_names.size { return none }
+
+  (lines, mate_lines) = (text.split('\n').list(), mate_text.split('\n').list())
+  var records = List<Text>()
+  for k, name in names {
+    if not model_are_mates(name, mate_names[k]) { return none }
+
+    records.push(lines[4 * k..4 * k + 4].join("\n"))
+    records.push(mate_lines[4 * k..4 * k + 4].join("\n"))
+  }
+
+  records.join("\n") + if mate_text.ends_with("\n") { "\n" } else { "" }
+}
+
+data PairSample {
+  pairs: List<(Record, Record)>,
+  has_crlf: (Bool, Bool),
+  has_last_ending: (Bool, Bool),
+}
+
+fn PairSample.files(self) -> (Sample, Sample) {
+  (
+    Sample {
+      records: @pairs.map(pair => pair.0),
+      has_crlf: @has_crlf.0,
+      has_last_ending: @has_last_ending.0,
+    },
+    Sample {
+      records: @pairs.map(pair => pair.1),
+      has_crlf: @has_crlf.1,
+      has_last_ending: @has_last_ending.1,
+    },
+  )
+}
+
+test "each shard of a pair is extracted as the stream that the model gives it" (
+  sample: PairSample,
+  sizes: (List<u8>?, List<u8>?),
+  shards: FewShards,
+) with scenarios {
+  files = sample.files()
+  (first, second) = (files.0.record_texts("/1"), files.1.record_texts("/2 comment"))
+  cuts = model_cuts(files.0.boundaries("/1"), shards)
+  with_tool(() => {
+    write_file("R1.fq", stored(first.join(""), sizes.0))
+    write_file("R2.fq", stored(second.join(""), sizes.1))
+    save_plan("-n {shards} R1.fq R2.fq")
+    for k in 1..cuts.size {
+      (from, to) = (cuts[k - 1], cuts[k])
+      stream = model_stream(first[from..to].join(""), second[from..to].join(""))
+        else panic("they're pairs")
+      expect extracted("{k} R1.fq R2.fq") == CommandResult { stdout: stream }
+    }
+  })
+}
+
+// Expects the refusal that one of the files gets alone, or else the model's answer for their
+// shards.
+fn expect_checks_of_each_file(number: Int) {
+  (first, second) = (extracted("{number} R1.fq"), extracted("{number} --mate R2.fq"))
+  run = extracted("{number} R1.fq R2.fq")
+  if first.exit_code != 0 or second.exit_code != 0 {
+    expect run.exit_code == 1 and run.stdout == "" and (run == first or run == second)
+  } else if model_stream(first.stdout, second.stdout) is some(stream) {
+    expect run == CommandResult { stdout: stream }
+  } else {
+    expect run == refusal(1, out_of_step)
+  }
+}
+
+test "files that were damaged after planning get the checks that each would get alone" (
+  sample: PairSample,
+  sizes: (List<u8>?, List<u8>?),
+  damage: (Damage?, Damage?),
+) with scenarios {
+  files = sample.files()
+  (first, second) = (stored(files.0.text("/1"), sizes.0), stored(files.1.text("/2"), sizes.1))
+  with_tool(() => {
+    write_file("R1.fq", first)
+    write_file("R2.fq", second)
+    save_plan("-n 2 R1.fq R2.fq")
+    write_file("R1.fq", samples.damaged(first, [damage.0]))
+    write_file("R2.fq", samples.damaged(second, [damage.1]))
+    for number in 1..model_cuts(files.0.boundaries("/1"), 2).size {
+      expect_checks_of_each_file(number)
+    }
+  })
+}
+
+// From its second @ on, each record reads as another with the same name.
+test "wherever either file of a pair is cut, it gets the checks that it would get alone"
+    with scenarios {
+  text = "@a @a\nA\n+\n@\n".repeat(3)
+  moved = each(1..text.size)
+  with_tool(() => {
+    write_file("R1.fq", text)
+    write_file("R2.fq", text)
+    for (cut, mate_cut) in [(moved, 12), (12, moved)] {
+      write_file("plan.tsv", table_of([
+        pair_columns,
+        "1 0 {cut} 0 {mate_cut}",
+        "2 {cut} 36 {mate_cut} 36",
+      ]))
+      for number in [1, 2] { expect_checks_of_each_file(number) }
+    }
+  })
+}
+
+test "either file of a pair has to be compressed just if it was when it was planned"
+    with scenarios {
+  (file, text) = each(("R1.fq", first_mates), ("R2.fq", second_mates))
+  with_pair(() => {
+    write_file(file, packed(text))
+    expect extracted("1 R1.fq R2.fq")
+      == refusal(1, "\"{file}\": it's compressed, but the plan is for a plain file")
+
+    save_plan("-n 2 R1.fq R2.fq")
+    write_file(file, text)
+    expect extracted("1 R1.fq R2.fq")
+      == refusal(1, "\"{file}\": it isn't compressed, but the plan is for a compressed file")
+  })
+}
+
+test "a file of a pair that changes while it's extracted is the one that's reported"
+    with scenarios {
+  changed = each("reads.fq", "2.fq")
+  original = each(copy reads.bytes, copy ticket_file)
+  rewritten =
+    each(packed(reads), concat(["@", reads]), copy reads.replace("r", "s").repeat(2).bytes)
+  with_tool(() => {
+    write_file("2.fq", reads)
+    write_file(changed, original)
+    save_plan("-n 2 reads.fq 2.fq")
+    first_read = 12  // Before it, the plan is read and checked, and each file has its size taken.
+    command = "--plan plan.tsv --extract 2 reads.fq 2.fq"
+    var runs = runs_with_rewrite(command, first_read, changed, original, rewritten)
+
+    // The last four operations check MATES, when READS has already had its last check.
+    if changed == "reads.fq" {
+      expect runs.split_off(runs.size - 4).all(run => run.exit_code == 0)
+    }
+
+    expect runs.size > 12
+    for index, run in runs {
+      expect run.exit_code == 2
+        and run.stderr == "shardplan: \"{changed}\": it has changed since it was read\n"
+
+      // After a file's check come two reads for the output, and four operations for each of two
+      // checks.
+      if index < runs.size - 10 { expect run.stdout == "" }
+    }
   })
 }
