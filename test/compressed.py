@@ -4,6 +4,7 @@ import bisect
 import os
 import random
 import resource
+import shutil
 import signal
 import struct
 import subprocess
@@ -70,6 +71,13 @@ def huge_shard():
         assert all(job.stdout.read(len(text)) == text for _ in range(count))
         assert job.stdout.read() == b"" and job.wait() == 0
 
+    # Each record is the same, so as a pair with a copy of itself, the file gives its text twice.
+    shutil.copy("huge.gz", "mates.gz")
+    save_plan("-n", 1, "huge.gz", "mates.gz")
+    with start_extracting(1, "huge.gz", "mates.gz") as job:
+        assert all(job.stdout.read(len(text)) == text for _ in range(2 * count))
+        assert job.stdout.read() == b"" and job.wait() == 0
+
     peak = resource.getrusage(resource.RUSAGE_CHILDREN).ru_maxrss
     peak *= 1 if sys.platform == "darwin" else 1024
     assert peak < 32 << 20, f"it took {peak >> 20} MB"
@@ -94,7 +102,9 @@ def position(blocks, start):
 
 
 def pair(count, longest):
-    reads, mates = b"".join(records(count, longest)), b"".join(records(count, longest))
+    pairs = list(zip(records(count, longest), records(count, longest)))
+    reads, mates = (b"".join(file) for file in zip(*pairs))
+    stream = b"".join(read + mate for read, mate in pairs)
     blocks, mate_blocks = write_compressed("1.gz", reads), write_compressed("2.gz", mates)
     for path, text in ("1.fq", reads), ("2.fq", mates):
         with open(path, "wb") as file:
@@ -113,14 +123,22 @@ def pair(count, longest):
         numbers = [row[0] for row in save_plan("-n", 7, first, second)]
         assert b"".join(extracted(number, first) for number in numbers) == reads
         assert b"".join(extracted(number, "--mate", second) for number in numbers) == mates
+        assert b"".join(extracted(number, first, second) for number in numbers) == stream
 
     # A bad block that's megabytes into a shard still stops all of its output.
+    save_plan("-n", 1, "1.gz", "2.gz")
+    os.replace("plan.tsv", "pair.tsv")
     save_plan("-n", 1, "2.gz")
     offset, _ = position(mate_blocks, len(mates) // 2)
     with open("2.gz", "r+b") as file:
         file.seek(offset + 18)
         file.write(b"\xff")
-    for arguments in ["-n", 1, "--verify"], ["-n", 1, "1.gz"], ["--plan", "plan.tsv", "--extract", 1]:
+    for arguments in (
+        ["-n", 1, "--verify"],
+        ["-n", 1, "1.gz"],
+        ["--plan", "plan.tsv", "--extract", 1],
+        ["--plan", "pair.tsv", "--extract", 1, "1.gz"],
+    ):
         result = run(*arguments, "2.gz")
         assert (result.returncode, result.stdout) == (1, b""), arguments
         assert b'"2.gz": the block at byte %d:' % offset in result.stderr, result

@@ -30,12 +30,16 @@ def write(path, middle, run_at=None, byte=b"n"):
         file.write(filler)
 
 
-def run(*arguments):
-    command = [os.environ["PROGRAM"], "-n", "1", *arguments]
-    result = subprocess.run(command, capture_output=True, text=True, timeout=50)
+def check_memory(arguments):
     peak = resource.getrusage(resource.RUSAGE_CHILDREN).ru_maxrss
     peak *= 1 if sys.platform == "darwin" else 1024
     assert peak < memory_limit, f"{arguments} took {peak >> 20} MB"
+
+
+def run(*arguments):
+    command = [os.environ["PROGRAM"], "-n", "1", *arguments]
+    result = subprocess.run(command, capture_output=True, text=True, timeout=50)
+    check_memory(arguments)
     return result
 
 

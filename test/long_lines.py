@@ -1,6 +1,10 @@
 #!/usr/bin/env python3
 """Runs the built program, $PROGRAM, on files that have a huge valid line, or a huge run of blank ones."""
-from huge_files import expect, filler, huge_names_beside_a_cut, record, run, write, write_run
+import filecmp
+import os
+import subprocess
+
+from huge_files import check_memory, expect, filler, huge_names_beside_a_cut, record, run, write, write_run
 
 
 def huge_name_or_separator():
@@ -19,6 +23,20 @@ def huge_name_without_a_mate():
     assert "aren't a pair" in run("--verify", "huge.fq", "other.fq").stderr
 
 
+def huge_name_in_a_pair_that_is_extracted():
+    write("whole.fq", record)
+    write("huge.fq", record, 5)
+    for paths, stream_at in (["huge.fq", "whole.fq"], 5), (["whole.fq", "huge.fq"], len(record) + 5):
+        write("expected", filler + 2 * record + filler, len(filler) + stream_at)
+        with open("plan.tsv", "w") as file:
+            file.write(run(*paths).stdout)
+        with open("stream", "wb") as file:
+            command = [os.environ["PROGRAM"], "--plan", "plan.tsv", "--extract", "1", *paths]
+            subprocess.run(command, stdout=file, timeout=50, check=True)
+        check_memory(paths)
+        assert filecmp.cmp("stream", "expected", shallow=False)
+
+
 def huge_run_of_blank_lines():
     with open("blank.fq", "wb") as file:
         file.write(filler)
@@ -31,4 +49,5 @@ def huge_run_of_blank_lines():
 huge_name_or_separator()
 huge_names_beside_a_cut(b"n")
 huge_name_without_a_mate()
+huge_name_in_a_pair_that_is_extracted()
 huge_run_of_blank_lines()

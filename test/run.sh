@@ -41,4 +41,8 @@ fi
 if [ -w /dev/full ]; then
   expect_exit 3 sh -c '"$0" -n 2 reads.fq > /dev/full' "$PROGRAM"
   expect_exit 3 sh -c '"$0" --plan expected --extract 2 reads.fq > /dev/full' "$PROGRAM"
+
+  cp reads.fq mates.fq
+  "$PROGRAM" -n 2 reads.fq mates.fq > pair.tsv
+  expect_exit 3 sh -c '"$0" --plan pair.tsv --extract 2 reads.fq mates.fq > /dev/full' "$PROGRAM"
 fi
