@@ -12,6 +12,7 @@ import ./plan { Range }
 import ./record_reader { Doubt, RecordReader }
 import ./saved_plan { Shard }
 import ./search
+import ./stream
 import ./window { Window, bulk_capacity }
 
 pub table Flaw       | message: LogLine {
