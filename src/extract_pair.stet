@@ -10,11 +10,34 @@ pub OutOfStep is Shown {
   }
 }
 
+spec fn Located.is_paired(self, text: [u8], mates: Located, mate_text: [u8]) -> Bool {
+  fastq.are_pairs(text, @range.start, @range.end, mate_text, mates.range.start, mates.range.end)
+}
+
 // Whether both ranges are whole, and hold each other's mates in the same order.
 fn Located.pairs_with(self, mates: Located, is_last: (Bool, Bool)) -> Bool {
+  claim every text: List<u8> {
+    every mate_text: List<u8> {
+      if succeeds and result and @text.holds(text) and mates.text.holds(mate_text) {
+        @is_paired(text, mates, mate_text)
+      }
+    }
+  }
+
   var first = @reader() else return false
   var second = mates.reader() else return false
   while first.position < @range.end and second.position < mates.range.end {
+    invariant first.window.is_on(@text) and second.window.is_on(mates.text)
+    invariant every text: List<u8> {
+      every mate_text: List<u8> {
+        if @text.holds(text) and mates.text.holds(mate_text) {
+          fastq.are_pairs(
+            text, @range.start, first.position, mate_text, mates.range.start, second.position,
+          )
+        }
+      }
+    }
+
     first.read_some_pairs(@range.end, edit second) catch Doubt(_) { return false }
   }
 
@@ -35,6 +58,10 @@ fn check_pair(reads: Input, shard: Shard, mates: Input, mate_shard: Shard) -> (L
 type Output { pending: List<u8> = [] }
 
 fn Output.add(edit self, piece: [u8]) {
+  claim if succeeds {
+    io.printed() is some(out) and out + @pending == old @pending + piece
+  }
+
   @pending.extend(piece)
   if @pending.size >= bulk_capacity {
     print(@pending)
@@ -55,7 +82,28 @@ fn Copier.new(located: Located) -> Copier {
 
 // Returns whether the line has an LF.
 fn Copier.copy_line(edit self, edit output: Output) -> Bool {
+  claim if succeeds { @window.follows(old @window) and @end == old @end }
+  claim every text: List<u8> {
+    if succeeds
+        and (old @window).shows(text)
+        and old @position < fastq.next_line(text, old @position) <= @end {
+      @position == fastq.next_line(text, old @position)
+        and result == (text[@position - 1] == '\n')
+        and io.printed() is some(out)
+        and out + output.pending == old output.pending + text[old @position..@position]
+    }
+  }
+
   while @position < @end {
+    invariant @window.follows(old @window) and @end == old @end and old @position <= @position
+    invariant every text: List<u8> {
+      if (old @window).shows(text) and old @position <= text.size {
+        @position <= fastq.line_end(text, old @position)
+          and io.printed() is some(out)
+          and out + output.pending == old output.pending + text[old @position..@position]
+      }
+    }
+
     bytes = @window.bytes_from(@position).first_items(@end - @position)
     length = search.line_run(bytes)
     piece = bytes.first_items(length + 1)
@@ -69,6 +117,19 @@ fn Copier.copy_line(edit self, edit output: Output) -> Bool {
 
 // Returns whether the record's last line has an LF.
 fn Copier.copy_record(edit self, edit output: Output) -> Bool {
+  claim if succeeds { @window.follows(old @window) and @end == old @end }
+  claim every text: List<u8> {
+    if succeeds
+        and (old @window).shows(text)
+        and fastq.is_record(text, old @position)
+        and fastq.record_end(text, old @position) <= @end {
+      @position == fastq.record_end(text, old @position)
+        and result == (text[@position - 1] == '\n')
+        and io.printed() is some(out)
+        and out + output.pending == old output.pending + text[old @position..@position]
+    }
+  }
+
   {
     _ = @copy_line(edit output)
     _ = @copy_line(edit output)
@@ -79,12 +140,68 @@ fn Copier.copy_record(edit self, edit output: Output) -> Bool {
   }
 }
 
+spec fn Located.stream_with(self, text: [u8], mates: Located, mate_text: [u8]) -> [u8] {
+  if @range.end > text.size or mates.range.end > mate_text.size { return [] }
+  stream.interleaved(text[@range.start..@range.end], mate_text[mates.range.start..mates.range.end])
+}
+
 fn Located.write_with(self, mates: Located) {
+  claim every text: List<u8> {
+    every mate_text: List<u8> {
+      if succeeds
+          and @text.holds(text)
+          and mates.text.holds(mate_text)
+          and @is_paired(text, mates, mate_text) {
+        io.printed() == @stream_with(text, mates, mate_text)
+      }
+    }
+  }
+
   var first = Copier(self), second = Copier(mates), output = Output {}
   while first.position < first.end {
+    invariant first.window.is_on(@text) and second.window.is_on(mates.text)
+    invariant first.end == @range.end and second.end == mates.range.end
+    invariant every text: List<u8> {
+      every mate_text: List<u8> {
+        if @text.holds(text)
+            and mates.text.holds(mate_text)
+            and @is_paired(text, mates, mate_text) {
+          fastq.are_pairs(text, first.position, first.end, mate_text, second.position, second.end)
+            and io.printed() is some(out)
+            and out
+                + output.pending
+                + stream.interleaved(
+                  text[first.position..first.end],
+                  mate_text[second.position..second.end],
+                )
+              == @stream_with(text, mates, mate_text)
+        }
+      }
+    }
+
+    spec start = first.position
+    spec mate_start = second.position
+
     // A file's last line may have no ending, and the mate's name mustn't run on from it.
     if not first.copy_record(edit output) { output.add("\n") }
     _ = second.copy_record(edit output)
+    prove every text: List<u8> {
+      every mate_text: List<u8> {
+        if @text.holds(text)
+            and mates.text.holds(mate_text)
+            and @is_paired(text, mates, mate_text) {
+          stream.interleaved(text[start..first.end], mate_text[mate_start..second.end])
+            == stream.with_ending(text[start..first.position])
+              + mate_text[mate_start..second.position]
+              + stream.interleaved(
+                text[first.position..first.end],
+                mate_text[second.position..second.end],
+              )
+        }
+      }
+    } by {
+      stream.first_pair(text, start, first.end, mate_text, mate_start, second.end)
+    }
   }
 
   print(output.pending)
