@@ -6,7 +6,7 @@ import io
 import ./bgzf { BadBlock }
 import ./block_walk { find_blocks }
 import ./fastq
-import ./input { Input }
+import ./input { Input, was_unchanged }
 import ./packing
 import ./plan { Range }
 import ./record_reader { Doubt, RecordReader }
@@ -40,6 +40,17 @@ type Located { text: Input, range: Range } where range.start < range.end <= text
 // The claims about reading are for any text that a List could hold, which is up to 256 TB.
 const most_proved_size = 1 << 48
 
+// Whether that covers the text that the shard leads to, even if its position is wrong.
+spec fn has_proved_size(shard: Shard, stored: [u8]) -> Bool {
+  text = if shard.position is some(position) {
+    packing.text_from(stored, position.block)
+  } else {
+    stored
+  }
+
+  text.size <= most_proved_size
+}
+
 // Whether the shard's position, if it has one, is right for this file.
 spec fn is_planned_for(shard: Shard, stored: [u8]) -> Bool {
   packing.text_of(stored).size <= most_proved_size
@@ -61,12 +72,13 @@ spec fn is_shard_of(bytes: [u8], stored: [u8], range: Range) -> Bool {
     and fastq.is_part_of(bytes, packing.text_of(stored), range.start)
 }
 
+spec fn Located.is_in(self, stored: [u8]) -> Bool {
+  @text.stands_for(stored, @whole_text(stored)) and @text.size <= most_proved_size
+}
+
 // Whether it reads as this range of the stored file's text.
 spec fn Located.is_at(self, stored: [u8], range: Range) -> Bool {
-  text = @whole_text(stored)
-  @text.stands_for(stored, text)
-    and text.size <= most_proved_size
-    and is_shard_of(text[@range.start..@range.end], stored, range)
+  @is_in(stored) and is_shard_of(@whole_text(stored)[@range.start..@range.end], stored, range)
 }
 
 fn locate(file: Input, shard: Shard) -> Located {
@@ -76,6 +88,10 @@ fn locate(file: Input, shard: Shard) -> Located {
     if succeeds and file.holds(stored) and is_planned_for(shard, stored) {
       result.is_at(stored, shard.range)
     }
+  }
+
+  claim every stored: List<u8> {
+    if succeeds and file.holds(stored) and has_proved_size(shard, stored) { result.is_in(stored) }
   }
 
   position = shard.position else {

@@ -14,6 +14,12 @@ spec fn Located.is_paired(self, text: [u8], mates: Located, mate_text: [u8]) -> 
   fastq.are_pairs(text, @range.start, @range.end, mate_text, mates.range.start, mates.range.end)
 }
 
+spec fn Located.is_paired_in(self, stored: [u8], mates: Located, mate_stored: [u8]) -> Bool {
+  @is_in(stored)
+    and mates.is_in(mate_stored)
+    and @is_paired(@whole_text(stored), mates, mates.whole_text(mate_stored))
+}
+
 // Whether both ranges are whole, and hold each other's mates in the same order.
 fn Located.pairs_with(self, mates: Located, is_last: (Bool, Bool)) -> Bool {
   claim every text: List<u8> {
@@ -44,9 +50,51 @@ fn Located.pairs_with(self, mates: Located, is_last: (Bool, Bool)) -> Bool {
   @is_finished(edit first, is_last.0) and mates.is_finished(edit second, is_last.1)
 }
 
+spec fn Located.is_found_for(self, shard: Shard, stored: [u8]) -> Bool {
+  (if has_proved_size(shard, stored) { @is_in(stored) })
+    and if is_planned_for(shard, stored) { @is_at(stored, shard.range) }
+}
+
 fn check_pair(reads: Input, shard: Shard, mates: Input, mate_shard: Shard) -> (Located, Located) {
+  require reads.blocks is none, mates.blocks is none
+  claim if succeeds {
+    result.0.text.name() == reads.name() and result.1.text.name() == mates.name()
+  }
+
+  claim every stored: List<u8> {
+    if succeeds and reads.holds(stored) { result.0.is_found_for(shard, stored) }
+  }
+
+  claim every stored: List<u8> {
+    if succeeds and mates.holds(stored) { result.1.is_found_for(mate_shard, stored) }
+  }
+
+  claim every stored: List<u8> {
+    every mate_stored: List<u8> {
+      if succeeds
+          and reads.holds(stored)
+          and mates.holds(mate_stored)
+          and result.0.is_in(stored)
+          and result.1.is_in(mate_stored) {
+        result.0.is_paired_in(stored, result.1, mate_stored)
+      }
+    }
+  }
+
   (first, second) = (locate(reads, shard), locate(mates, mate_shard))
-  if first.pairs_with(second, (shard.is_last(), mate_shard.is_last())) { return (first, second) }
+  if first.pairs_with(second, (shard.is_last(), mate_shard.is_last())) {
+    prove every stored: List<u8> {
+      if reads.holds(stored) and first.is_in(stored) { first.text.holds(first.whole_text(stored)) }
+    }
+
+    prove every stored: List<u8> {
+      if mates.holds(stored) and second.is_in(stored) {
+        second.text.holds(second.whole_text(stored))
+      }
+    }
+
+    return (first, second)
+  }
 
   // Reading them together doesn't show which is at fault.
   _ = check(reads, shard)
@@ -140,6 +188,43 @@ fn Copier.copy_record(edit self, edit output: Output) -> Bool {
   }
 }
 
+spec fn Copier.has_pairs_left(self, text: [u8], mates: Copier, mate_text: [u8]) -> Bool {
+  fastq.are_pairs(text, @position, @end, mate_text, mates.position, mates.end)
+}
+
+spec fn Copier.stream_left(self, text: [u8], mates: Copier, mate_text: [u8]) -> [u8] {
+  require @has_pairs_left(text, mates, mate_text)
+
+  stream.interleaved(text[@position..@end], mate_text[mates.position..mates.end])
+}
+
+fn Copier.copy_pair(edit self, edit mates: Copier, edit output: Output) {
+  require @position < @end
+  claim if succeeds {
+    @window.follows(old @window) and mates.window.follows(old mates.window)
+  }
+
+  claim every text: List<u8> {
+    every mate_text: List<u8> {
+      if succeeds
+          and (old @window).shows(text)
+          and (old mates.window).shows(mate_text)
+          and (old self).has_pairs_left(text, old mates, mate_text) {
+        @has_pairs_left(text, mates, mate_text)
+          and io.printed() is some(out)
+          and out + output.pending + @stream_left(text, mates, mate_text)
+            == old output.pending + (old self).stream_left(text, old mates, mate_text)
+      }
+    }
+  } by {
+    stream.first_pair(text, old @position, @end, mate_text, old mates.position, mates.end)
+  }
+
+  // A file's last line may have no ending, and the mate's name mustn't run on from it.
+  if not @copy_record(edit output) { output.add("\n") }
+  _ = mates.copy_record(edit output)
+}
+
 spec fn Located.stream_with(self, text: [u8], mates: Located, mate_text: [u8]) -> [u8] {
   if @range.end > text.size or mates.range.end > mate_text.size { return [] }
   stream.interleaved(text[@range.start..@range.end], mate_text[mates.range.start..mates.range.end])
@@ -160,48 +245,20 @@ fn Located.write_with(self, mates: Located) {
   var first = Copier(self), second = Copier(mates), output = Output {}
   while first.position < first.end {
     invariant first.window.is_on(@text) and second.window.is_on(mates.text)
-    invariant first.end == @range.end and second.end == mates.range.end
     invariant every text: List<u8> {
       every mate_text: List<u8> {
         if @text.holds(text)
             and mates.text.holds(mate_text)
             and @is_paired(text, mates, mate_text) {
-          fastq.are_pairs(text, first.position, first.end, mate_text, second.position, second.end)
+          first.has_pairs_left(text, second, mate_text)
             and io.printed() is some(out)
-            and out
-                + output.pending
-                + stream.interleaved(
-                  text[first.position..first.end],
-                  mate_text[second.position..second.end],
-                )
+            and out + output.pending + first.stream_left(text, second, mate_text)
               == @stream_with(text, mates, mate_text)
         }
       }
     }
 
-    spec start = first.position
-    spec mate_start = second.position
-
-    // A file's last line may have no ending, and the mate's name mustn't run on from it.
-    if not first.copy_record(edit output) { output.add("\n") }
-    _ = second.copy_record(edit output)
-    prove every text: List<u8> {
-      every mate_text: List<u8> {
-        if @text.holds(text)
-            and mates.text.holds(mate_text)
-            and @is_paired(text, mates, mate_text) {
-          stream.interleaved(text[start..first.end], mate_text[mate_start..second.end])
-            == stream.with_ending(text[start..first.position])
-              + mate_text[mate_start..second.position]
-              + stream.interleaved(
-                text[first.position..first.end],
-                mate_text[second.position..second.end],
-              )
-        }
-      }
-    } by {
-      stream.first_pair(text, start, first.end, mate_text, mate_start, second.end)
-    }
+    first.copy_pair(edit second, edit output)
   }
 
   print(output.pending)
@@ -212,8 +269,79 @@ fn check_both_unchanged(reads: Input, mates: Input) {
   mates.check_unchanged()
 }
 
+fn write_checked_pair(reads: Input, first: Located, mates: Input, second: Located) {
+  require reads.blocks is none, first.text.name() == reads.name()
+  require mates.blocks is none, second.text.name() == mates.name()
+  claim every stored: List<u8> {
+    every mate_stored: List<u8> {
+      if succeeds
+          and reads.holds(stored)
+          and mates.holds(mate_stored)
+          and first.is_paired_in(stored, second, mate_stored) {
+        io.printed() is some(output)
+          and output
+            == first.stream_with(first.whole_text(stored), second, second.whole_text(mate_stored))
+          and stream.has_mates_together(output)
+      }
+    }
+  }
+
+  first.write_with(second)
+  check_both_unchanged(reads, mates)
+  prove every stored: List<u8> {
+    if reads.holds(stored) and first.is_in(stored) { first.text.holds(first.whole_text(stored)) }
+  }
+
+  prove every stored: List<u8> {
+    if mates.holds(stored) and second.is_in(stored) { second.text.holds(second.whole_text(stored)) }
+  }
+}
+
+spec fn text_in_range(stored: [u8], range: Range) -> [u8] {
+  text = packing.text_of(stored)
+  if range.start <= range.end <= text.size { text[range.start..range.end] } else { [] }
+}
+
 pub fn write_pair(reads: Input, shard: Shard, mates: Input, mate_shard: Shard) {
   require reads.blocks is none, mates.blocks is none
+
+  // It writes exactly the records of both ranges, in turn.
+  claim every stored: List<u8> {
+    every mate_stored: List<u8> {
+      if succeeds
+          and reads.holds(stored)
+          and mates.holds(mate_stored)
+          and is_planned_for(shard, stored)
+          and is_planned_for(mate_shard, mate_stored) {
+        (text, mate_text) =
+          (text_in_range(stored, shard.range), text_in_range(mate_stored, mate_shard.range))
+        is_shard_of(text, stored, shard.range)
+          and is_shard_of(mate_text, mate_stored, mate_shard.range)
+          and stream.are_in_step(text, mate_text)
+          and io.printed() == stream.interleaved(text, mate_text)
+      }
+    }
+  }
+
+  // Each read is followed directly by its own mate, whatever the plan and the files hold.
+  claim every stored: List<u8> {
+    every mate_stored: List<u8> {
+      if succeeds
+          and reads.holds(stored)
+          and mates.holds(mate_stored)
+          and has_proved_size(shard, stored)
+          and has_proved_size(mate_shard, mate_stored) {
+        io.printed() is some(output) and stream.has_mates_together(output)
+      }
+    }
+  }
+
+  // Nothing is written until all of both has been checked.
+  claim before print(_) {
+    Located.pairs_with returned true and was_unchanged(reads) and was_unchanged(mates)
+  }
+
+  claim if fails Mismatch(_) or fails BadBlock(_) or fails OutOfStep(_) { print never called }
 
   (first, second) = check_pair(reads, shard, mates, mate_shard) catch e {
     check_both_unchanged(reads, mates)  // A file that's being rewritten can look damaged.
@@ -221,6 +349,15 @@ pub fn write_pair(reads: Input, shard: Shard, mates: Input, mate_shard: Shard) {
   }
 
   check_both_unchanged(reads, mates)
-  first.write_with(second)
-  check_both_unchanged(reads, mates)
+  write_checked_pair(reads, first, mates, second)
+  prove every stored: List<u8> {
+    every mate_stored: List<u8> {
+      if reads.holds(stored)
+          and mates.holds(mate_stored)
+          and first.is_in(stored)
+          and second.is_in(mate_stored) {
+        first.is_paired_in(stored, second, mate_stored)
+      }
+    }
+  }
 }

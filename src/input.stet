@@ -174,3 +174,7 @@ pub fn Input.check_unchanged(self) {
 
   if @file.stat() != @opened_as or io.stat(@path) != @opened_as { fail @changed() }
 }
+
+pub spec fn was_unchanged(input: Input) -> Bool {
+  any Input.check_unchanged(checked) returned _ { checked.name() == input.name() }
+}

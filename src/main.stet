@@ -11,7 +11,7 @@ import ./block_walk { open_text }
 import ./contents { Contents }
 import ./cuts { ShardCount }
 import ./extract
-import ./input { Input }
+import ./input { Input, was_unchanged }
 import ./pairing
 import ./plan { Plan }
 import ./probe
@@ -164,10 +164,6 @@ fn plan_text(reads: Input, mates: read Input?, options: Options) -> Plan {
 fn check_unchanged(reads: Input, mates: read Input?) {
   reads.check_unchanged()
   if mates is some(second) { second.check_unchanged() }
-}
-
-spec fn was_unchanged(input: Input) -> Bool {
-  any Input.check_unchanged(checked) returned _ { checked.name() == input.name() }
 }
 
 fn plan_files(reads: Input, mates: read Input?, options: Options) -> Plan {

@@ -97,6 +97,25 @@ pub proof fn mates_stay_together(reads: [u8], mates: [u8]) {
   }
 }
 
+pub proof fn ranges_keep_mates_together(
+  reads: [u8],
+  start: Int,
+  end: Int,
+  mates: [u8],
+  mate_start: Int,
+  mate_end: Int,
+) {
+  require are_pairs(reads, start, end, mates, mate_start, mate_end)
+
+  about are_pairs(reads, start, end, mates, mate_start, mate_end),
+    interleaved(reads[start..end], mates[mate_start..mate_end])
+  claim are_in_step(reads[start..end], mates[mate_start..mate_end])
+  claim has_mates_together(interleaved(reads[start..end], mates[mate_start..mate_end]))
+
+  pairs_cut_out(reads, start, end, mates, mate_start, mate_end)
+  mates_stay_together(reads[start..end], mates[mate_start..mate_end])
+}
+
 // A spec function can't be tested, so these examples are proved.
 pub proof fn examples_of_streams() {
   claim interleaved("@\nA\n+\nI", "@\nC\n+\nI") == "@\nA\n+\nI\n@\nC\n+\nI".bytes
