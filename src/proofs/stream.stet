@@ -74,7 +74,6 @@ pub proof fn first_pair(
       + mates[mate_start..mate_next]
       + interleaved(reads[next..end], mates[mate_next..mate_end])
 
-  prove are_pairs(reads, next, end, mates, mate_next, mate_end)
   record_moved(reads, start, reads[start..end], 0)
   record_moved(mates, mate_start, mates[mate_start..mate_end], 0)
 }
@@ -93,7 +92,6 @@ pub proof fn mates_stay_together(reads: [u8], mates: [u8]) {
     mate = with_ending(reads[..end]).size
     record_moved_with_ending(reads, 0, stream, 0)
     record_moved(mates, 0, stream, mate)
-    prove stream[mate + mate_end..] == interleaved(reads[end..], mates[mate_end..])
   }
 }
 
