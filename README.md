@@ -9,6 +9,7 @@ Build it with `stet build -o tmp/shardplan`, and put that file on your PATH.
 
     shardplan -n N [--verify] READS [MATES]
     shardplan --plan PLAN --extract K [--mate] FILE
+    shardplan --plan PLAN --extract K READS MATES
 
 ```console
 $ printf '@r%s/1\nACGT\n+\n@III\n' 1 2 3 4 > R1.fq
@@ -19,6 +20,11 @@ shard	start	end	mate_start	mate_end
 2	36	72	44	88
 $ shardplan --plan plan.tsv --extract 2 --mate R2.fq | grep /
 @r3/2
+@r4/2
+$ shardplan --plan plan.tsv --extract 2 R1.fq R2.fq | grep /
+@r3/1
+@r3/2
+@r4/1
 @r4/2
 ```
 
@@ -46,8 +52,12 @@ offset of the block that holds the shard's first byte, and `skip` is how much of
 before it. A compressed MATES adds `mate_block` and `mate_skip`.
 
 ## Handing each job its reads
-`--extract K` writes shard K's text, unpacked, from READS, or with `--mate` from MATES. This runs a Slurm
-job array from a compressed pair. It counts the rows, since a small file can fill fewer than N shards.
+`--extract K` writes shard K's text, unpacked, from READS, or with `--mate` from MATES. Given both files,
+it writes one stream, in which each read is followed by its mate. Each record keeps its own line endings,
+except that if READS ends without an LF, one is added so that the last mate starts on its own line.
+
+This runs a Slurm job array from a compressed pair. It counts the rows, since a small file can fill fewer
+than N shards.
 
 ```sh
 shardplan -n 200 R1.fq.gz R2.fq.gz > plan.tsv &&
@@ -55,25 +65,23 @@ shardplan -n 200 R1.fq.gz R2.fq.gz > plan.tsv &&
 ```
 
 ```sh
-#!/bin/sh
+#!/bin/bash
 # job.sh
-set -e
+set -e -o pipefail
 k=$SLURM_ARRAY_TASK_ID
-scratch=$(mktemp -d)
-trap 'rm -r "$scratch"' EXIT
-shardplan --plan plan.tsv --extract "$k" R1.fq.gz > "$scratch/1.fq"
-shardplan --plan plan.tsv --extract "$k" --mate R2.fq.gz > "$scratch/2.fq"
-bwa mem ref.fa "$scratch/1.fq" "$scratch/2.fq" > "shard$k.sam"
+shardplan --plan plan.tsv --extract "$k" R1.fq.gz R2.fq.gz | bwa mem -p ref.fa - > "shard$k.sam"
 ```
 
-A job can also read from a pipe, but it has to check shardplan's exit code, which `<(…)` hides. The whole
-shard is checked before any of it is written, so a refusal writes nothing. But if the file changes or
-the disk fails after that, the exit code is 2 and the output is no good.
+**Keep `pipefail`,** or the job would succeed even if shardplan failed. `<(…)` hides its exit code too. The
+whole shard is checked before any of it is written, so a refusal writes nothing. But if a file changes or
+the disk fails after that, the exit code is 2 and the output is no good. Either way the aligner may leave a
+SAM file, so go by the job's exit code.
 
 Extracting checks that the range is whole, valid records in good blocks, that FILE is compressed just if
 it was planned so, and that its text ends where the plan does. For a compressed file, only the last shard
 checks the end. **A different file that passes these checks isn't noticed,** such as MATES in place of
-READS when their records are the same size.
+READS when their records are the same size. Given both files, it checks each in that way, and also that the
+two ranges hold as many records, whose names are pairs.
 
 ## How it works
 - **One file:** it reads only a few records around each even cut, and at both ends. SIMD masks find
@@ -89,7 +97,8 @@ READS when their records are the same size.
   it reads as above, and unpacks and checks just the blocks that those reads need. Without `--verify` or
   MATES, it trusts the sizes that the other blocks give.
 - **Extracting** reads the shard twice on one core, to check it and then to write it. It reads all of PLAN,
-  but of FILE only the first and last bytes and what's around the shard.
+  but of each file only the first and last bytes and what's around the shard. If a pair's records are refused,
+  each file is read once more, to find which is at fault.
 
 These times are for files that were already in memory, on four cores. Each run took about 6 MB or less,
 or 20 MB with compressed files.
@@ -103,6 +112,7 @@ or 20 MB with compressed files.
 | A pair of those | 3.2 s | 3.2 s | 3.2 s | 3.2 s |
 
 Extracting one of 200 shards of that compressed file takes 0.07 s, whether it's the first or the last.
+From a pair of them, it takes 0.11 s.
 
 From a disk, a pair or `--verify` takes as long as reading the files does. A pair is read
 up to three times if its names repeat, and once more if it's out of step. Naming a flaw takes up to a
@@ -143,6 +153,15 @@ An extraction that succeeds writes exactly the shard's range of the file's text,
 back from the saved table is only tested. An extraction that's refused for its records, its blocks or its
 file's end has written nothing.
 
+When a pair is extracted as one stream, which [src/stream.stet](src/stream.stet) defines:
+- If it succeeds, the output is whole, valid records, and each read is followed directly by one whose name
+  pairs with it, whatever the plan and the files hold.
+- Given the numbers that were planned for those files, the output is exactly the first record of each range,
+  then the second of each, and so on, with just that one LF added if READS lacks it.
+- Nothing is written until the two ranges have passed the check that they're pairs, and both files the check
+  that they haven't changed. So a pair that's refused for its records, its blocks, a file's end or being out
+  of step has written nothing.
+
 The SIMD searches, line count and line skip give the same answers as going a byte at a time. No guard in
 src/lines.stet, src/probe.stet or src/blank_lines.stet can fail, even if the file changes while they
 read it.
@@ -157,7 +176,8 @@ read it.
 - That valid files do get a plan, and that the fast read accepts them itself. The search near a cut is
   proved never to call a valid file damaged, but no proof rules out another refusal, a panic elsewhere
   or a hang.
-- That a valid file's shards do get extracted, and that one that doesn't fit its plan is refused.
+- That a valid file's or pair's shards do get extracted, and that a file that doesn't fit its plan is refused.
+  That each file of a pair is refused just as it would be alone, and is the one that's named.
 - That a block unpacks to the right text, by Stet's gzip library, and is called bad just when it should be.
   That other gzip data, and a file with no empty block at its end, are refused.
 - That the plain reader names the right flaw and line.
@@ -168,4 +188,5 @@ The tests compare plans and `--verify`'s verdicts with plain models, on generate
 damage. They change a file, or fail the disk, at each step of a run. They run the built program on
 trimmed pairs, repeated names, megabyte reads, huge names, huge runs of zeros and of blank lines, and a
 sparse terabyte file. They compare the plans, refusals and shards of compressed files with those of their
-text, including files that zlib has compressed.
+text, including files that zlib has compressed. They run job.sh above with a stand-in for `bwa`, but not
+under Slurm.

@@ -1,0 +1,35 @@
+#!/usr/bin/env python3
+"""Runs README.md's job.sh on the built program, $PROGRAM, with a bwa that just copies its input."""
+import os
+import re
+import subprocess
+from pathlib import Path
+
+readme = (Path(__file__).resolve().parent.parent / "README.md").read_text()
+
+
+def write_script(path, text):
+    Path(path).write_text(text)
+    os.chmod(path, 0o755)
+
+
+def run_job():
+    path = os.path.abspath("commands") + os.pathsep + os.environ["PATH"]
+    variables = {**os.environ, "PATH": path, "SLURM_ARRAY_TASK_ID": "2"}
+    code = subprocess.run("./job.sh", env=variables, capture_output=True, timeout=50).returncode
+    return code, Path("shard2.sam").read_text()
+
+
+write_script("job.sh", re.search(r"#!.*\n# job\.sh\n[^`]*", readme).group())
+os.mkdir("commands")
+os.symlink(os.path.abspath(os.environ["PROGRAM"]), "commands/shardplan")
+write_script("commands/bwa", '#!/bin/sh\n[ "$*" = "mem -p ref.fa -" ] && cat\n')
+
+# The files' contents decide whether they're compressed, and not their names.
+Path("R1.fq.gz").write_text("@a/1\nA\n+\nI\n@b/1\nC\n+\nI\n")
+Path("R2.fq.gz").write_text("@a/2\nG\n+\nI\n@b/2\nT\n+\nI\n")
+subprocess.run("commands/shardplan -n 2 R1.fq.gz R2.fq.gz > plan.tsv", shell=True, check=True)
+assert run_job() == (0, "@b/1\nC\n+\nI\n@b/2\nT\n+\nI\n")
+
+Path("R2.fq.gz").write_text("@a/2\nG\n+\nI\n@c/2\nT\n+\nI\n")
+assert run_job() == (1, "")
