@@ -119,52 +119,60 @@ up to three times if its names repeat, and once more if it's out of step. Naming
 second for each GB before it.
 
 ## What's proved
-The proofs run from the files' bytes to the plan that's printed. They suppose that a file holds the same
-bytes at every read, and at most 256 TB of text.
-[src/fastq.stet](src/fastq.stet) says what a valid record and a pair are, and
-`Plan.is_right` in [src/plan.stet](src/plan.stet) gathers the first four rules. The rules are about each
-file's text, which [src/packing.stet](src/packing.stet) defines by following the blocks' sizes from the
-file's start. They take the unpacking and checking of a single block as given.
+These rules say that an answer is right if you get one. They have four limits in common:
+- They suppose that a file holds the same bytes at every read, and at most 256 TB of text.
+- They take the unpacking and checking of a single compressed block as given.
+- They're about a plan's numbers. Writing those as a row is only tested, and so is how `--extract` reads them
+  back and matches them to the files that you name.
+- **A read's mate is just the record at the same position in MATES, with a matching name.** Names match if
+  they're the same up to the first space or tab, apart from a final 1 and 2 after `/`, `.` or `_`. So a copy
+  of READS passes as MATES, and so do records out of order whose names match in that way.
 
-For every plan, with or without `--verify`:
-- The ranges of READS cover it from its first byte to its last, with no gap, overlap or empty shard. So
-  do those of MATES.
-- If READS is valid, each of its shards has only whole records, whatever the quality lines look like.
-- If READS is valid, there are at most N shards, each cut is the first record boundary from an even
-  cut, and no shard of READS exceeds its share by as much as its last record.
-- Each shard of MATES has just the mates of the records in that shard of READS.
-- A valid READS gets the same ranges whether or not it's compressed, since only one set keeps these rules.
+For every plan:
+- The ranges of READS cover its text from the first byte to the last, with no gap, overlap or empty shard.
+  So do those of MATES.
+- Each shard begins with a whole, valid record, even if the file is damaged elsewhere.
+- The search makes a cut only if the lines around it can be read as records in exactly one way, with a
+  valid record on each side where the file goes on.
 - Each `block` and `skip` leads to its shard's first byte.
-
-Even for damaged files:
-- Each shard of a plan begins with a whole, valid record.
-- The search returns a cut only if the lines around it can be read as records in exactly one way, with
-  a valid record on each side where the file goes on.
-- If there's a plan with `--verify` or MATES, every record is valid and every pair's names match.
-  Neither file has a bad block, or a zero byte anywhere in its text.
-- If a refusal gives an offset for blank lines, there are only blank lines from there on, and no valid record
-  reaches into them. A whole record ends at the offset, unless that's 0.
-- No run changes a file. A plan is printed only once both files have passed the check that they haven't
-  changed, and with `--verify` or MATES, only if the fast read or the plain reader has confirmed it.
 - The table is a header, and then each shard's row once and in order.
+- It's printed only once each file has passed the check that it hasn't changed.
 
-An extraction that succeeds writes exactly the shard's range of the file's text, given the range, `block` and
-`skip` that were planned for that file. So the shards, joined in order, are the text. Reading those numbers
-back from the saved table is only tested. An extraction that's refused for its records, its blocks or its
-file's end has written nothing.
+If READS is valid:
+- Each of its shards has only whole records, whatever the quality lines look like.
+- There are at most N shards, and each cut is the first record boundary at or after an even cut. No shard of
+  READS exceeds its even share by as much as its last record.
+- It gets the same ranges whether or not it's compressed.
 
-When a pair is extracted as one stream, which [src/stream.stet](src/stream.stet) defines:
-- If it succeeds, the output is whole, valid records, and each read is followed directly by one whose name
-  pairs with it, whatever the plan and the files hold.
+With `--verify` or MATES, there's a plan only if a read of every record has confirmed it, and then:
+- Every record is valid. Neither file has a bad block, or a zero byte anywhere in its text.
+- Every read has its mate, and each shard of MATES has just the mates of that shard of READS.
+
+When one file is extracted:
+- Given the numbers that were planned for that file, the output is exactly the shard's range of its text. So
+  the shards, joined in order, are the text.
+
+When a pair is extracted as one stream:
+- The output is whole, valid records, and each read is followed directly by one with a matching name,
+  whatever the plan and the files hold.
 - Given the numbers that were planned for those files, the output is exactly the first record of each range,
-  then the second of each, and so on, with just that one LF added if READS lacks it.
+  then the second of each, and so on. Nothing is added but an LF, if READS ends without one.
 - Nothing is written until the two ranges have passed the check that they're pairs, and both files the check
-  that they haven't changed. So a pair that's refused for its records, its blocks, a file's end or being out
-  of step has written nothing.
+  that they haven't changed.
 
-The SIMD searches, line count and line skip give the same answers as going a byte at a time. No guard in
-src/lines.stet, src/probe.stet or src/blank_lines.stet can fail, even if the file changes while they
-read it.
+Also:
+- No run changes a file.
+- An extraction that's refused for its records, its blocks, a file's end or being out of step has written
+  nothing.
+- If a refusal gives an offset for blank lines, cutting the file there removes only blank lines, and no part
+  of a valid record. A whole record ends at the offset, unless that's 0.
+- The SIMD searches, line count and line skip give the same answers as going a byte at a time.
+- No guard, such as the check on an index, can fail in src/lines.stet, src/probe.stet or src/blank_lines.stet,
+  even if the file changes while they read it.
+
+The exact definitions are in [src/fastq.stet](src/fastq.stet) for records and pairs,
+[src/plan.stet](src/plan.stet) for a right plan, [src/packing.stet](src/packing.stet) for a compressed file's
+text, and [src/stream.stet](src/stream.stet) for a pair's stream.
 
 ## What's checked on every run
 - That each file's path, size and time are at the end as they were at the start, and that its bytes end at
