@@ -36,3 +36,37 @@ README.md or NOTES.md allows each of these. I saw each one, and the likeliest to
    `@`, at the start of a block.
 7. **One file of interleaved pairs is cut between mates,** as three pairs are by `-n 2`. README.md warns of it.
    The new stream is such a file, if it's saved and planned again.
+
+## 2027-01-08, a second review, at a5ee5e9
+**No bug found.** The documents are wrong in two small ways, which are 8 and 10 below.
+
+### What I tried
+I used the built program, and looked where the review above didn't.
+- About 5,900 compressed files, with zlib as the judge. Their blocks came from libdeflate, which `bgzip` can
+  use, from zlib's other strategies, and from an encoder of odd but legal codes. A fifth were then altered.
+- About 2,300 plans of 2 to 36 MB files, with damage near where the cores' parts join, and with lengths and
+  names that change midway. I compared plans, shards and the file and line at fault with a model. They ran on
+  one, three and four cores, and 200 smaller ones ran under valgrind, which has no AVX-512.
+- Files rewritten during planning, in about 36,000 runs, with no panic or hang. Two runs exited with 0 and a
+  different plan. I didn't keep their files, and it didn't recur. The change may have come before the file was
+  opened: in 7,500 runs where it came after, each gave the original plan or exit 2.
+- Links and folders that come to lead elsewhere during a run. Files that aren't in memory, failing reads,
+  missing system calls, and limits on memory, threads and open files. Each run was right, or failed with a message.
+- Output to a socket, a terminal, a non-blocking pipe and a closed descriptor. Odd command lines, and 11,000 plans
+  with extreme numbers. Blocks that are lost, repeated or give a wrong size: planning or one job always failed.
+
+### More for the owner to decide
+8. **Refusing a pair takes longer than README.md says.** It allows a second for each GB to name a flaw, and at
+   most four reads of a pair that's out of step.
+   - A compressed pair with 2 GB of text in each file, 0.48 GB on disk, is planned in about 2 s. With a `7` in the
+     DNA near the end of MATES, it's refused after 20 s, and the plain pair after 6 s. At that rate, two
+     compressed files of 30 GB would take 20 minutes.
+   - With two neighbors swapped near the end of MATES, a plain pair of 123 MB in all took 734 MB of reads.
+9. **The wrong MATES is read to its end, even if its very first name doesn't match.** With its lanes in another
+   order, that compressed pair took 6 s to get "the names at bytes 0 and 0 aren't a pair". That's three times
+   as long as planning the right pair.
+10. **A CR with no LF passes at the very end of a file,** though NOTES.md makes it damage. `@r\nAC\n+\nII\r` gets a
+    plan from `-n 1 --verify`. No read is lost, and a test expects it, so the note is probably what's wrong.
+11. **Small blocks are slow to verify if N is huge.** 400 MB of reads of 500 to 3,000 letters, with
+    `-n 100000 --verify`, took 0.5 s in blocks of 64 KB, 7 s in blocks of 16 KB, and 25 s in blocks of 1 KB.
+12. **An empty pair gives README's `sbatch` the option `--array=1-0`,** since planning it exits with 0.
