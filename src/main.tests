@@ -1275,3 +1275,53 @@ test "a file of a pair that changes while it's extracted is the one that's repor
     }
   })
 }
+
+fn is_refused_as_swapped(run: CommandResult) -> Bool {
+  run.exit_code == 1 and run.stdout == "" and run.stderr.contains("swapped")
+}
+
+fn records_named(names: [Str], dna: Str = "ACGT") -> Text {
+  names.map(name => "@{name}\n{dna}\n+\n@{"I".repeat(dna.size - 1)}\n").join("")
+}
+
+test "reads numbered 1 and 2 get no plan if their mates have changed places" with scenarios {
+  with_tool(() => {
+    write_file("R1.fq", records_named(["SRR1.1", "SRR1.2", "SRR1.3"]))
+    write_file("R2.fq", records_named(["SRR1.2", "SRR1.1", "SRR1.3"]))
+    expect is_refused_as_swapped(run_command("-n 3 R1.fq R2.fq"))
+  })
+}
+
+test "swapped files get no plan" with scenarios {
+  with_tool(() => {
+    write_file("R1.fq", records_named(["a_1 x", "b_1 x"]))
+    write_file("R2.fq", records_named(["a_2 y", "b_2 y"], "ACGTAC"))
+    expect is_refused_as_swapped(run_command("-n 2 R2.fq R1.fq"))
+  })
+}
+
+test "swapped files get no stream, even if their records are the same size" with scenarios {
+  with_tool(() => {
+    write_file("R1.fq", records_named(["r1/1", "r2/1"]))
+    write_file("R2.fq", records_named(["r1/2", "r2/2"]))
+    save_plan("-n 2 R1.fq R2.fq")
+    expect is_refused_as_swapped(extracted("1 R2.fq R1.fq"))
+  })
+}
+
+test "a pair may mix styles of name, and its comments aren't compared" with scenarios {
+  with_tool(() => {
+    write_file("R1.fq", records_named(["SRR1.2", "SRR1.1", "a/1", "b 2:N:0:A"]))
+    write_file("R2.fq", records_named(["SRR1.2", "SRR1.1", "a/2", "b 1:N:0:A"], "ACGTAC"))
+    expect run_command("-n 2 R1.fq R2.fq")
+      == CommandResult { stdout: table_of([pair_columns, "1 0 40 0 48", "2 40 80 48 96"]) }
+  })
+}
+
+test "one file is still extracted by a plan that was made from swapped files" with scenarios {
+  with_tool(() => {
+    write_file("R1.fq", records_named(["r1/1", "r2/1"]))
+    write_file("plan.tsv", table_of([pair_columns, "1 0 22 0 18", "2 22 44 18 36"]))
+    expect extracted("2 --mate R1.fq") == CommandResult { stdout: "@r2/1\nACGT\n+\n@III\n" }
+  })
+}
