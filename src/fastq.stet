@@ -136,6 +136,7 @@ pub spec fn identifier_size(name: [u8]) -> Int {
   name.find_where(byte => byte is ' ' | '\t') else name.size
 }
 
+// The read's name is first, and its mate's second.
 pub spec fn are_paired_names(first: [u8], second: [u8]) -> Bool {
   opaque
 
@@ -144,7 +145,7 @@ pub spec fn are_paired_names(first: [u8], second: [u8]) -> Bool {
     first[i] == second[i]
       or (0 < i == size - 1
         and first[i - 1] is '/' | '.' | '_'
-        and (first[i], second[i]) is ('1', '2') | ('2', '1'))
+        and (first[i], second[i]) is ('1', '2'))
   }
 }
 

@@ -1325,3 +1325,28 @@ test "one file is still extracted by a plan that was made from swapped files" wi
     expect extracted("2 --mate R1.fq") == CommandResult { stdout: "@r2/1\nACGT\n+\n@III\n" }
   })
 }
+
+// The fast read has its own comparison of names, for records that aren't near a file's end.
+test "two names get the model's answer wherever they are, in a plan and in a stream"
+    with scenarios {
+  (stem, comment) = each(("r/", ""), ("r/", " c"), ("r.", "\tc"), ("r_", ""), ("r", ""))
+  (before, after) = each((0, 40), (10, 0), (10, 10), (10, 40))
+  (start, end) = (records_named(["x"]).repeat(before), records_named(["x"]).repeat(after))
+  with_tool(() => {
+    for (last, mate_last) in [(1, 1), (1, 2), (2, 1), (2, 2), (2, 3), (3, 1)] {
+      (name, mate_name) = ("{stem}{last}{comment}", "{stem}{mate_last}{comment}")
+      text = start + records_named([name]) + end
+      write_file("R1.fq", text)
+      write_file("R2.fq", start + records_named([mate_name]) + end)
+      write_file("plan.tsv", table_of([pair_columns, "1 0 {text.size} 0 {text.size}"]))
+      for run in [run_command("-n 2 R1.fq R2.fq"), extracted("1 R1.fq R2.fq")] {
+        if model_are_mates(name, mate_name) {
+          expect run.exit_code == 0
+        } else {
+          expect run.exit_code == 1 and run.stdout == ""
+          expect run.stderr.contains("swapped") == model_are_mates(mate_name, name)
+        }
+      }
+    }
+  })
+}

@@ -13,7 +13,7 @@ test are_mates_in_files {
   "@A7:1:1101:9 1:N:0:ACGT", "@A7:1:1101:9 2:N:0:ACGT" => true
   "@r7\tlength=9", "@r7"       => true
   "@r7/1", "@r7/2"             => true
-  "@r7/2", "@r7/1"             => true
+  "@r7/2", "@r7/1"             => false
   "@SRR9.7.1 x", "@SRR9.7.2 y" => true
   "@r7_1", "@r7_2"             => true
   "@r7/1", "@r8/2"             => false
@@ -27,8 +27,8 @@ test are_mates_in_files {
 
 test "names get the model's answer, however their lines and the pages end" {
   endings = ["", "\n", "\r", "\r\n", "\r\r\n", "\rx", " x", "1"]
-  first = each("@r", "@r/1") + each(endings)
-  second = each("@r", "@r/2") + each(endings)
+  first = each("@r", "@r/1", "@r/2") + each(endings)
+  second = each("@r", "@r/1", "@r/2") + each(endings)
   (name, mate_name) = (first.cut('\n').0.trim_suffix("\r"), second.cut('\n').0.trim_suffix("\r"))
   for capacity in 1..=6 {
     expect are_mates_in_files(first, second, capacity) == model_are_mates(name, mate_name)

@@ -127,5 +127,5 @@ pub fn model_are_mates(first_name: [u8], second_name: [u8]) -> Bool {
   last = first.size - 1
   first[..last] == second[..last]
     and first[last - 1] is '/' | '.' | '_'
-    and (first[last], second[last]) is ('1', '2') | ('2', '1')
+    and (first[last], second[last]) is ('1', '2')
 }

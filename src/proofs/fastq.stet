@@ -228,6 +228,17 @@ pub proof fn same_line_is_same_pair(
   }
 }
 
+spec fn name_ends_in(file: [u8], start: Int, last: u8) -> Bool {
+  name = line_text(file, start)
+  name[..identifier_size(name)].last() == last
+}
+
+// Whatever else the rule for names allows, a read that ends in 2 never has a mate that ends in 1.
+pub proof fn no_pair_is_swapped(reads: [u8], start: Int, mates: [u8], mate_start: Int) {
+  require is_pair(reads, start, mates, mate_start)
+  claim not (name_ends_in(reads, start, '2') and name_ends_in(mates, mate_start, '1'))
+}
+
 // A spec function can't be tested, so these examples are proved.
 pub proof fn examples_of_records() {
   claim is_record("@r\nAc\n+\n@I\n", 0) and record_end("@r\nAc\n+\n@I\n", 0) == 11
