@@ -21,6 +21,8 @@
 13. Nothing of a shard is written until all of it has been checked.
 14. In a pair's stream, each read is followed directly by its own mate.
 15. If either file of a pair doesn't fit the plan, nothing is written.
+16. A record whose name ends in 2 is never paired, as the read, with a mate whose name ends in 1.
+17. A refused pair gets no plan and no output, and a valid pair that's in step is never refused.
 
 ## Other rules
 - A record is exactly four lines. Wrapped records and blank lines between or after records are damage.
@@ -43,8 +45,10 @@
   has none. A line on standard error says so, and the exit code is still 0.
 - Only READS is balanced. The sizes of the shards of MATES follow from it.
 - A record's mate is the record at the same position in the other file.
-- Two names are a pair if they're the same up to the first space or tab, except that one may end in 1
-  and the other in 2 after a `/`, `.` or `_`. So a copy of READS passes as MATES.
+- Two names are a pair if they're the same up to the first space or tab, except that the one in READS may
+  end in 1 and the one in MATES in 2, after a `/`, `.` or `_`. So a copy of READS passes as MATES. Each pair
+  is judged by itself, so the files may mix styles of name.
+- Names that would be a pair only the other way round are refused as "swapped", in planning and in a stream.
 - If a pair is out of step, and a file's first flaw is a zero, or a control byte in a name or a separator,
   that flaw's file and line are reported instead.
 - READS and MATES have to be regular files, and not the same one.

@@ -39,6 +39,10 @@ A name or a separator is damaged if it holds a byte below 32 other than a tab, s
 failed copy leaves. Blank lines at the end of a file are refused too, and for a plain file the message
 gives the size to cut it to.
 
+Where two mates' names differ by a final 1 and 2, as `@r7/1` and `@r7/2` do, the 1 has to be in READS and the
+2 in MATES. Otherwise the pair is refused as swapped, in planning and in a pair's stream. **Swapped files
+aren't noticed if only their comments differ,** as in `@r7 1:N:0` and `@r7 2:N:0`, or if nothing does.
+
 **A file of interleaved pairs can be cut between two mates,** since the records of a single file are
 taken to be independent. To keep pairs together, give them as two files.
 
@@ -125,8 +129,8 @@ These rules say that an answer is right if you get one. They have four limits in
 - They're about a plan's numbers. Writing those as a row is only tested, and so is how `--extract` reads them
   back and matches them to the files that you name.
 - **A read's mate is just the record at the same position in MATES, with a matching name.** Names match if
-  they're the same up to the first space or tab, apart from a final 1 and 2 after `/`, `.` or `_`. So a copy
-  of READS passes as MATES, and so do records out of order whose names match in that way.
+  they're the same up to the first space or tab, apart from a final 1 in READS and 2 in MATES after `/`, `.` or
+  `_`. So a copy of READS passes as MATES, and so do records out of order that differ only in their comments.
 
 For every plan:
 - The ranges of READS cover its text from the first byte to the last, with no gap, overlap or empty shard.
@@ -161,6 +165,8 @@ When a pair is extracted as one stream:
   that they haven't changed.
 
 Also:
+- In a plan or a stream, a read whose name ends in 2 never has a mate whose name ends in 1. A comment isn't
+  part of the name.
 - No run changes a file.
 - An extraction that's refused for its records, its blocks, a file's end or being out of step has written
   nothing.

@@ -2,10 +2,14 @@
 part of extract
 
 // Each file fits the plan by itself.
-pub data OutOfStep { reads: Text, mates: Text }
+pub data OutOfStep { reads: Text, mates: Text, are_swapped: Bool }
 
 pub OutOfStep is Shown {
   fn text(self) -> LogLine {
+    if @are_swapped {
+      return "the shards of {@reads} and {@mates} have swapped names: READS has the 2, and MATES the 1"
+    }
+
     "the shards of {@reads} and {@mates} aren't in step: their records differ in number or in their names"
   }
 }
@@ -20,7 +24,8 @@ spec fn Located.is_paired_in(self, stored: [u8], mates: Located, mate_stored: [u
     and @is_paired(@whole_text(stored), mates, mates.whole_text(mate_stored))
 }
 
-// Whether both ranges are whole, and hold each other's mates in the same order.
+// Whether both ranges are whole, and hold each other's mates in the same order. It fails with a
+// Doubt at the first records that aren't a valid pair.
 fn Located.pairs_with(self, mates: Located, is_last: (Bool, Bool)) -> Bool {
   claim every text: List<u8> {
     every mate_text: List<u8> {
@@ -44,7 +49,7 @@ fn Located.pairs_with(self, mates: Located, is_last: (Bool, Bool)) -> Bool {
       }
     }
 
-    first.read_some_pairs(@range.end, edit second) catch Doubt(_) { return false }
+    first.read_some_pairs(@range.end, edit second)
   }
 
   @is_finished(edit first, is_last.0) and mates.is_finished(edit second, is_last.1)
@@ -82,7 +87,13 @@ fn check_pair(reads: Input, shard: Shard, mates: Input, mate_shard: Shard) -> (L
   }
 
   (first, second) = (locate(reads, shard), locate(mates, mate_shard))
-  if first.pairs_with(second, (shard.is_last(), mate_shard.is_last())) {
+  var are_swapped = false
+  is_paired = first.pairs_with(second, (shard.is_last(), mate_shard.is_last())) catch Doubt(doubt) {
+    are_swapped = doubt is :swapped
+    false
+  }
+
+  if is_paired {
     prove every stored: List<u8> {
       if reads.holds(stored) and first.is_in(stored) { first.text.holds(first.whole_text(stored)) }
     }
@@ -99,7 +110,7 @@ fn check_pair(reads: Input, shard: Shard, mates: Input, mate_shard: Shard) -> (L
   // Reading them together doesn't show which is at fault.
   _ = check(reads, shard)
   _ = check(mates, mate_shard)
-  fail OutOfStep { reads: reads.name(), mates: mates.name() }
+  fail OutOfStep { reads: reads.name(), mates: mates.name(), are_swapped }
 }
 
 // Gathers lines, since a write for each would be slow.

@@ -1136,6 +1136,18 @@ fn model_stream(text: Str, mate_text: Str) -> Text? {
   records.join("\n") + if mate_text.ends_with("\n") { "\n" } else { "" }
 }
 
+// Whether the first names that aren't a pair would be one the other way round.
+fn model_is_swapped(text: Str, mate_text: Str) -> Bool {
+  (some(names), some(mate_names)) = (model_names(text), model_names(mate_text)) else return false
+  for k in 0..min(names.size, mate_names.size) {
+    if not model_are_mates(names[k], mate_names[k]) {
+      return model_are_mates(mate_names[k], names[k])
+    }
+  }
+
+  false
+}
+
 data PairSample {
   pairs: List<(Record, Record)>,
   has_crlf: (Bool, Bool),
@@ -1187,6 +1199,8 @@ fn expect_checks_of_each_file(number: Int) {
     expect run.exit_code == 1 and run.stdout == "" and (run == first or run == second)
   } else if model_stream(first.stdout, second.stdout) is some(stream) {
     expect run == CommandResult { stdout: stream }
+  } else if model_is_swapped(first.stdout, second.stdout) {
+    expect is_refused_as_swapped(run)
   } else {
     expect run == refusal(1, out_of_step)
   }

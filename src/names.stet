@@ -37,7 +37,7 @@ fn same_run(first: [u8], second: [u8]) -> Size {
   at
 }
 
-// Mates have the same identifier, except that it may end in 1 for one and 2 for the other, after a
+// Mates have the same identifier, except that it may end in 1 in READS and 2 in MATES, after a
 // slash, a dot or an underscore.
 pub fn are_mates(edit reads: Window, start: Size, edit mates: Window, mate_start: Size) -> Bool {
   from constants
@@ -71,7 +71,7 @@ pub fn are_mates(edit reads: Window, start: Size, edit mates: Window, mate_start
     mate_byte = identifier_byte(edit mates, mate_start, same)
     (some(first), some(second)) = (byte, mate_byte) else return byte == mate_byte
     if first != second {
-      return (first, second) is ('1', '2') | ('2', '1')
+      return (first, second) is ('1', '2')
         and same > 0
         and reads.byte_at(start + same - 1) is some('/' | '.' | '_')
         and identifier_byte(edit reads, start, same + 1) is none
@@ -80,6 +80,12 @@ pub fn are_mates(edit reads: Window, start: Size, edit mates: Window, mate_start
 
     same += 1
   }
+}
+
+// Whether the names are a pair only the other way round, since READS has the 2 and MATES the 1.
+pub fn are_swapped(edit reads: Window, start: Size, edit mates: Window, mate_start: Size) -> Bool {
+  are_mates(edit mates, mate_start, edit reads, start)
+    and not are_mates(edit reads, start, edit mates, mate_start)
 }
 
 // Returns up to `most` bytes that every mate of the name at `start` begins with.

@@ -18,6 +18,7 @@ pub type OutOfStep =
   | stray_lines(file: Text, offset: Size)
   | record_counts(reads: Size, mates: Size)
   | different_names(read_offset: Size, mate_offset: Size)
+  | swapped_names(read_offset: Size, mate_offset: Size)
 
 pub OutOfStep is Shown {
   fn text(self) -> LogLine {
@@ -28,6 +29,7 @@ pub OutOfStep is Shown {
         "the files aren't in step: they have {reads} and {mates} records"
       :different_names(read_offset, mate_offset) =>
         "the files aren't in step: the names at bytes {read_offset} and {mate_offset} aren't a pair"
+      :swapped_names(read_offset, mate_offset) => "the names at bytes {read_offset} and {mate_offset} are swapped: READS has the 2, and MATES the 1"
     }
   }
 }
@@ -35,9 +37,12 @@ pub OutOfStep is Shown {
 fn check_names(edit reads: Window, read_record: Size, edit mates: Window, mate_record: Size) {
   claim if succeeds { mates.follows(old mates) }
 
-  if not names.are_mates(edit reads, read_record, edit mates, mate_record) {
-    fail OutOfStep.different_names(read_record, mate_record)
+  if names.are_mates(edit reads, read_record, edit mates, mate_record) { return }
+  if names.are_swapped(edit reads, read_record, edit mates, mate_record) {
+    fail OutOfStep.swapped_names(read_record, mate_record)
   }
+
+  fail OutOfStep.different_names(read_record, mate_record)
 }
 
 // Checks that `mate_offset` is a boundary, and that the names on each side of the cut are pairs.

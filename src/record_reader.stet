@@ -10,7 +10,7 @@ import ./search { Class }
 import ./short_records
 import ./window { Window }
 
-pub type Doubt = bad_record | out_of_step
+pub type Doubt = bad_record | out_of_step | swapped
 
 pub type RecordReader { pub window: Window, pub readonly position: Size }
 
@@ -185,7 +185,10 @@ pub inline fn RecordReader.read_some_pairs(edit self, limit: Size, edit mates: R
     are_mates = names.are_mates(edit @window, start, edit mates.window, mate_start)
     @read_record()
     mates.read_record()
-    if not are_mates { fail Doubt.out_of_step }
+    if not are_mates {
+      are_swapped = names.are_swapped(edit @window, start, edit mates.window, mate_start)
+      fail if are_swapped { Doubt.swapped } else { Doubt.out_of_step }
+    }
   }
 }
 

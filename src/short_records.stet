@@ -147,7 +147,7 @@ inline fn are_usual_mates(first: [u8], at: Size, second: [u8], mate_at: Size) ->
   0 < same == size - 1
     and size < block_size
     and first[at + same - 1] == '/'
-    and (first[at + same], second[mate_at + same]) is ('1', '2') | ('2', '1')
+    and (first[at + same], second[mate_at + same]) is ('1', '2')
     and first[at + size] == second[mate_at + size]
 }
 

@@ -18,6 +18,7 @@ pub table Flaw   | message: LogLine {
   wrong_length   | "the DNA and its quality scores differ in length"
   cut_short      | "the file ends in the middle of a record"
   not_mates      | "this name and its mate's aren't a pair"
+  swapped        | "this name and its mate's are swapped: READS has the 2, and MATES the 1"
   not_as_planned | "the plan doesn't match the records here"
 }
 
@@ -255,7 +256,8 @@ pub fn confirm_pair(reads: Input, read_shards: [Range], mates: Input, mate_shard
       first.read_name()
       second.read_name()
       if not names.are_mates(edit read_names, name, edit mate_names, mate_name) {
-        fail second.problem(:not_mates)
+        are_swapped = names.are_swapped(edit read_names, name, edit mate_names, mate_name)
+        fail second.problem(if are_swapped { :swapped } else { :not_mates })
       }
 
       first.read_rest_of_record()
