@@ -96,7 +96,8 @@ two ranges hold as many records, whose names are pairs.
   it. Only this sees damage that's far from every cut. A pair always gets it, so `--verify` adds nothing
   there. The cores each read a part, which has to end exactly where the next begins in both files, so they
   see the same records as one read from the start. MATES is cut where that read finds each mate. If
-  anything is in doubt, a separate plain reader starts over on one core, decides, and says what's wrong.
+  anything is in doubt, a separate plain reader starts at the first part that's in doubt, on one core, and
+  says what's wrong. Should it find nothing, it starts over from the files' start and decides.
 - **A compressed file:** it first follows each block's size to the next, and keeps 16 bytes for each. Then
   it reads as above, and unpacks and checks just the blocks that those reads need. Without `--verify` or
   MATES, it trusts the sizes that the other blocks give.
@@ -118,9 +119,15 @@ or 20 MB with compressed files.
 Extracting one of 200 shards of that compressed file takes 0.07 s, whether it's the first or the last.
 From a pair of them, it takes 0.11 s.
 
-From a disk, a pair or `--verify` takes as long as reading the files does. A pair is read
-up to three times if its names repeat, and once more if it's out of step. Naming a flaw takes up to a
-second for each GB before it.
+From a disk, a pair or `--verify` takes as long as reading the files does. A good pair is read once, or up
+to three times if its names repeat. A refused one is read at most about three and a half times, plain or
+compressed, and usually two or two and a half. With many thousands of shards, the searches near the cuts add to
+each of these. For 200 shards of a pair with 2 GB of text in each file:
+
+| | Plain | Compressed |
+|-|-|-|
+| Planning it | 0.23 s | 1.7 s |
+| Refusing it for a bad letter, or two exchanged records, 5 MB from the end | 0.5 s | 4.2 s |
 
 ## What's proved
 These rules say that an answer is right if you get one. They have four limits in common:
@@ -194,7 +201,8 @@ text, and [src/stream.stet](src/stream.stet) for a pair's stream.
   That each file of a pair is refused just as it would be alone, and is the one that's named.
 - That a block unpacks to the right text, by Stet's gzip library, and is called bad just when it should be.
   That other gzip data, and a file with no empty block at its end, are refused.
-- That the plain reader names the right flaw and line.
+- That the plain reader names the right flaw and line, and that the fast read tells it a right place to start.
+  How much a refusal reads, and how long it takes.
 - That blank lines are blamed whenever they're all that's wrong, and only if the cut files would get a plan.
 - Parsing the command line and PLAN, the text of the header and of a row, the messages and the exit codes.
 
@@ -203,4 +211,4 @@ damage. They change a file, or fail the disk, at each step of a run. They run th
 trimmed pairs, repeated names, megabyte reads, huge names, huge runs of zeros and of blank lines, and a
 sparse terabyte file. They compare the plans, refusals and shards of compressed files with those of their
 text, including files that zlib has compressed. They run job.sh above with a stand-in for `bwa`, but not
-under Slurm.
+under Slurm. slow/refusal_time.py times the refusals above, and is run by hand.

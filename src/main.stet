@@ -8,7 +8,7 @@ import io
 import ./bgzf { BadBlock }
 import ./blank_lines { BlankLines, Tail }
 import ./block_walk { open_text }
-import ./contents { Contents }
+import ./contents { Contents, Cut, file_start }
 import ./cuts { ShardCount }
 import ./extract
 import ./input { Input, was_unchanged }
@@ -16,6 +16,7 @@ import ./pairing
 import ./plan { Plan }
 import ./probe
 import ./saved_plan { BadPlan }
+import ./sweep
 import ./verify
 
 // Prints balanced byte ranges that divide a FASTQ file among jobs, without splitting a record.
@@ -65,13 +66,14 @@ fn wrong_usage(message: LogLine) -> u8 { cli.report(cli.invalid("shardplan", mes
 
 // Zeros in place of line ends put a pair out of step, but the counts don't say which file has them,
 // or where. The sweep goes first, since it can clear a valid file much sooner.
-fn report_overwritten(input: Input) {
-  if Plan.confirmed(input, none, 1) is none { verify.report_overwritten(input) }
+fn report_overwritten(input: Input, start: Size) {
+  if sweep.first_doubt(input, start) is some(offset) { verify.report_overwritten(input, offset) }
 }
 
 // With --verify or MATES, this is only for files that the sweep couldn't confirm. The plain reader
-// decides about those, and says what's wrong.
-fn plan_step_by_step(reads: Input, mates: read Input?, options: Options) -> Plan {
+// decides about those, and says what's wrong. It's slow, so it first looks from `swept`, before
+// which the sweep found nothing.
+fn plan_step_by_step(reads: Input, mates: read Input?, options: Options, swept: Cut) -> Plan {
   claim every files: Contents {
     if succeeds and files.are_in(reads, mates) {
       result.is_right(files, options.shards)
@@ -88,16 +90,21 @@ fn plan_step_by_step(reads: Input, mates: read Input?, options: Options) -> Plan
 
   second = mates else {
     plan = Plan.of(reads, options.shards)
-    if options.verify { verify.confirm(reads, plan.reads) }
+    if options.verify {
+      verify.report_flaw(reads, swept.offset)
+      verify.confirm(reads, plan.reads)
+    }
+
     return plan
   }
 
   plan = Plan.of_pair(reads, second, options.shards) catch pairing.OutOfStep(problem) {
-    report_overwritten(reads)
-    report_overwritten(second)
+    report_overwritten(reads, swept.offset)
+    report_overwritten(second, swept.mate)
     fail problem
   }
 
+  verify.report_flaw_in_pair(reads, second, swept)
   verify.confirm_pair(reads, plan.reads, second, plan.mates else panic("a pair's plan has mates"))
   plan
 }
@@ -105,8 +112,11 @@ fn plan_step_by_step(reads: Input, mates: read Input?, options: Options) -> Plan
 fn plan_records(reads: Input, mates: read Input?, options: Options) -> Plan {
   // Only a read of every name can show that no mate is in another shard.
   must_confirm = options.verify or mates is not none
-  confirmed = if must_confirm { Plan.confirmed(reads, mates, options.shards) } else { none }
-  confirmed else plan_step_by_step(reads, mates, options)
+  if not must_confirm { return plan_step_by_step(reads, mates, options, file_start) }
+
+  Plan.confirmed(reads, mates, options.shards) catch sweep.Stopped(stopped) {
+    plan_step_by_step(reads, mates, options, stopped.at)
+  }
 }
 
 fn without_tail(input: Input, tail: Tail?) -> Input {
@@ -205,7 +215,7 @@ fn plan_files(reads: Input, mates: read Input?, options: Options) -> Plan {
   // With --verify or MATES, one of the two readers has confirmed the plan.
   claim if succeeds and (options.verify or mates is not none) {
     (any Plan.confirmed(_, _, _) returned swept {
-      swept?.reads == result.reads and swept?.mates == result.mates
+      swept.reads == result.reads and swept.mates == result.mates
     })
       or verify.confirm returned _
       or verify.confirm_pair returned _
@@ -217,7 +227,7 @@ fn plan_files(reads: Input, mates: read Input?, options: Options) -> Plan {
   }
 
   claim before Plan.confirmed(_, _, _) { Input.check_unchanged never called }
-  claim before plan_step_by_step(_, _, _) { Input.check_unchanged never called }
+  claim before plan_step_by_step(_, _, _, _) { Input.check_unchanged never called }
 
   plan = {
     text = open_text(reads)

@@ -1,6 +1,7 @@
 // These tests run the real main on a simulated machine.
 import gzip
 import sim
+import system { FakeDisk }
 import server/scenarios { CommandResult, main_host, run_command, start_command, write_file }
 import ./packed_samples { block_of, packed, pieces_of, ticket_file }
 import ./samples { Damage, Record, Sample, model_are_mates, model_names }
@@ -298,6 +299,56 @@ test "--verify gives a plan for just the files that the model accepts" (
       }
     }
   })
+}
+
+// The plain version, in which the plain reader only ever starts at the start.
+fn plan_from_the_start(first: Input, second: read Input?, shards: ShardCount) -> Plan {
+  mates = second else {
+    plan = Plan.of(first, shards)
+    verify.confirm(first, plan.reads)
+    return plan
+  }
+
+  plan = Plan.of_pair(first, mates, shards) catch pairing.OutOfStep(problem) {
+    verify.report_overwritten(first, 0)
+    verify.report_overwritten(mates, 0)
+    fail problem
+  }
+
+  verify.confirm_pair(first, plan.reads, mates, plan.mates else panic("it's a pair's plan"))
+  plan
+}
+
+fn message_of<E: Shown>(plan: fn() -> Plan fails E) -> Text? {
+  _ = plan() catch e { return "{e}" }
+  none
+}
+
+fn expect_refusal_from_the_start(first: Input, mates: read Input?, shards: ShardCount, job: Size) {
+  _ = sweep.confirmed_cuts(first, mates, shards, job) catch sweep.Stopped(stopped) {
+    options = Options { shards, verify: true }
+    expect message_of(() => plan_step_by_step(first, mates, options, stopped.at))
+      == message_of(() => plan_from_the_start(first, mates, shards))
+    return
+  }
+}
+
+test "wherever the sweep stops, the refusal is the one that a read from the start gives" (
+  sample: PairSample,
+  damage: (Damage?, Damage?),
+  shards: FewShards,
+  job: u8,
+) with Fs, Disk, FileInfo, FileControl = FakeDisk.new() {
+  // The damage comes after some records, and far enough from the end for the search to miss it.
+  (first, second) = sample.files()
+  (start, end) = (reads.repeat(3), reads.repeat(2))
+  one = samples.input_of(concat([start, samples.damaged(first.text("/1"), [damage.0]), end]))
+  two = samples.input_of(
+    concat([start, samples.damaged(second.text("/2"), [damage.1]), end]),
+    "2.fq",
+  )
+  expect_refusal_from_the_start(one, none, shards, 8 * Int(job) + 1)
+  expect_refusal_from_the_start(one, two, shards, 8 * Int(job) + 1)
 }
 
 fn blank_lines_in(file: Str, offset: Int) -> Text {

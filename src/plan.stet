@@ -3,15 +3,13 @@ part proofs/plan
 
 import io
 import ./balance { is_balanced, is_next_cut }
-import ./bgzf { BadBlock, Blocks, Position }
+import ./bgzf { Blocks, Position }
 import ./contents { Contents, Cut }
 import ./cuts { ShardCount, find_cuts }
 import ./fastq { are_records, is_valid }
 import ./input { Input }
 import ./packing
 import ./pairing
-import ./probe
-import ./record_reader
 import ./sweep
 
 // The bytes from `start` up to, but not including, `end`.
@@ -189,24 +187,17 @@ fn Plan.between(cuts: [Cut], has_mates: Bool) -> Plan {
   }
 }
 
-// The same plan, confirmed by a read of every record. Returns none if that read has any doubt.
-pub fn Plan.confirmed(reads: Input, mates: read Input?, shards: ShardCount) -> Plan? {
-  claim if succeeds and result is some(plan) { divides(plan.reads, reads.size) }
+// The same plan, confirmed by a read of every record. Fails with `Stopped` if that has any doubt.
+pub fn Plan.confirmed(reads: Input, mates: read Input?, shards: ShardCount) -> Plan {
+  claim if succeeds { divides(result.reads, reads.size) }
   claim every files: Contents {
-    if succeeds and result is some(plan) and files.are_in(reads, mates) {
-      files.are_valid() and plan.is_right(files, shards)
+    if succeeds and files.are_in(reads, mates) {
+      files.are_valid() and result.is_right(files, shards)
     }
   }
 
-  cuts = sweep.confirmed_cuts(reads, mates, shards) catch e {
-    match e {
-      io.Error(error) => fail error
-      BadBlock(problem) => fail problem
-      probe.NoBoundary(_) | pairing.OutOfStep(_) | record_reader.Doubt(_) => return none
-    }
-  }
-
-  if not spans_file(cuts, reads.size) { return none }
+  cuts = sweep.confirmed_cuts(reads, mates, shards)
+  if not spans_file(cuts, reads.size) { fail sweep.Stopped { at: contents.file_start } }
 
   Plan.between(cuts, has_mates: mates is not none)
 }

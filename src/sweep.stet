@@ -12,13 +12,17 @@ import ./contents { Contents, Cut, file_start }
 import ./cuts { ShardCount, find_cuts, next_even_cut }
 import ./fastq { are_records, is_valid }
 import ./input { Input }
+import ./line_numbers
 import ./mate_search
-import ./pairing
 import ./probe
 import ./record_reader { Doubt, RecordReader }
 import ./window { Window, bulk_capacity }
 
 type Job { start: Cut, end: Cut }
+
+// The jobs before `at` were confirmed, and the one from there wasn't. Either the first flaw is in
+// that job or just after it, or its end in MATES was a wrong guess.
+pub data Stopped { at: Cut, may_be_wrong_guess: Bool = false }
 
 // Whether a plain read from the job's start would come to each of the cuts, and to the job's end.
 spec fn is_sound(files: Contents, job: Job, cuts: [Cut]) -> Bool {
@@ -148,7 +152,9 @@ fn run_job(reads: Input, mates: read Input?, shards: ShardCount, job: Job) -> Li
     }
   }
 
-  if reached != job.end { fail Doubt.out_of_step }
+  if reached != job.end {
+    fail Stopped { at: job.start, may_be_wrong_guess: job.end.offset < reads.size }
+  }
 
   found
 }
@@ -161,15 +167,22 @@ fn guess_mate(edit reads: Window, mates: Input, last: Cut, offset: Size) -> Size
 
   distance =
     (mates.size - last.mate).mul_div(offset - last.offset, size - last.offset, :floor) else never
-  mate_search.guess(edit reads, offset, mates, last.mate + distance, distance)
-    else fail Doubt.out_of_step
+
+  // If the name isn't there, the job is still worth running, since it may find a flaw that explains
+  // why. Giving it all of MATES leaves nothing for later guesses to search.
+  mate_search.guess(edit reads, offset, mates, last.mate + distance, distance) else mates.size
+}
+
+// Returns where the job from `start` ends in READS.
+fn job_end_offset(edit reads: Window, start: Size, job_size: JobSize) -> Size {
+  left = reads.input.size - start
+  length = (left / taper).clamp(job_size.ceil_div(taper), job_size)
+  probe.boundary_from(edit reads, start + min(length, left)).offset
 }
 
 fn guess_job_end(reads: Input, mates: read Input?, start: Cut, job_size: JobSize) -> Cut {
-  left = reads.size - start.offset
-  length = (left / taper).clamp(job_size.ceil_div(taper), job_size)
   var window = Window(reads)
-  offset = probe.boundary_from(edit window, start.offset + min(length, left)).offset
+  offset = job_end_offset(edit window, start.offset, job_size)
   Cut {
     offset,
     mate: if mates is some(input) { guess_mate(edit window, input, start, offset) } else { 0 },
@@ -213,62 +226,118 @@ fn join(parts: [Part], end: Cut, shards: ProofOnly<Int>) -> List<Cut> {
       }
     }
 
-    if part.job.start != reached { fail Doubt.out_of_step }
+    if part.job.start != reached { fail Stopped { at: reached } }
 
     found.extend(part.cuts)
     reached = part.job.end
   }
 
-  if reached != end { fail Doubt.out_of_step }
+  if reached != end { fail Stopped { at: reached } }
 
   found
 }
 
-// `job_end` chooses where a job ends, given its start.
+spec fn are_sound(reads: Input, mates: read Input?, shards: Int, parts: [Part]) -> Bool {
+  (every files: Contents {
+    if files.are_in(reads, mates) {
+      every part in parts { is_sound(files, part.job, part.cuts) }
+    }
+  })
+    and every file: List<u8> {
+      if reads.holds(file) and is_valid(file) {
+        every part in parts { are_all_cuts(file, shards, part.job, part.cuts) }
+      }
+    }
+}
+
+// Runs jobs from `first` to the offset `end` in READS. `job_end` chooses where a job ends, given
+// its start. The fold is in order, so it's the earliest job with a doubt that stops it.
 fn run_jobs(
   reads: Input,
   mates: read Input?,
   shards: ShardCount,
-  job_end: concurrent fn(Cut) -> Cut fails io.Error | BadBlock | probe.NoBoundary | Doubt,
-) -> List<Cut> {
-  claim if succeeds { are_confirmed(reads, mates, shards, result) } except [job_end]
+  first: Cut,
+  end: Size,
+  job_end: concurrent fn(Cut) -> Cut fails io.Error | BadBlock | probe.NoBoundary,
+) -> List<Part> {
+  claim if succeeds { are_sound(reads, mates, shards, result) } except [job_end]
 
   (parts, _) = cores.fold_stream(
-    file_start,
+    first,
     (edit reached) => {
-      if reached.offset == reads.size { return none }
+      if reached.offset >= end { return none }
 
       start = reached
-      reached = job_end(start)
+      reached = job_end(start) catch probe.NoBoundary(_) { fail Stopped { at: start } }
       Job { start, end: reached }
     },
     :in_order,
     List<Part>(),
-    (take job) => Part { job, cuts: run_job(reads, mates, shards, job) },
+    (take job) => {
+      cuts = run_job(reads, mates, shards, job) catch e {
+        match e {
+          io.Error(error) => fail error
+          BadBlock(problem) => fail problem
+          Stopped(stopped) => fail stopped
+          probe.NoBoundary(_) | Doubt(_) => fail Stopped { at: job.start }
+        }
+      }
+
+      Part { job, cuts }
+    },
     (edit all, take part) => all.push(part),
   )
 
-  prove every files: Contents {
-    if files.are_in(reads, mates) {
-      every part in parts { is_sound(files, part.job, part.cuts) }
-    }
-  }
-
-  prove every file: List<u8> {
-    if reads.holds(file) and is_valid(file) {
-      every part in parts { are_all_cuts(file, shards, part.job, part.cuts) }
-    }
-  }
-
-  join(parts, Cut { offset: reads.size, mate: mates?.size else 0 }, proof_only(shards))
+  parts
 }
 
-// Finds the ends of the jobs without guessing, at the cost of another read of both files.
+// Finds the ends of the same jobs without guessing, at the cost of another read of both files. It
+// leaves any flaw between the files' ends for a job to find, since that shows where the first is.
 fn counted_job_ends(reads: Input, mates: Input, job_size: JobSize) -> List<Cut> {
-  pairing.matching_cuts(reads, find_cuts(reads, reads.size / job_size + 1), mates)
+  // A file that's cut short can be refused without that read.
+  var window = Window(reads), mate_window = Window(mates)
+  _ = probe.boundary_from(edit window, reads.size)
+  _ = probe.boundary_from(edit mate_window, mates.size)
+
+  var offsets = List<Size>(), offset: Size = 0
+  while offset < reads.size {
+    offset = job_end_offset(edit window, offset, job_size) catch probe.NoBoundary(_) { reads.size }
+    offsets.push(offset)
+  }
+
+  located = line_numbers.locate(mates, line_numbers.lines_at(reads, offsets))
+  var ends = List<Cut>()
+  for k, location in located.locations {
+    ends.push(Cut { offset: offsets[k], mate: location.offset(edit mate_window) })
+  }
+
+  ends
 }
 
-// Returns every cut, with both ends of the files. A failure only means that they aren't confirmed.
+// Runs every job again, after a wrong guess at the end of the one from `stop`.
+fn run_counted_jobs(
+  reads: Input,
+  mates: Input,
+  shards: ShardCount,
+  stop: Cut,
+  job_size: JobSize,
+) -> List<Part> {
+  claim if succeeds { are_sound(reads, mates, shards, result) }
+
+  ends = counted_job_ends(reads, mates, job_size) catch probe.NoBoundary(_) {
+    fail Stopped { at: stop }
+  }
+
+  // Any flaw is after `stop`, so that part goes first.
+  later = run_jobs(reads, mates, shards, stop, reads.size, start => end_after(ends, start))
+  run_jobs(reads, mates, shards, file_start, stop.offset, start => end_after(ends, start)) + later
+}
+
+fn end_after(ends: [Cut], start: Cut) -> Cut {
+  ends[ends.partition_point(end => end.offset <= start.offset)]
+}
+
+// Returns every cut, with both ends of the files. `Stopped` only means that they aren't confirmed.
 pub fn confirmed_cuts(
   reads: Input,
   mates: read Input?,
@@ -277,19 +346,34 @@ pub fn confirmed_cuts(
 ) -> List<Cut> {
   claim if succeeds { are_confirmed(reads, mates, shards, result) }
 
-  run_jobs(
+  parts = run_jobs(
     reads,
     mates,
     shards,
+    file_start,
+    reads.size,
     start => guess_job_end(reads, mates, start, job_size),
-  ) catch Doubt.out_of_step {
-    // It may only have been a wrong guess.
-    ends = counted_job_ends(reads, mates else fail Doubt.out_of_step, job_size)
-    run_jobs(
-      reads,
-      mates,
-      shards,
-      start => ends[ends.partition_point(end => end.offset <= start.offset)],
-    )
+  ) catch Stopped(stopped) {
+    if not stopped.may_be_wrong_guess { fail stopped }
+    run_counted_jobs(reads, mates else fail stopped, shards, stopped.at, job_size)
   }
+
+  join(parts, Cut { offset: reads.size, mate: mates?.size else 0 }, proof_only(shards))
+}
+
+// Reads one file from the record at `offset` on. Returns where the first job with a doubt starts,
+// or none if they're all whole records.
+pub fn first_doubt(input: Input, offset: Size, job_size: JobSize = default_job_size) -> Size? {
+  _ = run_jobs(
+    input,
+    none,
+    1,
+    Cut { offset, mate: 0 },
+    input.size,
+    start => guess_job_end(input, none, start, job_size),
+  ) catch Stopped(stopped) {
+    return stopped.at.offset
+  }
+
+  none
 }

@@ -78,7 +78,15 @@ const two_markers = "@a@a\nA\n+\nI\n"
 
 fn in_two_jobs(reads: Input, mates: read Input?, middle: Cut) -> List<Cut>? {
   end = Cut { offset: reads.size, mate: mates?.size else 0 }
-  run_jobs(reads, mates, 1, start => if start == file_start { middle } else { end }) catch _ {
+  {
+    parts = run_jobs(reads, mates, 1, file_start, reads.size, start => if start == file_start {
+      middle
+    } else {
+      end
+    })
+
+    join(parts, end, proof_only(1))
+  } catch _ {
     return none
   }
 }
@@ -111,4 +119,49 @@ test "a cut isn't confirmed if the search puts it before or after where the read
       expect compare_with_search(edit window, proposed, offset) fails Doubt.out_of_step
     }
   }
+}
+
+fn stop_of(reads: Input, mates: read Input?, job_size: JobSize) -> Cut? {
+  _ = confirmed_cuts(reads, mates, 3, job_size) catch Stopped(stopped) { return stopped.at }
+  none
+}
+
+// The plain reader takes over from there, so a later place would hide the flaw, a place between
+// other records would get a good pair refused, and a much earlier one would be slow.
+test "it stops at a pair of records just before the first flaw, even after wrong guesses" {
+  names = each("abcdefghijklmnopqrst", "aaaaaaaaaaaaaaaaaaaa", "abcdefghiiiiiiiiiiii")
+  (flaw, at) = (each("@z\nA\n+\nI\n", "@a\n7\n+\nI\n", "\0"), each(3..17))
+  (before, after) = (records_named(names[..at]), records_named(names[at + 1..]))
+  good = input_of(records_named(names).replace("A\n+\nI", "AC\n+\nII"))
+  bad = input_of(before + flaw + after, "bad.fq")
+  stop = stop_of(good, bad, 20) else panic("it's damaged")
+  expect stop.offset % 11 == 0 and stop.mate == stop.offset / 11 * 9
+  expect at - 4 <= stop.mate / 9 <= at
+
+  other = stop_of(bad, good, 20) else panic("it's damaged")
+  expect other.mate % 11 == 0 and other.offset == other.mate / 11 * 9
+  expect at - 4 <= other.offset / 9 <= at
+}
+
+test "the earliest doubt stops it, whichever core has one first" {
+  reads = input_of(records_named("abcdefghijkl"))
+  mates = input_of(records_named("abcdxfghyjzl"), "mates.fq")
+  simulate(only: [], () => {
+    expect stop_of(reads, mates, 1) == Cut { offset: 36, mate: 36 }
+  })
+}
+
+test "a pair is confirmed when the guesses go wrong only after some jobs" {
+  names = "abcdefgh"[..each(0..8)] + "r".repeat(8)
+  reads = input_of(records_named(names))
+  mates = input_of(records_named(names).replace("A\n+\nI", "AC\n+\nII"), "mates.fq")
+  shards = each(1, 3, 99)
+  expect swept(reads, mates, shards, each(1, 20)) is some(cuts)
+    and cuts == plain_cuts(reads, mates, shards)
+}
+
+test "one file's first doubt is looked for only from the offset on" {
+  input = input_of("\0" + records_named("abcdefghij") + "@k\n7\n+\nI\n" + records_named("lmnopq"))
+  expect first_doubt(input, 28, 1) is some(offset) and offset is 73 | 82 | 91
+  expect first_doubt(input, 127, 1) is none
 }

@@ -1,10 +1,11 @@
 // Confirms a plan by a plain read from the start, a line at a time. It has the last word on
 // whatever the sweep can't confirm, and the tests compare the two. So it shares only the buffer and
 // the comparison of names with the fast code: it has its own reading of lines, and its own
-// statement of the format.
-import ./contents { Contents }
+// statement of the format. To name a flaw, it can also start where the sweep stopped.
+import ./contents { Contents, Cut }
 import ./fastq { are_records, is_marked_line, is_record, is_valid, next_line, record_end, text_end }
 import ./input { Input }
+import ./line_numbers
 import ./names
 import ./plan { Range }
 import ./window { Window, bulk_capacity }
@@ -29,10 +30,10 @@ pub Unconfirmed is Shown {
   fn text(self) -> LogLine { "{@file}: line {@line}: {@flaw.message}" }
 }
 
-type PlainReader { window: Window, position: Size = 0, lines_read: Size = 0 }
+type PlainReader { window: Window, position: Size, lines_read: Size = 0 }
 
-fn PlainReader.new(input: Input) -> PlainReader {
-  PlainReader { window: Window(input, bulk_capacity) }
+fn PlainReader.new(input: Input, position: Size = 0) -> PlainReader {
+  PlainReader { window: Window(input, bulk_capacity), position }
 }
 
 // Whether it's somewhere in a file that has these contents.
@@ -207,15 +208,48 @@ pub fn confirm(reads: Input, shards: [Range]) {
   reader.check_at(reads.size)
 }
 
-// Fails if the file's first flaw is a zero, or a control byte in a name or a separator.
-pub fn report_overwritten(input: Input) {
-  var reader = PlainReader(input)
-  while reader.position < input.size {
-    reader.read_record() catch Unconfirmed(problem) {
-      if problem.flaw is :control_byte or reader.accept(0) { fail problem }
-      return
+// Reads a record and its mate. The names are compared in two other windows on the same files.
+fn PlainReader.read_pair(
+  edit self,
+  edit mates: PlainReader,
+  edit read_names: Window,
+  edit mate_names: Window,
+) {
+  claim if succeeds {
+    read_names.follows(old read_names) and mate_names.follows(old mate_names)
+  }
+
+  claim every file: List<u8> {
+    every mate_file: List<u8> {
+      if succeeds
+          and (old self).is_in(file)
+          and (old read_names).shows(file)
+          and (old mates).is_in(mate_file)
+          and (old mate_names).shows(mate_file) {
+        @is_in(file)
+          and mates.is_in(mate_file)
+          and fastq.are_pairs(
+            file,
+            old @position,
+            @position,
+            mate_file,
+            old mates.position,
+            mates.position,
+          )
+      }
     }
   }
+
+  (name, mate_name) = (@position, mates.position)
+  @read_name()
+  mates.read_name()
+  if not names.are_mates(edit read_names, name, edit mate_names, mate_name) {
+    are_swapped = names.are_swapped(edit read_names, name, edit mate_names, mate_name)
+    fail mates.problem(if are_swapped { :swapped } else { :not_mates })
+  }
+
+  @read_rest_of_record()
+  mates.read_rest_of_record()
 }
 
 spec fn have_read_pairs(
@@ -252,16 +286,9 @@ pub fn confirm_pair(reads: Input, read_shards: [Range], mates: Input, mate_shard
       invariant have_read_pairs(first, reads, second, mates)
       invariant read_names.is_on(reads) and mate_names.is_on(mates)
 
-      (name, mate_name) = (first.position, second.position)
-      first.read_name()
-      second.read_name()
-      if not names.are_mates(edit read_names, name, edit mate_names, mate_name) {
-        are_swapped = names.are_swapped(edit read_names, name, edit mate_names, mate_name)
-        fail second.problem(if are_swapped { :swapped } else { :not_mates })
-      }
-
-      first.read_rest_of_record()
-      second.read_rest_of_record()
+      spec name = first.position
+      spec mate_name = second.position
+      first.read_pair(edit second, edit read_names, edit mate_names)
       prove every files: Contents {
         if files.are_in(reads, mates) and files.mates is some(mate_file) {
           fastq.are_pairs(files.reads, name, first.position, mate_file, mate_name, second.position)
@@ -275,4 +302,41 @@ pub fn confirm_pair(reads: Input, read_shards: [Range], mates: Input, mate_shard
 
   first.check_at(reads.size)
   second.check_at(mates.size)
+}
+
+// A reader that began at `start` has numbered its lines from there. This adds those before it.
+fn Unconfirmed.after_lines_before(self, input: Input, start: Size) -> Unconfirmed {
+  Unconfirmed { ..self, line: @line + line_numbers.lines_at(input.first_bytes(start), [start])[0] }
+}
+
+// Fails with the first flaw from the record at `start` on, if there is one.
+pub fn report_flaw(input: Input, start: Size) {
+  var reader = PlainReader(input, start)
+  while not reader.is_at_end() {
+    reader.read_record() catch Unconfirmed(problem) {
+      fail problem.after_lines_before(input, start)
+    }
+  }
+}
+
+// Fails with that flaw only if it's a zero, or a control byte in a name or a separator.
+pub fn report_overwritten(input: Input, start: Size) {
+  var reader = PlainReader(input, start)
+  while not reader.is_at_end() {
+    reader.read_record() catch Unconfirmed(problem) {
+      if problem.flaw is not :control_byte and not reader.accept(0) { return }
+      fail problem.after_lines_before(input, start)
+    }
+  }
+}
+
+// Like `report_flaw`, for both files and their names. They have as many lines before `start`.
+pub fn report_flaw_in_pair(reads: Input, mates: Input, start: Cut) {
+  var first = PlainReader(reads, start.offset), second = PlainReader(mates, start.mate)
+  var read_names = Window(reads), mate_names = Window(mates)
+  while not first.is_at_end() {
+    first.read_pair(edit second, edit read_names, edit mate_names) catch Unconfirmed(problem) {
+      fail problem.after_lines_before(reads, start.offset)
+    }
+  }
 }
