@@ -1,7 +1,7 @@
 #!/usr/bin/env python3
 """Times the built program, $PROGRAM, as it refuses files with 2 GB of text each.
 
-Run it in an empty folder, on an idle machine. It needs 4 GB of disk and 12 GB of memory.
+Run it in an empty folder, on an idle machine. It needs 5 GB of disk and 12 GB of memory.
 """
 import sys
 import time
@@ -51,5 +51,8 @@ for kind in "plain", "compressed":
     write("2.fq", changed(mates, late, with_neighbors_exchanged(chunk(late, 2))), kind == "compressed")
     message = f'"2.fq": line {line}: this name and'
     results.append(check(f"{kind}, neighbors exchanged", seconds(pair, message), planning, 4))
+
+    write("2.fq", mates + mates[:count // 2], kind == "compressed")
+    results.append(check(f"{kind}, a lane added", seconds(pair, "aren't in step"), planning, 4))
 
 assert all(results), "a refusal took too long"

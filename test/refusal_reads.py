@@ -29,6 +29,7 @@ def damaged_copies(texts, index, records):
     yield "a line added", changed(texts, index, [b"\n", *records])
     yield "zeros", changed(texts, index, [records[0], bytes(4096), *records[12:]])
     yield "other names", texts[:index] + [text.replace(b"@A0", b"@B0") for text in texts[index:]]
+    yield "a lane added", texts + texts[-index:]
     yield "cut short", [*texts[:index], records[0]]
     yield "cut inside a record", [*texts[:index], records[0][:99]]
 
