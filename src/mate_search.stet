@@ -33,17 +33,17 @@ fn find_between(
   none
 }
 
-// Looks on both sides of `expected`, nearest first, as far as `distance`.
+// Looks on both sides of `expected`, nearest first, as far as `first` and `last`.
 pub fn guess(
   edit reads: Window,
   name: Size,
   mates: Input,
+  first: Size,
   expected: Size,
-  distance: Size,
+  last: Size,
 ) -> Size? {
-  require distance <= expected <= mates.size
+  require first <= expected <= last <= mates.size
 
-  (first, last) = (expected - distance, min(expected + distance, mates.size))
   var low = expected, high = expected
   var below = Source(mates), above = Source(mates)
   while low > first or high < last {

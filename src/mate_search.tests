@@ -10,7 +10,14 @@ test "a mate is found on either side, even across two steps, but only within the
   var window = Window(reads)
   away = each(0, 1, step - 2, step + 1, step + 3, 2 * step)
   expected = filler.size + each(-away, away)
-  expect guess(edit window, 0, mates, expected, min(away + 1, expected))
-    == if away < expected { filler.size } else { none }
-  expect guess(edit window, 6, mates, expected, expected) is none
+  distance = min(away + 1, expected)
+  expect guess(
+    edit window,
+    0,
+    mates,
+    expected - distance,
+    expected,
+    min(expected + distance, mates.size),
+  ) == if away < expected { filler.size } else { none }
+  expect guess(edit window, 6, mates, 0, expected, mates.size) is none
 }

@@ -159,18 +159,24 @@ fn run_job(reads: Input, mates: read Input?, shards: ShardCount, job: Job) -> Li
   found
 }
 
-// Guesses the offset in `mates` that matches `offset`, on the basis that what's left of the two
-// files after `last` is used up at the same rate.
-fn guess_mate(edit reads: Window, mates: Input, last: Cut, offset: Size) -> Size {
+// Guesses the offset in `mates` that matches `offset`, on the basis that the two files go on at the
+// rate that they did in the `last` job. What's left of them would be a poor guide, since one file
+// may have a lane too many.
+fn guess_mate(edit reads: Window, mates: Input, last: Job, offset: Size) -> Size {
   size = reads.input.size
   if offset == size { return mates.size }
 
-  distance =
-    (mates.size - last.mate).mul_div(offset - last.offset, size - last.offset, :floor) else never
+  (start, length) = (last.end.mate, offset - last.end.offset)
+  average = mates.size.mul_div(length, size, :floor) else never
+
+  // Before the first job, only the average rate is known.
+  recent = (start - last.start.mate).mul_div(length, last.end.offset - last.start.offset, :floor)
+  distance = min(recent else average, mates.size - start)
+  end = min(start + 2 * max(distance, average), mates.size)
 
   // If the name isn't there, the job is still worth running, since it may find a flaw that explains
   // why. Giving it all of MATES leaves nothing for later guesses to search.
-  mate_search.guess(edit reads, offset, mates, last.mate + distance, distance) else mates.size
+  mate_search.guess(edit reads, offset, mates, start, start + distance, end) else mates.size
 }
 
 // Returns where the job from `start` ends in READS.
@@ -180,12 +186,12 @@ fn job_end_offset(edit reads: Window, start: Size, job_size: JobSize) -> Size {
   probe.boundary_from(edit reads, start + min(length, left)).offset
 }
 
-fn guess_job_end(reads: Input, mates: read Input?, start: Cut, job_size: JobSize) -> Cut {
+fn guess_job_end(reads: Input, mates: read Input?, last: Job, job_size: JobSize) -> Cut {
   var window = Window(reads)
-  offset = job_end_offset(edit window, start.offset, job_size)
+  offset = job_end_offset(edit window, last.end.offset, job_size)
   Cut {
     offset,
-    mate: if mates is some(input) { guess_mate(edit window, input, start, offset) } else { 0 },
+    mate: if mates is some(input) { guess_mate(edit window, input, last, offset) } else { 0 },
   }
 }
 
@@ -251,25 +257,29 @@ spec fn are_sound(reads: Input, mates: read Input?, shards: Int, parts: [Part]) 
 }
 
 // Runs jobs from `first` to the offset `end` in READS. `job_end` chooses where a job ends, given
-// its start. The fold is in order, so it's the earliest job with a doubt that stops it.
+// the one before, which at first is empty. The fold is in order, so the earliest doubt stops it.
 fn run_jobs(
   reads: Input,
   mates: read Input?,
   shards: ShardCount,
   first: Cut,
   end: Size,
-  job_end: concurrent fn(Cut) -> Cut fails io.Error | BadBlock | probe.NoBoundary,
+  job_end: concurrent fn(Job) -> Cut fails io.Error | BadBlock | probe.NoBoundary,
 ) -> List<Part> {
   claim if succeeds { are_sound(reads, mates, shards, result) } except [job_end]
 
   (parts, _) = cores.fold_stream(
-    first,
-    (edit reached) => {
-      if reached.offset >= end { return none }
+    Job { start: first, end: first },
+    (edit last) => {
+      start = last.end
+      if start.offset >= end { return none }
 
-      start = reached
-      reached = job_end(start) catch probe.NoBoundary(_) { fail Stopped { at: start } }
-      Job { start, end: reached }
+      last = Job {
+        start,
+        end: job_end(last) catch probe.NoBoundary(_) { fail Stopped { at: start } },
+      }
+
+      last
     },
     :in_order,
     List<Part>(),
@@ -329,8 +339,8 @@ fn run_counted_jobs(
   }
 
   // Any flaw is after `stop`, so that part goes first.
-  later = run_jobs(reads, mates, shards, stop, reads.size, start => end_after(ends, start))
-  run_jobs(reads, mates, shards, file_start, stop.offset, start => end_after(ends, start)) + later
+  later = run_jobs(reads, mates, shards, stop, reads.size, last => end_after(ends, last.end))
+  run_jobs(reads, mates, shards, file_start, stop.offset, last => end_after(ends, last.end)) + later
 }
 
 fn end_after(ends: [Cut], start: Cut) -> Cut {
@@ -352,7 +362,7 @@ pub fn confirmed_cuts(
     shards,
     file_start,
     reads.size,
-    start => guess_job_end(reads, mates, start, job_size),
+    last => guess_job_end(reads, mates, last, job_size),
   ) catch Stopped(stopped) {
     if not stopped.may_be_wrong_guess { fail stopped }
     run_counted_jobs(reads, mates else fail stopped, shards, stopped.at, job_size)
@@ -370,7 +380,7 @@ pub fn first_doubt(input: Input, offset: Size, job_size: JobSize = default_job_s
     1,
     Cut { offset, mate: 0 },
     input.size,
-    start => guess_job_end(input, none, start, job_size),
+    last => guess_job_end(input, none, last, job_size),
   ) catch Stopped(stopped) {
     return stopped.at.offset
   }

@@ -79,7 +79,7 @@ const two_markers = "@a@a\nA\n+\nI\n"
 fn in_two_jobs(reads: Input, mates: read Input?, middle: Cut) -> List<Cut>? {
   end = Cut { offset: reads.size, mate: mates?.size else 0 }
   {
-    parts = run_jobs(reads, mates, 1, file_start, reads.size, start => if start == file_start {
+    parts = run_jobs(reads, mates, 1, file_start, reads.size, last => if last.end == file_start {
       middle
     } else {
       end
