@@ -1415,3 +1415,23 @@ test "two names get the model's answer wherever they are, in a plan and in a str
     }
   })
 }
+
+const first_names_differ = "the files aren't in step: the names at bytes 0 and 0 aren't a pair"
+
+test "the wrong MATES is refused for its first name, though a later record is damaged"
+    with scenarios {
+  with_tool(() => {
+    write_file("R1.fq", records_named(["a1/1", "a2/1", "a3/1"]))
+    write_file("R2.fq", records_named(["b1/2", "b2/2", "b\0/2"]))
+    expect run_command("-n 2 R1.fq R2.fq") == refusal(1, first_names_differ)
+  })
+}
+
+test "a damaged first record isn't taken for the wrong MATES" with scenarios {
+  with_tool(() => {
+    write_file("R1.fq", records_named(["a1/1", "a2/1", "a3/1"]))
+    write_file("R2.fq", records_named(["a\0/2", "a2/2", "a3/2"]))
+    expect run_command("-n 2 R1.fq R2.fq")
+      == refusal(1, "\"R2.fq\": bytes 0 to 6: it doesn't start with a four-line FASTQ record")
+  })
+}
