@@ -5,6 +5,7 @@ import system { FakeDisk }
 import server/scenarios { CommandResult, main_host, run_command, start_command, write_file }
 import ./packed_samples { block_of, packed, pieces_of, ticket_file }
 import ./samples { Damage, Record, Sample, model_are_mates, model_names }
+import ./search
 
 // Four records of 16 bytes, whose quality lines begin like names.
 const reads = "@r1\nACGT\n+\n@III\n@r2\nACGT\n+\n@III\n@r3\nACGT\n+\n@III\n@r4\nACGT\n+\n@III\n"
@@ -1433,5 +1434,49 @@ test "a damaged first record isn't taken for the wrong MATES" with scenarios {
     write_file("R2.fq", records_named(["a\0/2", "a2/2", "a3/2"]))
     expect run_command("-n 2 R1.fq R2.fq")
       == refusal(1, "\"R2.fq\": bytes 0 to 6: it doesn't start with a four-line FASTQ record")
+  })
+}
+
+// A file that starts with this record. If it's compressed, the rest isn't in the record's blocks,
+// and is damaged once it has been packed.
+data Start { record: Record, sizes: List<u8>?, rest: Sample, changes: Changes }
+
+fn Start.file(self, suffix: Str) -> List<u8> {
+  rest = @rest.text()
+  first = Sample { records: [@record], has_crlf: @rest.has_crlf }.text(suffix)
+  sizes = @sizes else return concat([first, @changes.apply(rest)])
+  concat([packed(first, sizes), samples.damaged(packed(rest), [@changes.damage])])
+}
+
+test "first names that aren't a pair are refused, whatever follows them" (
+  starts: (Start, Start),
+  are_swapped: Bool,
+) with scenarios {
+  with_tool(() => {
+    write_file("R1.fq", starts.0.file("/2"))
+    write_file("R2.fq", starts.1.file(if are_swapped { "/1" } else { "/3" }))
+    run = run_command("-n 2 R1.fq R2.fq")
+    expect if are_swapped {
+      is_refused_as_swapped(run)
+    } else {
+      run == refusal(1, first_names_differ)
+    }
+  })
+}
+
+test "first names are blamed only if both their records are valid" (
+  record: Record,
+  damage: Damage,
+  sizes: List<u8>?,
+) with scenarios {
+  text = samples.damaged(Sample { records: [record] }.text(), [damage])
+  first_lines = text[..search.skip_lines(text, 4) else text.size]
+  with_tool(() => {
+    write_file("a.fq", stored(text, sizes))
+    for operands in ["a.fq reads.fq", "reads.fq a.fq"] {
+      is_other_record =
+        model_names(first_lines) is some([name]) and not model_are_mates(name, "@r1")
+      expect (run_command("-n 1 {operands}") == refusal(1, first_names_differ)) == is_other_record
+    }
   })
 }

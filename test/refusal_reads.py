@@ -40,7 +40,7 @@ def check(title, most_reads):
     reads = (bytes_read() - before) / (os.path.getsize("1.fq") + os.path.getsize("2.fq"))
     assert (result.returncode, result.stdout) == (1, ""), (title, result)
     if reads > most_reads:
-        print(f"{title}: the pair was read {reads:.1f} times")
+        print(f"{title}: the pair was read {reads:.2f} times")
     return reads <= most_reads
 
 
@@ -53,5 +53,13 @@ for names_repeat, is_compressed in (False, False), (True, False), (False, True):
             write(f"{mate}.fq", texts, is_compressed)
             title = f"{damage} in chunk {index} of {mate}.fq, {names_repeat=}, {is_compressed=}"
             results.append(check(title, 4 if names_repeat else 3.5))
+
+    # It takes just the first record of each file to refuse the wrong MATES, or swapped files.
+    write("1.fq", files[1], is_compressed)
+    write("2.fq", [text.replace(b"@A0", b"@B0") for text in files[2]], is_compressed)
+    results.append(check(f"the wrong MATES, {is_compressed=}", 0.01))
+    write("1.fq", [text.replace(b" 2:", b"/2 ") for text in files[2]], is_compressed)
+    write("2.fq", [text.replace(b" 1:", b"/1 ") for text in files[1]], is_compressed)
+    results.append(check(f"swapped files, {is_compressed=}", 0.01))
 
 assert all(results), f"{results.count(False)} of {len(results)} refusals read too much"
