@@ -91,7 +91,9 @@ two ranges hold as many records, whose names are pairs.
 - **One file:** it reads only a few records around each even cut, and at both ends. SIMD masks find
   the line ends and check each line's letters, until just one way of reading those lines is left. The
   cut moves forward to the next record. If no reading fits, the file is refused.
-- **With `--verify`, or with MATES,** a companion file of paired records: before it prints, it reads
+- **With MATES,** a companion file of paired records, it starts with the first record of each file. If those are
+  valid and their names aren't a pair, it refuses at once, whatever follows.
+- **With `--verify` or MATES:** before it prints, it reads
   every record. It checks the format, every pair's names, and that each cut falls where the search put
   it. Only this sees damage that's far from every cut. A pair always gets it, so `--verify` adds nothing
   there. The cores each read a part, which has to end exactly where the next begins in both files, so they
@@ -128,6 +130,7 @@ each of these. For 200 shards of a pair with 2 GB of text in each file:
 |-|-|-|
 | Planning it | 0.23 s | 1.7 s |
 | Refusing it for a bad letter, or two exchanged records, 5 MB from the end | 0.5 s | 4.2 s |
+| Refusing it for its first names | 3 ms | 4 ms |
 
 ## What's proved
 These rules say that an answer is right if you get one. They have four limits in common:
@@ -203,6 +206,7 @@ text, and [src/stream.stet](src/stream.stet) for a pair's stream.
   That other gzip data, and a file with no empty block at its end, are refused.
 - That the plain reader names the right flaw and line, and that the fast read tells it a right place to start.
   How much a refusal reads, and how long it takes.
+- That first names are blamed just when they should be, and that swapped names are called that.
 - That blank lines are blamed whenever they're all that's wrong, and only if the cut files would get a plan.
 - Parsing the command line and PLAN, the text of the header and of a row, the messages and the exit codes.
 

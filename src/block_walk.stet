@@ -3,6 +3,7 @@
 import ./bgzf { BadBlock, Blocks, Sizes, fixed_header_size, max_text_size, trailer_size }
 import ./input { Input }
 import ./packing { are_blocks_of }
+import ./search
 import ./window { Window }
 
 // One read gets a block's trailer and the next one's header, and little of their data.
@@ -162,6 +163,22 @@ pub fn open_text(file: Input) -> Input {
   } by {
     packing.blocks_agree(blocks, stored)
     packing.bad_block_leaves_zero(blocks, stored)
+  }
+
+  file.text_in(blocks)
+}
+
+// Like `open_text`, but of a compressed file it takes only the blocks that hold the first `count`
+// lines, and looks at no other.
+pub fn open_first_lines(file: Input, count: Size) -> Input {
+  require file.blocks is none
+
+  if not file.is_compressed() { return file.first_bytes(file.size) }
+
+  var window = Window(file, read_size), blocks = Blocks.starting_at(0), line_ends: Size = 0
+  while line_ends < count and blocks.end().offset < file.size {
+    blocks.add(sizes_at(edit window, blocks.end().offset))
+    line_ends += search.count_line_ends(file.unpack(blocks, blocks.count() - 1))
   }
 
   file.text_in(blocks)

@@ -161,6 +161,14 @@ fn plan_text(reads: Input, mates: read Input?, options: Options) -> Plan {
     contents.valid_files_have_no_zero(files)
   }
 
+  claim every stored: Contents {
+    if succeeds
+        and reads.has_blocks_of(stored.reads)
+        and if stored.mates is some(file) { mates is some(second) and second.has_blocks_of(file) } {
+      result.locates_shards(stored)
+    }
+  }
+
   // Cutting a file where a refusal says to loses no part of a record.
   claim if fails BlankLines(found) {
     (if found.reads is some(tail) { tail.is_safe_to_cut(reads) })
@@ -230,8 +238,19 @@ fn plan_files(reads: Input, mates: read Input?, options: Options) -> Plan {
   claim before plan_step_by_step(_, _, _, _) { Input.check_unchanged never called }
 
   plan = {
+    if mates is some(second) { pairing.check_first_names(reads, second) }
+
     text = open_text(reads)
     mate_text = mates.map(file => open_text(file))
+    prove every stored: Contents {
+      if stored.are_in(reads, mates) {
+        text.has_blocks_of(stored.reads)
+          and if stored.mates is some(file) {
+            mate_text is some(second) and second.has_blocks_of(file)
+          }
+      }
+    }
+
     made = plan_text(text, mate_text, options)
     prove every stored: Contents {
       every files: Contents {

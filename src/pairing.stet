@@ -1,10 +1,12 @@
-// Cuts a companion file at the same records as the first file. This is for when the sweep has a
-// doubt, or has guessed wrong where a mate is.
+// Checks that a companion file is in step with the first file: by their first names, before
+// anything else is read, and by cutting both at the same records, if the sweep has a doubt.
 //
 // A record's mate is the one at the same position in the other file. Searching for its name would
 // read far less, but names can repeat, and so could put a cut at the wrong record. So positions
 // come from counting every line of both files, and names only confirm them.
 import cores
+import ./bgzf { BadBlock }
+import ./block_walk { open_first_lines }
 import ./contents { Contents, Cut }
 import ./excerpt { lines_per_record }
 import ./fastq { follows_lines }
@@ -12,6 +14,7 @@ import ./input { Input }
 import ./line_numbers { Location }
 import ./names
 import ./probe { Boundary }
+import ./record_reader { Doubt, RecordReader }
 import ./window { Window }
 
 pub type OutOfStep =
@@ -30,6 +33,23 @@ pub OutOfStep is Shown {
       :different_names(read_offset, mate_offset) =>
         "the files aren't in step: the names at bytes {read_offset} and {mate_offset} aren't a pair"
       :swapped_names(read_offset, mate_offset) => "the names at bytes {read_offset} and {mate_offset} are swapped: READS has the 2, and MATES the 1"
+    }
+  }
+}
+
+// The wrong MATES usually shows in its first name, so this looks no further. It fails only if both
+// first records are valid, and leaves any damage to the checks that say where it is.
+pub fn check_first_names(reads: Input, mates: Input) {
+  require reads.blocks is none, mates.blocks is none
+
+  text = open_first_lines(reads, lines_per_record) catch BadBlock(_) { return }
+  mate_text = open_first_lines(mates, lines_per_record) catch BadBlock(_) { return }
+  var first = RecordReader(Window(text), 0), second = RecordReader(Window(mate_text), 0)
+  first.read_pairs_to(1, edit second) catch Doubt(doubt) {
+    match doubt {
+      :bad_record => {}
+      :out_of_step => fail OutOfStep.different_names(0, 0)
+      :swapped => fail OutOfStep.swapped_names(0, 0)
     }
   }
 }
@@ -169,7 +189,7 @@ pub fn matching_cuts(
     }
   }
 
-  // The wrong file usually shows at one end, so look there before reading it all.
+  // A damaged file often shows it at one end, so look there before reading it all.
   var window = Window(mates)
   _ = probe.boundary_from(edit window, 0)
   _ = probe.boundary_from(edit window, mates.size)
