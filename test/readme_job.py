@@ -1,5 +1,8 @@
 #!/usr/bin/env python3
-"""Runs README.md's job.sh on the built program, $PROGRAM, with a bwa that just copies its input."""
+"""Runs README.md's job array on the built program, $PROGRAM.
+
+Its sbatch only notes its arguments, and its bwa just copies its input.
+"""
 import os
 import re
 import subprocess
@@ -13,8 +16,20 @@ def write_script(path, text):
     os.chmod(path, 0o755)
 
 
+path = os.path.abspath("commands") + os.pathsep + os.environ["PATH"]
+
+
+def submit(reads, mates):
+    """Returns the exit code, and the arguments of each call of sbatch."""
+    Path("R1.fq.gz").write_text(reads)
+    Path("R2.fq.gz").write_text(mates)
+    Path("submitted").write_text("")
+    command = re.search(r"```sh\n([^`]*sbatch[^`]*)", readme).group(1)
+    run = subprocess.run(command, shell=True, env={**os.environ, "PATH": path}, capture_output=True, timeout=50)
+    return run.returncode, Path("submitted").read_text()
+
+
 def run_job():
-    path = os.path.abspath("commands") + os.pathsep + os.environ["PATH"]
     variables = {**os.environ, "PATH": path, "SLURM_ARRAY_TASK_ID": "2"}
     code = subprocess.run("./job.sh", env=variables, capture_output=True, timeout=50).returncode
     return code, Path("shard2.sam").read_text()
@@ -24,6 +39,10 @@ write_script("job.sh", re.search(r"#!.*\n# job\.sh\n[^`]*", readme).group())
 os.mkdir("commands")
 os.symlink(os.path.abspath(os.environ["PROGRAM"]), "commands/shardplan")
 write_script("commands/bwa", '#!/bin/sh\n[ "$*" = "mem -p ref.fa -" ] && cat\n')
+write_script("commands/sbatch", '#!/bin/sh\necho "$*" >> submitted\n')
+
+assert submit("", "") == (0, "")
+assert Path("plan.tsv").read_text() == "shard\tstart\tend\tmate_start\tmate_end\n"
 
 # The files' contents decide whether they're compressed, and not their names.
 Path("R1.fq.gz").write_text("@a/1\nA\n+\nI\n@b/1\nC\n+\nI\n")
