@@ -41,6 +41,13 @@ os.symlink(os.path.abspath(os.environ["PROGRAM"]), "commands/shardplan")
 write_script("commands/bwa", '#!/bin/sh\n[ "$*" = "mem -p ref.fa -" ] && cat\n')
 write_script("commands/sbatch", '#!/bin/sh\necho "$*" >> submitted\n')
 
+# There's a job for each shard, and none for a pair that's refused or empty.
+record = "@a\nA\n+\nI\n"
+for count in 1, 2, 200, 201:
+    assert submit(record * count, record * count) == (0, f"--array=1-{min(count, 200)} job.sh\n")
+for reads, mates in (record, ""), ("", record), (record, "@b" + record[2:]):
+    assert submit(reads, mates) == (1, "")
+
 assert submit("", "") == (0, "")
 assert Path("plan.tsv").read_text() == "shard\tstart\tend\tmate_start\tmate_end\n"
 
