@@ -61,11 +61,12 @@ it writes one stream, in which each read is followed by its mate. Each record ke
 except that if READS ends without an LF, one is added so that the last mate starts on its own line.
 
 This runs a Slurm job array from a compressed pair. It counts the rows, since a small file can fill fewer
-than N shards.
+than N shards. An empty pair fills none, and then nothing is submitted.
 
 ```sh
 shardplan -n 200 R1.fq.gz R2.fq.gz > plan.tsv &&
-  sbatch --array=1-$(($(wc -l < plan.tsv) - 1)) job.sh
+  shards=$(($(wc -l < plan.tsv) - 1)) &&
+  if [ "$shards" -gt 0 ]; then sbatch --array=1-"$shards" job.sh; fi
 ```
 
 ```sh
@@ -214,5 +215,5 @@ The tests compare plans and `--verify`'s verdicts with plain models, on generate
 damage. They change a file, or fail the disk, at each step of a run. They run the built program on
 trimmed pairs, repeated names, megabyte reads, huge names, huge runs of zeros and of blank lines, and a
 sparse terabyte file. They compare the plans, refusals and shards of compressed files with those of their
-text, including files that zlib has compressed. They run job.sh above with a stand-in for `bwa`, but not
-under Slurm. slow/refusal_time.py times the refusals above, and is run by hand.
+text, including files that zlib has compressed. They run the job array above with stand-ins for `sbatch` and
+`bwa`, but not under Slurm. slow/refusal_time.py times the refusals above, and is run by hand.
