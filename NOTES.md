@@ -1,10 +1,5 @@
 # Notes
 
-## Open questions
-- Should a pair's stream add a line ending where READS has none at its very end? Records are to be copied
-  as they stand, but the mate's name would then run on from the read's quality line, against rule 14. So
-  one LF is added there, even in a CR LF file. Nothing is added after the last record of MATES.
-
 ## Rules that must always hold
 1. Every record lands whole in exactly one shard.
 2. A quality line that begins with `@` is never taken for the start of a record.
@@ -37,6 +32,7 @@
 - DNA is ASCII letters of either case, and dots. It may be empty.
 - Quality scores are from `!` to `~`, and there's one for each DNA letter.
 - Lines end with LF or CR LF. The last line needs no ending, unless it's empty.
+- A CR that's the very last byte of a file's text counts as that line's ending, and isn't damage.
 - Cut k of N is the first record boundary at or after byte k × size / N, rounded down.
 - Damage at a cut refuses the whole plan. The cut isn't moved past it.
 - Without `--verify`, one file can be cut inside a wrapped record if some twelve of its quality lines read as
@@ -76,5 +72,7 @@
 - A range has to begin a line, and end one unless it's the last. If `skip` is 0, the byte before the range
   isn't read, so only the job before would notice a cut inside a name, just before an `@`.
 - If a file changes or can't be read once writing has begun, the exit code is 2, and the output is no good.
-- A pair is called out of step only if each file would be extracted alone. If both files are at fault, the
-  message names one of them.
+- A pair's stream copies records as they stand, except that it adds one LF after a READS that doesn't end in
+  one, even in a CR LF file. Nothing is added after the last record of MATES.
+- A pair is called out of step or swapped only if each file would be extracted alone. If both files are at
+  fault, the message names one of them.

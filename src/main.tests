@@ -1118,6 +1118,16 @@ test "a mate starts on its own line, even if READS has no last line ending" with
   })
 }
 
+test "a CR that's a file's last byte ends its line" with scenarios {
+  (first, second) = ("@r/1\r\nAC\r\n+\r\nII\r", "@r/2\r\nGT\r\n+\r\n@I\r")
+  with_tool(() => {
+    write_file("R1.fq", first)
+    write_file("R2.fq", second)
+    write_file("plan.tsv", table_of([pair_columns, "1 0 16 0 16"]))
+    expect extracted("1 R1.fq R2.fq") == CommandResult { stdout: "{first}\n{second}" }
+  })
+}
+
 const out_of_step =
   "the shards of R1.fq and R2.fq aren't in step: their records differ in number or in their names"
 
