@@ -135,8 +135,9 @@ fn match_batch(
 
 type BatchSize = Size where it >= 1
 
-// A core checks this many cuts at a time.
-const default_batch_size = 256
+// How many cuts a core checks at a time. Even a few are shared out, since each can take a block or
+// some long records.
+fn batch_size_for(cuts: Size) -> BatchSize { (cuts / 16).clamp(1, 256) }
 
 fn match_all(reads: Input, mates: Input, targets: Targets, batch_size: BatchSize) -> List<Size> {
   claim if succeeds { result.size == targets.cuts.size }
@@ -176,7 +177,7 @@ pub fn matching_cuts(
   reads: Input,
   cuts: [Boundary],
   mates: Input,
-  batch_size: BatchSize = default_batch_size,
+  batch_size: BatchSize? = none,
 ) -> List<Cut> {
   require cuts.last()?.offset == reads.size
   claim if succeeds {
@@ -200,7 +201,7 @@ pub fn matching_cuts(
   mate_count = records_before(mates, located.line_count, mates.size)
   if read_count != mate_count { fail OutOfStep.record_counts(read_count, mate_count) }
 
-  offsets =
-    match_all(reads, mates, Targets { cuts, lines, locations: located.locations }, batch_size)
+  targets = Targets { cuts, lines, locations: located.locations }
+  offsets = match_all(reads, mates, targets, batch_size else batch_size_for(cuts.size))
   List.filled_by(cuts.size, i => Cut { offset: cuts[i].offset, mate: offsets[i] })
 }
