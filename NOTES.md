@@ -49,7 +49,6 @@
   is read, so it's reported in place of any later damage, bad block or blank lines.
 - If a pair is out of step in any other way, and a file's first flaw is a zero, or a control byte in a name or
   a separator, that flaw's file and line are reported instead.
-- Refusing a pair takes at most about four times as long as planning the good one.
 - READS and MATES have to be regular files, and not the same one.
 - A file has changed during the run if its size or time differs at the end, its path no longer leads
   to it, or its bytes don't end where its size says. That's reported in place of any damage that was seen.

@@ -84,7 +84,7 @@ SAM file, so go by the job's exit code.
 
 Extracting checks that the range is whole, valid records in good blocks, that FILE is compressed just if
 it was planned so, and that its text ends where the plan does. For a compressed file, only the last shard
-checks the end. **A different file that passes these checks isn't noticed,** such as MATES in place of
+checks the end. **A different file that passes these checks isn't noticed,** such as MATES alone in place of
 READS when their records are the same size. Given both files, it checks each in that way, and also that the
 two ranges hold as many records, whose names are pairs.
 
@@ -94,13 +94,13 @@ two ranges hold as many records, whose names are pairs.
   cut moves forward to the next record. If no reading fits, the file is refused.
 - **With MATES,** a companion file of paired records, it starts with the first record of each file. If those are
   valid and their names aren't a pair, it refuses at once, whatever follows.
-- **With `--verify` or MATES:** before it prints, it reads
-  every record. It checks the format, every pair's names, and that each cut falls where the search put
-  it. Only this sees damage that's far from every cut. A pair always gets it, so `--verify` adds nothing
-  there. The cores each read a part, which has to end exactly where the next begins in both files, so they
-  see the same records as one read from the start. MATES is cut where that read finds each mate. If
-  anything is in doubt, a separate plain reader starts at the first part that's in doubt, on one core, and
-  says what's wrong. Should it find nothing, it starts over from the files' start and decides.
+- **With `--verify` or MATES:** before it prints, it reads every record. It checks the format, every pair's
+  names, and that each cut falls where the search put it. Only this sees damage that's far from every cut. A
+  pair always gets it, so `--verify` adds nothing there. The cores each read a part, which has to end
+  exactly where the next begins in both files, so they see the same records as one read from the start.
+  MATES is cut where that read finds each mate. If anything is in doubt, a separate plain reader starts at
+  the first part that's in doubt, on one core, and says what's wrong. Should it find nothing, it starts over
+  from the files' start and decides.
 - **A compressed file:** it first follows each block's size to the next, and keeps 16 bytes for each. Then
   it reads as above, and unpacks and checks just the blocks that those reads need. Without `--verify` or
   MATES, it trusts the sizes that the other blocks give.
@@ -123,9 +123,11 @@ Extracting one of 200 shards of that compressed file takes 0.07 s, whether it's 
 From a pair of them, it takes 0.11 s.
 
 From a disk, a pair or `--verify` takes as long as reading the files does. A good pair is read once, or up
-to three times if its names repeat. A refused one is read at most about three and a half times, plain or
-compressed, and usually two or two and a half. With many thousands of shards, the searches near the cuts add to
-each of these. For 200 shards of a pair with 2 GB of text in each file:
+to three times if its names repeat or its reads change size abruptly. A refused one is read at most about
+three and a half times, plain or compressed, and usually two or two and a half. If shards are under a
+megabyte, or hold only a few dozen records, the searches near the cuts add to each of these. A refusal takes
+up to about four times as long as planning the good pair would. For 200 shards of a pair with 2 GB of text
+in each file:
 
 | | Plain | Compressed |
 |-|-|-|

@@ -70,3 +70,7 @@ I used the built program, and looked where the review above didn't.
 11. **Small blocks are slow to verify if N is huge.** 400 MB of reads of 500 to 3,000 letters, with
     `-n 100000 --verify`, took 0.5 s in blocks of 64 KB, 7 s in blocks of 16 KB, and 25 s in blocks of 1 KB.
 12. **An empty pair gives README's `sbatch` the option `--array=1-0`,** since planning it exits with 0.
+
+## Since these reviews
+Points 3, 8, 9, 10 and 12 are settled, and so is the `@SRR1.1` case of point 2. Of point 3, what's left is that
+swapped files pass if only their comments differ.
