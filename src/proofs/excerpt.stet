@@ -83,11 +83,7 @@ proof fn line_of_valid_file(excerpt: Excerpt, file: [u8], at: Int) {
   prove line_number(file, 0) == 0
   fastq.lines_of_records(file, 0, excerpt.offset_of(at))
   if at < excerpt.lines.size {
-    unfold excerpt.lines[at].is_in(file)
-    if at >= 2 and position == 3 {
-      fastq.lines_of_records(file, 0, excerpt.offset_of(at - 2))
-      prove excerpt.lines[at - 1].is_in(file) and excerpt.lines[at - 2].is_in(file)
-    }
+    if at >= 2 and position == 3 { fastq.lines_of_records(file, 0, excerpt.offset_of(at - 2)) }
   }
 }
 

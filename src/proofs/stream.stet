@@ -74,6 +74,7 @@ pub proof fn first_pair(
       + mates[mate_start..mate_next]
       + interleaved(reads[next..end], mates[mate_next..mate_end])
 
+  // Each range's first record is the same when the range is cut out.
   record_moved(reads, start, reads[start..end], 0)
   record_moved(mates, mate_start, mates[mate_start..mate_end], 0)
 }
