@@ -61,6 +61,12 @@ test "it says when there are too few records for the shards" with scenarios {
       stderr: "shardplan: the records fill only 4 of the 9000000000000000000 shards\n",
     }
 
+    write_file("two.fq", reads[..32])
+    expect run_command("--shards 9 two.fq") == CommandResult {
+      stdout: "shard\tstart\tend\n1\t0\t16\n2\t16\t32\n",
+      stderr: "shardplan: the records fill only 2 of the 9 shards\n",
+    }
+
     write_file("empty.fq", "")
     expect run_command("-n 1 empty.fq") == CommandResult {
       stdout: "shard\tstart\tend\n",
@@ -770,7 +776,8 @@ test "a wrong command line or an unreadable file exits with 2" with scenarios {
     expect run_command("-n 2 x") == refusal(2, "\"x\": no such file or folder")
     expect run_command("-n 2 .") == refusal(2, "\".\": it's a folder")
     expect run_command("-n 0 reads.fq").exit_code == 2
-    expect run_command("-n 2 reads.fq ./reads.fq").exit_code == 2
+    expect run_command("-n 2 reads.fq ./reads.fq")
+      == refusal(2, "READS and MATES are the same file (see --help)")
     expect run_command("reads.fq").exit_code == 2
     expect run_command("--help").stdout.contains("usage")
   })
@@ -1488,5 +1495,66 @@ test "first names are blamed only if both their records are valid" (
         model_names(first_lines) is some([name]) and not model_are_mates(name, "@r1")
       expect (run_command("-n 1 {operands}") == refusal(1, first_names_differ)) == is_other_record
     }
+  })
+}
+
+test "quality lines that look like a name, a separator or DNA don't mislead a cut" with scenarios {
+  with_tool(() => {
+    write_file(
+      "a.fq",
+      "@r1\nACGT\n+\n@III\n@r2\nACGTACGT\n+\n@r9IIIII\n@r3\nAC\n+\n+@\n"
+        + "@r4\nACGTAC\n+\n@@@@@@\n@r5\nACGT\n+\nACGT\n",
+    )
+    expect run_command("-n 3 a.fq")
+      == CommandResult { stdout: table_of(["shard start end", "1 0 40", "2 40 72", "3 72 88"]) }
+  })
+}
+
+test "an empty pair gets a plan with no shards" with scenarios {
+  with_tool(() => {
+    write_file("R1.fq", "")
+    write_file("R2.fq", "")
+    expect run_command("-n 4 R1.fq R2.fq") == CommandResult {
+      stdout: table_of([pair_columns]),
+      stderr: "shardplan: the records fill only 0 of the 4 shards\n",
+    }
+  })
+}
+
+test "one file's damage that's far from every cut is seen only with --verify" with scenarios {
+  with_tool(() => {
+    write_file("a.fq", "{reads}@r5\nAC7T\n+\n@III\n{reads}")
+    expect run_command("-n 1 a.fq")
+      == CommandResult { stdout: table_of(["shard start end", "1 0 144"]) }
+    expect run_command("-n 1 --verify a.fq")
+      == refusal(1, "\"a.fq\": line 18: the DNA has something other than letters and dots")
+  })
+}
+
+test "a MATES that has lost its last record gets no plan" with scenarios {
+  with_pair(() => {
+    write_file("R2.fq", second_mates[..66])
+    expect run_command("-n 2 R1.fq R2.fq")
+      == refusal(1, "the files aren't in step: they have 4 and 3 records")
+  })
+}
+
+test "a refusal says where names are swapped: first, beside a cut, far from one or in a shard"
+    with scenarios {
+  why = "READS has the 2, and MATES the 1"
+  with_pair(() => {
+    expect run_command("-n 1 R2.fq R1.fq")
+      == refusal(1, "the names at bytes 0 and 0 are swapped: {why}")
+
+    write_file("R1.fq", first_mates + records_named(["r5/2"]) + first_mates)
+    write_file("R2.fq", second_mates + records_named(["r5/1"], "ACGTAC") + second_mates)
+    expect run_command("-n 2 R1.fq R2.fq")
+      == refusal(1, "the names at bytes 72 and 88 are swapped: {why}")
+    expect run_command("-n 1 R1.fq R2.fq")
+      == refusal(1, "\"R2.fq\": line 17: this name and its mate's are swapped: {why}")
+
+    write_file("plan.tsv", table_of([pair_columns, "1 0 162 0 198"]))
+    expect extracted("1 R1.fq R2.fq")
+      == refusal(1, "the shards of R1.fq and R2.fq have swapped names: {why}")
   })
 }
