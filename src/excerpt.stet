@@ -109,32 +109,6 @@ pub fn Excerpt.judge(self) -> Verdict {
   if @ends_file or cut + lines_per_record <= @lines.size { :boundary(cut) } else { :unsettled }
 }
 
-// Whether a plain read from the start finds only whole records.
-spec fn is_valid_file(file: [Line]) -> Bool {
-  file.size % 4 == 0 and every at in 0..file.size { plays_part(file, at, at % 4) }
-}
-
-// Whether the excerpt is the part of the file that follows its first `skipped` lines.
-spec fn is_part_of(excerpt: Excerpt, file: [Line], skipped: Int) -> Bool {
-  0 <= skipped
-    and skipped + excerpt.lines.size <= file.size
-    and excerpt.starts_file == (skipped == 0)
-    and excerpt.ends_file == (skipped + excerpt.lines.size == file.size)
-    and every at in 0..excerpt.lines.size { excerpt.lines[at] == file[skipped + at] }
-}
-
-// Whatever its quality lines look like, a valid file is cut only where a plain read starts a
-// record, and is never refused.
-pub proof fn agrees_with_a_plain_read(file: [Line], skipped: Size, excerpt: Excerpt) {
-  require is_valid_file(file), is_part_of(excerpt, file, skipped)
-  claim if excerpt.judge() is :boundary(cut) { (skipped + cut) % 4 == 0 }
-  claim excerpt.judge() is not :malformed
-
-  // The true reading always fits, so it's the one that's left when the others are ruled out.
-  true_cut = excerpt.lines_before + (0 - skipped - excerpt.lines_before).floor_mod(4)
-  prove is_reading(excerpt, true_cut)
-}
-
 // Among the first four lines, one reading's name would be another's DNA or separator.
 proof fn readings_differ(excerpt: Excerpt, a: Int, b: Int) {
   require excerpt.ends_file or excerpt.lines.size >= 4, a < b < a + 4

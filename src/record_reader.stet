@@ -4,7 +4,6 @@
 import io
 import ./bgzf { BadBlock }
 import ./fastq { are_pairs, are_records, next_line }
-import ./input { Input }
 import ./names
 import ./search { Class }
 import ./short_records

@@ -1,4 +1,5 @@
 import system { FakeDisk }
+import ./input { Input }
 import ./plan { Range }
 import ./samples { Damage, Record, Sample, damaged, input_of }
 import ./verify

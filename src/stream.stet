@@ -2,7 +2,7 @@
 // that it judges.
 part proofs/stream
 
-import ./fastq { are_pairs, is_pair, is_record, line_text, next_line, record_end }
+import ./fastq { are_pairs, is_pair, is_record, line_text, record_end }
 
 pub spec fn with_ending(record: [u8]) -> [u8] {
   if record.last() == '\n' { record } else { record + ['\n'] }

@@ -9,7 +9,7 @@ import io
 import ./balance { even_cut_after, is_next_cut }
 import ./bgzf { BadBlock }
 import ./contents { Contents, Cut, file_start }
-import ./cuts { ShardCount, find_cuts, next_even_cut }
+import ./cuts { ShardCount, next_even_cut }
 import ./fastq { are_records, is_valid }
 import ./input { Input }
 import ./line_numbers
