@@ -96,10 +96,10 @@ two ranges hold as many records, whose names are pairs.
   valid and their names aren't a pair, it refuses at once, whatever follows.
 - **With `--verify` or MATES:** before it prints, it reads every record. It checks the format, every pair's
   names, and that each cut falls where the search put it. Only this sees damage that's far from every cut. A
-  pair always gets it, so `--verify` adds nothing there. The cores each read a part, which has to end
+  pair always gets it, so `--verify` adds nothing there. The cores each read a section, which has to end
   exactly where the next begins in both files, so they see the same records as one read from the start.
   MATES is cut where that read finds each mate. If anything is in doubt, a separate plain reader starts at
-  the first part that's in doubt, on one core, and says what's wrong. Should it find nothing, it starts over
+  the first section that's in doubt, on one core, and says what's wrong. Should it find nothing, it starts over
   from the files' start and decides.
 - **A compressed file:** it first follows each block's size to the next, and keeps 16 bytes for each. Then
   it reads as above, and unpacks and checks just the blocks that those reads need. Without `--verify` or
@@ -196,7 +196,7 @@ text, and [src/stream.stet](src/stream.stet) for a pair's stream.
 ## What's checked on every run
 - That each file's path, size and time are at the end as they were at the start, and that its bytes end at
   that size. A change that keeps all three isn't seen.
-- With `--verify` or MATES, that the fast read's parts join, and that its cuts match the search's and rise from
+- With `--verify` or MATES, that the fast read's sections join, and that its cuts match the search's and rise from
   the start of READS to its end. The proofs above rest on these checks.
 
 ## What's only tested

@@ -12,7 +12,7 @@ pub type Stride = Size where it >= 1
 const default_block_size = 8192
 
 // A core takes this many bytes at a time.
-const default_job_size = 16 * 1024 * 1024
+const default_section_size = 16 * 1024 * 1024
 
 // A line that starts after the first `line_ends` line ends from `block_start` on.
 pub data Location { block_start: Size, line_ends: Size }
@@ -119,7 +119,11 @@ fn count_below(offsets: [Size], limit: Size) -> Size {
 }
 
 // Returns the number of the line that starts at each offset, or the line count at the file's end.
-pub fn lines_at(input: Input, offsets: [Size], job_size: Stride = default_job_size) -> List<Size> {
+pub fn lines_at(
+  input: Input,
+  offsets: [Size],
+  section_size: Stride = default_section_size,
+) -> List<Size> {
   require offsets.is_sorted()
   claim if succeeds { result.size == offsets.size }
   claim every file: List<u8> {
@@ -132,34 +136,35 @@ pub fn lines_at(input: Input, offsets: [Size], job_size: Stride = default_job_si
     }
   }
 
-  jobs = cores.fold(
-    steps(0, input.size, job_size),
+  sections = cores.fold(
+    steps(0, input.size, section_size),
     :in_order,
     List<Tally>(),
     start => {
-      end = min(start + job_size, input.size)
+      end = min(start + section_size, input.size)
       tally(input, start, offsets[count_below(offsets, start)..count_below(offsets, end)], end)
     },
-    (edit all, take job) => all.push(job),
+    (edit all, take section) => all.push(section),
   )
 
-  prove jobs.size == input.size.ceil_div(job_size)
-  prove every k, job in jobs {
-    job.start == k * job_size
-      and job.end == min(job.start + job_size, input.size)
-      and job.offsets == offsets[count_below(offsets, job.start)..count_below(offsets, job.end)]
+  prove sections.size == input.size.ceil_div(section_size)
+  prove every k, section in sections {
+    section.start == k * section_size
+      and section.end == min(section.start + section_size, input.size)
+      and section.offsets
+        == offsets[count_below(offsets, section.start)..count_below(offsets, section.end)]
   }
 
   prove every file: List<u8> {
     if input.holds(file) {
-      every job in jobs { job.is_of(file) }
+      every section in sections { section.is_of(file) }
     }
   }
 
   var lines = List<Size>(), line_ends: Size = 0
   spec var reached: Size = 0
-  for k, job in jobs {
-    invariant reached == min(k * job_size, input.size)
+  for k, section in sections {
+    invariant reached == min(k * section_size, input.size)
       and lines.size == count_below(offsets, reached)
     invariant every file: List<u8> {
       if input.holds(file) {
@@ -168,10 +173,10 @@ pub fn lines_at(input: Input, offsets: [Size], job_size: Stride = default_job_si
       }
     }
 
-    prove job.start == reached
-    lines.append(job.counts.map(count => Size(line_ends + count)))
-    line_ends += job.total
-    spec reached = job.end
+    prove section.start == reached
+    lines.append(section.counts.map(count => Size(line_ends + count)))
+    line_ends += section.total
+    spec reached = section.end
   }
 
   prove reached == input.size
@@ -179,14 +184,14 @@ pub fn lines_at(input: Input, offsets: [Size], job_size: Stride = default_job_si
   lines
 }
 
-// What the jobs up to `end` have found. Only proofs keep their tallies, which would fill the
+// What the sections up to `end` have found. Only proofs keep their tallies, which would fill the
 // memory.
 type Locator {
   lines: List<Size>,
   found: List<Location> = [],
   end: Size = 0,
   line_ends: Size = 0,
-  jobs: ProofOnly<List<Tally>> = proof_only([]),
+  sections: ProofOnly<List<Tally>> = proof_only([]),
 }
   claim @lines.is_sorted() and @found.size <= @lines.size
   claim if @end == 0 {
@@ -195,13 +200,13 @@ type Locator {
     every i in @found.size..@lines.size { @lines[i] > @line_ends }
   }
   claim every file: List<u8> {
-    if (every job in @jobs { job.is_of(file) }) {
+    if (every section in @sections { section.is_of(file) }) {
       @line_ends == line_ends_before(file, @end)
         and every i, location in @found { location.is_of(file, @lines[i]) }
     }
   }
 
-// Locates the line that follows the job's first `line_ends` line ends.
+// Locates the line that follows the section's first `line_ends` line ends.
 fn Tally.locate(self, line_ends: Size) -> Location {
   require @offsets.first() == @start, line_ends > 0 or @start == 0
   claim every file: List<u8> {
@@ -215,23 +220,23 @@ fn Tally.locate(self, line_ends: Size) -> Location {
   Location { block_start: @offsets[block], line_ends: line_ends - @counts[block] }
 }
 
-fn Locator.add(edit self, job: Tally) {
-  require job.start == @end, job.start < job.end
-  claim @jobs == old @jobs + [job] and @lines == old @lines and @end == job.end
+fn Locator.add(edit self, section: Tally) {
+  require section.start == @end, section.start < section.end
+  claim @sections == old @sections + [section] and @lines == old @lines and @end == section.end
 
-  while @lines.get(@found.size) is some(line) and line <= @line_ends + job.total {
-    @found.push(job.locate(line - @line_ends))
+  while @lines.get(@found.size) is some(line) and line <= @line_ends + section.total {
+    @found.push(section.locate(line - @line_ends))
   }
 
-  (@end, @line_ends) = (job.end, @line_ends + job.total)
-  @jobs = proof_only(@jobs + [job])
+  (@end, @line_ends) = (section.end, @line_ends + section.total)
+  @sections = proof_only(@sections + [section])
 }
 
 // Locates each of these lines. One that the file doesn't have is put at its end.
 pub fn locate(
   input: Input,
   lines: [Size],
-  job_size: Stride = default_job_size,
+  section_size: Stride = default_section_size,
   block_size: Stride = default_block_size,
 ) -> Located {
   require lines.is_sorted()
@@ -245,19 +250,19 @@ pub fn locate(
   }
 
   locator = cores.fold(
-    steps(0, input.size, job_size),
+    steps(0, input.size, section_size),
     :in_order,
     Locator { lines },
     start => {
-      end = min(start + job_size, input.size)
+      end = min(start + section_size, input.size)
       tally(input, start, steps(start, end, block_size), end)
     },
-    (edit so_far, take job) => so_far.add(job),
+    (edit so_far, take section) => so_far.add(section),
   )
 
   prove every file: List<u8> {
     if input.holds(file) {
-      every job in locator.jobs { job.is_of(file) }
+      every section in locator.sections { section.is_of(file) }
     }
   }
 

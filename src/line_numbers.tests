@@ -7,7 +7,7 @@ with Fs, Disk, FileInfo, FileControl = FakeDisk.new()
 fn expect_lines_found(
   line_sizes: [u8],
   has_last_ending: Bool,
-  job_size: Stride,
+  section_size: Stride,
   block_size: Stride,
 ) {
   var text = "", starts: List<Size> = [0]
@@ -19,9 +19,9 @@ fn expect_lines_found(
 
   input = input_of(text)
   lines = List<Size>.filled_by(starts.size, line => line)
-  expect lines_at(input, starts, job_size) == lines
+  expect lines_at(input, starts, section_size) == lines
 
-  located = locate(input, lines, job_size, block_size)
+  located = locate(input, lines, section_size, block_size)
   var window = Window(input, block_size / 2 + 1)
   expect located.line_count == line_sizes.size
   expect located.locations.map(location => location.offset(edit window)) == starts
@@ -30,13 +30,13 @@ fn expect_lines_found(
 test "every line is found both ways" (
   line_sizes: List<u8>,
   has_last_ending: Bool,
-  job: u8,
+  section: u8,
   block: u8,
 ) {
-  expect_lines_found(line_sizes, has_last_ending, 4 * Int(job) + 32, Int(block) + 8)
+  expect_lines_found(line_sizes, has_last_ending, 4 * Int(section) + 32, Int(block) + 8)
 }
 
-test "the counts of several jobs are joined in order" {
+test "the counts of several sections are joined in order" {
   line_sizes = List.filled_by(100, line => u8(line % 9))
   expect_lines_found(line_sizes, each(true, false), each(1, 64), each(1, 2, 3))
 }

@@ -331,8 +331,13 @@ fn message_of<E: Shown>(plan: fn() -> Plan fails E) -> Text? {
   none
 }
 
-fn expect_refusal_from_the_start(first: Input, mates: read Input?, shards: ShardCount, job: Size) {
-  _ = sweep.confirmed_cuts(first, mates, shards, job) catch sweep.Stopped(stopped) {
+fn expect_refusal_from_the_start(
+  first: Input,
+  mates: read Input?,
+  shards: ShardCount,
+  section_size: Size,
+) {
+  _ = sweep.confirmed_cuts(first, mates, shards, section_size) catch sweep.Stopped(stopped) {
     options = Options { shards, verify: true }
     expect message_of(() => plan_step_by_step(first, mates, options, stopped.at))
       == message_of(() => plan_from_the_start(first, mates, shards))
@@ -344,7 +349,7 @@ test "wherever the sweep stops, the refusal is the one that a read from the star
   sample: PairSample,
   damage: (Damage?, Damage?),
   shards: FewShards,
-  job: u8,
+  section: u8,
 ) with Fs, Disk, FileInfo, FileControl = FakeDisk.new() {
   // The damage comes after some records, and far enough from the end for the search to miss it.
   (first, second) = sample.files()
@@ -354,8 +359,8 @@ test "wherever the sweep stops, the refusal is the one that a read from the star
     concat([start, samples.damaged(second.text("/2"), [damage.1]), end]),
     "2.fq",
   )
-  expect_refusal_from_the_start(one, none, shards, 8 * Int(job) + 1)
-  expect_refusal_from_the_start(one, two, shards, 8 * Int(job) + 1)
+  expect_refusal_from_the_start(one, none, shards, 8 * Int(section) + 1)
+  expect_refusal_from_the_start(one, two, shards, 8 * Int(section) + 1)
 }
 
 fn blank_lines_in(file: Str, offset: Int) -> Text {

@@ -1,9 +1,9 @@
 // Makes a plan and confirms it in a single read of every record, on all cores.
 //
-// The files are divided into jobs. The first starts at the start, and each has to end exactly where
-// the next begins, in both files. So together they see the same records as one read from the start
-// would, however their ends were chosen. Each cut in READS has to be where both this read and the
-// search near the cut put it.
+// The files are divided into sections, each of which one core reads. The first starts at the start,
+// and each has to end exactly where the next begins, in both files. So together they have the same
+// records as one read from the start would see, however their ends were chosen. Each cut in READS
+// has to be where both this read and the search near the cut put it.
 import cores
 import io
 import ./balance { even_cut_after, is_next_cut }
@@ -18,26 +18,28 @@ import ./probe
 import ./record_reader { Doubt, RecordReader }
 import ./window { Window, bulk_capacity }
 
-type Job { start: Cut, end: Cut }
+type Section { start: Cut, end: Cut }
 
-// The jobs before `at` were confirmed, and the one from there wasn't. Either the first flaw is in
-// that job or just after it, or its end in MATES was a wrong guess.
+// The sections before `at` were confirmed, and the one from there wasn't. Either the first flaw is
+// in that section or just after it, or its end in MATES was a wrong guess.
 pub data Stopped { at: Cut, may_be_wrong_guess: Bool = false }
 
-// Whether a plain read from the job's start would come to each of the cuts, and to the job's end.
-spec fn is_sound(files: Contents, job: Job, cuts: [Cut]) -> Bool {
-  files.are_whole(job.start, job.end) and every cut in cuts { files.are_whole(job.start, cut) }
+// Whether a plain read from the section's start would come to each of the cuts, and to the
+// section's end.
+spec fn is_sound(files: Contents, section: Section, cuts: [Cut]) -> Bool {
+  files.are_whole(section.start, section.end)
+    and every cut in cuts { files.are_whole(section.start, cut) }
 }
 
-// Whether they're just the cuts that the even cuts inside the job lead to.
-spec fn are_all_cuts(file: [u8], shards: Int, job: Job, cuts: [Cut]) -> Bool {
-  (cuts.last() else job.start).offset <= job.end.offset
+// Whether they're just the cuts that the even cuts inside the section lead to.
+spec fn are_all_cuts(file: [u8], shards: Int, section: Section, cuts: [Cut]) -> Bool {
+  (cuts.last() else section.start).offset <= section.end.offset
     and balance.are_all_cuts(
       file,
       shards,
-      job.start.offset,
+      section.start.offset,
       cuts.map(cut => Int(cut.offset)),
-      job.end.offset,
+      section.end.offset,
     )
 }
 
@@ -51,11 +53,12 @@ spec fn are_confirmed(reads: Input, mates: read Input?, shards: Int, cuts: [Cut]
   }
 }
 
-pub type JobSize = Size where it >= 1
+pub type SectionSize = Size where it >= 1
 
-const default_job_size = 32 * 1024 * 1024
+const default_section_size = 32 * 1024 * 1024
 
-// Jobs shrink toward the end of the file, by up to this factor, so that the cores finish together.
+// Sections shrink toward the end of the file, by up to this factor, so that the cores finish
+// together.
 const taper = 16
 
 // Checks that the search near `proposed` also puts the cut at `offset`.
@@ -87,44 +90,51 @@ fn compare_with_search(edit window: Window, proposed: Size, offset: Size) {
   }
 }
 
-// Returns the cuts after the job's start, up to and including its end.
-fn run_job(reads: Input, mates: read Input?, shards: ShardCount, job: Job) -> List<Cut> {
-  require job.start.offset <= reads.size, job.start.mate <= (mates?.size else 0)
+// Returns the cuts after the section's start, up to and including its end.
+fn read_section(
+  reads: Input,
+  mates: read Input?,
+  shards: ShardCount,
+  section: Section,
+) -> List<Cut> {
+  require section.start.offset <= reads.size, section.start.mate <= (mates?.size else 0)
   claim every files: Contents {
-    if succeeds and files.are_in(reads, mates) { is_sound(files, job, result) }
+    if succeeds and files.are_in(reads, mates) { is_sound(files, section, result) }
   }
 
   claim every file: List<u8> {
-    if succeeds and reads.holds(file) and is_valid(file) { are_all_cuts(file, shards, job, result) }
+    if succeeds and reads.holds(file) and is_valid(file) {
+      are_all_cuts(file, shards, section, result)
+    }
   }
 
   claim if succeeds {
     every cut in result { compare_with_search(offset: cut.offset) returned _ }
   }
 
-  var reader = RecordReader(Window(reads, bulk_capacity), job.start.offset)
+  var reader = RecordReader(Window(reads, bulk_capacity), section.start.offset)
   var mate_reader: RecordReader? = none
   if mates is some(input) {
-    mate_reader = RecordReader(Window(input, bulk_capacity), job.start.mate)
+    mate_reader = RecordReader(Window(input, bulk_capacity), section.start.mate)
   }
 
-  var found = List<Cut>(), reached = job.start
-  while reached.offset < job.end.offset {
-    spec last_cut = found.last() else job.start
+  var found = List<Cut>(), reached = section.start
+  while reached.offset < section.end.offset {
+    spec last_cut = found.last() else section.start
 
     invariant every files: Contents {
-      if files.are_in(reads, mates) { is_sound(files, Job { ..job, end: reached }, found) }
+      if files.are_in(reads, mates) { is_sound(files, Section { ..section, end: reached }, found) }
     }
 
     invariant every file: List<u8> {
       if reads.holds(file) and is_valid(file) {
-        are_all_cuts(file, shards, Job { ..job, end: last_cut }, found)
+        are_all_cuts(file, shards, Section { ..section, end: last_cut }, found)
       }
     }
 
     invariant reached == last_cut
-      or (last_cut.offset <= job.end.offset <= reached.offset
-        and job.end.offset < even_cut_after(reads.size, shards, last_cut.offset))
+      or (last_cut.offset <= section.end.offset <= reached.offset
+        and section.end.offset < even_cut_after(reads.size, shards, last_cut.offset))
 
     invariant (mates is none) == (mate_reader is none)
     invariant reader.position == reached.offset and reader.window.is_on(reads)
@@ -133,7 +143,7 @@ fn run_job(reads: Input, mates: read Input?, shards: ShardCount, job: Job) -> Li
     }
 
     proposed = next_even_cut(reads.size, shards, reached.offset)
-    limit = min(proposed, job.end.offset)
+    limit = min(proposed, section.end.offset)
     if edit mate_reader is some(second) {
       reader.read_pairs_to(limit, edit second)
     } else {
@@ -146,61 +156,67 @@ fn run_job(reads: Input, mates: read Input?, shards: ShardCount, job: Job) -> Li
       if files.are_in(reads, mates) { files.are_whole(last, reached) }
     }
 
-    if proposed <= job.end.offset {
+    if proposed <= section.end.offset {
       compare_with_search(edit reader.window, proposed, reached.offset)
       found.push(reached)
     }
   }
 
-  if reached != job.end {
-    fail Stopped { at: job.start, may_be_wrong_guess: job.end.offset < reads.size }
+  if reached != section.end {
+    fail Stopped { at: section.start, may_be_wrong_guess: section.end.offset < reads.size }
   }
 
   found
 }
 
 // Guesses the offset in `mates` that matches `offset`, on the basis that the two files go on at the
-// rate that they did in the `last` job. What's left of them would be a poor guide, since one file
-// may have a lane too many.
-fn guess_mate(edit reads: Window, mates: Input, last: Job, offset: Size) -> Size {
+// rate that they did in the `last` section. What's left of them would be a poor guide, since one
+// file may have a lane too many.
+fn guess_mate(edit reads: Window, mates: Input, last: Section, offset: Size) -> Size {
   size = reads.input.size
   if offset == size { return mates.size }
 
   (start, length) = (last.end.mate, offset - last.end.offset)
   average = mates.size.mul_div(length, size, :floor) else never
 
-  // Before the first job, only the average rate is known.
+  // Before the first section, only the average rate is known.
   recent = (start - last.start.mate).mul_div(length, last.end.offset - last.start.offset, :floor)
   distance = min(recent else average, mates.size - start)
   end = min(start + 2 * max(distance, average), mates.size)
 
-  // If the name isn't there, the job is still worth running, since it may find a flaw that explains
-  // why. Giving it all of MATES leaves nothing for later guesses to search.
+  // If the name isn't there, the section is still worth reading, since it may find a flaw that
+  // explains why. Giving it all of MATES leaves nothing for later guesses to search.
   mate_search.guess(edit reads, offset, mates, start, start + distance, end) else mates.size
 }
 
-// Returns where the job from `start` ends in READS.
-fn job_end_offset(edit reads: Window, start: Size, job_size: JobSize) -> Size {
+// Returns where the section from `start` ends in READS.
+fn section_end_offset(edit reads: Window, start: Size, section_size: SectionSize) -> Size {
   left = reads.input.size - start
-  length = (left / taper).clamp(job_size.ceil_div(taper), job_size)
+  length = (left / taper).clamp(section_size.ceil_div(taper), section_size)
   probe.boundary_from(edit reads, start + min(length, left)).offset
 }
 
-fn guess_job_end(reads: Input, mates: read Input?, last: Job, job_size: JobSize) -> Cut {
+fn guess_section_end(
+  reads: Input,
+  mates: read Input?,
+  last: Section,
+  section_size: SectionSize,
+) -> Cut {
   var window = Window(reads)
-  offset = job_end_offset(edit window, last.end.offset, job_size)
+  offset = section_end_offset(edit window, last.end.offset, section_size)
   Cut {
     offset,
     mate: if mates is some(input) { guess_mate(edit window, input, last, offset) } else { 0 },
   }
 }
 
-type Part { job: Job, cuts: List<Cut> }
+// A section that has been read without a doubt, and the cuts that were found in it.
+type Swept { section: Section, cuts: List<Cut> }
 
-// Returns the files' start and then each part's cuts, if the parts run from there to `end`.
-fn join(parts: [Part], end: Cut, shards: ProofOnly<Int>) -> List<Cut> {
+// Returns the files' start and then each section's cuts, if the sections run from there to `end`.
+fn join(swept: [Swept], end: Cut, shards: ProofOnly<Int>) -> List<Cut> {
   claim every file: List<u8> {
-    if succeeds and (every part in parts { are_all_cuts(file, shards, part.job, part.cuts) }) {
+    if succeeds and (every done in swept { are_all_cuts(file, shards, done.section, done.cuts) }) {
       every i in 1..result.size {
         is_next_cut(file, shards, result[i - 1].offset, result[i].offset)
       }
@@ -208,21 +224,21 @@ fn join(parts: [Part], end: Cut, shards: ProofOnly<Int>) -> List<Cut> {
   }
 
   claim every files: Contents {
-    if succeeds and (every part in parts { is_sound(files, part.job, part.cuts) }) {
-      is_sound(files, Job { start: file_start, end }, result)
+    if succeeds and (every done in swept { is_sound(files, done.section, done.cuts) }) {
+      is_sound(files, Section { start: file_start, end }, result)
     }
   }
 
   var found: List<Cut> = [file_start], reached = file_start
-  for part in parts {
+  for done in swept {
     invariant every files: Contents {
-      if (every each in parts { is_sound(files, each.job, each.cuts) }) {
-        is_sound(files, Job { start: file_start, end: reached }, found)
+      if (every each in swept { is_sound(files, each.section, each.cuts) }) {
+        is_sound(files, Section { start: file_start, end: reached }, found)
       }
     }
 
     invariant every file: List<u8> {
-      if (every each in parts { are_all_cuts(file, shards, each.job, each.cuts) }) {
+      if (every each in swept { are_all_cuts(file, shards, each.section, each.cuts) }) {
         last = found[found.size - 1].offset
         are_records(file, 0, last)
           and last <= reached.offset < even_cut_after(file.size, shards, last)
@@ -232,10 +248,10 @@ fn join(parts: [Part], end: Cut, shards: ProofOnly<Int>) -> List<Cut> {
       }
     }
 
-    if part.job.start != reached { fail Stopped { at: reached } }
+    if done.section.start != reached { fail Stopped { at: reached } }
 
-    found.extend(part.cuts)
-    reached = part.job.end
+    found.extend(done.cuts)
+    reached = done.section.end
   }
 
   if reached != end { fail Stopped { at: reached } }
@@ -243,67 +259,69 @@ fn join(parts: [Part], end: Cut, shards: ProofOnly<Int>) -> List<Cut> {
   found
 }
 
-spec fn are_sound(reads: Input, mates: read Input?, shards: Int, parts: [Part]) -> Bool {
+spec fn are_sound(reads: Input, mates: read Input?, shards: Int, swept: [Swept]) -> Bool {
   (every files: Contents {
     if files.are_in(reads, mates) {
-      every part in parts { is_sound(files, part.job, part.cuts) }
+      every done in swept { is_sound(files, done.section, done.cuts) }
     }
   })
     and every file: List<u8> {
       if reads.holds(file) and is_valid(file) {
-        every part in parts { are_all_cuts(file, shards, part.job, part.cuts) }
+        every done in swept { are_all_cuts(file, shards, done.section, done.cuts) }
       }
     }
 }
 
-// Runs jobs from `first` to the offset `end` in READS. `job_end` chooses where a job ends, given
-// the one before, which at first is empty. The fold is in order, so the earliest doubt stops it.
-fn run_jobs(
+// Reads sections from `first` to the offset `end` in READS. `section_end` chooses where a section
+// ends, given the one before, which at first is empty. The fold is in order, so the earliest doubt
+// stops it.
+fn read_sections(
   reads: Input,
   mates: read Input?,
   shards: ShardCount,
   first: Cut,
   end: Size,
-  job_end: concurrent fn(Job) -> Cut fails io.Error | BadBlock | probe.NoBoundary,
-) -> List<Part> {
-  claim if succeeds { are_sound(reads, mates, shards, result) } except [job_end]
+  section_end: concurrent fn(Section) -> Cut fails io.Error | BadBlock | probe.NoBoundary,
+) -> List<Swept> {
+  claim if succeeds { are_sound(reads, mates, shards, result) } except [section_end]
 
-  (parts, _) = cores.fold_stream(
-    Job { start: first, end: first },
+  (swept, _) = cores.fold_stream(
+    Section { start: first, end: first },
     (edit last) => {
       start = last.end
       if start.offset >= end { return none }
 
-      last = Job {
+      last = Section {
         start,
-        end: job_end(last) catch probe.NoBoundary(_) { fail Stopped { at: start } },
+        end: section_end(last) catch probe.NoBoundary(_) { fail Stopped { at: start } },
       }
 
       last
     },
     :in_order,
-    List<Part>(),
-    (take job) => {
-      cuts = run_job(reads, mates, shards, job) catch e {
+    List<Swept>(),
+    (take section) => {
+      cuts = read_section(reads, mates, shards, section) catch e {
         match e {
           io.Error(error) => fail error
           BadBlock(problem) => fail problem
           Stopped(stopped) => fail stopped
-          probe.NoBoundary(_) | Doubt(_) => fail Stopped { at: job.start }
+          probe.NoBoundary(_) | Doubt(_) => fail Stopped { at: section.start }
         }
       }
 
-      Part { job, cuts }
+      Swept { section, cuts }
     },
-    (edit all, take part) => all.push(part),
+    (edit all, take done) => all.push(done),
   )
 
-  parts
+  swept
 }
 
-// Finds the ends of the same jobs without guessing, at the cost of another read of both files. It
-// leaves any flaw between the files' ends for a job to find, since that shows where the first is.
-fn counted_job_ends(reads: Input, mates: Input, job_size: JobSize) -> List<Cut> {
+// Finds the ends of the same sections without guessing, at the cost of another read of both files.
+// It leaves any flaw between the files' ends for a section to find, since that shows where the
+// first is.
+fn counted_section_ends(reads: Input, mates: Input, section_size: SectionSize) -> List<Cut> {
   // A file that's cut short can be refused without that read.
   var window = Window(reads), mate_window = Window(mates)
   _ = probe.boundary_from(edit window, reads.size)
@@ -311,7 +329,10 @@ fn counted_job_ends(reads: Input, mates: Input, job_size: JobSize) -> List<Cut> 
 
   var offsets = List<Size>(), offset: Size = 0
   while offset < reads.size {
-    offset = job_end_offset(edit window, offset, job_size) catch probe.NoBoundary(_) { reads.size }
+    offset = section_end_offset(edit window, offset, section_size) catch probe.NoBoundary(_) {
+      reads.size
+    }
+
     offsets.push(offset)
   }
 
@@ -324,23 +345,24 @@ fn counted_job_ends(reads: Input, mates: Input, job_size: JobSize) -> List<Cut> 
   ends
 }
 
-// Runs every job again, after a wrong guess at the end of the one from `stop`.
-fn run_counted_jobs(
+// Reads every section again, after a wrong guess at the end of the one from `stop`.
+fn read_counted_sections(
   reads: Input,
   mates: Input,
   shards: ShardCount,
   stop: Cut,
-  job_size: JobSize,
-) -> List<Part> {
+  section_size: SectionSize,
+) -> List<Swept> {
   claim if succeeds { are_sound(reads, mates, shards, result) }
 
-  ends = counted_job_ends(reads, mates, job_size) catch probe.NoBoundary(_) {
+  ends = counted_section_ends(reads, mates, section_size) catch probe.NoBoundary(_) {
     fail Stopped { at: stop }
   }
 
   // Any flaw is after `stop`, so that part goes first.
-  later = run_jobs(reads, mates, shards, stop, reads.size, last => end_after(ends, last.end))
-  run_jobs(reads, mates, shards, file_start, stop.offset, last => end_after(ends, last.end)) + later
+  later = read_sections(reads, mates, shards, stop, reads.size, last => end_after(ends, last.end))
+  read_sections(reads, mates, shards, file_start, stop.offset, last => end_after(ends, last.end))
+    + later
 }
 
 fn end_after(ends: [Cut], start: Cut) -> Cut {
@@ -352,35 +374,39 @@ pub fn confirmed_cuts(
   reads: Input,
   mates: read Input?,
   shards: ShardCount,
-  job_size: JobSize = default_job_size,
+  section_size: SectionSize = default_section_size,
 ) -> List<Cut> {
   claim if succeeds { are_confirmed(reads, mates, shards, result) }
 
-  parts = run_jobs(
+  swept = read_sections(
     reads,
     mates,
     shards,
     file_start,
     reads.size,
-    last => guess_job_end(reads, mates, last, job_size),
+    last => guess_section_end(reads, mates, last, section_size),
   ) catch Stopped(stopped) {
     if not stopped.may_be_wrong_guess { fail stopped }
-    run_counted_jobs(reads, mates else fail stopped, shards, stopped.at, job_size)
+    read_counted_sections(reads, mates else fail stopped, shards, stopped.at, section_size)
   }
 
-  join(parts, Cut { offset: reads.size, mate: mates?.size else 0 }, proof_only(shards))
+  join(swept, Cut { offset: reads.size, mate: mates?.size else 0 }, proof_only(shards))
 }
 
-// Reads one file from the record at `offset` on. Returns where the first job with a doubt starts,
-// or none if they're all whole records.
-pub fn first_doubt(input: Input, offset: Size, job_size: JobSize = default_job_size) -> Size? {
-  _ = run_jobs(
+// Reads one file from the record at `offset` on. Returns where the first section with a doubt
+// starts, or none if they're all whole records.
+pub fn first_doubt(
+  input: Input,
+  offset: Size,
+  section_size: SectionSize = default_section_size,
+) -> Size? {
+  _ = read_sections(
     input,
     none,
     1,
     Cut { offset, mate: 0 },
     input.size,
-    last => guess_job_end(input, none, last, job_size),
+    last => guess_section_end(input, none, last, section_size),
   ) catch Stopped(stopped) {
     return stopped.at.offset
   }

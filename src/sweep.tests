@@ -24,32 +24,37 @@ fn plain_cuts(reads: Input, mates: read Input?, shards: ShardCount) -> List<Cut>
   found
 }
 
-fn swept(reads: Input, mates: read Input?, shards: ShardCount, job_size: JobSize) -> List<Cut>? {
-  confirmed_cuts(reads, mates, shards, job_size) catch _ { return none }
+fn swept(
+  reads: Input,
+  mates: read Input?,
+  shards: ShardCount,
+  section_size: SectionSize,
+) -> List<Cut>? {
+  confirmed_cuts(reads, mates, shards, section_size) catch _ { return none }
 }
 
 test "one file gets the plain version's answer" (
   sample: Sample,
   damage: Damage?,
   extra: u8,
-  job: u8,
+  section: u8,
 ) {
   reads = input_of(damaged(sample.text(), [damage]))
   shards = Int(extra) % 20 + 1
-  expect swept(reads, none, shards, 128 * Int(job) + 1) == plain_cuts(reads, none, shards)
+  expect swept(reads, none, shards, 128 * Int(section) + 1) == plain_cuts(reads, none, shards)
 }
 
 test "a pair gets the plain version's answer" (
   pairs: List<(Record, Record)>,
   damage: (Damage?, Damage?),
   extra: u8,
-  job: u8,
+  section: u8,
 ) {
   reads = input_of(damaged(Sample { records: pairs.map(pair => pair.0) }.text(" 1"), [damage.0]))
   mate_text = Sample { records: pairs.map(pair => pair.1) }.text(" 2")
   mates = input_of(damaged(mate_text, [damage.1]), "mates.fq")
   shards = Int(extra) % 20 + 1
-  expect swept(reads, mates, shards, 128 * Int(job) + 1) == plain_cuts(reads, mates, shards)
+  expect swept(reads, mates, shards, 128 * Int(section) + 1) == plain_cuts(reads, mates, shards)
 }
 
 test "a pair is confirmed when repeated names mislead the guesses" {
@@ -64,7 +69,7 @@ fn records_named(names: Str) -> Text {
   names.char_list().map(name => "@{name}\nA\n+\nI\n").join("")
 }
 
-test "a record without a mate is never confirmed, even between two jobs" {
+test "a record without a mate is never confirmed, even between two sections" {
   reads = input_of(records_named("abcd"))
   expect swept(reads, input_of(records_named("abcd"), "same.fq"), 2, 1) is not none
 
@@ -76,34 +81,37 @@ test "a record without a mate is never confirmed, even between two jobs" {
 // From the second @ of a name on, the rest of a file reads as whole records.
 const two_markers = "@a@a\nA\n+\nI\n"
 
-fn in_two_jobs(reads: Input, mates: read Input?, middle: Cut) -> List<Cut>? {
+fn in_two_sections(reads: Input, mates: read Input?, middle: Cut) -> List<Cut>? {
   end = Cut { offset: reads.size, mate: mates?.size else 0 }
   {
-    parts = run_jobs(reads, mates, 1, file_start, reads.size, last => if last.end == file_start {
-      middle
-    } else {
-      end
-    })
+    done = read_sections(
+      reads,
+      mates,
+      1,
+      file_start,
+      reads.size,
+      last => if last.end == file_start { middle } else { end },
+    )
 
-    join(parts, end, proof_only(1))
+    join(done, end, proof_only(1))
   } catch _ {
     return none
   }
 }
 
-test "jobs are confirmed only if they meet between two records" {
+test "sections are confirmed only if they meet between two records" {
   reads = input_of(two_markers.repeat(3))
   for offset in 1..reads.size {
-    is_confirmed = in_two_jobs(reads, none, Cut { offset, mate: 0 }) is not none
+    is_confirmed = in_two_sections(reads, none, Cut { offset, mate: 0 }) is not none
     expect is_confirmed == (offset % two_markers.size == 0)
   }
 }
 
-test "a pair's jobs are confirmed only if they meet at the same record of both files" {
+test "a pair's sections are confirmed only if they meet at the same record of both files" {
   (reads, mates) = (input_of(two_markers.repeat(3)), input_of(two_markers.repeat(3), "mates.fq"))
   offset = each(1..reads.size)
   for mate in 0..=mates.size {
-    is_confirmed = in_two_jobs(reads, mates, Cut { offset, mate }) is not none
+    is_confirmed = in_two_sections(reads, mates, Cut { offset, mate }) is not none
     expect is_confirmed == (offset % two_markers.size == 0 and mate == offset)
   }
 }
@@ -121,8 +129,8 @@ test "a cut isn't confirmed if the search puts it before or after where the read
   }
 }
 
-fn stop_of(reads: Input, mates: read Input?, job_size: JobSize) -> Cut? {
-  _ = confirmed_cuts(reads, mates, 3, job_size) catch Stopped(stopped) { return stopped.at }
+fn stop_of(reads: Input, mates: read Input?, section_size: SectionSize) -> Cut? {
+  _ = confirmed_cuts(reads, mates, 3, section_size) catch Stopped(stopped) { return stopped.at }
   none
 }
 
@@ -151,7 +159,7 @@ test "the earliest doubt stops it, whichever core has one first" {
   })
 }
 
-test "a pair is confirmed when the guesses go wrong only after some jobs" {
+test "a pair is confirmed when the guesses go wrong only after some sections" {
   names = "abcdefgh"[..each(0..8)] + "r".repeat(8)
   reads = input_of(records_named(names))
   mates = input_of(records_named(names).replace("A\n+\nI", "AC\n+\nII"), "mates.fq")
