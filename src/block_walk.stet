@@ -152,7 +152,7 @@ pub fn open_text(file: Input) -> Input {
     }
   }
 
-  if not file.is_compressed() { return file.first_bytes(file.size) }
+  if not file.is_compressed() { return file.reopen() }
 
   blocks = find_blocks(file)
   prove every stored: List<u8> {
@@ -173,7 +173,7 @@ pub fn open_text(file: Input) -> Input {
 pub fn open_first_lines(file: Input, count: Size) -> Input {
   require file.blocks is none
 
-  if not file.is_compressed() { return file.first_bytes(file.size) }
+  if not file.is_compressed() { return file.reopen() }
 
   var window = Window(file, read_size), blocks = Blocks.starting_at(0), line_ends: Size = 0
   while line_ends < count and blocks.end().offset < file.size {

@@ -35,7 +35,7 @@ fn mismatch(file: Input, flaw: Flaw) -> Mismatch { Mismatch { file: file.name(),
 pub data OutputLost { cause: io.Error }
 
 // A shard's range in some text. That's all of a plain file, or just what the shard's blocks hold.
-type Located { text: Input, range: Range } where range.start < range.end <= text.size
+type OpenShard { text: Input, range: Range } where range.start < range.end <= text.size
 
 // The claims about reading are for any text that a List could hold, which is up to 256 TB.
 const most_proved_size = 1 << 48
@@ -59,7 +59,7 @@ spec fn is_planned_for(shard: Shard, stored: [u8]) -> Bool {
     }
 }
 
-spec fn Located.whole_text(self, stored: [u8]) -> [u8] {
+spec fn OpenShard.whole_text(self, stored: [u8]) -> [u8] {
   opaque
 
   if @text.blocks is some(blocks) { packing.text_in(blocks.value, stored) } else { stored }
@@ -72,16 +72,16 @@ spec fn is_shard_of(bytes: [u8], stored: [u8], range: Range) -> Bool {
     and fastq.is_part_of(bytes, packing.text_of(stored), range.start)
 }
 
-spec fn Located.is_in(self, stored: [u8]) -> Bool {
+spec fn OpenShard.is_in(self, stored: [u8]) -> Bool {
   @text.stands_for(stored, @whole_text(stored)) and @text.size <= most_proved_size
 }
 
 // Whether it reads as this range of the stored file's text.
-spec fn Located.is_at(self, stored: [u8], range: Range) -> Bool {
+spec fn OpenShard.is_at(self, stored: [u8], range: Range) -> Bool {
   @is_in(stored) and is_shard_of(@whole_text(stored)[@range.start..@range.end], stored, range)
 }
 
-fn locate(file: Input, shard: Shard) -> Located {
+fn open_shard(file: Input, shard: Shard) -> OpenShard {
   require file.blocks is none
   claim if succeeds { result.text.name() == file.name() }
   claim every stored: List<u8> {
@@ -97,7 +97,7 @@ fn locate(file: Input, shard: Shard) -> Located {
   position = shard.position else {
     if file.is_compressed() { fail mismatch(file, :planned_plain) }
     if file.size != shard.text_size { fail mismatch(file, :wrong_end) }
-    return Located { text: file.first_bytes(file.size), range: shard.range }
+    return OpenShard { text: file.reopen(), range: shard.range }
   }
 
   if not file.is_compressed() { fail mismatch(file, :planned_compressed) }
@@ -112,11 +112,11 @@ fn locate(file: Input, shard: Shard) -> Located {
   size = blocks.end().text_offset
   if size < range.end or (shard.is_last() and size > range.end) { fail mismatch(file, :wrong_end) }
 
-  Located { text: file.text_in(blocks), range }
+  OpenShard { text: file.text_in(blocks), range }
 }
 
 // Returns a reader at the range's start, or none if that's inside a line.
-fn Located.reader(self) -> RecordReader? {
+fn OpenShard.reader(self) -> RecordReader? {
   var window = Window(@text, bulk_capacity)
 
   // From an @ inside a name on, the rest of a record reads as a whole one.
@@ -126,11 +126,11 @@ fn Located.reader(self) -> RecordReader? {
 }
 
 // Only the file's last line may have no ending, and other shards' blocks may end anywhere.
-fn Located.is_finished(self, edit reader: RecordReader, is_last: Bool) -> Bool {
+fn OpenShard.is_finished(self, edit reader: RecordReader, is_last: Bool) -> Bool {
   reader.position == @range.end and (is_last or reader.window.byte_at(@range.end - 1) == '\n')
 }
 
-fn Located.is_whole(self, is_last: Bool) -> Bool {
+fn OpenShard.is_whole(self, is_last: Bool) -> Bool {
   claim every text: List<u8> {
     if succeeds and result and @text.holds(text) {
       fastq.starts_line(text, @range.start)
@@ -144,11 +144,11 @@ fn Located.is_whole(self, is_last: Bool) -> Bool {
   @is_finished(edit reader, is_last)
 }
 
-fn check(file: Input, shard: Shard) -> Located {
-  located = locate(file, shard)
-  if not located.is_whole(shard.is_last()) { fail mismatch(file, :not_records) }
+fn check(file: Input, shard: Shard) -> OpenShard {
+  opened = open_shard(file, shard)
+  if not opened.is_whole(shard.is_last()) { fail mismatch(file, :not_records) }
 
-  located
+  opened
 }
 
 fn print(piece: [u8]) {
@@ -157,7 +157,7 @@ fn print(piece: [u8]) {
   io.with_stdout(add => add(piece)) catch cause { fail OutputLost { cause } }
 }
 
-fn Located.write(self) {
+fn OpenShard.write(self) {
   claim every text: List<u8> {
     if succeeds and @text.holds(text) { io.printed() == text[@range.start..@range.end] }
   }
@@ -179,19 +179,19 @@ fn Located.write(self) {
   }
 }
 
-fn write_checked(file: Input, located: Located, range: ProofOnly<Range>) {
-  require file.blocks is none, located.text.name() == file.name()
+fn write_checked(file: Input, opened: OpenShard, range: ProofOnly<Range>) {
+  require file.blocks is none, opened.text.name() == file.name()
   claim every stored: List<u8> {
-    if succeeds and file.holds(stored) and located.is_at(stored, range) {
+    if succeeds and file.holds(stored) and opened.is_at(stored, range) {
       io.printed() is some(output) and is_shard_of(output, stored, range)
     }
   }
 
-  located.write() catch BadBlock(_) { fail file.changed() }  // It was good when it was checked.
+  opened.write() catch BadBlock(_) { fail file.changed() }  // It was good when it was checked.
   file.check_unchanged()
   prove every stored: List<u8> {
-    if file.holds(stored) and located.is_at(stored, range) {
-      located.text.holds(located.whole_text(stored))
+    if file.holds(stored) and opened.is_at(stored, range) {
+      opened.text.holds(opened.whole_text(stored))
     }
   }
 }
@@ -208,16 +208,16 @@ pub fn write_shard(file: Input, shard: Shard) {
 
   // Nothing is written until all of it has been checked.
   claim before print(_) {
-    Located.is_whole returned true and Input.check_unchanged returned _
+    OpenShard.is_whole returned true and Input.check_unchanged returned _
   }
 
   claim if fails Mismatch(_) or fails BadBlock(_) { print never called }
 
-  located = check(file, shard) catch e {
+  opened = check(file, shard) catch e {
     file.check_unchanged()  // A file that's being rewritten can look damaged.
     fail e
   }
 
   file.check_unchanged()
-  write_checked(file, located, proof_only(shard.range))
+  write_checked(file, opened, proof_only(shard.range))
 }

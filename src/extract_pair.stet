@@ -14,11 +14,11 @@ pub OutOfStep is Shown {
   }
 }
 
-spec fn Located.is_paired(self, text: [u8], mates: Located, mate_text: [u8]) -> Bool {
+spec fn OpenShard.is_paired(self, text: [u8], mates: OpenShard, mate_text: [u8]) -> Bool {
   fastq.are_pairs(text, @range.start, @range.end, mate_text, mates.range.start, mates.range.end)
 }
 
-spec fn Located.is_paired_in(self, stored: [u8], mates: Located, mate_stored: [u8]) -> Bool {
+spec fn OpenShard.is_paired_in(self, stored: [u8], mates: OpenShard, mate_stored: [u8]) -> Bool {
   @is_in(stored)
     and mates.is_in(mate_stored)
     and @is_paired(@whole_text(stored), mates, mates.whole_text(mate_stored))
@@ -26,7 +26,7 @@ spec fn Located.is_paired_in(self, stored: [u8], mates: Located, mate_stored: [u
 
 // Whether both ranges are whole, and hold each other's mates in the same order. It fails with a
 // Doubt at the first records that aren't a valid pair.
-fn Located.pairs_with(self, mates: Located, is_last: (Bool, Bool)) -> Bool {
+fn OpenShard.pairs_with(self, mates: OpenShard, is_last: (Bool, Bool)) -> Bool {
   claim every text: List<u8> {
     every mate_text: List<u8> {
       if succeeds and result and @text.holds(text) and mates.text.holds(mate_text) {
@@ -55,12 +55,17 @@ fn Located.pairs_with(self, mates: Located, is_last: (Bool, Bool)) -> Bool {
   @is_finished(edit first, is_last.0) and mates.is_finished(edit second, is_last.1)
 }
 
-spec fn Located.is_found_for(self, shard: Shard, stored: [u8]) -> Bool {
+spec fn OpenShard.is_found_for(self, shard: Shard, stored: [u8]) -> Bool {
   (if has_proved_size(shard, stored) { @is_in(stored) })
     and if is_planned_for(shard, stored) { @is_at(stored, shard.range) }
 }
 
-fn check_pair(reads: Input, shard: Shard, mates: Input, mate_shard: Shard) -> (Located, Located) {
+fn check_pair(
+  reads: Input,
+  shard: Shard,
+  mates: Input,
+  mate_shard: Shard,
+) -> (OpenShard, OpenShard) {
   require reads.blocks is none, mates.blocks is none
   claim if succeeds {
     result.0.text.name() == reads.name() and result.1.text.name() == mates.name()
@@ -86,7 +91,7 @@ fn check_pair(reads: Input, shard: Shard, mates: Input, mate_shard: Shard) -> (L
     }
   }
 
-  (first, second) = (locate(reads, shard), locate(mates, mate_shard))
+  (first, second) = (open_shard(reads, shard), open_shard(mates, mate_shard))
   var are_swapped = false
   is_paired = first.pairs_with(second, (shard.is_last(), mate_shard.is_last())) catch Doubt(doubt) {
     are_swapped = doubt is :swapped
@@ -131,11 +136,11 @@ fn Output.add(edit self, piece: [u8]) {
 // Copies a range that has been checked. It goes a piece at a time, so a line may be of any length.
 type Copier { window: Window, position: Size, end: Size }
 
-fn Copier.new(located: Located) -> Copier {
+fn Copier.new(opened: OpenShard) -> Copier {
   Copier {
-    window: Window(located.text, bulk_capacity),
-    position: located.range.start,
-    end: located.range.end,
+    window: Window(opened.text, bulk_capacity),
+    position: opened.range.start,
+    end: opened.range.end,
   }
 }
 
@@ -236,12 +241,12 @@ fn Copier.copy_pair(edit self, edit mates: Copier, edit output: Output) {
   _ = mates.copy_record(edit output)
 }
 
-spec fn Located.stream_with(self, text: [u8], mates: Located, mate_text: [u8]) -> [u8] {
+spec fn OpenShard.stream_with(self, text: [u8], mates: OpenShard, mate_text: [u8]) -> [u8] {
   if @range.end > text.size or mates.range.end > mate_text.size { return [] }
   stream.interleaved(text[@range.start..@range.end], mate_text[mates.range.start..mates.range.end])
 }
 
-fn Located.write_with(self, mates: Located) {
+fn OpenShard.write_with(self, mates: OpenShard) {
   claim every text: List<u8> {
     every mate_text: List<u8> {
       if succeeds
@@ -280,7 +285,7 @@ fn check_both_unchanged(reads: Input, mates: Input) {
   mates.check_unchanged()
 }
 
-fn write_checked_pair(reads: Input, first: Located, mates: Input, second: Located) {
+fn write_checked_pair(reads: Input, first: OpenShard, mates: Input, second: OpenShard) {
   require reads.blocks is none, first.text.name() == reads.name()
   require mates.blocks is none, second.text.name() == mates.name()
   claim every stored: List<u8> {
@@ -349,7 +354,7 @@ pub fn write_pair(reads: Input, shard: Shard, mates: Input, mate_shard: Shard) {
 
   // Nothing is written until all of both has been checked.
   claim before print(_) {
-    Located.pairs_with returned true and was_unchanged(reads) and was_unchanged(mates)
+    OpenShard.pairs_with returned true and was_unchanged(reads) and was_unchanged(mates)
   }
 
   claim if fails Mismatch(_) or fails BadBlock(_) or fails OutOfStep(_) { print never called }

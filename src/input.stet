@@ -127,6 +127,13 @@ pub fn Input.first_bytes(self, size: Size) -> Input {
   Input { path: @path, file, opened_as: @opened_as, size, blocks: @blocks }
 }
 
+// Opens the path again, since an open file can't be copied. Fails if it's now another file.
+pub fn Input.reopen(self) -> Input {
+  claim if succeeds { result.is_like(self) }
+
+  @first_bytes(@size)
+}
+
 // Opens the path again, to be read as the text of these blocks.
 pub fn Input.text_in(self, take blocks: Blocks) -> Input {
   claim if succeeds {
@@ -141,17 +148,17 @@ pub fn Input.text_in(self, take blocks: Blocks) -> Input {
     packing.blocks_agree(blocks, stored)
   }
 
-  var text = @first_bytes(@size)
+  var text = @reopen()
   text.size = blocks.end().text_offset
   text.blocks = Frozen.of(blocks)
   text
 }
 
-// Opens the path again. Returns none if that fails, or if it's now another file.
-pub fn Input.reopened(self) -> Input? {
+// Like `reopen`, for a caller that can do without.
+pub fn Input.try_reopen(self) -> Input? {
   claim if result is some(own) { own.is_like(self) }
 
-  @first_bytes(@size) catch _ { return none }
+  @reopen() catch _ { return none }
 }
 
 // The failure for a read that doesn't find what an earlier one did.

@@ -22,7 +22,7 @@ pub spec fn Location.is_of(self, file: [u8], line: Int) -> Bool {
   line_ends_before(file, @block_start) + @line_ends == line
 }
 
-pub data Located { locations: List<Location>, line_count: Size }
+pub data LineLocations { locations: List<Location>, line_count: Size }
 
 // The line ends from `start` up to each of some offsets, and in `total` up to `end`.
 type Tally { start: Size, offsets: List<Size>, counts: List<Size>, end: Size, total: Size }
@@ -238,7 +238,7 @@ pub fn locate(
   lines: [Size],
   section_size: Stride = default_section_size,
   block_size: Stride = default_block_size,
-) -> Located {
+) -> LineLocations {
   require lines.is_sorted()
   claim if succeeds { result.locations.size == lines.size }
   claim every file: List<u8> {
@@ -271,7 +271,7 @@ pub fn locate(
   line_count = locator.line_ends + Int(has_open_line(input))
   var locations = locator.found
   locations.grow_to(lines.size, Location { block_start: input.size, line_ends: 0 })
-  Located { locations, line_count }
+  LineLocations { locations, line_count }
 }
 
 // Returns the offset at which the line starts, and leaves the window around it.

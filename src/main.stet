@@ -66,8 +66,8 @@ fn wrong_usage(message: LogLine) -> u8 { cli.report(cli.invalid("shardplan", mes
 
 // Zeros in place of line ends put a pair out of step, but the counts don't say which file has them,
 // or where. The sweep goes first, since it can clear a valid file much sooner.
-fn report_overwritten(input: Input, start: Size) {
-  if sweep.first_doubt(input, start) is some(offset) { verify.report_overwritten(input, offset) }
+fn refuse_if_overwritten(input: Input, start: Size) {
+  if sweep.first_doubt(input, start) is some(offset) { verify.refuse_control_byte(input, offset) }
 }
 
 // With --verify or MATES, this is only for files that the sweep couldn't confirm. The plain reader
@@ -91,7 +91,7 @@ fn plan_step_by_step(reads: Input, mates: read Input?, options: Options, swept: 
   second = mates else {
     plan = Plan.of(reads, options.shards)
     if options.verify {
-      verify.report_flaw(reads, swept.offset)
+      verify.refuse_first_flaw(reads, swept.offset)
       verify.confirm(reads, plan.reads)
     }
 
@@ -99,12 +99,12 @@ fn plan_step_by_step(reads: Input, mates: read Input?, options: Options, swept: 
   }
 
   plan = Plan.of_pair(reads, second, options.shards) catch pairing.OutOfStep(problem) {
-    report_overwritten(reads, swept.offset)
-    report_overwritten(second, swept.mate)
+    refuse_if_overwritten(reads, swept.offset)
+    refuse_if_overwritten(second, swept.mate)
     fail problem
   }
 
-  verify.report_flaw_in_pair(reads, second, swept)
+  verify.refuse_first_flaw_in_pair(reads, second, swept)
   verify.confirm_pair(reads, plan.reads, second, plan.mates else panic("a pair's plan has mates"))
   plan
 }

@@ -317,8 +317,8 @@ fn plan_from_the_start(first: Input, second: read Input?, shards: ShardCount) ->
   }
 
   plan = Plan.of_pair(first, mates, shards) catch pairing.OutOfStep(problem) {
-    verify.report_overwritten(first, 0)
-    verify.report_overwritten(mates, 0)
+    verify.refuse_control_byte(first, 0)
+    verify.refuse_control_byte(mates, 0)
     fail problem
   }
 

@@ -78,7 +78,7 @@ pub fn Source.read_into(edit self, start: Size, edit buffer: [u8]) {
   if @input.blocks is some(blocks) { return @unpack_into(blocks.value, start, edit buffer) }
 
   @read_count += 1
-  if @read_count == shared_reads { @own_input = @input.reopened() }
+  if @read_count == shared_reads { @own_input = @input.try_reopen() }
   if @own_input is some(own) {
     own.read_into(start, edit buffer)
   } else {

@@ -310,7 +310,7 @@ fn Unconfirmed.after_lines_before(self, input: Input, start: Size) -> Unconfirme
 }
 
 // Fails with the first flaw from the record at `start` on, if there is one.
-pub fn report_flaw(input: Input, start: Size) {
+pub fn refuse_first_flaw(input: Input, start: Size) {
   var reader = PlainReader(input, start)
   while not reader.is_at_end() {
     reader.read_record() catch Unconfirmed(problem) {
@@ -320,7 +320,7 @@ pub fn report_flaw(input: Input, start: Size) {
 }
 
 // Fails with that flaw only if it's a zero, or a control byte in a name or a separator.
-pub fn report_overwritten(input: Input, start: Size) {
+pub fn refuse_control_byte(input: Input, start: Size) {
   var reader = PlainReader(input, start)
   while not reader.is_at_end() {
     reader.read_record() catch Unconfirmed(problem) {
@@ -330,8 +330,8 @@ pub fn report_overwritten(input: Input, start: Size) {
   }
 }
 
-// Like `report_flaw`, for both files and their names. They have as many lines before `start`.
-pub fn report_flaw_in_pair(reads: Input, mates: Input, start: Cut) {
+// Like `refuse_first_flaw`, for both files and their names. They have as many lines before `start`.
+pub fn refuse_first_flaw_in_pair(reads: Input, mates: Input, start: Cut) {
   var first = PlainReader(reads, start.offset), second = PlainReader(mates, start.mate)
   var read_names = Window(reads), mate_names = Window(mates)
   while not first.is_at_end() {
