@@ -7,6 +7,7 @@ import ./bgzf { BadBlock }
 import ./block_walk { find_blocks }
 import ./fastq
 import ./input { Input, was_unchanged }
+import ./names
 import ./packing
 import ./plan { Range }
 import ./record_reader { Doubt, RecordReader }

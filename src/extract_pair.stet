@@ -1,16 +1,15 @@
 // Writes one shard of a pair as a single stream, in which each read is followed by its mate.
 part of extract
 
-// Each file fits the plan by itself.
-pub data OutOfStep { reads: Text, mates: Text, are_swapped: Bool }
+// Each file fits the plan by itself. The doubt is what stopped the read of both together.
+pub data UnpairedShards { reads: Text, mates: Text, doubt: Doubt }
 
-pub OutOfStep is Shown {
+pub UnpairedShards is Shown {
   fn text(self) -> LogLine {
-    if @are_swapped {
-      return "the shards of {@reads} and {@mates} have swapped names: READS has the 2, and MATES the 1"
-    }
+    shards: LogLine = "the shards of {@reads} and {@mates}"
+    if @doubt is :unpaired(:swapped) { return "{shards} have swapped names: {names.why_swapped}" }
 
-    "the shards of {@reads} and {@mates} aren't in step: their records differ in number or in their names"
+    "{shards} aren't in step: their records differ in number or in their names"
   }
 }
 
@@ -24,19 +23,18 @@ spec fn OpenShard.is_paired_in(self, stored: [u8], mates: OpenShard, mate_stored
     and @is_paired(@whole_text(stored), mates, mates.whole_text(mate_stored))
 }
 
-// Whether both ranges are whole, and hold each other's mates in the same order. It fails with a
-// Doubt at the first records that aren't a valid pair.
-fn OpenShard.pairs_with(self, mates: OpenShard, is_last: (Bool, Bool)) -> Bool {
+// Fails with a Doubt unless both ranges are whole, and hold each other's mates in the same order.
+fn OpenShard.check_paired(self, mates: OpenShard, is_last: (Bool, Bool)) {
   claim every text: List<u8> {
     every mate_text: List<u8> {
-      if succeeds and result and @text.holds(text) and mates.text.holds(mate_text) {
+      if succeeds and @text.holds(text) and mates.text.holds(mate_text) {
         @is_paired(text, mates, mate_text)
       }
     }
   }
 
-  var first = @reader() else return false
-  var second = mates.reader() else return false
+  var first = @reader() else fail Doubt.misplaced_cut
+  var second = mates.reader() else fail Doubt.misplaced_cut
   while first.position < @range.end and second.position < mates.range.end {
     invariant first.window.is_on(@text) and second.window.is_on(mates.text)
     invariant every text: List<u8> {
@@ -52,7 +50,9 @@ fn OpenShard.pairs_with(self, mates: OpenShard, is_last: (Bool, Bool)) -> Bool {
     first.read_some_pairs(@range.end, edit second)
   }
 
-  @is_finished(edit first, is_last.0) and mates.is_finished(edit second, is_last.1)
+  if not (@is_finished(edit first, is_last.0) and mates.is_finished(edit second, is_last.1)) {
+    fail Doubt.misplaced_cut
+  }
 }
 
 spec fn OpenShard.is_found_for(self, shard: Shard, stored: [u8]) -> Bool {
@@ -92,30 +92,22 @@ fn check_pair(
   }
 
   (first, second) = (open_shard(reads, shard), open_shard(mates, mate_shard))
-  var are_swapped = false
-  is_paired = first.pairs_with(second, (shard.is_last(), mate_shard.is_last())) catch Doubt(doubt) {
-    are_swapped = doubt is :swapped
-    false
+  first.check_paired(second, (shard.is_last(), mate_shard.is_last())) catch Doubt(doubt) {
+    // Reading them together doesn't show which is at fault.
+    _ = check(reads, shard)
+    _ = check(mates, mate_shard)
+    fail UnpairedShards { reads: reads.name(), mates: mates.name(), doubt }
   }
 
-  if is_paired {
-    prove every stored: List<u8> {
-      if reads.holds(stored) and first.is_in(stored) { first.text.holds(first.whole_text(stored)) }
-    }
-
-    prove every stored: List<u8> {
-      if mates.holds(stored) and second.is_in(stored) {
-        second.text.holds(second.whole_text(stored))
-      }
-    }
-
-    return (first, second)
+  prove every stored: List<u8> {
+    if reads.holds(stored) and first.is_in(stored) { first.text.holds(first.whole_text(stored)) }
   }
 
-  // Reading them together doesn't show which is at fault.
-  _ = check(reads, shard)
-  _ = check(mates, mate_shard)
-  fail OutOfStep { reads: reads.name(), mates: mates.name(), are_swapped }
+  prove every stored: List<u8> {
+    if mates.holds(stored) and second.is_in(stored) { second.text.holds(second.whole_text(stored)) }
+  }
+
+  (first, second)
 }
 
 // Gathers lines, since a write for each would be slow.
@@ -354,10 +346,10 @@ pub fn write_pair(reads: Input, shard: Shard, mates: Input, mate_shard: Shard) {
 
   // Nothing is written until all of both has been checked.
   claim before print(_) {
-    OpenShard.pairs_with returned true and was_unchanged(reads) and was_unchanged(mates)
+    OpenShard.check_paired returned _ and was_unchanged(reads) and was_unchanged(mates)
   }
 
-  claim if fails Mismatch(_) or fails BadBlock(_) or fails OutOfStep(_) { print never called }
+  claim if fails Mismatch(_) or fails BadBlock(_) or fails UnpairedShards(_) { print never called }
 
   (first, second) = check_pair(reads, shard, mates, mate_shard) catch e {
     check_both_unchanged(reads, mates)  // A file that's being rewritten can look damaged.

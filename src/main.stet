@@ -364,7 +364,7 @@ fn run_extraction(arguments: Arguments) -> u8 {
       BadPlan(problem) => io.report(exit_unreadable, "shardplan: {problem}")
       BadBlock(problem) => io.report(exit_bad_data, "shardplan: {problem}")
       extract.Mismatch(problem) => io.report(exit_bad_data, "shardplan: {problem}")
-      extract.OutOfStep(problem) => io.report(exit_bad_data, "shardplan: {problem}")
+      extract.UnpairedShards(problem) => io.report(exit_bad_data, "shardplan: {problem}")
       extract.OutputLost(lost) =>
         io.report(exit_output_lost, "shardplan: the shard wasn't written in full: {lost.cause}")
     }

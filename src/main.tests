@@ -1563,3 +1563,17 @@ test "a refusal says where names are swapped: first, beside a cut, far from one 
       == refusal(1, "the shards of R1.fq and R2.fq have swapped names: {why}")
   })
 }
+
+// The 1 is the last byte of the first read of MATES, and the block after it is bad.
+test "a damaged read is reported before a bad block just after its mate's swapped name"
+    with scenarios {
+  stem = "@{"n".repeat(2045)}/"
+  var bad = block_of("\nAC\n+\nII\n")
+  bad[bad.size - 8] ^= 1
+  with_tool(() => {
+    write_file("R1.fq", "{stem}2\nA7\n+\nII\n")
+    write_file("R2.gz", concat([block_of("{stem}1"), bad, block_of("")]))
+    write_file("plan.tsv", table_of(["{pair_columns} mate_block mate_skip", "1 0 2057 0 2057 0 0"]))
+    expect extracted("1 R1.fq R2.gz") == refusal(1, "\"R1.fq\": {not_records}")
+  })
+}

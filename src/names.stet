@@ -82,10 +82,39 @@ pub fn are_mates(edit reads: Window, start: Size, edit mates: Window, mate_start
   }
 }
 
-// Whether the names are a pair only the other way round, since READS has the 2 and MATES the 1.
-pub fn are_swapped(edit reads: Window, start: Size, edit mates: Window, mate_start: Size) -> Bool {
-  are_mates(edit mates, mate_start, edit reads, start)
-    and not are_mates(edit reads, start, edit mates, mate_start)
+// How two names can fail to be a pair. Swapped ones would be a pair the other way round.
+pub type Unpaired = different | swapped
+
+// What a message says of the two names.
+pub fn Unpaired.verdict(self) -> LogLine {
+  match self {
+    :different => "aren't a pair"
+    :swapped => "are swapped: {why_swapped}"
+  }
+}
+
+pub const why_swapped: LogLine = "READS has the 2, and MATES the 1"
+
+// This is only for names that aren't a pair.
+pub fn Unpaired.of(
+  edit reads: Window,
+  start: Size,
+  edit mates: Window,
+  mate_start: Size,
+) -> Unpaired {
+  if are_mates(edit mates, mate_start, edit reads, start) { :swapped } else { :different }
+}
+
+// Returns none if the names are a pair.
+pub fn why_unpaired(
+  edit reads: Window,
+  start: Size,
+  edit mates: Window,
+  mate_start: Size,
+) -> Unpaired? {
+  if are_mates(edit reads, start, edit mates, mate_start) { return none }
+
+  Unpaired.of(edit reads, start, edit mates, mate_start)
 }
 
 // Returns up to `most` bytes that every mate of the name at `start` begins with.

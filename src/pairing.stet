@@ -12,7 +12,7 @@ import ./excerpt { lines_per_record }
 import ./fastq { follows_lines }
 import ./input { Input }
 import ./line_numbers { Location }
-import ./names
+import ./names { Unpaired }
 import ./probe { Boundary }
 import ./record_reader { Doubt, RecordReader }
 import ./window { Window }
@@ -20,8 +20,7 @@ import ./window { Window }
 pub type OutOfStep =
   | stray_lines(file: Text, offset: Size)
   | record_counts(reads: Size, mates: Size)
-  | different_names(read_offset: Size, mate_offset: Size)
-  | swapped_names(read_offset: Size, mate_offset: Size)
+  | unpaired(read_offset: Size, mate_offset: Size, why: Unpaired)
 
 pub OutOfStep is Shown {
   fn text(self) -> LogLine {
@@ -30,9 +29,10 @@ pub OutOfStep is Shown {
         "{file}: a line is missing or extra somewhere before byte {offset}"
       :record_counts(reads, mates) =>
         "the files aren't in step: they have {reads} and {mates} records"
-      :different_names(read_offset, mate_offset) =>
-        "the files aren't in step: the names at bytes {read_offset} and {mate_offset} aren't a pair"
-      :swapped_names(read_offset, mate_offset) => "the names at bytes {read_offset} and {mate_offset} are swapped: READS has the 2, and MATES the 1"
+      :unpaired(read_offset, mate_offset, why) => {
+        finding: LogLine = "the names at bytes {read_offset} and {mate_offset} {why.verdict()}"
+        if why is :swapped { finding } else { "the files aren't in step: {finding}" }
+      }
     }
   }
 }
@@ -46,23 +46,16 @@ pub fn check_first_names(reads: Input, mates: Input) {
   mate_text = open_first_lines(mates, lines_per_record) catch BadBlock(_) { return }
   var first = RecordReader(Window(text), 0), second = RecordReader(Window(mate_text), 0)
   first.read_pairs_to(1, edit second) catch Doubt(doubt) {
-    match doubt {
-      :bad_record => {}
-      :out_of_step => fail OutOfStep.different_names(0, 0)
-      :swapped => fail OutOfStep.swapped_names(0, 0)
-    }
+    if doubt is :unpaired(why) { fail OutOfStep.unpaired(0, 0, why) }
   }
 }
 
 fn check_names(edit reads: Window, read_record: Size, edit mates: Window, mate_record: Size) {
   claim if succeeds { mates.follows(old mates) }
 
-  if names.are_mates(edit reads, read_record, edit mates, mate_record) { return }
-  if names.are_swapped(edit reads, read_record, edit mates, mate_record) {
-    fail OutOfStep.swapped_names(read_record, mate_record)
+  if names.why_unpaired(edit reads, read_record, edit mates, mate_record) is some(why) {
+    fail OutOfStep.unpaired(read_record, mate_record, why)
   }
-
-  fail OutOfStep.different_names(read_record, mate_record)
 }
 
 // Checks that `mate_offset` is a boundary, and that the names on each side of the cut are pairs.

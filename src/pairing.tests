@@ -17,10 +17,9 @@ test "batches of cuts are joined in order" (pairs: List<(Record, Record)>, batch
 test "the first pair that's out of step is reported, whichever batch ends first" {
   reads = input_of("@a\nA\n+\nI\n".repeat(9))
   mates = input_of("@a\nA\n+\nI\n".repeat(3) + "@b\nA\n+\nI\n".repeat(6), "mates.fq")
-  expect matching_cuts(
-    reads,
-    find_cuts(reads, 9),
-    mates,
-    each(1, 2),
-  ) fails OutOfStep.different_names(27, 27)
+  expect matching_cuts(reads, find_cuts(reads, 9), mates, each(1, 2)) fails OutOfStep.unpaired(
+    27,
+    27,
+    :different,
+  )
 }

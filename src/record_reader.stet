@@ -4,12 +4,15 @@
 import io
 import ./bgzf { BadBlock }
 import ./fastq { are_pairs, are_records, next_line }
-import ./names
+import ./names { Unpaired }
 import ./search { Class }
 import ./short_records
 import ./window { Window }
 
-pub type Doubt = bad_record | out_of_step | swapped
+pub type Doubt =
+  | bad_record
+  | unpaired(Unpaired)  // Two records are valid, but their names aren't a pair.
+  | misplaced_cut       // A cut isn't where reading the records puts it.
 
 pub type RecordReader { pub window: Window, pub readonly position: Size }
 
@@ -181,12 +184,13 @@ pub inline fn RecordReader.read_some_pairs(edit self, limit: Size, edit mates: R
   @position += length
   mates.position += mate_length
   if length == 0 {
+    // The names are compared while the windows are on them. Finding out why they aren't a pair
+    // reads further, and could meet a bad block, so that waits until both records have passed.
     are_mates = names.are_mates(edit @window, start, edit mates.window, mate_start)
     @read_record()
     mates.read_record()
     if not are_mates {
-      are_swapped = names.are_swapped(edit @window, start, edit mates.window, mate_start)
-      fail if are_swapped { Doubt.swapped } else { Doubt.out_of_step }
+      fail Doubt.unpaired(Unpaired.of(edit @window, start, edit mates.window, mate_start))
     }
   }
 }

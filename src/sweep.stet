@@ -79,7 +79,7 @@ fn compare_with_search(edit window: Window, proposed: Size, offset: Size) {
   }
 
   searched = probe.boundary_from(edit window, proposed)
-  if searched.offset != offset { fail Doubt.out_of_step }
+  if searched.offset != offset { fail Doubt.misplaced_cut }
 
   prove every file: List<u8> {
     if (old window).shows(file) and is_valid(file) {

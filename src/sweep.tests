@@ -124,7 +124,7 @@ test "a cut isn't confirmed if the search puts it before or after where the read
     if offset == proposed.round_up(two_markers.size) {
       expect compare_with_search(edit window, proposed, offset) succeeds
     } else {
-      expect compare_with_search(edit window, proposed, offset) fails Doubt.out_of_step
+      expect compare_with_search(edit window, proposed, offset) fails Doubt.misplaced_cut
     }
   }
 }

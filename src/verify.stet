@@ -6,28 +6,40 @@ import ./contents { Contents, Cut }
 import ./fastq { are_records, is_marked_line, is_record, is_valid, next_line, record_end, text_end }
 import ./input { Input }
 import ./line_numbers
-import ./names
+import ./names { Unpaired }
 import ./plan { Range }
 import ./window { Window, bulk_capacity }
 
-pub table Flaw   | message: LogLine {
-  no_name        | "a record has to start with @"
-  bad_dna        | "the DNA has something other than letters and dots"
-  no_separator   | "the separator has to start with +"
-  control_byte   | "a name or a separator can't hold a zero, or any other byte below 32 but a tab"
-  bad_quality    | "the quality scores have to be from ! to ~"
-  wrong_length   | "the DNA and its quality scores differ in length"
-  cut_short      | "the file ends in the middle of a record"
-  not_mates      | "this name and its mate's aren't a pair"
-  swapped        | "this name and its mate's are swapped: READS has the 2, and MATES the 1"
-  not_as_planned | "the plan doesn't match the records here"
+pub type Flaw =
+  | no_name
+  | bad_dna
+  | no_separator
+  | control_byte
+  | bad_quality
+  | wrong_length
+  | cut_short
+  | unpaired(Unpaired)
+  | not_as_planned
+
+fn Flaw.message(self) -> LogLine {
+  match self {
+    :no_name => "a record has to start with @"
+    :bad_dna => "the DNA has something other than letters and dots"
+    :no_separator => "the separator has to start with +"
+    :control_byte => "a name or a separator can't hold a zero, or any other byte below 32 but a tab"
+    :bad_quality => "the quality scores have to be from ! to ~"
+    :wrong_length => "the DNA and its quality scores differ in length"
+    :cut_short => "the file ends in the middle of a record"
+    :unpaired(why) => "this name and its mate's {why.verdict()}"
+    :not_as_planned => "the plan doesn't match the records here"
+  }
 }
 
 // `line` counts from 1.
 pub data Unconfirmed { file: Text, line: Size, flaw: Flaw }
 
 pub Unconfirmed is Shown {
-  fn text(self) -> LogLine { "{@file}: line {@line}: {@flaw.message}" }
+  fn text(self) -> LogLine { "{@file}: line {@line}: {@flaw.message()}" }
 }
 
 type PlainReader { window: Window, position: Size, lines_read: Size = 0 }
@@ -243,9 +255,8 @@ fn PlainReader.read_pair(
   (name, mate_name) = (@position, mates.position)
   @read_name()
   mates.read_name()
-  if not names.are_mates(edit read_names, name, edit mate_names, mate_name) {
-    are_swapped = names.are_swapped(edit read_names, name, edit mate_names, mate_name)
-    fail mates.problem(if are_swapped { :swapped } else { :not_mates })
+  if names.why_unpaired(edit read_names, name, edit mate_names, mate_name) is some(why) {
+    fail mates.problem(:unpaired(why))
   }
 
   @read_rest_of_record()
