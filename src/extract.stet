@@ -6,7 +6,7 @@ import io
 import ./bgzf { BadBlock }
 import ./block_walk { find_blocks }
 import ./fastq
-import ./input { Input, was_unchanged }
+import ./input { Input, check_unchanged, unless_changed, was_unchanged }
 import ./names
 import ./packing
 import ./plan { Range }
@@ -214,11 +214,6 @@ pub fn write_shard(file: Input, shard: Shard) {
 
   claim if fails Mismatch(_) or fails BadBlock(_) { print never called }
 
-  opened = check(file, shard) catch e {
-    file.check_unchanged()  // A file that's being rewritten can look damaged.
-    fail e
-  }
-
-  file.check_unchanged()
+  opened = unless_changed(file, none, () => check(file, shard))
   write_checked(file, opened, proof_only(shard.range))
 }

@@ -272,11 +272,6 @@ fn OpenShard.write_with(self, mates: OpenShard) {
   print(output.pending)
 }
 
-fn check_both_unchanged(reads: Input, mates: Input) {
-  reads.check_unchanged()
-  mates.check_unchanged()
-}
-
 fn write_checked_pair(reads: Input, first: OpenShard, mates: Input, second: OpenShard) {
   require reads.blocks is none, first.text.name() == reads.name()
   require mates.blocks is none, second.text.name() == mates.name()
@@ -295,7 +290,7 @@ fn write_checked_pair(reads: Input, first: OpenShard, mates: Input, second: Open
   }
 
   first.write_with(second)
-  check_both_unchanged(reads, mates)
+  check_unchanged(reads, mates)
   prove every stored: List<u8> {
     if reads.holds(stored) and first.is_in(stored) { first.text.holds(first.whole_text(stored)) }
   }
@@ -351,12 +346,7 @@ pub fn write_pair(reads: Input, shard: Shard, mates: Input, mate_shard: Shard) {
 
   claim if fails Mismatch(_) or fails BadBlock(_) or fails UnpairedShards(_) { print never called }
 
-  (first, second) = check_pair(reads, shard, mates, mate_shard) catch e {
-    check_both_unchanged(reads, mates)  // A file that's being rewritten can look damaged.
-    fail e
-  }
-
-  check_both_unchanged(reads, mates)
+  (first, second) = unless_changed(reads, mates, () => check_pair(reads, shard, mates, mate_shard))
   write_checked_pair(reads, first, mates, second)
   prove every stored: List<u8> {
     every mate_stored: List<u8> {

@@ -182,6 +182,28 @@ pub fn Input.check_unchanged(self) {
   if @file.stat() != @opened_as or io.stat(@path) != @opened_as { fail @changed() }
 }
 
+// Checks one file, or both of a pair.
+pub fn check_unchanged(first: Input, second: read Input?) {
+  first.check_unchanged()
+  if second is some(other) { other.check_unchanged() }
+}
+
+// Runs `work`, and then checks that the files haven't changed. A file that's being rewritten can
+// look damaged or unfinished, so a change is reported in place of any failure of the work.
+pub inline fn unless_changed<T, E>(
+  first: Input,
+  second: read Input?,
+  work: fn() -> T fails E,
+) -> T {
+  found = work() catch e {
+    check_unchanged(first, second)
+    fail e
+  }
+
+  check_unchanged(first, second)
+  found
+}
+
 pub spec fn was_unchanged(input: Input) -> Bool {
   any Input.check_unchanged(checked) returned _ { checked.name() == input.name() }
 }

@@ -11,7 +11,7 @@ import ./block_walk { open_text }
 import ./contents { Contents, Cut, file_start }
 import ./cuts { ShardCount }
 import ./extract
-import ./input { Input, was_unchanged }
+import ./input { Input, unless_changed, was_unchanged }
 import ./pairing
 import ./plan { Plan }
 import ./probe
@@ -179,11 +179,6 @@ fn plan_text(reads: Input, mates: read Input?, options: Options) -> Plan {
   plan_records(reads, mates, options).with_positions(reads, mates)
 }
 
-fn check_unchanged(reads: Input, mates: read Input?) {
-  reads.check_unchanged()
-  if mates is some(second) { second.check_unchanged() }
-}
-
 fn plan_files(reads: Input, mates: read Input?, options: Options) -> Plan {
   require reads.blocks is none, mates?.blocks is none
 
@@ -237,7 +232,7 @@ fn plan_files(reads: Input, mates: read Input?, options: Options) -> Plan {
   claim before Plan.confirmed(_, _, _) { Input.check_unchanged never called }
   claim before plan_step_by_step(_, _, _, _) { Input.check_unchanged never called }
 
-  plan = {
+  unless_changed(reads, mates, () => {
     if mates is some(second) { pairing.check_first_names(reads, second) }
 
     text = open_text(reads)
@@ -261,13 +256,7 @@ fn plan_files(reads: Input, mates: read Input?, options: Options) -> Plan {
     }
 
     made
-  } catch e {
-    check_unchanged(reads, mates)  // A file that's being rewritten can look damaged.
-    fail e
-  }
-
-  check_unchanged(reads, mates)
-  plan
+  })
 }
 
 fn refuse_same_file(reads: Input, mates: Input) {
@@ -327,13 +316,7 @@ fn read_plan<T: Owned>(
   find: fn(Input) -> T fails io.Error | BadBlock | BadPlan,
 ) -> T {
   plan = Input.open(file.path())
-  found = find(plan) catch e {
-    plan.check_unchanged()  // A table that's being written can look unfinished.
-    fail e
-  }
-
-  plan.check_unchanged()
-  found
+  unless_changed(plan, none, () => find(plan))
 }
 
 fn extract_shard(arguments: Arguments, plan_file: cli.File, number: Int) {
