@@ -43,6 +43,11 @@ pub spec fn Tail.is_safe_to_cut(self, input: Input) -> Bool {
   }
 }
 
+pub spec fn BlankLines.are_safe_to_cut(self, reads: Input, mates: read Input?) -> Bool {
+  (if @reads is some(tail) { tail.is_safe_to_cut(reads) })
+    and if @mates is some(tail) { mates is some(second) and tail.is_safe_to_cut(second) }
+}
+
 inline fn is_after(edit window: Window, offset: Size, byte: u8) -> Bool {
   require offset <= window.input.size
 

@@ -1,17 +1,15 @@
 // These tests run the real main on a simulated machine.
 import gzip
 import sim
-import system { FakeDisk }
 import server/scenarios { CommandResult, main_host, run_command, start_command, write_file }
 import ./packed_samples { block_of, packed, pieces_of, ticket_file }
-import ./samples { Damage, Record, Sample, model_are_mates, model_names }
+import ./samples {
+  Damage, FewShards, PairSample, Record, Sample, four_records, model_are_mates, model_names,
+}
 import ./search
 
-// Four records of 16 bytes, whose quality lines begin like names.
-const reads = "@r1\nACGT\n+\n@III\n@r2\nACGT\n+\n@III\n@r3\nACGT\n+\n@III\n@r4\nACGT\n+\n@III\n"
-
 fn with_tool(scene: fn()) {
-  scenarios.run(main, autostart: false, files: [("reads.fq", reads)], scene)
+  scenarios.run(main, autostart: false, files: [("reads.fq", four_records)], scene)
 }
 
 fn refusal(exit_code: Int, message: Str) -> CommandResult {
@@ -28,8 +26,6 @@ fn model_cuts(boundaries: [Int], shards: Int) -> List<Int> {
 
   cuts
 }
-
-type FewShards = Int where 1 <= it <= 12
 
 test "the plan matches a simple model" (sample: Sample, shards: FewShards) with scenarios {
   offsets = sample.boundaries()
@@ -61,7 +57,7 @@ test "it says when there are too few records for the shards" with scenarios {
       stderr: "shardplan: the records fill only 4 of the 9000000000000000000 shards\n",
     }
 
-    write_file("two.fq", reads[..32])
+    write_file("two.fq", four_records[..32])
     expect run_command("--shards 9 two.fq") == CommandResult {
       stdout: "shard\tstart\tend\n1\t0\t16\n2\t16\t32\n",
       stderr: "shardplan: the records fill only 2 of the 9 shards\n",
@@ -81,13 +77,13 @@ test "a damaged file gets no plan" with scenarios {
     expect run_command("-n 2 a.fq")
       == refusal(1, "\"a.fq\": bytes 0 to 6: it doesn't start with a four-line FASTQ record")
 
-    write_file("a.fq", reads[..61])
+    write_file("a.fq", four_records[..61])
     expect run_command("-n 1 a.fq") == refusal(
       1,
       "\"a.fq\": bytes 32 to 61: it doesn't end with a whole record, and may have been cut short",
     )
 
-    write_file("a.fq", reads.replace("@r3\n", ""))
+    write_file("a.fq", four_records.replace("@r3\n", ""))
     expect run_command("-n 2 a.fq") == refusal(
       1,
       "\"a.fq\": bytes 0 to 37: there's no certain boundary for a cut, since the records there are damaged",
@@ -147,7 +143,7 @@ test "pairs stay together when every name is the same" with scenarios {
 
 test "a companion that's out of step gets no plan" with scenarios {
   with_tool(() => {
-    write_file("2.fq", reads[..48])
+    write_file("2.fq", four_records[..48])
     expect run_command("-n 2 reads.fq 2.fq")
       == refusal(1, "the files aren't in step: they have 4 and 3 records")
     expect run_command("-n 2 2.fq reads.fq")
@@ -159,7 +155,7 @@ test "a companion that's out of step gets no plan" with scenarios {
 
     // Each of the four records is beside a cut or an end.
     for index in 0..4 {
-      write_file("2.fq", reads.replace("@r{index + 1}", "@r9"))
+      write_file("2.fq", four_records.replace("@r{index + 1}", "@r9"))
       at = index * 16
       expect run_command("-n 2 reads.fq 2.fq")
         == refusal(1, "the files aren't in step: the names at bytes {at} and {at} aren't a pair")
@@ -198,10 +194,10 @@ test "stray lines in either file of a pair get no plan" with scenarios {
 }
 
 test "--verify finds what's wrong far from every cut" with scenarios {
-  good = reads.repeat(5)
+  good = four_records.repeat(5)
   with_tool(() => {
     write_file("good.fq", good)
-    write_file("a.fq", "{reads}@r1\nACGT\n+\n@II\n{good[80..]}")
+    write_file("a.fq", "{four_records}@r1\nACGT\n+\n@II\n{good[80..]}")
     expect run_command("-n 1 --verify a.fq")
       == refusal(1, "\"a.fq\": line 20: the DNA and its quality scores differ in length")
 
@@ -209,7 +205,7 @@ test "--verify finds what's wrong far from every cut" with scenarios {
       expect run_command("-n 1 --verify {operands}") == run_command("-n 1 --verify a.fq")
     }
 
-    write_file("a.fq", "{reads}@r9{good[67..]}")
+    write_file("a.fq", "{four_records}@r9{good[67..]}")
     expect run_command("-n 1 --verify good.fq a.fq")
       == refusal(1, "\"a.fq\": line 17: this name and its mate's aren't a pair")
   })
@@ -217,7 +213,7 @@ test "--verify finds what's wrong far from every cut" with scenarios {
 
 test "zeros from inside one name to inside the next get no plan" with scenarios {
   with_tool(() => {
-    write_file("a.fq", concat([reads[..18], List.filled(16, u8(0)), reads[34..]]))
+    write_file("a.fq", concat([four_records[..18], List.filled(16, u8(0)), four_records[34..]]))
     expect run_command("-n 2 --verify a.fq") == refusal(
       1,
       "\"a.fq\": bytes 0 to 36: there's no certain boundary for a cut, since the records there are damaged",
@@ -227,7 +223,7 @@ test "zeros from inside one name to inside the next get no plan" with scenarios 
 
 // A block of zeros takes the place of some line ends, so the file also seems to be out of step.
 test "zeros in either file of a pair are reported with their file and line" with scenarios {
-  good = reads.repeat(5)
+  good = four_records.repeat(5)
   start = each(144..160)
   with_tool(() => {
     write_file("good.fq", good)
@@ -246,7 +242,7 @@ test "zeros in either file of a pair are reported with their file and line" with
 test "a control byte in a name is reported even if the counts of records differ too"
     with scenarios {
   with_tool(() => {
-    write_file("a.fq", "{reads}@r1\u{1}{reads[3..]}{reads}")
+    write_file("a.fq", "{four_records}@r1\u{1}{four_records[3..]}{four_records}")
     expect run_command("-n 1 reads.fq a.fq") == refusal(
       1,
       "\"a.fq\": line 17: a name or a separator can't hold a zero, or any other byte below 32 but a tab",
@@ -308,68 +304,13 @@ test "--verify gives a plan for just the files that the model accepts" (
   })
 }
 
-// The plain version, in which the plain reader only ever starts at the start.
-fn plan_from_the_start(first: Input, second: read Input?, shards: ShardCount) -> Plan {
-  mates = second else {
-    plan = Plan.of(first, shards)
-    verify.confirm(first, plan.reads)
-    return plan
-  }
-
-  plan = Plan.of_pair(first, mates, shards) catch pairing.OutOfStep(problem) {
-    verify.refuse_control_byte(first, 0)
-    verify.refuse_control_byte(mates, 0)
-    fail problem
-  }
-
-  verify.confirm_pair(first, plan.reads, mates, plan.mates else panic("it's a pair's plan"))
-  plan
-}
-
-fn message_of<E: Shown>(plan: fn() -> Plan fails E) -> Text? {
-  _ = plan() catch e { return "{e}" }
-  none
-}
-
-fn expect_refusal_from_the_start(
-  first: Input,
-  mates: read Input?,
-  shards: ShardCount,
-  section_size: Size,
-) {
-  _ = sweep.confirmed_cuts(first, mates, shards, section_size) catch sweep.Stopped(stopped) {
-    options = Options { shards, verify: true }
-    expect message_of(() => plan_step_by_step(first, mates, options, stopped.at))
-      == message_of(() => plan_from_the_start(first, mates, shards))
-    return
-  }
-}
-
-test "wherever the sweep stops, the refusal is the one that a read from the start gives" (
-  sample: PairSample,
-  damage: (Damage?, Damage?),
-  shards: FewShards,
-  section: u8,
-) with Fs, Disk, FileInfo, FileControl = FakeDisk.new() {
-  // The damage comes after some records, and far enough from the end for the search to miss it.
-  (first, second) = sample.files()
-  (start, end) = (reads.repeat(3), reads.repeat(2))
-  one = samples.input_of(concat([start, samples.damaged(first.text("/1"), [damage.0]), end]))
-  two = samples.input_of(
-    concat([start, samples.damaged(second.text("/2"), [damage.1]), end]),
-    "2.fq",
-  )
-  expect_refusal_from_the_start(one, none, shards, 8 * Int(section) + 1)
-  expect_refusal_from_the_start(one, two, shards, 8 * Int(section) + 1)
-}
-
 fn blank_lines_in(file: Str, offset: Int) -> Text {
   "\"{file}\": it has only blank lines from byte {offset} on, so cut it to that size"
 }
 
 test "blank lines after the last record are reported with the size to cut to" with scenarios {
   with_tool(() => {
-    write_file("a.fq", "{reads}\n")
+    write_file("a.fq", "{four_records}\n")
     expect run_command("-n 2 a.fq") == refusal(1, blank_lines_in("a.fq", 64))
 
     write_file("R1.fq", "@r1/1\nACGT\n+\n@III\n@r2/1\nACGT\n+\n@III\n")
@@ -457,8 +398,8 @@ test "blank lines are blamed just when cutting them off repairs the files" (
 }
 
 test "blank lines don't hide other damage, or take the blame for it" with scenarios {
-  good = reads.repeat(5)
-  other = each("{reads}@r1\nACGT\n+\n@II\n{good[80..]}", good[16..], good[..good.size - 16])
+  good = four_records.repeat(5)
+  other = each("{four_records}@r1\nACGT\n+\n@II\n{good[80..]}", good[16..], good[..good.size - 16])
   command = each("-n 1 --verify a.fq good.fq", "-n 1 good.fq a.fq")
   with_tool(() => {
     write_file("good.fq", good)
@@ -478,7 +419,7 @@ test "a file that's cut anywhere in a record isn't said to end in blank lines" w
   blank_lines = each("\n", "\r\n\r\n", "\n\n\n\n")
   with_tool(() => {
     for kept in 1..last.trim_end().size {
-      write_file("a.fq", reads + last[..kept] + blank_lines)
+      write_file("a.fq", four_records + last[..kept] + blank_lines)
       run = run_command("-n 1 a.fq")
       expect run.exit_code == 1 and run.stderr.contains("may have been cut short")
     }
@@ -572,7 +513,7 @@ test "compressed files get the plan or the refusal that their text does" (
 test "a plain file that begins with just gzip's first byte isn't taken for a compressed one"
     with scenarios {
   with_tool(() => {
-    write_file("a.fq", "\u{1f}" + each("", reads))
+    write_file("a.fq", "\u{1f}" + each("", four_records))
     run = run_command("-n 1 a.fq")
     expect run.exit_code == 1
       and run.stderr.contains("it doesn't start with a four-line FASTQ record")
@@ -585,8 +526,8 @@ fn blank_lines_in_text(file: Str) -> Text {
 
 test "blank lines in compressed text get no size to cut to" with scenarios {
   with_tool(() => {
-    write_file("a.fq", "{reads}\n")
-    write_file("b.gz", packed("{reads}\r\n\n", [65]))
+    write_file("a.fq", "{four_records}\n")
+    write_file("b.gz", packed("{four_records}\r\n\n", [65]))
     expect run_command("-n 2 b.gz") == refusal(1, blank_lines_in_text("b.gz"))
     expect run_command("-n 2 a.fq b.gz")
       == refusal(1, "{blank_lines_in("a.fq", 64)}; {blank_lines_in_text("b.gz")}")
@@ -608,7 +549,7 @@ test "a compressed file gets no plan if it's cut short, damaged or not all BGZF"
     write_file("b.gz", concat([ticket_file[..149], "C", ticket_file[150..]]))
     expect run_command("-n 1 --verify b.gz") == bad_block_at(122, damaged_block)
 
-    write_file("b.gz", concat([ticket_file, gzip.compress(reads), ticket_file]))
+    write_file("b.gz", concat([ticket_file, gzip.compress(four_records), ticket_file]))
     expect run_command("-n 1 b.gz") == bad_block_at(
       213,
       "it's compressed with gzip but isn't BGZF, so unpack the file and compress it with bgzip",
@@ -617,9 +558,9 @@ test "a compressed file gets no plan if it's cut short, damaged or not all BGZF"
 }
 
 test "a block far from every cut is unpacked just with --verify or MATES" with scenarios {
-  side = packed(reads.repeat(40))
+  side = packed(four_records.repeat(40))
   with_tool(() => {
-    write_file("a.fq", reads.repeat(81))
+    write_file("a.fq", four_records.repeat(81))
     write_file("b.gz", concat([side, ticket_file[..149], "C", ticket_file[150..], side]))
     expect run_command("-n 1 b.gz").exit_code == 0
     for operands in ["--verify b.gz", "a.fq b.gz", "b.gz a.fq"] {
@@ -671,11 +612,11 @@ fn runs_with_rewrite(
 test "a file that changes during the run gets no plan, and isn't called damaged" with scenarios {
   changed = each("reads.fq", "2.fq")
   command = each("-n 2 reads.fq 2.fq", "-n 2 --verify reads.fq 2.fq")
-  rewritten = each(reads.repeat(2), "@r", "@{reads}")
+  rewritten = each(four_records.repeat(2), "@r", "@{four_records}")
   with_tool(() => {
-    write_file("2.fq", reads)
+    write_file("2.fq", four_records)
     first_read = 5  // Before it, each file is opened and has its size taken.
-    var runs = runs_with_rewrite(command, first_read, changed, reads, rewritten)
+    var runs = runs_with_rewrite(command, first_read, changed, four_records, rewritten)
 
     // The last four operations check MATES, when READS has already had its last check.
     if changed == "reads.fq" {
@@ -691,9 +632,9 @@ test "a file that changes during the run gets no plan, and isn't called damaged"
 
 // The offset would be that of the old contents, and a cut there could lose records.
 test "a file that changes during the run isn't said to end in blank lines" with scenarios {
-  rewritten = each(reads.repeat(2), "{reads}\n\n", "@r")
+  rewritten = each(four_records.repeat(2), "{four_records}\n\n", "@r")
   with_tool(() => {
-    runs = runs_with_rewrite("-n 2 --verify reads.fq", 3, "reads.fq", "{reads}\n", rewritten)
+    runs = runs_with_rewrite("-n 2 --verify reads.fq", 3, "reads.fq", "{four_records}\n", rewritten)
     expect runs.size > 4
     for run in runs {
       expect run == refusal(2, "\"reads.fq\": it has changed since it was read")
@@ -738,7 +679,7 @@ test "whatever a file is rewritten with, the run reports a change" (
 }
 
 test "a compressed file that changes during the run isn't called damaged" with scenarios {
-  rewritten = each(packed(reads), copy ticket_file[..100], copy reads.bytes)
+  rewritten = each(packed(four_records), copy ticket_file[..100], copy four_records.bytes)
   with_tool(() => {
     runs = runs_with_rewrite("-n 2 --verify b.gz", 3, "b.gz", ticket_file, rewritten)
     expect runs.size > 4
@@ -758,9 +699,9 @@ test "a disk that fails at any point gets no plan" with scenarios {
     "-n 2 reads.fq b.gz",
   )
   with_tool(() => {
-    write_file("2.fq", reads)
+    write_file("2.fq", four_records)
     write_file("b.gz", ticket_file)
-    write_file("blank.fq", "{reads}\n")
+    write_file("blank.fq", "{four_records}\n")
     var calls_before = 0
     loop {
       main_host().edit_disk(disk => { disk.failing_calls = [calls_before] })
@@ -800,7 +741,7 @@ fn extracted(arguments: Str) -> CommandResult {
 
 test "a shard is extracted from a plain or a compressed file, whatever its name" with scenarios {
   with_tool(() => {
-    write_file("reads.fq.gz", reads)
+    write_file("reads.fq.gz", four_records)
     write_file("plan.tsv", table_of(["shard start end", "1 0 32", "2 32 48", "3 48 64"]))
     expect extracted("2 reads.fq.gz") == CommandResult { stdout: "@r3\nACGT\n+\n@III\n" }
 
@@ -809,7 +750,7 @@ test "a shard is extracted from a plain or a compressed file, whatever its name"
     expect extracted("2 b.gz") == CommandResult { stdout: "@r2\nACGT\n+\n@III\n" }
 
     save_plan("-n 2 reads.fq b.gz")
-    expect extracted("2 --mate b.gz") == CommandResult { stdout: reads[32..] }
+    expect extracted("2 --mate b.gz") == CommandResult { stdout: four_records[32..] }
   })
 }
 
@@ -854,7 +795,7 @@ test "a plain file that doesn't fit the plan gets no output" with scenarios {
     expect extracted("1 reads.fq") == refusal(1, "\"reads.fq\": {not_records}")
 
     save_plan("-n 2 reads.fq")
-    for other in ["{reads}@r5\nACGT\n+\n@III\n", reads[..48]] {
+    for other in ["{four_records}@r5\nACGT\n+\n@III\n", four_records[..48]] {
       write_file("reads.fq", other)
       expect extracted("1 reads.fq") == refusal(1, "\"reads.fq\": {wrong_end}")
     }
@@ -897,11 +838,11 @@ test "of all the ways to cut a file in two, only those between records are extra
 
 test "the end of a block isn't taken for the end of a line" with scenarios {
   with_tool(() => {
-    write_file("b.gz", packed(reads, [15]))
+    write_file("b.gz", packed(four_records, [15]))
     write_file("plan.tsv", table_of([
       "shard start end block skip",
       "1 0 15 0 0",
-      "2 15 64 {block_of(reads[..15]).size} 0",
+      "2 15 64 {block_of(four_records[..15]).size} 0",
     ]))
     expect extracted("1 b.gz") == refusal(1, "\"b.gz\": {not_records}")
   })
@@ -920,7 +861,7 @@ test "a damaged shard gets no output, and the others are still extracted" (
   // The last line end is also the next shard's business.
   text[Int(position) % (text.size - 1)] = 0
   sizes: List<u8>? = if is_compressed { [50, 0, 200] } else { none }
-  (first, second) = (stored(text, sizes), stored(reads, sizes))
+  (first, second) = (stored(text, sizes), stored(four_records, sizes))
   rows = if sizes is none {
     table_of(["shard start end", "1 0 {text.size}", "2 {text.size} {text.size + 64}"])
   } else {
@@ -935,7 +876,7 @@ test "a damaged shard gets no output, and the others are still extracted" (
     write_file("a.fq", first + second)
     write_file("plan.tsv", rows)
     expect extracted("1 a.fq") == refusal(1, "\"a.fq\": {not_records}")
-    expect extracted("2 a.fq") == CommandResult { stdout: reads }
+    expect extracted("2 a.fq") == CommandResult { stdout: four_records }
   })
 }
 
@@ -944,13 +885,13 @@ test "a bad block stops just the shards that it's in" with scenarios {
     write_file("b.gz", ticket_file)
     save_plan("-n 2 b.gz")
     write_file("b.gz", concat([ticket_file[..149], "C", ticket_file[150..]]))
-    expect extracted("1 b.gz") == CommandResult { stdout: reads[..32] }
+    expect extracted("1 b.gz") == CommandResult { stdout: four_records[..32] }
     expect extracted("2 b.gz") == bad_block_at(122, damaged_block)
 
     // This is the size of the second block, which a walk from the start would need.
     write_file("b.gz", concat([ticket_file[..67], "\0", ticket_file[68..]]))
     expect extracted("1 b.gz") == bad_block_at(51, damaged_block)
-    expect extracted("2 b.gz") == CommandResult { stdout: reads[32..] }
+    expect extracted("2 b.gz") == CommandResult { stdout: four_records[32..] }
   })
 }
 
@@ -959,15 +900,15 @@ test "only the last shard checks how a compressed file ends" with scenarios {
     (copy ticket_file[..185], bad_block_at(122, last_block_has_text)),
     (concat([ticket_file[..205], "x", ticket_file[206..]]), bad_block_at(185, damaged_block)),
     (ticket_file + ticket_file, refusal(1, "\"b.gz\": {wrong_end}")),
-    (ticket_file[..122] + packed(reads[..16]), refusal(1, "\"b.gz\": {wrong_end}")),
-    (ticket_file[..122] + packed(reads), refusal(1, "\"b.gz\": {wrong_end}")),
+    (ticket_file[..122] + packed(four_records[..16]), refusal(1, "\"b.gz\": {wrong_end}")),
+    (ticket_file[..122] + packed(four_records), refusal(1, "\"b.gz\": {wrong_end}")),
   )
 
   with_tool(() => {
     write_file("b.gz", ticket_file)
     save_plan("-n 2 b.gz")
     write_file("b.gz", file)
-    expect extracted("1 b.gz") == CommandResult { stdout: reads[..32] }
+    expect extracted("1 b.gz") == CommandResult { stdout: four_records[..32] }
     expect extracted("2 b.gz") == expected
   })
 }
@@ -989,8 +930,8 @@ test "a block or a skip that doesn't fit the file gets no output" with scenarios
 
 test "a file that changes while it's extracted is reported, before or after the output"
     with scenarios {
-  original = each(copy reads.bytes, copy ticket_file)
-  rewritten = each(packed(reads), concat(["@", reads]))
+  original = each(copy four_records.bytes, copy ticket_file)
+  rewritten = each(packed(four_records), concat(["@", four_records]))
   with_tool(() => {
     write_file("a.fq", original)
     save_plan("-n 2 a.fq")
@@ -1034,7 +975,7 @@ test "a wrong plan or command line for extracting exits with 2" with scenarios {
     expect run_command("--plan gap.tsv --extract 1 reads.fq")
       == refusal(2, "\"gap.tsv\": line 3: a range is empty, overlaps or leaves a gap")
 
-    write_file("2.fq", reads)
+    write_file("2.fq", four_records)
     save_plan("-n 2 reads.fq")
     for run in [
       extracted("0 reads.fq"),
@@ -1064,7 +1005,7 @@ test "a reader that goes away ends the tool with 141" with scenarios {
   )
 
   with_tool(() => {
-    write_file("2.fq", reads)
+    write_file("2.fq", four_records)
     save_plan("-n 2 reads.fq 2.fq")
     process = start_command(command)
     process.close_output()
@@ -1222,27 +1163,6 @@ fn model_is_swapped(text: Str, mate_text: Str) -> Bool {
   false
 }
 
-data PairSample {
-  pairs: List<(Record, Record)>,
-  has_crlf: (Bool, Bool),
-  has_last_ending: (Bool, Bool),
-}
-
-fn PairSample.files(self) -> (Sample, Sample) {
-  (
-    Sample {
-      records: @pairs.map(pair => pair.0),
-      has_crlf: @has_crlf.0,
-      has_last_ending: @has_last_ending.0,
-    },
-    Sample {
-      records: @pairs.map(pair => pair.1),
-      has_crlf: @has_crlf.1,
-      has_last_ending: @has_last_ending.1,
-    },
-  )
-}
-
 test "each shard of a pair is extracted as the stream that the model gives it" (
   sample: PairSample,
   sizes: (List<u8>?, List<u8>?),
@@ -1336,11 +1256,14 @@ test "either file of a pair has to be compressed just if it was when it was plan
 test "a file of a pair that changes while it's extracted is the one that's reported"
     with scenarios {
   changed = each("reads.fq", "2.fq")
-  original = each(copy reads.bytes, copy ticket_file)
-  rewritten =
-    each(packed(reads), concat(["@", reads]), copy reads.replace("r", "s").repeat(2).bytes)
+  original = each(copy four_records.bytes, copy ticket_file)
+  rewritten = each(
+    packed(four_records),
+    concat(["@", four_records]),
+    copy four_records.replace("r", "s").repeat(2).bytes,
+  )
   with_tool(() => {
-    write_file("2.fq", reads)
+    write_file("2.fq", four_records)
     write_file(changed, original)
     save_plan("-n 2 reads.fq 2.fq")
     first_read = 12  // Before it, the plan is read and checked, and each file has its size taken.
@@ -1528,7 +1451,7 @@ test "an empty pair gets a plan with no shards" with scenarios {
 
 test "one file's damage that's far from every cut is seen only with --verify" with scenarios {
   with_tool(() => {
-    write_file("a.fq", "{reads}@r5\nAC7T\n+\n@III\n{reads}")
+    write_file("a.fq", "{four_records}@r5\nAC7T\n+\n@III\n{four_records}")
     expect run_command("-n 1 a.fq")
       == CommandResult { stdout: table_of(["shard start end", "1 0 144"]) }
     expect run_command("-n 1 --verify a.fq")

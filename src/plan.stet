@@ -226,6 +226,14 @@ fn positions_in(input: Input, ranges: [Range]) -> List<Position>? {
 }
 
 pub fn Plan.with_positions(take self, reads: Input, mates: read Input?) -> Plan {
+  claim result.reads == old @reads and result.mates == old @mates
+  claim every stored: Contents {
+    if reads.has_blocks_of(stored.reads)
+        and if stored.mates is some(file) { mates is some(second) and second.has_blocks_of(file) } {
+      result.locates_shards(stored)
+    }
+  }
+
   @positions = positions_in(reads, @reads)
   if mates is some(input) and @mates is some(ranges) {
     @mate_positions = positions_in(input, ranges)

@@ -8,6 +8,12 @@ pub fn input_of(contents: [u8], name: Str = "reads.fq") -> Input {
   Input.open("./{name}")
 }
 
+// Four records of 16 bytes, whose quality lines begin like names.
+pub const four_records =
+  "@r1\nACGT\n+\n@III\n@r2\nACGT\n+\n@III\n@r3\nACGT\n+\n@III\n@r4\nACGT\n+\n@III\n"
+
+pub type FewShards = Int where 1 <= it <= 12
+
 // Quality lines that could pass for each of the other lines.
 pub table Quality | first: Str | rest: Str {
   like_name       | "@"        | "I"
@@ -48,6 +54,28 @@ pub fn Sample.boundaries(self, suffix: Str = "") -> List<Int> {
   var offsets: List<Int> = [0]
   for text in @record_texts(suffix) { offsets.push(offsets[offsets.size - 1] + text.size) }
   offsets
+}
+
+// Two valid files with as many records each.
+pub data PairSample {
+  pairs: List<(Record, Record)>,
+  has_crlf: (Bool, Bool),
+  has_last_ending: (Bool, Bool),
+}
+
+pub fn PairSample.files(self) -> (Sample, Sample) {
+  (
+    Sample {
+      records: @pairs.map(pair => pair.0),
+      has_crlf: @has_crlf.0,
+      has_last_ending: @has_last_ending.0,
+    },
+    Sample {
+      records: @pairs.map(pair => pair.1),
+      has_crlf: @has_crlf.1,
+      has_last_ending: @has_last_ending.1,
+    },
+  )
 }
 
 pub table Stray | text: Str {
