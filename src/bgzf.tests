@@ -1,8 +1,8 @@
-import ./packed_samples { block_of, ticket_blocks }
+import ./packed_samples { block_of, five_blocks }
 
-test "the ticket's blocks unpack" {
-  expect unpack(ticket_blocks[0]) == "@r1\nACGT\n+\n@III\n@r2\n".bytes
-  expect unpack(ticket_blocks[2]) == "".bytes
+test "blocks that were written elsewhere unpack, with text or without" {
+  expect unpack(five_blocks[0]) == "@r1\nACGT\n+\n@III\n@r2\n".bytes
+  expect unpack(five_blocks[2]) == "".bytes
 }
 
 test "a block unpacks to its text, whatever its extra fields" (text: List<u8>, extra: List<u8>) {
@@ -15,7 +15,7 @@ test "a block holds at most 65,536 bytes" {
 }
 
 test "a block is bad if any byte after its header has changed, or is missing" {
-  var block = copy ticket_blocks[each(0, 2)]
+  var block = copy five_blocks[each(0, 2)]
   for size in 0..block.size { expect unpack(block[..size]) is none }
 
   block[each(18..block.size)] ^= 1
@@ -23,5 +23,5 @@ test "a block is bad if any byte after its header has changed, or is missing" {
 }
 
 test "a block is bad if it has swallowed the next" {
-  expect unpack(ticket_blocks[2] + ticket_blocks[each(3, 4)]) is none
+  expect unpack(five_blocks[2] + five_blocks[each(3, 4)]) is none
 }

@@ -2,7 +2,7 @@
 import gzip
 import sim
 import server/scenarios { CommandResult, main_host, run_command, start_command, write_file }
-import ./packed_samples { block_of, packed, pieces_of, ticket_file }
+import ./packed_samples { bad_checksum_file, block_of, five_block_file, packed, pieces_of }
 import ./samples {
   Damage, FewShards, PairSample, Record, Sample, four_records, model_are_mates, model_names,
 }
@@ -91,14 +91,8 @@ test "a damaged file gets no plan" with scenarios {
   })
 }
 
-test "a paired plan matches a simple model" (
-  pairs: List<(Record, Record)>,
-  shards: FewShards,
-  has_crlf: Bool,
-  has_last_ending: Bool,
-) with scenarios {
-  first = Sample { records: pairs.map(pair => pair.0) }
-  second = Sample { records: pairs.map(pair => pair.1), has_crlf, has_last_ending }
+test "a paired plan matches a simple model" (sample: PairSample, shards: FewShards) with scenarios {
+  (first, second) = sample.files()
   (offsets, mate_offsets) = (first.boundaries("/1"), second.boundaries("/2 comment"))
   cuts = model_cuts(offsets, shards)
   var expected = "shard\tstart\tend\tmate_start\tmate_end\n"
@@ -431,7 +425,7 @@ fn table_of(rows: [Str]) -> Text { rows.map(row => row.replace(" ", "\t") + "\n"
 
 test "a compressed file's plan has each shard's block and skip" with scenarios {
   with_tool(() => {
-    write_file("b.gz", ticket_file)
+    write_file("b.gz", five_block_file)
     expect run_command("-n 4 b.gz") == CommandResult {
       stdout: table_of([
         "shard start end block skip",
@@ -543,13 +537,13 @@ const last_block_has_text = "it's the last but isn't empty, so the file may have
 
 test "a compressed file gets no plan if it's cut short, damaged or not all BGZF" with scenarios {
   with_tool(() => {
-    write_file("b.gz", ticket_file[..94])
+    write_file("b.gz", five_block_file[..94])
     expect run_command("-n 1 b.gz") == bad_block_at(51, last_block_has_text)
 
-    write_file("b.gz", concat([ticket_file[..149], "C", ticket_file[150..]]))
+    write_file("b.gz", bad_checksum_file)
     expect run_command("-n 1 --verify b.gz") == bad_block_at(122, damaged_block)
 
-    write_file("b.gz", concat([ticket_file, gzip.compress(four_records), ticket_file]))
+    write_file("b.gz", concat([five_block_file, gzip.compress(four_records), five_block_file]))
     expect run_command("-n 1 b.gz") == bad_block_at(
       213,
       "it's compressed with gzip but isn't BGZF, so unpack the file and compress it with bgzip",
@@ -561,7 +555,7 @@ test "a block far from every cut is unpacked just with --verify or MATES" with s
   side = packed(four_records.repeat(40))
   with_tool(() => {
     write_file("a.fq", four_records.repeat(81))
-    write_file("b.gz", concat([side, ticket_file[..149], "C", ticket_file[150..], side]))
+    write_file("b.gz", concat([side, bad_checksum_file, side]))
     expect run_command("-n 1 b.gz").exit_code == 0
     for operands in ["--verify b.gz", "a.fq b.gz", "b.gz a.fq"] {
       expect run_command("-n 1 {operands}") == bad_block_at(side.size + 122, damaged_block)
@@ -576,7 +570,11 @@ test "--verify names the block in which a bit has changed" with scenarios {
       // Nothing depends on a header's time, level or system.
       if at - start is 4..=9 { continue }
 
-      write_file("b.gz", concat([ticket_file[..at], [ticket_file[at] ^ 1], ticket_file[at + 1..]]))
+      write_file("b.gz", concat([
+        five_block_file[..at],
+        [five_block_file[at] ^ 1],
+        five_block_file[at + 1..],
+      ]))
       run = run_command("-n 1 --verify b.gz")
       expect run.exit_code == 1 and run.stdout == ""
       expect run.stderr.contains("\"b.gz\": the block at byte {start}: ")
@@ -679,9 +677,9 @@ test "whatever a file is rewritten with, the run reports a change" (
 }
 
 test "a compressed file that changes during the run isn't called damaged" with scenarios {
-  rewritten = each(packed(four_records), copy ticket_file[..100], copy four_records.bytes)
+  rewritten = each(packed(four_records), copy five_block_file[..100], copy four_records.bytes)
   with_tool(() => {
-    runs = runs_with_rewrite("-n 2 --verify b.gz", 3, "b.gz", ticket_file, rewritten)
+    runs = runs_with_rewrite("-n 2 --verify b.gz", 3, "b.gz", five_block_file, rewritten)
     expect runs.size > 4
     for run in runs {
       expect run == refusal(2, "\"b.gz\": it has changed since it was read")
@@ -700,7 +698,7 @@ test "a disk that fails at any point gets no plan" with scenarios {
   )
   with_tool(() => {
     write_file("2.fq", four_records)
-    write_file("b.gz", ticket_file)
+    write_file("b.gz", five_block_file)
     write_file("blank.fq", "{four_records}\n")
     var calls_before = 0
     loop {
@@ -745,7 +743,7 @@ test "a shard is extracted from a plain or a compressed file, whatever its name"
     write_file("plan.tsv", table_of(["shard start end", "1 0 32", "2 32 48", "3 48 64"]))
     expect extracted("2 reads.fq.gz") == CommandResult { stdout: "@r3\nACGT\n+\n@III\n" }
 
-    write_file("b.gz", ticket_file)
+    write_file("b.gz", five_block_file)
     save_plan("-n 4 b.gz")
     expect extracted("2 b.gz") == CommandResult { stdout: "@r2\nACGT\n+\n@III\n" }
 
@@ -804,7 +802,7 @@ test "a plain file that doesn't fit the plan gets no output" with scenarios {
 
 test "a file has to be compressed just if it was when it was planned" with scenarios {
   with_tool(() => {
-    write_file("b.gz", ticket_file)
+    write_file("b.gz", five_block_file)
     save_plan("-n 2 reads.fq b.gz")
     expect extracted("1 b.gz")
       == refusal(1, "\"b.gz\": it's compressed, but the plan is for a plain file")
@@ -882,14 +880,14 @@ test "a damaged shard gets no output, and the others are still extracted" (
 
 test "a bad block stops just the shards that it's in" with scenarios {
   with_tool(() => {
-    write_file("b.gz", ticket_file)
+    write_file("b.gz", five_block_file)
     save_plan("-n 2 b.gz")
-    write_file("b.gz", concat([ticket_file[..149], "C", ticket_file[150..]]))
+    write_file("b.gz", bad_checksum_file)
     expect extracted("1 b.gz") == CommandResult { stdout: four_records[..32] }
     expect extracted("2 b.gz") == bad_block_at(122, damaged_block)
 
     // This is the size of the second block, which a walk from the start would need.
-    write_file("b.gz", concat([ticket_file[..67], "\0", ticket_file[68..]]))
+    write_file("b.gz", concat([five_block_file[..67], "\0", five_block_file[68..]]))
     expect extracted("1 b.gz") == bad_block_at(51, damaged_block)
     expect extracted("2 b.gz") == CommandResult { stdout: four_records[32..] }
   })
@@ -897,15 +895,18 @@ test "a bad block stops just the shards that it's in" with scenarios {
 
 test "only the last shard checks how a compressed file ends" with scenarios {
   (file, expected) = each(
-    (copy ticket_file[..185], bad_block_at(122, last_block_has_text)),
-    (concat([ticket_file[..205], "x", ticket_file[206..]]), bad_block_at(185, damaged_block)),
-    (ticket_file + ticket_file, refusal(1, "\"b.gz\": {wrong_end}")),
-    (ticket_file[..122] + packed(four_records[..16]), refusal(1, "\"b.gz\": {wrong_end}")),
-    (ticket_file[..122] + packed(four_records), refusal(1, "\"b.gz\": {wrong_end}")),
+    (copy five_block_file[..185], bad_block_at(122, last_block_has_text)),
+    (
+      concat([five_block_file[..205], "x", five_block_file[206..]]),
+      bad_block_at(185, damaged_block),
+    ),
+    (five_block_file + five_block_file, refusal(1, "\"b.gz\": {wrong_end}")),
+    (five_block_file[..122] + packed(four_records[..16]), refusal(1, "\"b.gz\": {wrong_end}")),
+    (five_block_file[..122] + packed(four_records), refusal(1, "\"b.gz\": {wrong_end}")),
   )
 
   with_tool(() => {
-    write_file("b.gz", ticket_file)
+    write_file("b.gz", five_block_file)
     save_plan("-n 2 b.gz")
     write_file("b.gz", file)
     expect extracted("1 b.gz") == CommandResult { stdout: four_records[..32] }
@@ -916,7 +917,7 @@ test "only the last shard checks how a compressed file ends" with scenarios {
 test "a block or a skip that doesn't fit the file gets no output" with scenarios {
   position = each("0 15", "0 32", "1 16", "51 12", "94 0", "213 0", "{1 << 56} 0", "0 {1 << 56}")
   with_tool(() => {
-    write_file("b.gz", ticket_file)
+    write_file("b.gz", five_block_file)
     write_file("plan.tsv", table_of([
       "shard start end block skip",
       "1 0 16 0 0",
@@ -930,7 +931,7 @@ test "a block or a skip that doesn't fit the file gets no output" with scenarios
 
 test "a file that changes while it's extracted is reported, before or after the output"
     with scenarios {
-  original = each(copy four_records.bytes, copy ticket_file)
+  original = each(copy four_records.bytes, copy five_block_file)
   rewritten = each(packed(four_records), concat(["@", four_records]))
   with_tool(() => {
     write_file("a.fq", original)
@@ -952,7 +953,7 @@ test "a file that changes while it's extracted is reported, before or after the 
 test "a disk that fails at any point of an extraction exits with 2" with scenarios {
   file = each("reads.fq", "--mate b.gz", "reads.fq b.gz")
   with_tool(() => {
-    write_file("b.gz", ticket_file)
+    write_file("b.gz", five_block_file)
     save_plan("-n 2 reads.fq b.gz")
     var calls_before = 0
     loop {
@@ -1256,7 +1257,7 @@ test "either file of a pair has to be compressed just if it was when it was plan
 test "a file of a pair that changes while it's extracted is the one that's reported"
     with scenarios {
   changed = each("reads.fq", "2.fq")
-  original = each(copy four_records.bytes, copy ticket_file)
+  original = each(copy four_records.bytes, copy five_block_file)
   rewritten = each(
     packed(four_records),
     concat(["@", four_records]),

@@ -3,8 +3,9 @@ import codec
 import crc
 import gzip
 
-// The ticket's b.gz, whose blocks start at 0, 51, 94, 122 and 185.
-pub const ticket_blocks: List<List<u8>> = [
+// The text of `samples.four_records`, in blocks of 20, 12, 0, 32 and 0 bytes. They start at 0, 51,
+// 94, 122 and 185, and keep their text as it is.
+pub const five_blocks: List<List<u8>> = [
   "1f8b08040000000000ff0600424302003200011400ebff4072310a414347540a2b0a404949490a4072320a4ce743ec14000000",
   "1f8b08040000000000ff0600424302002a00010c00f3ff414347540a2b0a404949490a96f84a310c000000",
   "1f8b08040000000000ff0600424302001b0003000000000000000000",
@@ -12,7 +13,12 @@ pub const ticket_blocks: List<List<u8>> = [
   "1f8b08040000000000ff0600424302001b0003000000000000000000",
 ].map(line => codec.from_hex(line) else panic("it's hex"))
 
-pub const ticket_file: List<u8> = ticket_blocks.flat_map(block => block)
+pub const five_block_file: List<u8> = five_blocks.flat_map(block => block)
+
+// In the block at 122, the third record's DNA begins with a C in place of its A. The block still
+// unpacks to valid records, so only its checksum shows the damage.
+pub const bad_checksum_file: List<u8> =
+  concat([five_block_file[..149], "C", five_block_file[150..]])
 
 // `before` and `after` are the extra fields on each side of BC.
 pub fn block_of(text: [u8], before: [u8] = [], after: [u8] = []) -> List<u8> {

@@ -1,12 +1,11 @@
 import system { FakeDisk }
 import ./cuts { find_cuts }
-import ./samples { Record, Sample, input_of }
+import ./samples { PairSample, input_of }
 
 with Fs, Disk, FileInfo, FileControl = FakeDisk.new()
 
-test "batches of cuts are joined in order" (pairs: List<(Record, Record)>, batch: u8) {
-  first = Sample { records: pairs.map(pair => pair.0) }
-  second = Sample { records: pairs.map(pair => pair.1) }
+test "batches of cuts are joined in order" (sample: PairSample, batch: u8) {
+  (first, second) = sample.files()
   (reads, mates) = (input_of(first.text()), input_of(second.text(), "mates.fq"))
   every_boundary = find_cuts(reads, reads.size + 1)
   found = matching_cuts(reads, every_boundary, mates, Int(batch) % 4 + 1)

@@ -1,7 +1,7 @@
 import system { FakeDisk }
 import ./input { Input }
 import ./plan { Range }
-import ./samples { Damage, Record, Sample, damaged, input_of }
+import ./samples { Damage, PairSample, Sample, damaged, input_of }
 import ./verify
 
 with Fs, Disk, FileInfo, FileControl = FakeDisk.new()
@@ -44,15 +44,15 @@ test "it accepts just the files that the plain reader does" (
 }
 
 test "it accepts just the pairs that the plain reader does" (
-  pairs: List<(Record, Record)>,
+  sample: PairSample,
   damage: (Damage?, Damage?),
   is_numbered: Bool,
   size: u8,
 ) {
   (suffix, mate_suffix) = if is_numbered { ("/1", "/2") } else { (" 1:N", " 2:N") }
-  reads = input_of(damaged(Sample { records: pairs.map(pair => pair.0) }.text(suffix), [damage.0]))
-  mate_text = Sample { records: pairs.map(pair => pair.1) }.text(mate_suffix)
-  mates = input_of(damaged(mate_text, [damage.1]), "mates.fq")
+  (first, second) = sample.files()
+  reads = input_of(damaged(first.text(suffix), [damage.0]))
+  mates = input_of(damaged(second.text(mate_suffix), [damage.1]), "mates.fq")
   expect accepts(reads, mates, 8 * Int(size) + 1) == plain_reader_accepts(reads, mates)
 }
 

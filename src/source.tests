@@ -2,7 +2,7 @@ import io
 import system { FakeDisk }
 import ./bgzf { BadBlock }
 import ./block_walk { open_text }
-import ./packed_samples { packed, ticket_file }
+import ./packed_samples { bad_checksum_file, packed }
 import ./samples { input_of }
 
 with Fs, Disk, FileInfo, FileControl = FakeDisk.new()
@@ -50,9 +50,7 @@ test "reads of a compressed file give its text, in any order" (
 }
 
 test "a bad block fails just the reads that need it" {
-  var file = copy ticket_file
-  file[149] = 'C'
-  input = open_text(input_of(file))
+  input = open_text(input_of(bad_checksum_file))
   var source = Source(input)
   expect byte_at(edit source, 32) fails BadBlock { offset: 122, flaw: :damaged, .. }
   expect byte_at(edit source, 31) == '\n'

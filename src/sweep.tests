@@ -1,6 +1,6 @@
 import system { FakeDisk }
 import ./plan { Plan }
-import ./samples { Damage, Record, Sample, damaged, input_of }
+import ./samples { Damage, PairSample, Sample, damaged, input_of }
 import ./verify
 
 with Fs, Disk, FileInfo, FileControl = FakeDisk.new()
@@ -45,14 +45,14 @@ test "one file gets the plain version's answer" (
 }
 
 test "a pair gets the plain version's answer" (
-  pairs: List<(Record, Record)>,
+  sample: PairSample,
   damage: (Damage?, Damage?),
   extra: u8,
   section: u8,
 ) {
-  reads = input_of(damaged(Sample { records: pairs.map(pair => pair.0) }.text(" 1"), [damage.0]))
-  mate_text = Sample { records: pairs.map(pair => pair.1) }.text(" 2")
-  mates = input_of(damaged(mate_text, [damage.1]), "mates.fq")
+  (first, second) = sample.files()
+  reads = input_of(damaged(first.text(" 1"), [damage.0]))
+  mates = input_of(damaged(second.text(" 2"), [damage.1]), "mates.fq")
   shards = Int(extra) % 20 + 1
   expect swept(reads, mates, shards, 128 * Int(section) + 1) == plain_cuts(reads, mates, shards)
 }
@@ -65,15 +65,17 @@ test "a pair is confirmed when repeated names mislead the guesses" {
     == [file_start, Cut { offset: 36, mate: 108 }, Cut { offset: 72, mate: 144 }]
 }
 
-fn records_named(names: Str) -> Text {
+// A record of 9 bytes for each letter, which is its name.
+fn lettered_records(names: Str) -> Text {
   names.char_list().map(name => "@{name}\nA\n+\nI\n").join("")
 }
 
 test "a record without a mate is never confirmed, even between two sections" {
-  reads = input_of(records_named("abcd"))
-  expect swept(reads, input_of(records_named("abcd"), "same.fq"), 2, 1) is not none
+  reads = input_of(lettered_records("abcd"))
+  expect swept(reads, input_of(lettered_records("abcd"), "same.fq"), 2, 1) is not none
 
-  mates = input_of(records_named(each("xabcd", "abxcd", "abcdx", "abbcd", "acd", "")), "mates.fq")
+  mates =
+    input_of(lettered_records(each("xabcd", "abxcd", "abcdx", "abbcd", "acd", "")), "mates.fq")
   expect swept(reads, mates, 2, 1) is none
   expect swept(mates, reads, 2, 1) is none
 }
@@ -139,8 +141,8 @@ fn stop_of(reads: Input, mates: read Input?, section_size: SectionSize) -> Cut? 
 test "it stops at a pair of records just before the first flaw, even after wrong guesses" {
   names = each("abcdefghijklmnopqrst", "aaaaaaaaaaaaaaaaaaaa", "abcdefghiiiiiiiiiiii")
   (flaw, at) = (each("@z\nA\n+\nI\n", "@a\n7\n+\nI\n", "\0"), each(3..17))
-  (before, after) = (records_named(names[..at]), records_named(names[at + 1..]))
-  good = input_of(records_named(names).replace("A\n+\nI", "AC\n+\nII"))
+  (before, after) = (lettered_records(names[..at]), lettered_records(names[at + 1..]))
+  good = input_of(lettered_records(names).replace("A\n+\nI", "AC\n+\nII"))
   bad = input_of(before + flaw + after, "bad.fq")
   stop = stop_of(good, bad, 20) else panic("it's damaged")
   expect stop.offset % 11 == 0 and stop.mate == stop.offset / 11 * 9
@@ -152,8 +154,8 @@ test "it stops at a pair of records just before the first flaw, even after wrong
 }
 
 test "the earliest doubt stops it, whichever core has one first" {
-  reads = input_of(records_named("abcdefghijkl"))
-  mates = input_of(records_named("abcdxfghyjzl"), "mates.fq")
+  reads = input_of(lettered_records("abcdefghijkl"))
+  mates = input_of(lettered_records("abcdxfghyjzl"), "mates.fq")
   simulate(only: [], () => {
     expect stop_of(reads, mates, 1) == Cut { offset: 36, mate: 36 }
   })
@@ -161,15 +163,16 @@ test "the earliest doubt stops it, whichever core has one first" {
 
 test "a pair is confirmed when the guesses go wrong only after some sections" {
   names = "abcdefgh"[..each(0..8)] + "r".repeat(8)
-  reads = input_of(records_named(names))
-  mates = input_of(records_named(names).replace("A\n+\nI", "AC\n+\nII"), "mates.fq")
+  reads = input_of(lettered_records(names))
+  mates = input_of(lettered_records(names).replace("A\n+\nI", "AC\n+\nII"), "mates.fq")
   shards = each(1, 3, 99)
   expect swept(reads, mates, shards, each(1, 20)) is some(cuts)
     and cuts == plain_cuts(reads, mates, shards)
 }
 
 test "one file's first doubt is looked for only from the offset on" {
-  input = input_of("\0" + records_named("abcdefghij") + "@k\n7\n+\nI\n" + records_named("lmnopq"))
+  input =
+    input_of("\0" + lettered_records("abcdefghij") + "@k\n7\n+\nI\n" + lettered_records("lmnopq"))
   expect first_doubt(input, 28, 1) is some(offset) and offset is 73 | 82 | 91
   expect first_doubt(input, 127, 1) is none
 }
