@@ -1,4 +1,5 @@
-// These tests run the real main on a simulated machine.
+// These tests run the real main on a simulated machine, and try its command line. Those in scenes/
+// run it in the same way, with a file for each subject.
 import gzip
 import sim
 import server/scenarios { CommandResult, main_host, run_command, start_command, write_file }
@@ -6,69 +7,14 @@ import ./packed_samples { bad_checksum_file, block_of, five_block_file, packed, 
 import ./samples {
   Damage, FewShards, PairSample, Record, Sample, four_records, model_are_mates, model_names,
 }
-import ./search
+import ./scenes/helpers {
+  Changes, bad_block_at, blank_lines_in, blank_lines_in_text, damaged_block, extracted, first_mates,
+  is_refused_as_swapped, last_block_has_text, model_cuts, model_identifiers, not_records,
+  pair_columns, refusal, save_plan, second_mates, stored, table_of, with_pair, wrong_end,
+}
 
-fn with_tool(scene: fn()) {
+pub fn with_tool(scene: fn()) {
   scenarios.run(main, autostart: false, files: [("reads.fq", four_records)], scene)
-}
-
-fn refusal(exit_code: Int, message: Str) -> CommandResult {
-  CommandResult { exit_code, stderr: "shardplan: {message}\n" }
-}
-
-// The position of the first record of each shard, and then the number of records.
-fn model_cuts(boundaries: [Int], shards: Int) -> List<Int> {
-  size = boundaries[boundaries.size - 1]
-  var cuts = List<Int>()
-  for k in 0..=shards {
-    cuts.push_unique(boundaries.count(offset => offset < k * size / shards))
-  }
-
-  cuts
-}
-
-test "the plan matches a simple model" (sample: Sample, shards: FewShards) with scenarios {
-  offsets = sample.boundaries()
-  cuts = model_cuts(offsets, shards)
-  var expected = "shard\tstart\tend\n"
-  for k in 1..cuts.size {
-    expected.add("{k}\t{offsets[cuts[k - 1]]}\t{offsets[cuts[k]]}\n")
-  }
-
-  with_tool(() => {
-    write_file("sample.fq", sample.text())
-    run = run_command("-n {shards} sample.fq")
-    expect run.exit_code == 0 and run.stdout == expected
-    expect run_command("-n {shards} --verify sample.fq") == run
-  })
-}
-
-test "a cut that falls before a quality line's @ moves on to the real name" with scenarios {
-  with_tool(() => {
-    expect run_command("-n 3 reads.fq")
-      == CommandResult { stdout: "shard\tstart\tend\n1\t0\t32\n2\t32\t48\n3\t48\t64\n" }
-  })
-}
-
-test "it says when there are too few records for the shards" with scenarios {
-  with_tool(() => {
-    expect run_command("--shards 9000000000000000000 reads.fq") == CommandResult {
-      stdout: "shard\tstart\tend\n1\t0\t16\n2\t16\t32\n3\t32\t48\n4\t48\t64\n",
-      stderr: "shardplan: the records fill only 4 of the 9000000000000000000 shards\n",
-    }
-
-    write_file("two.fq", four_records[..32])
-    expect run_command("--shards 9 two.fq") == CommandResult {
-      stdout: "shard\tstart\tend\n1\t0\t16\n2\t16\t32\n",
-      stderr: "shardplan: the records fill only 2 of the 9 shards\n",
-    }
-
-    write_file("empty.fq", "")
-    expect run_command("-n 1 empty.fq") == CommandResult {
-      stdout: "shard\tstart\tend\n",
-      stderr: "shardplan: the records fill only 0 of the 1 shards\n",
-    }
-  })
 }
 
 test "a damaged file gets no plan" with scenarios {
@@ -88,102 +34,6 @@ test "a damaged file gets no plan" with scenarios {
       1,
       "\"a.fq\": bytes 0 to 37: there's no certain boundary for a cut, since the records there are damaged",
     )
-  })
-}
-
-test "a paired plan matches a simple model" (sample: PairSample, shards: FewShards) with scenarios {
-  (first, second) = sample.files()
-  (offsets, mate_offsets) = (first.boundaries("/1"), second.boundaries("/2 comment"))
-  cuts = model_cuts(offsets, shards)
-  var expected = "shard\tstart\tend\tmate_start\tmate_end\n"
-  for k in 1..cuts.size {
-    (from, to) = (cuts[k - 1], cuts[k])
-    expected.add("{k}\t{offsets[from]}\t{offsets[to]}\t{mate_offsets[from]}\t{mate_offsets[to]}\n")
-  }
-
-  with_tool(() => {
-    write_file("1.fq", first.text("/1"))
-    write_file("2.fq", second.text("/2 comment"))
-    run = run_command("-n {shards} 1.fq 2.fq")
-    expect run.exit_code == 0 and run.stdout == expected
-    expect run_command("-n {shards} --verify 1.fq 2.fq") == run
-  })
-}
-
-test "records as an SRA download and an Illumina run write them are cut apart" with scenarios {
-  sra_name = "SRR001666.1 071112_SLXA-EAS1_s_7:5:1:817:345 length=36"
-  dna = "GGGTGATGGCCGCTGCCGATGGCGTCAAATCCCACC"
-  sra = "@{sra_name}\n{dna}\n+{sra_name}\nIIIIIIIIIIIIIIIIIIIIIIIIIIIIII9IG9IC\n"
-  illumina_name = "EAS139:136:FC706VJ:2:2104:15343:197393 1:Y:18:ATCACG"
-  illumina = "@{illumina_name}\n{dna}\n+\n@CCFFFFFHHHHHJJJJJJJJJJJJJJJJJIJ####\n"
-  with_tool(() => {
-    write_file("1.fq", sra + illumina)
-    write_file("2.fq", sra + illumina.replace(" 1:", " 2:"))
-    expect run_command("-n 2 1.fq 2.fq") == CommandResult {
-      stdout: "shard\tstart\tend\tmate_start\tmate_end\n1\t0\t186\t0\t186\n2\t186\t316\t186\t316\n",
-    }
-  })
-}
-
-test "pairs stay together when every name is the same" with scenarios {
-  with_tool(() => {
-    write_file("1.fq", "@r\nA\n+\n@\n".repeat(4))
-    write_file("2.fq", "@r\nACGTACGTAC\n+\n@IIIIIIIII\n" + "@r\nA\n+\n@\n".repeat(3))
-    expect run_command("-n 2 1.fq 2.fq") == CommandResult {
-      stdout: "shard\tstart\tend\tmate_start\tmate_end\n1\t0\t18\t0\t36\n2\t18\t36\t36\t54\n",
-    }
-  })
-}
-
-test "a companion that's out of step gets no plan" with scenarios {
-  with_tool(() => {
-    write_file("2.fq", four_records[..48])
-    expect run_command("-n 2 reads.fq 2.fq")
-      == refusal(1, "the files aren't in step: they have 4 and 3 records")
-    expect run_command("-n 2 2.fq reads.fq")
-      == refusal(1, "the files aren't in step: they have 3 and 4 records")
-
-    write_file("2.fq", "")
-    expect run_command("-n 2 reads.fq 2.fq")
-      == refusal(1, "the files aren't in step: they have 4 and 0 records")
-
-    // Each of the four records is beside a cut or an end.
-    for index in 0..4 {
-      write_file("2.fq", four_records.replace("@r{index + 1}", "@r9"))
-      at = index * 16
-      expect run_command("-n 2 reads.fq 2.fq")
-        == refusal(1, "the files aren't in step: the names at bytes {at} and {at} aren't a pair")
-    }
-  })
-}
-
-fn records_numbered(numbers: [Int]) -> Text {
-  numbers.map(number => "@r{number}\nA\n+\nI\n").join("")
-}
-
-test "a pair gets no plan if two mates have changed shards, far from the cut" with scenarios {
-  with_tool(() => {
-    write_file("1.fq", records_numbered([1, 2, 3, 4, 5, 6]))
-    write_file("2.fq", records_numbered([1, 5, 3, 4, 2, 6]))
-    expect run_command("-n 2 1.fq 2.fq")
-      == refusal(1, "\"2.fq\": line 5: this name and its mate's aren't a pair")
-  })
-}
-
-// The damage is far from every cut. With four blank lines in all, the file's total looks right.
-test "stray lines in either file of a pair get no plan" with scenarios {
-  run_of_records = "@r\nA\n+\n@\n".repeat(10)
-  with_tool(() => {
-    write_file("good.fq", run_of_records.repeat(4))
-    write_file("bad.fq", "{run_of_records}\n{run_of_records.repeat(2)}\n\n\n{run_of_records[9..]}")
-    expect run_command("-n 2 bad.fq good.fq")
-      == refusal(1, "\"bad.fq\": a line is missing or extra somewhere before byte 181")
-    expect run_command("-n 2 good.fq bad.fq")
-      == refusal(1, "\"bad.fq\": a line is missing or extra somewhere before byte 179")
-
-    write_file("bad.fq", "{run_of_records}\n{run_of_records.repeat(3)}")
-    expect run_command("-n 2 good.fq bad.fq")
-      == refusal(1, "\"bad.fq\": a line is missing or extra somewhere before byte 361")
   })
 }
 
@@ -262,20 +112,6 @@ test "a control byte in a separator or a comment gets no plan" with scenarios {
   })
 }
 
-test "a name or a separator may have tabs, and bytes from 127 up" with scenarios {
-  with_tool(() => {
-    first = "@r1\tBC:Z:é\u{7f}\r\nACGT\r\n+r1\té\r\n@III\r\n"
-    write_file("a.fq", first + "@r2\r\nACGT\r\n+\r\n@III\r\n@r3\r\nACGT\r\n+\r\n@III\r\n")
-    expect run_command("-n 2 --verify a.fq")
-      == CommandResult { stdout: "shard\tstart\tend\n1\t0\t54\n2\t54\t74\n" }
-  })
-}
-
-// The samples' names are r0, r1 and so on, so only equal identifiers are pairs.
-fn model_identifiers(file: [u8]) -> List<List<u8>>? {
-  (try model_names(file)).map(name => copy name.cut(' ').0.cut('\t').0)
-}
-
 test "--verify gives a plan for just the files that the model accepts" (
   sample: Sample,
   damage: (Damage?, Damage?),
@@ -296,10 +132,6 @@ test "--verify gives a plan for just the files that the model accepts" (
       }
     }
   })
-}
-
-fn blank_lines_in(file: Str, offset: Int) -> Text {
-  "\"{file}\": it has only blank lines from byte {offset} on, so cut it to that size"
 }
 
 test "blank lines after the last record are reported with the size to cut to" with scenarios {
@@ -338,19 +170,6 @@ test "an incomplete record is still called that, even before a blank line" with 
       "\"a.fq\": bytes 0 to 26: it doesn't end with a whole record, and may have been cut short",
     )
   })
-}
-
-table Ending | text: Str {
-  lf         | "\n"
-  crlf       | "\r\n"
-  many       | "\n\n\n\n\n\n\n\n\n\n\n\n\n\n\n\n"
-}
-
-// What's done to a valid file.
-data Changes { damage: Damage?, blank_lines: List<Ending> }
-
-fn Changes.apply(self, text: Str) -> List<u8> {
-  concat([samples.damaged(text, [@damage]), @blank_lines.map(ending => ending.text).join("")])
 }
 
 // Returns the message for the files, if blank lines are all that's wrong with them.
@@ -420,9 +239,6 @@ test "a file that's cut anywhere in a record isn't said to end in blank lines" w
   })
 }
 
-// Spaces in the rows stand for tabs.
-fn table_of(rows: [Str]) -> Text { rows.map(row => row.replace(" ", "\t") + "\n").join("") }
-
 test "a compressed file's plan has each shard's block and skip" with scenarios {
   with_tool(() => {
     write_file("b.gz", five_block_file)
@@ -461,11 +277,6 @@ fn model_with_positions(plan: Str, column: Size, prefix: Str, pieces: [List<u8>]
   }
 
   extended
-}
-
-// A file is plain if it has no sizes for its blocks.
-fn stored(text: [u8], sizes: List<u8>?) -> List<u8> {
-  if sizes is some(block_sizes) { packed(text, block_sizes) } else { copy text }
 }
 
 test "compressed files get the plan or the refusal that their text does" (
@@ -514,10 +325,6 @@ test "a plain file that begins with just gzip's first byte isn't taken for a com
   })
 }
 
-fn blank_lines_in_text(file: Str) -> Text {
-  "\"{file}\": its text ends in blank lines, so unpack it, remove them and compress it again"
-}
-
 test "blank lines in compressed text get no size to cut to" with scenarios {
   with_tool(() => {
     write_file("a.fq", "{four_records}\n")
@@ -527,13 +334,6 @@ test "blank lines in compressed text get no size to cut to" with scenarios {
       == refusal(1, "{blank_lines_in("a.fq", 64)}; {blank_lines_in_text("b.gz")}")
   })
 }
-
-fn bad_block_at(offset: Int, flaw: Str) -> CommandResult {
-  refusal(1, "\"b.gz\": the block at byte {offset}: {flaw}")
-}
-
-const damaged_block = "it's damaged, and doesn't match its sizes or its checksum"
-const last_block_has_text = "it's the last but isn't empty, so the file may have been cut short"
 
 test "a compressed file gets no plan if it's cut short, damaged or not all BGZF" with scenarios {
   with_tool(() => {
@@ -727,16 +527,6 @@ test "a wrong command line or an unreadable file exits with 2" with scenarios {
   })
 }
 
-fn save_plan(command: Str) {
-  run = run_command(command)
-  expect run.exit_code == 0
-  write_file("plan.tsv", run.stdout)
-}
-
-fn extracted(arguments: Str) -> CommandResult {
-  run_command("--plan plan.tsv --extract {arguments}")
-}
-
 test "a shard is extracted from a plain or a compressed file, whatever its name" with scenarios {
   with_tool(() => {
     write_file("reads.fq.gz", four_records)
@@ -783,9 +573,6 @@ test "each shard is extracted as just the records that the model gives it" (
     }
   })
 }
-
-const not_records = "the shard's range isn't whole, valid records"
-const wrong_end = "its text doesn't end where the plan does"
 
 test "a plain file that doesn't fit the plan gets no output" with scenarios {
   with_tool(() => {
@@ -1011,19 +798,6 @@ test "a reader that goes away ends the tool with 141" with scenarios {
     process = start_command(command)
     process.close_output()
     expect process.wait_for_exit(1m) == 141
-  })
-}
-
-const first_mates = [1, 2, 3, 4].map(number => "@r{number}/1\nACGT\n+\n@III\n").join("")
-const second_mates = [1, 2, 3, 4].map(number => "@r{number}/2\nACGTAC\n+\n@IIIII\n").join("")
-const pair_columns = "shard start end mate_start mate_end"
-
-fn with_pair(scene: fn()) {
-  with_tool(() => {
-    write_file("R1.fq", first_mates)
-    write_file("R2.fq", second_mates)
-    write_file("plan.tsv", table_of([pair_columns, "1 0 36 0 44", "2 36 72 44 88"]))
-    scene()
   })
 }
 
@@ -1288,168 +1062,6 @@ test "a file of a pair that changes while it's extracted is the one that's repor
   })
 }
 
-fn is_refused_as_swapped(run: CommandResult) -> Bool {
-  run.exit_code == 1 and run.stdout == "" and run.stderr.contains("swapped")
-}
-
-fn records_named(names: [Str], dna: Str = "ACGT") -> Text {
-  names.map(name => "@{name}\n{dna}\n+\n@{"I".repeat(dna.size - 1)}\n").join("")
-}
-
-test "reads numbered 1 and 2 get no plan if their mates have changed places" with scenarios {
-  with_tool(() => {
-    write_file("R1.fq", records_named(["SRR1.1", "SRR1.2", "SRR1.3"]))
-    write_file("R2.fq", records_named(["SRR1.2", "SRR1.1", "SRR1.3"]))
-    expect is_refused_as_swapped(run_command("-n 3 R1.fq R2.fq"))
-  })
-}
-
-test "swapped files get no plan" with scenarios {
-  with_tool(() => {
-    write_file("R1.fq", records_named(["a_1 x", "b_1 x"]))
-    write_file("R2.fq", records_named(["a_2 y", "b_2 y"], "ACGTAC"))
-    expect is_refused_as_swapped(run_command("-n 2 R2.fq R1.fq"))
-  })
-}
-
-test "swapped files get no stream, even if their records are the same size" with scenarios {
-  with_tool(() => {
-    write_file("R1.fq", records_named(["r1/1", "r2/1"]))
-    write_file("R2.fq", records_named(["r1/2", "r2/2"]))
-    save_plan("-n 2 R1.fq R2.fq")
-    expect is_refused_as_swapped(extracted("1 R2.fq R1.fq"))
-  })
-}
-
-test "a pair may mix styles of name, and its comments aren't compared" with scenarios {
-  with_tool(() => {
-    write_file("R1.fq", records_named(["SRR1.2", "SRR1.1", "a/1", "b 2:N:0:A"]))
-    write_file("R2.fq", records_named(["SRR1.2", "SRR1.1", "a/2", "b 1:N:0:A"], "ACGTAC"))
-    expect run_command("-n 2 R1.fq R2.fq")
-      == CommandResult { stdout: table_of([pair_columns, "1 0 40 0 48", "2 40 80 48 96"]) }
-  })
-}
-
-test "one file is still extracted by a plan that was made from swapped files" with scenarios {
-  with_tool(() => {
-    write_file("R1.fq", records_named(["r1/1", "r2/1"]))
-    write_file("plan.tsv", table_of([pair_columns, "1 0 22 0 18", "2 22 44 18 36"]))
-    expect extracted("2 --mate R1.fq") == CommandResult { stdout: "@r2/1\nACGT\n+\n@III\n" }
-  })
-}
-
-// The fast read has its own comparison of names, for records that aren't near a file's end.
-test "two names get the model's answer wherever they are, in a plan and in a stream"
-    with scenarios {
-  (stem, comment) = each(("r/", ""), ("r/", " c"), ("r.", "\tc"), ("r_", ""), ("r", ""))
-  (before, after) = each((0, 40), (10, 0), (10, 10), (10, 40))
-  (start, end) = (records_named(["x"]).repeat(before), records_named(["x"]).repeat(after))
-  with_tool(() => {
-    for (last, mate_last) in [(1, 1), (1, 2), (2, 1), (2, 2), (2, 3), (3, 1)] {
-      (name, mate_name) = ("{stem}{last}{comment}", "{stem}{mate_last}{comment}")
-      text = start + records_named([name]) + end
-      write_file("R1.fq", text)
-      write_file("R2.fq", start + records_named([mate_name]) + end)
-      write_file("plan.tsv", table_of([pair_columns, "1 0 {text.size} 0 {text.size}"]))
-      for run in [run_command("-n 2 R1.fq R2.fq"), extracted("1 R1.fq R2.fq")] {
-        if model_are_mates(name, mate_name) {
-          expect run.exit_code == 0
-        } else {
-          expect run.exit_code == 1 and run.stdout == ""
-          expect run.stderr.contains("swapped") == model_are_mates(mate_name, name)
-        }
-      }
-    }
-  })
-}
-
-const first_names_differ = "the files aren't in step: the names at bytes 0 and 0 aren't a pair"
-
-test "the wrong MATES is refused for its first name, though a later record is damaged"
-    with scenarios {
-  with_tool(() => {
-    write_file("R1.fq", records_named(["a1/1", "a2/1", "a3/1"]))
-    write_file("R2.fq", records_named(["b1/2", "b2/2", "b\0/2"]))
-    expect run_command("-n 2 R1.fq R2.fq") == refusal(1, first_names_differ)
-  })
-}
-
-test "a damaged first record isn't taken for the wrong MATES" with scenarios {
-  with_tool(() => {
-    write_file("R1.fq", records_named(["a1/1", "a2/1", "a3/1"]))
-    write_file("R2.fq", records_named(["a\0/2", "a2/2", "a3/2"]))
-    expect run_command("-n 2 R1.fq R2.fq")
-      == refusal(1, "\"R2.fq\": bytes 0 to 6: it doesn't start with a four-line FASTQ record")
-  })
-}
-
-// A file that starts with this record. If it's compressed, the rest isn't in the record's blocks,
-// and is damaged once it has been packed.
-data Start { record: Record, sizes: List<u8>?, rest: Sample, changes: Changes }
-
-fn Start.file(self, suffix: Str) -> List<u8> {
-  rest = @rest.text()
-  first = Sample { records: [@record], has_crlf: @rest.has_crlf }.text(suffix)
-  sizes = @sizes else return concat([first, @changes.apply(rest)])
-  concat([packed(first, sizes), samples.damaged(packed(rest), [@changes.damage])])
-}
-
-test "first names that aren't a pair are refused, whatever follows them" (
-  starts: (Start, Start),
-  are_swapped: Bool,
-) with scenarios {
-  with_tool(() => {
-    write_file("R1.fq", starts.0.file("/2"))
-    write_file("R2.fq", starts.1.file(if are_swapped { "/1" } else { "/3" }))
-    run = run_command("-n 2 R1.fq R2.fq")
-    expect if are_swapped {
-      is_refused_as_swapped(run)
-    } else {
-      run == refusal(1, first_names_differ)
-    }
-  })
-}
-
-test "first names are blamed only if both their records are valid" (
-  record: Record,
-  damage: Damage,
-  sizes: List<u8>?,
-) with scenarios {
-  text = samples.damaged(Sample { records: [record] }.text(), [damage])
-  first_lines = text[..search.skip_lines(text, 4) else text.size]
-  with_tool(() => {
-    write_file("a.fq", stored(text, sizes))
-    for operands in ["a.fq reads.fq", "reads.fq a.fq"] {
-      is_other_record =
-        model_names(first_lines) is some([name]) and not model_are_mates(name, "@r1")
-      expect (run_command("-n 1 {operands}") == refusal(1, first_names_differ)) == is_other_record
-    }
-  })
-}
-
-test "quality lines that look like a name, a separator or DNA don't mislead a cut" with scenarios {
-  with_tool(() => {
-    write_file(
-      "a.fq",
-      "@r1\nACGT\n+\n@III\n@r2\nACGTACGT\n+\n@r9IIIII\n@r3\nAC\n+\n+@\n"
-        + "@r4\nACGTAC\n+\n@@@@@@\n@r5\nACGT\n+\nACGT\n",
-    )
-    expect run_command("-n 3 a.fq")
-      == CommandResult { stdout: table_of(["shard start end", "1 0 40", "2 40 72", "3 72 88"]) }
-  })
-}
-
-test "an empty pair gets a plan with no shards" with scenarios {
-  with_tool(() => {
-    write_file("R1.fq", "")
-    write_file("R2.fq", "")
-    expect run_command("-n 4 R1.fq R2.fq") == CommandResult {
-      stdout: table_of([pair_columns]),
-      stderr: "shardplan: the records fill only 0 of the 4 shards\n",
-    }
-  })
-}
-
 test "one file's damage that's far from every cut is seen only with --verify" with scenarios {
   with_tool(() => {
     write_file("a.fq", "{four_records}@r5\nAC7T\n+\n@III\n{four_records}")
@@ -1457,34 +1069,6 @@ test "one file's damage that's far from every cut is seen only with --verify" wi
       == CommandResult { stdout: table_of(["shard start end", "1 0 144"]) }
     expect run_command("-n 1 --verify a.fq")
       == refusal(1, "\"a.fq\": line 18: the DNA has something other than letters and dots")
-  })
-}
-
-test "a MATES that has lost its last record gets no plan" with scenarios {
-  with_pair(() => {
-    write_file("R2.fq", second_mates[..66])
-    expect run_command("-n 2 R1.fq R2.fq")
-      == refusal(1, "the files aren't in step: they have 4 and 3 records")
-  })
-}
-
-test "a refusal says where names are swapped: first, beside a cut, far from one or in a shard"
-    with scenarios {
-  why = "READS has the 2, and MATES the 1"
-  with_pair(() => {
-    expect run_command("-n 1 R2.fq R1.fq")
-      == refusal(1, "the names at bytes 0 and 0 are swapped: {why}")
-
-    write_file("R1.fq", first_mates + records_named(["r5/2"]) + first_mates)
-    write_file("R2.fq", second_mates + records_named(["r5/1"], "ACGTAC") + second_mates)
-    expect run_command("-n 2 R1.fq R2.fq")
-      == refusal(1, "the names at bytes 72 and 88 are swapped: {why}")
-    expect run_command("-n 1 R1.fq R2.fq")
-      == refusal(1, "\"R2.fq\": line 17: this name and its mate's are swapped: {why}")
-
-    write_file("plan.tsv", table_of([pair_columns, "1 0 162 0 198"]))
-    expect extracted("1 R1.fq R2.fq")
-      == refusal(1, "the shards of R1.fq and R2.fq have swapped names: {why}")
   })
 }
 
