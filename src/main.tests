@@ -1,518 +1,18 @@
 // These tests run the real main on a simulated machine, and try its command line. Those in scenes/
 // run it in the same way, with a file for each subject.
-import gzip
-import sim
-import server/scenarios { CommandResult, main_host, run_command, start_command, write_file }
-import ./packed_samples { bad_checksum_file, block_of, five_block_file, packed, pieces_of }
+import server/scenarios { CommandResult, run_command, start_command, write_file }
+import ./packed_samples { bad_checksum_file, block_of, five_block_file, packed }
 import ./samples {
   Damage, FewShards, PairSample, Record, Sample, four_records, model_are_mates, model_names,
 }
 import ./scenes/helpers {
-  Changes, bad_block_at, blank_lines_in, blank_lines_in_text, damaged_block, extracted, first_mates,
-  is_refused_as_swapped, last_block_has_text, model_cuts, model_identifiers, not_records,
-  pair_columns, refusal, save_plan, second_mates, stored, table_of, with_pair, wrong_end,
+  bad_block_at, damaged_block, extracted, first_mates, is_refused_as_swapped, last_block_has_text,
+  model_cuts, not_records, pair_columns, refusal, save_plan, second_mates, stored, table_of,
+  with_pair, wrong_end,
 }
 
 pub fn with_tool(scene: fn()) {
   scenarios.run(main, autostart: false, files: [("reads.fq", four_records)], scene)
-}
-
-test "a damaged file gets no plan" with scenarios {
-  with_tool(() => {
-    write_file("a.fq", ">chr1\nACGT\n")
-    expect run_command("-n 2 a.fq")
-      == refusal(1, "\"a.fq\": bytes 0 to 6: it doesn't start with a four-line FASTQ record")
-
-    write_file("a.fq", four_records[..61])
-    expect run_command("-n 1 a.fq") == refusal(
-      1,
-      "\"a.fq\": bytes 32 to 61: it doesn't end with a whole record, and may have been cut short",
-    )
-
-    write_file("a.fq", four_records.replace("@r3\n", ""))
-    expect run_command("-n 2 a.fq") == refusal(
-      1,
-      "\"a.fq\": bytes 0 to 37: there's no certain boundary for a cut, since the records there are damaged",
-    )
-  })
-}
-
-test "--verify finds what's wrong far from every cut" with scenarios {
-  good = four_records.repeat(5)
-  with_tool(() => {
-    write_file("good.fq", good)
-    write_file("a.fq", "{four_records}@r1\nACGT\n+\n@II\n{good[80..]}")
-    expect run_command("-n 1 --verify a.fq")
-      == refusal(1, "\"a.fq\": line 20: the DNA and its quality scores differ in length")
-
-    for operands in ["a.fq good.fq", "good.fq a.fq"] {
-      expect run_command("-n 1 --verify {operands}") == run_command("-n 1 --verify a.fq")
-    }
-
-    write_file("a.fq", "{four_records}@r9{good[67..]}")
-    expect run_command("-n 1 --verify good.fq a.fq")
-      == refusal(1, "\"a.fq\": line 17: this name and its mate's aren't a pair")
-  })
-}
-
-test "zeros from inside one name to inside the next get no plan" with scenarios {
-  with_tool(() => {
-    write_file("a.fq", concat([four_records[..18], List.filled(16, u8(0)), four_records[34..]]))
-    expect run_command("-n 2 --verify a.fq") == refusal(
-      1,
-      "\"a.fq\": bytes 0 to 36: there's no certain boundary for a cut, since the records there are damaged",
-    )
-  })
-}
-
-// A block of zeros takes the place of some line ends, so the file also seems to be out of step.
-test "zeros in either file of a pair are reported with their file and line" with scenarios {
-  good = four_records.repeat(5)
-  start = each(144..160)
-  with_tool(() => {
-    write_file("good.fq", good)
-    for size in [1, 16, 21] {
-      write_file("a.fq", concat([good[..start], List.filled(size, u8(0)), good[start + size..]]))
-      alone = run_command("-n 1 --verify a.fq")
-      line = good[..start].count("\n") + 1
-      expect alone.exit_code == 1 and alone.stderr.contains("\"a.fq\": line {line}: ")
-      for operands in ["a.fq good.fq", "good.fq a.fq"] {
-        expect run_command("-n 1 {operands}") == alone
-      }
-    }
-  })
-}
-
-test "a control byte in a name is reported even if the counts of records differ too"
-    with scenarios {
-  with_tool(() => {
-    write_file("a.fq", "{four_records}@r1\u{1}{four_records[3..]}{four_records}")
-    expect run_command("-n 1 reads.fq a.fq") == refusal(
-      1,
-      "\"a.fq\": line 17: a name or a separator can't hold a zero, or any other byte below 32 but a tab",
-    )
-  })
-}
-
-test "a control byte in a separator or a comment gets no plan" with scenarios {
-  with_tool(() => {
-    write_file("R1.fq", "@r1/1\nACGT\n+\n@III\n@r2/1\nACGT\n+\n@III\n@r3/1\nACGT\n+\n@III\n")
-    write_file(
-      "R2.fq",
-      "@r1/2\nACGT\n+\n@III\n@r2/2\nACGT\n+r2\u{1f}/2\n@III\n@r3/2\nACGT\n+\n@III\n",
-    )
-    expect run_command("-n 2 R1.fq R2.fq") == refusal(
-      1,
-      "\"R2.fq\": bytes 18 to 59: it doesn't end with a whole record, and may have been cut short",
-    )
-
-    write_file("a.fq", "@r1 lane\r1\nACGT\n+\n@III\n@r2\nACGT\n+\n@III\n")
-    expect run_command("-n 1 a.fq")
-      == refusal(1, "\"a.fq\": bytes 0 to 11: it doesn't start with a four-line FASTQ record")
-  })
-}
-
-test "--verify gives a plan for just the files that the model accepts" (
-  sample: Sample,
-  damage: (Damage?, Damage?),
-) with scenarios {
-  first = samples.damaged(sample.text(" 1"), [damage.0])
-  second = samples.damaged(sample.text(" 2"), [damage.1])
-  is_valid = model_names(first) is not none
-  are_pairs = is_valid and model_identifiers(first) == model_identifiers(second)
-  with_tool(() => {
-    write_file("1.fq", first)
-    write_file("2.fq", second)
-    for (operands, is_accepted) in [("1.fq", is_valid), ("1.fq 2.fq", are_pairs)] {
-      run = run_command("-n 3 --verify {operands}")
-      if is_accepted {
-        expect run.exit_code == 0 and run == run_command("-n 3 {operands}")
-      } else {
-        expect run.exit_code == 1 and run.stdout == ""
-      }
-    }
-  })
-}
-
-test "blank lines after the last record are reported with the size to cut to" with scenarios {
-  with_tool(() => {
-    write_file("a.fq", "{four_records}\n")
-    expect run_command("-n 2 a.fq") == refusal(1, blank_lines_in("a.fq", 64))
-
-    write_file("R1.fq", "@r1/1\nACGT\n+\n@III\n@r2/1\nACGT\n+\n@III\n")
-    write_file(
-      "R2.fq",
-      "@r1/2\r\nACGT\r\n+\r\n@III\r\n@r2/2\r\nACGT\r\n+\r\n@III\r\n" + "\r\n".repeat(4),
-    )
-    expect run_command("-n 2 R1.fq R2.fq") == refusal(1, blank_lines_in("R2.fq", 44))
-
-    write_file("a.fq", "\n\r\n")
-    expect run_command("-n 2 a.fq") == refusal(1, blank_lines_in("a.fq", 0))
-  })
-}
-
-test "an empty quality line is part of its record" with scenarios {
-  with_tool(() => {
-    write_file("a.fq", "@r1\nACGT\n+\n@III\n@r2\n\n+\n\n")
-    expect run_command("-n 2 --verify a.fq")
-      == CommandResult { stdout: "shard\tstart\tend\n1\t0\t16\n2\t16\t24\n" }
-
-    write_file("a.fq", "@r1\nACGT\n+\n@III\n@r2\n\n+\n\n\n")
-    expect run_command("-n 2 --verify a.fq") == refusal(1, blank_lines_in("a.fq", 24))
-  })
-}
-
-test "an incomplete record is still called that, even before a blank line" with scenarios {
-  with_tool(() => {
-    write_file("a.fq", "@r1\nACGT\n+\n@III\n@r2\nACGT\n\n")
-    expect run_command("-n 1 a.fq") == refusal(
-      1,
-      "\"a.fq\": bytes 0 to 26: it doesn't end with a whole record, and may have been cut short",
-    )
-  })
-}
-
-// Returns the message for the files, if blank lines are all that's wrong with them.
-fn model_blank_lines(files: [(Str, List<u8>)]) -> Text? {
-  var messages = List<Text>(), identifiers = List<List<List<u8>>?>()
-  for (name, file) in files {
-    size = try samples.model_valid_size(file)
-    identifiers.push_unique(model_identifiers(file[..size]))
-    if size < file.size { messages.push(blank_lines_in(name, size)) }
-  }
-
-  if identifiers.size == 1 and messages.size > 0 { messages.join("; ") } else { none }
-}
-
-test "blank lines are blamed just when cutting them off repairs the files" (
-  sample: Sample,
-  changes: (Changes, Changes),
-  shards: FewShards,
-) with scenarios {
-  first = ("1.fq", changes.0.apply(sample.text(" 1")))
-  second = ("2.fq", changes.1.apply(sample.text(" 2")))
-  with_tool(() => {
-    write_file("1.fq", first.1)
-    write_file("2.fq", second.1)
-    if model_blank_lines([first]) is some(message) {
-      expect run_command("-n {shards} 1.fq") == refusal(1, message)
-      expect run_command("-n {shards} --verify 1.fq") == refusal(1, message)
-    } else {
-      expect not run_command("-n {shards} --verify 1.fq").stderr.contains("blank")
-    }
-
-    run = run_command("-n {shards} 1.fq 2.fq")
-    if model_blank_lines([first, second]) is some(message) {
-      expect run == refusal(1, message)
-    } else {
-      expect not run.stderr.contains("blank")
-    }
-  })
-}
-
-test "blank lines don't hide other damage, or take the blame for it" with scenarios {
-  good = four_records.repeat(5)
-  other = each("{four_records}@r1\nACGT\n+\n@II\n{good[80..]}", good[16..], good[..good.size - 16])
-  command = each("-n 1 --verify a.fq good.fq", "-n 1 good.fq a.fq")
-  with_tool(() => {
-    write_file("good.fq", good)
-    write_file("a.fq", other)
-    without_blank_lines = run_command(command)
-    expect without_blank_lines.exit_code == 1
-
-    write_file("a.fq", "{other}\n")
-    expect run_command(command) == without_blank_lines
-    write_file("good.fq", "{good}\n")
-    expect run_command(command) == without_blank_lines
-  })
-}
-
-test "a file that's cut anywhere in a record isn't said to end in blank lines" with scenarios {
-  last = each("@r\nAC\n+\n+I\n", "@r\r\nA\r\n+\r\n@\r\n")
-  blank_lines = each("\n", "\r\n\r\n", "\n\n\n\n")
-  with_tool(() => {
-    for kept in 1..last.trim_end().size {
-      write_file("a.fq", four_records + last[..kept] + blank_lines)
-      run = run_command("-n 1 a.fq")
-      expect run.exit_code == 1 and run.stderr.contains("may have been cut short")
-    }
-  })
-}
-
-test "a compressed file's plan has each shard's block and skip" with scenarios {
-  with_tool(() => {
-    write_file("b.gz", five_block_file)
-    expect run_command("-n 4 b.gz") == CommandResult {
-      stdout: table_of([
-        "shard start end block skip",
-        "1 0 16 0 0",
-        "2 16 32 0 16",
-        "3 32 48 122 0",
-        "4 48 64 122 16",
-      ]),
-    }
-
-    expect run_command("-n 2 reads.fq b.gz") == CommandResult {
-      stdout: table_of([
-        "shard start end mate_start mate_end mate_block mate_skip",
-        "1 0 32 0 32 0 0",
-        "2 32 64 32 64 122 0",
-      ]),
-    }
-  })
-}
-
-// Adds a block and a skip to each row of a table, for the offset that's in this column.
-fn model_with_positions(plan: Str, column: Size, prefix: Str, pieces: [List<u8>]) -> Text {
-  rows = plan.lines()
-  var extended = "{rows[0]}\t{prefix}block\t{prefix}skip\n"
-  for row in rows[1..] {
-    var block = 0, skip = row.split('\t').get(column)?.to_int() else panic("it's a number")
-    for piece in pieces {
-      if skip < piece.size { break }
-      (block, skip) = (block + block_of(piece).size, skip - piece.size)
-    }
-
-    extended.add("{row}\t{block}\t{skip}\n")
-  }
-
-  extended
-}
-
-test "compressed files get the plan or the refusal that their text does" (
-  sample: Sample,
-  damage: (Damage?, Damage?),
-  sizes: (List<u8>?, List<u8>?),
-  shards: FewShards,
-) with scenarios {
-  first = samples.damaged(sample.text(" 1"), [damage.0])
-  second = samples.damaged(sample.text(" 2 comment"), [damage.1])
-  with_tool(() => {
-    for operands in ["1.fq", "--verify 1.fq", "1.fq 2.fq"] {
-      write_file("1.fq", first)
-      write_file("2.fq", second)
-      plain = run_command("-n {shards} {operands}")
-      var expected = copy plain.stdout
-      if plain.exit_code == 0 and sizes.0 is some(block_sizes) {
-        expected = model_with_positions(expected, 1, "", pieces_of(first, block_sizes))
-      }
-
-      if plain.exit_code == 0 and operands.contains("2.fq") and sizes.1 is some(block_sizes) {
-        expected = model_with_positions(expected, 3, "mate_", pieces_of(second, block_sizes))
-      }
-
-      var message = copy plain.stderr
-      for (name, text, block_sizes) in [("1.fq", first, sizes.0), ("2.fq", second, sizes.1)] {
-        write_file(name, stored(text, block_sizes))
-        if block_sizes is not none and samples.model_valid_size(text) is some(size) {
-          message = message.replace(blank_lines_in(name, size), blank_lines_in_text(name))
-        }
-      }
-
-      expect run_command("-n {shards} {operands}")
-        == CommandResult { exit_code: plain.exit_code, stdout: expected, stderr: message }
-    }
-  })
-}
-
-test "a plain file that begins with just gzip's first byte isn't taken for a compressed one"
-    with scenarios {
-  with_tool(() => {
-    write_file("a.fq", "\u{1f}" + each("", four_records))
-    run = run_command("-n 1 a.fq")
-    expect run.exit_code == 1
-      and run.stderr.contains("it doesn't start with a four-line FASTQ record")
-  })
-}
-
-test "blank lines in compressed text get no size to cut to" with scenarios {
-  with_tool(() => {
-    write_file("a.fq", "{four_records}\n")
-    write_file("b.gz", packed("{four_records}\r\n\n", [65]))
-    expect run_command("-n 2 b.gz") == refusal(1, blank_lines_in_text("b.gz"))
-    expect run_command("-n 2 a.fq b.gz")
-      == refusal(1, "{blank_lines_in("a.fq", 64)}; {blank_lines_in_text("b.gz")}")
-  })
-}
-
-test "a compressed file gets no plan if it's cut short, damaged or not all BGZF" with scenarios {
-  with_tool(() => {
-    write_file("b.gz", five_block_file[..94])
-    expect run_command("-n 1 b.gz") == bad_block_at(51, last_block_has_text)
-
-    write_file("b.gz", bad_checksum_file)
-    expect run_command("-n 1 --verify b.gz") == bad_block_at(122, damaged_block)
-
-    write_file("b.gz", concat([five_block_file, gzip.compress(four_records), five_block_file]))
-    expect run_command("-n 1 b.gz") == bad_block_at(
-      213,
-      "it's compressed with gzip but isn't BGZF, so unpack the file and compress it with bgzip",
-    )
-  })
-}
-
-test "a block far from every cut is unpacked just with --verify or MATES" with scenarios {
-  side = packed(four_records.repeat(40))
-  with_tool(() => {
-    write_file("a.fq", four_records.repeat(81))
-    write_file("b.gz", concat([side, bad_checksum_file, side]))
-    expect run_command("-n 1 b.gz").exit_code == 0
-    for operands in ["--verify b.gz", "a.fq b.gz", "b.gz a.fq"] {
-      expect run_command("-n 1 {operands}") == bad_block_at(side.size + 122, damaged_block)
-    }
-  })
-}
-
-test "--verify names the block in which a bit has changed" with scenarios {
-  (start, end) = each((51, 94), (94, 122), (122, 185), (185, 213))
-  with_tool(() => {
-    for at in start..end {
-      // Nothing depends on a header's time, level or system.
-      if at - start is 4..=9 { continue }
-
-      write_file("b.gz", concat([
-        five_block_file[..at],
-        [five_block_file[at] ^ 1],
-        five_block_file[at + 1..],
-      ]))
-      run = run_command("-n 1 --verify b.gz")
-      expect run.exit_code == 1 and run.stdout == ""
-      expect run.stderr.contains("\"b.gz\": the block at byte {start}: ")
-    }
-  })
-}
-
-// Runs the command once for each of its file operations from `first` on, and rewrites the file just
-// before that one.
-fn runs_with_rewrite(
-  command: Str,
-  first: Int,
-  file: Str,
-  original: [u8],
-  rewritten: [u8],
-) -> List<CommandResult> {
-  var runs = List<CommandResult>()
-  loop {
-    write_file(file, original)
-    (run, change) = sim.pause_at_file_operation(
-      first + runs.size,
-      1m,
-      () => run_command(command),
-      _ => write_file(file, rewritten),
-    )
-
-    if change is none { return runs }
-    runs.push(run)
-  }
-}
-
-// What the file then holds is more records, no whole record, or records at other offsets.
-test "a file that changes during the run gets no plan, and isn't called damaged" with scenarios {
-  changed = each("reads.fq", "2.fq")
-  command = each("-n 2 reads.fq 2.fq", "-n 2 --verify reads.fq 2.fq")
-  rewritten = each(four_records.repeat(2), "@r", "@{four_records}")
-  with_tool(() => {
-    write_file("2.fq", four_records)
-    first_read = 5  // Before it, each file is opened and has its size taken.
-    var runs = runs_with_rewrite(command, first_read, changed, four_records, rewritten)
-
-    // The last four operations check MATES, when READS has already had its last check.
-    if changed == "reads.fq" {
-      expect runs.split_off(runs.size - 4).all(run => run.exit_code == 0)
-    }
-
-    expect runs.size > 4
-    for run in runs {
-      expect run == refusal(2, "\"{changed}\": it has changed since it was read")
-    }
-  })
-}
-
-// The offset would be that of the old contents, and a cut there could lose records.
-test "a file that changes during the run isn't said to end in blank lines" with scenarios {
-  rewritten = each(four_records.repeat(2), "{four_records}\n\n", "@r")
-  with_tool(() => {
-    runs = runs_with_rewrite("-n 2 --verify reads.fq", 3, "reads.fq", "{four_records}\n", rewritten)
-    expect runs.size > 4
-    for run in runs {
-      expect run == refusal(2, "\"reads.fq\": it has changed since it was read")
-    }
-  })
-}
-
-// The search at the file's end first reads its last 1,024 bytes, which begin with the DNA. It reads
-// further back to find where that line starts, and then reads the line's first byte again.
-test "a line that changes between two reads of it is reported as a change" with scenarios {
-  record = "@r\n{"A".repeat(510)}\n+\n{"I".repeat(510)}\n"
-  start = record.repeat(20)
-  with_tool(() => {
-    runs = runs_with_rewrite("-n 1 reads.fq", 3, "reads.fq", start + record, "{start}@r\n@{record}")
-    expect runs.size > 4
-    for run in runs {
-      expect run == refusal(2, "\"reads.fq\": it has changed since it was read")
-    }
-  })
-}
-
-test "whatever a file is rewritten with, the run reports a change" (
-  sample: Sample,
-  damage: List<Damage?>,
-  is_pair: Bool,
-) with scenarios {
-  original = sample.text().repeat(3)
-  command = if is_pair { "-n 3 1.fq reads.fq" } else { "-n 3 --verify reads.fq" }
-  first_read = if is_pair { 5 } else { 3 }
-  with_tool(() => {
-    write_file("1.fq", original)
-    for run in runs_with_rewrite(
-      command,
-      first_read,
-      "reads.fq",
-      original,
-      samples.damaged(original, damage),
-    ) {
-      expect run == refusal(2, "\"reads.fq\": it has changed since it was read")
-    }
-  })
-}
-
-test "a compressed file that changes during the run isn't called damaged" with scenarios {
-  rewritten = each(packed(four_records), copy five_block_file[..100], copy four_records.bytes)
-  with_tool(() => {
-    runs = runs_with_rewrite("-n 2 --verify b.gz", 3, "b.gz", five_block_file, rewritten)
-    expect runs.size > 4
-    for run in runs {
-      expect run == refusal(2, "\"b.gz\": it has changed since it was read")
-    }
-  })
-}
-
-test "a disk that fails at any point gets no plan" with scenarios {
-  command = each(
-    "-n 2 reads.fq",
-    "-n 2 reads.fq 2.fq",
-    "-n 2 --verify reads.fq 2.fq",
-    "-n 2 blank.fq 2.fq",
-    "-n 2 b.gz",
-    "-n 2 reads.fq b.gz",
-  )
-  with_tool(() => {
-    write_file("2.fq", four_records)
-    write_file("b.gz", five_block_file)
-    write_file("blank.fq", "{four_records}\n")
-    var calls_before = 0
-    loop {
-      main_host().edit_disk(disk => { disk.failing_calls = [calls_before] })
-      run = run_command(command)
-      has_failed = main_host().edit_disk(disk => disk.failing_calls.is_empty())
-      if not has_failed { break }
-
-      expect run.exit_code == 2 and run.stdout == ""
-      calls_before += 1
-    }
-
-    expect calls_before > 2
-  })
 }
 
 test "a wrong command line or an unreadable file exits with 2" with scenarios {
@@ -713,47 +213,6 @@ test "a block or a skip that doesn't fit the file gets no output" with scenarios
     ]))
     run = extracted("2 b.gz")
     expect run.exit_code == 1 and run.stdout == "" and run.stderr.contains("b.gz")
-  })
-}
-
-test "a file that changes while it's extracted is reported, before or after the output"
-    with scenarios {
-  original = each(copy four_records.bytes, copy five_block_file)
-  rewritten = each(packed(four_records), concat(["@", four_records]))
-  with_tool(() => {
-    write_file("a.fq", original)
-    save_plan("-n 2 a.fq")
-    first_read = 10  // Before it, the plan is read and checked, and the file has its size taken.
-    runs =
-      runs_with_rewrite("--plan plan.tsv --extract 2 a.fq", first_read, "a.fq", original, rewritten)
-    expect runs.size > 8
-    for index, run in runs {
-      expect run.exit_code == 2
-        and run.stderr == "shardplan: \"a.fq\": it has changed since it was read\n"
-
-      // The last five operations are the read for the output, and the four of the last check.
-      if index < runs.size - 5 { expect run.stdout == "" }
-    }
-  })
-}
-
-test "a disk that fails at any point of an extraction exits with 2" with scenarios {
-  file = each("reads.fq", "--mate b.gz", "reads.fq b.gz")
-  with_tool(() => {
-    write_file("b.gz", five_block_file)
-    save_plan("-n 2 reads.fq b.gz")
-    var calls_before = 0
-    loop {
-      main_host().edit_disk(disk => { disk.failing_calls = [calls_before] })
-      run = extracted("2 {file}")
-      has_failed = main_host().edit_disk(disk => disk.failing_calls.is_empty())
-      if not has_failed { break }
-
-      expect run.exit_code == 2
-      calls_before += 1
-    }
-
-    expect calls_before > 8
   })
 }
 
@@ -1025,50 +484,6 @@ test "either file of a pair has to be compressed just if it was when it was plan
     write_file(file, text)
     expect extracted("1 R1.fq R2.fq")
       == refusal(1, "\"{file}\": it isn't compressed, but the plan is for a compressed file")
-  })
-}
-
-test "a file of a pair that changes while it's extracted is the one that's reported"
-    with scenarios {
-  changed = each("reads.fq", "2.fq")
-  original = each(copy four_records.bytes, copy five_block_file)
-  rewritten = each(
-    packed(four_records),
-    concat(["@", four_records]),
-    copy four_records.replace("r", "s").repeat(2).bytes,
-  )
-  with_tool(() => {
-    write_file("2.fq", four_records)
-    write_file(changed, original)
-    save_plan("-n 2 reads.fq 2.fq")
-    first_read = 12  // Before it, the plan is read and checked, and each file has its size taken.
-    command = "--plan plan.tsv --extract 2 reads.fq 2.fq"
-    var runs = runs_with_rewrite(command, first_read, changed, original, rewritten)
-
-    // The last four operations check MATES, when READS has already had its last check.
-    if changed == "reads.fq" {
-      expect runs.split_off(runs.size - 4).all(run => run.exit_code == 0)
-    }
-
-    expect runs.size > 12
-    for index, run in runs {
-      expect run.exit_code == 2
-        and run.stderr == "shardplan: \"{changed}\": it has changed since it was read\n"
-
-      // After a file's check come two reads for the output, and four operations for each of two
-      // checks.
-      if index < runs.size - 10 { expect run.stdout == "" }
-    }
-  })
-}
-
-test "one file's damage that's far from every cut is seen only with --verify" with scenarios {
-  with_tool(() => {
-    write_file("a.fq", "{four_records}@r5\nAC7T\n+\n@III\n{four_records}")
-    expect run_command("-n 1 a.fq")
-      == CommandResult { stdout: table_of(["shard start end", "1 0 144"]) }
-    expect run_command("-n 1 --verify a.fq")
-      == refusal(1, "\"a.fq\": line 18: the DNA has something other than letters and dots")
   })
 }
 
