@@ -8,7 +8,8 @@ import time
 from pathlib import Path
 
 sys.path.insert(0, str(Path(__file__).resolve().parent.parent / "test"))
-from large_pair import changed, chunk, chunk_records, chunk_texts, run, with_digit, with_neighbors_exchanged, write
+from helpers.large_pair import changed, chunk, chunk_records, chunk_texts, with_digit, with_neighbors_exchanged, write
+from helpers.program import output, refusal
 
 count = 2000
 reads, mates = chunk_texts(count, 1), chunk_texts(count, 2)
@@ -22,12 +23,12 @@ def seconds(arguments, message=None):
     times = []
     for _ in range(3):
         start = time.monotonic()
-        result = run(200, *arguments)
-        times.append(time.monotonic() - start)
         if message is None:
-            assert result.returncode == 0, result
+            output("-n", 200, *arguments)
         else:
-            assert (result.returncode, result.stdout) == (1, "") and message in result.stderr, result
+            printed = refusal("-n", 200, *arguments)
+            assert message in printed, printed
+        times.append(time.monotonic() - start)
     return min(times)
 
 

@@ -1,25 +1,15 @@
 #!/usr/bin/env python3
 """Runs the built program, $PROGRAM, on large files whose blocks zlib has compressed."""
 import bisect
-import os
 import random
-import resource
 import shutil
 import signal
-import struct
 import subprocess
-import sys
-import zlib
 
-program = os.environ["PROGRAM"]
+from helpers.bgzf import block_of
+from helpers.program import check_memory, command, output, plan, refusal
+
 rng = random.Random(1)
-
-
-def block_of(text, level=1):
-    packer = zlib.compressobj(level, zlib.DEFLATED, -15)
-    data = packer.compress(text) + packer.flush()
-    header = b"\x1f\x8b\x08\x04\0\0\0\0\0\xff\x06\0BC\x02\0" + struct.pack("<H", len(data) + 25)
-    return header + data + struct.pack("<II", zlib.crc32(text), len(text))
 
 
 def write_compressed(path, text):
@@ -36,27 +26,16 @@ def write_compressed(path, text):
     return starts, offsets
 
 
-def run(*arguments):
-    return subprocess.run([program, *map(str, arguments)], capture_output=True, timeout=50)
-
-
 def save_plan(*arguments):
-    result = run(*arguments)
-    assert result.returncode == 0, result
-    with open("plan.tsv", "wb") as file:
-        file.write(result.stdout)
-    return [[int(cell) for cell in line.split(b"\t")] for line in result.stdout.splitlines()[1:]]
+    return plan(*arguments, save_as="plan.tsv")
 
 
 def start_extracting(number, *arguments):
-    command = [program, "--plan", "plan.tsv", "--extract", str(number), *arguments]
-    return subprocess.Popen(command, stdout=subprocess.PIPE)
+    return subprocess.Popen(command("--plan", "plan.tsv", "--extract", number, *arguments), stdout=subprocess.PIPE)
 
 
 def extracted(number, *arguments):
-    result = run("--plan", "plan.tsv", "--extract", number, *arguments)
-    assert result.returncode == 0, result.stderr
-    return result.stdout
+    return output("--plan", "plan.tsv", "--extract", number, *arguments)
 
 
 def huge_shard():
@@ -78,9 +57,7 @@ def huge_shard():
         assert all(job.stdout.read(len(text)) == text for _ in range(2 * count))
         assert job.stdout.read() == b"" and job.wait() == 0
 
-    peak = resource.getrusage(resource.RUSAGE_CHILDREN).ru_maxrss
-    peak *= 1 if sys.platform == "darwin" else 1024
-    assert peak < 32 << 20, f"it took {peak >> 20} MB"
+    check_memory("a huge shard")
 
     with start_extracting(1, "huge.gz") as job:
         job.stdout.close()
@@ -126,8 +103,7 @@ def pair(count, longest):
         assert b"".join(extracted(number, first, second) for number in numbers) == stream
 
     # A bad block that's megabytes into a shard still stops all of its output.
-    save_plan("-n", 1, "1.gz", "2.gz")
-    os.replace("plan.tsv", "pair.tsv")
+    plan("-n", 1, "1.gz", "2.gz", save_as="pair.tsv")
     save_plan("-n", 1, "2.gz")
     offset, _ = position(mate_blocks, len(mates) // 2)
     with open("2.gz", "r+b") as file:
@@ -139,9 +115,8 @@ def pair(count, longest):
         ["--plan", "plan.tsv", "--extract", 1],
         ["--plan", "pair.tsv", "--extract", 1, "1.gz"],
     ):
-        result = run(*arguments, "2.gz")
-        assert (result.returncode, result.stdout) == (1, b""), arguments
-        assert b'"2.gz": the block at byte %d:' % offset in result.stderr, result
+        message = refusal(*arguments, "2.gz")
+        assert f'"2.gz": the block at byte {offset}:' in message, (arguments, message)
 
 
 huge_shard()

@@ -3,7 +3,8 @@
 import bisect
 import os
 import random
-import subprocess
+
+from helpers.program import plan, refusal
 
 rng = random.Random(1)
 dna = bytes(rng.choices(b"ACGTN", k=1 << 20))
@@ -22,18 +23,6 @@ def write(path, records):
         for text in records:
             boundaries.append(boundaries[-1] + file.write(text))
     return boundaries
-
-
-def plan(*arguments):
-    command = [os.environ["PROGRAM"], *map(str, arguments)]
-    output = subprocess.run(command, stdout=subprocess.PIPE, check=True, timeout=50).stdout
-    return [[int(cell) for cell in line.split(b"\t")] for line in output.splitlines()[1:]]
-
-
-def refusal(*arguments):
-    run = subprocess.run([os.environ["PROGRAM"], *map(str, arguments)], capture_output=True, timeout=50)
-    assert (run.returncode, run.stdout) == (1, b"")
-    return run.stderr.decode()
 
 
 def expected_plan(shards, *files):

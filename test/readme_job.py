@@ -8,6 +8,8 @@ import re
 import subprocess
 from pathlib import Path
 
+from helpers.program import program
+
 readme = (Path(__file__).resolve().parent.parent / "README.md").read_text()
 
 
@@ -37,7 +39,7 @@ def run_job():
 
 write_script("job.sh", re.search(r"#!.*\n# job\.sh\n[^`]*", readme).group())
 os.mkdir("commands")
-os.symlink(os.path.abspath(os.environ["PROGRAM"]), "commands/shardplan")
+os.symlink(program, "commands/shardplan")
 write_script("commands/bwa", '#!/bin/sh\n[ "$*" = "mem -p ref.fa -" ] && cat\n')
 write_script("commands/sbatch", '#!/bin/sh\necho "$*" >> submitted\n')
 

@@ -5,7 +5,8 @@ import os
 import sys
 from pathlib import Path
 
-from large_pair import changed, chunk, chunk_texts, run, with_digit, with_neighbors_exchanged, write
+from helpers.large_pair import changed, chunk, chunk_texts, with_digit, with_neighbors_exchanged, write
+from helpers.program import run
 
 if not os.access("/proc/self/io", os.R_OK):
     Path(os.environ["SKIP_FILE"]).write_text("this system doesn't count the bytes that are read")
@@ -36,9 +37,9 @@ def damaged_copies(texts, index, records):
 
 def check(title, most_reads):
     before = bytes_read()
-    result = run(7, "1.fq", "2.fq")
+    result = run("-n", 7, "1.fq", "2.fq")
     reads = (bytes_read() - before) / (os.path.getsize("1.fq") + os.path.getsize("2.fq"))
-    assert (result.returncode, result.stdout) == (1, ""), (title, result)
+    assert (result.returncode, result.stdout) == (1, b""), (title, result)
     if reads > most_reads:
         print(f"{title}: the pair was read {reads:.2f} times")
     return reads <= most_reads

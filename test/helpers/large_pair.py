@@ -1,11 +1,9 @@
 """What the scripts about the cost of a refusal share: a pair of any size, which can be damaged."""
 import functools
-import os
 import random
-import struct
-import subprocess
-import zlib
 from concurrent.futures import ThreadPoolExecutor
+
+from .bgzf import block_of
 
 # A file is written as a series of chunks, of about 1 MB each.
 chunk_records = 3000
@@ -30,13 +28,6 @@ def chunk_texts(count, mate, names_repeat=False):
     return [b"".join(chunk(index, mate, names_repeat)) for index in range(count)]
 
 
-def block_of(text):
-    packer = zlib.compressobj(1, zlib.DEFLATED, -15)
-    data = packer.compress(text) + packer.flush()
-    header = b"\x1f\x8b\x08\x04\0\0\0\0\0\xff\x06\0BC\x02\0" + struct.pack("<H", len(data) + 25)
-    return header + data + struct.pack("<II", zlib.crc32(text), len(text))
-
-
 @functools.cache
 def blocks_of(text):
     return b"".join(block_of(text[at:at + 65_280]) for at in range(0, len(text), 65_280))
@@ -57,8 +48,3 @@ def with_neighbors_exchanged(records):
 
 def changed(texts, index, records):
     return [*texts[:index], b"".join(records), *texts[index + 1:]]
-
-
-def run(shards, *arguments):
-    command = [os.environ["PROGRAM"], "-n", str(shards), *arguments]
-    return subprocess.run(command, capture_output=True, text=True, timeout=100)
