@@ -108,8 +108,8 @@ pub fn damaged(text: [u8], damage: [Damage?]) -> List<u8> {
   bytes
 }
 
-// The format as NOTES.md gives it, with none of the program's code. Returns each record's name, or
-// none if the file is damaged.
+// The format as README.md and NOTES.md give it, with none of the program's code. Returns each
+// record's name, or none if the file is damaged.
 pub fn model_names(file: [u8]) -> List<List<u8>>? {
   var pieces = file.split('\n').list()
   if pieces[pieces.size - 1].is_empty() { _ = pieces.pop() }
@@ -145,7 +145,7 @@ pub fn model_valid_size(file: [u8]) -> Size? {
   size
 }
 
-// The rule for paired names as NOTES.md gives it.
+// The rule for paired names as README.md gives it.
 pub fn model_are_mates(first_name: [u8], second_name: [u8]) -> Bool {
   first = first_name[..first_name.find_in_or_end(ascii_set(" \t"))]
   second = second_name[..second_name.find_in_or_end(ascii_set(" \t"))]

@@ -4,10 +4,12 @@ import ../main { with_tool }
 import ../packed_samples { packed }
 import ../samples { Damage, model_names }
 
+// A pair of four records, which have 18 bytes each in READS and 22 in MATES.
 pub const first_mates = [1, 2, 3, 4].map(number => "@r{number}/1\nACGT\n+\n@III\n").join("")
 pub const second_mates = [1, 2, 3, 4].map(number => "@r{number}/2\nACGTAC\n+\n@IIIII\n").join("")
 pub const pair_columns = "shard start end mate_start mate_end"
 
+// Adds that pair, and its plan for two shards.
 pub fn with_pair(scene: fn()) {
   with_tool(() => {
     write_file("R1.fq", first_mates)
