@@ -75,6 +75,7 @@ pub fn plan_files(reads: Input, mates: read Input?, options: Options) -> Plan {
   unless_changed(reads, mates, () => unpack_and_plan(reads, mates, options))
 }
 
+// Its proof steps are for the claims of `plan_files`.
 fn unpack_and_plan(reads: Input, mates: read Input?, options: Options) -> Plan {
   require reads.blocks is none, mates?.blocks is none
 
